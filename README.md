@@ -1,0 +1,3 @@
+# Request board
+
+A newsroom's board of public-records requests, each with a countdown to its deadline.

@@ -1,0 +1,33 @@
+// Helpers for the tests that run the real server on a simulated network, disk and clock. Each such
+// scene starts on Monday 2027-03-01, just after 09:00 UTC.
+import json
+import server/scenarios { Reply, TestClient, anonymous, as_user }
+import ./main
+
+pub fn with_server(scene: fn()) {
+  settings = ["CHIEF_EMAIL=chief@example.com", "CHIEF_PASSWORD=chief password"]
+  scenarios.run(main.main, settings: settings, scene)
+}
+
+pub fn try_log_in(name: Str, password: Str) -> Reply {
+  body = json.object().put("email", "{name}@example.com").put("password", password)
+  anonymous().post("/api/login", body.finish())
+}
+
+pub fn log_in(name: Str) -> TestClient {
+  as_user(name).with_login(try_log_in(name, "{name} password"))
+}
+
+pub data TestAgency {
+  name: Text = "City Clerk",
+  time_zone: Text = "America/New_York",
+  closes_at: Text = "17:00",
+  days_to_answer: Int = 5,
+  holidays: List<Text> = [],
+}
+
+pub TestAgency is json.Json
+
+pub fn add_agency(editor: TestClient, agency: TestAgency = TestAgency {}) -> Reply {
+  editor.post("/api/agencies", json.encode(agency))
+}

@@ -1,0 +1,35 @@
+// These tests break each rule in `State.rules` on purpose. The routes never do, so nothing else
+// would notice if a rule were weakened or removed.
+import time
+
+const now = Moment.from_seconds(1_803_913_200)  // Monday 2027-03-01, 15:00 UTC
+
+fn agency_named(name: Str) -> Agency {
+  closes_at = time.TimeOfDay { hour: 17, minute: 0, second: 0, ms: 0 }
+  Agency { name, time_zone: "UTC", closes_at, days_to_answer: 5, holidays: [] }
+}
+
+// Returns whether the rules let someone with this role make the edit.
+fn is_allowed(role: Role, make_edit: fn(edit State)) -> Bool {
+  var before = State {}
+  before.agencies.insert("clerk", agency_named("Clerk"))
+  var after = copy before, tx = saved_state.fake_tx("ann", now, role.rank)
+  make_edit(edit after)
+  saved_state.run_rules(before, after, edit tx)
+  tx.broken_rule is none
+}
+
+test "only an editor can change an agency" {
+  expect is_allowed(:editor, state => state.agencies.put("clerk", agency_named("Mayor")))
+  expect not is_allowed(:reporter, state => state.agencies.put("clerk", agency_named("Mayor")))
+  expect not is_allowed(:reporter, state => state.agencies.put("mayor", agency_named("Mayor")))
+}
+
+fn add_agencies(edit state: State, count: Int) {
+  for i in 0..count { state.agencies.insert("{i}", agency_named("{i}")) }
+}
+
+test "there are at most 5,000 agencies" {
+  expect is_allowed(:editor, state => add_agencies(edit state, 4_999))
+  expect not is_allowed(:editor, state => add_agencies(edit state, 5_000))
+}
