@@ -1,0 +1,49 @@
+fn date(text: Str) -> time.Date { time.Date.parse(text) else panic("that's a date") }
+fn day(text: Str) -> Day { date(text).day_number() }
+fn clock(text: Str) -> time.TimeOfDay { time.TimeOfDay.parse(text) else panic("that's a time") }
+
+// Friday and Monday are holidays, and so is a Saturday, which changes nothing.
+fn easter() -> Calendar {
+  Calendar.of([date("2027-03-29"), date("2027-03-26"), date("2027-03-27")])
+}
+
+test "the day of receipt" {
+  for (delivered, at, received) in [
+    ("2027-03-01", "00:00", "2027-03-01"),
+    ("2027-03-01", "17:00", "2027-03-01"),
+    ("2027-03-01", "17:00:01", "2027-03-02"),
+    ("2027-03-05", "17:01", "2027-03-08"),
+    ("2027-03-06", "10:00", "2027-03-08"),
+    ("2027-03-07", "23:00", "2027-03-08"),  // Being late on a Sunday doesn't cost Monday too.
+    ("2027-03-25", "18:00", "2027-03-30"),
+    ("2027-03-29", "09:00", "2027-03-30"),
+  ] {
+    expect easter().receipt_day(day(delivered), clock(at), clock("17:00")) == day(received)
+  }
+}
+
+test "a deadline skips weekends and holidays" {
+  expect easter().working_days_after(day("2027-03-01"), 4) == day("2027-03-05")
+  expect easter().working_days_after(day("2027-03-01"), 5) == day("2027-03-08")
+  expect easter().working_days_after(day("2027-03-01"), 20) == day("2027-03-31")
+  expect easter().working_days_after(day("2028-02-28"), 2) == day("2028-03-01")
+}
+
+test "the countdown stands still on days off, and is negative once the deadline day has ended" {
+  days = date("2027-03-24").through(date("2027-04-06")).map(each => Int(each.day_number()))
+  expect days.map(today => easter().days_left(today, day("2027-04-02")))
+    == [5, 4, 4, 4, 4, 4, 3, 2, 1, 0, -1, -1, -1, -2]
+}
+
+// The claims take weekends from day numbers, so this checks them against the library's dates.
+test "deadlines match a list of working dates" (offset: u16, count: u8, days_off: List<u8>) {
+  start = time.Date.from_day_number(Int(offset) - 1_000)
+  dates = start.through(start.plus_days(800) else panic("that's before 9999"))[1..].map(it => it)
+  holidays = days_off.map(index => dates[index])
+  working = dates.filter(each => each.weekday() <= 5 and not holidays.has(each))
+
+  calendar = Calendar.of(holidays)
+  deadline = calendar.working_days_after(start.day_number(), Int(count) + 1)
+  expect deadline == working[count].day_number()
+  expect calendar.days_left(start.day_number(), deadline) == Int(count) + 1
+}
