@@ -1,6 +1,8 @@
-// An agency that answers public-records requests.
+// An agency that answers public-records requests, and its local time.
 import time
 import tzdata
+import zone
+import ./calendar { Calendar, Day }
 
 pub type AgencyName = Text
   where not it.is_blank() and it.char_count() <= 200, "must have 1 to 200 characters"
@@ -17,4 +19,16 @@ pub data Agency {
   closes_at: time.TimeOfDay,
   days_to_answer: WorkingDays,
   holidays: Holidays,
+}
+
+pub fn zone_named(name: Str) -> zone.Zone {
+  tzdata.load(name) else panic("a zone's name is checked before it's saved")
+}
+
+// An agency's calendar, and the day that it is there.
+pub data AgencyDay { calendar: Calendar, today: Day }
+
+pub fn Agency.at(self, now: Moment) -> AgencyDay {
+  today = zone_named(@time_zone).to_local(now).date
+  AgencyDay { calendar: Calendar.of(@holidays), today: today.day_number() }
 }

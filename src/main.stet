@@ -10,11 +10,13 @@ import server/members
 import server/saved_state
 import ./accounts
 import ./agencies
+import ./requests
 import ./state { Role, database, store_options }
 
 fn add_routes(edit router: http.Router<Text>) {
   accounts.add_routes(edit router)
   agencies.add_routes(edit router)
+  requests.add_routes(edit router)
   router.health("/healthz", () => true)
 }
 

@@ -1,6 +1,7 @@
 // Helpers for the tests that run the real server on a simulated network, disk and clock. Each such
 // scene starts on Monday 2027-03-01, just after 09:00 UTC.
 import json
+import time
 import server/scenarios { Reply, TestClient, anonymous, as_user }
 import ./main
 
@@ -30,4 +31,26 @@ pub TestAgency is json.Json
 
 pub fn add_agency(editor: TestClient, agency: TestAgency = TestAgency {}) -> Reply {
   editor.post("/api/agencies", json.encode(agency))
+}
+
+pub fn new_agency(editor: TestClient, agency: TestAgency = TestAgency {}) -> Text {
+  add_agency(editor, agency).text_at("id")
+}
+
+// An empty `delivered_at` means now.
+pub fn enter(
+  reporter: TestClient,
+  agency_id: Str,
+  delivered_at: Str = "",
+  subject: Str = "Contracts",
+) -> Reply {
+  body = json.object().put("agency_id", agency_id).put("subject", subject).put("method", "email")
+  timed = if delivered_at.is_empty() { body } else { body.put("delivered_at", delivered_at) }
+  reporter.post("/api/requests", timed.finish())
+}
+
+// Sets the server's clock, which passes weeks much faster than waiting does.
+pub fn set_clock(to: Str) {
+  moment = time.parse(to) else panic("that's a time")
+  scenarios.move_clock(moment - Moment.from_ms(scenarios.checkpoint().at))
 }

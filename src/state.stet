@@ -4,6 +4,7 @@ import server/members
 import server/saved_state { Tx }
 import server/store
 import ./agency { Agency }
+import ./filing { Filing }
 
 // A higher role includes the lower ones. The chief is the editor whom the operator sets up.
 pub table Role | rank: Int {
@@ -22,9 +23,14 @@ pub AgencyIndexes is store.Indexes<Text, Agency> {
 
 pub type State {
   pub agencies: store.Table<Text, Agency, store.InMemory, AgencyIndexes> = store.Table(),
+  pub filings: store.Table<Text, Filing> = store.Table(),
 }
 
 pub State is store.Tables
+
+pub fn State.agency(self, id: Str) -> Agency {
+  @agencies.get(id) else panic("a request's agency is never removed")
+}
 
 pub const database = saved_state.Database<State>.new()
 
@@ -36,10 +42,14 @@ pub State is saved_state.Stored {
   keeps_members = true
 
   fn rules(before: State, after: State, edit tx: Tx) {
-    State { agencies } = after  // A new table won't compile until it's listed here.
+    State { agencies, filings } = after  // A new table won't compile until it's listed here.
 
     by_editor = agencies.all_changes(before.agencies, (_, _, _) => tx.role >= Role.editor.rank)
     tx.guard_rule("only an editor can change an agency", by_editor)
+
+    has_agency = filings.all_new_values(before.filings, it => it.agency_id, id => agencies.has(id))
+      and agencies.all_changes(before.agencies, (_, _, agency) => agency is not none)
+    tx.guard_rule("a request's agency exists", has_agency)
 
     tx.guard_rule(
       "there are at most 5,000 agencies",

@@ -9,10 +9,24 @@ fn agency_named(name: Str) -> Agency {
   Agency { name, time_zone: "UTC", closes_at, days_to_answer: 5, holidays: [] }
 }
 
+fn filing_with(agency_id: Str) -> Filing {
+  Filing {
+    agency_id,
+    subject: "Contracts",
+    reporter_id: "ann",
+    method: :email,
+    delivered_on: time.date(now),
+    delivered_at: time.time_of_day(now),
+    closes_at: agency_named("Clerk").closes_at,
+    days_to_answer: 5,
+  }
+}
+
 // Returns whether the rules let someone with this role make the edit.
 fn is_allowed(role: Role, make_edit: fn(edit State)) -> Bool {
   var before = State {}
   before.agencies.insert("clerk", agency_named("Clerk"))
+  before.filings.insert("contracts", filing_with("clerk"))
   var after = copy before, tx = saved_state.fake_tx("ann", now, role.rank)
   make_edit(edit after)
   saved_state.run_rules(before, after, edit tx)
@@ -23,6 +37,12 @@ test "only an editor can change an agency" {
   expect is_allowed(:editor, state => state.agencies.put("clerk", agency_named("Mayor")))
   expect not is_allowed(:reporter, state => state.agencies.put("clerk", agency_named("Mayor")))
   expect not is_allowed(:reporter, state => state.agencies.put("mayor", agency_named("Mayor")))
+}
+
+test "a request's agency exists" {
+  expect is_allowed(:reporter, state => state.filings.put("new", filing_with("clerk")))
+  expect not is_allowed(:reporter, state => state.filings.put("new", filing_with("mayor")))
+  expect not is_allowed(:editor, state => state.agencies.remove("clerk"))
 }
 
 fn add_agencies(edit state: State, count: Int) {

@@ -1,0 +1,69 @@
+import server/scenarios { anonymous }
+import ./newsroom { TestAgency, enter, log_in, new_agency, set_clock, with_server }
+
+with scenarios
+
+test "receipt and the deadline go by the agency's clock and calendar" {
+  with_server(() => {
+    chief = log_in("chief")
+    clerk = new_agency(chief, TestAgency { holidays: ["2027-02-15"] })
+    for (delivered_at, received_on, deadline, days_left) in [
+      ("2027-02-25T17:00", "2027-02-25", "2027-03-04", 3),
+      ("2027-02-25T17:01", "2027-02-26", "2027-03-05", 4),
+      ("2027-02-25T21:30:00Z", "2027-02-25", "2027-03-04", 3),
+      ("2027-02-25T14:30:00-08:00", "2027-02-26", "2027-03-05", 4),
+      ("2027-02-27T09:00", "2027-03-01", "2027-03-08", 5),
+      ("2027-02-12T18:00", "2027-02-16", "2027-02-23", -4),
+      ("2027-02-11T09:00", "2027-02-11", "2027-02-19", -6),
+      ("", "2027-03-01", "2027-03-08", 5),
+    ] {
+      entered = enter(chief, clerk, delivered_at)
+      expect entered.status() == 201
+      expect entered.text_at("received_on") == received_on
+      expect entered.text_at("deadline") == deadline and entered.int_at("days_left") == days_left
+    }
+
+    // It's already 18:00 in Tokyo.
+    tokyo = new_agency(chief, TestAgency { name: "Tokyo", time_zone: "Asia/Tokyo" })
+    expect enter(chief, tokyo).text_at("received_on") == "2027-03-02"
+  })
+}
+
+test "a request with a bad field is refused" {
+  with_server(() => {
+    chief = log_in("chief")
+    clerk = new_agency(chief)
+    for delivered_at in ["2027-03-01T05:00", "9999-12-31T23:59", "0027-03-01T09:00", "2027-02-25"] {
+      expect enter(chief, clerk, delivered_at).text_at("field") == "delivered_at"
+    }
+
+    expect enter(chief, "nobody").text_at("field") == "agency_id"
+    expect enter(chief, clerk, subject: "").text_at("field") == "subject"
+    expect enter(anonymous(), clerk).status() == 401
+    expect chief.get("/api/requests/nothing").status() == 404
+  })
+}
+
+// The clocks in New York and Los Angeles go forward between the delivery and the deadline.
+test "a request is overdue only once its deadline day has ended at the agency" {
+  (time_zone, last_second, midnight) = each(
+    ("America/New_York", "2027-03-16T03:59:58Z", "2027-03-16T04:00:00Z"),
+    ("America/Los_Angeles", "2027-03-16T06:59:58Z", "2027-03-16T07:00:00Z"),
+    ("Asia/Kathmandu", "2027-03-15T18:14:58Z", "2027-03-15T18:15:00Z"),
+    ("Pacific/Kiritimati", "2027-03-15T09:59:58Z", "2027-03-15T10:00:00Z"),
+  )
+
+  with_server(() => {
+    chief = log_in("chief")
+    agency = new_agency(chief, TestAgency { time_zone, days_to_answer: 10 })
+    path = "/api/requests/{enter(chief, agency, "2027-03-01T00:30").text_at("id")}"
+
+    set_clock(last_second)
+    expect chief.get(path).int_at("days_left") == 0
+    expect chief.get(path).json_at("is_overdue") == "false"
+
+    set_clock(midnight)
+    expect chief.get(path).int_at("days_left") == -1
+    expect chief.get(path).json_at("is_overdue") == "true"
+  })
+}
