@@ -1,5 +1,5 @@
-// A public-records request, and its countdown. The code calls it a filing, to tell it from an HTTP
-// request.
+// A public-records request, its history and its countdown. The code calls it a filing, to tell it
+// from an HTTP request.
 import time
 import ./agency { AgencyDay, WorkingDays }
 import ./calendar { Day }
@@ -7,12 +7,21 @@ import ./calendar { Day }
 pub type Subject = Text
   where not it.is_blank() and it.char_count() <= 500, "must have 1 to 500 characters"
 
+pub type Note = Text where it.char_count() <= 1_000, "can have at most 1,000 characters"
+
 pub table Method | title: Str {
   email          | "email"
   portal         | "online portal"
   mail           | "mail"
   fax            | "fax"
   in_person      | "hand"
+}
+
+pub type Event = acknowledged | extended(WorkingDays) | answered | withdrawn
+pub data Entry { at: Moment, author_id: Text, event: Event, note: Note }
+
+fn Event.added_days(self) -> Size {
+  if self is :extended(days) { days } else { 0 }
 }
 
 // The delivery is on the agency's clock. `closes_at` and `days_to_answer` are the agency's as they
@@ -27,6 +36,61 @@ pub data Filing {
   delivered_at: time.TimeOfDay,
   closes_at: time.TimeOfDay,
   days_to_answer: WorkingDays,
+  history: List<Entry> = [],
+}
+
+pub type Status = filed | acknowledged | answered | withdrawn
+
+pub fn Filing.status(self) -> Status {
+  if @history.any(entry => entry.event is :answered) { return :answered }
+  if @history.any(entry => entry.event is :withdrawn) { return :withdrawn }
+  if @history.any(entry => entry.event is :acknowledged) { :acknowledged } else { :filed }
+}
+
+pub fn Filing.is_pending(self) -> Bool { @status() is :filed | :acknowledged }
+
+pub fn Filing.extension_count(self) -> Int { @history.count(entry => entry.event is :extended(_)) }
+
+// The working days from receipt to the deadline.
+pub fn Filing.days_allowed(self) -> Int {
+  @days_to_answer + @history.sum(entry => entry.event.added_days())
+}
+
+pub type Refusal = closed | already_acknowledged | extended_too_far
+
+const max_extensions = 100
+const max_days_allowed = 2_500  // about ten years
+
+fn Filing.refusal(self, event: Event) -> Refusal? {
+  if not @is_pending() { return :closed }
+  match event {
+    :acknowledged if @status() is :acknowledged => :already_acknowledged
+    :extended(days)
+      if @extension_count() >= max_extensions or @days_allowed() + days > max_days_allowed =>
+        :extended_too_far
+    :acknowledged | :extended(_) | :answered | :withdrawn => none
+  }
+}
+
+pub fn Filing.record(edit self, entry: Entry) {
+  claim if fails { self == old self }
+  claim if succeeds {
+    self == Filing { ..old self, history: old @history + [entry] }
+  }
+
+  claim if not (old self).is_pending() { fails }
+  claim if (old self).is_pending() and entry.event is :answered | :withdrawn {
+    succeeds and not @is_pending()
+  }
+
+  // An extension adds exactly its days, and nothing else adds any.
+  claim if succeeds {
+    @days_allowed() - (old self).days_allowed()
+      == if entry.event is :extended(days) { days } else { 0 }
+  }
+
+  if @refusal(entry.event) is some(reason) { fail reason }
+  @history.push(entry)
 }
 
 pub data Countdown { received: Day, deadline: Day, days_left: Int }
@@ -37,12 +101,12 @@ pub fn Filing.countdown(self, agency: AgencyDay) -> Countdown {
   claim result.received
     == agency.calendar.receipt_day(@delivered_on.day_number(), @delivered_at, @closes_at)
   claim agency.calendar.works_on(result.deadline)
-  claim agency.calendar.days_worked(result.received, result.deadline) == @days_to_answer
+  claim agency.calendar.days_worked(result.received, result.deadline) == @days_allowed()
   claim result.days_left == agency.calendar.days_left(agency.today, result.deadline)
   claim result.is_overdue() == (agency.today > result.deadline)
 
   AgencyDay { calendar, today } = agency
   received = calendar.receipt_day(@delivered_on.day_number(), @delivered_at, @closes_at)
-  deadline = calendar.working_days_after(received, @days_to_answer)
+  deadline = calendar.working_days_after(received, @days_allowed())
   Countdown { received, deadline, days_left: calendar.days_left(today, deadline) }
 }

@@ -49,6 +49,11 @@ pub fn enter(
   reporter.post("/api/requests", timed.finish())
 }
 
+// Enters a request, and returns its path in the API.
+pub fn new_request(reporter: TestClient, agency_id: Str, delivered_at: Str = "") -> Text {
+  "/api/requests/{enter(reporter, agency_id, delivered_at).text_at("request.id")}"
+}
+
 // Sets the server's clock, which passes weeks much faster than waiting does.
 pub fn set_clock(to: Str) {
   moment = time.parse(to) else panic("that's a time")

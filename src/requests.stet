@@ -1,18 +1,22 @@
-// The routes by which reporters enter requests.
+// The routes by which reporters enter requests, and record what happens to them.
 import error
 import json { Json }
 import time
 import zone
 import server/http { Created, Reply, Request, Response, SignedIn }
 import server/verbs { Verbs }
-import ./agency { zone_named }
-import ./filing { Filing, Method, Subject }
+import ./agency { WorkingDays, zone_named }
+import ./filing { Entry, Event, Filing, Method, Note, Refusal, Subject }
 import ./state { database }
-import ./views { RequestView }
+import ./views { RequestDetails }
 
 pub fn add_routes(edit router: http.Router<Text>) {
   router.write("POST /api/requests", create)
   router.read("GET /api/requests/:id", show)
+  router.write("POST /api/requests/:id/acknowledge", acknowledge)
+  router.write("POST /api/requests/:id/extend", extend)
+  router.write("POST /api/requests/:id/answer", answer)
+  router.write("POST /api/requests/:id/withdraw", withdraw)
 }
 
 data NewRequest is Json { agency_id: Text, subject: Subject, method: Method, delivered_at: Text? }
@@ -64,13 +68,53 @@ fn create(caller: SignedIn<Text>, request: Request, new: NewRequest) -> Response
 
     id = tx.new_id()
     state.filings.insert(id, filing)
-    Created(views.request(id, filing, agency, agency.at(tx.now), tx.members)).respond()
+    Created(views.details(state, tx.members, tx.now, id)).respond()
   })
 }
 
-fn show(_: SignedIn<Text>, id: Str) -> RequestView {
-  state = database.state()
-  filing = error.found(state.filings.get(id))
-  agency = state.agency(filing.agency_id)
-  views.request(id, filing, agency, agency.at(Clock.now()), database.members())
+fn show(_: SignedIn<Text>, id: Str) -> RequestDetails {
+  views.details(database.state(), database.members(), Clock.now(), id)
+}
+
+data Remark is Json { note: Note = "" }
+data Extension is Json { days: WorkingDays, note: Note = "" }
+
+fn acknowledge(caller: SignedIn<Text>, request: Request, id: Str, remark: Remark) -> Response {
+  record(caller, request, id, :acknowledged, remark.note)
+}
+
+fn extend(caller: SignedIn<Text>, request: Request, id: Str, extension: Extension) -> Response {
+  record(caller, request, id, :extended(extension.days), extension.note)
+}
+
+fn answer(caller: SignedIn<Text>, request: Request, id: Str, remark: Remark) -> Response {
+  record(caller, request, id, :answered, remark.note)
+}
+
+fn withdraw(caller: SignedIn<Text>, request: Request, id: Str, remark: Remark) -> Response {
+  record(caller, request, id, :withdrawn, remark.note)
+}
+
+fn record(caller: SignedIn<Text>, request: Request, id: Str, event: Event, note: Note) -> Response {
+  database.write(request, caller, (state, tx) => {
+    var filing = error.found(state.filings.get(id))
+    filing.record(Entry { at: tx.now, author_id: tx.user_id, event, note }) catch refusal {
+      fail conflict_for(refusal)
+    }
+
+    state.filings.put(id, filing)
+    http.json_of(200, views.details(state, tx.members, tx.now, id))
+  })
+}
+
+fn conflict_for(refusal: Refusal) -> error.Error {
+  match refusal {
+    :closed => error.conflict("That request has been answered or withdrawn.", code: "closed")
+    :already_acknowledged =>
+      error.conflict("That request is already acknowledged.", code: "already_acknowledged")
+    :extended_too_far => error.conflict(
+      "A request can have at most 100 extensions, and 2,500 working days in all.",
+      code: "extended_too_far",
+    )
+  }
 }

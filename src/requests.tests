@@ -1,5 +1,6 @@
-import server/scenarios { anonymous }
-import ./newsroom { TestAgency, enter, log_in, new_agency, set_clock, with_server }
+import tasks
+import server/scenarios { TestClient, anonymous }
+import ./newsroom { TestAgency, enter, log_in, new_agency, new_request, set_clock, with_server }
 
 with scenarios
 
@@ -19,13 +20,14 @@ test "receipt and the deadline go by the agency's clock and calendar" {
     ] {
       entered = enter(chief, clerk, delivered_at)
       expect entered.status() == 201
-      expect entered.text_at("received_on") == received_on
-      expect entered.text_at("deadline") == deadline and entered.int_at("days_left") == days_left
+      expect entered.text_at("request.received_on") == received_on
+      expect entered.text_at("request.deadline") == deadline
+        and entered.int_at("request.days_left") == days_left
     }
 
     // It's already 18:00 in Tokyo.
     tokyo = new_agency(chief, TestAgency { name: "Tokyo", time_zone: "Asia/Tokyo" })
-    expect enter(chief, tokyo).text_at("received_on") == "2027-03-02"
+    expect enter(chief, tokyo).text_at("request.received_on") == "2027-03-02"
   })
 }
 
@@ -56,14 +58,76 @@ test "a request is overdue only once its deadline day has ended at the agency" {
   with_server(() => {
     chief = log_in("chief")
     agency = new_agency(chief, TestAgency { time_zone, days_to_answer: 10 })
-    path = "/api/requests/{enter(chief, agency, "2027-03-01T00:30").text_at("id")}"
+    path = new_request(chief, agency, "2027-03-01T00:30")
 
     set_clock(last_second)
-    expect chief.get(path).int_at("days_left") == 0
-    expect chief.get(path).json_at("is_overdue") == "false"
+    expect chief.get(path).int_at("request.days_left") == 0
+    expect chief.get(path).json_at("request.is_overdue") == "false"
 
     set_clock(midnight)
-    expect chief.get(path).int_at("days_left") == -1
-    expect chief.get(path).json_at("is_overdue") == "true"
+    expect chief.get(path).int_at("request.days_left") == -1
+    expect chief.get(path).json_at("request.is_overdue") == "true"
+  })
+}
+
+test "only an extension moves the deadline, and an answer ends the countdown" {
+  with_server(() => {
+    chief = log_in("chief")
+    path = new_request(chief, new_agency(chief, TestAgency { holidays: ["2027-03-10"] }))
+
+    acknowledged = chief.post("{path}/acknowledge", `{"note":"Tracking number 17"}`)
+    expect acknowledged.text_at("request.status") == "acknowledged"
+    expect acknowledged.text_at("request.deadline") == "2027-03-08"
+    expect chief.post("{path}/acknowledge", `{}`).text_at("error") == "already_acknowledged"
+
+    extended = chief.post("{path}/extend", `{"days":4}`)
+    expect extended.text_at("request.deadline") == "2027-03-15"
+    expect extended.int_at("request.days_left") == 9
+    expect chief.post("{path}/extend", `{"days":-1}`).status() == 400
+
+    // A late extension still counts from the old deadline.
+    set_clock("2027-03-17T12:00:00Z")
+    expect chief.post("{path}/extend", `{"days":1}`).int_at("request.days_left") == -1
+
+    (verb, status) = each(("answer", "answered"), ("withdraw", "withdrawn"))
+    closed = chief.post("{path}/{verb}", `{}`)
+    expect closed.text_at("request.status") == status
+    expect closed.json_at("request.is_overdue") == "false" and not closed.contains("days_left")
+    expect chief.post("{path}/extend", `{"days":1}`).text_at("error") == "closed"
+
+    shown = chief.get(path)
+    expect shown.int_at("history.size") == 4 and shown.int_at("history.1.days") == 4
+    expect shown.text_at("history.0.note") == "Tracking number 17"
+    expect shown.text_at("history.3.by") == "chief@example.com"
+  })
+}
+
+test "of two people who close a request at once, only one does" {
+  with_server(() => {
+    chief = log_in("chief")
+    path = new_request(chief, new_agency(chief))
+    verbs = ["answer", "withdraw"]
+    statuses = simulate(
+      only: [],
+      () => tasks.map_index(2, i => chief.post("{path}/{verbs[i]}", `{}`).status()),
+    )
+    expect statuses.has(200) and statuses.has(409)
+  })
+}
+
+fn extend_once(client: TestClient, path: Str, key: Int) -> scenarios.Reply {
+  client.with_header("idempotency-key", "key-{key}").post("{path}/extend", `{"days":1}`)
+}
+
+test "whatever fails, a saved extension is kept and a retry doesn't add it twice" {
+  with_server(() => {
+    chief = log_in("chief")
+    path = new_request(chief, new_agency(chief))
+    replies = simulate(() => tasks.map_index(3, i => extend_once(chief, path, i)))
+    expect chief.get(path).int_at("history.size")
+      >= replies.count(reply => reply.end is :status(200))
+
+    for i in 0..3 { expect extend_once(chief, path, i).status() == 200 }
+    expect chief.get(path).text_at("request.deadline") == "2027-03-11"
   })
 }

@@ -51,10 +51,22 @@ pub State is saved_state.Stored {
       and agencies.all_changes(before.agencies, (_, _, agency) => agency is not none)
     tx.guard_rule("a request's agency exists", has_agency)
 
+    history_is_kept =
+      filings.all_changes(before.filings, (_, was, is_now) => only_adds(was, is_now))
+    tx.guard_rule("a request is never removed or rewritten", history_is_kept)
+
     tx.guard_rule(
       "there are at most 5,000 agencies",
       agencies.size() <= 5_000,
       message: "There's no room for more than 5,000 agencies.",
     )
   }
+}
+
+// Whether a change leaves a request as it was, apart from new entries in a pending one's history.
+fn only_adds(before: Filing?, after: Filing?) -> Bool {
+  was = before else return true
+  is_now = after else return false
+  was.is_pending()
+    and was == Filing { ..is_now, history: is_now.history.first_items(was.history.size) }
 }

@@ -1,6 +1,7 @@
 // These tests break each rule in `State.rules` on purpose. The routes never do, so nothing else
 // would notice if a rule were weakened or removed.
 import time
+import ./filing { Entry, Event }
 
 const now = Moment.from_seconds(1_803_913_200)  // Monday 2027-03-01, 15:00 UTC
 
@@ -22,11 +23,17 @@ fn filing_with(agency_id: Str) -> Filing {
   }
 }
 
+fn filing_after(events: [Event]) -> Filing {
+  history = events.map(event => Entry { at: now, author_id: "ann", event, note: "" })
+  Filing { ..filing_with("clerk"), history }
+}
+
 // Returns whether the rules let someone with this role make the edit.
 fn is_allowed(role: Role, make_edit: fn(edit State)) -> Bool {
   var before = State {}
   before.agencies.insert("clerk", agency_named("Clerk"))
-  before.filings.insert("contracts", filing_with("clerk"))
+  before.filings.insert("contracts", filing_after([:acknowledged]))
+  before.filings.insert("closed", filing_after([:answered]))
   var after = copy before, tx = saved_state.fake_tx("ann", now, role.rank)
   make_edit(edit after)
   saved_state.run_rules(before, after, edit tx)
@@ -43,6 +50,19 @@ test "a request's agency exists" {
   expect is_allowed(:reporter, state => state.filings.put("new", filing_with("clerk")))
   expect not is_allowed(:reporter, state => state.filings.put("new", filing_with("mayor")))
   expect not is_allowed(:editor, state => state.agencies.remove("clerk"))
+}
+
+fn may_become(id: Str, filing: Filing) -> Bool {
+  is_allowed(:editor, state => state.filings.put(id, filing))
+}
+
+test "a request is never removed or rewritten" {
+  expect may_become("contracts", filing_after([:acknowledged, :extended(3)]))
+  expect not may_become("contracts", filing_after([]))
+  expect not may_become("contracts", filing_after([:answered]))
+  expect not may_become("contracts", Filing { ..filing_after([:acknowledged]), days_to_answer: 4 })
+  expect not may_become("closed", filing_after([:answered, :extended(3)]))
+  expect not is_allowed(:editor, state => state.filings.remove("closed"))
 }
 
 fn add_agencies(edit state: State, count: Int) {

@@ -1,11 +1,17 @@
 // What the newsroom is shown of a request.
+import error
 import json { Json }
 import time
 import zone
 import server/members { Members }
 import ./agency { Agency, AgencyDay }
-import ./filing { Filing, Method }
+import ./state { State }
+import ./filing { Entry, Filing, Method, Status }
 
+pub type EventName = acknowledged | extended | answered | withdrawn
+pub data EntryView { at: Moment, by: Text, event: EventName, days: Int?, note: Text }
+
+// A request that's no longer pending has no `days_left`, and isn't overdue.
 pub data RequestView {
   id: Text,
   agency_id: Text,
@@ -17,17 +23,21 @@ pub data RequestView {
   delivered_at: zone.LocalTime,
   received_on: time.Date,
   deadline: time.Date,
-  days_left: Int,
+  status: Status,
+  days_left: Int?,
   is_overdue: Bool,
 }
 
 pub RequestView is Json
 
+pub data RequestDetails { request: RequestView, history: List<EntryView> }
+pub RequestDetails is Json
+
 fn email_of(people: Members, id: Str) -> Text {
   people.get(id)?.name else panic("accounts are never removed")
 }
 
-pub fn request(
+fn request(
   id: Str,
   filing: Filing,
   agency: Agency,
@@ -46,7 +56,30 @@ pub fn request(
     delivered_at: zone.LocalTime { date: filing.delivered_on, time: filing.delivered_at },
     received_on: time.Date.from_day_number(countdown.received),
     deadline: time.Date.from_day_number(countdown.deadline),
-    days_left: countdown.days_left,
-    is_overdue: countdown.is_overdue(),
+    status: filing.status(),
+    days_left: if filing.is_pending() { countdown.days_left } else { none },
+    is_overdue: filing.is_pending() and countdown.is_overdue(),
+  }
+}
+
+fn entry_view(entry: Entry, people: Members) -> EntryView {
+  event: EventName = match entry.event {
+    :acknowledged => :acknowledged
+    :extended(_) => :extended
+    :answered => :answered
+    :withdrawn => :withdrawn
+  }
+
+  days: Int? = if entry.event is :extended(added) { added } else { none }
+  EntryView { at: entry.at, by: email_of(people, entry.author_id), event, days, note: entry.note }
+}
+
+// Fails with 404 if there's no such request.
+pub fn details(state: State, people: Members, now: Moment, id: Str) -> RequestDetails {
+  filing = error.found(state.filings.get(id))
+  agency = state.agency(filing.agency_id)
+  RequestDetails {
+    request: request(id, filing, agency, agency.at(now), people),
+    history: filing.history.map(entry => entry_view(entry, people)),
   }
 }
