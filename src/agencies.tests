@@ -1,5 +1,9 @@
+import tasks
 import server/scenarios { anonymous, kill, start }
-import ./newsroom { TestAgency, add_agency, log_in, with_server }
+import ./newsroom {
+  TestAgency, add_agency, edit_agency, enter, log_in, new_agency, new_request, set_clock,
+  with_server,
+}
 
 with scenarios
 
@@ -31,5 +35,67 @@ test "an agency with a bad field is refused" {
       refused = add_agency(chief, agency)
       expect refused.status() == 400 and refused.text_at("field") == field
     }
+  })
+}
+
+test "a holiday that's still ahead moves the deadline, and leaves the days as they were" {
+  with_server(() => {
+    chief = log_in("chief")
+    clerk = new_agency(chief)
+    path = new_request(chief, clerk)
+    expect edit_agency(chief, clerk, 1, TestAgency { holidays: ["2027-03-08"] }).status() == 200
+    expect chief.get("/api/agencies").json_at("agencies.0.holidays") == `["2027-03-08"]`
+
+    shown = chief.get(path)
+    expect shown.text_at("request.deadline") == "2027-03-09"
+    expect shown.int_at("request.days_left") == 5 and shown.int_at("history.size") == 0
+  })
+}
+
+test "an edit that adds days has to be confirmed, and is recorded as an extension" {
+  // A snow day is entered that morning, or the agency turns out to be where it's still yesterday.
+  corrected =
+    each(TestAgency { holidays: ["2027-03-03"] }, TestAgency { time_zone: "Pacific/Honolulu" })
+  with_server(() => {
+    chief = log_in("chief")
+    clerk = new_agency(chief)
+    (pending, answered) = (new_request(chief, clerk), new_request(chief, clerk))
+    _ = chief.post("{answered}/answer", `{}`)
+
+    set_clock("2027-03-03T09:00:00Z")
+    expect edit_agency(chief, clerk, 1, corrected).text_at("error") == "adds_days"
+    expect chief.get(pending).int_at("request.days_left") == 3
+
+    expect edit_agency(chief, clerk, 1, corrected, record_extensions: true).status() == 200
+    shown = chief.get(pending)
+    expect shown.int_at("request.days_left") == 4
+    expect shown.text_at("history.0.event") == "extended_by_calendar"
+    expect shown.text_at("history.0.note") == "Days left went from 3 to 4."
+    expect chief.get(answered).int_at("history.size") == 1
+  })
+}
+
+test "new hours and a new number of days apply to requests that are entered afterward" {
+  with_server(() => {
+    chief = log_in("chief")
+    clerk = new_agency(chief)
+    earlier = new_request(chief, clerk, "2027-02-26T16:30")
+    stricter = TestAgency { closes_at: "16:00", days_to_answer: 10 }
+    expect edit_agency(chief, clerk, 1, stricter).status() == 200
+
+    expect chief.get(earlier).text_at("request.deadline") == "2027-03-05"
+    expect enter(chief, clerk, "2027-02-26T16:30").text_at("request.deadline") == "2027-03-15"
+  })
+}
+
+test "of two edits of the same version, one is refused" {
+  with_server(() => {
+    chief = log_in("chief")
+    clerk = new_agency(chief)
+    statuses = simulate(only: [], () => tasks.map_index(2, i => {
+      edit_agency(chief, clerk, 1, TestAgency { holidays: ["2027-04-0{i + 1}"] }).status()
+    }))
+
+    expect statuses.has(200) and statuses.has(409)
   })
 }

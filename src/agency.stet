@@ -19,6 +19,7 @@ pub data Agency {
   closes_at: time.TimeOfDay,
   days_to_answer: WorkingDays,
   holidays: Holidays,
+  version: Int = 1,  // It goes up with each edit.
 }
 
 pub fn zone_named(name: Str) -> zone.Zone {

@@ -2,7 +2,7 @@
 // from an HTTP request.
 import time
 import ./agency { AgencyDay, WorkingDays }
-import ./calendar { Day }
+import ./calendar { Day, time_never_adds_days }
 
 pub type Subject = Text
   where not it.is_blank() and it.char_count() <= 500, "must have 1 to 500 characters"
@@ -17,7 +17,12 @@ pub table Method | title: Str {
   in_person      | "hand"
 }
 
-pub type Event = acknowledged | extended(WorkingDays) | answered | withdrawn
+// `extended_by_calendar` records that an editor's correction of the agency's holidays or time zone
+// left the request with more days. The days come from the calendar, so the event adds none.
+pub type Event = acknowledged | extended(WorkingDays) | extended_by_calendar | answered | withdrawn
+
+pub fn Event.is_extension(self) -> Bool { self is :extended(_) | :extended_by_calendar }
+
 pub data Entry { at: Moment, author_id: Text, event: Event, note: Note }
 
 fn Event.added_days(self) -> Size {
@@ -49,7 +54,7 @@ pub fn Filing.status(self) -> Status {
 
 pub fn Filing.is_pending(self) -> Bool { @status() is :filed | :acknowledged }
 
-pub fn Filing.extension_count(self) -> Int { @history.count(entry => entry.event is :extended(_)) }
+fn Filing.extension_count(self) -> Int { @history.count(entry => entry.event is :extended(_)) }
 
 // The working days from receipt to the deadline.
 pub fn Filing.days_allowed(self) -> Int {
@@ -68,7 +73,7 @@ fn Filing.refusal(self, event: Event) -> Refusal? {
     :extended(days)
       if @extension_count() >= max_extensions or @days_allowed() + days > max_days_allowed =>
         :extended_too_far
-    :acknowledged | :extended(_) | :answered | :withdrawn => none
+    :acknowledged | :extended(_) | :extended_by_calendar | :answered | :withdrawn => none
   }
 }
 
@@ -109,4 +114,26 @@ pub fn Filing.countdown(self, agency: AgencyDay) -> Countdown {
   received = calendar.receipt_day(@delivered_on.day_number(), @delivered_at, @closes_at)
   deadline = calendar.working_days_after(received, @days_allowed())
   Countdown { received, deadline, days_left: calendar.days_left(today, deadline) }
+}
+
+// However much later it is, and whatever else has been recorded, only an extension adds days.
+pub proof fn only_extensions_add_days(
+  before: Filing,
+  after: Filing,
+  added: [Entry],
+  earlier: AgencyDay,
+  later: AgencyDay,
+) {
+  require identical(earlier.calendar, later.calendar) and earlier.today <= later.today
+  require after == Filing { ..before, history: after.history }
+  require after.history == before.history + added
+  require every entry in added { not entry.event.is_extension() }
+  claim after.countdown(later).days_left <= before.countdown(earlier).days_left
+
+  time_never_adds_days(
+    later.calendar,
+    earlier.today,
+    later.today,
+    before.countdown(earlier).deadline,
+  )
 }

@@ -33,6 +33,20 @@ pub fn add_agency(editor: TestClient, agency: TestAgency = TestAgency {}) -> Rep
   editor.post("/api/agencies", json.encode(agency))
 }
 
+pub fn edit_agency(
+  editor: TestClient,
+  id: Str,
+  version: Int,
+  agency: TestAgency,
+  record_extensions: Bool = false,
+) -> Reply {
+  more = json.object().put("version", version).put("record_extensions", record_extensions).finish()
+  editor.put(
+    "/api/agencies/{id}",
+    "{json.encode(agency).trim_suffix("}")},{more.trim_prefix("\{")}",
+  )
+}
+
 pub fn new_agency(editor: TestClient, agency: TestAgency = TestAgency {}) -> Text {
   add_agency(editor, agency).text_at("id")
 }

@@ -21,15 +21,27 @@ pub AgencyIndexes is store.Indexes<Text, Agency> {
   }
 }
 
+pub data FilingIndexes { pending_with: store.Index<Text> }
+
+pub FilingIndexes is store.Indexes<Text, Filing> {
+  fn add_keys(edit self, _id: Text, filing: Filing) {
+    if filing.is_pending() { @pending_with.add(filing.agency_id) }
+  }
+}
+
 pub type State {
   pub agencies: store.Table<Text, Agency, store.InMemory, AgencyIndexes> = store.Table(),
-  pub filings: store.Table<Text, Filing> = store.Table(),
+  pub filings: store.Table<Text, Filing, store.InMemory, FilingIndexes> = store.Table(),
 }
 
 pub State is store.Tables
 
 pub fn State.agency(self, id: Str) -> Agency {
   @agencies.get(id) else panic("a request's agency is never removed")
+}
+
+pub fn State.pending_with(self, agency_id: Str) -> List<(Text, Filing)> {
+  @filings.all_with_key(it => it.pending_with, agency_id).to_list()
 }
 
 pub const database = saved_state.Database<State>.new()
@@ -55,6 +67,20 @@ pub State is saved_state.Stored {
       filings.all_changes(before.filings, (_, was, is_now) => only_adds(was, is_now))
     tx.guard_rule("a request is never removed or rewritten", history_is_kept)
 
+    // Time never adds days, and nor does an entry that isn't an extension. Both are proved, which
+    // leaves the edits of an agency.
+    gains_are_recorded = agencies.all_changes(before.agencies, (id, was, is_now) => {
+      (some(old_agency), some(new_agency)) = (was, is_now) else return true
+      (old_day, new_day) = (old_agency.at(tx.now), new_agency.at(tx.now))
+      before.pending_with(id).all(((filing_id, old_filing)) => {
+        new_filing = filings.get(filing_id) else return false
+        was_extended(old_filing, new_filing)
+          or new_filing.countdown(new_day).days_left <= old_filing.countdown(old_day).days_left
+      })
+    })
+
+    tx.guard_rule("days left only rise by a recorded extension", gains_are_recorded)
+
     tx.guard_rule(
       "there are at most 5,000 agencies",
       agencies.size() <= 5_000,
@@ -69,4 +95,9 @@ fn only_adds(before: Filing?, after: Filing?) -> Bool {
   is_now = after else return false
   was.is_pending()
     and was == Filing { ..is_now, history: is_now.history.first_items(was.history.size) }
+}
+
+fn was_extended(before: Filing, after: Filing) -> Bool {
+  after.history.count(it => it.event.is_extension())
+    > before.history.count(it => it.event.is_extension())
 }

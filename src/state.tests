@@ -65,6 +65,15 @@ test "a request is never removed or rewritten" {
   expect not is_allowed(:editor, state => state.filings.remove("closed"))
 }
 
+test "days left only rise by a recorded extension" {
+  closed_today = Agency { ..agency_named("Clerk"), holidays: [time.date(now)] }
+  expect not is_allowed(:editor, state => state.agencies.put("clerk", closed_today))
+  expect is_allowed(:editor, state => {
+    state.agencies.put("clerk", closed_today)
+    state.filings.put("contracts", filing_after([:acknowledged, :extended_by_calendar]))
+  })
+}
+
 fn add_agencies(edit state: State, count: Int) {
   for i in 0..count { state.agencies.insert("{i}", agency_named("{i}")) }
 }

@@ -8,7 +8,7 @@ import ./agency { Agency, AgencyDay }
 import ./state { State }
 import ./filing { Entry, Filing, Method, Status }
 
-pub type EventName = acknowledged | extended | answered | withdrawn
+pub type EventName = acknowledged | extended | extended_by_calendar | answered | withdrawn
 pub data EntryView { at: Moment, by: Text, event: EventName, days: Int?, note: Text }
 
 // A request that's no longer pending has no `days_left`, and isn't overdue.
@@ -66,6 +66,7 @@ fn entry_view(entry: Entry, people: Members) -> EntryView {
   event: EventName = match entry.event {
     :acknowledged => :acknowledged
     :extended(_) => :extended
+    :extended_by_calendar => :extended_by_calendar
     :answered => :answered
     :withdrawn => :withdrawn
   }
