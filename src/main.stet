@@ -6,15 +6,19 @@ import system
 import server/auth
 import server/config
 import server/http
+import server/mail
 import server/members
 import server/saved_state
 import ./accounts
 import ./agencies
+import ./mailing { Mailing }
+import ./people
 import ./requests
 import ./state { Role, database, store_options }
 
-fn add_routes(edit router: http.Router<Text>) {
-  accounts.add_routes(edit router)
+fn add_routes(edit router: http.Router<Text>, mail_settings: Mailing) {
+  accounts.add_routes(edit router, mail_settings)
+  people.add_routes(edit router)
   agencies.add_routes(edit router)
   requests.add_routes(edit router)
   router.health("/healthz", () => true)
@@ -28,10 +32,13 @@ fn main() {
   system.private_file_modes()  // so that this machine's other users can't read what it saves
   host = settings.host("HOST") else "127.0.0.1"
   port = settings.port("PORT") else 8080
+  public_url = settings.url("PUBLIC_URL")
+  mail_settings = mailing.from_settings(public_url, port)
   http_config = http.Config {
     max_body: 65_536,
     staff_role: Role.editor.rank,
     logged_params: ["id"],
+    public_url,
   }
 
   // Check the settings first, since opening the data may upgrade it, and that can't be undone.
@@ -39,15 +46,17 @@ fn main() {
   with saved_state.Store = database.open(store_options) {
     members.add_admin_from_env("CHIEF_EMAIL", "CHIEF_PASSWORD", database, role: Role.chief.rank)
     cores.each(config.core_count(port), _ => {
-      http.serve(
-        host,
-        port,
-        http_config,
-        sign_in,
-        http.coded_errors,
-        add_routes,
-        store: database.upkeep(),
-      )
+      with mail.Transport = mailing.relay() {
+        http.serve(
+          host,
+          port,
+          http_config,
+          sign_in,
+          http.coded_errors,
+          router => add_routes(edit router, mail_settings),
+          store: database.upkeep(),
+        )
+      }
     })
   }
 }

@@ -6,7 +6,12 @@ import server/scenarios { Reply, TestClient, anonymous, as_user }
 import ./main
 
 pub fn with_server(scene: fn()) {
-  settings = ["CHIEF_EMAIL=chief@example.com", "CHIEF_PASSWORD=chief password"]
+  settings = [
+    "CHIEF_EMAIL=chief@example.com",
+    "CHIEF_PASSWORD=chief password",
+    "MAIL_FROM=board@example.com",
+    "SMTP={scenarios.mail_relay_address("smtp")}",
+  ]
   scenarios.run(main.main, settings: settings, scene)
 }
 
@@ -18,6 +23,50 @@ pub fn try_log_in(name: Str, password: Str) -> Reply {
 pub fn log_in(name: Str) -> TestClient {
   as_user(name).with_login(try_log_in(name, "{name} password"))
 }
+
+// Does something that mails this person a link, and returns the link's code.
+pub fn mailed_code(name: Str, cause: fn()) -> Text {
+  since = scenarios.checkpoint()
+  cause()
+  expect scenarios.becomes_true(
+    20s,
+    () => not since.outgoing_calls("MAIL {name}@example.com").is_empty(),
+  )
+  mail = scenarios.last_as_reply(since.outgoing_calls("MAIL {name}@example.com"))
+  (mail.body.cut_text("http://localhost:8090/password#").1 else panic("the mail has a link")).trim()
+}
+
+pub fn set_password(code: Str, password: Str) -> Reply {
+  anonymous()
+    .post("/api/password", json.object().put("code", code).put("password", password).finish())
+}
+
+pub fn invite(editor: TestClient, name: Str, role: Str) -> Reply {
+  editor.post(
+    "/api/people",
+    json.object().put("email", "{name}@example.com").put("role", role).finish(),
+  )
+}
+
+// Invites someone, who chooses a password and signs in.
+pub fn hire(editor: TestClient, name: Str, role: Str = "reporter") -> TestClient {
+  code = mailed_code(name, () => { expect invite(editor, name, role).status() == 201 })
+  expect set_password(code, "{name} password").status() == 204
+  log_in(name)
+}
+
+pub fn person_path(editor: TestClient, name: Str) -> Text {
+  list = json.parse(editor.get("/api/people").body)
+  for person in list.at("people").items() {
+    if person.at("email").text() == "{name}@example.com" {
+      return "/api/people/{person.at("id").text()}"
+    }
+  }
+
+  panic("that person was invited")
+}
+
+pub const no_access = `{"role":"reporter","has_access":false}`
 
 pub data TestAgency {
   name: Text = "City Clerk",

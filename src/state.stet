@@ -52,6 +52,7 @@ pub const store_options: saved_state.Options = saved_state.Options {
 
 pub State is saved_state.Stored {
   keeps_members = true
+  keeps_jobs = true
 
   fn rules(before: State, after: State, edit tx: Tx) {
     State { agencies, filings } = after  // A new table won't compile until it's listed here.

@@ -1,0 +1,64 @@
+// The routes by which editors decide who is in the newsroom. Nobody joins by themselves. An editor
+// can only change those of a lower role, so it takes the chief to change an editor.
+import error
+import json { Json }
+import server/http { Created, Reply, Request, Response, Staff }
+import server/members { Member, Members }
+import server/password_reset
+import server/verbs { Verbs }
+import ./state { Role, database }
+
+pub fn add_routes(edit router: http.Router<Text>) {
+  router.read("GET /api/people", (_: Staff<Text>) => PeopleList {
+    people: by_email(database.members()),
+  })
+
+  router.write("POST /api/people", invite)
+  router.write("PUT /api/people/:id", update)
+}
+
+pub data Person { id: Text, email: Text, role: Role, has_access: Bool, is_invited: Bool }
+pub Person is Json
+
+data PeopleList is Json { people: List<Person> }
+
+fn person_for(member: Member) -> Person {
+  role = Role.all.first_where(it => it.rank == member.role) else panic("every rank is a role's")
+  Person {
+    id: member.id,
+    email: member.name,
+    role,
+    has_access: not member.disabled,
+    is_invited: member.invited,
+  }
+}
+
+pub fn by_email(people: Members) -> List<Person> {
+  people.list().items.map(member => person_for(member)).sorted_by(person => person.email[..])
+}
+
+data Invitation is Json { email: Text, role: Role }
+
+fn invite(editor: Staff<Text>, request: Request, invitation: Invitation) -> Response {
+  database.write(request, editor, (_, tx) => {
+    id = password_reset.invite(edit tx, invitation.email, members.as_staff(editor), database).id
+    members.set_role(edit tx, id, invitation.role.rank, members.as_staff(editor), database)
+    Created(person_for(error.found(tx.members.get(id)))).respond()
+  })
+}
+
+data Access is Json { role: Role, has_access: Bool }
+
+// Someone who leaves is disabled and not removed, so that the requests' histories still name them.
+fn update(editor: Staff<Text>, request: Request, id: Str, access: Access) -> Response {
+  database.write(request, editor, (_, tx) => {
+    if access.has_access {
+      members.enable(edit tx, id, members.as_staff(editor), database)
+    } else {
+      members.disable(edit tx, id, members.as_staff(editor), database)
+    }
+
+    members.set_role(edit tx, id, access.role.rank, members.as_staff(editor), database)
+    http.json_of(200, person_for(error.found(tx.members.get(id))))
+  })
+}

@@ -1,0 +1,56 @@
+import server/scenarios { anonymous }
+import ./newsroom {
+  add_agency, enter, hire, log_in, mailed_code, new_agency, no_access, person_path, set_password,
+  try_log_in, with_server,
+}
+
+with scenarios
+
+test "an invited reporter enters requests, but can't keep agencies or people" {
+  with_server(() => {
+    eve = hire(log_in("chief"), "eve", "editor")
+    ann = hire(eve, "ann")
+    expect enter(ann, new_agency(eve)).text_at("request.reporter") == "ann@example.com"
+    expect add_agency(ann).status() == 403
+    expect newsroom.invite(ann, "bo", "reporter").status() == 403
+    expect ann.get("/api/people").status() == 403
+  })
+}
+
+test "only the chief can change an editor, and nobody can change the chief" {
+  with_server(() => {
+    chief = log_in("chief")
+    (eve, ed) = (hire(chief, "eve", "editor"), hire(chief, "ed", "editor"))
+    expect newsroom.invite(eve, "bo", "chief").status() == 403
+    expect eve.put(person_path(eve, "ed"), no_access).status() == 403
+    expect chief.put(person_path(chief, "chief"), no_access).status() == 403
+
+    expect chief.put(person_path(chief, "ed"), `{"role":"reporter","has_access":true}`).status()
+      == 200
+    expect add_agency(ed).status() == 403
+  })
+}
+
+test "someone who has left is shut out, and their requests stay" {
+  with_server(() => {
+    chief = log_in("chief")
+    ann = hire(chief, "ann")
+    path = newsroom.new_request(ann, new_agency(chief))
+    expect chief.put(person_path(chief, "ann"), no_access).status() == 200
+    expect ann.get(path).status() == 401 and try_log_in("ann", "ann password").status() == 403
+    expect chief.get(path).text_at("request.reporter") == "ann@example.com"
+  })
+}
+
+test "a forgotten password is replaced by a link that works once" {
+  with_server(() => {
+    code = mailed_code("chief", () => {
+      expect anonymous().post("/api/forgot", `{"email":"chief@example.com"}`).status() == 202
+    })
+
+    expect set_password(code, "a new password").status() == 204
+    expect set_password(code, "another password").status() == 403
+    expect try_log_in("chief", "chief password").status() == 401
+    expect try_log_in("chief", "a new password").status() == 204
+  })
+}
