@@ -8,6 +8,7 @@ import server/saved_state { Tx }
 import server/verbs { Verbs }
 import ./agency { Agency, AgencyName, Holidays, WorkingDays, ZoneName }
 import ./filing { Countdown, Entry }
+import ./reminders
 import ./state { State, database }
 
 pub fn add_routes(edit router: http.Router<Text>) {
@@ -101,6 +102,12 @@ fn update(editor: Staff<Text>, request: Request, id: Str, wanted: AgencyEdit) ->
     (old_day, new_day) = (old_agency.at(tx.now), agency.at(tx.now))
     for (filing_id, filing) in state.pending_with(id) {
       (was, is_now) = (filing.countdown(old_day), filing.countdown(new_day))
+
+      // A reminder that's still waiting may have moved, even if the deadline hasn't.
+      if is_now.deadline != was.deadline or state.reminders.has(filing_id) {
+        reminders.schedule(edit state, filing_id, new_day, is_now)
+      }
+
       if is_now.days_left <= was.days_left { continue }
       if not wanted.record_extensions { fail needs_extensions() }
       _ = state.filings.update(

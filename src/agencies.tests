@@ -27,6 +27,7 @@ test "an agency with a bad field is refused" {
     chief = log_in("chief")
     for (field, agency) in [
       ("name", TestAgency { name: " " }),
+      ("name", TestAgency { name: "City\nClerk" }),
       ("time_zone", TestAgency { time_zone: "Mars/Olympus" }),
       ("closes_at", TestAgency { closes_at: "25:00" }),
       ("days_to_answer", TestAgency { days_to_answer: 0 }),

@@ -4,8 +4,10 @@ import tzdata
 import zone
 import ./calendar { Calendar, Day }
 
+// A name goes in a mail's subject, which can't have a line break.
 pub type AgencyName = Text
-  where not it.is_blank() and it.char_count() <= 200, "must have 1 to 200 characters"
+  where not it.is_blank() and it.char_count() <= 200 and it.bytes.all(b => b >= ' ' and b != 127),
+    "must be one line of 1 to 200 characters"
 
 pub type ZoneName = Text
   where tzdata.load(it) is not none, "must name a time zone, such as America/Chicago"
@@ -26,10 +28,11 @@ pub fn zone_named(name: Str) -> zone.Zone {
   tzdata.load(name) else panic("a zone's name is checked before it's saved")
 }
 
-// An agency's calendar, and the day that it is there.
-pub data AgencyDay { calendar: Calendar, today: Day }
+// An agency's calendar and time zone, and the day that it is there.
+pub data AgencyDay { calendar: Calendar, zone: zone.Zone, today: Day }
 
 pub fn Agency.at(self, now: Moment) -> AgencyDay {
-  today = zone_named(@time_zone).to_local(now).date
-  AgencyDay { calendar: Calendar.of(@holidays), today: today.day_number() }
+  local_zone = zone_named(@time_zone)
+  today = local_zone.to_local(now).date
+  AgencyDay { calendar: Calendar.of(@holidays), zone: local_zone, today: today.day_number() }
 }

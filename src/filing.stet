@@ -110,7 +110,7 @@ pub fn Filing.countdown(self, agency: AgencyDay) -> Countdown {
   claim result.days_left == agency.calendar.days_left(agency.today, result.deadline)
   claim result.is_overdue() == (agency.today > result.deadline)
 
-  AgencyDay { calendar, today } = agency
+  AgencyDay { calendar, today, .. } = agency
   received = calendar.receipt_day(@delivered_on.day_number(), @delivered_at, @closes_at)
   deadline = calendar.working_days_after(received, @days_allowed())
   Countdown { received, deadline, days_left: calendar.days_left(today, deadline) }

@@ -13,6 +13,7 @@ import ./accounts
 import ./agencies
 import ./mailing { Mailing }
 import ./people
+import ./reminders
 import ./requests
 import ./state { Role, database, store_options }
 
@@ -21,6 +22,7 @@ fn add_routes(edit router: http.Router<Text>, mail_settings: Mailing) {
   people.add_routes(edit router)
   agencies.add_routes(edit router)
   requests.add_routes(edit router)
+  reminders.add_work(edit router, mail_settings)
   router.health("/healthz", () => true)
 }
 

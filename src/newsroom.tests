@@ -118,7 +118,7 @@ pub fn new_request(reporter: TestClient, agency_id: Str, delivered_at: Str = "")
 }
 
 // Sets the server's clock, which passes weeks much faster than waiting does.
-pub fn set_clock(to: Str) {
+pub fn set_clock(to: Str, early_by: Duration = 0s) {
   moment = time.parse(to) else panic("that's a time")
-  scenarios.move_clock(moment - Moment.from_ms(scenarios.checkpoint().at))
+  scenarios.move_clock(moment - early_by - Moment.from_ms(scenarios.checkpoint().at))
 }

@@ -5,8 +5,9 @@ import time
 import zone
 import server/http { Created, Reply, Request, Response, SignedIn }
 import server/verbs { Verbs }
-import ./agency { WorkingDays, zone_named }
+import ./agency { WorkingDays }
 import ./filing { Entry, Event, Filing, Method, Note, Refusal, Subject }
+import ./reminders
 import ./state { database }
 import ./views { RequestDetails }
 
@@ -54,7 +55,8 @@ fn create(caller: SignedIn<Text>, request: Request, new: NewRequest) -> Response
   database.write(request, caller, (state, tx) => {
     agency =
       error.check_field("agency_id", state.agencies.get(new.agency_id), "must be an agency's id")
-    delivered = delivery_time(new.delivered_at, zone_named(agency.time_zone), tx.now)
+    day = agency.at(tx.now)
+    delivered = delivery_time(new.delivered_at, day.zone, tx.now)
     filing = Filing {
       agency_id: new.agency_id,
       subject: new.subject,
@@ -68,6 +70,7 @@ fn create(caller: SignedIn<Text>, request: Request, new: NewRequest) -> Response
 
     id = tx.new_id()
     state.filings.insert(id, filing)
+    reminders.schedule(edit state, id, day, filing.countdown(day))
     Created(views.details(state, tx.members, tx.now, id)).respond()
   })
 }
@@ -103,6 +106,13 @@ fn record(caller: SignedIn<Text>, request: Request, id: Str, event: Event, note:
     }
 
     state.filings.put(id, filing)
+    if not filing.is_pending() {
+      state.reminders.remove(id)
+    } else if event is :extended(_) {
+      day = state.agency(filing.agency_id).at(tx.now)
+      reminders.schedule(edit state, id, day, filing.countdown(day))
+    }
+
     http.json_of(200, views.details(state, tx.members, tx.now, id))
   })
 }

@@ -29,9 +29,17 @@ pub FilingIndexes is store.Indexes<Text, Filing> {
   }
 }
 
+pub data ReminderIndexes { due: store.Due }
+
+pub ReminderIndexes is store.Indexes<Text, Moment> {
+  fn add_keys(edit self, _id: Text, at: Moment) { @due.add(at) }
+}
+
 pub type State {
   pub agencies: store.Table<Text, Agency, store.InMemory, AgencyIndexes> = store.Table(),
   pub filings: store.Table<Text, Filing, store.InMemory, FilingIndexes> = store.Table(),
+  // When to remind each request's reporter, by the request's id.
+  pub reminders: store.Table<Text, Moment, store.InMemory, ReminderIndexes> = store.Table(),
 }
 
 pub State is store.Tables
@@ -55,7 +63,8 @@ pub State is saved_state.Stored {
   keeps_jobs = true
 
   fn rules(before: State, after: State, edit tx: Tx) {
-    State { agencies, filings } = after  // A new table won't compile until it's listed here.
+    // A new table won't compile until it's listed here.
+    State { agencies, filings, reminders: _ } = after
 
     by_editor = agencies.all_changes(before.agencies, (_, _, _) => tx.role >= Role.editor.rank)
     tx.guard_rule("only an editor can change an agency", by_editor)

@@ -1,0 +1,136 @@
+import server/scenarios {
+  Checkpoint, becomes_true, checkpoint, consistently, last_as_reply, power_loss, set_peer, start,
+  wait,
+}
+import ./agency { AgencyName }
+import ./filing { Subject }
+import ./newsroom {
+  TestAgency, edit_agency, hire, log_in, new_agency, new_request, no_access, person_path, set_clock,
+  with_server,
+}
+
+with scenarios
+
+fn mail_count(since: Checkpoint) -> Int { since.outgoing_calls("MAIL").size }
+
+// Checks that no mail has gone by a few seconds before this time, and that just one goes then.
+fn expect_mail_at(since: Checkpoint, at: Str) -> scenarios.Reply {
+  set_clock(at, early_by: 10s)
+  expect consistently(8s, () => mail_count(since) == 0)
+  expect becomes_true(8s, () => mail_count(since) == 1)
+  expect consistently(10s, () => mail_count(since) == 1)
+  last_as_reply(since.outgoing_calls("MAIL"))
+}
+
+test "the reporter is mailed two working days before the deadline, and again after an extension" {
+  with_server(() => {
+    chief = log_in("chief")
+    ann = hire(chief, "ann")
+    since = checkpoint()
+    path = new_request(ann, new_agency(chief, TestAgency { holidays: ["2027-03-05"] }))
+
+    first = expect_mail_at(since, "2027-03-04T00:00:00-05:00")
+    expect since.outgoing_calls("MAIL ann@example.com").size == 1
+    expect first.header("subject") == "2 working days left: your request to City Clerk"
+    expect first.contains("Tue 9 Mar 2027")
+      and first.contains("http://localhost:8090{path.trim_prefix("/api")}")
+
+    extended = checkpoint()
+    _ = chief.post("{path}/acknowledge", `{}`)
+    _ = chief.post("{path}/extend", `{"days":6}`)
+    expect expect_mail_at(extended, "2027-03-15T00:00:00-04:00").contains("Wed 17 Mar 2027")
+  })
+}
+
+test "a reminder follows the agency's calendar as it's edited" {
+  (edited, at) = each(
+    (TestAgency { holidays: ["2027-03-08"] }, "2027-03-04T00:00:00-05:00"),
+    (TestAgency { holidays: ["2027-03-02"] }, "2027-03-05T00:00:00-05:00"),
+    (TestAgency { time_zone: "Europe/Paris" }, "2027-03-04T00:00:00+01:00"),
+  )
+
+  with_server(() => {
+    chief = log_in("chief")
+    (since, clerk) = (checkpoint(), new_agency(chief))
+    _ = new_request(chief, clerk)
+    expect edit_agency(chief, clerk, 1, edited).status() == 200
+    _ = expect_mail_at(since, at)
+
+    // An edit that leaves the deadline alone doesn't send it again.
+    expect edit_agency(chief, clerk, 2, TestAgency { ..edited, name: "Mayor" }).status() == 200
+    expect consistently(10s, () => mail_count(since) == 1)
+  })
+}
+
+test "a request that's entered late is mailed about at once, unless it's overdue" {
+  with_server(() => {
+    chief = log_in("chief")
+    (since, clerk) = (checkpoint(), new_agency(chief))
+    _ = new_request(chief, clerk, "2027-02-19T09:00")
+    _ = new_request(chief, clerk, "2027-02-22T09:00")
+    wait(20s)
+    expect mail_count(since) == 1
+    expect last_as_reply(since.outgoing_calls("MAIL")).header("subject").starts_with("Due today")
+  })
+}
+
+test "there's no mail about a closed request, or to someone who has left" {
+  with_server(() => {
+    chief = log_in("chief")
+    (ann, clerk) = (hire(chief, "ann"), new_agency(chief))
+    since = checkpoint()
+    _ = new_request(ann, clerk)
+    _ = chief.put(person_path(chief, "ann"), no_access)
+    _ = chief.post("{new_request(chief, clerk)}/answer", `{}`)
+    pending = new_request(chief, clerk)
+    expect expect_mail_at(since, "2027-03-04T00:00:00-05:00").contains(pending.trim_prefix("/api"))
+  })
+}
+
+test "a reminder outlasts a relay's outage and a power failure, unless it's no longer wanted" {
+  with_server(() => {
+    chief = log_in("chief")
+    clerk = new_agency(chief)
+    (waiting, answered, extended) =
+      (new_request(chief, clerk), new_request(chief, clerk), new_request(chief, clerk))
+    set_peer("smtp", :down)
+    set_clock("2027-03-04T12:00:00Z")
+    wait(20s)
+    _ = chief.post("{answered}/answer", `{}`)
+    _ = chief.post("{extended}/extend", `{"days":10}`)
+    power_loss()
+
+    since = checkpoint()
+    set_peer("smtp", :ok)
+    start([])
+    wait(5m)
+    expect mail_count(since) == 1
+    expect last_as_reply(since.outgoing_calls("MAIL")).contains(waiting.trim_prefix("/api"))
+  })
+}
+
+test "whatever fails as it comes due, the reminder is sent" {
+  with_server(() => {
+    chief = log_in("chief")
+    since = checkpoint()
+    _ = new_request(chief, new_agency(chief))
+    set_clock("2027-03-04T00:00:00-05:00", early_by: 3s)
+    simulate(() => wait(8s))
+    expect becomes_true(20m, () => mail_count(since) >= 1)
+  })
+}
+
+test "no agency's name or subject makes a mail that can't be sent" (
+  name: AgencyName,
+  subject: Subject,
+  request: RequestView,
+) {
+  address = smtp.Address.parse("ann@example.com") else panic("that's an address")
+  mailing = Mailing { sender: address, site: "http://localhost" }
+  message(
+    mailing,
+    address,
+    RequestView { ..request, id: "1", time_zone: "UTC", agency: name, subject },
+    2,
+  ).validate()
+}
