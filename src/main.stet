@@ -11,6 +11,7 @@ import server/members
 import server/saved_state
 import ./accounts
 import ./agencies
+import ./board
 import ./mailing { Mailing }
 import ./people
 import ./reminders
@@ -22,6 +23,7 @@ fn add_routes(edit router: http.Router<Text>, mail_settings: Mailing) {
   people.add_routes(edit router)
   agencies.add_routes(edit router)
   requests.add_routes(edit router)
+  board.add_routes(edit router)
   reminders.add_work(edit router, mail_settings)
   router.health("/healthz", () => true)
 }

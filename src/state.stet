@@ -13,11 +13,12 @@ pub table Role | rank: Int {
   chief        | 2
 }
 
-pub data AgencyIndexes { name: store.Index<Text> }
+pub data AgencyIndexes { name: store.Index<Text>, time_zone: store.Index<Text> }
 
 pub AgencyIndexes is store.Indexes<Text, Agency> {
   fn add_keys(edit self, _id: Text, agency: Agency) {
     @name.add_unique(unicode.name_key(agency.name))
+    @time_zone.add(agency.time_zone)
   }
 }
 
@@ -40,6 +41,7 @@ pub type State {
   pub filings: store.Table<Text, Filing, store.InMemory, FilingIndexes> = store.Table(),
   // When to remind each request's reporter, by the request's id.
   pub reminders: store.Table<Text, Moment, store.InMemory, ReminderIndexes> = store.Table(),
+  pub readonly revision: Int = 0,  // It goes up whenever an agency or a request changes.
 }
 
 pub State is store.Tables
@@ -62,9 +64,15 @@ pub State is saved_state.Stored {
   keeps_members = true
   keeps_jobs = true
 
+  fn add_to_change(before: State, edit after: State, edit _tx: Tx) {
+    is_unchanged = after.agencies.all_changes(before.agencies, (_, _, _) => false)
+      and after.filings.all_changes(before.filings, (_, _, _) => false)
+    if not is_unchanged { after.revision += 1 }
+  }
+
   fn rules(before: State, after: State, edit tx: Tx) {
     // A new table won't compile until it's listed here.
-    State { agencies, filings, reminders: _ } = after
+    State { agencies, filings, reminders: _, revision: _ } = after
 
     by_editor = agencies.all_changes(before.agencies, (_, _, _) => tx.role >= Role.editor.rank)
     tx.guard_rule("only an editor can change an agency", by_editor)
@@ -95,6 +103,12 @@ pub State is saved_state.Stored {
       "there are at most 5,000 agencies",
       agencies.size() <= 5_000,
       message: "There's no room for more than 5,000 agencies.",
+    )
+
+    tx.guard_rule(
+      "at most 10,000 requests are pending",
+      filings.all_by(it => it.pending_with).count() <= 10_000,
+      message: "There's no room for more than 10,000 pending requests.",
     )
   }
 }

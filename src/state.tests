@@ -82,3 +82,12 @@ test "there are at most 5,000 agencies" {
   expect is_allowed(:editor, state => add_agencies(edit state, 4_999))
   expect not is_allowed(:editor, state => add_agencies(edit state, 5_000))
 }
+
+fn add_filings(edit state: State, count: Int) {
+  for i in 0..count { state.filings.insert("{i}", filing_with("clerk")) }
+}
+
+test "at most 10,000 requests are pending" {
+  expect is_allowed(:reporter, state => add_filings(edit state, 9_999))
+  expect not is_allowed(:reporter, state => add_filings(edit state, 10_000))
+}

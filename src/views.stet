@@ -30,6 +30,10 @@ pub data RequestView {
 
 pub RequestView is Json
 
+pub fn RequestView.pending_days_left(self) -> Int {
+  @days_left else panic("only a pending request is on the board")
+}
+
 pub data RequestDetails { request: RequestView, history: List<EntryView> }
 pub RequestDetails is Json
 
@@ -83,4 +87,19 @@ pub fn details(state: State, people: Members, now: Moment, id: Str) -> RequestDe
     request: request(id, filing, agency, agency.at(now), people),
     history: filing.history.map(entry => entry_view(entry, people)),
   }
+}
+
+// The pending requests, with the most urgent first.
+pub fn pending(state: State, people: Members, now: Moment) -> List<RequestView> {
+  var rows = List<RequestView>()
+  for (agency_id, agency) in state.agencies.all().to_list() {
+    filings = state.pending_with(agency_id)
+    if filings.is_empty() { continue }
+
+    day = agency.at(now)
+    for (id, filing) in filings { rows.push(request(id, filing, agency, day, people)) }
+  }
+
+  rows.sort_by(row => (row.pending_days_left(), row.deadline, row.id[..]))
+  rows
 }
