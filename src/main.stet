@@ -12,6 +12,8 @@ import server/saved_state
 import ./accounts
 import ./agencies
 import ./board
+import ./board_pages
+import ./layout
 import ./mailing { Mailing }
 import ./people
 import ./reminders
@@ -24,6 +26,8 @@ fn add_routes(edit router: http.Router<Text>, mail_settings: Mailing) {
   agencies.add_routes(edit router)
   requests.add_routes(edit router)
   board.add_routes(edit router)
+  layout.add_routes(edit router)
+  board_pages.add_routes(edit router)
   reminders.add_work(edit router, mail_settings)
   router.health("/healthz", () => true)
 }

@@ -16,7 +16,7 @@ import ./state { State, database }
 import ./views { RequestView }
 import ./wording
 
-const notice_days = 2
+pub const notice_days = 2
 
 // Each job's owner and value are both the request's id.
 data Mails {}
