@@ -47,7 +47,7 @@ pub data AgencyView {
 
 pub AgencyView is Json
 
-fn view_of(id: Str, agency: Agency) -> AgencyView {
+pub fn view_of(id: Str, agency: Agency) -> AgencyView {
   Agency { name, time_zone, closes_at, days_to_answer, holidays, version } = agency
   AgencyView { id, name, time_zone, closes_at, days_to_answer, holidays, version }
 }

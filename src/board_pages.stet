@@ -1,16 +1,21 @@
 // The pages that reporters use.
 import markup
+import zone
 import server/http { IfSignedIn, Request, Response }
 import server/verbs { Verbs }
 import ./agencies { AgencyView }
+import ./agency { zone_named }
 import ./filing { Method }
-import ./layout { Page }
+import ./layout { Page, option }
 import ./reminders { notice_days }
 import ./state { database }
-import ./views { RequestView }
+import ./views { EntryView, RequestDetails, RequestView }
 import ./wording
 
-pub fn add_routes(edit router: http.Router<Text>) { router.read("GET /", board_page) }
+pub fn add_routes(edit router: http.Router<Text>) {
+  router.read("GET /", board_page)
+  router.read("GET /requests/:id", request_page)
+}
 
 fn board_page(visitor: IfSignedIn<Text>, request: Request) -> Response {
   (now, people) = (Clock.now(), database.members())
@@ -50,8 +55,6 @@ fn countdown_cell(days_left: Int) -> Html {
   "<td class='countdown'>{words}</td>"
 }
 
-fn option(value: Str, label: Str) -> Html { "<option value='{value}'>{label}</option>" }
-
 fn entry_form(known: [AgencyView]) -> Html {
   if known.is_empty() {
     return "<p>An editor has to add an agency before you can enter a request.</p>"
@@ -72,5 +75,81 @@ fn entry_form(known: [AgencyView]) -> Html {
         <button>Enter</button><output></output>
       </form>
     </details>
+    """
+}
+
+fn request_page(visitor: IfSignedIn<Text>, id: Str) -> Response {
+  layout.show(visitor, :reporter, () => {
+    details = views.details(database.state(), database.members(), Clock.now(), id)
+    content: Html = "{layout.live(facts(details))}{record_forms(details.request)}"
+    Page { title: details.request.subject, content }
+  })
+}
+
+fn facts(details: RequestDetails) -> Html {
+  RequestDetails { request, history } = details
+  standing: Html = if request.days_left is some(days) {
+    countdown_cell(days)
+  } else {
+    "<td>Stopped</td>"
+  }
+
+  delivered_at = wording.clock(request.delivered_at.time)
+  agency_zone = zone_named(request.time_zone)
+  entries = history.map(entry => history_row(entry, agency_zone))
+  """
+    <table>
+      <tr><th>Countdown</th>{standing}</tr>
+      <tr><th>Status</th><td>{request.status.name}</td></tr>
+      <tr><th>Agency</th><td>{request.agency} ({request.time_zone})</td></tr>
+      <tr><th>Reporter</th><td>{request.reporter}</td></tr>
+      <tr><th>Delivered</th><td>{wording.date(request.delivered_at.date)} at {delivered_at}, by {request.method.title}</td></tr>
+      <tr><th>Counts as received</th><td>{wording.date(request.received_on)}</td></tr>
+      <tr><th>Deadline</th><td>{wording.date(request.deadline)}</td></tr>
+    </table>
+    <h2>History</h2>
+    <table>{entries}</table>
+    """
+}
+
+fn history_row(entry: EntryView, agency_zone: zone.Zone) -> Html {
+  what = match entry.event {
+    :acknowledged => "Acknowledged"
+    :extended =>
+      "Extended by {wording.working_days(entry.days else panic("an extension has days"))}"
+    :extended_by_calendar => "Extended by a correction of the agency's calendar"
+    :answered => "Answered"
+    :withdrawn => "Withdrawn"
+  }
+
+  at = agency_zone.format("%-d %b %Y, %H:%M %Z", entry.at)
+  "<tr><td>{at}</td><td>{what}<small>{entry.note}</small></td><td>{entry.by}</td></tr>"
+}
+
+fn record_forms(request: RequestView) -> Html {
+  if request.days_left is none { return "" }
+  days: Html =
+    `<label>Working days <input name="days" type="number" min="1" max="1000" required></label>`
+  acknowledge: Html = if request.status is :filed {
+    record_form(request.id, "acknowledge", "Record an acknowledgment")
+  } else {
+    ""
+  }
+
+  Html.join([
+    "<h2>What has happened?</h2>",
+    acknowledge,
+    record_form(request.id, "extend", "Record an extension", days),
+    record_form(request.id, "answer", "Record the answer"),
+    record_form(request.id, "withdraw", "Withdraw the request"),
+  ])
+}
+
+fn record_form(id: Str, verb: Str, label: Str, fields: Html = "") -> Html {
+  """
+    <form method="post" action="/api/requests/{id}/{verb}">
+      <label>Note <input name="note" size="40" maxlength="1000"></label>{fields}
+      <button>{label}</button><output></output>
+    </form>
     """
 }

@@ -1,5 +1,5 @@
 import server/scenarios { anonymous }
-import ./newsroom { TestAgency, enter, log_in, new_agency, set_clock, with_server }
+import ./newsroom { TestAgency, enter, log_in, new_agency, new_request, set_clock, with_server }
 
 with scenarios
 
@@ -34,5 +34,25 @@ test "a stranger is asked to sign in, and sees no request" {
         expect stranger.get(path).status() == 200
       }
     }
+  })
+}
+
+test "a request's page shows its history, and offers what can still be recorded" {
+  with_server(() => {
+    chief = log_in("chief")
+    api = new_request(chief, new_agency(chief), "2027-02-26T17:30")
+    path = api.trim_prefix("/api")
+    expect chief.get(path).contains("Fri 26 Feb 2027 at 17:30, by email")
+    for verb in ["acknowledge", "extend", "answer", "withdraw"] {
+      expect chief.get(path).contains(`action="` + "{api}/{verb}")
+    }
+
+    _ = chief.post("{api}/extend", `{"days":3,"note":"Many records"}`)
+    expect chief.get(path).contains("Extended by 3 working days<small>Many records")
+    expect chief.get(path).contains("8 working days left")
+
+    _ = chief.post("{api}/answer", `{}`)
+    expect chief.get(path).contains("Answered") and not chief.get(path).contains("{api}/extend")
+    expect anonymous().get(path).status() == 401
   })
 }

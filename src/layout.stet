@@ -40,6 +40,10 @@ pub fn live(content: Html) -> Html {
     """
 }
 
+pub fn option(value: Str, label: Str, is_selected: Bool = false) -> Html {
+  "<option value='{value}' selected={is_selected}>{label}</option>"
+}
+
 fn document(title: Str, navigation: Html, content: Html) -> Html {
   """
     <!doctype html>
@@ -56,7 +60,12 @@ fn document(title: Str, navigation: Html, content: Html) -> Html {
 }
 
 fn menu(is_editor: Bool) -> Html {
-  for_editors: Html = if is_editor { `<a href="/api/requests.csv">Export</a>` } else { "" }
+  for_editors: Html = if is_editor {
+    `<a href="/agencies">Agencies</a> <a href="/people">People</a> <a href="/api/requests.csv">Export</a>`
+  } else {
+    ""
+  }
+
   """
     <nav>
       <a href="/">Board</a> {for_editors}

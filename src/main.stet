@@ -13,6 +13,7 @@ import ./accounts
 import ./agencies
 import ./board
 import ./board_pages
+import ./editor_pages
 import ./layout
 import ./mailing { Mailing }
 import ./people
@@ -28,6 +29,7 @@ fn add_routes(edit router: http.Router<Text>, mail_settings: Mailing) {
   board.add_routes(edit router)
   layout.add_routes(edit router)
   board_pages.add_routes(edit router)
+  editor_pages.add_routes(edit router)
   reminders.add_work(edit router, mail_settings)
   router.health("/healthz", () => true)
 }

@@ -2,15 +2,22 @@
 import time
 import zone
 
-pub fn days_left(days: Int) -> Text {
-  if days < 0 {
-    return "Overdue by {(-days).with_noun("working day", "working days")}"
-  }
+pub fn working_days(count: Int) -> Text { count.with_noun("working day", "working days") }
 
-  if days == 0 { "Due today" } else { "{days.with_noun("working day", "working days")} left" }
+pub fn days_left(days: Int) -> Text {
+  if days < 0 { return "Overdue by {working_days(-days)}" }
+  if days == 0 { "Due today" } else { "{working_days(days)} left" }
 }
 
 pub fn date(day: time.Date) -> Text { zone.format("%a %-d %b %Y", day.start_of_day()) }
+
+pub fn clock(at: time.TimeOfDay) -> Text {
+  if at.second == 0 and at.ms == 0 {
+    "{at.hour.zero_pad(2)}:{at.minute.zero_pad(2)}"
+  } else {
+    "{at}"
+  }
+}
 
 expect [2, 1, 0, -1].map(days => days_left(days))
   == ["2 working days left", "1 working day left", "Due today", "Overdue by 1 working day"]
