@@ -56,10 +56,10 @@ pub fn hire(editor: TestClient, name: Str, role: Str = "reporter") -> TestClient
 }
 
 pub fn person_path(editor: TestClient, name: Str) -> Text {
-  list = json.parse(editor.get("/api/people").body)
-  for person in list.at("people").items() {
-    if person.at("email").text() == "{name}@example.com" {
-      return "/api/people/{person.at("id").text()}"
+  list = editor.get("/api/people")
+  for i in 0..list.int_at("people.size") {
+    if list.text_at("people.{i}.email") == "{name}@example.com" {
+      return "/api/people/{list.text_at("people.{i}.id")}"
     }
   }
 
