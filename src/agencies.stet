@@ -14,7 +14,9 @@ import ./state { State, database }
 pub fn add_routes(edit router: http.Router<Text>) {
   router.read("GET /api/agencies", list)
   router.write("POST /api/agencies", create)
-  router.write("PUT /api/agencies/:id", update)
+
+  // An edit works out each of the agency's pending deadlines again, in one change.
+  router.with(http.Options { cpu: 10s }, group => group.write("PUT /api/agencies/:id", update))
 }
 
 data AgencyDetails is Json {
@@ -58,8 +60,8 @@ pub fn by_name(state: State) -> List<AgencyView> {
 
 data AgencyList is Json { agencies: List<AgencyView> }
 
-fn list(_: SignedIn<Text>, request: Request) -> AgencyList {
-  database.read(request, state => AgencyList { agencies: by_name(state) })
+fn list(_: SignedIn<Text>, request: Request) -> Response {
+  database.read(request, state => http.json_of(200, AgencyList { agencies: by_name(state) }))
 }
 
 fn save(edit state: State, id: Str, agency: Agency) {

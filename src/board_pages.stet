@@ -3,12 +3,11 @@ import markup
 import zone
 import server/http { IfSignedIn, Request, Response }
 import server/verbs { Verbs }
-import ./agencies { AgencyView }
 import ./agency { zone_named }
 import ./filing { Method }
 import ./layout { Page, option }
 import ./reminders { notice_days }
-import ./state { database }
+import ./state { State, database }
 import ./views { EntryView, RequestDetails, RequestView }
 import ./wording
 
@@ -21,7 +20,7 @@ fn board_page(visitor: IfSignedIn<Text>, request: Request) -> Response {
   (now, people) = (Clock.now(), database.members())
   layout.show(visitor, :reporter, () => database.read(request, state => {
     board = layout.live(pending_table(views.pending(state, people, now)))
-    Page { title: "Pending requests", content: "{entry_form(agencies.by_name(state))}{board}" }
+    Page { title: "Pending requests", content: "{entry_form(state)}{board}" }
   }))
 }
 
@@ -55,12 +54,16 @@ fn countdown_cell(days_left: Int) -> Html {
   "<td class='countdown'>{words}</td>"
 }
 
-fn entry_form(known: [AgencyView]) -> Html {
-  if known.is_empty() {
+fn entry_form(state: State) -> Html {
+  if state.agencies.size() == 0 {
     return "<p>An editor has to add an agency before you can enter a request.</p>"
   }
 
-  agency_options = known.map(agency => option(agency.id, "{agency.name} ({agency.time_zone})"))
+  agency_options = state.agencies.all_by(it => it.name).map(row => {
+    agency = row.value()
+    option(row.key(), "{agency.name} ({agency.time_zone})")
+  })
+
   method_options = Method.all.map(method => option(method.name, method.title))
   """
     <details>

@@ -92,10 +92,11 @@ pub fn details(state: State, people: Members, now: Moment, id: Str) -> RequestDe
 // The pending requests, with the most urgent first.
 pub fn pending(state: State, people: Members, now: Moment) -> List<RequestView> {
   var rows = List<RequestView>()
-  for (agency_id, agency) in state.agencies.all().to_list() {
+  for agency_id in state.agencies.all().keys() {
     filings = state.pending_with(agency_id)
     if filings.is_empty() { continue }
 
+    agency = state.agency(agency_id)
     day = agency.at(now)
     for (id, filing) in filings { rows.push(request(id, filing, agency, day, people)) }
   }
