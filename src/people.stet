@@ -37,7 +37,10 @@ pub fn by_email(people: Members) -> List<Person> {
   people.list().items.map(member => person_for(member)).sorted_by(person => person.email[..])
 }
 
-data Invitation is Json { email: Text, role: Role }
+// Nobody outranks a chief, so one who was made by mistake could never be undone.
+type GivenRole = Role where it is not :chief, "must be reporter or editor"
+
+data Invitation is Json { email: Text, role: GivenRole }
 
 fn invite(editor: Staff<Text>, request: Request, invitation: Invitation) -> Response {
   database.write(request, editor, (_, tx) => {
@@ -47,7 +50,7 @@ fn invite(editor: Staff<Text>, request: Request, invitation: Invitation) -> Resp
   })
 }
 
-data Access is Json { role: Role, has_access: Bool }
+data Access is Json { role: GivenRole, has_access: Bool }
 
 // Someone who leaves is disabled and not removed, so that the requests' histories still name them.
 fn update(editor: Staff<Text>, request: Request, id: Str, access: Access) -> Response {

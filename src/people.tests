@@ -21,7 +21,7 @@ test "only the chief can change an editor, and nobody can change the chief" {
   with_server(() => {
     chief = log_in("chief")
     (eve, ed) = (hire(chief, "eve", "editor"), hire(chief, "ed", "editor"))
-    expect newsroom.invite(eve, "bo", "chief").status() == 403
+    expect [eve, chief].all(it => newsroom.invite(it, "bo", "chief").text_at("field") == "role")
     expect eve.put(person_path(eve, "ed"), no_access).status() == 403
     expect chief.put(person_path(chief, "chief"), no_access).status() == 403
 
