@@ -22,3 +22,24 @@
 5. Its reporter is mailed two working days before the deadline, even if the server restarts.
 6. What was recorded about a request is never lost or rewritten.
 7. Only the newsroom sees its requests, and only editors change agencies or export the list.
+
+## Other rules
+
+- A delivery at exactly the closing time is in time. One in the future, or before 1970, is refused.
+- Days left are working days, so the count stands still on weekends and holidays. It's 0 on the
+  deadline day, and -1 ("overdue by 1") from the end of that day until the end of the next working day.
+- Before the day of receipt, the count includes that day, so it's one more than the stated number.
+- Countdowns follow the machine's clock, so setting that back over a midnight sets them back too.
+- A request keeps the closing time and the number of days that its agency had when it was entered.
+  Holidays and the time zone are always the agency's present ones.
+- An extension counts from the old deadline, even if that has passed. An acknowledgment moves nothing.
+- Anyone in the newsroom can record something on any request, and the history names them.
+- An answered or withdrawn request leaves the board for good, and stays at its own address. To mend
+  a mistake, withdraw the request if it's pending, and enter it again with its real delivery time.
+- A reminder goes at the agency's midnight, as its day begins, or at once if that has passed. Each
+  new deadline gets one, unless it's already overdue when it's entered or extended.
+- No reminder goes to someone who has lost access, and nobody gets it in their place.
+- A reminder is tried for three days while the relay is down, and may arrive twice after a crash.
+- Only the chief can demote or shut out an editor. Agencies and accounts are never removed.
+- There can be 10,000 pending requests, 5,000 agencies and 1,000 holidays for each. A request can
+  have 100 extensions of up to 1,000 working days, and 2,500 working days in all.
