@@ -58,6 +58,10 @@ fn Filing.extension_count(self) -> Int { @history.count(entry => entry.event is 
 
 // The working days from receipt to the deadline.
 pub fn Filing.days_allowed(self) -> Int {
+  claim result
+    == @days_to_answer
+      + @history.sum(entry => if entry.event is :extended(days) { days } else { 0 })
+
   @days_to_answer + @history.sum(entry => entry.event.added_days())
 }
 
