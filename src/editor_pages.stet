@@ -52,7 +52,7 @@ fn agency_page(visitor: IfSignedIn<Text>, id: Str) -> Response {
     content: Html = """
       <p>Holidays and the time zone apply to every request. The closing time and the working days
         apply to the requests that are entered from now on.</p>
-      <form method="post" action="/api/agencies/{id}" data-method="PUT" data-then="/agencies" class="stacked">
+      <form method="post" action="/api/agencies/{id}" data-method="PUT" autocomplete="off" data-then="/agencies" class="stacked">
         {agency_fields(agency)}
         <input name="version" type="number" value="{agency.version}" hidden>
         <label class="check"><input name="record_extensions" type="checkbox">
@@ -107,7 +107,7 @@ fn person_row(person: Person) -> Html {
   """
     <tr>
       <td>{person.email}<small>{progress}</small></td>
-      <td><form method="post" action="/api/people/{person.id}" data-method="PUT">
+      <td><form method="post" action="/api/people/{person.id}" data-method="PUT" autocomplete="off">
         <select name="role" aria-label="Role">{role_options(person.role)}</select>
         <label class="check"><input name="has_access" type="checkbox" checked={person.has_access}> Has access</label>
         <button>Save</button><output></output>
