@@ -134,6 +134,7 @@ pub proof fn only_extensions_add_days(
   require every entry in added { not entry.event.is_extension() }
   claim after.countdown(later).days_left <= before.countdown(earlier).days_left
 
+  // The deadline is the same for both, so only the date differs.
   time_never_adds_days(
     later.calendar,
     earlier.today,
