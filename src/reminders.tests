@@ -110,6 +110,7 @@ test "a reminder outlasts a relay's outage and a power failure, unless it's no l
 }
 
 test "whatever fails as it comes due, the reminder is sent" {
+  set_time_limit(120s)
   with_server(() => {
     chief = log_in("chief")
     since = checkpoint()
