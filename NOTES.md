@@ -11,6 +11,10 @@
    doesn't. For a letter, the reporter enters when it reached the agency.
 3. **Is every agency's weekend Saturday and Sunday?** It's taken to be, on the agency's own clock,
    since the spec doesn't list weekends among the things that editors keep.
+4. **Does correcting a time zone move a delivery that was typed on the agency's clock?** It doesn't:
+   18:00 stays 18:00. One that was entered with an offset, or as "now", is a moment, and is read
+   again in the new zone. The first release didn't save which kind a delivery was, so those that it
+   saved all stay as they read.
 
 ## Rules that must always hold
 

@@ -76,6 +76,33 @@ test "an edit that adds days has to be confirmed, and is recorded as an extensio
   })
 }
 
+test "a corrected time zone decides the day of receipt" {
+  with_server(() => {
+    set_clock("2027-01-05T23:00:00Z")
+    chief = log_in("chief")
+    clerk = new_agency(chief)
+    paths =
+      ["2027-01-05T23:00:00Z", "", "2027-01-05T18:00"].map(at => new_request(chief, clerk, at))
+    expect paths.all(path => chief.get(path).text_at("request.received_on") == "2027-01-06")
+
+    los_angeles = TestAgency { time_zone: "America/Los_Angeles" }
+    expect edit_agency(chief, clerk, 1, los_angeles).status() == 200
+    for path in paths[..2] {
+      shown = chief.get(path)
+      expect shown.text_at("request.delivered_at").starts_with("2027-01-05T15:00:")
+      expect shown.text_at("request.received_on") == "2027-01-05"
+      expect shown.text_at("request.deadline") == "2027-01-12"
+    }
+
+    // This one was entered as what the agency's own clock showed.
+    expect chief.get(paths[2]).text_at("request.delivered_at") == "2027-01-05T18:00:00"
+    expect chief.get(paths[2]).text_at("request.received_on") == "2027-01-06"
+
+    // Going back makes the first two late again, which gives them a day.
+    expect edit_agency(chief, clerk, 2, TestAgency {}).text_at("error") == "adds_days"
+  })
+}
+
 test "new hours and a new number of days apply to requests that are entered afterward" {
   with_server(() => {
     chief = log_in("chief")

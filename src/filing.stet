@@ -1,6 +1,8 @@
 // A public-records request, its history and its countdown. The code calls it a filing, to tell it
 // from an HTTP request.
 import time
+import zone
+import server/store
 import ./agency { AgencyDay, WorkingDays }
 import ./calendar { Day, time_never_adds_days }
 
@@ -29,10 +31,48 @@ fn Event.added_days(self) -> Size {
   if self is :extended(days) { days } else { 0 }
 }
 
-// The delivery is on the agency's clock. `closes_at` and `days_to_answer` are the agency's as they
-// were when the request was entered, so that new hours or a new law don't move older deadlines.
-// The deadline itself isn't stored, so it can't disagree with the agency's holidays.
+// A delivery is kept as it was entered, so that correcting the agency's time zone can't falsify it.
+pub type Delivery = at_moment(Moment) | on_agency_clock(zone.LocalTime)
+
+pub fn Delivery.local_time(self, agency_zone: zone.Zone) -> zone.LocalTime {
+  match self {
+    :at_moment(moment) => agency_zone.to_local(moment)
+    :on_agency_clock(local) => local
+  }
+}
+
+// `closes_at` and `days_to_answer` are the agency's as they were when the request was entered, so
+// that new hours or a new law don't move older deadlines. The deadline itself isn't stored, so it
+// can't disagree with the agency's holidays.
 pub data Filing {
+  agency_id: Text,
+  subject: Subject,
+  reporter_id: Text,
+  method: Method,
+  delivery: Delivery,
+  closes_at: time.TimeOfDay,
+  days_to_answer: WorkingDays,
+  history: List<Entry> = [],
+}
+
+pub Filing is store.Row {
+  version = 2
+  fn upgrade(take old: FilingV1) -> Filing {
+    Filing {
+      agency_id: old.agency_id,
+      subject: old.subject,
+      reporter_id: old.reporter_id,
+      method: old.method,
+      delivery: :on_agency_clock(zone.LocalTime { date: old.delivered_on, time: old.delivered_at }),
+      closes_at: old.closes_at,
+      days_to_answer: old.days_to_answer,
+      history: old.history,
+    }
+  }
+}
+
+// The first release kept every delivery as a time on the agency's clock.
+data FilingV1 {
   agency_id: Text,
   subject: Subject,
   reporter_id: Text,
@@ -43,6 +83,8 @@ pub data Filing {
   days_to_answer: WorkingDays,
   history: List<Entry> = [],
 }
+
+pub FilingV1 is store.Row
 
 pub type Status = filed | acknowledged | answered | withdrawn
 
@@ -107,15 +149,17 @@ pub data Countdown { received: Day, deadline: Day, days_left: Int }
 pub fn Countdown.is_overdue(self) -> Bool { @days_left < 0 }
 
 pub fn Filing.countdown(self, agency: AgencyDay) -> Countdown {
+  spec local = @delivery.local_time(agency.zone)
   claim result.received
-    == agency.calendar.receipt_day(@delivered_on.day_number(), @delivered_at, @closes_at)
+    == agency.calendar.receipt_day(local.date.day_number(), local.time, @closes_at)
   claim agency.calendar.works_on(result.deadline)
   claim agency.calendar.days_worked(result.received, result.deadline) == @days_allowed()
   claim result.days_left == agency.calendar.days_left(agency.today, result.deadline)
   claim result.is_overdue() == (agency.today > result.deadline)
 
   AgencyDay { calendar, today, .. } = agency
-  received = calendar.receipt_day(@delivered_on.day_number(), @delivered_at, @closes_at)
+  delivered = @delivery.local_time(agency.zone)
+  received = calendar.receipt_day(delivered.date.day_number(), delivered.time, @closes_at)
   deadline = calendar.working_days_after(received, @days_allowed())
   Countdown { received, deadline, days_left: calendar.days_left(today, deadline) }
 }
@@ -128,7 +172,8 @@ pub proof fn only_extensions_add_days(
   earlier: AgencyDay,
   later: AgencyDay,
 ) {
-  require identical(earlier.calendar, later.calendar) and earlier.today <= later.today
+  require identical(earlier.calendar, later.calendar) and identical(earlier.zone, later.zone)
+  require earlier.today <= later.today
   require after == Filing { ..before, history: after.history }
   require after.history == before.history + added
   require every entry in added { not entry.event.is_extension() }

@@ -5,8 +5,7 @@ fn filing_with(days_to_answer: WorkingDays) -> Filing {
     subject: "Contracts",
     reporter_id: "ann",
     method: :email,
-    delivered_on: time.Date { year: 2027, month: 3, day: 1 },
-    delivered_at: noon,
+    delivery: :at_moment(Moment.epoch()),
     closes_at: noon,
     days_to_answer,
   }

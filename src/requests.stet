@@ -6,7 +6,7 @@ import zone
 import server/http { Created, Reply, Request, Response, SignedIn }
 import server/verbs { Verbs }
 import ./agency { WorkingDays }
-import ./filing { Entry, Event, Filing, Method, Note, Refusal, Subject }
+import ./filing { Delivery, Entry, Event, Filing, Method, Note, Refusal, Subject }
 import ./reminders
 import ./state { database }
 import ./views { RequestDetails }
@@ -22,22 +22,24 @@ pub fn add_routes(edit router: http.Router<Text>) {
 
 data NewRequest is Json { agency_id: Text, subject: Subject, method: Method, delivered_at: Text? }
 
-// Reads a time on the agency's clock, or one with an offset from UTC.
-fn read_moment(text: Str, agency_zone: zone.Zone) -> Moment? {
-  if time.parse(text) is some(moment) { return moment }
+// Reads a time on the agency's clock, or one with an offset from UTC. It also returns the moment
+// that this is, in the agency's present time zone.
+fn read_delivery(text: Str, agency_zone: zone.Zone) -> (Delivery, Moment)? {
+  if time.parse(text) is some(moment) { return (:at_moment(moment), moment) }
 
   // A date alone would be read as midnight, and so hide a delivery after closing time.
   if time.Date.parse(text) is not none { return none }
   match agency_zone.to_moment(try zone.LocalTime.read(text)) {
-    :unique(moment) | :ambiguous(moment, _) | :skipped(_, moment) => moment
+    :unique(moment) | :ambiguous(moment, _) | :skipped(_, moment) =>
+      (:on_agency_clock(agency_zone.to_local(moment)), moment)
   }
 }
 
-fn delivery_time(given: Text?, agency_zone: zone.Zone, now: Moment) -> zone.LocalTime {
-  text = given else return agency_zone.to_local(now)
-  moment = error.check_field(
+fn checked_delivery(given: Text?, agency_zone: zone.Zone, now: Moment) -> Delivery {
+  text = given else return :at_moment(now)
+  (delivery, moment) = error.check_field(
     "delivered_at",
-    read_moment(text, agency_zone),
+    read_delivery(text, agency_zone),
     "must be a date and a time, such as 2027-01-04T16:30",
   )
 
@@ -48,7 +50,7 @@ fn delivery_time(given: Text?, agency_zone: zone.Zone, now: Moment) -> zone.Loca
     )
   }
 
-  agency_zone.to_local(moment)
+  delivery
 }
 
 fn create(caller: SignedIn<Text>, request: Request, new: NewRequest) -> Response {
@@ -56,14 +58,12 @@ fn create(caller: SignedIn<Text>, request: Request, new: NewRequest) -> Response
     agency =
       error.check_field("agency_id", state.agencies.get(new.agency_id), "must be an agency's id")
     day = agency.at(tx.now)
-    delivered = delivery_time(new.delivered_at, day.zone, tx.now)
     filing = Filing {
       agency_id: new.agency_id,
       subject: new.subject,
       reporter_id: tx.user_id,
       method: new.method,
-      delivered_on: delivered.date,
-      delivered_at: delivered.time,
+      delivery: checked_delivery(new.delivered_at, day.zone, tx.now),
       closes_at: agency.closes_at,
       days_to_answer: agency.days_to_answer,
     }

@@ -16,8 +16,7 @@ fn filing_with(agency_id: Str) -> Filing {
     subject: "Contracts",
     reporter_id: "ann",
     method: :email,
-    delivered_on: time.date(now),
-    delivered_at: time.time_of_day(now),
+    delivery: :at_moment(now),
     closes_at: agency_named("Clerk").closes_at,
     days_to_answer: 5,
   }

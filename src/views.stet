@@ -57,7 +57,7 @@ fn request(
     subject: filing.subject,
     reporter: email_of(people, filing.reporter_id),
     method: filing.method,
-    delivered_at: zone.LocalTime { date: filing.delivered_on, time: filing.delivered_at },
+    delivered_at: filing.delivery.local_time(day.zone),
     received_on: time.Date.from_day_number(countdown.received),
     deadline: time.Date.from_day_number(countdown.deadline),
     status: filing.status(),
