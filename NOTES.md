@@ -24,7 +24,7 @@
 3. Its days left never go up, except through a recorded extension.
 4. It's never shown as overdue before its deadline day has ended in the agency's time zone.
 5. Its reporter is mailed two working days before the deadline, even if the server restarts.
-6. What was recorded about a request is never lost or rewritten.
+6. What was recorded about a request is never lost or rewritten, and a closed one never changes.
 7. Only the newsroom sees its requests, and only editors change agencies or export the list.
 
 ## Other rules
@@ -35,11 +35,13 @@
 - Before the day of receipt, the count includes that day, so it's one more than the stated number.
 - Countdowns follow the machine's clock, so setting that back over a midnight sets them back too.
 - A request keeps the closing time and the number of days that its agency had when it was entered.
-  Holidays and the time zone are always the agency's present ones.
+  While it's pending, holidays and the time zone are always the agency's present ones.
 - An extension counts from the old deadline, even if that has passed. An acknowledgment moves nothing.
 - Anyone in the newsroom can record something on any request, and the history names them.
 - An answered or withdrawn request leaves the board for good, and stays at its own address. To mend
   a mistake, withdraw the request if it's pending, and enter it again with its real delivery time.
+- A closed request keeps the dates, the time zone and the agency's name that it closed with. One that
+  the first release closed keeps those that it showed at the upgrade.
 - A reminder goes at the agency's midnight, as its day begins, or at once if that has passed. Each
   new deadline gets one, unless it's already overdue when it's entered or extended.
 - No reminder goes to someone who has lost access, and nobody gets it in their place.

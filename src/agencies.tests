@@ -103,6 +103,33 @@ test "a corrected time zone decides the day of receipt" {
   })
 }
 
+test "no edit of its agency changes a closed request" {
+  verb = each("answer", "withdraw")
+  with_server(() => {
+    chief = log_in("chief")
+    clerk = new_agency(chief, TestAgency { holidays: ["2026-11-26", "2026-11-27"] })
+    path = new_request(chief, clerk, "2026-11-23T10:00:00-05:00")
+    closed = chief.post("{path}/{verb}", `{}`)
+    expect closed.text_at("request.deadline") == "2026-12-02"
+    page = chief.get(path.trim_prefix("/api")).body
+
+    expect edit_agency(chief, clerk, 1, TestAgency {}).status() == 200
+    expect chief.get(path).body == closed.body
+
+    moved = TestAgency {
+      name: "Mayor",
+      time_zone: "Asia/Tokyo",
+      closes_at: "09:00",
+      days_to_answer: 9,
+    }
+
+    expect edit_agency(chief, clerk, 2, moved).status() == 200
+    kill()
+    start([])
+    expect chief.get(path).body == closed.body and chief.get(path.trim_prefix("/api")).body == page
+  })
+}
+
 test "new hours and a new number of days apply to requests that are entered afterward" {
   with_server(() => {
     chief = log_in("chief")

@@ -28,11 +28,16 @@ pub fn zone_named(name: Str) -> zone.Zone {
   tzdata.load(name) else panic("a zone's name is checked before it's saved")
 }
 
-// An agency's calendar and time zone, and the day that it is there.
-pub data AgencyDay { calendar: Calendar, zone: zone.Zone, today: Day }
+// An agency's name, calendar and time zone, and the day that it is there.
+pub data AgencyDay { name: Text, time_zone: Text, calendar: Calendar, zone: zone.Zone, today: Day }
 
 pub fn Agency.at(self, now: Moment) -> AgencyDay {
   local_zone = zone_named(@time_zone)
-  today = local_zone.to_local(now).date
-  AgencyDay { calendar: Calendar.of(@holidays), zone: local_zone, today: today.day_number() }
+  AgencyDay {
+    name: @name,
+    time_zone: @time_zone,
+    calendar: Calendar.of(@holidays),
+    zone: local_zone,
+    today: local_zone.to_local(now).date.day_number(),
+  }
 }

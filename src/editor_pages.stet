@@ -50,7 +50,7 @@ fn agency_page(visitor: IfSignedIn<Text>, id: Str) -> Response {
   layout.show(visitor, :editor, () => {
     agency = agencies.view_of(id, error.found(database.state().agencies.get(id)))
     content: Html = """
-      <p>Holidays and the time zone apply to every request. The closing time and the working days
+      <p>Holidays and the time zone apply to every pending request. The closing time and the working days
         apply to the requests that are entered from now on.</p>
       <form method="post" action="/api/agencies/{id}" data-method="PUT" autocomplete="off" data-then="/agencies" class="stacked">
         {agency_fields(agency)}

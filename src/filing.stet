@@ -41,9 +41,19 @@ pub fn Delivery.local_time(self, agency_zone: zone.Zone) -> zone.LocalTime {
   }
 }
 
+// All that's shown of a request that depends on its agency's settings, apart from the countdown.
+pub data Timeline {
+  agency: Text,
+  time_zone: Text,
+  delivered_at: zone.LocalTime,
+  received_on: time.Date,
+  deadline: time.Date,
+}
+
 // `closes_at` and `days_to_answer` are the agency's as they were when the request was entered, so
-// that new hours or a new law don't move older deadlines. The deadline itself isn't stored, so it
-// can't disagree with the agency's holidays.
+// that new hours or a new law don't move older deadlines. A pending request's deadline isn't
+// stored, so it can't disagree with the agency's holidays. A closed one's is, so that it never
+// changes.
 pub data Filing {
   agency_id: Text,
   subject: Subject,
@@ -53,6 +63,11 @@ pub data Filing {
   closes_at: time.TimeOfDay,
   days_to_answer: WorkingDays,
   history: List<Entry> = [],
+  final_timeline: Timeline? = none,
+} where @final_timeline is none or not is_open(@history)
+
+fn is_open(history: [Entry]) -> Bool {
+  not history.any(entry => entry.event is :answered | :withdrawn)
 }
 
 pub Filing is store.Row {
@@ -94,7 +109,7 @@ pub fn Filing.status(self) -> Status {
   if @history.any(entry => entry.event is :acknowledged) { :acknowledged } else { :filed }
 }
 
-pub fn Filing.is_pending(self) -> Bool { @status() is :filed | :acknowledged }
+pub fn Filing.is_pending(self) -> Bool { is_open(@history) }
 
 fn Filing.extension_count(self) -> Int { @history.count(entry => entry.event is :extended(_)) }
 
@@ -162,6 +177,23 @@ pub fn Filing.countdown(self, agency: AgencyDay) -> Countdown {
   received = calendar.receipt_day(delivered.date.day_number(), delivered.time, @closes_at)
   deadline = calendar.working_days_after(received, @days_allowed())
   Countdown { received, deadline, days_left: calendar.days_left(today, deadline) }
+}
+
+pub fn Filing.timeline(self, agency: AgencyDay, countdown: Countdown) -> Timeline {
+  Timeline {
+    agency: agency.name,
+    time_zone: agency.time_zone,
+    delivered_at: @delivery.local_time(agency.zone),
+    received_on: time.Date.from_day_number(countdown.received),
+    deadline: time.Date.from_day_number(countdown.deadline),
+  }
+}
+
+pub fn Filing.lacks_final_timeline(self) -> Bool { not @is_pending() and @final_timeline is none }
+
+// Call this as a request closes.
+pub fn Filing.keep_timeline(edit self, agency: AgencyDay) {
+  @final_timeline = @timeline(agency, @countdown(agency))
 }
 
 // However much later it is, and whatever else has been recorded, only an extension adds days.

@@ -18,6 +18,7 @@ import ./layout
 import ./mailing { Mailing }
 import ./people
 import ./reminders
+import ./repairs
 import ./requests
 import ./state { Role, database, store_options }
 
@@ -55,6 +56,7 @@ fn main() {
   http_config.validate(host)
   with saved_state.Store = database.open(store_options) {
     members.add_admin_from_env("CHIEF_EMAIL", "CHIEF_PASSWORD", database, role: Role.chief.rank)
+    repairs.run()
     cores.each(config.core_count(port), _ => {
       with mail.Transport = mailing.relay() {
         http.serve(

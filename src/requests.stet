@@ -105,14 +105,15 @@ fn record(caller: SignedIn<Text>, request: Request, id: Str, event: Event, note:
       fail conflict_for(refusal)
     }
 
-    state.filings.put(id, filing)
+    day = state.agency(filing.agency_id).at(tx.now)
     if not filing.is_pending() {
+      filing.keep_timeline(day)
       state.reminders.remove(id)
     } else if event is :extended(_) {
-      day = state.agency(filing.agency_id).at(tx.now)
       reminders.schedule(edit state, id, day, filing.countdown(day))
     }
 
+    state.filings.put(id, filing)
     http.json_of(200, views.details(state, tx.members, tx.now, id))
   })
 }

@@ -85,6 +85,13 @@ pub State is saved_state.Stored {
       filings.all_changes(before.filings, (_, was, is_now) => only_adds(was, is_now))
     tx.guard_rule("a request is never removed or rewritten", history_is_kept)
 
+    timelines_are_kept = filings.all_changes(before.filings, (_, _, is_now) => {
+      filing = is_now else return true
+      filing.is_pending() or has_present_timeline(after, filing, tx.now)
+    })
+
+    tx.guard_rule("a request keeps the dates that it closed with", timelines_are_kept)
+
     // Time never adds days, and nor does an entry that isn't an extension. Both are proved, which
     // leaves the edits of an agency.
     gains_are_recorded = agencies.all_changes(before.agencies, (id, was, is_now) => {
@@ -113,12 +120,23 @@ pub State is saved_state.Stored {
   }
 }
 
-// Whether a change leaves a request as it was, apart from new entries in a pending one's history.
+// Whether a change leaves a request as it was, apart from new entries in a pending one's history,
+// and a final timeline for one that had none.
 fn only_adds(before: Filing?, after: Filing?) -> Bool {
   was = before else return true
   is_now = after else return false
-  was.is_pending()
-    and was == Filing { ..is_now, history: is_now.history.first_items(was.history.size) }
+  kept = if was.is_pending() {
+    is_now.history.first_items(was.history.size)
+  } else {
+    is_now.history[..]
+  }
+
+  was.final_timeline is none and was == Filing { ..is_now, history: kept, final_timeline: none }
+}
+
+fn has_present_timeline(state: State, filing: Filing, now: Moment) -> Bool {
+  day = (state.agencies.get(filing.agency_id) else return false).at(now)
+  filing.final_timeline == some(filing.timeline(day, filing.countdown(day)))
 }
 
 fn was_extended(before: Filing, after: Filing) -> Bool {

@@ -27,12 +27,19 @@ fn filing_after(events: [Event]) -> Filing {
   Filing { ..filing_with("clerk"), history }
 }
 
+fn closed(take filing: Filing, agency: Agency = agency_named("Clerk")) -> Filing {
+  var kept = filing
+  kept.keep_timeline(agency.at(now))
+  kept
+}
+
 // Returns whether the rules let someone with this role make the edit.
 fn is_allowed(role: Role, make_edit: fn(edit State)) -> Bool {
   var before = State {}
   before.agencies.insert("clerk", agency_named("Clerk"))
   before.filings.insert("contracts", filing_after([:acknowledged]))
-  before.filings.insert("closed", filing_after([:answered]))
+  before.filings.insert("closed", closed(filing_after([:answered])))
+  before.filings.insert("closed long ago", filing_after([:answered]))
   var after = copy before, tx = saved_state.fake_tx("ann", now, role.rank)
   make_edit(edit after)
   saved_state.run_rules(before, after, edit tx)
@@ -58,10 +65,25 @@ fn may_become(id: Str, filing: Filing) -> Bool {
 test "a request is never removed or rewritten" {
   expect may_become("contracts", filing_after([:acknowledged, :extended(3)]))
   expect not may_become("contracts", filing_after([]))
-  expect not may_become("contracts", filing_after([:answered]))
+  expect not may_become("contracts", closed(filing_after([:answered])))
   expect not may_become("contracts", Filing { ..filing_after([:acknowledged]), days_to_answer: 4 })
-  expect not may_become("closed", filing_after([:answered, :extended(3)]))
+  expect not may_become("closed", closed(filing_after([:answered, :extended(3)])))
+  expect not may_become("closed long ago", closed(filing_after([:answered, :extended(3)])))
   expect not is_allowed(:editor, state => state.filings.remove("closed"))
+}
+
+test "a request keeps the dates that it closed with" {
+  answered = filing_after([:acknowledged, :answered])
+  moved = Agency { ..agency_named("Clerk"), holidays: [time.date(now + 24h)] }
+  expect may_become("contracts", closed(answered))
+  expect not may_become("contracts", answered)
+  expect not may_become("contracts", closed(answered, moved))
+  expect not may_become("closed", filing_after([:answered]))
+  expect may_become("closed long ago", closed(filing_after([:answered])))
+  expect not is_allowed(:editor, state => {
+    state.agencies.put("clerk", moved)
+    state.filings.put("closed", closed(filing_after([:answered]), moved))
+  })
 }
 
 test "days left only rise by a recorded extension" {

@@ -4,7 +4,7 @@ import json { Json }
 import time
 import zone
 import server/members { Members }
-import ./agency { Agency, AgencyDay }
+import ./agency { AgencyDay }
 import ./state { State }
 import ./filing { Entry, Filing, Method, Status }
 
@@ -41,25 +41,20 @@ fn email_of(people: Members, id: Str) -> Text {
   people.get(id)?.name else panic("accounts are never removed")
 }
 
-fn request(
-  id: Str,
-  filing: Filing,
-  agency: Agency,
-  day: AgencyDay,
-  people: Members,
-) -> RequestView {
+fn request(id: Str, filing: Filing, day: AgencyDay, people: Members) -> RequestView {
   countdown = filing.countdown(day)
+  timeline = filing.final_timeline else filing.timeline(day, countdown)
   RequestView {
     id,
     agency_id: filing.agency_id,
-    agency: agency.name,
-    time_zone: agency.time_zone,
+    agency: timeline.agency,
+    time_zone: timeline.time_zone,
     subject: filing.subject,
     reporter: email_of(people, filing.reporter_id),
     method: filing.method,
-    delivered_at: filing.delivery.local_time(day.zone),
-    received_on: time.Date.from_day_number(countdown.received),
-    deadline: time.Date.from_day_number(countdown.deadline),
+    delivered_at: timeline.delivered_at,
+    received_on: timeline.received_on,
+    deadline: timeline.deadline,
     status: filing.status(),
     days_left: if filing.is_pending() { countdown.days_left } else { none },
     is_overdue: filing.is_pending() and countdown.is_overdue(),
@@ -82,9 +77,8 @@ fn entry_view(entry: Entry, people: Members) -> EntryView {
 // Fails with 404 if there's no such request.
 pub fn details(state: State, people: Members, now: Moment, id: Str) -> RequestDetails {
   filing = error.found(state.filings.get(id))
-  agency = state.agency(filing.agency_id)
   RequestDetails {
-    request: request(id, filing, agency, agency.at(now), people),
+    request: request(id, filing, state.agency(filing.agency_id).at(now), people),
     history: filing.history.map(entry => entry_view(entry, people)),
   }
 }
@@ -96,9 +90,8 @@ pub fn pending(state: State, people: Members, now: Moment) -> List<RequestView> 
     filings = state.pending_with(agency_id)
     if filings.is_empty() { continue }
 
-    agency = state.agency(agency_id)
-    day = agency.at(now)
-    for (id, filing) in filings { rows.push(request(id, filing, agency, day, people)) }
+    day = state.agency(agency_id).at(now)
+    for (id, filing) in filings { rows.push(request(id, filing, day, people)) }
   }
 
   rows.sort_by(row => (row.pending_days_left(), row.deadline, row.id[..]))
