@@ -133,5 +133,6 @@ fn needs_extensions() -> error.Error {
 
 fn calendar_extension(tx: Tx, was: Countdown, is_now: Countdown) -> Entry {
   note = "Days left went from {was.days_left} to {is_now.days_left}."
-  Entry { at: tx.now, author_id: tx.user_id, event: :extended_by_calendar, note }
+  gain = is_now.days_left - was.days_left
+  Entry { at: tx.now, author_id: tx.user_id, event: :gained_by_calendar(gain), note }
 }

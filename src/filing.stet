@@ -19,11 +19,18 @@ pub table Method | title: Str {
   in_person      | "hand"
 }
 
-// `extended_by_calendar` records that an editor's correction of the agency's holidays or time zone
-// left the request with more days. The days come from the calendar, so the event adds none.
-pub type Event = acknowledged | extended(WorkingDays) | extended_by_calendar | answered | withdrawn
+pub type GainedDays = Int where it >= 1
 
-pub fn Event.is_extension(self) -> Bool { self is :extended(_) | :extended_by_calendar }
+// `gained_by_calendar` records how many more days a request had left after an editor corrected the
+// agency's holidays or time zone. They come from the calendar, so the event itself adds none. The
+// first release saved `extended_by_calendar` for that, with no number.
+pub type Event =
+  | acknowledged
+  | extended(WorkingDays)
+  | gained_by_calendar(GainedDays)
+  | extended_by_calendar
+  | answered
+  | withdrawn
 
 pub data Entry { at: Moment, author_id: Text, event: Event, note: Note }
 
@@ -122,6 +129,11 @@ pub fn Filing.days_allowed(self) -> Int {
   @days_to_answer + @history.sum(entry => entry.event.added_days())
 }
 
+// The days that corrections of the agency's calendar are recorded to have given it.
+pub fn Filing.days_gained(self) -> Int {
+  @history.sum(entry => if entry.event is :gained_by_calendar(days) { days } else { 0 })
+}
+
 pub type Refusal = closed | already_acknowledged | extended_too_far
 
 const max_extensions = 100
@@ -134,7 +146,12 @@ fn Filing.refusal(self, event: Event) -> Refusal? {
     :extended(days)
       if @extension_count() >= max_extensions or @days_allowed() + days > max_days_allowed =>
         :extended_too_far
-    :acknowledged | :extended(_) | :extended_by_calendar | :answered | :withdrawn => none
+    :acknowledged
+      | :extended(_)
+      | :gained_by_calendar(_)
+      | :extended_by_calendar
+      | :answered
+      | :withdrawn => none
   }
 }
 
@@ -196,7 +213,8 @@ pub fn Filing.keep_timeline(edit self, agency: AgencyDay) {
   @final_timeline = @timeline(agency, @countdown(agency))
 }
 
-// However much later it is, and whatever else has been recorded, only an extension adds days.
+// However much later it is, and whatever else has been recorded, only an extension adds days. That
+// goes for the record of a calendar's correction too, which mustn't give its days a second time.
 pub proof fn only_extensions_add_days(
   before: Filing,
   after: Filing,
@@ -208,7 +226,7 @@ pub proof fn only_extensions_add_days(
   require earlier.today <= later.today
   require after == Filing { ..before, history: after.history }
   require after.history == before.history + added
-  require every entry in added { not entry.event.is_extension() }
+  require every entry in added { entry.event is not :extended(_) }
   claim after.countdown(later).days_left <= before.countdown(earlier).days_left
 
   // The deadline is the same for both, so only the date differs.
@@ -218,4 +236,28 @@ pub proof fn only_extensions_add_days(
     later.today,
     before.countdown(earlier).deadline,
   )
+}
+
+// Whether a request's history has recorded exactly the days that it gains as its agency is edited.
+pub fn records_gain(before: Filing, after: Filing, old_day: AgencyDay, new_day: AgencyDay) -> Bool {
+  gain = before.countdown(new_day).days_left - before.countdown(old_day).days_left
+  after.days_gained() - before.days_gained() == max(gain, 0)
+}
+
+// So an edit of an agency never leaves a request with more days than its new entries account for.
+pub proof fn edits_add_only_recorded_days(
+  before: Filing,
+  after: Filing,
+  added: [Entry],
+  old_day: AgencyDay,
+  new_day: AgencyDay,
+) {
+  require after == Filing { ..before, history: after.history }
+  require after.history == before.history + added
+  require every entry in added { entry.event is not :extended(_) }
+  require records_gain(before, after, old_day, new_day)
+  claim after.countdown(new_day).days_left - before.countdown(old_day).days_left
+    <= added.sum(entry => if entry.event is :gained_by_calendar(days) { days } else { 0 })
+
+  only_extensions_add_days(before, after, added, new_day, new_day)
 }

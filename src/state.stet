@@ -4,7 +4,7 @@ import server/members
 import server/saved_state { Tx }
 import server/store
 import ./agency { Agency }
-import ./filing { Filing }
+import ./filing { Filing, records_gain }
 
 // A higher role includes the lower ones. The chief is the editor whom the operator sets up.
 pub table Role | rank: Int {
@@ -98,9 +98,8 @@ pub State is saved_state.Stored {
       (some(old_agency), some(new_agency)) = (was, is_now) else return true
       (old_day, new_day) = (old_agency.at(tx.now), new_agency.at(tx.now))
       before.pending_with(id).all(((filing_id, old_filing)) => {
-        new_filing = filings.get(filing_id) else return false
-        was_extended(old_filing, new_filing)
-          or new_filing.countdown(new_day).days_left <= old_filing.countdown(old_day).days_left
+        filings.get(filing_id) is some(new_filing)
+          and records_gain(old_filing, new_filing, old_day, new_day)
       })
     })
 
@@ -137,9 +136,4 @@ fn only_adds(before: Filing?, after: Filing?) -> Bool {
 fn has_present_timeline(state: State, filing: Filing, now: Moment) -> Bool {
   day = (state.agencies.get(filing.agency_id) else return false).at(now)
   filing.final_timeline == some(filing.timeline(day, filing.countdown(day)))
-}
-
-fn was_extended(before: Filing, after: Filing) -> Bool {
-  after.history.count(it => it.event.is_extension())
-    > before.history.count(it => it.event.is_extension())
 }

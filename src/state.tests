@@ -34,13 +34,13 @@ fn closed(take filing: Filing, agency: Agency = agency_named("Clerk")) -> Filing
 }
 
 // Returns whether the rules let someone with this role make the edit.
-fn is_allowed(role: Role, make_edit: fn(edit State)) -> Bool {
+fn is_allowed(role: Role, at: Moment = now, make_edit: fn(edit State)) -> Bool {
   var before = State {}
   before.agencies.insert("clerk", agency_named("Clerk"))
   before.filings.insert("contracts", filing_after([:acknowledged]))
   before.filings.insert("closed", closed(filing_after([:answered])))
   before.filings.insert("closed long ago", filing_after([:answered]))
-  var after = copy before, tx = saved_state.fake_tx("ann", now, role.rank)
+  var after = copy before, tx = saved_state.fake_tx("ann", at, role.rank)
   make_edit(edit after)
   saved_state.run_rules(before, after, edit tx)
   tx.broken_rule is none
@@ -89,9 +89,23 @@ test "a request keeps the dates that it closed with" {
 test "days left only rise by a recorded extension" {
   closed_today = Agency { ..agency_named("Clerk"), holidays: [time.date(now)] }
   expect not is_allowed(:editor, state => state.agencies.put("clerk", closed_today))
-  expect is_allowed(:editor, state => {
+
+  // The request gains one day, and only a record of just that excuses it.
+  event =
+    each(Event.gained_by_calendar(1), :gained_by_calendar(2), :extended_by_calendar, :extended(1))
+  expect (event == :gained_by_calendar(1)) == is_allowed(:editor, state => {
     state.agencies.put("clerk", closed_today)
-    state.filings.put("contracts", filing_after([:acknowledged, :extended_by_calendar]))
+    state.filings.put("contracts", filing_after([:acknowledged, event]))
+  })
+}
+
+test "a record of fewer days than a request gains doesn't excuse them" {
+  // On Tuesday, both that day and the Monday of delivery are made holidays.
+  snowed_in = Agency { ..agency_named("Clerk"), holidays: [time.date(now), time.date(now + 24h)] }
+  days = each(1, 2)
+  expect (days == 2) == is_allowed(:editor, at: now + 24h, state => {
+    state.agencies.put("clerk", snowed_in)
+    state.filings.put("contracts", filing_after([:acknowledged, :gained_by_calendar(days)]))
   })
 }
 

@@ -65,7 +65,7 @@ fn entry_view(entry: Entry, people: Members) -> EntryView {
   event: EventName = match entry.event {
     :acknowledged => :acknowledged
     :extended(_) => :extended
-    :extended_by_calendar => :extended_by_calendar
+    :gained_by_calendar(_) | :extended_by_calendar => :extended_by_calendar
     :answered => :answered
     :withdrawn => :withdrawn
   }
