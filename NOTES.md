@@ -23,7 +23,8 @@
 2. Its deadline is exactly the stated number of working days after that, plus its extensions.
 3. Its days left never go up, except through a recorded extension.
 4. It's never shown as overdue before its deadline day has ended in the agency's time zone.
-5. Its reporter is mailed two working days before the deadline, even if the server restarts.
+5. Its reporter is mailed two working days before the deadline, even if the server restarts. So while
+   that day is ahead, a pending request always has a reminder waiting for it.
 6. What was recorded about a request is never lost or rewritten, and a closed one never changes.
 7. Only the newsroom sees its requests, and only editors change agencies or export the list.
 
@@ -43,7 +44,8 @@
 - A closed request keeps the dates, the time zone and the agency's name that it closed with. One that
   the first release closed keeps those that it showed at the upgrade.
 - A reminder goes at the agency's midnight, as its day begins, or at once if that has passed. Each
-  new deadline gets one, unless it's already overdue when it's entered or extended.
+  new deadline gets one, unless it's already overdue when it's entered or extended. If an edit of the
+  agency puts that day ahead again, there's another reminder, even for the same deadline.
 - No reminder goes to someone who has lost access, and nobody gets it in their place.
 - A reminder is tried for three days while the relay is down, and may arrive twice after a crash.
 - Only the chief can demote or shut out an editor. Agencies and accounts are never removed.

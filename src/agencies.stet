@@ -104,11 +104,14 @@ fn update(editor: Staff<Text>, request: Request, id: Str, wanted: AgencyEdit) ->
     (old_day, new_day) = (old_agency.at(tx.now), agency.at(tx.now))
     for (filing_id, filing) in state.pending_with(id) {
       (was, is_now) = (filing.countdown(old_day), filing.countdown(new_day))
-
-      // A reminder that's still waiting may have moved, even if the deadline hasn't.
-      if is_now.deadline != was.deadline or state.reminders.has(filing_id) {
-        reminders.schedule(edit state, filing_id, new_day, is_now)
-      }
+      reminders.schedule(
+        edit state,
+        filing_id,
+        new_day,
+        is_now,
+        tx.now,
+        is_now.deadline != was.deadline,
+      )
 
       if is_now.days_left <= was.days_left { continue }
       if not wanted.record_extensions { fail needs_extensions() }

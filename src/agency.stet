@@ -41,3 +41,16 @@ pub fn Agency.at(self, now: Moment) -> AgencyDay {
     today: local_zone.to_local(now).date.day_number(),
   }
 }
+
+pub const notice_days = 2
+
+// When to remind a reporter of this deadline, which may be in the past.
+pub fn AgencyDay.reminder_time(self, deadline: Day) -> Moment {
+  spec day = @calendar.working_days_before(deadline, 2)
+  claim @calendar.works_on(day) and @calendar.days_worked(day, deadline) == 2
+  claim result == @zone.start_of_day(time.Date.from_day_number(day))
+
+  @zone.start_of_day(
+    time.Date.from_day_number(@calendar.working_days_before(deadline, notice_days))
+  )
+}

@@ -3,10 +3,9 @@ import markup
 import zone
 import server/http { IfSignedIn, Request, Response }
 import server/verbs { Verbs }
-import ./agency { zone_named }
+import ./agency { notice_days, zone_named }
 import ./filing { Method }
 import ./layout { Page, option }
-import ./reminders { notice_days }
 import ./state { State, database }
 import ./views { EntryView, RequestDetails, RequestView }
 import ./wording

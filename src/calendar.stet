@@ -75,6 +75,26 @@ pub fn Calendar.working_days_after(self, start: Day, count: Int) -> Day {
   day
 }
 
+// The working day that has `count` more after it, up to and including `end`.
+pub fn Calendar.working_days_before(self, end: Day, count: Int) -> Day {
+  require count >= 1
+  claim result < end and @works_on(result) and @days_worked(result, end) == count
+
+  var day = end, counted = 0
+  loop {
+    // `counted` is always the number of working days that have been stepped over.
+    invariant day <= end and counted == @days_worked(day, end) and counted <= count
+
+    if is_weekday(day) and not @holidays.has(day) {
+      if counted == count { return day }
+      counted += 1
+    }
+
+    proof days_add_up(self, day - 1, day, end)
+    day -= 1
+  }
+}
+
 // Takes no longer for a request that has been overdue for years.
 fn Calendar.count_working_days(self, start: Day, end: Day) -> Int {
   require start <= end

@@ -210,6 +210,8 @@ pub fn Filing.lacks_final_timeline(self) -> Bool { not @is_pending() and @final_
 
 // Call this as a request closes.
 pub fn Filing.keep_timeline(edit self, agency: AgencyDay) {
+  require not @is_pending()
+
   @final_timeline = @timeline(agency, @countdown(agency))
 }
 

@@ -3,20 +3,16 @@
 // until the mail has gone.
 import error
 import smtp
-import time
 import server/http
 import server/jobs
 import server/mail
 import server/saved_state { Tx }
 import ./agency { AgencyDay }
-import ./calendar { Day, days_add_up }
 import ./filing { Countdown }
 import ./mailing { Mailing }
 import ./state { State, database }
 import ./views { RequestView }
 import ./wording
-
-pub const notice_days = 2
 
 // Each job's owner and value are both the request's id.
 data Mails {}
@@ -27,34 +23,36 @@ pub fn add_work(edit router: http.Router<Text>, mailing: Mailing) {
   router.background(() => Mails {}.run_calls(database, :one_peer, job => send(mailing, job.value)))
 }
 
-// The first day, from today on, that has no more than two working days left after it.
-fn reminder_day(agency: AgencyDay, deadline: Day) -> Day {
-  claim if agency.calendar.days_worked(agency.today, deadline) <= 2 {
-    result == agency.today
-  } else {
-    result > agency.today
-      and agency.calendar.works_on(result)
-      and agency.calendar.days_worked(result, deadline) == 2
+// Call this after any change to a pending request or its agency. A reminder whose day has passed
+// goes at once, if it's still waiting, or if the deadline is new and hasn't passed too.
+pub fn schedule(
+  edit state: State,
+  id: Str,
+  agency: AgencyDay,
+  countdown: Countdown,
+  now: Moment,
+  has_new_deadline: Bool,
+) {
+  at = agency.reminder_time(countdown.deadline)
+  if at > now or state.reminders.has(id) or (has_new_deadline and not countdown.is_overdue()) {
+    state.reminders.put(id, at)
   }
-
-  AgencyDay { calendar, today, .. } = agency
-  days_left = calendar.days_left(today, deadline)
-  if days_left <= notice_days { return today }
-
-  day = calendar.working_days_after(today, days_left - notice_days)
-  proof days_add_up(calendar, today, min(day, deadline), max(day, deadline))
-  day
 }
 
-// Call this when a pending request gets a new deadline. One that has already passed gets no
-// reminder, unless its reporter is still waiting for one.
-pub fn schedule(edit state: State, id: Str, agency: AgencyDay, countdown: Countdown) {
-  if countdown.is_overdue() and not state.reminders.has(id) { return }
-  day = time.Date.from_day_number(reminder_day(agency, countdown.deadline))
-  state.reminders.put(id, agency.zone.start_of_day(day))
+// The time of a pending request's reminder, if that's still ahead.
+fn upcoming(state: State, id: Str, now: Moment) -> Moment? {
+  filing = state.filings.get(id) else panic("a request is never removed")
+  if not filing.is_pending() { return none }
+
+  agency = state.agency(filing.agency_id).at(now)
+  at = agency.reminder_time(filing.countdown(agency).deadline)
+  if at > now { at } else { none }
 }
 
 fn queue_mail(edit state: State, edit tx: Tx, id: Str) {
+  // The clock may have been set back since this came due.
+  if upcoming(state, id, tx.now) is some(at) { return state.reminders.put(id, at) }
+
   state.reminders.remove(id)
   Mails {}.remove_for(edit tx, id)  // A mail about an earlier deadline may not have gone yet.
   Mails {}.add(edit tx, id, id)
@@ -65,7 +63,7 @@ fn send(mailing: Mailing, id: Str) {
   (state, people) = (database.state(), database.members())
   request = views.details(state, people, Clock.now(), id).request
   days_left = request.days_left else return  // It's no longer pending.
-  if state.reminders.has(id) { return }      // It has a new deadline, with a reminder of its own.
+  if state.reminders.has(id) { return }      // Its reminder has moved to a later day.
 
   reporter = people.get(error.found(state.filings.get(id)).reporter_id)
     else panic("accounts are never removed")

@@ -62,6 +62,42 @@ test "a reminder follows the agency's calendar as it's edited" {
   })
 }
 
+test "an edit that puts the reminder's day ahead again sends another, though the deadline stays" {
+  (edited, at) = each(
+    (TestAgency { holidays: ["2027-03-04"] }, "2027-03-05T00:00:00-05:00"),
+    (
+      TestAgency { holidays: ["2027-03-08"], time_zone: "America/Denver" },
+      "2027-03-04T00:00:00-07:00",
+    ),
+  )
+
+  with_server(() => {
+    chief = log_in("chief")
+    (since, clerk) = (checkpoint(), new_agency(chief, TestAgency { holidays: ["2027-03-08"] }))
+    _ = new_request(chief, clerk)
+    expect expect_mail_at(since, "2027-03-04T00:00:00-05:00").contains("Tue 9 Mar 2027")
+
+    corrected = checkpoint()
+    expect edit_agency(chief, clerk, 1, edited, record_extensions: true).status() == 200
+    expect expect_mail_at(corrected, at).contains("Tue 9 Mar 2027")
+  })
+}
+
+test "a start puts back a reminder that's missing" {
+  with_server(() => {
+    chief = log_in("chief")
+    since = checkpoint()
+    _ = new_request(chief, new_agency(chief))
+    _ = expect_mail_at(since, "2027-03-04T00:00:00-05:00")
+
+    // The clock was wrong, so that one went days early.
+    set_clock("2027-03-02T12:00:00Z")
+    power_loss()
+    start([])
+    _ = expect_mail_at(checkpoint(), "2027-03-04T00:00:00-05:00")
+  })
+}
+
 test "a request that's entered late is mailed about at once, unless it's overdue" {
   with_server(() => {
     chief = log_in("chief")

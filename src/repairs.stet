@@ -1,13 +1,18 @@
 // The rules only see what a change edits. So as the server starts, this brings the rows that an
 // earlier release saved up to them.
 import server/rules
-import ./state { State, database }
+import ./reminders
+import ./state { State, database, is_on_time }
 
 pub fn run() {
   for ids in closed_without_timeline(database.state()).chunks(100) {
     database.change(rules.no_caller(), (state, tx) => {
       for id in ids { keep_timeline(edit state, id, tx.now) }
     })
+  }
+
+  for id in misplaced_reminders(database.state(), Clock.now()) {
+    database.change(rules.no_caller(), (state, tx) => reschedule(edit state, id, tx.now))
   }
 }
 
@@ -26,4 +31,26 @@ fn keep_timeline(edit state: State, id: Str, now: Moment) {
   if not filing.lacks_final_timeline() { return }
   filing.keep_timeline(state.agency(filing.agency_id).at(now))
   state.filings.put(id, filing)
+}
+
+// The first release could leave one out, and newer time zone rules can move one.
+fn misplaced_reminders(state: State, now: Moment) -> List<Text> {
+  var ids = List<Text>()
+  for agency_id in state.agencies.all().keys() {
+    filings = state.pending_with(agency_id)
+    if filings.is_empty() { continue }
+
+    day = state.agency(agency_id).at(now)
+    for (id, filing) in filings {
+      if not is_on_time(state.reminders.get(id), filing, day, now) { ids.push(id) }
+    }
+  }
+
+  ids
+}
+
+fn reschedule(edit state: State, id: Str, now: Moment) {
+  filing = state.filings.get(id) else panic("a request is never removed")
+  day = state.agency(filing.agency_id).at(now)
+  reminders.schedule(edit state, id, day, filing.countdown(day), now, has_new_deadline: false)
 }

@@ -3,7 +3,7 @@ import unicode
 import server/members
 import server/saved_state { Tx }
 import server/store
-import ./agency { Agency }
+import ./agency { Agency, AgencyDay }
 import ./filing { Filing, records_gain }
 
 // A higher role includes the lower ones. The chief is the editor whom the operator sets up.
@@ -72,7 +72,7 @@ pub State is saved_state.Stored {
 
   fn rules(before: State, after: State, edit tx: Tx) {
     // A new table won't compile until it's listed here.
-    State { agencies, filings, reminders: _, revision: _ } = after
+    State { agencies, filings, reminders, revision: _ } = after
 
     by_editor = agencies.all_changes(before.agencies, (_, _, _) => tx.role >= Role.editor.rank)
     tx.guard_rule("only an editor can change an agency", by_editor)
@@ -105,6 +105,20 @@ pub State is saved_state.Stored {
 
     tx.guard_rule("days left only rise by a recorded extension", gains_are_recorded)
 
+    // A reminder can go wrong by a change to its own row, to its request or to that one's agency.
+    reminders_wait = reminders.all_changes(
+      before.reminders,
+      (id, _, _) => is_covered(before, after, id, tx.now),
+    )
+      and filings.all_changes(before.filings, (id, _, _) => is_covered(before, after, id, tx.now))
+      and agencies.all_changes(before.agencies, (id, _, agency) => {
+        day = (agency else return true).at(tx.now)
+        after.pending_with(id)
+          .all(((filing_id, filing)) => is_on_time(reminders.get(filing_id), filing, day, tx.now))
+      })
+
+    tx.guard_rule("a pending request's reminder waits for its day", reminders_wait)
+
     tx.guard_rule(
       "there are at most 5,000 agencies",
       agencies.size() <= 5_000,
@@ -136,4 +150,25 @@ fn only_adds(before: Filing?, after: Filing?) -> Bool {
 fn has_present_timeline(state: State, filing: Filing, now: Moment) -> Bool {
   day = (state.agencies.get(filing.agency_id) else return false).at(now)
   filing.final_timeline == some(filing.timeline(day, filing.countdown(day)))
+}
+
+// Whether a pending request has a reminder waiting for its day, if that's ahead. After that day has
+// begun, it has to be due or gone.
+pub fn is_on_time(reminder: Moment?, filing: Filing, agency: AgencyDay, now: Moment) -> Bool {
+  at = agency.reminder_time(filing.countdown(agency).deadline)
+  if at > now { reminder == some(at) } else { (reminder else now) <= now }
+}
+
+// The rule looks at an edited agency's requests all together, so that it builds the calendar once.
+fn is_covered(before: State, after: State, id: Str, now: Moment) -> Bool {
+  filing = after.filings.get(id) else return true
+  if not filing.is_pending() { return true }
+  if version_of(before, filing.agency_id) != version_of(after, filing.agency_id) { return true }
+
+  agency = after.agencies.get(filing.agency_id) else return true
+  is_on_time(after.reminders.get(id), filing, agency.at(now), now)
+}
+
+fn version_of(state: State, agency_id: Str) -> Int? {
+  state.agencies.read(agency_id, agency => agency.version)
 }

@@ -4,6 +4,7 @@ import time
 import ./filing { Entry, Event }
 
 const now = Moment.from_seconds(1_803_913_200)  // Monday 2027-03-01, 15:00 UTC
+const thursday = now + 57h  // 00:00, which is when the reminder of "contracts" is due
 
 fn agency_named(name: Str) -> Agency {
   closes_at = time.TimeOfDay { hour: 17, minute: 0, second: 0, ms: 0 }
@@ -33,17 +34,34 @@ fn closed(take filing: Filing, agency: Agency = agency_named("Clerk")) -> Filing
   kept
 }
 
-// Returns whether the rules let someone with this role make the edit.
-fn is_allowed(role: Role, at: Moment = now, make_edit: fn(edit State)) -> Bool {
-  var before = State {}
-  before.agencies.insert("clerk", agency_named("Clerk"))
-  before.filings.insert("contracts", filing_after([:acknowledged]))
-  before.filings.insert("closed", closed(filing_after([:answered])))
-  before.filings.insert("closed long ago", filing_after([:answered]))
+fn start_state() -> State {
+  var state = State {}
+  state.agencies.insert("clerk", agency_named("Clerk"))
+  state.filings.insert("contracts", filing_after([:acknowledged]))
+  state.filings.insert("closed", closed(filing_after([:answered])))
+  state.filings.insert("closed long ago", filing_after([:answered]))
+  state.reminders.insert("contracts", thursday)
+  state
+}
+
+fn rules_pass(role: Role, at: Moment, make_edit: fn(edit State)) -> Bool {
+  before = start_state()
   var after = copy before, tx = saved_state.fake_tx("ann", at, role.rank)
   make_edit(edit after)
   saved_state.run_rules(before, after, edit tx)
   tx.broken_rule is none
+}
+
+// Returns whether the rules let someone with this role make the edit. It sets the reminders as a
+// route would, so that their rule can't be the one that refuses it.
+fn is_allowed(role: Role, at: Moment = now, make_edit: fn(edit State)) -> Bool {
+  rules_pass(role, at, state => {
+    make_edit(edit state)
+    day = (state.agencies.get("clerk") else return).at(at)
+    for (id, filing) in state.pending_with("clerk") {
+      state.reminders.put(id, day.reminder_time(filing.countdown(day).deadline))
+    }
+  })
 }
 
 test "only an editor can change an agency" {
@@ -107,6 +125,35 @@ test "a record of fewer days than a request gains doesn't excuse them" {
     state.agencies.put("clerk", snowed_in)
     state.filings.put("contracts", filing_after([:acknowledged, :gained_by_calendar(days)]))
   })
+}
+
+fn with_reminder(at: Moment, reminder: Moment?, make_edit: fn(edit State)) -> Bool {
+  rules_pass(:editor, at, state => {
+    make_edit(edit state)
+    if reminder is some(time) {
+      state.reminders.put("contracts", time)
+    } else {
+      state.reminders.remove("contracts")
+    }
+  })
+}
+
+test "a reminder can't be moved, or removed before its day" {
+  expect not with_reminder(thursday - 1ms, none, _ => {}) and with_reminder(thursday, none, _ => {})
+  expect not with_reminder(now, thursday + each(-1ms, 1ms), _ => {})
+  expect not with_reminder(thursday, thursday + 1ms, _ => {})
+}
+
+test "a new request, an extension and an agency's edit each have to set the reminder" {
+  expect not rules_pass(:reporter, now, state => state.filings.put("new", filing_with("clerk")))
+
+  (reminder, is_right) =
+    each<(Moment?, Bool)>((some(thursday + 24h), true), (some(thursday), false), (none, false))
+  extended = filing_after([:acknowledged, :extended(1)])
+  expect with_reminder(now, reminder, state => state.filings.put("contracts", extended)) == is_right
+
+  moved = Agency { ..agency_named("Clerk"), holidays: [time.date(now + 24h)] }
+  expect with_reminder(now, reminder, state => state.agencies.put("clerk", moved)) == is_right
 }
 
 fn add_agencies(edit state: State, count: Int) {
