@@ -63,7 +63,18 @@ pub fn Calendar.working_days_after(self, start: Day, count: Int) -> Day {
   require count >= 1
   claim result > start and @works_on(result) and @days_worked(start, result) == count
 
+  // A week has at most five working days, so skipping whole weeks can't pass the answer.
   var day = start, counted = 0
+  while count - counted > 50 {
+    invariant day >= start and counted == @days_worked(start, day) and counted < count
+
+    later = day + (count - counted - 1) / 5 * 7
+    proof counts_agree(self, day, later)
+    proof days_add_up(self, start, day, later)
+    counted += @count_working_days(day, later)
+    day = later
+  }
+
   while counted < count {
     // `counted` is always the number of working days that have been stepped over.
     invariant day >= start and counted == @days_worked(start, day) and counted <= count
