@@ -4,12 +4,11 @@ import format
 import json { Json }
 import time
 import server/http { Created, Reply, Request, Response, SignedIn, Staff }
-import server/saved_state { Tx }
 import server/verbs { Verbs }
-import ./agency { Agency, AgencyName, Holidays, WorkingDays, ZoneName }
-import ./filing { Countdown, Entry }
+import ./agency { Agency, AgencyDay, AgencyName, Holidays, WorkingDays, ZoneName }
+import ./filing { Countdown, Entry, Filing, is_gain_recorded }
 import ./reminders
-import ./state { State, database }
+import ./state { State, database, is_on_time, only_adds }
 
 pub fn add_routes(edit router: http.Router<Text>) {
   router.read("GET /api/agencies", list)
@@ -75,6 +74,7 @@ fn save(edit state: State, id: Str, agency: Agency) {
 fn create(editor: Staff<Text>, request: Request, details: AgencyDetails) -> Response {
   database.write(request, editor, (state, tx) => {
     (id, agency) = (tx.new_id(), details.to_agency())
+    if state.agencies.has(id) or not state.pending_with(id).is_empty() { panic("the id is in use") }
     save(edit state, id, agency)
     Created(view_of(id, agency)).respond()
   })
@@ -101,30 +101,96 @@ fn update(editor: Staff<Text>, request: Request, id: Str, wanted: AgencyEdit) ->
     agency = Agency { ..wanted.details.value.to_agency(), version: old_agency.version + 1 }
     save(edit state, id, agency)
 
-    (old_day, new_day) = (old_agency.at(tx.now), agency.at(tx.now))
-    for (filing_id, filing) in state.pending_with(id) {
-      (was, is_now) = (filing.countdown(old_day), filing.countdown(new_day))
-      reminders.schedule(
-        edit state,
-        filing_id,
-        new_day,
-        is_now,
-        tx.now,
-        is_now.deadline != was.deadline,
-      )
-
-      if is_now.days_left <= was.days_left { continue }
-      if not wanted.record_extensions { fail needs_extensions() }
-      _ = state.filings.update(
-        filing_id,
-        it => it.record(calendar_extension(tx, was, is_now)) catch _ {
-          panic("a pending request accepts this entry")
-        },
-      )
+    correction = Correction {
+      old_day: old_agency.at(tx.now),
+      new_day: agency.at(tx.now),
+      editor_id: tx.user_id,
+      now: tx.now,
+      may_add_days: wanted.record_extensions,
     }
 
+    correction.apply_to_all(edit state, id)
     http.json_of(200, view_of(id, agency))
   })
+}
+
+// An edit of an agency, as it bears on that agency's pending requests.
+data Correction {
+  old_day: AgencyDay,
+  new_day: AgencyDay,
+  editor_id: Text,
+  now: Moment,
+  may_add_days: Bool,
+}
+
+// Whether a request and its reminder are as the rules need them to be after the correction.
+spec fn Correction.is_applied(self, was: Filing, is_now: Filing?, reminder: Moment?) -> Bool {
+  is_now is some(saved)
+    and only_adds(was, saved)
+    and saved.agency_id == was.agency_id
+    and saved.is_pending()
+    and is_gain_recorded(was, saved, @old_day, @new_day)
+    and is_on_time(reminder, saved, @new_day, @now)
+}
+
+fn Correction.apply_to_all(self, edit state: State, agency_id: Str) {
+  claim identical(state.agencies, old state.agencies)
+  claim if succeeds {
+    every id: Text {
+      if (old state).filings.row(id) is some(was)
+          and was.is_pending()
+          and was.agency_id == agency_id {
+        @is_applied(was, state.filings.row(id), state.reminders.row(id))
+      } else {
+        state.filings.row(id) == (old state).filings.row(id)
+          and state.reminders.row(id) == (old state).reminders.row(id)
+      }
+    }
+  }
+
+  ids = state.filings.all_with_key(it => it.pending_with, agency_id).keys()
+  for done, id in ids {
+    invariant identical(state.agencies, old state.agencies)
+    invariant every other: Text {
+      if ids[..done].has(other) {
+        (old state).filings.row(other) is some(was)
+          and @is_applied(was, state.filings.row(other), state.reminders.row(other))
+      } else {
+        state.filings.row(other) == (old state).filings.row(other)
+          and state.reminders.row(other) == (old state).reminders.row(other)
+      }
+    }
+
+    @apply(edit state, id)
+  }
+}
+
+fn Correction.apply(self, edit state: State, id: Str) {
+  proved require state.filings.row(id) is some(was) and was.is_pending()
+  claim identical(state.agencies, old state.agencies)
+  claim state.filings.differs_only_at(old state.filings, id)
+  claim state.reminders.differs_only_at(old state.reminders, id)
+  claim if succeeds {
+    (old state).filings.row(id) is some(was)
+      and @is_applied(was, state.filings.row(id), state.reminders.row(id))
+  }
+
+  // It's only refused for giving days that the editor hasn't confirmed.
+  claim if (old state).filings.row(id) is some(row) {
+    fails
+      == (not @may_add_days
+        and row.countdown(@new_day).days_left > row.countdown(@old_day).days_left)
+  }
+
+  var filing = state.filings.get(id) else panic("it was just listed")
+  (was, is_now) = (filing.countdown(@old_day), filing.countdown(@new_day))
+  if is_now.days_left > was.days_left {
+    if not @may_add_days { fail needs_extensions() }
+    filing.record(@extension(was, is_now)) catch _ { panic("a pending request accepts this entry") }
+    state.filings.put(id, filing)
+  }
+
+  reminders.schedule(edit state, id, filing, @new_day, @now, is_now.deadline != was.deadline)
 }
 
 fn needs_extensions() -> error.Error {
@@ -134,8 +200,8 @@ fn needs_extensions() -> error.Error {
   )
 }
 
-fn calendar_extension(tx: Tx, was: Countdown, is_now: Countdown) -> Entry {
+fn Correction.extension(self, was: Countdown, is_now: Countdown) -> Entry {
   note = "Days left went from {was.days_left} to {is_now.days_left}."
   gain = is_now.days_left - was.days_left
-  Entry { at: tx.now, author_id: tx.user_id, event: :gained_by_calendar(gain), note }
+  Entry { at: @now, author_id: @editor_id, event: :gained_by_calendar(gain), note }
 }

@@ -130,7 +130,13 @@ pub fn Filing.days_allowed(self) -> Int {
 }
 
 // The days that corrections of the agency's calendar are recorded to have given it.
-pub fn Filing.days_gained(self) -> Int {
+pub spec fn recorded_gains(entries: [Entry]) -> Int {
+  entries.sum(entry => if entry.event is :gained_by_calendar(days) { days } else { 0 })
+}
+
+fn Filing.days_gained(self) -> Int {
+  claim result == recorded_gains(@history)
+
   @history.sum(entry => if entry.event is :gained_by_calendar(days) { days } else { 0 })
 }
 
@@ -241,7 +247,19 @@ pub proof fn only_extensions_add_days(
 }
 
 // Whether a request's history has recorded exactly the days that it gains as its agency is edited.
+pub spec fn is_gain_recorded(
+  before: Filing,
+  after: Filing,
+  old_day: AgencyDay,
+  new_day: AgencyDay,
+) -> Bool {
+  recorded_gains(after.history) - recorded_gains(before.history)
+    == max(before.countdown(new_day).days_left - before.countdown(old_day).days_left, 0)
+}
+
 pub fn records_gain(before: Filing, after: Filing, old_day: AgencyDay, new_day: AgencyDay) -> Bool {
+  claim result == is_gain_recorded(before, after, old_day, new_day)
+
   gain = before.countdown(new_day).days_left - before.countdown(old_day).days_left
   after.days_gained() - before.days_gained() == max(gain, 0)
 }
@@ -259,7 +277,7 @@ pub proof fn edits_add_only_recorded_days(
   require every entry in added { entry.event is not :extended(_) }
   require records_gain(before, after, old_day, new_day)
   claim after.countdown(new_day).days_left - before.countdown(old_day).days_left
-    <= added.sum(entry => if entry.event is :gained_by_calendar(days) { days } else { 0 })
+    <= recorded_gains(added)
 
   only_extensions_add_days(before, after, added, new_day, new_day)
 }

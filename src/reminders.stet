@@ -8,9 +8,9 @@ import server/jobs
 import server/mail
 import server/saved_state { Tx }
 import ./agency { AgencyDay }
-import ./filing { Countdown }
+import ./filing { Filing }
 import ./mailing { Mailing }
-import ./state { State, database }
+import ./state { State, database, is_on_time }
 import ./views { RequestView }
 import ./wording
 
@@ -28,11 +28,20 @@ pub fn add_work(edit router: http.Router<Text>, mailing: Mailing) {
 pub fn schedule(
   edit state: State,
   id: Str,
+  filing: Filing,
   agency: AgencyDay,
-  countdown: Countdown,
   now: Moment,
   has_new_deadline: Bool,
 ) {
+  claim is_on_time(state.reminders.row(id), filing, agency, now)
+  claim if has_new_deadline and not filing.countdown(agency).is_overdue() {
+    state.reminders.row(id) is not none
+  }
+
+  claim if (old state).reminders.row(id) is not none { state.reminders.row(id) is not none }
+  claim state.reminders.differs_only_at(old state.reminders, id)
+
+  countdown = filing.countdown(agency)
   at = agency.reminder_time(countdown.deadline)
   if at > now or state.reminders.has(id) or (has_new_deadline and not countdown.is_overdue()) {
     state.reminders.put(id, at)
@@ -50,6 +59,9 @@ fn upcoming(state: State, id: Str, now: Moment) -> Moment? {
 }
 
 fn queue_mail(edit state: State, edit tx: Tx, id: Str) {
+  // A reminder only stops waiting by becoming a job.
+  claim if succeeds and state.reminders.row(id) is none { jobs.Queue.add called }
+
   // The clock may have been set back since this came due.
   if upcoming(state, id, tx.now) is some(at) { return state.reminders.put(id, at) }
 

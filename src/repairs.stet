@@ -5,10 +5,8 @@ import ./reminders
 import ./state { State, database, is_on_time }
 
 pub fn run() {
-  for ids in closed_without_timeline(database.state()).chunks(100) {
-    database.change(rules.no_caller(), (state, tx) => {
-      for id in ids { keep_timeline(edit state, id, tx.now) }
-    })
+  for id in closed_without_timeline(database.state()) {
+    database.change(rules.no_caller(), (state, tx) => keep_timeline(edit state, id, tx.now))
   }
 
   for id in misplaced_reminders(database.state(), Clock.now()) {
@@ -52,5 +50,5 @@ fn misplaced_reminders(state: State, now: Moment) -> List<Text> {
 fn reschedule(edit state: State, id: Str, now: Moment) {
   filing = state.filings.get(id) else panic("a request is never removed")
   day = state.agency(filing.agency_id).at(now)
-  reminders.schedule(edit state, id, day, filing.countdown(day), now, has_new_deadline: false)
+  reminders.schedule(edit state, id, filing, day, now, has_new_deadline: false)
 }

@@ -70,7 +70,7 @@ fn create(caller: SignedIn<Text>, request: Request, new: NewRequest) -> Response
 
     id = tx.new_id()
     state.filings.insert(id, filing)
-    reminders.schedule(edit state, id, day, filing.countdown(day), tx.now, has_new_deadline: true)
+    reminders.schedule(edit state, id, filing, day, tx.now, has_new_deadline: true)
     Created(views.details(state, tx.members, tx.now, id)).respond()
   })
 }
@@ -110,7 +110,7 @@ fn record(caller: SignedIn<Text>, request: Request, id: Str, event: Event, note:
       filing.keep_timeline(day)
       state.reminders.remove(id)
     } else {
-      reminders.schedule(edit state, id, day, filing.countdown(day), tx.now, event is :extended(_))
+      reminders.schedule(edit state, id, filing, day, tx.now, event is :extended(_))
     }
 
     state.filings.put(id, filing)

@@ -51,6 +51,16 @@ pub fn State.agency(self, id: Str) -> Agency {
 }
 
 pub fn State.pending_with(self, agency_id: Str) -> List<(Text, Filing)> {
+  claim every pair in result {
+    @filings.row(pair.0) == some(pair.1) and pair.1.is_pending() and pair.1.agency_id == agency_id
+  }
+
+  claim every id: Text {
+    if @filings.row(id) is some(filing) and filing.is_pending() and filing.agency_id == agency_id {
+      result.has((id, filing))
+    }
+  }
+
   @filings.all_with_key(it => it.pending_with, agency_id).to_list()
 }
 
@@ -72,52 +82,38 @@ pub State is saved_state.Stored {
 
   fn rules(before: State, after: State, edit tx: Tx) {
     // A new table won't compile until it's listed here.
-    State { agencies, filings, reminders, revision: _ } = after
+    State { agencies, filings, reminders: _, revision: _ } = after
 
     by_editor = agencies.all_changes(before.agencies, (_, _, _) => tx.role >= Role.editor.rank)
-    tx.guard_rule("only an editor can change an agency", by_editor)
+    kept_editor = tx.keeps_rule("only an editor can change an agency", by_editor)
+    proved require kept_editor
 
     has_agency = filings.all_new_values(before.filings, it => it.agency_id, id => agencies.has(id))
       and agencies.all_changes(before.agencies, (_, _, agency) => agency is not none)
-    tx.guard_rule("a request's agency exists", has_agency)
+    kept_agency = tx.keeps_rule("a request's agency exists", has_agency)
+    proved require kept_agency
 
-    history_is_kept =
-      filings.all_changes(before.filings, (_, was, is_now) => only_adds(was, is_now))
-    tx.guard_rule("a request is never removed or rewritten", history_is_kept)
+    only_grows = filings.all_changes(before.filings, (_, was, is_now) => only_adds(was, is_now))
+    kept_history = tx.keeps_rule("a request is never removed or rewritten", only_grows)
+    proved require kept_history
 
-    timelines_are_kept = filings.all_changes(before.filings, (_, _, is_now) => {
+    has_dates = filings.all_changes(before.filings, (_, _, is_now) => {
       filing = is_now else return true
       filing.is_pending() or has_present_timeline(after, filing, tx.now)
     })
 
-    tx.guard_rule("a request keeps the dates that it closed with", timelines_are_kept)
+    kept_dates = tx.keeps_rule("a request keeps the dates that it closed with", has_dates)
+    proved require kept_dates
 
-    // Time never adds days, and nor does an entry that isn't an extension. Both are proved, which
-    // leaves the edits of an agency.
-    gains_are_recorded = agencies.all_changes(before.agencies, (id, was, is_now) => {
-      (some(old_agency), some(new_agency)) = (was, is_now) else return true
-      (old_day, new_day) = (old_agency.at(tx.now), new_agency.at(tx.now))
-      before.pending_with(id).all(((filing_id, old_filing)) => {
-        filings.get(filing_id) is some(new_filing)
-          and records_gain(old_filing, new_filing, old_day, new_day)
-      })
-    })
+    // Time never adds days, and nor does an entry that isn't an extension. Both are proved in
+    // filing.stet, which leaves the edits of an agency.
+    has_records = gains_are_recorded(before, after, tx.now)
+    kept_days = tx.keeps_rule("days left only rise by a recorded extension", has_records)
+    proved require kept_days
 
-    tx.guard_rule("days left only rise by a recorded extension", gains_are_recorded)
-
-    // A reminder can go wrong by a change to its own row, to its request or to that one's agency.
-    reminders_wait = reminders.all_changes(
-      before.reminders,
-      (id, _, _) => is_covered(before, after, id, tx.now),
-    )
-      and filings.all_changes(before.filings, (id, _, _) => is_covered(before, after, id, tx.now))
-      and agencies.all_changes(before.agencies, (id, _, agency) => {
-        day = (agency else return true).at(tx.now)
-        after.pending_with(id)
-          .all(((filing_id, filing)) => is_on_time(reminders.get(filing_id), filing, day, tx.now))
-      })
-
-    tx.guard_rule("a pending request's reminder waits for its day", reminders_wait)
+    has_reminders = reminders_wait(before, after, tx.now)
+    kept_reminders = tx.keeps_rule("a pending request's reminder waits for its day", has_reminders)
+    proved require kept_reminders
 
     tx.guard_rule(
       "there are at most 5,000 agencies",
@@ -135,7 +131,7 @@ pub State is saved_state.Stored {
 
 // Whether a change leaves a request as it was, apart from new entries in a pending one's history,
 // and a final timeline for one that had none.
-fn only_adds(before: Filing?, after: Filing?) -> Bool {
+pub fn only_adds(before: Filing?, after: Filing?) -> Bool {
   was = before else return true
   is_now = after else return false
   kept = if was.is_pending() {
@@ -152,6 +148,28 @@ fn has_present_timeline(state: State, filing: Filing, now: Moment) -> Bool {
   filing.final_timeline == some(filing.timeline(day, filing.countdown(day)))
 }
 
+fn gains_are_recorded(before: State, after: State, now: Moment) -> Bool {
+  after.agencies.all_changes(before.agencies, (agency_id, was, is_now) => {
+    (some(old_agency), some(new_agency)) = (was, is_now) else return true
+    (old_day, new_day) = (old_agency.at(now), new_agency.at(now))
+    before.pending_with(agency_id).all(((id, filing)) => {
+      after.filings.get(id) is some(saved) and records_gain(filing, saved, old_day, new_day)
+    })
+  })
+}
+
+// A reminder can go wrong by a change to its own row, to its request or to that one's agency.
+fn reminders_wait(before: State, after: State, now: Moment) -> Bool {
+  State { agencies, filings, reminders, .. } = after
+  reminders.all_changes(before.reminders, (id, _, _) => is_covered(before, after, id, now))
+    and filings.all_changes(before.filings, (id, _, _) => is_covered(before, after, id, now))
+    and agencies.all_changes(before.agencies, (agency_id, _, agency) => {
+      day = (agency else return true).at(now)
+      pending = after.pending_with(agency_id)
+      pending.all(((id, filing)) => is_on_time(reminders.get(id), filing, day, now))
+    })
+}
+
 // Whether a pending request has a reminder waiting for its day, if that's ahead. After that day has
 // begun, it has to be due or gone.
 pub fn is_on_time(reminder: Moment?, filing: Filing, agency: AgencyDay, now: Moment) -> Bool {
@@ -159,7 +177,8 @@ pub fn is_on_time(reminder: Moment?, filing: Filing, agency: AgencyDay, now: Mom
   if at > now { reminder == some(at) } else { (reminder else now) <= now }
 }
 
-// The rule looks at an edited agency's requests all together, so that it builds the calendar once.
+// This passes an edited agency's requests, which `reminders_wait` tests together so that it builds
+// their calendar once.
 fn is_covered(before: State, after: State, id: Str, now: Moment) -> Bool {
   filing = after.filings.get(id) else return true
   if not filing.is_pending() { return true }
