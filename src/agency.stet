@@ -28,10 +28,26 @@ pub fn zone_named(name: Str) -> zone.Zone {
   tzdata.load(name) else panic("a zone's name is checked before it's saved")
 }
 
+// From 1970 to the start of 9999, since local dates stop at the end of that year.
+spec fn is_in_range(now: Moment) -> Bool { 0 <= now.ms() <= 253_370_764_800_000 }
+
 // An agency's name, calendar and time zone, and the day that it is there.
 pub data AgencyDay { name: Text, time_zone: Text, calendar: Calendar, zone: zone.Zone, today: Day }
 
 pub fn Agency.at(self, now: Moment) -> AgencyDay {
+  claim result.name == @name and result.time_zone == @time_zone
+  claim tzdata.load(@time_zone) is some(named) and identical(result.zone, named)
+  claim every day: Day {
+    result.calendar.holidays.has(day) == @holidays.any(date => date.day_number() == day)
+  }
+
+  // Today is the day that the agency's clocks are in, by their offset from UTC at this moment.
+  claim if is_in_range(now) {
+    result.today == (now.ms() + 1_000 * result.zone.offset_at(now).seconds).floor_div(86_400_000)
+  }
+
+  claim result.today == result.zone.to_local(now).date.day_number()
+
   local_zone = zone_named(@time_zone)
   AgencyDay {
     name: @name,

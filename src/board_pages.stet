@@ -35,6 +35,8 @@ fn pending_table(requests: [RequestView]) -> Html {
 }
 
 fn pending_row(request: RequestView) -> Html {
+  claim before countdown_cell(days) { request.days_left == some(days) }
+
   """
     <tr>
       {countdown_cell(request.pending_days_left())}
@@ -47,6 +49,9 @@ fn pending_row(request: RequestView) -> Html {
 }
 
 fn countdown_cell(days_left: Int) -> Html {
+  claim before wording.days_left(days) { days == days_left }
+  claim result.text().starts_with("<td class='countdown overdue'>") == (days_left < 0)
+
   words = wording.days_left(days_left)
   if days_left < 0 { return "<td class='countdown overdue'>{words}</td>" }
   if days_left <= notice_days { return "<td class='countdown soon'>{words}</td>" }
@@ -81,6 +86,8 @@ fn entry_form(state: State) -> Html {
 }
 
 fn request_page(visitor: IfSignedIn<Text>, id: Str) -> Response {
+  claim before views.details(_, _, now, _) { Clock.now returned now }
+
   layout.show(visitor, :reporter, () => {
     details = views.details(database.state(), database.members(), Clock.now(), id)
     content: Html = "{layout.live(facts(details))}{record_forms(details.request)}"
@@ -89,6 +96,8 @@ fn request_page(visitor: IfSignedIn<Text>, id: Str) -> Response {
 }
 
 fn facts(details: RequestDetails) -> Html {
+  claim before countdown_cell(days) { details.request.days_left == some(days) }
+
   RequestDetails { request, history } = details
   standing: Html = if request.days_left is some(days) {
     countdown_cell(days)

@@ -76,6 +76,8 @@ fn create(caller: SignedIn<Text>, request: Request, new: NewRequest) -> Response
 }
 
 fn show(_: SignedIn<Text>, id: Str) -> RequestDetails {
+  claim before views.details(_, _, now, _) { Clock.now returned now }
+
   views.details(database.state(), database.members(), Clock.now(), id)
 }
 

@@ -4,7 +4,7 @@ import json { Json }
 import time
 import zone
 import server/members { Members }
-import ./agency { AgencyDay }
+import ./agency { Agency, AgencyDay, zone_named }
 import ./state { State }
 import ./filing { Entry, Filing, Method, Status }
 
@@ -41,7 +41,37 @@ fn email_of(people: Members, id: Str) -> Text {
   people.get(id)?.name else panic("accounts are never removed")
 }
 
+// Whether the view has the countdown that this request has on this day, or its final dates.
+spec fn RequestView.shows(self, filing: Filing, day: AgencyDay) -> Bool {
+  opaque
+  if filing.is_pending() {
+    countdown = filing.countdown(day)
+    return @days_left == some(countdown.days_left)
+      and @is_overdue == (day.today > countdown.deadline)
+      and @received_on.day_number() == countdown.received
+      and @deadline.day_number() == countdown.deadline
+      and @delivered_at == filing.delivery.local_time(day.zone)
+      and @time_zone == day.time_zone
+  }
+
+  kept = filing.final_timeline else return @days_left is none and not @is_overdue
+  @days_left is none
+    and not @is_overdue
+    and (@agency, @time_zone, @delivered_at) == (kept.agency, kept.time_zone, kept.delivered_at)
+    and (@received_on, @deadline) == (kept.received_on, kept.deadline)
+}
+
+// The same, for the saved request with the view's id, at this moment in its own agency.
+spec fn RequestView.is_right(self, state: State, now: Moment) -> Bool {
+  opaque
+  state.filings.row(@id) is some(filing)
+    and state.agencies.row(filing.agency_id) is some(agency)
+    and @shows(filing, agency.at(now))
+}
+
 fn request(id: Str, filing: Filing, day: AgencyDay, people: Members) -> RequestView {
+  claim result.id == id and result.shows(filing, day)
+
   countdown = filing.countdown(day)
   timeline = filing.final_timeline else filing.timeline(day, countdown)
   RequestView {
@@ -76,6 +106,11 @@ fn entry_view(entry: Entry, people: Members) -> EntryView {
 
 // Fails with 404 if there's no such request.
 pub fn details(state: State, people: Members, now: Moment, id: Str) -> RequestDetails {
+  claim fails == (state.filings.row(id) is none)
+  claim if succeeds {
+    result.request.id == id and result.request.is_right(state, now)
+  }
+
   filing = error.found(state.filings.get(id))
   RequestDetails {
     request: request(id, filing, state.agency(filing.agency_id).at(now), people),
@@ -85,15 +120,67 @@ pub fn details(state: State, people: Members, now: Moment, id: Str) -> RequestDe
 
 // The pending requests, with the most urgent first.
 pub fn pending(state: State, people: Members, now: Moment) -> List<RequestView> {
-  var rows = List<RequestView>()
-  for agency_id in state.agencies.all().keys() {
-    filings = state.pending_with(agency_id)
-    if filings.is_empty() { continue }
+  claim every row in result { row.is_right(state, now) and row.days_left is not none }
 
-    day = state.agency(agency_id).at(now)
-    for (id, filing) in filings { rows.push(request(id, filing, day, people)) }
+  // No pending request is left off the board.
+  claim every id: Text {
+    if state.filings.row(id) is some(filing)
+        and filing.is_pending()
+        and state.agencies.row(filing.agency_id) is not none {
+      result.any(row => row.id == id)
+    }
+  }
+
+  agency_ids = state.agencies.all().keys()
+  var rows = List<RequestView>()
+  for done, agency_id in agency_ids {
+    invariant every row in rows { row.is_right(state, now) and row.days_left is not none }
+    invariant every id: Text {
+      if state.filings.row(id) is some(filing)
+          and filing.is_pending()
+          and agency_ids[..done].has(filing.agency_id) {
+        rows.any(row => row.id == id)
+      }
+    }
+
+    rows.append(pending_with(state, agency_id, people, now))
   }
 
   rows.sort_by(row => (row.pending_days_left(), row.deadline, row.id[..]))
   rows
+}
+
+fn pending_with(state: State, agency_id: Str, people: Members, now: Moment) -> List<RequestView> {
+  claim every row in result { row.is_right(state, now) and row.days_left is not none }
+  claim every id: Text {
+    if state.filings.row(id) is some(filing)
+        and filing.is_pending()
+        and filing.agency_id == agency_id {
+      result.any(row => row.id == id)
+    }
+  }
+
+  filings = state.pending_with(agency_id)
+  if filings.is_empty() { return [] }
+
+  day = state.agency(agency_id).at(now)
+  filings.map(((id, filing)) => request(id, filing, day, people))
+}
+
+// Nobody is told that a request is overdue before the day after its deadline has begun at the
+// agency.
+pub proof fn never_overdue_early(
+  filing: Filing,
+  agency: Agency,
+  now: Moment,
+  people: Members,
+  next_day: time.Date,
+) {
+  spec view = request("", filing, agency.at(now), people)
+
+  require next_day.day_number() == view.deadline.day_number() + 1 and 0 < next_day.year < 9999
+
+  claim if view.is_overdue or (view.days_left else 0) < 0 {
+    now >= zone_named(agency.time_zone).start_of_day(next_day)
+  }
 }

@@ -5,6 +5,16 @@ import zone
 pub fn working_days(count: Int) -> Text { count.with_noun("working day", "working days") }
 
 pub fn days_left(days: Int) -> Text {
+  claim result.starts_with("Overdue") == (days < 0)
+  claim (result == "Due today") == (days == 0)
+  claim if days > 0 {
+    result.starts_with(decimal_with_commas(days) + " working day")
+  }
+
+  claim if days < 0 {
+    result.starts_with("Overdue by " + decimal_with_commas(-days) + " working day")
+  }
+
   if days < 0 { return "Overdue by {working_days(-days)}" }
   if days == 0 { "Due today" } else { "{working_days(days)} left" }
 }
