@@ -1,18 +1,31 @@
-// Runs the server beside a slow, plain model that's written from SPEC.md's words, and uses none of
-// the server's code. The agency is in Tokyo, which is always nine hours ahead of UTC.
+// Runs the server beside a slow, plain model that's written from the words of SPEC.md and NOTES.md.
+// It uses none of the server's code, and no time zone library.
+import csv
 import time
-import server/scenarios { checkpoint, move_clock }
-import ./newsroom { TestAgency, edit_agency, log_in, new_agency, new_request, with_server }
+import server/scenarios { TestClient, checkpoint, kill, last_as_reply, move_clock, start, wait }
+import ./newsroom {
+  TestAgency, edit_agency, log_in, new_agency, new_request, set_clock, with_server,
+}
 
 with scenarios
 
-type Hours = Int where 0 <= it <= 40
-type Offset = Int where -6 <= it <= 12
-type Days = Int where 1 <= it <= 4
-type Step = pass(Hours) | enter(Hours) | extend(u8, Days) | toggle_holiday(Offset, Bool)
-type Steps = List<Step> where it.size <= 16
+// Each place's hours ahead of UTC, before and after its clocks change in the spring of 2027. Beirut
+// skips a midnight, and Santiago goes back an hour as it reaches one.
+table Place   | zone: Str             | before: Int | change: Str            | after: Int {
+  tokyo       | "Asia/Tokyo"          | 9           | "2027-03-14T00:00:00Z" | 9
+  new_york    | "America/New_York"    | -5          | "2027-03-14T07:00:00Z" | -4
+  los_angeles | "America/Los_Angeles" | -8          | "2027-03-14T10:00:00Z" | -7
+  beirut      | "Asia/Beirut"         | 2           | "2027-03-27T22:00:00Z" | 3
+  santiago    | "America/Santiago"    | -3          | "2027-04-04T03:00:00Z" | -4
+  sydney      | "Australia/Sydney"    | 11          | "2027-04-03T16:00:00Z" | 10
+}
 
-data Modeled { path: Text, delivered: Moment, days: Int, days_left: Int? = none, entries: Int = 0 }
+fn Place.change_time(self) -> Moment { time.parse(@change) else panic("that's a time") }
+
+// What the place's clocks show, as if it were a time in UTC.
+fn Place.clock_at(self, moment: Moment) -> Moment {
+  moment + 1h * if moment < @change_time() { @before } else { @after }
+}
 
 fn now() -> Moment { Moment.from_ms(checkpoint().at) }
 
@@ -20,84 +33,232 @@ fn shifted(date: time.Date, days: Int) -> time.Date {
   date.plus_days(days) else panic("that's near 2027")
 }
 
-fn is_open(date: time.Date, holidays: [time.Date]) -> Bool {
-  date.weekday() <= 5 and not holidays.has(date)
+data Office { place: Place, holidays: List<time.Date> = [] }
+
+fn Office.today(self) -> time.Date { time.date(@place.clock_at(now())) }
+fn Office.is_open(self, date: time.Date) -> Bool { date.weekday() <= 5 and not @holidays.has(date) }
+
+// The nearest working day after this date, or before it if `direction` is -1.
+fn Office.next_open(self, date: time.Date, direction: Int = 1) -> time.Date {
+  next = shifted(date, direction)
+  if @is_open(next) { next } else { @next_open(next, direction) }
 }
 
-fn next_open(date: time.Date, holidays: [time.Date]) -> time.Date {
-  next = shifted(date, 1)
-  if is_open(next, holidays) { next } else { next_open(next, holidays) }
+fn Office.settings(self) -> TestAgency {
+  TestAgency { time_zone: @place.zone, days_to_answer: 3, holidays: @holidays.map(it => "{it}") }
 }
 
-fn deadline_of(request: Modeled, holidays: [time.Date]) -> time.Date {
-  var date = time.date(request.delivered + 9h)
-  is_late = request.delivered + 9h > date.start_of_day() + 17h
-  if is_late or not is_open(date, holidays) { date = next_open(date, holidays) }
-  for _ in 0..request.days { date = next_open(date, holidays) }
+data Modeled {
+  path: Text,
+  delivered: Moment,
+  typed_clock: Moment?,  // if it was entered as a time on the agency's clock
+  days: Int = 3,
+  closed_reply: Text? = none,
+  is_owed_mail: Bool = false,
+  mails: Int = 0,
+  entries: Int = 0,
+  last_shown: Int? = none,  // its days left, unless it has been extended since
+}
+
+fn Office.received(self, request: Modeled) -> time.Date {
+  clock = request.typed_clock else @place.clock_at(request.delivered)
+  date = time.date(clock)
+  if clock <= date.start_of_day() + 17h and @is_open(date) { date } else { @next_open(date) }
+}
+
+fn Office.deadline(self, request: Modeled) -> time.Date {
+  var date = @received(request)
+  for _ in 0..request.days { date = @next_open(date) }
   date
 }
 
-test "deadlines match the model, and days left rise only with a new entry" (steps: Steps) {
-  set_time_limit(5m)
-  with_server(() => {
-    chief = log_in("chief")
-    tokyo = TestAgency { time_zone: "Asia/Tokyo", days_to_answer: 2 }
-    agency_id = new_agency(chief, tokyo)
-    var holidays = List<time.Date>(), version = 1, requests = List<Modeled>()
+fn Office.days_left(self, request: Modeled) -> Int {
+  (today, deadline) = (@today(), @deadline(request))
+  if today <= deadline {
+    return today.through(deadline).count(it => it > today and @is_open(it))
+  }
 
-    for step in [Step.enter(2)] + steps {
-      match step {
-        :pass(hours) => move_clock(1h * hours)
-        :enter(hours_ago) => {
-          delivered = now() - 1h * hours_ago
-          requests.push(Modeled {
-            path: new_request(chief, agency_id, "{delivered}"),
-            delivered,
-            days: 2,
-          })
-        }
-        :extend(which, days) => {
-          edit request = requests[Int(which) % requests.size]
-          expect chief.post("{request.path}/extend", "\{\"days\":{days}}").status() == 200
-          request.days += days
-        }
-        :toggle_holiday(offset, is_confirmed) => {
-          date = shifted(time.date(now() + 9h), offset)
-          edited = if holidays.has(date) {
-            holidays.filter(it => it != date)
-          } else {
-            holidays + [date]
-          }
+  -deadline.through(today).count(it => it < today and @is_open(it))
+}
 
-          agency = TestAgency { ..tokyo, holidays: edited.map(it => "{it}") }
-          reply = edit_agency(chief, agency_id, version, agency, is_confirmed)
-          if reply.status() == 200 {
-            holidays = edited
-            version += 1
-          } else {
-            expect reply.text_at("error") == "adds_days" and not is_confirmed and offset <= 0
-          }
-        }
-      }
+type Hours = Int where 0 <= it <= 40
+type Offset = Int where -6 <= it <= 12
+type Days = Int where 1 <= it <= 4
 
-      today = time.date(now() + 9h)
-      for edit request in requests {
-        (shown, deadline) = (chief.get(request.path), deadline_of(request, holidays))
-        (days_left, entries) = (shown.int_at("request.days_left"), shown.int_at("history.size"))
-        expect shown.text_at("request.deadline") == "{deadline}"
-        expect shown.json_at("request.is_overdue") == "{today > deadline}"
-        if today <= deadline {
-          expect days_left
-            == today.through(deadline).count(it => it > today and is_open(it, holidays))
-        }
+type Step =
+  | pass(Hours)
+  | pass_midnight
+  | enter(Hours, is_typed: Bool)
+  | extend(u8, Days)
+  | acknowledge(u8)
+  | answer(u8)
+  | toggle_holiday(Offset, is_confirmed: Bool)
+  | correct_zone(Place, is_confirmed: Bool)
+  | restart
 
-        if request.days_left is some(earlier) {
-          expect days_left <= earlier or entries > request.entries
-        }
+type Steps = List<Step> where it.size <= 16
 
-        request.days_left = days_left
-        request.entries = entries
+data Model {
+  chief: TestClient,
+  agency_id: Text,
+  since: scenarios.Checkpoint,
+  office: Office,
+  version: Int = 1,
+  requests: List<Modeled> = [],
+}
+
+fn Model.take_step(edit self, step: Step) {
+  match step {
+    :pass(hours) => move_clock(1h * hours)
+    :pass_midnight => {
+      today = @office.today()
+      while time.date(@office.place.clock_at(now() + 1h)) == today { move_clock(1h) }
+      @compare()
+      move_clock(1h)
+    }
+    :enter(hours_ago, is_typed) => @enter(now() - 1h * hours_ago, is_typed)
+    :extend(which, days) => if @record(which, "extend", "\{\"days\":{days}}") is some(at) {
+      edit request = @requests[at]
+      request.days += days
+      request.last_shown = none
+      request.is_owed_mail = @office.days_left(request) >= 0
+    }
+    :acknowledge(which) => _ = @record(which, "acknowledge", `{}`)
+    :answer(which) => if @record(which, "answer", `{}`) is some(at) {
+      @requests[at].closed_reply = @chief.get(@requests[at].path).body
+    }
+    :toggle_holiday(offset, is_confirmed) => {
+      date = shifted(@office.today(), offset)
+      others = @office.holidays.filter(it => it != date)
+      holidays = if @office.holidays.has(date) { others } else { others + [date] }
+      @correct(Office { ..@office, holidays }, is_confirmed)
+    }
+    :correct_zone(place, is_confirmed) => @correct(Office { ..@office, place }, is_confirmed)
+    :restart => {
+      kill()
+      start([])
+    }
+  }
+}
+
+fn Model.enter(edit self, delivered: Moment, is_typed: Bool) {
+  typed_clock: Moment? = if is_typed { @office.place.clock_at(delivered) } else { none }
+  text = typed_clock.map(clock => "{clock}".replace("Z", "")) else "{delivered}"
+  var request = Modeled { path: new_request(@chief, @agency_id, text), delivered, typed_clock }
+  request.is_owed_mail = @office.days_left(request) >= 0
+  @requests.push(request)
+}
+
+// Returns the request's position, unless it rightly refuses the entry.
+fn Model.record(edit self, which: u8, verb: Str, body: Str) -> Int? {
+  at = Int(which) % @requests.size
+  edit request = @requests[at]
+  is_repeat = verb == "acknowledge" and @chief.get(request.path).contains("acknowledged")
+  is_refused = request.closed_reply is not none or is_repeat
+  expect @chief.post("{request.path}/{verb}", body).status() == if is_refused { 409 } else { 200 }
+  if is_refused { return none }
+
+  request.entries += 1
+  at
+}
+
+fn Office.gives_days(self, earlier: Office, request: Modeled) -> Bool {
+  request.closed_reply is none and @days_left(request) > earlier.days_left(request)
+}
+
+fn Model.correct(edit self, edited: Office, is_confirmed: Bool) {
+  reply = edit_agency(@chief, @agency_id, @version, edited.settings(), is_confirmed)
+  if not is_confirmed and @requests.any(request => edited.gives_days(@office, request)) {
+    expect reply.text_at("error") == "adds_days"
+    return
+  }
+
+  expect reply.status() == 200
+  for edit request in @requests {
+    if edited.gives_days(@office, request) {
+      request.entries += 1
+      request.last_shown = none
+    }
+
+    if edited.deadline(request) != @office.deadline(request) and edited.days_left(request) >= 0 {
+      request.is_owed_mail = true
+    }
+  }
+
+  @office = edited
+  @version += 1
+}
+
+fn Model.compare(edit self) {
+  wait(4s)  // for any mail that's due
+  (board, page) = (@chief.get("/api/requests"), @chief.get("/").body)
+  sheet = csv.rows(@chief.get("/api/requests.csv").body, ',')[1..].map(row => "{row[8]} {row[9]}")
+  mails = @since.outgoing_calls("MAIL").map(call => last_as_reply([call]).body)
+
+  var expected_rows = List<Text>()
+  for edit request in @requests {
+    shown = @chief.get(request.path)
+    page_path = request.path.trim_prefix("/api")
+    if request.closed_reply is some(body) {
+      expect shown.body == body and not page.contains(page_path)
+    } else {
+      (deadline, days_left) = (@office.deadline(request), @office.days_left(request))
+      expect shown.text_at("request.received_on") == "{@office.received(request)}"
+      expect shown.text_at("request.deadline") == "{deadline}"
+      expect shown.int_at("request.days_left") == days_left
+      expect shown.json_at("request.is_overdue") == "{@office.today() > deadline}"
+      expect shown.int_at("request.days_left") <= (request.last_shown else days_left)
+      expect board.contains(shown.json_at("request"))
+      row = page.split_text("<tr>").first_where(it => it.contains(page_path)) else ""
+      expect row.contains(countdown_words(days_left))
+      expected_rows.push("{deadline} {days_left}")
+      request.last_shown = days_left
+
+      if @office.today() < @office.next_open(@office.next_open(deadline, -1), -1) {
+        request.is_owed_mail = true
+      } else if request.is_owed_mail {
+        request.is_owed_mail = false
+        request.mails += 1
       }
     }
+
+    expect shown.int_at("history.size") == request.entries
+    expect mails.count(mail => mail.contains(page_path)) == request.mails
+  }
+
+  expect sheet.sorted() == expected_rows.sorted() and board.int_at("requests.size") == sheet.size
+}
+
+fn countdown_words(days_left: Int) -> Text {
+  if days_left < 0 { return ">Overdue by {-days_left} working" }
+  if days_left == 0 { ">Due today<" } else { ">{days_left} working" }
+}
+
+// The run begins on the Thursday before the place's clocks change.
+fn run_beside_model(place: Place, steps: [Step]) {
+  with_server(() => {
+    set_clock("{place.change_time() - 72h}")
+    (chief, office) = (log_in("chief"), Office { place })
+    agency_id = new_agency(chief, office.settings())
+    var model = Model { chief, agency_id, since: checkpoint(), office }
+    for step in [Step.enter(2, is_typed: false)] + steps {
+      model.take_step(step)
+      model.compare()
+    }
   })
+}
+
+test "countdowns and mail match the model, and days left rise only with an extension" (
+  place: Place,
+  steps: Steps,
+) {
+  set_time_limit(5m)
+  run_beside_model(place, steps)
+}
+
+// Drawn steps seldom get this far.
+test "they match at each midnight of a week in which the clocks change" {
+  set_time_limit(120s)
+  first_steps = [Step.enter(0, is_typed: true), :extend(1, 2)]
+  run_beside_model(each(Place.all), first_steps + List.filled(9, Step.pass_midnight))
 }
