@@ -11,6 +11,10 @@ import ./reminders
 import ./state { State, database, is_on_time, only_adds }
 
 pub fn add_routes(edit router: http.Router<Text>) {
+  claim before http.Router.adds(_, route, _) {
+    route.entry is :staff or (route.entry is :credential and not route.writes)
+  }
+
   router.read("GET /api/agencies", list)
   router.write("POST /api/agencies", create)
 

@@ -12,6 +12,10 @@ import ./state { State, database }
 import ./views { RequestView }
 
 pub fn add_routes(edit router: http.Router<Text>) {
+  claim before http.Router.adds(_, route, _) {
+    route.entry is :staff or (route.entry is :credential and route.text != "GET /api/requests.csv")
+  }
+
   router.read("GET /api/requests", list)
   router.read("GET /api/requests.csv", export_sheet)
   router.stream("GET /api/changes", watch)

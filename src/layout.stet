@@ -24,6 +24,13 @@ pub fn show(
   needs: Role,
   draw: fn() -> Page fails error.Error,
 ) -> Response {
+  // What a stranger gets doesn't depend on the page, so it can't tell them of any request.
+  claim if visitor.caller is none {
+    succeeds and identical(result, page.html(401, sign_in_page()))
+  }
+
+  claim if visitor.caller is some(caller) and caller.role < needs.rank { fails }
+
   caller = visitor.caller else return page.html(401, sign_in_page())
   if caller.role < needs.rank { fail error.forbidden("Only editors can open this page.") }
 

@@ -9,6 +9,8 @@ import server/verbs { Verbs }
 import ./state { Role, database }
 
 pub fn add_routes(edit router: http.Router<Text>) {
+  claim before http.Router.adds(_, route, _) { route.entry is :staff }
+
   router.read("GET /api/people", (_: Staff<Text>) => PeopleList {
     people: by_email(database.members()),
   })

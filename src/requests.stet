@@ -12,6 +12,8 @@ import ./state { database }
 import ./views { RequestDetails }
 
 pub fn add_routes(edit router: http.Router<Text>) {
+  claim before http.Router.adds(_, route, _) { route.entry is :credential }
+
   router.write("POST /api/requests", create)
   router.read("GET /api/requests/:id", show)
   router.write("POST /api/requests/:id/acknowledge", acknowledge)
