@@ -1,0 +1,210 @@
+#!/usr/bin/env nodejs
+// Uses the built server's pages as people would, with their script running in browser.js. The steps
+// go in order, and each builds on those before it.
+"use strict";
+const assert = require("node:assert/strict");
+const { spawn } = require("node:child_process");
+const { once } = require("node:events");
+const { Tab, sleep } = require("./browser.js");
+
+const chief = { email: "chief@example.com", password: "a long password" };
+const [chiefJar, annJar] = [{}, {}];
+const [editor, reporter, watcher] = [chiefJar, annJar, annJar].map(jar => new Tab(process.env.URL, jar));
+let server, log = "";
+
+async function until(what, isTrue) {
+  for (let tries = 0; tries < 3000; tries++) {
+    if (isTrue()) return;
+    await sleep(10);
+  }
+
+  assert.fail(`gave up waiting until ${what}`);
+}
+
+async function start() {
+  const env = { ...process.env, DATA: "pages_data", SMTP: "log", MAIL_FROM: "board@example.com",
+                CHIEF_EMAIL: chief.email, CHIEF_PASSWORD: chief.password };
+  log = "";
+  server = spawn(process.env.PROGRAM, { env });
+  for (const output of [server.stdout, server.stderr]) output.on("data", text => { log += text; });
+  await until("the server is ready", () => /^ready/m.test(log));
+}
+
+const api = async path => (await editor.fetch(`/api${path}`)).json();
+const shows = (tab, text) => until(`a tab shows "${text}"`, () => tab.text.includes(text));
+const isWarning = tab => !tab.document.getElementById("offline").hidden;
+const isLive = tab => until("a tab is live", () => tab.openStreams.length === 1 && !isWarning(tab));
+const usualNetwork = (_path, send) => send();
+
+async function enter(subject, more = {}) {
+  await editor.open("/");
+  const values = { agency_id: "City Clerk (America/New_York)", subject, ...more };
+  assert.equal(await editor.submit("Enter", values), "");
+  return (await api("/requests")).requests.find(request => request.subject === subject);
+}
+
+const steps = {
+  async "a wrong password is reported, and the right one leads to the page"() {
+    await editor.open("/agencies");
+    assert.match(await editor.submit("Sign in", { ...chief, password: "a wrong password" }), /don't match/);
+    assert.equal(await editor.submit("Sign in", chief), "");
+    assert.ok(editor.text.includes("Add an agency"));
+  },
+
+  async "an agency is added with its holidays"() {
+    const agency = { name: "City Clerk", time_zone: "America/New_York", closes_at: "17:00", days_to_answer: "5" };
+    assert.equal(await editor.submit("Add", { ...agency, holidays: "2026-11-26\n" }), "");
+    assert.equal(await editor.submit("Add", agency), "Another agency has that name.");
+    const [saved] = (await api("/agencies")).agencies;
+    assert.deepEqual([saved.days_to_answer, saved.holidays], [5, ["2026-11-26"]]);
+  },
+
+  async "an invited reporter chooses a password by the mailed link"() {
+    await editor.open("/people");
+    assert.equal(await editor.submit("Invite", { email: "ann@example.com" }), "");
+    const link = /\/password#[\w.~-]+(?=[^\w.~-])/;
+    await until("the link is mailed", () => link.test(log));
+    await reporter.open(log.match(link)[0]);
+    assert.equal(await reporter.submit("Save", { password: "ann's password" }), "");
+    assert.equal(reporter.pathname, "/");
+    assert.match(await reporter.submit("Mail me a link", { email: "nobody@example.com" }), /on its way/);
+    await reporter.submit("Sign in", { email: "ann@example.com", password: "ann's password" });
+    assert.ok(reporter.text.includes("No requests are pending"));
+  },
+
+  async "a watcher sees a new request, and keeps what they were typing"() {
+    await isLive(await watcher.open("/"));
+    watcher.document.querySelector("input[name=subject]").value = "Half a thought";
+    const request = await enter("Contracts", { method: "fax", delivered_at: "2026-11-23T10:00" });
+    assert.deepEqual([request.method, request.deadline], ["fax", "2026-12-01"]);
+    await shows(watcher, "Tue 1 Dec 2026");
+    assert.equal(watcher.document.querySelector("input[name=subject]").value, "Half a thought");
+    await reporter.open(`/requests/${request.id}`);
+  },
+
+  async "an edit that gives days is saved once its box is ticked"() {
+    await editor.open(`/agencies/${(await api("/agencies")).agencies[0].id}`);
+    assert.match(await editor.submit("Save", { holidays: "2026-11-26\n2026-11-27" }), /more days/);
+    assert.equal(await editor.submit("Save", { record_extensions: true }), "");
+    assert.equal(editor.pathname, "/agencies");
+    await shows(watcher, "Wed 2 Dec 2026");
+    await shows(reporter, "Extended by a correction");
+  },
+
+  async "an extension whose reply was lost isn't recorded twice"() {
+    for (const lose of [() => { throw new TypeError("the connection broke"); },
+                        () => new Response("Bad Gateway", { status: 502 })]) {
+      reporter.network = async (path, send) => {
+        const response = await send();
+        return path.endsWith("/extend") ? lose() : response;
+      };
+      assert.match(await reporter.submit("Record an extension", { days: "2" }), /safe to try again/);
+    }
+
+    reporter.network = usualNetwork;
+    assert.equal(await reporter.submit("Record an extension"), "");
+    assert.equal((await api(reporter.pathname)).request.deadline, "2026-12-04");
+  },
+
+  async "an answer takes a request off a watcher's board"() {
+    assert.equal(await reporter.submit("Record an acknowledgment", { note: "Number 17" }), "");
+    await shows(watcher, "acknowledged");
+    assert.equal(await reporter.submit("Record the answer"), "");
+    await shows(watcher, "No requests are pending");
+    reporter.close();
+  },
+
+  async "a change that comes during a slow refresh isn't missed or overwritten"() {
+    let release, isHeld = false;
+    const held = new Promise(resolve => { release = resolve; });
+    watcher.network = async (_path, send) => {
+      const response = await send();
+      const text = await response.text();
+      if (text.includes("Emails") && !isHeld) { isHeld = true; await held; }
+      return new Response(text, response);
+    };
+
+    await enter("Emails");
+    await until("a refresh is held up", () => isHeld);
+    let hasHeard = false;
+    watcher.openStreams[0].addEventListener("changed", () => { hasHeard = true; });
+    await enter("Budgets");
+    await until("the next change is heard of", () => hasHeard);
+    await sleep(200);
+    release();
+    await sleep(200);
+    await shows(watcher, "Budgets");
+    watcher.network = usualNetwork;
+  },
+
+  async "a watcher is warned while the server is down, and is live again afterward"() {
+    editor.close();
+    server.kill("SIGKILL");
+    await once(server, "exit");
+    await until("there's a warning", () => isWarning(watcher));
+    await start();
+    await isLive(watcher);
+    await enter("Permits");
+    await shows(watcher, "Permits");
+  },
+
+  async "a watcher catches up after a proxy has refused its stream and its refreshes"() {
+    watcher.network = async () => new Response("Bad Gateway", { status: 502 });
+    watcher.openStreams[0].connection.abort();
+    await until("the stream is opened again", () => watcher.streams.length >= 3);
+    await enter("Audits");
+    assert.ok(isWarning(watcher) && !watcher.text.includes("Audits"));
+
+    watcher.network = usualNetwork;
+    await shows(watcher, "Audits");
+    await isLive(watcher);
+  },
+
+  async "a refresh that fails is tried again, with no new change"() {
+    watcher.network = async () => { throw new TypeError("the connection broke"); };
+    await enter("Leases");
+    await until("there's a warning", () => isWarning(watcher));
+    watcher.network = usualNetwork;
+    await shows(watcher, "Leases");
+    await isLive(watcher);
+  },
+
+  async "a hidden tab gives up its stream, and catches up when it's shown"() {
+    watcher.document.hidden = true;
+    await watcher.document.emit("visibilitychange");
+    await enter("Minutes");
+    assert.equal(watcher.openStreams.length, 0);
+
+    watcher.document.hidden = false;
+    await watcher.document.emit("visibilitychange");
+    await shows(watcher, "Minutes");
+  },
+
+  async "a page that the Back button brings back is loaded again"() {
+    const { document } = editor;
+    await editor.window.emit("pageshow", { persisted: true });
+    await until("it's loaded again", () => editor.document !== document);
+  },
+
+  async "a watcher who has signed out elsewhere is asked to sign in"() {
+    await isLive(watcher);
+    const [stream] = watcher.openStreams;
+    await reporter.open("/");
+    assert.equal(await reporter.submit("Sign out"), "");
+    stream.connection.abort();  // The server would end it within 30 s.
+    await shows(watcher, "Sign in to the request board");
+    assert.ok(!watcher.text.includes("Minutes"));
+  },
+};
+
+// A failure of the pages' own script ends this process too.
+process.on("exit", () => server?.kill("SIGKILL"));
+(async () => {
+  await start();
+  for (const [name, step] of Object.entries(steps)) {
+    console.log(name);
+    await step();
+  }
+
+  process.exit(0);
+})();
