@@ -69,8 +69,7 @@ pub fn Calendar.working_days_after(self, start: Day, count: Int) -> Day {
     invariant day >= start and counted == @days_worked(start, day) and counted < count
 
     later = day + (count - counted - 1) / 5 * 7
-    proof counts_agree(self, day, later)
-    proof days_add_up(self, start, day, later)
+    proof days_add_up(self, start, day, later)  // The skipped days add to those before them.
     counted += @count_working_days(day, later)
     day = later
   }
@@ -101,7 +100,6 @@ pub fn Calendar.working_days_before(self, end: Day, count: Int) -> Day {
       counted += 1
     }
 
-    proof days_add_up(self, day - 1, day, end)
     day -= 1
   }
 }

@@ -279,5 +279,6 @@ pub proof fn edits_add_only_recorded_days(
   claim after.countdown(new_day).days_left - before.countdown(old_day).days_left
     <= recorded_gains(added)
 
+  // Under the new calendar, the new entries change nothing.
   only_extensions_add_days(before, after, added, new_day, new_day)
 }
