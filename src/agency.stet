@@ -29,7 +29,7 @@ pub fn zone_named(name: Str) -> zone.Zone {
 }
 
 // From 1970 to the start of 9999, since local dates stop at the end of that year.
-spec fn is_in_range(now: Moment) -> Bool { 0 <= now.ms() <= 253_370_764_800_000 }
+pub spec fn is_in_range(now: Moment) -> Bool { 0 <= now.ms() <= 253_370_764_800_000 }
 
 // An agency's name, calendar and time zone, and the day that it is there.
 pub data AgencyDay { name: Text, time_zone: Text, calendar: Calendar, zone: zone.Zone, today: Day }

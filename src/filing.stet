@@ -3,7 +3,7 @@
 import time
 import zone
 import server/store
-import ./agency { AgencyDay, WorkingDays }
+import ./agency { AgencyDay, WorkingDays, is_in_range }
 import ./calendar { Day, time_never_adds_days }
 
 pub type Subject = Text
@@ -42,6 +42,11 @@ fn Event.added_days(self) -> Size {
 pub type Delivery = at_moment(Moment) | on_agency_clock(zone.LocalTime)
 
 pub fn Delivery.local_time(self, agency_zone: zone.Zone) -> zone.LocalTime {
+  claim if self is :on_agency_clock(typed) { result == typed }
+  claim if self is :at_moment(at) and is_in_range(at) {
+    result.date.at(result.time).ms() == at.ms() + 1_000 * agency_zone.offset_at(at).seconds
+  }
+
   match self {
     :at_moment(moment) => agency_zone.to_local(moment)
     :on_agency_clock(local) => local
@@ -116,7 +121,13 @@ pub fn Filing.status(self) -> Status {
   if @history.any(entry => entry.event is :acknowledged) { :acknowledged } else { :filed }
 }
 
-pub fn Filing.is_pending(self) -> Bool { is_open(@history) }
+pub fn Filing.is_pending(self) -> Bool {
+  claim result == every entry in @history {
+    entry.event is not :answered and entry.event is not :withdrawn
+  }
+
+  is_open(@history)
+}
 
 fn Filing.extension_count(self) -> Int { @history.count(entry => entry.event is :extended(_)) }
 
