@@ -5,8 +5,9 @@
 1. **What if correcting a calendar would give a request more days?** The spec wants deadlines to
    skip every holiday, and also wants days left never to rise without a recorded extension. A snow
    day that's entered late can't do both. Such an edit is refused until the editor confirms it, and
-   is then recorded as an extension on each request that gains days. A holiday that's still ahead
-   moves the deadline without changing the working days left, so it needs no confirming.
+   is then recorded as an extension on each request that gains days, with their number. A holiday
+   that's still ahead moves the deadline without changing the working days left, so it needs no
+   confirming.
 2. **Does the way of delivery change the day of receipt?** The spec gives no days in transit, so it
    doesn't. For a letter, the reporter enters when it reached the agency.
 3. **Is every agency's weekend Saturday and Sunday?** It's taken to be, on the agency's own clock,
@@ -34,7 +35,8 @@
 - Days left are working days, so the count stands still on weekends and holidays. It's 0 on the
   deadline day, and -1 ("overdue by 1") from the end of that day until the end of the next working day.
 - Before the day of receipt, the count includes that day, so it's one more than the stated number.
-- Countdowns follow the machine's clock, so setting that back over a midnight sets them back too.
+- Countdowns follow the machine's clock, so setting that back over a midnight sets them back too,
+  and may repeat a reminder.
 - A request keeps the closing time and the number of days that its agency had when it was entered.
   While it's pending, holidays and the time zone are always the agency's present ones.
 - An extension counts from the old deadline, even if that has passed. An acknowledgment moves nothing.

@@ -26,6 +26,7 @@ Agencies, and invite the others under People.
 | `HOST`, `PORT`, `DATA` | Where it listens and saves: 127.0.0.1, 8080 and data/ unless they're set |
 
 Time zone rules are built in, so build it again with a newer toolchain when a country changes its clocks.
+Back up the data before upgrading from the first release, which can't read what this one saves.
 
 ## The API
 
@@ -59,25 +60,53 @@ and `"deadline":"2027-01-11"`.
 
 ## What's proved, and what isn't
 
-**Proved,** for any holidays, given the delivery time and today's date on the agency's clock:
+The proofs are about calls that return, so they don't rule out a panic. They trust Stet's store and
+its time zone rules.
+
+**Proved of the counting,** for any holidays and time zone, and times from 1970 through 9998:
+- Today is the date on the agency's clocks. A delivery that was entered as a moment is read on those
+  clocks too. Reading what the reporter typed is only tested.
 - A request counts as received that day if it arrives by closing time on a working day, and otherwise
   on the next working day.
 - Its deadline is a working day, exactly the stated number of working days later, plus its extensions.
 - Its countdown is the number of working days after today through the deadline. It says overdue
-  exactly when today is later than the deadline.
-- While the agency's calendar stays the same, neither a later date nor anything that's recorded,
-  other than an extension, adds days.
-- The day that's chosen for a reminder is the working day two before the deadline, or today if two or
-  fewer are left.
+  exactly when today is later than the deadline, and never before the next day has begun at the agency.
+- While the agency's holidays and zone stay the same, neither a later date nor any entry but an
+  extension adds days, and that includes the entry for a corrected calendar. That a later moment
+  never has an earlier date is only tested, for every zone from 2027 through 2039.
 
-**Checked at every save,** so a change that breaks one of these is refused:
-- An edit of an agency adds days to a pending request only along with a recorded extension.
-- A request is never removed or rewritten, and a closed one never changes.
-- Only an editor changes an agency.
+**Proved of what's shown:**
+- Every pending request is on the board, and no closed one. The days left, overdue mark, day of
+  receipt and deadline that go to the API, the pages and the CSV are the countdown's, for a time that
+  the clock gave during that call. In the reply to a write and in a mail, that time is only tested.
+- A closed request has no countdown, and shows the dates, zone and agency's name that it closed with.
+- The countdown's words have its number, and say "Overdue" just when it's negative. The proofs stop
+  there: putting the values in JSON, CSV columns and the pages' tables is only tested.
 
-**Only tested:** turning a moment into the agency's date and time, including at midnight and across
-clock changes; that the API, the pages and the CSV show what was worked out; the live stream; sending
-reminders, through outages and crashes; who may use each route; and the largest data that's allowed.
-The server is also compared with a plain model, on random histories.
+**Proved of every change** that a route or a job can save, and checked at each save too:
+- An edit of an agency that gives a pending request more days records exactly that many in its
+  history. The step that updates a request only refuses a gain that the editor hasn't confirmed.
+- If a change touches a pending request, its agency or its reminder, and the working day two before
+  the deadline hasn't begun, a reminder is left waiting for the start of that day. When it comes due,
+  it's only removed along with adding a job to mail it. That a late entry is mailed about at once is
+  only tested.
+- A request is never removed or rewritten. It saves its dates as it closes, and then never changes.
+- Only an editor changes an agency, and a request's agency always exists.
 
-**Not tested in a browser:** the pages' script and styles, in src/static/.
+As the server starts, it gives the first release's closed requests their dates, and puts right any
+reminder that's missing or misplaced. Finding those rows is only tested.
+
+**Proved of access:** the API for requests, agencies and the board needs a sign-in, and it takes an
+editor to change agencies, keep people or export. A page that goes through `layout.show` gives a
+stranger only the sign-in form. That every page with data does so is only tested.
+
+**Checked at every save,** but not proved: the limits of 5,000 agencies and 10,000 pending requests.
+
+**Only tested:**
+- Sending reminders, through outages and crashes, and the live stream.
+- Who may use each route, and that no reply tells a stranger or a leaver of a request or an agency.
+- That valid requests are accepted. On random histories, the server's replies, board, CSV and mail are
+  compared with a plain model in six time zones, five of which change their clocks.
+- The largest data that's allowed, and starting on data that the first release saved.
+- The pages' script: the forms, the live refresh and reconnecting. test/pages.js runs it under
+  `nodejs`, in a stand-in for a browser. No test draws the pages or uses their styles.
