@@ -87,9 +87,9 @@ its time zone rules.
 - An edit of an agency that gives a pending request more days records exactly that many in its
   history. The step that updates a request only refuses a gain that the editor hasn't confirmed.
 - If a change touches a pending request, its agency or its reminder, and the working day two before
-  the deadline hasn't begun, a reminder is left waiting for the start of that day. When it comes due,
-  it's only removed along with adding a job to mail it. That a late entry is mailed about at once is
-  only tested.
+  the deadline hasn't begun, a reminder is left waiting for the start of that day. The step that runs
+  then only removes it along with adding a job to mail it. That nothing else drops a reminder that's
+  due, and that a late entry is mailed about at once, are only tested.
 - A request is never removed or rewritten. It saves its dates as it closes, and then never changes.
 - Only an editor changes an agency, and a request's agency always exists.
 
