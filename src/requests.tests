@@ -46,6 +46,21 @@ test "a request with a bad field is refused" {
   })
 }
 
+test "a delivery is read as it was written, or refused if it has no time of day" {
+  (text, shown) = each<(Str, Str?)>(
+    ("20270225", none),
+    ("2027-02-25T17:30-05:00", some("2027-02-25T17:30:00")),
+    ("2026-03-08T02:30", some("2026-03-08T02:30:00")),  // New York's clocks skipped that hour.
+  )
+
+  with_server(() => {
+    chief = log_in("chief")
+    entered = enter(chief, new_agency(chief), text)
+    expect entered.status() == if shown is none { 400 } else { 201 }
+    if shown is some(local) { expect entered.text_at("request.delivered_at") == local }
+  })
+}
+
 // The clocks in New York and Los Angeles go forward between the delivery and the deadline.
 test "a request is overdue only once its deadline day has ended at the agency" {
   (time_zone, last_second, midnight) = each(
