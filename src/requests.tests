@@ -146,3 +146,29 @@ test "whatever fails, a saved extension is kept and a retry doesn't add it twice
     expect chief.get(path).text_at("request.deadline") == "2027-03-11"
   })
 }
+
+// ISO 8601 has three ways to write a day, and each may leave out its separators.
+test "a delivery means the same in every form that ISO 8601 allows, and needs a time of day" {
+  // Sunday 2026-03-08, on which New York's clocks went from 02:00 to 03:00
+  (date, colon) = each(
+    ("2026-03-08", ":"),
+    ("2026-W10-7", ":"),
+    ("2026-067", ":"),
+    ("20260308", ""),
+    ("2026W107", ""),
+    ("2026067", ""),
+  )
+
+  hour = each(0, 2, 17)
+  (rest, past_hour) = each(("", 0s), (":30", 30m), (":30:15", 30m + 15s), (":30:15.5", 30m + 15.5s))
+  (offset, ahead) = each(("Z", 0s), ("-05", -5h), ("+05:45", 5h + 45m))
+
+  new_york = agency.zone_named("America/New_York")
+  typed = "{date}T{hour.zero_pad(2)}{rest.replace(":", colon)}"
+  clock = (time.parse("2026-03-08T00:00:00Z") else panic("that's a time")) + 1h * hour + past_hour
+  expect read_delivery(typed, new_york) is some((:on_agency_clock(local), _))
+    and local.date.at(local.time) == clock
+  expect read_delivery(typed + offset.replace(":", colon), new_york)
+    == some((Delivery.at_moment(clock - ahead), clock - ahead))
+  expect read_delivery(date, new_york) is none and read_delivery(date + offset, new_york) is none
+}
