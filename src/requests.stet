@@ -1,7 +1,6 @@
 // The routes by which reporters enter requests, and record what happens to them.
 import error
 import json { Json }
-import time
 import zone
 import server/http { Created, Reply, Request, Response, SignedIn }
 import server/verbs { Verbs }
@@ -27,13 +26,15 @@ data NewRequest is Json { agency_id: Text, subject: Subject, method: Method, del
 // Reads a time on the agency's clock, or one with an offset from UTC. It also returns the moment
 // that this is, in the agency's present time zone.
 fn read_delivery(text: Str, agency_zone: zone.Zone) -> (Delivery, Moment)? {
-  if time.parse(text) is some(moment) { return (:at_moment(moment), moment) }
+  parsed = try zone.parse_iso8601(text)
+  if parsed.moment() is some(moment) { return (:at_moment(moment), moment) }
 
-  // A date alone would be read as midnight, and so hide a delivery after closing time.
-  if time.Date.parse(text) is not none { return none }
-  match agency_zone.to_moment(try zone.LocalTime.read(text)) {
+  // A date alone is read as midnight, which would hide a delivery after closing time. However it's
+  // written, it's a text that an hour can still be added to.
+  if zone.parse_iso8601("{text}T00") is not none { return none }
+  match parsed.moment_in(agency_zone) {
     :unique(moment) | :ambiguous(moment, _) | :skipped(_, moment) =>
-      (:on_agency_clock(agency_zone.to_local(moment)), moment)
+      (:on_agency_clock(parsed.local_time()), moment)
   }
 }
 

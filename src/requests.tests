@@ -1,4 +1,5 @@
 import tasks
+import time
 import server/scenarios { TestClient, anonymous }
 import ./newsroom { TestAgency, enter, log_in, new_agency, new_request, set_clock, with_server }
 
