@@ -1,5 +1,6 @@
 // These tests break each rule in `State.rules` on purpose. The routes never do, so nothing else
 // would notice if a rule were weakened or removed.
+import tasks
 import time
 import ./filing { Entry, Event }
 
@@ -172,4 +173,24 @@ fn add_filings(edit state: State, count: Int) {
 test "at most 10,000 requests are pending" {
   expect is_allowed(:reporter, state => add_filings(edit state, 9_999))
   expect not is_allowed(:reporter, state => add_filings(edit state, 10_000))
+}
+
+// The board and the rules each hold all of an agency's pending requests at once.
+test "holding a request takes no memory for its history" {
+  longest = Entry {
+    at: now,
+    author_id: "ann",
+    event: :extended(1),
+    note: "\u{1f4f0}".repeat(1_000),
+  }
+
+  var state = start_state(), filing = filing_with("clerk")
+  for _ in 0..100 { filing.record(longest) }
+  for i in 0..50 { state.filings.insert("{i}", filing) }  // 20 MB of notes
+
+  held = tasks.isolated(limits: tasks.Limits { memory: 1 << 20 }, () => {
+    (state.pending_with("clerk").size, state.filings.all().values().size)
+  })
+
+  expect held == (51, 53)
 }
