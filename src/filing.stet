@@ -74,7 +74,7 @@ pub data Filing {
   delivery: Delivery,
   closes_at: time.TimeOfDay,
   days_to_answer: WorkingDays,
-  history: List<Entry> = [],
+  history: Frozen<List<Entry>> = Frozen.of([]),  // It may take 400 KB, so copies share it.
   final_timeline: Timeline? = none,
 } where @final_timeline is none or not is_open(@history)
 
@@ -93,7 +93,7 @@ pub Filing is store.Row {
       delivery: :on_agency_clock(zone.LocalTime { date: old.delivered_on, time: old.delivered_at }),
       closes_at: old.closes_at,
       days_to_answer: old.days_to_answer,
-      history: old.history,
+      history: Frozen.of(old.history),
     }
   }
 }
@@ -175,7 +175,8 @@ fn Filing.refusal(self, event: Event) -> Refusal? {
 pub fn Filing.record(edit self, entry: Entry) {
   claim if fails { self == old self }
   claim if succeeds {
-    self == Filing { ..old self, history: old @history + [entry] }
+    self == Filing { ..old self, history: @history }
+      and @history.value == old @history.value + [entry]
   }
 
   claim if not (old self).is_pending() { fails }
@@ -190,7 +191,7 @@ pub fn Filing.record(edit self, entry: Entry) {
   }
 
   if @refusal(entry.event) is some(reason) { fail reason }
-  @history.push(entry)
+  @history.edit_value(entries => entries.push(entry))
 }
 
 pub data Countdown { received: Day, deadline: Day, days_left: Int }
@@ -244,7 +245,7 @@ pub proof fn only_extensions_add_days(
   require identical(earlier.calendar, later.calendar) and identical(earlier.zone, later.zone)
   require earlier.today <= later.today
   require after == Filing { ..before, history: after.history }
-  require after.history == before.history + added
+  require after.history.value == before.history.value + added
   require every entry in added { entry.event is not :extended(_) }
   claim after.countdown(later).days_left <= before.countdown(earlier).days_left
 
@@ -284,7 +285,7 @@ pub proof fn edits_add_only_recorded_days(
   new_day: AgencyDay,
 ) {
   require after == Filing { ..before, history: after.history }
-  require after.history == before.history + added
+  require after.history.value == before.history.value + added
   require every entry in added { entry.event is not :extended(_) }
   require records_gain(before, after, old_day, new_day)
   claim after.countdown(new_day).days_left - before.countdown(old_day).days_left

@@ -140,7 +140,9 @@ pub fn only_adds(before: Filing?, after: Filing?) -> Bool {
     is_now.history[..]
   }
 
-  was.final_timeline is none and was == Filing { ..is_now, history: kept, final_timeline: none }
+  was.final_timeline is none
+    and kept == was.history[..]
+    and was == Filing { ..is_now, history: was.history, final_timeline: none }
 }
 
 fn has_present_timeline(state: State, filing: Filing, now: Moment) -> Bool {

@@ -26,7 +26,7 @@ fn filing_with(agency_id: Str) -> Filing {
 
 fn filing_after(events: [Event]) -> Filing {
   history = events.map(event => Entry { at: now, author_id: "ann", event, note: "" })
-  Filing { ..filing_with("clerk"), history }
+  Filing { ..filing_with("clerk"), history: Frozen.of(history) }
 }
 
 fn closed(take filing: Filing, agency: Agency = agency_named("Clerk")) -> Filing {
