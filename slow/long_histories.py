@@ -1,7 +1,7 @@
 #!/usr/bin/env python3
 """Gives 800 of one agency's requests the longest history that's allowed, which is more in all than
-one call may hold in memory, and checks that the server still does its work. It takes some minutes,
-so the gate doesn't run it:
+one call may hold in memory or save, and checks that the server still does its work. It takes some
+minutes, so the gate doesn't run it:
 
     stet build && PROGRAM=tmp/main slow/long_histories.py"""
 import http.client, json, os, subprocess, tempfile
@@ -42,6 +42,12 @@ def check():
         ids = list(pool.map(add_request, range(REQUESTS)))
     for path in ["/", "/api/requests", "/api/requests.csv"]:
         assert call("GET", path).count(b"Contracts") == len(ids)
+
+    # A past holiday gives every request a day.
+    correction = dict(agency, holidays=["2026-11-26"], version=1, record_extensions=True)
+    call("PUT", f"/api/agencies/{agency_id}", correction)
+    history = json.loads(call("GET", f"/api/requests/{ids[-1]}"))["history"]
+    assert [entry["event"] for entry in history] == ["extended"] * MAX_EXTENSIONS + ["extended_by_calendar"]
 
 
 with tempfile.TemporaryDirectory() as folder:
