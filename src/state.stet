@@ -111,6 +111,12 @@ pub State is saved_state.Stored {
     kept_days = tx.keeps_rule("days left only rise by a recorded extension", has_records)
     proved require kept_days
 
+    // One change can't save all of an agency's requests, since their histories may be long.
+    is_small = agencies.all_changes(before.agencies, (_, _, _) => false)
+      or filings.all_changes(before.filings, (_, _, _) => false)
+    kept_small = tx.keeps_rule("an edit of an agency saves none of its requests", is_small)
+    proved require kept_small
+
     has_reminders = reminders_wait(before, after, tx.now)
     kept_reminders = tx.keeps_rule("a pending request's reminder waits for its day", has_reminders)
     proved require kept_reminders
