@@ -6,9 +6,9 @@ import time
 import server/http { Created, Reply, Request, Response, SignedIn, Staff }
 import server/verbs { Verbs }
 import ./agency { Agency, AgencyDay, AgencyName, Holidays, WorkingDays, ZoneName }
-import ./filing { Countdown, Entry, Filing, is_gain_recorded }
+import ./filing { Filing, Gain, is_gain_recorded }
 import ./reminders
-import ./state { State, database, is_on_time, only_adds }
+import ./state { State, database, is_on_time }
 
 pub fn add_routes(edit router: http.Router<Text>) {
   claim before http.Router.adds(_, route, _) {
@@ -108,6 +108,7 @@ fn update(editor: Staff<Text>, request: Request, id: Str, wanted: AgencyEdit) ->
     correction = Correction {
       old_day: old_agency.at(tx.now),
       new_day: agency.at(tx.now),
+      version: agency.version,
       editor_id: tx.user_id,
       now: tx.now,
       may_add_days: wanted.record_extensions,
@@ -122,45 +123,56 @@ fn update(editor: Staff<Text>, request: Request, id: Str, wanted: AgencyEdit) ->
 data Correction {
   old_day: AgencyDay,
   new_day: AgencyDay,
+  version: Int,  // the agency's new one
   editor_id: Text,
   now: Moment,
   may_add_days: Bool,
 }
 
-// Whether a request and its reminder are as the rules need them to be after the correction.
-spec fn Correction.is_applied(self, was: Filing, is_now: Filing?, reminder: Moment?) -> Bool {
-  is_now is some(saved)
-    and only_adds(was, saved)
-    and saved.agency_id == was.agency_id
-    and saved.is_pending()
-    and is_gain_recorded(was, saved, @old_day, @new_day)
-    and is_on_time(reminder, saved, @new_day, @now)
+// Whether a request's gain and its reminder are as the rules need them to be after the correction.
+spec fn Correction.is_applied(self, was: State, state: State, id: Text) -> Bool {
+  key = (id, @version)
+  was.filings.row(id) is some(filing)
+    and was.gains.row(key) is none
+    and is_gain_recorded(state.gains.row(key), filing, @old_day, @new_day)
+    and is_on_time(state.reminders.row(id), filing, @new_day, @now)
 }
 
 fn Correction.apply_to_all(self, edit state: State, agency_id: Str) {
   claim identical(state.agencies, old state.agencies)
+    and identical(state.filings, old state.filings)
   claim if succeeds {
     every id: Text {
-      if (old state).filings.row(id) is some(was)
-          and was.is_pending()
-          and was.agency_id == agency_id {
-        @is_applied(was, state.filings.row(id), state.reminders.row(id))
+      if state.filings.row(id) is some(filing)
+          and filing.is_pending()
+          and filing.agency_id == agency_id {
+        @is_applied(old state, state, id)
       } else {
-        state.filings.row(id) == (old state).filings.row(id)
+        state.gains.row((id, @version)) == (old state).gains.row((id, @version))
           and state.reminders.row(id) == (old state).reminders.row(id)
       }
+    }
+  }
+
+  claim if succeeds {
+    every key: (Text, Int) {
+      key.1 == @version or state.gains.row(key) == (old state).gains.row(key)
     }
   }
 
   ids = state.filings.all_with_key(it => it.pending_with, agency_id).keys()
   for done, id in ids {
     invariant identical(state.agencies, old state.agencies)
+      and identical(state.filings, old state.filings)
+    invariant every key: (Text, Int) {
+      key.1 == @version or state.gains.row(key) == (old state).gains.row(key)
+    }
+
     invariant every other: Text {
       if ids[..done].has(other) {
-        (old state).filings.row(other) is some(was)
-          and @is_applied(was, state.filings.row(other), state.reminders.row(other))
+        @is_applied(old state, state, other)
       } else {
-        state.filings.row(other) == (old state).filings.row(other)
+        state.gains.row((other, @version)) == (old state).gains.row((other, @version))
           and state.reminders.row(other) == (old state).reminders.row(other)
       }
     }
@@ -169,15 +181,12 @@ fn Correction.apply_to_all(self, edit state: State, agency_id: Str) {
   }
 }
 
-fn Correction.apply(self, edit state: State, id: Str) {
-  proved require state.filings.row(id) is some(was) and was.is_pending()
+fn Correction.apply(self, edit state: State, id: Text) {
   claim identical(state.agencies, old state.agencies)
-  claim state.filings.differs_only_at(old state.filings, id)
+    and identical(state.filings, old state.filings)
+  claim state.gains.differs_only_at(old state.gains, (id, @version))
   claim state.reminders.differs_only_at(old state.reminders, id)
-  claim if succeeds {
-    (old state).filings.row(id) is some(was)
-      and @is_applied(was, state.filings.row(id), state.reminders.row(id))
-  }
+  claim if succeeds { @is_applied(old state, state, id) }
 
   // It's only refused for giving days that the editor hasn't confirmed.
   claim if (old state).filings.row(id) is some(row) {
@@ -186,12 +195,19 @@ fn Correction.apply(self, edit state: State, id: Str) {
         and row.countdown(@new_day).days_left > row.countdown(@old_day).days_left)
   }
 
-  var filing = state.filings.get(id) else panic("it was just listed")
+  filing = state.filings.get(id) else panic("it was just listed")
+  if state.gains.has((id, @version)) { panic("an agency's version is never used twice") }
+
   (was, is_now) = (filing.countdown(@old_day), filing.countdown(@new_day))
   if is_now.days_left > was.days_left {
     if not @may_add_days { fail needs_extensions() }
-    filing.record(@extension(was, is_now)) catch _ { panic("a pending request accepts this entry") }
-    state.filings.put(id, filing)
+    state.gains.insert((id, @version), Gain {
+      at: @now,
+      editor_id: @editor_id,
+      earlier_entries: filing.history.size,
+      days_left_before: was.days_left,
+      days: is_now.days_left - was.days_left,
+    })
   }
 
   reminders.schedule(edit state, id, filing, @new_day, @now, is_now.deadline != was.deadline)
@@ -202,10 +218,4 @@ fn needs_extensions() -> error.Error {
     "That would give pending requests more days. To save it, choose to record it as an extension on them.",
     code: "adds_days",
   )
-}
-
-fn Correction.extension(self, was: Countdown, is_now: Countdown) -> Entry {
-  note = "Days left went from {was.days_left} to {is_now.days_left}."
-  gain = is_now.days_left - was.days_left
-  Entry { at: @now, author_id: @editor_id, event: :gained_by_calendar(gain), note }
 }

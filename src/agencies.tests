@@ -76,6 +76,40 @@ test "an edit that adds days has to be confirmed, and is recorded as an extensio
   })
 }
 
+test "a history has its entries and its gains in the order that they happened" {
+  with_server(() => {
+    chief = log_in("chief")
+    clerk = new_agency(chief)
+    path = new_request(chief, clerk, "2027-02-22T09:00")
+    var holidays = List<Text>()
+    for (holiday, verb, body) in [
+      ("2027-02-23", "", ""),
+      ("2027-02-24", "acknowledge", `{"note":"Seen"}`),
+      ("2027-02-25", "extend", `{"days":3,"note":"More"}`),
+      ("2027-02-26", "answer", `{"note":"Done"}`),
+    ] {
+      holidays.push(holiday)
+      edited = TestAgency { holidays }
+      expect edit_agency(chief, clerk, holidays.size, edited, record_extensions: true).status()
+        == 200
+      if not verb.is_empty() { expect chief.post("{path}/{verb}", body).status() == 200 }
+    }
+
+    kill()
+    start([])
+    shown = chief.get(path)
+    expect List.filled_by(shown.int_at("history.size"), i => shown.text_at("history.{i}.note")) == [
+      "Days left went from 0 to 1.",
+      "Days left went from 1 to 2.",
+      "Seen",
+      "Days left went from 2 to 3.",
+      "More",
+      "Days left went from 6 to 7.",
+      "Done",
+    ]
+  })
+}
+
 test "a corrected time zone decides the day of receipt" {
   with_server(() => {
     set_clock("2027-01-05T23:00:00Z")

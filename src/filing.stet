@@ -21,9 +21,8 @@ pub table Method | title: Str {
 
 pub type GainedDays = Int where it >= 1
 
-// `gained_by_calendar` records how many more days a request had left after an editor corrected the
-// agency's holidays or time zone. They come from the calendar, so the event itself adds none. The
-// first release saved `extended_by_calendar` for that, with no number.
+// Only earlier releases saved `gained_by_calendar` and `extended_by_calendar`, for what's now a
+// `Gain`. Those days come from the calendar, so the events themselves add none.
 pub type Event =
   | acknowledged
   | extended(WorkingDays)
@@ -33,6 +32,16 @@ pub type Event =
   | withdrawn
 
 pub data Entry { at: Moment, author_id: Text, event: Event, note: Note }
+
+// The days that a pending request gained when an editor corrected its agency's holidays or time
+// zone. It's shown in the request's history, after the entries that were there at the time.
+pub data Gain {
+  at: Moment,
+  editor_id: Text,
+  earlier_entries: Size,
+  days_left_before: Int,
+  days: GainedDays,
+}
 
 fn Event.added_days(self) -> Size {
   if self is :extended(days) { days } else { 0 }
@@ -140,17 +149,6 @@ pub fn Filing.days_allowed(self) -> Int {
   @days_to_answer + @history.sum(entry => entry.event.added_days())
 }
 
-// The days that corrections of the agency's calendar are recorded to have given it.
-pub spec fn recorded_gains(entries: [Entry]) -> Int {
-  entries.sum(entry => if entry.event is :gained_by_calendar(days) { days } else { 0 })
-}
-
-fn Filing.days_gained(self) -> Int {
-  claim result == recorded_gains(@history)
-
-  @history.sum(entry => if entry.event is :gained_by_calendar(days) { days } else { 0 })
-}
-
 pub type Refusal = closed | already_acknowledged | extended_too_far
 
 const max_extensions = 100
@@ -233,8 +231,7 @@ pub fn Filing.keep_timeline(edit self, agency: AgencyDay) {
   @final_timeline = @timeline(agency, @countdown(agency))
 }
 
-// However much later it is, and whatever else has been recorded, only an extension adds days. That
-// goes for the record of a calendar's correction too, which mustn't give its days a second time.
+// However much later it is, and whatever else has been recorded, only an extension adds days.
 pub proof fn only_extensions_add_days(
   before: Filing,
   after: Filing,
@@ -258,39 +255,38 @@ pub proof fn only_extensions_add_days(
   )
 }
 
-// Whether a request's history has recorded exactly the days that it gains as its agency is edited.
+// Whether an edit of a request's agency has recorded exactly the days that the request gains by it.
 pub spec fn is_gain_recorded(
-  before: Filing,
-  after: Filing,
+  gain: Gain?,
+  filing: Filing,
   old_day: AgencyDay,
   new_day: AgencyDay,
 ) -> Bool {
-  recorded_gains(after.history) - recorded_gains(before.history)
-    == max(before.countdown(new_day).days_left - before.countdown(old_day).days_left, 0)
+  (was, is_now) = (filing.countdown(old_day).days_left, filing.countdown(new_day).days_left)
+  (gain?.days else 0) == max(is_now - was, 0)
+    and if gain is some(it) {
+      it.days_left_before == was and it.earlier_entries == filing.history.size
+    } else {
+      true
+    }
 }
 
-pub fn records_gain(before: Filing, after: Filing, old_day: AgencyDay, new_day: AgencyDay) -> Bool {
-  claim result == is_gain_recorded(before, after, old_day, new_day)
+pub fn records_gain(gain: Gain?, filing: Filing, old_day: AgencyDay, new_day: AgencyDay) -> Bool {
+  claim result == is_gain_recorded(gain, filing, old_day, new_day)
 
-  gain = before.countdown(new_day).days_left - before.countdown(old_day).days_left
-  after.days_gained() - before.days_gained() == max(gain, 0)
+  (was, is_now) = (filing.countdown(old_day).days_left, filing.countdown(new_day).days_left)
+  Gain { earlier_entries, days_left_before, days, .. } = gain else return is_now <= was
+  (earlier_entries, days_left_before, days) == (filing.history.size, was, is_now - was)
 }
 
-// So an edit of an agency never leaves a request with more days than its new entries account for.
+// So an edit of an agency never leaves a request with more days than its record accounts for.
 pub proof fn edits_add_only_recorded_days(
-  before: Filing,
-  after: Filing,
-  added: [Entry],
+  gain: Gain?,
+  filing: Filing,
   old_day: AgencyDay,
   new_day: AgencyDay,
 ) {
-  require after == Filing { ..before, history: after.history }
-  require after.history.value == before.history.value + added
-  require every entry in added { entry.event is not :extended(_) }
-  require records_gain(before, after, old_day, new_day)
-  claim after.countdown(new_day).days_left - before.countdown(old_day).days_left
-    <= recorded_gains(added)
-
-  // Under the new calendar, the new entries change nothing.
-  only_extensions_add_days(before, after, added, new_day, new_day)
+  require records_gain(gain, filing, old_day, new_day)
+  claim filing.countdown(new_day).days_left - filing.countdown(old_day).days_left
+    <= (gain?.days else 0)
 }

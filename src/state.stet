@@ -4,7 +4,7 @@ import server/members
 import server/saved_state { Tx }
 import server/store
 import ./agency { Agency, AgencyDay }
-import ./filing { Filing, records_gain }
+import ./filing { Filing, Gain, records_gain }
 
 // A higher role includes the lower ones. The chief is the editor whom the operator sets up.
 pub table Role | rank: Int {
@@ -39,6 +39,9 @@ pub ReminderIndexes is store.Indexes<Text, Moment> {
 pub type State {
   pub agencies: store.Table<Text, Agency, store.InMemory, AgencyIndexes> = store.Table(),
   pub filings: store.Table<Text, Filing, store.InMemory, FilingIndexes> = store.Table(),
+  // By the request's id, and the version of its agency that gave it the days. They're kept apart
+  // from the requests so that an edit of an agency needn't save those again.
+  pub gains: store.Table<(Text, Int), Gain> = store.Table(),
   // When to remind each request's reporter, by the request's id.
   pub reminders: store.Table<Text, Moment, store.InMemory, ReminderIndexes> = store.Table(),
   pub readonly revision: Int = 0,  // It goes up whenever an agency or a request changes.
@@ -82,7 +85,7 @@ pub State is saved_state.Stored {
 
   fn rules(before: State, after: State, edit tx: Tx) {
     // A new table won't compile until it's listed here.
-    State { agencies, filings, reminders: _, revision: _ } = after
+    State { agencies, filings, gains, reminders: _, revision: _ } = after
 
     by_editor = agencies.all_changes(before.agencies, (_, _, _) => tx.role >= Role.editor.rank)
     kept_editor = tx.keeps_rule("only an editor can change an agency", by_editor)
@@ -116,6 +119,13 @@ pub State is saved_state.Stored {
       or filings.all_changes(before.filings, (_, _, _) => false)
     kept_small = tx.keeps_rule("an edit of an agency saves none of its requests", is_small)
     proved require kept_small
+
+    are_new = gains.all_changes(before.gains, (key, was, _) => {
+      was is none and is_from_this_edit(before, after, key.0, key.1)
+    })
+
+    kept_gains = tx.keeps_rule("only an agency's edit records a gain, which then stays", are_new)
+    proved require kept_gains
 
     has_reminders = reminders_wait(before, after, tx.now)
     kept_reminders = tx.keeps_rule("a pending request's reminder waits for its day", has_reminders)
@@ -161,9 +171,19 @@ fn gains_are_recorded(before: State, after: State, now: Moment) -> Bool {
     (some(old_agency), some(new_agency)) = (was, is_now) else return true
     (old_day, new_day) = (old_agency.at(now), new_agency.at(now))
     before.pending_with(agency_id).all(((id, filing)) => {
-      after.filings.get(id) is some(saved) and records_gain(filing, saved, old_day, new_day)
+      key = (id, new_agency.version)
+      added: Gain? = if before.gains.has(key) { none } else { after.gains.get(key) }
+      records_gain(added, filing, old_day, new_day)
     })
   })
+}
+
+// Whether a new gain is one of those whose days `gains_are_recorded` tests.
+fn is_from_this_edit(before: State, after: State, id: Str, version: Int) -> Bool {
+  filing = before.filings.get(id) else return false
+  filing.is_pending()
+    and version_of(before, filing.agency_id) != some(version)
+    and version_of(after, filing.agency_id) == some(version)
 }
 
 // A reminder can go wrong by a change to its own row, to its request or to that one's agency.

@@ -41,6 +41,7 @@ fn start_state() -> State {
   state.filings.insert("contracts", filing_after([:acknowledged]))
   state.filings.insert("closed", closed(filing_after([:answered])))
   state.filings.insert("closed long ago", filing_after([:answered]))
+  state.gains.insert(("contracts", 1), gain_of(1))
   state.reminders.insert("contracts", thursday)
   state
 }
@@ -105,14 +106,28 @@ test "a request keeps the dates that it closed with" {
   })
 }
 
+fn gain_of(days: Int, days_left_before: Int = 5) -> Gain {
+  Gain { at: now, editor_id: "ann", earlier_entries: 1, days_left_before, days }
+}
+
+fn with_holidays(holidays: [Moment]) -> Agency {
+  Agency { ..agency_named("Clerk"), holidays: holidays.map(at => time.date(at)), version: 2 }
+}
+
 test "days left only rise by a recorded extension" {
-  closed_today = Agency { ..agency_named("Clerk"), holidays: [time.date(now)] }
+  closed_today = with_holidays([now])
   expect not is_allowed(:editor, state => state.agencies.put("clerk", closed_today))
 
   // The request gains one day, and only a record of just that excuses it.
+  gain = each(gain_of(1), gain_of(2), gain_of(1, 4), Gain { ..gain_of(1), earlier_entries: 2 })
+  expect (gain == gain_of(1)) == is_allowed(:editor, state => {
+    state.agencies.put("clerk", closed_today)
+    state.gains.put(("contracts", 2), gain)
+  })
+
   event =
     each(Event.gained_by_calendar(1), :gained_by_calendar(2), :extended_by_calendar, :extended(1))
-  expect (event == :gained_by_calendar(1)) == is_allowed(:editor, state => {
+  expect not is_allowed(:editor, state => {
     state.agencies.put("clerk", closed_today)
     state.filings.put("contracts", filing_after([:acknowledged, event]))
   })
@@ -120,11 +135,35 @@ test "days left only rise by a recorded extension" {
 
 test "a record of fewer days than a request gains doesn't excuse them" {
   // On Tuesday, both that day and the Monday of delivery are made holidays.
-  snowed_in = Agency { ..agency_named("Clerk"), holidays: [time.date(now), time.date(now + 24h)] }
   days = each(1, 2)
   expect (days == 2) == is_allowed(:editor, at: now + 24h, state => {
-    state.agencies.put("clerk", snowed_in)
-    state.filings.put("contracts", filing_after([:acknowledged, :gained_by_calendar(days)]))
+    state.agencies.put("clerk", with_holidays([now, now + 24h]))
+    state.gains.put(("contracts", 2), gain_of(days, days_left_before: 4))
+  })
+}
+
+test "only an agency's edit records a gain, which then stays" {
+  expect not is_allowed(:editor, state => state.gains.put(("contracts", 2), gain_of(1)))
+  expect not is_allowed(:editor, state => state.gains.put(("contracts", 1), gain_of(2)))
+  expect not is_allowed(:editor, state => state.gains.remove(("contracts", 1)))
+
+  // This edit gives no days.
+  expect is_allowed(:editor, state => state.agencies.put("clerk", with_holidays([])))
+  expect not is_allowed(:editor, state => {
+    state.agencies.put("clerk", with_holidays([]))
+    state.gains.put((each("contracts", "closed", "nothing"), each(2, 3)), gain_of(1))
+  })
+}
+
+test "an earlier gain doesn't excuse a new one" {
+  unversioned = Agency { ..with_holidays([now]), version: 1 }
+  expect not is_allowed(:editor, state => state.agencies.put("clerk", unversioned))
+}
+
+test "an edit of an agency saves none of its requests" {
+  expect not is_allowed(:editor, state => {
+    state.agencies.put("clerk", with_holidays([]))
+    state.filings.put("contracts", filing_after([:acknowledged, :extended(1)]))
   })
 }
 

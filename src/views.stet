@@ -6,7 +6,7 @@ import zone
 import server/members { Members }
 import ./agency { Agency, AgencyDay, zone_named }
 import ./state { State }
-import ./filing { Entry, Filing, Method, Status }
+import ./filing { Entry, Filing, Gain, Method, Status }
 
 pub type EventName = acknowledged | extended | extended_by_calendar | answered | withdrawn
 pub data EntryView { at: Moment, by: Text, event: EventName, days: Int?, note: Text }
@@ -104,6 +104,21 @@ fn entry_view(entry: Entry, people: Members) -> EntryView {
   EntryView { at: entry.at, by: email_of(people, entry.author_id), event, days, note: entry.note }
 }
 
+fn gain_view(gain: Gain, people: Members) -> EntryView {
+  Gain { at, editor_id, days_left_before, days, .. } = gain
+  note = "Days left went from {days_left_before} to {days_left_before + days}."
+  EntryView { at, by: email_of(people, editor_id), event: :extended_by_calendar, days: none, note }
+}
+
+fn history(state: State, id: Str, filing: Filing, people: Members) -> List<EntryView> {
+  var entries = filing.history.map(entry => entry_view(entry, people))
+  for gain in state.gains.all().under(id).reversed().values() {
+    entries.insert(gain.earlier_entries, gain_view(gain, people))
+  }
+
+  entries
+}
+
 // Fails with 404 if there's no such request.
 pub fn details(state: State, people: Members, now: Moment, id: Str) -> RequestDetails {
   claim fails == (state.filings.row(id) is none)
@@ -114,7 +129,7 @@ pub fn details(state: State, people: Members, now: Moment, id: Str) -> RequestDe
   filing = error.found(state.filings.get(id))
   RequestDetails {
     request: request(id, filing, state.agency(filing.agency_id).at(now), people),
-    history: filing.history.map(entry => entry_view(entry, people)),
+    history: history(state, id, filing, people),
   }
 }
 
