@@ -1,12 +1,14 @@
 #!/usr/bin/env python3
-"""Starts the built server on a data folder that the first release saved.
+"""Starts the built server on the data folders that earlier releases saved.
 
 In first_release.zip, two requests were delivered to one agency at 2026-11-23T10:00, and each gained a
-day when 2026-11-27 was made a holiday. Then one was answered, and the other was extended by 2 days."""
-import json, os, pathlib, subprocess, urllib.request, zipfile
+day when 2026-11-27 was made a holiday. Then one was answered, and the other was extended by 2 days.
+second_release.zip has just the one that was extended."""
+import contextlib, json, os, pathlib, subprocess, urllib.request, zipfile
 
 ANSWERED = "/api/requests/0664781c3d00c8dc66c3d9d46f13209e"
 PENDING = "/api/requests/0664781c3d04b0c15f347d66b6ddff62"
+SECOND_PENDING = "/api/requests/06647a80fad998636612a299baaa1aad"
 browser = urllib.request.build_opener(urllib.request.ProxyHandler({}))
 headers = {"content-type": "application/json"}
 
@@ -19,23 +21,46 @@ def call(method, path, body=None):
     return json.loads(response.read() or "null")
 
 
-zipfile.ZipFile(pathlib.Path(__file__).with_name("first_release.zip")).extractall("old_data")
-settings = dict(os.environ, DATA="old_data", SMTP="log", MAIL_FROM="board@example.com")
-server = subprocess.Popen([os.environ["PROGRAM"]], env=settings, stdout=subprocess.PIPE,
-                          stderr=open("server.log", "a"))
-try:
-    assert server.stdout.readline().startswith(b"ready"), open("server.log").read()
-    call("POST", "/api/login", {"email": "chief@example.com", "password": "a long password"})
-    answered, pending = call("GET", ANSWERED), call("GET", PENDING)
-    assert answered["request"]["deadline"] == "2026-12-02", answered
+@contextlib.contextmanager
+def started_on(release):
+    zipfile.ZipFile(pathlib.Path(__file__).with_name(f"{release}.zip")).extractall(release)
+    settings = dict(os.environ, DATA=release, SMTP="log", MAIL_FROM="board@example.com")
+    server = subprocess.Popen([os.environ["PROGRAM"]], env=settings, stdout=subprocess.PIPE,
+                              stderr=open("server.log", "a"))
+    try:
+        assert server.stdout.readline().startswith(b"ready"), open("server.log").read()
+        call("POST", "/api/login", {"email": "chief@example.com", "password": "a long password"})
+        yield
+    finally:
+        server.kill()
+        server.wait()
+
+
+def check_pending(path):
+    pending = call("GET", path)
     assert pending["request"]["deadline"] == "2026-12-04", pending
     assert pending["request"]["delivered_at"] == "2026-11-23T10:00:00", pending
     assert [(entry["event"], entry.get("days"), entry["note"]) for entry in pending["history"]] == [
         ("extended_by_calendar", None, "Days left went from -27 to -26."), ("extended", 2, "")], pending
 
+
+def set_holidays(holidays, **more):
     [agency] = call("GET", "/api/agencies")["agencies"]
-    call("PUT", "/api/agencies/" + agency.pop("id"), dict(agency, holidays=[]))
+    call("PUT", "/api/agencies/" + agency.pop("id"), dict(agency, holidays=holidays, **more))
+
+
+with started_on("first_release"):
+    answered = call("GET", ANSWERED)
+    assert answered["request"]["deadline"] == "2026-12-02", answered
+    check_pending(PENDING)
+
+    set_holidays([])
     assert call("GET", ANSWERED) == answered
     assert call("POST", PENDING + "/answer", {})["request"]["deadline"] == "2026-12-02"
-finally:
-    server.kill()
+
+with started_on("second_release"):
+    check_pending(SECOND_PENDING)
+
+    set_holidays(["2026-11-25", "2026-11-26", "2026-11-27"], record_extensions=True)
+    events = [entry["event"] for entry in call("GET", SECOND_PENDING)["history"]]
+    assert events == ["extended_by_calendar", "extended", "extended_by_calendar"], events
