@@ -145,6 +145,23 @@ test "a reminder outlasts a relay's outage and a power failure, unless it's no l
   })
 }
 
+test "a reminder still goes if the relay is down until the deadline day" {
+  with_server(() => {
+    chief = log_in("chief")
+    _ = new_request(chief, new_agency(chief))
+    set_peer("smtp", :down)
+    for at in ["2027-03-04T12:00:00Z", "2027-03-08T12:00:00Z"] {  // Thursday and Monday
+      set_clock(at)
+      wait(1m)
+    }
+
+    since = checkpoint()
+    set_peer("smtp", :ok)
+    expect becomes_true(20m, () => mail_count(since) == 1)
+    expect last_as_reply(since.outgoing_calls("MAIL")).header("subject").starts_with("Due today")
+  })
+}
+
 test "whatever fails as it comes due, the reminder is sent" {
   set_time_limit(120s)
   with_server(() => {
