@@ -162,6 +162,25 @@ test "a reminder still goes if the relay is down until the deadline day" {
   })
 }
 
+test "however long the relay is out, a request that's still pending gets its one reminder" {
+  set_time_limit(120s)
+  days = each(1, 10, 100, 4_000)
+  with_server(() => {
+    chief = log_in("chief")
+    _ = new_request(chief, new_agency(chief))
+    set_peer("smtp", :down)
+    set_clock("2027-03-04T12:00:00Z")
+    wait(5s)
+    scenarios.move_clock(24h * days)
+    wait(30s)
+
+    since = checkpoint()
+    set_peer("smtp", :ok)
+    expect becomes_true(20m, () => mail_count(since) >= 1)
+    expect consistently(10s, () => mail_count(since) == 1)
+  })
+}
+
 test "whatever fails as it comes due, the reminder is sent" {
   set_time_limit(120s)
   with_server(() => {
