@@ -49,7 +49,8 @@
   new deadline gets one, unless it's already overdue when it's entered or extended. If an edit of the
   agency puts that day ahead again, there's another reminder, even for the same deadline.
 - No reminder goes to someone who has lost access, and nobody gets it in their place.
-- A reminder is tried for three days while the relay is down, and may arrive twice after a crash.
+- While the relay is down, a reminder is tried for as long as its request is pending. It's given up if
+  the relay refuses it for good, and may arrive twice after a crash.
 - Only the chief can demote or shut out an editor. Agencies and accounts are never removed.
 - There can be 10,000 pending requests, 5,000 agencies and 1,000 holidays for each. A request can
   have 100 extensions of up to 1,000 working days, and 2,500 working days in all.

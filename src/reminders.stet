@@ -20,7 +20,13 @@ Mails is jobs.Queue { name = "reminders" }
 
 pub fn add_work(edit router: http.Router<Text>, mailing: Mailing) {
   router.background(() => jobs.when_due(database, s => s.reminders.times(it => it.due), queue_mail))
-  router.background(() => Mails {}.run_calls(database, :one_peer, job => send(mailing, job.value)))
+
+  // A job outlasts any outage of the relay, but ends at its next try once its request has closed.
+  router.background(
+    () => Mails {}.run_calls(database, :one_peer, job => send(mailing, job.value), jobs.Options {
+      give_up: :not_ever,
+    })
+  )
 }
 
 // Call this after any change to a pending request or its agency. A reminder whose day has passed
