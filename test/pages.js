@@ -43,6 +43,21 @@ async function enter(subject, more = {}) {
   return (await api("/requests")).requests.find(request => request.subject === subject);
 }
 
+// The reply to an extension is lost, and a proxy refuses the next try. The third try gets through.
+async function extendDespite(status) {
+  const entries = async () => (await api(reporter.pathname)).history.length;
+  const before = await entries();
+  const onExtend = handle => (path, send) => path.endsWith("/extend") ? handle(send) : send();
+  reporter.network = onExtend(async send => { await send(); throw new TypeError("the connection broke"); });
+  assert.match(await reporter.submit("Record an extension", { days: "1" }), /safe to try again/);
+  reporter.network = onExtend(async () => new Response("Refused", { status }));
+  assert.match(await reporter.submit("Record an extension"), /safe to try again/);
+
+  reporter.network = usualNetwork;
+  assert.equal(await reporter.submit("Record an extension"), "");
+  assert.equal(await entries(), before + 1, `it was recorded twice after a ${status}`);
+}
+
 const steps = {
   async "a wrong password is reported, and the right one leads to the page"() {
     await editor.open("/agencies");
@@ -104,6 +119,10 @@ const steps = {
     reporter.network = usualNetwork;
     assert.equal(await reporter.submit("Record an extension"), "");
     assert.equal((await api(reporter.pathname)).request.deadline, "2026-12-04");
+  },
+
+  async "nor is it after a try in between has been refused"() {
+    await extendDespite(429);
   },
 
   async "an answer takes a request off a watcher's board"() {
