@@ -5,6 +5,7 @@
 const assert = require("node:assert/strict");
 const { spawn } = require("node:child_process");
 const { once } = require("node:events");
+const { STATUS_CODES } = require("node:http");
 const { Tab, sleep } = require("./browser.js");
 
 const chief = { email: "chief@example.com", password: "a long password" };
@@ -122,7 +123,9 @@ const steps = {
   },
 
   async "nor is it after a try in between has been refused"() {
-    await extendDespite(429);
+    // A 409 is the server's own answer to that key, so it settles the matter.
+    const statuses = Object.keys(STATUS_CODES).map(Number).filter(it => it >= 400 && it !== 409);
+    for (const status of statuses) await extendDespite(status);
   },
 
   async "an answer takes a request off a watcher's board"() {
