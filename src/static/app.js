@@ -32,7 +32,8 @@ async function send(form) {
     body,
   });
 
-  if (response.status < 500) unsettled.delete(form);
+  // Any other refusal may have come before the key was looked at, so an earlier try may be saved.
+  if (response.ok || response.status === 409) unsettled.delete(form);
   return response;
 }
 
