@@ -96,6 +96,14 @@ pub State is saved_state.Stored {
     kept_agency = tx.keeps_rule("a request's agency exists", has_agency)
     proved require kept_agency
 
+    has_terms = filings.all_changes(before.filings, (_, was, is_now) => {
+      (none, some(filing)) = (was, is_now) else return true
+      has_agency_terms(after, filing)
+    })
+
+    kept_terms = tx.keeps_rule("a new request has its agency's closing time and days", has_terms)
+    proved require kept_terms
+
     only_grows = filings.all_changes(before.filings, (_, was, is_now) => only_adds(was, is_now))
     kept_history = tx.keeps_rule("a request is never removed or rewritten", only_grows)
     proved require kept_history
@@ -159,6 +167,11 @@ pub fn only_adds(before: Filing?, after: Filing?) -> Bool {
   was.final_timeline is none
     and kept == was.history[..]
     and was == Filing { ..is_now, history: was.history, final_timeline: none }
+}
+
+fn has_agency_terms(state: State, filing: Filing) -> Bool {
+  agency = state.agencies.get(filing.agency_id) else return false
+  filing.closes_at == agency.closes_at and filing.days_to_answer == agency.days_to_answer
 }
 
 fn has_present_timeline(state: State, filing: Filing, now: Moment) -> Bool {

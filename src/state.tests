@@ -82,6 +82,14 @@ fn may_become(id: Str, filing: Filing) -> Bool {
   is_allowed(:editor, state => state.filings.put(id, filing))
 }
 
+test "a new request has its agency's closing time and days" {
+  filing = filing_with("clerk")
+  noon = time.TimeOfDay { ..filing.closes_at, hour: 12 }
+  expect may_become("new", filing)
+  expect not may_become("new", Filing { ..filing, closes_at: noon })
+  expect not may_become("new", Filing { ..filing, days_to_answer: 4 })
+}
+
 test "a request is never removed or rewritten" {
   expect may_become("contracts", filing_after([:acknowledged, :extended(3)]))
   expect not may_become("contracts", filing_after([]))
