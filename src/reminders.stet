@@ -65,8 +65,9 @@ fn upcoming(state: State, id: Str, now: Moment) -> Moment? {
 }
 
 fn queue_mail(edit state: State, edit tx: Tx, id: Str) {
-  // A reminder only stops waiting by becoming a job.
+  // A reminder only stops waiting by becoming a job. Only this request's older jobs are removed.
   claim if succeeds and state.reminders.row(id) is none { jobs.Queue.add called }
+  claim before jobs.Queue.remove_for(_, _, owner) { owner == id and jobs.Queue.add never called }
 
   // The clock may have been set back since this came due.
   if upcoming(state, id, tx.now) is some(at) { return state.reminders.put(id, at) }
