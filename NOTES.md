@@ -16,6 +16,21 @@
    18:00 stays 18:00. One that was entered with an offset, or as "now", is a moment, and is read
    again in the new zone. The first release didn't save which kind a delivery was, so those that it
    saved all stay as they read.
+5. **Should correcting a closing time or a number of days move pending requests?** It doesn't: each
+   keeps those that its agency had when it was entered, which suits new hours or a new law. But if
+   an editor typed 05:00 for 17:00, requests keep the wrong deadline until they're withdrawn and
+   entered again. They could follow the agency, as they do its holidays.
+6. **Does closing at 00:00 mean the end of the day?** It's taken as the start, so nearly everything
+   counts as received on the next working day. For an agency that's open until midnight, enter 23:59.
+7. **Who is reminded once a reporter has lost access?** Nobody is, and a request can't be handed to
+   someone else. The mail could go to the editors.
+8. **How does a chief leave?** Nobody can shut one out. A new `CHIEF_EMAIL` adds a second chief, and
+   the first keeps their access. The new one could be made to replace the old.
+9. **Should an invitation end when the editor who sent it is shut out?** It doesn't, even if it's
+   for an editor. It lasts a week, and shows under People, where the chief can end it.
+10. **Should a clock's correction count as an extension?** Setting the machine's clock back over a
+    midnight, or building with newer time zone rules, can give a request a day back, and nothing
+    records it. Holding the count where it was would show a request as overdue too early.
 
 ## Rules that must always hold
 
@@ -31,14 +46,13 @@
 
 ## Other rules
 
-- A delivery at exactly the closing time is in time. One in the future, or before 1970, is refused.
+- A delivery at exactly the closing time is in time. One in the future, before 1970 or with no time
+  of day is refused.
 - Days left are working days, so the count stands still on weekends and holidays. It's 0 on the
   deadline day, and -1 ("overdue by 1") from the end of that day until the end of the next working day.
 - Before the day of receipt, the count includes that day, so it's one more than the stated number.
-- Countdowns follow the machine's clock, so setting that back over a midnight sets them back too,
-  and may repeat a reminder.
-- A request keeps the closing time and the number of days that its agency had when it was entered.
-  While it's pending, holidays and the time zone are always the agency's present ones.
+- Setting the machine's clock back over a midnight may repeat a reminder.
+- While a request is pending, holidays and the time zone are always the agency's present ones.
 - An extension counts from the old deadline, even if that has passed. An acknowledgment moves nothing.
 - Anyone in the newsroom can record something on any request, and the history names them.
 - An answered or withdrawn request leaves the board for good, and stays at its own address. To mend
@@ -48,9 +62,9 @@
 - A reminder goes at the agency's midnight, as its day begins, or at once if that has passed. Each
   new deadline gets one, unless it's already overdue when it's entered or extended. If an edit of the
   agency puts that day ahead again, there's another reminder, even for the same deadline.
-- No reminder goes to someone who has lost access, and nobody gets it in their place.
 - While the relay is down, a reminder is tried for as long as its request is pending. It's given up if
   the relay refuses it for good, and may arrive twice after a crash.
 - Only the chief can demote or shut out an editor. Agencies and accounts are never removed.
 - There can be 10,000 pending requests, 5,000 agencies and 1,000 holidays for each. A request can
-  have 100 extensions of up to 1,000 working days, and 2,500 working days in all.
+  have 100 extensions of up to 1,000 working days, and 2,500 working days in all. Nothing limits
+  closed requests, which stay in memory.

@@ -23,10 +23,11 @@ Agencies, and invite the others under People.
 | `SMTP_LOGIN` | user:password@HOST, if the relay needs it |
 | `MAIL_FROM` | The address that mail comes from |
 | `PUBLIC_URL` | The site's address, for links in mail. Anywhere but localhost, serve it through an HTTPS proxy |
+| `STET_BEHIND_PROXY` | Set it to `https` behind that proxy, or the server won't start |
 | `HOST`, `PORT`, `DATA` | Where it listens and saves: 127.0.0.1, 8080 and data/ unless they're set |
 
 Time zone rules are built in, so build it again with a newer toolchain when a country changes its clocks.
-Back up the data before upgrading from the first release, which can't read what this one saves.
+Back up the data before upgrading, since earlier releases can't read what this one saves.
 
 ## The API
 
@@ -44,7 +45,7 @@ and `"deadline":"2027-01-11"`.
 | Route, under /api | Who | Body |
 |-|-|-|
 | `GET /requests` | Everyone | None. It lists the pending ones, with the most urgent first |
-| `POST /requests` | Everyone | As above. `method` is `email`, `portal`, `mail`, `fax` or `in_person`. `delivered_at` is on the agency's clock unless it has an offset, and is now if it's left out |
+| `POST /requests` | Everyone | As above. `method` is `email`, `portal`, `mail`, `fax` or `in_person`. `delivered_at` is an ISO 8601 date and time. It's on the agency's clock unless it has an offset, and is now if it's left out |
 | `GET /requests/:id` | Everyone | None. It has the history too |
 | `POST /requests/:id/acknowledge`, `/answer`, `/withdraw` | Everyone | `{}`, or a `note` |
 | `POST /requests/:id/extend` | Everyone | `days`, and perhaps a `note` |
@@ -72,8 +73,8 @@ its time zone rules.
 - Its countdown is the number of working days after today through the deadline. It says overdue
   exactly when today is later than the deadline, and never before the next day has begun at the agency.
 - While the agency's holidays and zone stay the same, neither a later date nor any entry but an
-  extension adds days, and that includes the entry for a corrected calendar. That a later moment
-  never has an earlier date is only tested, for every zone from 2027 through 2039.
+  extension adds days. That a later moment never has an earlier date is only tested, for every zone
+  from 2027 through 2039.
 
 **Proved of what's shown:**
 - Every pending request is on the board, and no closed one. The days left, overdue mark, day of
@@ -84,21 +85,26 @@ its time zone rules.
   there: putting the values in JSON, CSV columns and the pages' tables is only tested.
 
 **Proved of every change** that a route or a job can save, and checked at each save too:
-- An edit of an agency that gives a pending request more days records exactly that many in its
-  history. The step that updates a request only refuses a gain that the editor hasn't confirmed.
+- A new request takes its agency's closing time and number of days.
+- An edit of an agency that gives a pending request more days records exactly that many, and the
+  record is never changed or removed. The step that records it only refuses a gain that the editor
+  hasn't confirmed. Showing it in the request's history is only tested.
 - If a change touches a pending request, its agency or its reminder, and the working day two before
   the deadline hasn't begun, a reminder is left waiting for the start of that day. The step that runs
-  then only removes it along with adding a job to mail it. That nothing else drops a reminder that's
-  due, and that a late entry is mailed about at once, are only tested.
+  then only removes it along with adding a job. That the job mails the right reporter about the right
+  request, that nothing else drops a reminder that's due, and that a late entry is mailed about at
+  once, are only tested.
 - A request is never removed or rewritten. It saves its dates as it closes, and then never changes.
+  That an entry has the days, the note and the author that were sent is only tested.
 - Only an editor changes an agency, and a request's agency always exists.
 
 As the server starts, it gives the first release's closed requests their dates, and puts right any
 reminder that's missing or misplaced. Finding those rows is only tested.
 
-**Proved of access:** the API for requests, agencies and the board needs a sign-in, and it takes an
-editor to change agencies, keep people or export. A page that goes through `layout.show` gives a
-stranger only the sign-in form. That every page with data does so is only tested.
+**Proved of access:** the API for requests, agencies and the board needs a sign-in, and the routes
+that change agencies, keep people or export are for staff. That staff means editors is only tested. A
+page that goes through `layout.show` gives a stranger only the sign-in form. That every page with data
+does so, and that the editors' pages ask for an editor, are only tested.
 
 **Checked at every save,** but not proved: the limits of 5,000 agencies and 10,000 pending requests.
 
@@ -107,6 +113,8 @@ stranger only the sign-in form. That every page with data does so is only tested
 - Who may use each route, and that no reply tells a stranger or a leaver of a request or an agency.
 - That valid requests are accepted. On random histories, the server's replies, board, CSV and mail are
   compared with a plain model in six time zones, five of which change their clocks.
-- The largest data that's allowed, and starting on data that the first release saved.
+- The most agencies, holidays and pending requests that are allowed, and starting on data that earlier
+  releases saved. slow/long_histories.py, which the gate doesn't run, tries 800 requests that have the
+  longest history. No test has every limit at once, which would take over 4 GB of memory.
 - The pages' script: the forms, the live refresh and reconnecting. test/pages.js runs it under
   `nodejs`, in a stand-in for a browser. No test draws the pages or uses their styles.
