@@ -1,8 +1,8 @@
 import tasks
 import server/scenarios { anonymous, kill, start }
 import ./newsroom {
-  TestAgency, add_agency, edit_agency, enter, log_in, new_agency, new_request, set_clock,
-  with_server,
+  TestAgency, add_agency, deadline_and_days, edit_agency, enter, hire, log_in, new_agency,
+  new_request, noon_on_7_january, page_of, set_clock, with_server,
 }
 
 with scenarios
@@ -73,6 +73,50 @@ test "an edit that adds days has to be confirmed, and is recorded as an extensio
     expect shown.text_at("history.0.event") == "extended_by_calendar"
     expect shown.text_at("history.0.note") == "Days left went from 3 to 4."
     expect chief.get(answered).int_at("history.size") == 1
+  })
+}
+
+test "an edit that only adds days left is recorded, and says that the deadline is unchanged" {
+  with_server(() => {
+    set_clock(noon_on_7_january)
+    chief = log_in("chief")
+    clerk = new_agency(chief)
+    path = new_request(chief, clerk, "2026-12-07T10:00")
+    expect deadline_and_days(chief, path) == ("2026-12-14", -18)
+
+    christmas = TestAgency { holidays: ["2026-12-25"] }
+    expect edit_agency(chief, clerk, 1, christmas).text_at("error") == "adds_days"
+    expect edit_agency(chief, clerk, 1, christmas, record_extensions: true).status() == 200
+    expect deadline_and_days(chief, path) == ("2026-12-14", -17)
+
+    page = page_of(chief, path)
+    expect not page.contains("Extended")
+    expect page.contains("The deadline is unchanged, and is still Mon 14 Dec 2026")
+    expect page.contains("Days left went from -18 to -17.")
+  })
+}
+
+test "an edit that moves a deadline is recorded with its editor and both dates" {
+  with_server(() => {
+    set_clock(noon_on_7_january)
+    chief = log_in("chief")
+    (eve, clerk) = (hire(chief, "eve", "editor"), new_agency(chief))
+    path = new_request(chief, clerk, "2027-01-05T10:00")
+    expect deadline_and_days(chief, path) == ("2027-01-12", 3)
+
+    closed_monday = TestAgency { holidays: ["2027-01-11"] }
+    expect edit_agency(eve, clerk, 1, closed_monday).status() == 200
+    expect deadline_and_days(chief, path) == ("2027-01-13", 3)
+    expect chief.get(path).int_at("history.size") == 1
+    expect chief.get(path).text_at("history.0.by") == "eve@example.com"
+    expect page_of(chief, path).contains("from Tue 12 Jan 2027 to Wed 13 Jan 2027")
+
+    expect edit_agency(eve, clerk, 2, TestAgency { ..closed_monday, name: "Mayor" }).status() == 200
+    expect chief.get(path).int_at("history.size") == 1
+
+    expect edit_agency(eve, clerk, 3, TestAgency {}).status() == 200
+    expect page_of(chief, path).contains("from Wed 13 Jan 2027 to Tue 12 Jan 2027")
+    expect not page_of(chief, path).contains("Extended")
   })
 }
 

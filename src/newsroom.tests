@@ -122,3 +122,16 @@ pub fn set_clock(to: Str, early_by: Duration = 0s) {
   moment = time.parse(to) else panic("that's a time")
   scenarios.move_clock(moment - early_by - Moment.from_ms(scenarios.checkpoint().at))
 }
+
+// A Thursday, in New York.
+pub const noon_on_7_january = "2027-01-07T12:00:00-05:00"
+
+pub fn page_of(client: TestClient, api_path: Str) -> Text {
+  client.get(api_path.trim_prefix("/api")).body
+}
+
+// What the API shows of a pending request's countdown.
+pub fn deadline_and_days(client: TestClient, path: Str) -> (Text, Int) {
+  shown = client.get(path)
+  (shown.text_at("request.deadline"), shown.int_at("request.days_left"))
+}
