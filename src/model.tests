@@ -56,8 +56,8 @@ data Modeled {
   closed_reply: Text? = none,
   is_owed_mail: Bool = false,
   mails: Int = 0,
-  entries: Int = 0,
-  last_shown: Int? = none,  // its days left, unless it has been extended since
+  entries: List<List<Text>> = [],  // for each one, pieces of the JSON that it has to have
+  last_shown: Int? = none,         // its days left, unless it has been extended since
 }
 
 fn Office.received(self, request: Modeled) -> time.Date {
@@ -158,12 +158,36 @@ fn Model.record(edit self, which: u8, verb: Str, body: Str) -> Int? {
   expect @chief.post("{request.path}/{verb}", body).status() == if is_refused { 409 } else { 200 }
   if is_refused { return none }
 
-  request.entries += 1
+  request.entries.push([`"event":"` + verb])
   at
 }
 
 fn Office.gives_days(self, earlier: Office, request: Modeled) -> Bool {
   request.closed_reply is none and @days_left(request) > earlier.days_left(request)
+}
+
+// What an edit has to put in a request's history, if anything.
+fn Office.entry_for_edit(self, earlier: Office, request: Modeled) -> List<Text>? {
+  if request.closed_reply is not none { return none }
+  (was, is_now) = (earlier.deadline(request), @deadline(request))
+  (had, has) = (earlier.days_left(request), @days_left(request))
+  if is_now == was and has <= had { return none }
+
+  event = if is_now == was {
+    "deadline_unchanged"
+  } else if is_now > was and has > had {
+    "extended_by_calendar"
+  } else {
+    "deadline_moved"
+  }
+
+  days = if has == had { "stayed at {had}" } else { "went from {had} to {has}" }
+  [
+    "\"by\":\"chief@example.com\"",
+    "\"event\":\"{event}\"",
+    "\"deadline\":\{\"before\":\"{was}\",\"after\":\"{is_now}\"}",
+    "\"note\":\"Days left {days}.\"",
+  ]
 }
 
 fn Model.correct(edit self, edited: Office, is_confirmed: Bool) {
@@ -175,11 +199,8 @@ fn Model.correct(edit self, edited: Office, is_confirmed: Bool) {
 
   expect reply.status() == 200
   for edit request in @requests {
-    if edited.gives_days(@office, request) {
-      request.entries += 1
-      request.last_shown = none
-    }
-
+    if edited.entry_for_edit(@office, request) is some(entry) { request.entries.push(entry) }
+    if edited.gives_days(@office, request) { request.last_shown = none }
     if edited.deadline(request) != @office.deadline(request) and edited.days_left(request) >= 0 {
       request.is_owed_mail = true
     }
@@ -222,7 +243,11 @@ fn Model.compare(edit self) {
       }
     }
 
-    expect shown.int_at("history.size") == request.entries
+    expect shown.int_at("history.size") == request.entries.size
+    for i, pieces in request.entries {
+      for piece in pieces { expect shown.json_at("history.{i}").contains(piece) }
+    }
+
     expect mails.count(mail => mail.contains(page_path)) == request.mails
   }
 
@@ -248,7 +273,7 @@ fn run_beside_model(place: Place, steps: [Step]) {
   })
 }
 
-test "countdowns and mail match the model, and days left rise only with an extension" (
+test "countdowns, histories and mail match the model, and days left rise only with an extension" (
   place: Place,
   steps: Steps,
 ) {
@@ -261,4 +286,11 @@ test "they match at each midnight of a week in which the clocks change" {
   set_time_limit(120s)
   first_steps = [Step.enter(0, is_typed: true), :extend(1, 2)]
   run_beside_model(each(Place.all), first_steps + List.filled(9, Step.pass_midnight))
+}
+
+test "they match as any nearby day is made a holiday and back, before or after a deadline" {
+  set_time_limit(120s)
+  toggle = Step.toggle_holiday(each(-6..=6), is_confirmed: true)
+  a_week_later = List.filled(4, Step.pass(40))
+  run_beside_model(:new_york, a_week_later + [:enter(40, is_typed: true), toggle, toggle])
 }
