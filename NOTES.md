@@ -43,6 +43,8 @@
    that day is ahead, a pending request always has a reminder waiting for it.
 6. What was recorded about a request is never lost or rewritten, and a closed one never changes.
 7. Only the newsroom sees its requests, and only editors change agencies or export the list.
+8. No edit of an agency moves a pending request's deadline, or raises its days left, without a true
+   entry in its history.
 
 ## Other rules
 
@@ -53,6 +55,10 @@
 - Before the day of receipt, the count includes that day, so it's one more than the stated number.
 - Setting the machine's clock back over a midnight may repeat a reminder.
 - While a request is pending, holidays and the time zone are always the agency's present ones.
+- An edit of an agency that moves a pending request's deadline, either way, adds one entry to its
+  history, with the editor and both dates. If only the days left rise, the entry says that the
+  deadline is unchanged. It says "Extended" only if the deadline is later and the days left rose.
+  Any other edit adds none. Entries that earlier releases recorded read as they did, with no dates.
 - An extension counts from the old deadline, even if that has passed. An acknowledgment moves nothing.
 - Anyone in the newsroom can record something on any request, and the history names them.
 - An answered or withdrawn request leaves the board for good, and stays at its own address. To mend

@@ -57,6 +57,10 @@ and `"deadline":"2027-01-11"`.
 | `POST /login`, `/forgot`, `/password` | Strangers too | `email` and `password`; `email`; the mailed `code` and a `password` |
 | `POST /logout` | Everyone | None |
 
+An edit of the agency shows in a request's history with a `deadline`, which has `before` and `after`.
+Its `event` is `extended_by_calendar` if the deadline is later and the days left rose, and otherwise
+`deadline_moved` or `deadline_unchanged`.
+
 "Everyone" is everyone who's signed in. Send an `idempotency-key` header to make a write safe to repeat.
 
 ## What's proved, and what isn't

@@ -6,7 +6,7 @@ import time
 import server/http { Created, Reply, Request, Response, SignedIn, Staff }
 import server/verbs { Verbs }
 import ./agency { Agency, AgencyDay, AgencyName, Holidays, WorkingDays, ZoneName }
-import ./filing { Filing, Gain, is_gain_recorded }
+import ./filing { DeadlineChange, Filing, Recount, is_recount_right }
 import ./reminders
 import ./state { State, database, is_on_time }
 
@@ -129,12 +129,22 @@ data Correction {
   may_add_days: Bool,
 }
 
-// Whether a request's gain and its reminder are as the rules need them to be after the correction.
+// Whether a request's recount and its reminder are as the rules need them to be after the
+// correction.
 spec fn Correction.is_applied(self, was: State, state: State, id: Text) -> Bool {
   key = (id, @version)
   was.filings.row(id) is some(filing)
-    and was.gains.row(key) is none
-    and is_gain_recorded(state.gains.row(key), filing, @old_day, @new_day)
+    and was.recounts.row(key) is none
+    and is_recount_right(
+      state.recounts.row(key),
+      filing.countdown(@old_day),
+      filing.countdown(@new_day),
+    )
+    and if state.recounts.row(key) is some(it) {
+      it.editor_id == @editor_id and it.at == @now and it.earlier_entries == filing.history.size
+    } else {
+      true
+    }
     and is_on_time(state.reminders.row(id), filing, @new_day, @now)
 }
 
@@ -148,7 +158,7 @@ fn Correction.apply_to_all(self, edit state: State, agency_id: Str) {
           and filing.agency_id == agency_id {
         @is_applied(old state, state, id)
       } else {
-        state.gains.row((id, @version)) == (old state).gains.row((id, @version))
+        state.recounts.row((id, @version)) == (old state).recounts.row((id, @version))
           and state.reminders.row(id) == (old state).reminders.row(id)
       }
     }
@@ -156,7 +166,7 @@ fn Correction.apply_to_all(self, edit state: State, agency_id: Str) {
 
   claim if succeeds {
     every key: (Text, Int) {
-      key.1 == @version or state.gains.row(key) == (old state).gains.row(key)
+      key.1 == @version or state.recounts.row(key) == (old state).recounts.row(key)
     }
   }
 
@@ -165,14 +175,14 @@ fn Correction.apply_to_all(self, edit state: State, agency_id: Str) {
     invariant identical(state.agencies, old state.agencies)
       and identical(state.filings, old state.filings)
     invariant every key: (Text, Int) {
-      key.1 == @version or state.gains.row(key) == (old state).gains.row(key)
+      key.1 == @version or state.recounts.row(key) == (old state).recounts.row(key)
     }
 
     invariant every other: Text {
       if ids[..done].has(other) {
         @is_applied(old state, state, other)
       } else {
-        state.gains.row((other, @version)) == (old state).gains.row((other, @version))
+        state.recounts.row((other, @version)) == (old state).recounts.row((other, @version))
           and state.reminders.row(other) == (old state).reminders.row(other)
       }
     }
@@ -184,7 +194,7 @@ fn Correction.apply_to_all(self, edit state: State, agency_id: Str) {
 fn Correction.apply(self, edit state: State, id: Text) {
   claim identical(state.agencies, old state.agencies)
     and identical(state.filings, old state.filings)
-  claim state.gains.differs_only_at(old state.gains, (id, @version))
+  claim state.recounts.differs_only_at(old state.recounts, (id, @version))
   claim state.reminders.differs_only_at(old state.reminders, id)
   claim if succeeds { @is_applied(old state, state, id) }
 
@@ -196,26 +206,31 @@ fn Correction.apply(self, edit state: State, id: Text) {
   }
 
   filing = state.filings.get(id) else panic("it was just listed")
-  if state.gains.has((id, @version)) { panic("an agency's version is never used twice") }
+  if state.recounts.has((id, @version)) { panic("an agency's version is never used twice") }
 
   (was, is_now) = (filing.countdown(@old_day), filing.countdown(@new_day))
-  if is_now.days_left > was.days_left {
-    if not @may_add_days { fail needs_extensions() }
-    state.gains.insert((id, @version), Gain {
+  (rise, has_moved) = (is_now.days_left - was.days_left, is_now.deadline != was.deadline)
+  if rise > 0 and not @may_add_days { fail needs_extensions() }
+  if rise > 0 or has_moved {
+    state.recounts.insert((id, @version), Recount {
       at: @now,
       editor_id: @editor_id,
       earlier_entries: filing.history.size,
       days_left_before: was.days_left,
-      days: is_now.days_left - was.days_left,
+      days: rise,
+      deadline: DeadlineChange {
+        before: time.Date.from_day_number(was.deadline),
+        after: time.Date.from_day_number(is_now.deadline),
+      },
     })
   }
 
-  reminders.schedule(edit state, id, filing, @new_day, @now, is_now.deadline != was.deadline)
+  reminders.schedule(edit state, id, filing, @new_day, @now, has_moved)
 }
 
 fn needs_extensions() -> error.Error {
   error.conflict(
-    "That would give pending requests more days. To save it, choose to record it as an extension on them.",
+    "That would give pending requests more days. To save it, tick the box that records this in their histories.",
     code: "adds_days",
   )
 }

@@ -49,14 +49,22 @@ test "a holiday that's still ahead moves the deadline, and leaves the days as th
 
     shown = chief.get(path)
     expect shown.text_at("request.deadline") == "2027-03-09"
-    expect shown.int_at("request.days_left") == 5 and shown.int_at("history.size") == 0
+    expect shown.int_at("request.days_left") == 5 and shown.int_at("history.size") == 1
+    expect shown.text_at("history.0.event") == "deadline_moved"
   })
 }
 
-test "an edit that adds days has to be confirmed, and is recorded as an extension" {
+test "an edit that adds days has to be confirmed, and is recorded" {
   // A snow day is entered that morning, or the agency turns out to be where it's still yesterday.
-  corrected =
-    each(TestAgency { holidays: ["2027-03-03"] }, TestAgency { time_zone: "Pacific/Honolulu" })
+  (corrected, event, words) = each(
+    (
+      TestAgency { holidays: ["2027-03-03"] },
+      "extended_by_calendar",
+      "from Mon 8 Mar 2027 to Tue 9 Mar 2027",
+    ),
+    (TestAgency { time_zone: "Pacific/Honolulu" }, "deadline_unchanged", "still Mon 8 Mar 2027"),
+  )
+
   with_server(() => {
     chief = log_in("chief")
     clerk = new_agency(chief)
@@ -70,7 +78,7 @@ test "an edit that adds days has to be confirmed, and is recorded as an extensio
     expect edit_agency(chief, clerk, 1, corrected, record_extensions: true).status() == 200
     shown = chief.get(pending)
     expect shown.int_at("request.days_left") == 4
-    expect shown.text_at("history.0.event") == "extended_by_calendar"
+    expect shown.text_at("history.0.event") == event and page_of(chief, pending).contains(words)
     expect shown.text_at("history.0.note") == "Days left went from 3 to 4."
     expect chief.get(answered).int_at("history.size") == 1
   })
@@ -120,7 +128,7 @@ test "an edit that moves a deadline is recorded with its editor and both dates" 
   })
 }
 
-test "a history has its entries and its gains in the order that they happened" {
+test "a history has its entries and its recounts in the order that they happened" {
   with_server(() => {
     chief = log_in("chief")
     clerk = new_agency(chief)

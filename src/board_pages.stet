@@ -128,13 +128,25 @@ fn history_row(entry: EntryView, agency_zone: zone.Zone) -> Html {
     :acknowledged => "Acknowledged"
     :extended =>
       "Extended by {wording.working_days(entry.days else panic("an extension has days"))}"
-    :extended_by_calendar => "Extended by a correction of the agency's calendar"
+    :extended_by_calendar if entry.deadline is none =>
+      "Extended by a correction of the agency's calendar"
+    :extended_by_calendar =>
+      "Extended by a correction of the agency's details. {deadline_news(entry)}"
+    :deadline_moved | :deadline_unchanged =>
+      "The agency's details were edited. {deadline_news(entry)}"
     :answered => "Answered"
     :withdrawn => "Withdrawn"
   }
 
   at = agency_zone.format("%-d %b %Y, %H:%M %Z", entry.at)
   "<tr><td>{at}</td><td>{what}<small>{entry.note}</small></td><td>{entry.by}</td></tr>"
+}
+
+fn deadline_news(entry: EntryView) -> Text {
+  dates = entry.deadline else panic("an edit's entry has its dates")
+  (before, after) = (wording.date(dates.before), wording.date(dates.after))
+  if dates.after == dates.before { return "The deadline is unchanged, and is still {after}." }
+  "The deadline moved from {before} to {after}."
 }
 
 fn record_forms(request: RequestView) -> Html {

@@ -56,7 +56,7 @@ fn agency_page(visitor: IfSignedIn<Text>, id: Str) -> Response {
         {agency_fields(agency)}
         <input name="version" type="number" value="{agency.version}" hidden>
         <label class="check"><input name="record_extensions" type="checkbox">
-          If this gives pending requests more days, record it as an extension on them</label>
+          If this gives pending requests more days, save it and record that in their histories</label>
         <button>Save</button><output></output>
       </form>
       """

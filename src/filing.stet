@@ -22,7 +22,7 @@ pub table Method | title: Str {
 pub type GainedDays = Int where it >= 1
 
 // Only earlier releases saved `gained_by_calendar` and `extended_by_calendar`, for what's now a
-// `Gain`. Those days come from the calendar, so the events themselves add none.
+// `Recount`. Those days come from the calendar, so the events themselves add none.
 pub type Event =
   | acknowledged
   | extended(WorkingDays)
@@ -33,14 +33,17 @@ pub type Event =
 
 pub data Entry { at: Moment, author_id: Text, event: Event, note: Note }
 
-// The days that a pending request gained when an editor corrected its agency's holidays or time
-// zone. It's shown in the request's history, after the entries that were there at the time.
-pub data Gain {
+pub data DeadlineChange { before: time.Date, after: time.Date }  // They may be the same.
+
+// What an edit of its agency did to a pending request's countdown, if it moved the deadline or
+// raised the days left. It's shown in the history, after the entries that were there at the time.
+pub data Recount {
   at: Moment,
   editor_id: Text,
   earlier_entries: Size,
   days_left_before: Int,
-  days: GainedDays,
+  days: Int,                         // how far the days left rose, which is negative if they fell
+  deadline: DeadlineChange? = none,  // Earlier releases left it out, and only recorded rises.
 }
 
 fn Event.added_days(self) -> Size {
@@ -255,38 +258,38 @@ pub proof fn only_extensions_add_days(
   )
 }
 
-// Whether an edit of a request's agency has recorded exactly the days that the request gains by it.
-pub spec fn is_gain_recorded(
-  gain: Gain?,
-  filing: Filing,
-  old_day: AgencyDay,
-  new_day: AgencyDay,
-) -> Bool {
-  (was, is_now) = (filing.countdown(old_day).days_left, filing.countdown(new_day).days_left)
-  (gain?.days else 0) == max(is_now - was, 0)
-    and if gain is some(it) {
-      it.days_left_before == was and it.earlier_entries == filing.history.size
+// Whether an edit of a request's agency, which took its countdown from `was` to `is_now`, has left
+// a true record if it had to, and none otherwise.
+pub spec fn is_recount_right(recount: Recount?, was: Countdown, is_now: Countdown) -> Bool {
+  is_needed = is_now.deadline != was.deadline or is_now.days_left > was.days_left
+  recorded = recount else return not is_needed
+  is_needed
+    and recorded.days_left_before == was.days_left
+    and recorded.days_left_before + recorded.days == is_now.days_left
+    and recorded.deadline is some(dates)
+    and dates.before.day_number() == was.deadline
+    and dates.after.day_number() == is_now.deadline
+}
+
+pub fn records_edit(recount: Recount?, was: Countdown, is_now: Countdown) -> Bool {
+  claim result == is_recount_right(recount, was, is_now)
+
+  rise = is_now.days_left - was.days_left
+  if is_now.deadline == was.deadline and rise <= 0 { return recount is none }
+  Recount { days_left_before, days, deadline: some(dates), .. } = recount else return false
+  (days_left_before, days) == (was.days_left, rise)
+    and (dates.before.day_number(), dates.after.day_number()) == (was.deadline, is_now.deadline)
+}
+
+// So an edit of an agency never leaves a request with more days than its record accounts for, or
+// with a deadline that its record doesn't give.
+pub proof fn edits_are_never_hidden(recount: Recount?, was: Countdown, is_now: Countdown) {
+  require records_edit(recount, was, is_now)
+  claim is_now.days_left - was.days_left <= (recount?.days else 0)
+  claim is_now.deadline
+    == if recount is some(it) and it.deadline is some(dates) {
+      dates.after.day_number()
     } else {
-      true
+      was.deadline
     }
-}
-
-pub fn records_gain(gain: Gain?, filing: Filing, old_day: AgencyDay, new_day: AgencyDay) -> Bool {
-  claim result == is_gain_recorded(gain, filing, old_day, new_day)
-
-  (was, is_now) = (filing.countdown(old_day).days_left, filing.countdown(new_day).days_left)
-  Gain { earlier_entries, days_left_before, days, .. } = gain else return is_now <= was
-  (earlier_entries, days_left_before, days) == (filing.history.size, was, is_now - was)
-}
-
-// So an edit of an agency never leaves a request with more days than its record accounts for.
-pub proof fn edits_add_only_recorded_days(
-  gain: Gain?,
-  filing: Filing,
-  old_day: AgencyDay,
-  new_day: AgencyDay,
-) {
-  require records_gain(gain, filing, old_day, new_day)
-  claim filing.countdown(new_day).days_left - filing.countdown(old_day).days_left
-    <= (gain?.days else 0)
 }

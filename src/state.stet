@@ -4,7 +4,7 @@ import server/members
 import server/saved_state { Tx }
 import server/store
 import ./agency { Agency, AgencyDay }
-import ./filing { Filing, Gain, records_gain }
+import ./filing { Filing, Recount, records_edit }
 
 // A higher role includes the lower ones. The chief is the editor whom the operator sets up.
 pub table Role | rank: Int {
@@ -39,15 +39,15 @@ pub ReminderIndexes is store.Indexes<Text, Moment> {
 pub type State {
   pub agencies: store.Table<Text, Agency, store.InMemory, AgencyIndexes> = store.Table(),
   pub filings: store.Table<Text, Filing, store.InMemory, FilingIndexes> = store.Table(),
-  // By the request's id, and the version of its agency that gave it the days. They're kept apart
+  // By the request's id, and the version of its agency that the edit made. They're kept apart
   // from the requests so that an edit of an agency needn't save those again.
-  pub gains: store.Table<(Text, Int), Gain> = store.Table(),
+  pub recounts: store.Table<(Text, Int), Recount> = store.Table(),
   // When to remind each request's reporter, by the request's id.
   pub reminders: store.Table<Text, Moment, store.InMemory, ReminderIndexes> = store.Table(),
   pub readonly revision: Int = 0,  // It goes up whenever an agency or a request changes.
 }
 
-pub State is store.Tables
+pub State is store.Tables { recounts as "gains" }
 
 pub fn State.agency(self, id: Str) -> Agency {
   @agencies.get(id) else panic("a request's agency is never removed")
@@ -85,7 +85,7 @@ pub State is saved_state.Stored {
 
   fn rules(before: State, after: State, edit tx: Tx) {
     // A new table won't compile until it's listed here.
-    State { agencies, filings, gains, reminders: _, revision: _ } = after
+    State { agencies, filings, recounts, reminders: _, revision: _ } = after
 
     by_editor = agencies.all_changes(before.agencies, (_, _, _) => tx.role >= Role.editor.rank)
     kept_editor = tx.keeps_rule("only an editor can change an agency", by_editor)
@@ -118,9 +118,10 @@ pub State is saved_state.Stored {
 
     // Time never adds days, and nor does an entry that isn't an extension. Both are proved in
     // filing.stet, which leaves the edits of an agency.
-    has_records = gains_are_recorded(before, after, tx.now)
-    kept_days = tx.keeps_rule("days left only rise by a recorded extension", has_records)
-    proved require kept_days
+    has_records = recounts_are_right(before, after, tx.now)
+    kept_records =
+      tx.keeps_rule("an edit that moves a deadline or adds days left is recorded", has_records)
+    proved require kept_records
 
     // One change can't save all of an agency's requests, since their histories may be long.
     is_small = agencies.all_changes(before.agencies, (_, _, _) => false)
@@ -128,12 +129,15 @@ pub State is saved_state.Stored {
     kept_small = tx.keeps_rule("an edit of an agency saves none of its requests", is_small)
     proved require kept_small
 
-    are_new = gains.all_changes(before.gains, (key, was, _) => {
-      was is none and is_from_this_edit(before, after, key.0, key.1)
+    are_new = recounts.all_changes(before.recounts, (key, was, is_now) => {
+      (none, some(recount)) = (was, is_now) else return false
+      recount.editor_id == tx.user_id
+        and recount.at == tx.now
+        and is_from_this_edit(before, after, key.0, key.1, recount)
     })
 
-    kept_gains = tx.keeps_rule("only an agency's edit records a gain, which then stays", are_new)
-    proved require kept_gains
+    kept_recounts = tx.keeps_rule("a recount is of this edit, and then stays", are_new)
+    proved require kept_recounts
 
     has_reminders = reminders_wait(before, after, tx.now)
     kept_reminders = tx.keeps_rule("a pending request's reminder waits for its day", has_reminders)
@@ -179,22 +183,24 @@ fn has_present_timeline(state: State, filing: Filing, now: Moment) -> Bool {
   filing.final_timeline == some(filing.timeline(day, filing.countdown(day)))
 }
 
-fn gains_are_recorded(before: State, after: State, now: Moment) -> Bool {
+fn recounts_are_right(before: State, after: State, now: Moment) -> Bool {
   after.agencies.all_changes(before.agencies, (agency_id, was, is_now) => {
     (some(old_agency), some(new_agency)) = (was, is_now) else return true
     (old_day, new_day) = (old_agency.at(now), new_agency.at(now))
     before.pending_with(agency_id).all(((id, filing)) => {
       key = (id, new_agency.version)
-      added: Gain? = if before.gains.has(key) { none } else { after.gains.get(key) }
-      records_gain(added, filing, old_day, new_day)
+      added: Recount? = if before.recounts.has(key) { none } else { after.recounts.get(key) }
+      records_edit(added, filing.countdown(old_day), filing.countdown(new_day))
     })
   })
 }
 
-// Whether a new gain is one of those whose days `gains_are_recorded` tests.
-fn is_from_this_edit(before: State, after: State, id: Str, version: Int) -> Bool {
+// Whether a new recount is one of those that `recounts_are_right` tests, and comes last in its
+// history.
+fn is_from_this_edit(before: State, after: State, id: Str, version: Int, recount: Recount) -> Bool {
   filing = before.filings.get(id) else return false
   filing.is_pending()
+    and recount.earlier_entries == filing.history.size
     and version_of(before, filing.agency_id) != some(version)
     and version_of(after, filing.agency_id) == some(version)
 }

@@ -2,7 +2,7 @@
 // would notice if a rule were weakened or removed.
 import tasks
 import time
-import ./filing { Entry, Event }
+import ./filing { DeadlineChange, Entry, Event }
 
 const now = Moment.from_seconds(1_803_913_200)  // Monday 2027-03-01, 15:00 UTC
 const thursday = now + 57h  // 00:00, which is when the reminder of "contracts" is due
@@ -41,7 +41,7 @@ fn start_state() -> State {
   state.filings.insert("contracts", filing_after([:acknowledged]))
   state.filings.insert("closed", closed(filing_after([:answered])))
   state.filings.insert("closed long ago", filing_after([:answered]))
-  state.gains.insert(("contracts", 1), gain_of(1))
+  state.recounts.insert(("contracts", 1), recount_of(1))
   state.reminders.insert("contracts", thursday)
   state
 }
@@ -114,8 +114,17 @@ test "a request keeps the dates that it closed with" {
   })
 }
 
-fn gain_of(days: Int, days_left_before: Int = 5) -> Gain {
-  Gain { at: now, editor_id: "ann", earlier_entries: 1, days_left_before, days }
+// The deadline of "contracts" starts as Monday 2027-03-08.
+fn moved_by(days: Int) -> DeadlineChange {
+  DeadlineChange { before: time.date(now + 24h * 7), after: time.date(now + 24h * (7 + days)) }
+}
+
+fn recount_of(
+  days: Int,
+  days_left_before: Int = 5,
+  deadline: DeadlineChange? = moved_by(1),
+) -> Recount {
+  Recount { at: now, editor_id: "ann", earlier_entries: 1, days_left_before, days, deadline }
 }
 
 fn with_holidays(holidays: [Moment]) -> Agency {
@@ -127,10 +136,22 @@ test "days left only rise by a recorded extension" {
   expect not is_allowed(:editor, state => state.agencies.put("clerk", closed_today))
 
   // The request gains one day, and only a record of just that excuses it.
-  gain = each(gain_of(1), gain_of(2), gain_of(1, 4), Gain { ..gain_of(1), earlier_entries: 2 })
-  expect (gain == gain_of(1)) == is_allowed(:editor, state => {
+  right = recount_of(1)
+  recount = each(
+    right,
+    recount_of(2),
+    recount_of(1, 4),
+    recount_of(1, deadline: none),
+    recount_of(1, deadline: moved_by(0)),
+    recount_of(1, deadline: DeadlineChange { ..moved_by(1), before: time.date(now) }),
+    Recount { ..right, earlier_entries: 2 },
+    Recount { ..right, editor_id: "bo" },
+    Recount { ..right, at: now - 1ms },
+  )
+
+  expect (recount == right) == is_allowed(:editor, state => {
     state.agencies.put("clerk", closed_today)
-    state.gains.put(("contracts", 2), gain)
+    state.recounts.put(("contracts", 2), recount)
   })
 
   event =
@@ -146,24 +167,39 @@ test "a record of fewer days than a request gains doesn't excuse them" {
   days = each(1, 2)
   expect (days == 2) == is_allowed(:editor, at: now + 24h, state => {
     state.agencies.put("clerk", with_holidays([now, now + 24h]))
-    state.gains.put(("contracts", 2), gain_of(days, days_left_before: 4))
+    state.recounts.put(("contracts", 2), Recount {
+      ..recount_of(days, 4, moved_by(2)),
+      at: now + 24h,
+    })
   })
 }
 
-test "only an agency's edit records a gain, which then stays" {
-  expect not is_allowed(:editor, state => state.gains.put(("contracts", 2), gain_of(1)))
-  expect not is_allowed(:editor, state => state.gains.put(("contracts", 1), gain_of(2)))
-  expect not is_allowed(:editor, state => state.gains.remove(("contracts", 1)))
+test "an edit that moves a deadline is recorded, though it adds no days left" {
+  closed_tomorrow = with_holidays([now + 24h])
+  expect not is_allowed(:editor, state => state.agencies.put("clerk", closed_tomorrow))
+  expect is_allowed(:editor, state => {
+    state.agencies.put("clerk", closed_tomorrow)
+    state.recounts.put(("contracts", 2), recount_of(0))
+  })
+}
 
-  // This edit gives no days.
+test "only an agency's edit records a recount, which then stays" {
+  expect not is_allowed(:editor, state => state.recounts.put(("contracts", 2), recount_of(1)))
+  expect not is_allowed(:editor, state => state.recounts.put(("contracts", 1), recount_of(2)))
+  expect not is_allowed(:editor, state => state.recounts.remove(("contracts", 1)))
+
+  // This edit gives no days, and moves no deadline.
   expect is_allowed(:editor, state => state.agencies.put("clerk", with_holidays([])))
   expect not is_allowed(:editor, state => {
     state.agencies.put("clerk", with_holidays([]))
-    state.gains.put((each("contracts", "closed", "nothing"), each(2, 3)), gain_of(1))
+    state.recounts.put(
+      (each("contracts", "closed", "nothing"), each(2, 3)),
+      each(recount_of(1), recount_of(0, deadline: moved_by(0))),
+    )
   })
 }
 
-test "an earlier gain doesn't excuse a new one" {
+test "an earlier recount doesn't excuse a new one" {
   unversioned = Agency { ..with_holidays([now]), version: 1 }
   expect not is_allowed(:editor, state => state.agencies.put("clerk", unversioned))
 }
@@ -200,8 +236,10 @@ test "a new request, an extension and an agency's edit each have to set the remi
   extended = filing_after([:acknowledged, :extended(1)])
   expect with_reminder(now, reminder, state => state.filings.put("contracts", extended)) == is_right
 
-  moved = Agency { ..agency_named("Clerk"), holidays: [time.date(now + 24h)] }
-  expect with_reminder(now, reminder, state => state.agencies.put("clerk", moved)) == is_right
+  expect is_right == with_reminder(now, reminder, state => {
+    state.agencies.put("clerk", with_holidays([now + 24h]))
+    state.recounts.put(("contracts", 2), recount_of(0))
+  })
 }
 
 fn add_agencies(edit state: State, count: Int) {

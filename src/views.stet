@@ -6,10 +6,25 @@ import zone
 import server/members { Members }
 import ./agency { Agency, AgencyDay, zone_named }
 import ./state { State }
-import ./filing { Entry, Filing, Gain, Method, Status }
+import ./filing { DeadlineChange, Entry, Filing, Recount, Method, Status }
 
-pub type EventName = acknowledged | extended | extended_by_calendar | answered | withdrawn
-pub data EntryView { at: Moment, by: Text, event: EventName, days: Int?, note: Text }
+pub type EventName =
+  | acknowledged
+  | extended
+  | extended_by_calendar
+  | deadline_moved
+  | deadline_unchanged
+  | answered
+  | withdrawn
+
+pub data EntryView {
+  at: Moment,
+  by: Text,
+  event: EventName,
+  days: Int? = none,                 // of an extension
+  deadline: DeadlineChange? = none,  // for an edit of the agency
+  note: Text,
+}
 
 // A request that's no longer pending has no `days_left`, and isn't overdue.
 pub data RequestView {
@@ -104,16 +119,36 @@ fn entry_view(entry: Entry, people: Members) -> EntryView {
   EntryView { at: entry.at, by: email_of(people, entry.author_id), event, days, note: entry.note }
 }
 
-fn gain_view(gain: Gain, people: Members) -> EntryView {
-  Gain { at, editor_id, days_left_before, days, .. } = gain
-  note = "Days left went from {days_left_before} to {days_left_before + days}."
-  EntryView { at, by: email_of(people, editor_id), event: :extended_by_calendar, days: none, note }
+fn recount_view(recount: Recount, people: Members) -> EntryView {
+  claim result.deadline == recount.deadline
+
+  // An entry never calls an edit an extension unless the deadline is later, or hides that it moved.
+  claim if recount.deadline is some(dates) {
+    (result.event is :deadline_unchanged) == (dates.after == dates.before)
+      and (result.event is not :extended_by_calendar or dates.after > dates.before)
+  }
+
+  Recount { at, editor_id, days_left_before, days, deadline, .. } = recount
+  event: EventName = match deadline {
+    none => :extended_by_calendar
+    some(dates) if dates.after == dates.before => :deadline_unchanged
+    some(dates) if dates.after > dates.before and days > 0 => :extended_by_calendar
+    some(_) => :deadline_moved
+  }
+
+  note = if days == 0 {
+    "Days left stayed at {days_left_before}."
+  } else {
+    "Days left went from {days_left_before} to {days_left_before + days}."
+  }
+
+  EntryView { at, by: email_of(people, editor_id), event, deadline, note }
 }
 
 fn history(state: State, id: Str, filing: Filing, people: Members) -> List<EntryView> {
   var entries = filing.history.map(entry => entry_view(entry, people))
-  for gain in state.gains.all().under(id).reversed().values() {
-    entries.insert(gain.earlier_entries, gain_view(gain, people))
+  for recount in state.recounts.all().under(id).reversed().values() {
+    entries.insert(recount.earlier_entries, recount_view(recount, people))
   }
 
   entries

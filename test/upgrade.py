@@ -3,12 +3,16 @@
 
 In first_release.zip, two requests were delivered to one agency at 2026-11-23T10:00, and each gained a
 day when 2026-11-27 was made a holiday. Then one was answered, and the other was extended by 2 days.
-second_release.zip has just the one that was extended."""
+second_release.zip has just the one that was extended.
+
+In third_release.zip, a request that was due on 2026-12-14 gained a day when 2026-12-25 was made a
+holiday. Another's reminder is waiting for the relay, and second@example.com is a second chief."""
 import contextlib, json, os, pathlib, subprocess, urllib.request, zipfile
 
 ANSWERED = "/api/requests/0664781c3d00c8dc66c3d9d46f13209e"
 PENDING = "/api/requests/0664781c3d04b0c15f347d66b6ddff62"
 SECOND_PENDING = "/api/requests/06647a80fad998636612a299baaa1aad"
+THIRD_OVERDUE = "/requests/06647b346193c844a10abe811b0bbd61"
 browser = urllib.request.build_opener(urllib.request.ProxyHandler({}))
 headers = {"content-type": "application/json"}
 
@@ -18,7 +22,7 @@ def call(method, path, body=None):
     response = browser.open(urllib.request.Request(os.environ["URL"] + path, data, headers, method=method), timeout=60)
     if cookie := response.getheader("set-cookie"):
         headers["cookie"] = cookie.split(";")[0]
-    return json.loads(response.read() or "null")
+    return json.loads(response.read() or "null") if path.startswith("/api") else response.read().decode()
 
 
 @contextlib.contextmanager
@@ -64,3 +68,15 @@ with started_on("second_release"):
     set_holidays(["2026-11-25", "2026-11-26", "2026-11-27"], record_extensions=True)
     events = [entry["event"] for entry in call("GET", SECOND_PENDING)["history"]]
     assert events == ["extended_by_calendar", "extended", "extended_by_calendar"], events
+
+with started_on("third_release"):
+    old_row = ("Extended by a correction of the agency&#39;s calendar"
+               "<small>Days left went from -18 to -17.</small>")
+    assert old_row in call("GET", THIRD_OVERDUE)
+
+    set_holidays(["2026-12-08", "2026-12-25"], record_extensions=True)
+    old, new = call("GET", "/api" + THIRD_OVERDUE)["history"]
+    assert old == {"at": "2027-01-07T13:56:22.830Z", "by": "chief@example.com",
+                   "event": "extended_by_calendar", "note": "Days left went from -18 to -17."}, old
+    assert new["deadline"] == {"before": "2026-12-14", "after": "2026-12-15"}, new
+    assert old_row in call("GET", THIRD_OVERDUE)
