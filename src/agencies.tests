@@ -1,5 +1,5 @@
 import tasks
-import server/scenarios { anonymous, kill, start }
+import server/scenarios { anonymous, becomes_true, checkpoint, consistently, kill, start }
 import ./newsroom {
   TestAgency, add_agency, deadline_and_days, edit_agency, enter, hire, log_in, new_agency,
   new_request, noon_on_7_january, page_of, set_clock, with_server,
@@ -226,6 +226,69 @@ test "new hours and a new number of days apply to requests that are entered afte
 
     expect chief.get(earlier).text_at("request.deadline") == "2027-03-05"
     expect enter(chief, clerk, "2027-02-26T16:30").text_at("request.deadline") == "2027-03-15"
+  })
+}
+
+test "a mistyped closing time is corrected on pending requests, if the editor chooses" {
+  correct_pending = each(true, false)
+  with_server(() => {
+    set_clock(noon_on_7_january)
+    chief = log_in("chief")
+    clerk = new_agency(chief, TestAgency { closes_at: "05:00" })
+    path = new_request(chief, clerk, "2027-01-05T10:00")
+    answered = new_request(chief, clerk, "2027-01-05T10:00")
+    _ = chief.post("{answered}/answer", `{}`)
+    expect chief.get(path).text_at("request.received_on") == "2027-01-06"
+    expect deadline_and_days(chief, path) == ("2027-01-13", 4)
+
+    expect edit_agency(chief, clerk, 1, TestAgency {}, correct_pending: correct_pending).status()
+      == 200
+    expect chief.get(answered).text_at("request.deadline") == "2027-01-13"
+    shown = chief.get(path)
+    if correct_pending {
+      expect shown.text_at("request.received_on") == "2027-01-05"
+      expect deadline_and_days(chief, path) == ("2027-01-12", 3)
+      expect shown.int_at("history.size") == 1
+      expect shown.json_at("history.0.deadline") == `{"before":"2027-01-13","after":"2027-01-12"}`
+    } else {
+      expect deadline_and_days(chief, path) == ("2027-01-13", 4)
+      expect shown.int_at("history.size") == 0
+    }
+  })
+}
+
+test "a mistyped number of days is corrected on just the requests that have it" {
+  restarts = each(false, true)
+  with_server(() => {
+    set_clock(noon_on_7_january)
+    chief = log_in("chief")
+    (ann, clerk) = (hire(chief, "ann"), new_agency(chief, TestAgency { days_to_answer: 10 }))
+    a = new_request(chief, clerk, "2026-12-28T10:00")
+    expect edit_agency(chief, clerk, 1, TestAgency { days_to_answer: 2 }).status() == 200
+    b = new_request(ann, clerk, "2026-12-28T10:00")
+    expect deadline_and_days(chief, a) == ("2027-01-11", 2)
+    expect deadline_and_days(chief, b) == ("2026-12-30", -6)
+
+    (since, twenty) = (checkpoint(), TestAgency { days_to_answer: 20 })
+    before = [a, b, "/api/agencies"].map(path => chief.get(path).body)
+    refused = edit_agency(chief, clerk, 2, twenty, correct_pending: true)
+    expect refused.status() == 409 and refused.text_at("error") == "adds_days"
+    expect [a, b, "/api/agencies"].map(path => chief.get(path).body) == before
+
+    expect edit_agency(chief, clerk, 2, twenty, record_extensions: true, correct_pending: true)
+        .status()
+      == 200
+    if restarts {
+      kill()
+      start([])
+    }
+
+    expect deadline_and_days(chief, b) == ("2027-01-25", 12) and chief.get(a).body == before[0]
+    expect chief.get(b).text_at("history.0.note") == "Days left went from -6 to 12."
+
+    set_clock("2027-01-21T00:00:00-05:00", early_by: 10s)
+    expect consistently(8s, () => since.outgoing_calls("MAIL ann@example.com").is_empty())
+    expect becomes_true(8s, () => since.outgoing_calls("MAIL ann@example.com").size == 1)
   })
 }
 

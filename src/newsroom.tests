@@ -88,8 +88,10 @@ pub fn edit_agency(
   version: Int,
   agency: TestAgency,
   record_extensions: Bool = false,
+  correct_pending: Bool = false,
 ) -> Reply {
-  more = json.object().put("version", version).put("record_extensions", record_extensions).finish()
+  usual = json.object().put("version", version).put("record_extensions", record_extensions)
+  more = (if correct_pending { usual.put("correct_pending", true) } else { usual }).finish()
   editor.put(
     "/api/agencies/{id}",
     "{json.encode(agency).trim_suffix("}")},{more.trim_prefix("\{")}",
