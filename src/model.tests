@@ -33,7 +33,7 @@ fn shifted(date: time.Date, days: Int) -> time.Date {
   date.plus_days(days) else panic("that's near 2027")
 }
 
-data Office { place: Place, holidays: List<time.Date> = [] }
+data Office { place: Place, holidays: List<time.Date> = [], closing_hour: Int = 17, days: Int = 3 }
 
 fn Office.today(self) -> time.Date { time.date(@place.clock_at(now())) }
 fn Office.is_open(self, date: time.Date) -> Bool { date.weekday() <= 5 and not @holidays.has(date) }
@@ -45,14 +45,21 @@ fn Office.next_open(self, date: time.Date, direction: Int = 1) -> time.Date {
 }
 
 fn Office.settings(self) -> TestAgency {
-  TestAgency { time_zone: @place.zone, days_to_answer: 3, holidays: @holidays.map(it => "{it}") }
+  TestAgency {
+    time_zone: @place.zone,
+    closes_at: "{@closing_hour.zero_pad(2)}:00",
+    days_to_answer: @days,
+    holidays: @holidays.map(it => "{it}"),
+  }
 }
 
 data Modeled {
   path: Text,
   delivered: Moment,
   typed_clock: Moment?,  // if it was entered as a time on the agency's clock
-  days: Int = 3,
+  closing_hour: Int,
+  days: Int,
+  extended_by: Int = 0,
   closed_reply: Text? = none,
   is_owed_mail: Bool = false,
   mails: Int = 0,
@@ -63,12 +70,13 @@ data Modeled {
 fn Office.received(self, request: Modeled) -> time.Date {
   clock = request.typed_clock else @place.clock_at(request.delivered)
   date = time.date(clock)
-  if clock <= date.start_of_day() + 17h and @is_open(date) { date } else { @next_open(date) }
+  is_in_time = clock <= date.start_of_day() + 1h * request.closing_hour
+  if is_in_time and @is_open(date) { date } else { @next_open(date) }
 }
 
 fn Office.deadline(self, request: Modeled) -> time.Date {
   var date = @received(request)
-  for _ in 0..request.days { date = @next_open(date) }
+  for _ in 0..request.days + request.extended_by { date = @next_open(date) }
   date
 }
 
@@ -83,6 +91,7 @@ fn Office.days_left(self, request: Modeled) -> Int {
 
 type Hours = Int where 0 <= it <= 40
 type Offset = Int where -6 <= it <= 12
+type Hour = Int where 0 <= it <= 23
 type Days = Int where 1 <= it <= 4
 
 type Step =
@@ -94,6 +103,7 @@ type Step =
   | answer(u8)
   | toggle_holiday(Offset, is_confirmed: Bool)
   | correct_zone(Place, is_confirmed: Bool)
+  | change_terms(Hour?, Days?, corrects_pending: Bool, is_confirmed: Bool)
   | restart
 
 type Steps = List<Step> where it.size <= 16
@@ -119,7 +129,7 @@ fn Model.take_step(edit self, step: Step) {
     :enter(hours_ago, is_typed) => @enter(now() - 1h * hours_ago, is_typed)
     :extend(which, days) => if @record(which, "extend", "\{\"days\":{days}}") is some(at) {
       edit request = @requests[at]
-      request.days += days
+      request.extended_by += days
       request.last_shown = none
       request.is_owed_mail = @office.days_left(request) >= 0
     }
@@ -134,6 +144,11 @@ fn Model.take_step(edit self, step: Step) {
       @correct(Office { ..@office, holidays }, is_confirmed)
     }
     :correct_zone(place, is_confirmed) => @correct(Office { ..@office, place }, is_confirmed)
+    :change_terms(hour, days, corrects_pending, is_confirmed) => {
+      closing_hour = hour else @office.closing_hour
+      edited = Office { ..@office, closing_hour, days: days else @office.days }
+      @correct(edited, is_confirmed, corrects_pending)
+    }
     :restart => {
       kill()
       start([])
@@ -144,7 +159,8 @@ fn Model.take_step(edit self, step: Step) {
 fn Model.enter(edit self, delivered: Moment, is_typed: Bool) {
   typed_clock: Moment? = if is_typed { @office.place.clock_at(delivered) } else { none }
   text = typed_clock.map(clock => "{clock}".replace("Z", "")) else "{delivered}"
-  var request = Modeled { path: new_request(@chief, @agency_id, text), delivered, typed_clock }
+  (path, closing_hour) = (new_request(@chief, @agency_id, text), @office.closing_hour)
+  var request = Modeled { path, delivered, typed_clock, closing_hour, days: @office.days }
   request.is_owed_mail = @office.days_left(request) >= 0
   @requests.push(request)
 }
@@ -162,15 +178,35 @@ fn Model.record(edit self, which: u8, verb: Str, body: Str) -> Int? {
   at
 }
 
-fn Office.gives_days(self, earlier: Office, request: Modeled) -> Bool {
-  request.closed_reply is none and @days_left(request) > earlier.days_left(request)
+// An edit of the office, which may correct the pending requests that have its old terms.
+data Edit { earlier: Office, later: Office, corrects_pending: Bool }
+
+fn Edit.applied_to(self, request: Modeled) -> Modeled {
+  var edited = copy request
+  if not @corrects_pending or request.closed_reply is not none { return edited }
+  if request.closing_hour == @earlier.closing_hour { edited.closing_hour = @later.closing_hour }
+  if request.days == @earlier.days { edited.days = @later.days }
+  edited
 }
 
-// What an edit has to put in a request's history, if anything.
-fn Office.entry_for_edit(self, earlier: Office, request: Modeled) -> List<Text>? {
+fn Edit.deadlines(self, request: Modeled) -> (time.Date, time.Date) {
+  (@earlier.deadline(request), @later.deadline(@applied_to(request)))
+}
+
+fn Edit.days_left(self, request: Modeled) -> (Int, Int) {
+  (@earlier.days_left(request), @later.days_left(@applied_to(request)))
+}
+
+fn Edit.gives_days(self, request: Modeled) -> Bool {
+  (had, has) = @days_left(request)
+  request.closed_reply is none and has > had
+}
+
+// What it has to put in a request's history, if anything.
+fn Edit.entry_for(self, request: Modeled) -> List<Text>? {
   if request.closed_reply is not none { return none }
-  (was, is_now) = (earlier.deadline(request), @deadline(request))
-  (had, has) = (earlier.days_left(request), @days_left(request))
+  (was, is_now) = @deadlines(request)
+  (had, has) = @days_left(request)
   if is_now == was and has <= had { return none }
 
   event = if is_now == was {
@@ -190,20 +226,22 @@ fn Office.entry_for_edit(self, earlier: Office, request: Modeled) -> List<Text>?
   ]
 }
 
-fn Model.correct(edit self, edited: Office, is_confirmed: Bool) {
-  reply = edit_agency(@chief, @agency_id, @version, edited.settings(), is_confirmed)
-  if not is_confirmed and @requests.any(request => edited.gives_days(@office, request)) {
+fn Model.correct(edit self, edited: Office, is_confirmed: Bool, corrects_pending: Bool = false) {
+  change = Edit { earlier: @office, later: edited, corrects_pending }
+  reply =
+    edit_agency(@chief, @agency_id, @version, edited.settings(), is_confirmed, corrects_pending)
+  if not is_confirmed and @requests.any(request => change.gives_days(request)) {
     expect reply.text_at("error") == "adds_days"
     return
   }
 
   expect reply.status() == 200
   for edit request in @requests {
-    if edited.entry_for_edit(@office, request) is some(entry) { request.entries.push(entry) }
-    if edited.gives_days(@office, request) { request.last_shown = none }
-    if edited.deadline(request) != @office.deadline(request) and edited.days_left(request) >= 0 {
-      request.is_owed_mail = true
-    }
+    if change.entry_for(request) is some(entry) { request.entries.push(entry) }
+    if change.gives_days(request) { request.last_shown = none }
+    (was, is_now) = change.deadlines(request)
+    request = change.applied_to(request)
+    if is_now != was and edited.days_left(request) >= 0 { request.is_owed_mail = true }
   }
 
   @office = edited
@@ -293,4 +331,23 @@ test "they match as any nearby day is made a holiday and back, before or after a
   toggle = Step.toggle_holiday(each(-6..=6), is_confirmed: true)
   a_week_later = List.filled(4, Step.pass(40))
   run_beside_model(:new_york, a_week_later + [:enter(40, is_typed: true), toggle, toggle])
+}
+
+// The run begins at 02:00, so the later requests were delivered at about 10:00 and 16:00. They have
+// other days than the first, and may have another closing time.
+test "they match as an agency's terms are changed twice, with or without its pending requests" {
+  set_time_limit(120s)
+  (hour, days) = each<(Hour?, Days?)>((some(1), none), (some(23), some(1)), (none, some(4)))
+  run_beside_model(:new_york, [
+    :change_terms(each<Hour?>(none, some(10)), 2, corrects_pending: false, is_confirmed: false),
+    :enter(16, is_typed: true),
+    :enter(10, is_typed: false),
+    :extend(1, 2),
+    :change_terms(hour, days, corrects_pending: each(true, false), is_confirmed: each(true, false)),
+    :restart,
+    :extend(2, 1),
+    :answer(2),
+    :change_terms(17, 3, corrects_pending: true, is_confirmed: true),
+    :pass_midnight,
+  ])
 }
