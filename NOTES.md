@@ -16,10 +16,6 @@
    18:00 stays 18:00. One that was entered with an offset, or as "now", is a moment, and is read
    again in the new zone. The first release didn't save which kind a delivery was, so those that it
    saved all stay as they read.
-5. **Should correcting a closing time or a number of days move pending requests?** It doesn't: each
-   keeps those that its agency had when it was entered, which suits new hours or a new law. But if
-   an editor typed 05:00 for 17:00, requests keep the wrong deadline until they're withdrawn and
-   entered again. They could follow the agency, as they do its holidays.
 6. **Does closing at 00:00 mean the end of the day?** It's taken as the start, so nearly everything
    counts as received on the next working day. For an agency that's open until midnight, enter 23:59.
 7. **Who is reminded once a reporter has lost access?** Nobody is, and a request can't be handed to
@@ -55,6 +51,9 @@
 - Before the day of receipt, the count includes that day, so it's one more than the stated number.
 - Setting the machine's clock back over a midnight may repeat a reminder.
 - While a request is pending, holidays and the time zone are always the agency's present ones.
+- A request keeps the closing time and days that its agency had when it was entered. But if an edit
+  chooses `correct_pending`, each pending request that has the closing time being replaced takes the
+  new one, and likewise for the days. Extensions count on top, and its reminder follows.
 - An edit of an agency that moves a pending request's deadline, either way, adds one entry to its
   history, with the editor and both dates. If only the days left rise, the entry says that the
   deadline is unchanged. It says "Extended" only if the deadline is later and the days left rose.
@@ -72,5 +71,5 @@
   the relay refuses it for good, and may arrive twice after a crash.
 - Only the chief can demote or shut out an editor. Agencies and accounts are never removed.
 - There can be 10,000 pending requests, 5,000 agencies and 1,000 holidays for each. A request can
-  have 100 extensions of up to 1,000 working days, and 2,500 working days in all. Nothing limits
-  closed requests, which stay in memory.
+  have 100 extensions of up to 1,000 working days, and can't be extended past 2,500 working days in
+  all, though a correction of its days may take it there. Nothing limits closed requests, which stay in memory.

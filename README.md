@@ -52,7 +52,7 @@ and `"deadline":"2027-01-11"`.
 | `GET /changes` | Everyone | None. It sends a `changed` event after each edit, and at each agency's midnight |
 | `GET /requests.csv` | Editors | None |
 | `GET /agencies` | Everyone | None |
-| `POST /agencies`, `PUT /agencies/:id` | Editors | As above. A PUT adds the `version` that it read, and `"record_extensions": true` if it may give requests more days |
+| `POST /agencies`, `PUT /agencies/:id` | Editors | As above. A PUT adds the `version` that it read, and `"record_extensions": true` if it may give requests more days. With `"correct_pending": true`, pending requests that have the old closing time or days take the new ones |
 | `GET /people`, `POST /people`, `PUT /people/:id` | Editors | A POST has `email` and `role` (`reporter` or `editor`), and a PUT has `role` and `has_access` |
 | `POST /login`, `/forgot`, `/password` | Strangers too | `email` and `password`; `email`; the mailed `code` and a `password` |
 | `POST /logout` | Everyone | None |

@@ -43,8 +43,9 @@ def check():
     for path in ["/", "/api/requests", "/api/requests.csv"]:
         assert call("GET", path).count(b"Contracts") == len(ids)
 
-    # A past holiday gives every request a day.
-    correction = dict(agency, holidays=["2026-11-26"], version=1, record_extensions=True)
+    # A past holiday and corrected terms give every request more days.
+    correction = dict(agency, holidays=["2026-11-26"], days_to_answer=20, version=1,
+                      record_extensions=True, correct_pending=True)
     call("PUT", f"/api/agencies/{agency_id}", correction)
     history = json.loads(call("GET", f"/api/requests/{ids[-1]}"))["history"]
     assert [entry["event"] for entry in history] == ["extended"] * MAX_EXTENSIONS + ["extended_by_calendar"]

@@ -5,7 +5,7 @@ import json { Json }
 import time
 import server/http { Created, Reply, Request, Response, SignedIn, Staff }
 import server/verbs { Verbs }
-import ./agency { Agency, AgencyDay, AgencyName, Holidays, WorkingDays, ZoneName }
+import ./agency { Agency, AgencyDay, AgencyName, Holidays, Terms, WorkingDays, ZoneName }
 import ./filing { DeadlineChange, Filing, Recount, is_recount_right }
 import ./reminders
 import ./state { State, database, is_on_time }
@@ -90,6 +90,7 @@ data AgencyEdit is Json {
   details: format.Flat<AgencyDetails>,
   version: Int,
   record_extensions: Bool = false,
+  correct_pending: Bool = false,
 }
 
 fn update(editor: Staff<Text>, request: Request, id: Str, wanted: AgencyEdit) -> Response {
@@ -108,6 +109,8 @@ fn update(editor: Staff<Text>, request: Request, id: Str, wanted: AgencyEdit) ->
     correction = Correction {
       old_day: old_agency.at(tx.now),
       new_day: agency.at(tx.now),
+      old_terms: old_agency.terms(),
+      new_terms: if wanted.correct_pending { agency.terms() } else { old_agency.terms() },
       version: agency.version,
       editor_id: tx.user_id,
       now: tx.now,
@@ -123,29 +126,39 @@ fn update(editor: Staff<Text>, request: Request, id: Str, wanted: AgencyEdit) ->
 data Correction {
   old_day: AgencyDay,
   new_day: AgencyDay,
-  version: Int,  // the agency's new one
+  old_terms: Terms,
+  new_terms: Terms,  // for the requests that have the old ones
+  version: Int,      // the agency's new one
   editor_id: Text,
   now: Moment,
   may_add_days: Bool,
 }
 
-// Whether a request's recount and its reminder are as the rules need them to be after the
-// correction.
+// Whether a request's terms, recount and reminder are as they should be after the correction.
 spec fn Correction.is_applied(self, was: State, state: State, id: Text) -> Bool {
   key = (id, @version)
-  was.filings.row(id) is some(filing)
+  was.filing(id) is some(filing)
+    and state.filing(id) is some(edited)
+    and edited == filing.corrected(@old_terms, @new_terms)
+    and (@new_terms != @old_terms or state.corrected_terms.row(id) == was.corrected_terms.row(id))
     and was.recounts.row(key) is none
     and is_recount_right(
       state.recounts.row(key),
       filing.countdown(@old_day),
-      filing.countdown(@new_day),
+      edited.countdown(@new_day),
     )
     and if state.recounts.row(key) is some(it) {
       it.editor_id == @editor_id and it.at == @now and it.earlier_entries == filing.history.size
     } else {
       true
     }
-    and is_on_time(state.reminders.row(id), filing, @new_day, @now)
+    and is_on_time(state.reminders.row(id), edited, @new_day, @now)
+}
+
+spec fn Correction.leaves_alone(self, was: State, state: State, id: Text) -> Bool {
+  state.corrected_terms.row(id) == was.corrected_terms.row(id)
+    and state.recounts.row((id, @version)) == was.recounts.row((id, @version))
+    and state.reminders.row(id) == was.reminders.row(id)
 }
 
 fn Correction.apply_to_all(self, edit state: State, agency_id: Str) {
@@ -158,8 +171,7 @@ fn Correction.apply_to_all(self, edit state: State, agency_id: Str) {
           and filing.agency_id == agency_id {
         @is_applied(old state, state, id)
       } else {
-        state.recounts.row((id, @version)) == (old state).recounts.row((id, @version))
-          and state.reminders.row(id) == (old state).reminders.row(id)
+        @leaves_alone(old state, state, id)
       }
     }
   }
@@ -182,8 +194,7 @@ fn Correction.apply_to_all(self, edit state: State, agency_id: Str) {
       if ids[..done].has(other) {
         @is_applied(old state, state, other)
       } else {
-        state.recounts.row((other, @version)) == (old state).recounts.row((other, @version))
-          and state.reminders.row(other) == (old state).reminders.row(other)
+        @leaves_alone(old state, state, other)
       }
     }
 
@@ -194,21 +205,26 @@ fn Correction.apply_to_all(self, edit state: State, agency_id: Str) {
 fn Correction.apply(self, edit state: State, id: Text) {
   claim identical(state.agencies, old state.agencies)
     and identical(state.filings, old state.filings)
+  claim state.corrected_terms.differs_only_at(old state.corrected_terms, id)
   claim state.recounts.differs_only_at(old state.recounts, (id, @version))
   claim state.reminders.differs_only_at(old state.reminders, id)
   claim if succeeds { @is_applied(old state, state, id) }
 
   // It's only refused for giving days that the editor hasn't confirmed.
-  claim if (old state).filings.row(id) is some(row) {
+  claim if (old state).filing(id) is some(row) {
     fails
       == (not @may_add_days
-        and row.countdown(@new_day).days_left > row.countdown(@old_day).days_left)
+        and row.corrected(@old_terms, @new_terms).countdown(@new_day).days_left
+          > row.countdown(@old_day).days_left)
   }
 
-  filing = state.filings.get(id) else panic("it was just listed")
+  filing = state.filing(id) else panic("it was just listed")
   if state.recounts.has((id, @version)) { panic("an agency's version is never used twice") }
 
-  (was, is_now) = (filing.countdown(@old_day), filing.countdown(@new_day))
+  edited = filing.corrected(@old_terms, @new_terms)
+  if edited.terms() != filing.terms() { state.corrected_terms.put(id, edited.terms()) }
+
+  (was, is_now) = (filing.countdown(@old_day), edited.countdown(@new_day))
   (rise, has_moved) = (is_now.days_left - was.days_left, is_now.deadline != was.deadline)
   if rise > 0 and not @may_add_days { fail needs_extensions() }
   if rise > 0 or has_moved {
@@ -225,7 +241,7 @@ fn Correction.apply(self, edit state: State, id: Text) {
     })
   }
 
-  reminders.schedule(edit state, id, filing, @new_day, @now, has_moved)
+  reminders.schedule(edit state, id, edited, @new_day, @now, has_moved)
 }
 
 fn needs_extensions() -> error.Error {

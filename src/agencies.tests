@@ -292,6 +292,40 @@ test "a mistyped number of days is corrected on just the requests that have it" 
   })
 }
 
+test "corrected days count toward the limit on extending a request, and may pass it" {
+  with_server(() => {
+    chief = log_in("chief")
+    clerk = new_agency(chief)
+    path = new_request(chief, clerk)
+    for _ in 0..2 {
+      expect chief.post("{path}/extend", `{"days":1000}`).status() == 200
+    }
+
+    longest = TestAgency { days_to_answer: 1_000 }
+    expect edit_agency(chief, clerk, 1, longest, record_extensions: true, correct_pending: true)
+        .status()
+      == 200
+    expect chief.post("{path}/extend", `{"days":1}`).text_at("error") == "extended_too_far"
+    expect chief.get(path).int_at("request.days_left") == 3_000
+  })
+}
+
+test "a correction misses no request that's entered or extended at the same time" {
+  with_server(() => {
+    chief = log_in("chief")
+    clerk = new_agency(chief, TestAgency { days_to_answer: 20 })
+    path = new_request(chief, clerk)
+    _ = simulate(only: [], () => tasks.map_index(3, i => match i {
+      0 => edit_agency(chief, clerk, 1, TestAgency {}, correct_pending: true)
+      1 => enter(chief, clerk)
+      else => chief.post("{path}/extend", `{"days":1}`)
+    }))
+
+    board = chief.get("/api/requests")
+    expect [0, 1].map(i => board.int_at("requests.{i}.days_left")) == [5, 6]
+  })
+}
+
 test "of two edits of the same version, one is refused" {
   with_server(() => {
     chief = log_in("chief")

@@ -24,6 +24,13 @@ pub data Agency {
   version: Int = 1,  // It goes up with each edit.
 }
 
+// The settings that a request takes from its agency as it's entered.
+pub data Terms { closes_at: time.TimeOfDay, days_to_answer: WorkingDays }
+
+pub fn Agency.terms(self) -> Terms {
+  Terms { closes_at: @closes_at, days_to_answer: @days_to_answer }
+}
+
 pub fn zone_named(name: Str) -> zone.Zone {
   tzdata.load(name) else panic("a zone's name is checked before it's saved")
 }

@@ -51,10 +51,12 @@ fn agency_page(visitor: IfSignedIn<Text>, id: Str) -> Response {
     agency = agencies.view_of(id, error.found(database.state().agencies.get(id)))
     content: Html = """
       <p>Holidays and the time zone apply to every pending request. The closing time and the working days
-        apply to the requests that are entered from now on.</p>
+        apply to the requests that are entered from now on, unless you choose to correct pending ones.</p>
       <form method="post" action="/api/agencies/{id}" data-method="PUT" autocomplete="off" data-then="/agencies" class="stacked">
         {agency_fields(agency)}
         <input name="version" type="number" value="{agency.version}" hidden>
+        <label class="check"><input name="correct_pending" type="checkbox">
+          The old closing time or working days were a mistake, so correct the pending requests that have them</label>
         <label class="check"><input name="record_extensions" type="checkbox">
           If this gives pending requests more days, save it and record that in their histories</label>
         <button>Save</button><output></output>

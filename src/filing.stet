@@ -3,7 +3,7 @@
 import time
 import zone
 import server/store
-import ./agency { AgencyDay, WorkingDays, is_in_range }
+import ./agency { AgencyDay, Terms, WorkingDays, is_in_range }
 import ./calendar { Day, time_never_adds_days }
 
 pub type Subject = Text
@@ -75,9 +75,9 @@ pub data Timeline {
 }
 
 // `closes_at` and `days_to_answer` are the agency's as they were when the request was entered, so
-// that new hours or a new law don't move older deadlines. A pending request's deadline isn't
-// stored, so it can't disagree with the agency's holidays. A closed one's is, so that it never
-// changes.
+// that new hours or a new law don't move older deadlines. An editor may correct them, so read a
+// request with `State.filing`. A pending request's deadline isn't stored, so it can't disagree with
+// the agency's holidays. A closed one's is, so that it never changes.
 pub data Filing {
   agency_id: Text,
   subject: Subject,
@@ -124,6 +124,26 @@ data FilingV1 {
 }
 
 pub FilingV1 is store.Row
+
+pub fn Filing.terms(self) -> Terms {
+  Terms { closes_at: @closes_at, days_to_answer: @days_to_answer }
+}
+
+pub fn Filing.with_terms(self, terms: Terms) -> Filing {
+  Filing { ..self, closes_at: terms.closes_at, days_to_answer: terms.days_to_answer }
+}
+
+// The closing time and the days are each corrected only if they're the ones being replaced.
+pub fn Filing.corrected(self, replaced: Terms, right: Terms) -> Filing {
+  @with_terms(Terms {
+    closes_at: if @closes_at == replaced.closes_at { right.closes_at } else { @closes_at },
+    days_to_answer: if @days_to_answer == replaced.days_to_answer {
+      right.days_to_answer
+    } else {
+      @days_to_answer
+    },
+  })
+}
 
 pub type Status = filed | acknowledged | answered | withdrawn
 

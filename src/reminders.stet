@@ -56,7 +56,7 @@ pub fn schedule(
 
 // The time of a pending request's reminder, if that's still ahead.
 fn upcoming(state: State, id: Str, now: Moment) -> Moment? {
-  filing = state.filings.get(id) else panic("a request is never removed")
+  filing = state.filing(id) else panic("a request is never removed")
   if not filing.is_pending() { return none }
 
   agency = state.agency(filing.agency_id).at(now)
@@ -84,8 +84,8 @@ fn send(mailing: Mailing, id: Str) {
   days_left = request.days_left else return  // It's no longer pending.
   if state.reminders.has(id) { return }      // Its reminder has moved to a later day.
 
-  reporter = people.get(error.found(state.filings.get(id)).reporter_id)
-    else panic("accounts are never removed")
+  reporter =
+    people.get(error.found(state.filing(id)).reporter_id) else panic("accounts are never removed")
   if reporter.disabled { return }
   address = smtp.Address.parse_international(reporter.name)
     else fail jobs.give_up(error.other("the reporter's address can't be mailed"))

@@ -25,7 +25,7 @@ fn closed_without_timeline(state: State) -> List<Text> {
 
 // What it showed as it closed wasn't saved, so it keeps what it shows now.
 fn keep_timeline(edit state: State, id: Str, now: Moment) {
-  var filing = state.filings.get(id) else panic("a request is never removed")
+  var filing = state.filing(id) else panic("a request is never removed")
   if not filing.lacks_final_timeline() { return }
   filing.keep_timeline(state.agency(filing.agency_id).at(now))
   state.filings.put(id, filing)
@@ -48,7 +48,7 @@ fn misplaced_reminders(state: State, now: Moment) -> List<Text> {
 }
 
 fn reschedule(edit state: State, id: Str, now: Moment) {
-  filing = state.filings.get(id) else panic("a request is never removed")
+  filing = state.filing(id) else panic("a request is never removed")
   day = state.agency(filing.agency_id).at(now)
   reminders.schedule(edit state, id, filing, day, now, has_new_deadline: false)
 }

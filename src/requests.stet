@@ -72,6 +72,7 @@ fn create(caller: SignedIn<Text>, request: Request, new: NewRequest) -> Response
     }
 
     id = tx.new_id()
+    if state.corrected_terms.has(id) { panic("the id is in use") }
     state.filings.insert(id, filing)
     reminders.schedule(edit state, id, filing, day, tx.now, has_new_deadline: true)
     Created(views.details(state, tx.members, tx.now, id)).respond()
@@ -105,7 +106,7 @@ fn withdraw(caller: SignedIn<Text>, request: Request, id: Str, remark: Remark) -
 
 fn record(caller: SignedIn<Text>, request: Request, id: Str, event: Event, note: Note) -> Response {
   database.write(request, caller, (state, tx) => {
-    var filing = error.found(state.filings.get(id))
+    var filing = error.found(state.filing(id))
     filing.record(Entry { at: tx.now, author_id: tx.user_id, event, note }) catch refusal {
       fail conflict_for(refusal)
     }

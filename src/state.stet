@@ -3,7 +3,7 @@ import unicode
 import server/members
 import server/saved_state { Tx }
 import server/store
-import ./agency { Agency, AgencyDay }
+import ./agency { Agency, AgencyDay, Terms }
 import ./filing { Filing, Recount, records_edit }
 
 // A higher role includes the lower ones. The chief is the editor whom the operator sets up.
@@ -42,6 +42,8 @@ pub type State {
   // By the request's id, and the version of its agency that the edit made. They're kept apart
   // from the requests so that an edit of an agency needn't save those again.
   pub recounts: store.Table<(Text, Int), Recount> = store.Table(),
+  // By the request's id, and kept apart for the same reason. They override the request's own.
+  pub corrected_terms: store.Table<Text, Terms> = store.Table(),
   // When to remind each request's reporter, by the request's id.
   pub reminders: store.Table<Text, Moment, store.InMemory, ReminderIndexes> = store.Table(),
   pub readonly revision: Int = 0,  // It goes up whenever an agency or a request changes.
@@ -53,18 +55,28 @@ pub fn State.agency(self, id: Str) -> Agency {
   @agencies.get(id) else panic("a request's agency is never removed")
 }
 
+// A request as it stands, with any correction of its terms.
+pub fn State.filing(self, id: Str) -> Filing? { @as_corrected(id, try @filings.get(id)) }
+
+fn State.as_corrected(self, id: Str, saved: Filing) -> Filing {
+  saved.with_terms(@corrected_terms.get(id) else saved.terms())
+}
+
 pub fn State.pending_with(self, agency_id: Str) -> List<(Text, Filing)> {
   claim every pair in result {
-    @filings.row(pair.0) == some(pair.1) and pair.1.is_pending() and pair.1.agency_id == agency_id
+    @filing(pair.0) == some(pair.1) and pair.1.is_pending() and pair.1.agency_id == agency_id
   }
 
   claim every id: Text {
-    if @filings.row(id) is some(filing) and filing.is_pending() and filing.agency_id == agency_id {
+    if @filing(id) is some(filing) and filing.is_pending() and filing.agency_id == agency_id {
       result.has((id, filing))
     }
   }
 
-  @filings.all_with_key(it => it.pending_with, agency_id).to_list()
+  @filings
+    .all_with_key(it => it.pending_with, agency_id)
+    .to_list()
+    .map(((id, saved)) => (id, @as_corrected(id, saved)))
 }
 
 pub const database = saved_state.Database<State>.new()
@@ -85,7 +97,7 @@ pub State is saved_state.Stored {
 
   fn rules(before: State, after: State, edit tx: Tx) {
     // A new table won't compile until it's listed here.
-    State { agencies, filings, recounts, reminders: _, revision: _ } = after
+    State { agencies, filings, recounts, corrected_terms, reminders: _, revision: _ } = after
 
     by_editor = agencies.all_changes(before.agencies, (_, _, _) => tx.role >= Role.editor.rank)
     kept_editor = tx.keeps_rule("only an editor can change an agency", by_editor)
@@ -96,15 +108,24 @@ pub State is saved_state.Stored {
     kept_agency = tx.keeps_rule("a request's agency exists", has_agency)
     proved require kept_agency
 
-    has_terms = filings.all_changes(before.filings, (_, was, is_now) => {
-      (none, some(filing)) = (was, is_now) else return true
+    has_terms = filings.all_changes(before.filings, (id, was, _) => {
+      (none, some(filing)) = (was, after.filing(id)) else return true
       has_agency_terms(after, filing)
     })
 
     kept_terms = tx.keeps_rule("a new request has its agency's closing time and days", has_terms)
     proved require kept_terms
 
-    only_grows = filings.all_changes(before.filings, (_, was, is_now) => only_adds(was, is_now))
+    follow_agency = corrected_terms.all_changes(
+      before.corrected_terms,
+      (id, _, _) => is_corrected_by_this_edit(before, after, id),
+    )
+    kept_corrections =
+      tx.keeps_rule("a pending request's terms only change with its agency's", follow_agency)
+    proved require kept_corrections
+
+    only_grows =
+      filings.all_changes(before.filings, (id, _, is_now) => only_adds(before.filing(id), is_now))
     kept_history = tx.keeps_rule("a request is never removed or rewritten", only_grows)
     proved require kept_history
 
@@ -175,7 +196,16 @@ pub fn only_adds(before: Filing?, after: Filing?) -> Bool {
 
 fn has_agency_terms(state: State, filing: Filing) -> Bool {
   agency = state.agencies.get(filing.agency_id) else return false
-  filing.closes_at == agency.closes_at and filing.days_to_answer == agency.days_to_answer
+  filing.terms() == agency.terms()
+}
+
+fn is_corrected_by_this_edit(before: State, after: State, id: Str) -> Bool {
+  filing = before.filing(id) else return false
+  old_agency = before.agencies.get(filing.agency_id) else return false
+  new_agency = after.agencies.get(filing.agency_id) else return false
+  filing.is_pending()
+    and new_agency.version != old_agency.version
+    and after.filing(id) == some(filing.corrected(old_agency.terms(), new_agency.terms()))
 }
 
 fn has_present_timeline(state: State, filing: Filing, now: Moment) -> Bool {
@@ -190,7 +220,8 @@ fn recounts_are_right(before: State, after: State, now: Moment) -> Bool {
     before.pending_with(agency_id).all(((id, filing)) => {
       key = (id, new_agency.version)
       added: Recount? = if before.recounts.has(key) { none } else { after.recounts.get(key) }
-      records_edit(added, filing.countdown(old_day), filing.countdown(new_day))
+      edited = after.filing(id) else return false
+      records_edit(added, filing.countdown(old_day), edited.countdown(new_day))
     })
   })
 }
@@ -227,7 +258,7 @@ pub fn is_on_time(reminder: Moment?, filing: Filing, agency: AgencyDay, now: Mom
 // This passes an edited agency's requests, which `reminders_wait` tests together so that it builds
 // their calendar once.
 fn is_covered(before: State, after: State, id: Str, now: Moment) -> Bool {
-  filing = after.filings.get(id) else return true
+  filing = after.filing(id) else return true
   if not filing.is_pending() { return true }
   if version_of(before, filing.agency_id) != version_of(after, filing.agency_id) { return true }
 

@@ -2,6 +2,7 @@
 // would notice if a rule were weakened or removed.
 import tasks
 import time
+import ./agency { WorkingDays }
 import ./filing { DeadlineChange, Entry, Event }
 
 const now = Moment.from_seconds(1_803_913_200)  // Monday 2027-03-01, 15:00 UTC
@@ -202,6 +203,24 @@ test "only an agency's edit records a recount, which then stays" {
 test "an earlier recount doesn't excuse a new one" {
   unversioned = Agency { ..with_holidays([now]), version: 1 }
   expect not is_allowed(:editor, state => state.agencies.put("clerk", unversioned))
+}
+
+// The agency's days go from 5 to 6, unless it's left as it is.
+fn may_correct(id: Str, days: WorkingDays, recount: Recount?, edits_agency: Bool = true) -> Bool {
+  is_allowed(:editor, state => {
+    agency = Agency { ..with_holidays([]), days_to_answer: 6 }
+    if edits_agency { state.agencies.put("clerk", agency) }
+    state.corrected_terms.put(id, Terms { ..agency.terms(), days_to_answer: days })
+    if recount is some(it) { state.recounts.put((id, 2), it) }
+  })
+}
+
+test "a pending request's terms only change with its agency's, and that's recorded" {
+  expect may_correct("contracts", 6, recount_of(1))
+  expect not may_correct("contracts", 6, none)
+  expect not may_correct("contracts", 7, recount_of(2, deadline: moved_by(2)))
+  expect not may_correct("contracts", 6, none, edits_agency: false)
+  expect not may_correct(each("closed", "closed long ago", "nothing"), 6, none)
 }
 
 test "an edit of an agency saves none of its requests" {

@@ -79,7 +79,7 @@ spec fn RequestView.shows(self, filing: Filing, day: AgencyDay) -> Bool {
 // The same, for the saved request with the view's id, at this moment in its own agency.
 spec fn RequestView.is_right(self, state: State, now: Moment) -> Bool {
   opaque
-  state.filings.row(@id) is some(filing)
+  state.filing(@id) is some(filing)
     and state.agencies.row(filing.agency_id) is some(agency)
     and @shows(filing, agency.at(now))
 }
@@ -156,12 +156,12 @@ fn history(state: State, id: Str, filing: Filing, people: Members) -> List<Entry
 
 // Fails with 404 if there's no such request.
 pub fn details(state: State, people: Members, now: Moment, id: Str) -> RequestDetails {
-  claim fails == (state.filings.row(id) is none)
+  claim fails == (state.filing(id) is none)
   claim if succeeds {
     result.request.id == id and result.request.is_right(state, now)
   }
 
-  filing = error.found(state.filings.get(id))
+  filing = error.found(state.filing(id))
   RequestDetails {
     request: request(id, filing, state.agency(filing.agency_id).at(now), people),
     history: history(state, id, filing, people),
@@ -174,7 +174,7 @@ pub fn pending(state: State, people: Members, now: Moment) -> List<RequestView> 
 
   // No pending request is left off the board.
   claim every id: Text {
-    if state.filings.row(id) is some(filing)
+    if state.filing(id) is some(filing)
         and filing.is_pending()
         and state.agencies.row(filing.agency_id) is not none {
       result.any(row => row.id == id)
@@ -186,7 +186,7 @@ pub fn pending(state: State, people: Members, now: Moment) -> List<RequestView> 
   for done, agency_id in agency_ids {
     invariant every row in rows { row.is_right(state, now) and row.days_left is not none }
     invariant every id: Text {
-      if state.filings.row(id) is some(filing)
+      if state.filing(id) is some(filing)
           and filing.is_pending()
           and agency_ids[..done].has(filing.agency_id) {
         rows.any(row => row.id == id)
@@ -203,9 +203,7 @@ pub fn pending(state: State, people: Members, now: Moment) -> List<RequestView> 
 fn pending_with(state: State, agency_id: Str, people: Members, now: Moment) -> List<RequestView> {
   claim every row in result { row.is_right(state, now) and row.days_left is not none }
   claim every id: Text {
-    if state.filings.row(id) is some(filing)
-        and filing.is_pending()
-        and filing.agency_id == agency_id {
+    if state.filing(id) is some(filing) and filing.is_pending() and filing.agency_id == agency_id {
       result.any(row => row.id == id)
     }
   }

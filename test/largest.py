@@ -79,13 +79,18 @@ try:
     holidays[:7] = [str(today - datetime.timedelta(days=10 + i)) for i in range(7)]
     timed("PUT", f"/api/agencies/{agency_id}", dict(agency, version=1, record_extensions=True))
     read_event(stream)
+
+    # Every request has its terms corrected, which takes a few days away.
+    timed("PUT", f"/api/agencies/{agency_id}",
+          dict(agency, closes_at="19:00", days_to_answer=998, version=2, correct_pending=True))
+    read_event(stream)
     stream.close()
 
     server.kill()
     server.wait()
     server = start()
     history = json.loads(timed("GET", f"/api/requests/{ids[-1]}"))["history"]
-    assert [entry["event"] for entry in history] == ["extended", "extended", "extended_by_calendar"]
+    assert [entry["event"] for entry in history] == ["extended", "extended", "extended_by_calendar", "deadline_moved"]
     assert len(json.loads(timed("GET", "/api/requests"))["requests"]) == MAX_PENDING
     assert len(json.loads(timed("GET", "/api/agencies"))["agencies"]) == MAX_AGENCIES
     assert len(list(csv.reader(io.StringIO(timed("GET", "/api/requests.csv"))))) == 1 + MAX_PENDING

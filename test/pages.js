@@ -107,6 +107,18 @@ const steps = {
     await shows(reporter, "Extended by a correction");
   },
 
+  async "a changed closing time reaches pending requests once its box is ticked"() {
+    const path = `/agencies/${(await api("/agencies")).agencies[0].id}`;
+    await editor.open(path);
+    assert.equal(await editor.submit("Save", { closes_at: "05:00", correct_pending: true, record_extensions: true }), "");
+    await shows(watcher, "Thu 3 Dec 2026");
+
+    await editor.open(path);
+    assert.equal(editor.document.querySelector("input[name=correct_pending]").checked, false);
+    assert.equal(await editor.submit("Save", { closes_at: "17:00", correct_pending: true }), "");
+    await shows(reporter, "The deadline moved from Thu 3 Dec 2026 to Wed 2 Dec 2026.");
+  },
+
   async "an extension whose reply was lost isn't recorded twice"() {
     for (const lose of [() => { throw new TypeError("the connection broke"); },
                         () => new Response("Bad Gateway", { status: 502 })]) {
