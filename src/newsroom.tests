@@ -48,9 +48,17 @@ pub fn invite(editor: TestClient, name: Str, role: Str) -> Reply {
   )
 }
 
+pub fn invitation_code(editor: TestClient, name: Str, role: Str = "reporter") -> Text {
+  mailed_code(name, () => { expect invite(editor, name, role).status() == 201 })
+}
+
+pub fn ask_for_link(name: Str) -> Reply {
+  anonymous().post("/api/forgot", json.object().put("email", "{name}@example.com").finish())
+}
+
 // Invites someone, who chooses a password and signs in.
 pub fn hire(editor: TestClient, name: Str, role: Str = "reporter") -> TestClient {
-  code = mailed_code(name, () => { expect invite(editor, name, role).status() == 201 })
+  code = invitation_code(editor, name, role)
   expect set_password(code, "{name} password").status() == 204
   log_in(name)
 }
@@ -67,6 +75,21 @@ pub fn person_path(editor: TestClient, name: Str) -> Text {
 }
 
 pub const no_access = `{"role":"reporter","has_access":false}`
+
+pub fn set_access(editor: TestClient, name: Str, role: Str, has_access: Bool) {
+  body = json.object().put("role", role).put("has_access", has_access).finish()
+  expect editor.put(person_path(editor, name), body).status() == 200
+}
+
+// Each person's name and role, in brackets if they're shut out.
+pub fn roster(editor: TestClient) -> List<Text> {
+  list = editor.get("/api/people")
+  List.filled_by(list.int_at("people.size"), i => {
+    name = list.text_at("people.{i}.email").replace("@example.com", "")
+    person = "{name} {list.text_at("people.{i}.role")}"
+    if list.json_at("people.{i}.has_access") == "true" { person } else { "({person})" }
+  })
+}
 
 pub data TestAgency {
   name: Text = "City Clerk",

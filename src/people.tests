@@ -1,7 +1,7 @@
-import server/scenarios { anonymous }
+import server/scenarios { anonymous, checkpoint, consistently, wait }
 import ./newsroom {
-  add_agency, enter, hire, log_in, mailed_code, new_agency, no_access, person_path, set_password,
-  try_log_in, with_server,
+  add_agency, ask_for_link, invitation_code, roster, set_access, enter, hire, log_in, mailed_code,
+  new_agency, no_access, person_path, set_password, try_log_in, with_server,
 }
 
 with scenarios
@@ -39,6 +39,26 @@ test "someone who has left is shut out, and their requests stay" {
     expect chief.put(person_path(chief, "ann"), no_access).status() == 200
     expect ann.get(path).status() == 401 and try_log_in("ann", "ann password").status() == 403
     expect chief.get(path).text_at("request.reporter") == "ann@example.com"
+  })
+}
+
+test "shutting out an editor shuts out those whom they invited, unless they've chosen a password" {
+  with_server(() => {
+    chief = log_in("chief")
+    (eve, ed) = (hire(chief, "eve", "editor"), hire(chief, "ed", "editor"))
+    (x_code, z_code) = (invitation_code(eve, "x", "editor"), invitation_code(ed, "z"))
+    _ = hire(eve, "y")
+    set_access(chief, "eve", "editor", has_access: false)
+
+    expect set_password(x_code, "x's password").status() == 403
+    wait(11m)  // Links are at least ten minutes apart.
+    since = checkpoint()
+    expect ask_for_link("x").status() == 202
+    expect consistently(20s, () => since.outgoing_calls("MAIL").is_empty())
+    expect roster(chief)
+      == ["chief chief", "ed editor", "(eve editor)", "(x editor)", "y reporter", "z reporter"]
+    expect try_log_in("y", "y password").status() == 204
+    expect set_password(z_code, "z's password").status() == 204
   })
 }
 
