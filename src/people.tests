@@ -1,4 +1,5 @@
-import server/scenarios { anonymous, checkpoint, consistently, wait }
+import tasks
+import server/scenarios { anonymous, checkpoint, consistently, kill, start, wait }
 import ./newsroom {
   add_agency, ask_for_link, invitation_code, roster, set_access, enter, hire, log_in, mailed_code,
   new_agency, no_access, person_path, set_password, try_log_in, with_server,
@@ -59,6 +60,69 @@ test "shutting out an editor shuts out those whom they invited, unless they've c
       == ["chief chief", "ed editor", "(eve editor)", "(x editor)", "y reporter", "z reporter"]
     expect try_log_in("y", "y password").status() == 204
     expect set_password(z_code, "z's password").status() == 204
+  })
+}
+
+// What may happen to Eve's invitation of X before she's shut out.
+type Meanwhile =
+  | nothing
+  | sent_again
+  | sent_by_the_chief
+  | new_link
+  | promoted
+  | eve_is_back
+  | restart
+
+test "whatever happens first, no link lets a leaver back in through someone whom they invited" {
+  set_time_limit(120s)
+  (steps, is_eve_demoted) = ([each(Meanwhile.all), each(Meanwhile.all)], each(false, true))
+  with_server(() => {
+    chief = log_in("chief")
+    (eve, ed) = (hire(chief, "eve", "editor"), hire(chief, "ed", "editor"))
+    var codes: List<Text> = [invitation_code(eve, "x")], role = "reporter"
+    for step in steps {
+      match step {
+        :nothing => {}
+        :sent_again => if role == "reporter" { codes.push(invitation_code(log_in("eve"), "x")) }
+        :sent_by_the_chief => codes.push(invitation_code(chief, "x", role))
+        :new_link => {
+          scenarios.move_clock(11m)
+          codes.push(mailed_code("x", () => _ = ask_for_link("x")))
+        }
+        :promoted => {
+          role = "editor"
+          set_access(chief, "x", role, has_access: true)
+        }
+        :eve_is_back => {
+          for has_access in [false, true] { set_access(chief, "eve", "editor", has_access) }
+          set_access(chief, "x", role, has_access: true)
+          codes.push(invitation_code(chief, "x", role))
+        }
+        :restart => {
+          kill()
+          start([])
+        }
+      }
+    }
+
+    // Once she's a reporter, any editor can shut her out, even one who doesn't outrank X.
+    if is_eve_demoted { set_access(chief, "eve", "reporter", has_access: true) }
+    set_access(if is_eve_demoted { ed } else { chief }, "eve", "reporter", has_access: false)
+    expect codes.all(code => set_password(code, "x's password").status() == 403)
+    expect roster(chief) == ["chief chief", "ed editor", "(eve reporter)", "(x {role})"]
+  })
+}
+
+test "an editor who invites someone just as they're shut out leaves no way in" {
+  with_server(() => {
+    chief = log_in("chief")
+    eve = hire(chief, "eve", "editor")
+    path = person_path(chief, "eve")
+    _ = simulate(only: [], () => tasks.map_index(3, i => {
+      if i == 1 { chief.put(path, no_access) } else { newsroom.invite(eve, "x{i}", "editor") }
+    }))
+
+    expect roster(chief).filter(it => not it.starts_with("(")) == ["chief chief"]
   })
 }
 
