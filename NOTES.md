@@ -22,8 +22,6 @@
    someone else. The mail could go to the editors.
 8. **How does a chief leave?** Nobody can shut one out. A new `CHIEF_EMAIL` adds a second chief, and
    the first keeps their access. The new one could be made to replace the old.
-9. **Should an invitation end when the editor who sent it is shut out?** It doesn't, even if it's
-   for an editor. It lasts a week, and shows under People, where the chief can end it.
 10. **Should a clock's correction count as an extension?** Setting the machine's clock back over a
     midnight, or building with newer time zone rules, can give a request a day back, and nothing
     records it. Holding the count where it was would show a request as overdue too early.
@@ -41,6 +39,7 @@
 7. Only the newsroom sees its requests, and only editors change agencies or export the list.
 8. No edit of an agency moves a pending request's deadline, or raises its days left, without a true
    entry in its history.
+9. Someone who is shut out can't get back in through an invitation that was still unused.
 
 ## Other rules
 
@@ -70,6 +69,10 @@
 - While the relay is down, a reminder is tried for as long as its request is pending. It's given up if
   the relay refuses it for good, and may arrive twice after a crash.
 - Only the chief can demote or shut out an editor. Agencies and accounts are never removed.
+- Shutting someone out also shuts out all whom they invited and who haven't yet chosen a password,
+  whatever their role, and even if another editor invited them too. Giving one of those access back
+  doesn't revive their link, so invite them again. Earlier releases didn't save who sent an
+  invitation, so theirs are left as they are.
 - There can be 10,000 pending requests, 5,000 agencies and 1,000 holidays for each. A request can
   have 100 extensions of up to 1,000 working days, and can't be extended past 2,500 working days in
   all, though a correction of its days may take it there. Nothing limits closed requests, which stay in memory.

@@ -5,8 +5,9 @@ import json { Json }
 import server/http { Created, Reply, Request, Response, Staff }
 import server/members { Member, Members }
 import server/password_reset
+import server/saved_state { Tx }
 import server/verbs { Verbs }
-import ./state { Role, database }
+import ./state { Role, State, database }
 
 pub fn add_routes(edit router: http.Router<Text>) {
   claim before http.Router.adds(_, route, _) { route.entry is :staff }
@@ -45,8 +46,9 @@ type GivenRole = Role where it is not :chief, "must be reporter or editor"
 data Invitation is Json { email: Text, role: GivenRole }
 
 fn invite(editor: Staff<Text>, request: Request, invitation: Invitation) -> Response {
-  database.write(request, editor, (_, tx) => {
+  database.write(request, editor, (state, tx) => {
     id = password_reset.invite(edit tx, invitation.email, members.as_staff(editor), database).id
+    state.invitations.put((tx.user_id, id), tx.now)
     members.set_role(edit tx, id, invitation.role.rank, members.as_staff(editor), database)
     Created(person_for(error.found(tx.members.get(id)))).respond()
   })
@@ -56,14 +58,27 @@ data Access is Json { role: GivenRole, has_access: Bool }
 
 // Someone who leaves is disabled and not removed, so that the requests' histories still name them.
 fn update(editor: Staff<Text>, request: Request, id: Str, access: Access) -> Response {
-  database.write(request, editor, (_, tx) => {
+  database.write(request, editor, (state, tx) => {
+    had_access = not error.found(tx.members.get(id)).disabled
     if access.has_access {
       members.enable(edit tx, id, members.as_staff(editor), database)
     } else {
       members.disable(edit tx, id, members.as_staff(editor), database)
+      if had_access { end_invitations(state, edit tx, id) }
     }
 
     members.set_role(edit tx, id, access.role.rank, members.as_staff(editor), database)
     http.json_of(200, person_for(error.found(tx.members.get(id))))
   })
+}
+
+// An unused invitation may be to an address of the leaver's own. It ends even if it's for an
+// editor, whom the caller may not outrank.
+fn end_invitations(state: State, edit tx: Tx, leaver_id: Str) {
+  for (_, id) in state.invitations.all().under(leaver_id).keys() {
+    invitee = tx.members.get(id) else panic("accounts are never removed")
+    if invitee.invited {
+      members.disable(edit tx, id, members.allowed_by_app(), database)
+    }
+  }
 }

@@ -63,6 +63,23 @@ test "shutting out an editor shuts out those whom they invited, unless they've c
   })
 }
 
+test "someone who was shut out with their inviter can be given access back, and invited again" {
+  with_server(() => {
+    chief = log_in("chief")
+    (eve, ed) = (hire(chief, "eve", "editor"), hire(chief, "ed", "editor"))
+    old_code = invitation_code(eve, "x")
+    set_access(chief, "eve", "editor", has_access: false)
+    set_access(ed, "x", "reporter", has_access: true)
+    expect set_password(old_code, "x password").status() == 403
+
+    // Changing the role of someone who has already left doesn't shut anyone out.
+    code = invitation_code(ed, "x")
+    set_access(chief, "eve", "reporter", has_access: false)
+    expect set_password(code, "x password").status() == 204
+    expect log_in("x").get("/api/requests").status() == 200
+  })
+}
+
 // What may happen to Eve's invitation of X before she's shut out.
 type Meanwhile =
   | nothing

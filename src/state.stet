@@ -46,6 +46,8 @@ pub type State {
   pub corrected_terms: store.Table<Text, Terms> = store.Table(),
   // When to remind each request's reporter, by the request's id.
   pub reminders: store.Table<Text, Moment, store.InMemory, ReminderIndexes> = store.Table(),
+  // When each invitation was last sent, by the ids of its sender and of the person invited.
+  pub invitations: store.Table<(Text, Text), Moment> = store.Table(),
   pub readonly revision: Int = 0,  // It goes up whenever an agency or a request changes.
 }
 
@@ -97,7 +99,8 @@ pub State is saved_state.Stored {
 
   fn rules(before: State, after: State, edit tx: Tx) {
     // A new table won't compile until it's listed here.
-    State { agencies, filings, recounts, corrected_terms, reminders: _, revision: _ } = after
+    State { agencies, filings, recounts, corrected_terms, reminders: _, invitations, revision: _ } =
+      after
 
     by_editor = agencies.all_changes(before.agencies, (_, _, _) => tx.role >= Role.editor.rank)
     kept_editor = tx.keeps_rule("only an editor can change an agency", by_editor)
@@ -163,6 +166,13 @@ pub State is saved_state.Stored {
     has_reminders = reminders_wait(before, after, tx.now)
     kept_reminders = tx.keeps_rule("a pending request's reminder waits for its day", has_reminders)
     proved require kept_reminders
+
+    by_sender = invitations.all_changes(
+      before.invitations,
+      (key, _, sent) => sent is not none and key.0 == tx.user_id,
+    )
+    kept_senders = tx.keeps_rule("who sent an invitation is never lost or forged", by_sender)
+    proved require kept_senders
 
     tx.guard_rule(
       "there are at most 5,000 agencies",

@@ -44,6 +44,7 @@ fn start_state() -> State {
   state.filings.insert("closed long ago", filing_after([:answered]))
   state.recounts.insert(("contracts", 1), recount_of(1))
   state.reminders.insert("contracts", thursday)
+  state.invitations.insert(("ann", "bo"), now)
   state
 }
 
@@ -259,6 +260,12 @@ test "a new request, an extension and an agency's edit each have to set the remi
     state.agencies.put("clerk", with_holidays([now + 24h]))
     state.recounts.put(("contracts", 2), recount_of(0))
   })
+}
+
+test "who sent an invitation is never lost or forged" {
+  expect is_allowed(:editor, state => state.invitations.put(("ann", "cy"), now))
+  expect not is_allowed(:editor, state => state.invitations.put(("bo", "cy"), now))
+  expect not is_allowed(:editor, state => state.invitations.remove(("ann", "bo")))
 }
 
 fn add_agencies(edit state: State, count: Int) {
