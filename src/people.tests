@@ -143,6 +143,26 @@ test "an editor who invites someone just as they're shut out leaves no way in" {
   })
 }
 
+fn start_with_chief(name: Str, password: Str) {
+  start(["CHIEF_EMAIL={name}@example.com", "CHIEF_PASSWORD={password}"])
+}
+
+test "a new chief replaces the old one, who can then be shut out for good" {
+  with_server(() => {
+    first = log_in("chief")
+    start_with_chief("next", "next password")
+    next = log_in("next")
+    expect roster(next) == ["chief editor", "next chief"]
+
+    set_access(next, "chief", "editor", has_access: false)
+    expect first.get("/api/requests").status() == 401
+
+    start_with_chief("chief", "chief password")
+    expect roster(next) == ["(chief editor)", "next chief"]
+    expect try_log_in("chief", "chief password").status() == 403
+  })
+}
+
 test "a forgotten password is replaced by a link that works once" {
   with_server(() => {
     code = mailed_code("chief", () => {
