@@ -163,6 +163,33 @@ test "a new chief replaces the old one, who can then be shut out for good" {
   })
 }
 
+// Ann is a reporter, and a password that's too short adds nobody.
+test "after any starts there's one chief, who is the last one that was added" {
+  set_time_limit(120s)
+  names = ["chief", "next", "NEXT", "third", "ann", "short", "unset"]
+  starts = [each(names), each(names)]
+  with_server(() => {
+    _ = hire(log_in("chief"), "ann")
+    var chiefs: List<Text> = ["chief"]  // past and present
+    for name in starts {
+      known_as = name.lower_ascii()
+      match name {
+        "unset" => start(["CHIEF_EMAIL=", "CHIEF_PASSWORD="])
+        "short" => start_with_chief(name, "short")
+        else => {
+          start_with_chief(name, "{known_as} password")
+          if name != "ann" { _ = chiefs.push_unique(known_as) }
+        }
+      }
+
+      present = chiefs[chiefs.size - 1]
+      expected = chiefs.map(it => if it == present { "{it} chief" } else { "{it} editor" })
+      expect roster(log_in(present)).map(it => it.lower_ascii()).sorted()
+        == (expected + ["ann reporter"]).sorted()
+    }
+  })
+}
+
 test "a forgotten password is replaced by a link that works once" {
   with_server(() => {
     code = mailed_code("chief", () => {

@@ -7,7 +7,7 @@ second_release.zip has just the one that was extended.
 
 In third_release.zip, a request that was due on 2026-12-14 gained a day when 2026-12-25 was made a
 holiday. Another's reminder is waiting for the relay, and second@example.com is a second chief."""
-import contextlib, json, os, pathlib, subprocess, urllib.request, zipfile
+import contextlib, json, os, pathlib, shutil, subprocess, urllib.request, zipfile
 
 ANSWERED = "/api/requests/0664781c3d00c8dc66c3d9d46f13209e"
 PENDING = "/api/requests/0664781c3d04b0c15f347d66b6ddff62"
@@ -26,9 +26,10 @@ def call(method, path, body=None):
 
 
 @contextlib.contextmanager
-def started_on(release):
+def started_on(release, **more):
+    shutil.rmtree(release, ignore_errors=True)
     zipfile.ZipFile(pathlib.Path(__file__).with_name(f"{release}.zip")).extractall(release)
-    settings = dict(os.environ, DATA=release, SMTP="log", MAIL_FROM="board@example.com")
+    settings = dict(os.environ, DATA=release, SMTP="log", MAIL_FROM="board@example.com", **more)
     server = subprocess.Popen([os.environ["PROGRAM"]], env=settings, stdout=subprocess.PIPE,
                               stderr=open("server.log", "a"))
     try:
@@ -80,3 +81,10 @@ with started_on("third_release"):
                    "event": "extended_by_calendar", "note": "Days left went from -18 to -17."}, old
     assert new["deadline"] == {"before": "2026-12-14", "after": "2026-12-15"}, new
     assert old_row in call("GET", THIRD_OVERDUE)
+
+# Of two chiefs that are already there, the one who is named stays, and both do if neither is.
+for named, roles in [("chief@example.com", ["chief", "editor"]), ("Second@Example.com", ["editor", "chief"]),
+                     ("nobody@example.com", ["chief", "chief"])]:
+    with started_on("third_release", CHIEF_EMAIL=named):
+        people = call("GET", "/api/people")["people"]
+        assert [person["role"] for person in people] == roles, (named, people)
