@@ -20,8 +20,6 @@
    counts as received on the next working day. For an agency that's open until midnight, enter 23:59.
 7. **Who is reminded once a reporter has lost access?** Nobody is, and a request can't be handed to
    someone else. The mail could go to the editors.
-8. **How does a chief leave?** Nobody can shut one out. A new `CHIEF_EMAIL` adds a second chief, and
-   the first keeps their access. The new one could be made to replace the old.
 10. **Should a clock's correction count as an extension?** Setting the machine's clock back over a
     midnight, or building with newer time zone rules, can give a request a day back, and nothing
     records it. Holding the count where it was would show a request as overdue too early.
@@ -69,6 +67,9 @@
 - While the relay is down, a reminder is tried for as long as its request is pending. It's given up if
   the relay refuses it for good, and may arrive twice after a crash.
 - Only the chief can demote or shut out an editor. Agencies and accounts are never removed.
+- At each start, if `CHIEF_EMAIL` names a chief, whether just added or not, every other chief becomes
+  an editor. If it names nobody, or someone who isn't a chief, no role changes. So a former chief's
+  address can't be made chief again.
 - Shutting someone out also shuts out all whom they invited and who haven't yet chosen a password,
   whatever their role, and even if another editor invited them too. Giving one of those access back
   doesn't revive their link, so invite them again. Earlier releases didn't save who sent an

@@ -18,7 +18,7 @@ Agencies, and invite the others under People.
 
 | Setting | Meaning |
 |-|-|
-| `CHIEF_EMAIL`, `CHIEF_PASSWORD` | The first editor, who is added once |
+| `CHIEF_EMAIL`, `CHIEF_PASSWORD` | The chief, who is added once. To replace them, start with an address that has no account: the old chief becomes an editor, whom the new one can shut out |
 | `SMTP` | The mail relay's HOST:PORT, or `log` to print mail instead while you try it out |
 | `SMTP_LOGIN` | user:password@HOST, if the relay needs it |
 | `MAIL_FROM` | The address that mail comes from |

@@ -59,7 +59,7 @@ fn main() {
   // Check the settings first, since opening the data may upgrade it, and that can't be undone.
   http_config.validate(host)
   with saved_state.Store = database.open(store_options) {
-    members.add_admin_from_env("CHIEF_EMAIL", "CHIEF_PASSWORD", database, role: Role.chief.rank)
+    people.appoint_chief()
     repairs.run()
     cores.each(config.core_count(port), _ => {
       with mail.Transport = mailing.relay() {

@@ -5,6 +5,7 @@ import json { Json }
 import server/http { Created, Reply, Request, Response, Staff }
 import server/members { Member, Members }
 import server/password_reset
+import server/rules
 import server/saved_state { Tx }
 import server/verbs { Verbs }
 import ./state { Role, State, database }
@@ -40,7 +41,7 @@ pub fn by_email(people: Members) -> List<Person> {
   people.list().items.map(member => person_for(member)).sorted_by(person => person.email[..])
 }
 
-// Nobody outranks a chief, so one who was made by mistake could never be undone.
+// Only the operator makes a chief, since nobody outranks one.
 type GivenRole = Role where it is not :chief, "must be reporter or editor"
 
 data Invitation is Json { email: Text, role: GivenRole }
@@ -80,5 +81,20 @@ fn end_invitations(state: State, edit tx: Tx, leaver_id: Str) {
     if invitee.invited {
       members.disable(edit tx, id, members.allowed_by_app(), database)
     }
+  }
+}
+
+// Call this as the server starts. If CHIEF_EMAIL names a chief, who may be new, any other becomes
+// an editor. An address that's already someone else's changes nothing.
+pub fn appoint_chief() {
+  members.add_admin_from_env("CHIEF_EMAIL", "CHIEF_PASSWORD", database, role: Role.chief.rank)
+  people = database.members()
+  named = people.by_name(Env.get("CHIEF_EMAIL") else "") else return
+  if named.role != Role.chief.rank { return }
+
+  for other in people.list().items.filter(it => it.role == Role.chief.rank and it.id != named.id) {
+    database.change(rules.no_caller(), (_, tx) => {
+      members.set_role(edit tx, other.id, Role.editor.rank, members.allowed_by_app(), database)
+    })
   }
 }
