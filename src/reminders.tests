@@ -6,7 +6,7 @@ import ./agency { AgencyName }
 import ./filing { Subject }
 import ./newsroom {
   TestAgency, edit_agency, hire, log_in, new_agency, new_request, no_access, person_path, set_clock,
-  with_server,
+  with_server, invitation_code, noon_on_7_january, set_access,
 }
 
 with scenarios
@@ -120,6 +120,45 @@ test "there's no mail about a closed request, or to someone who has left" {
     _ = chief.post("{new_request(chief, clerk)}/answer", `{}`)
     pending = new_request(chief, clerk)
     expect expect_mail_at(since, "2027-03-04T00:00:00-05:00").contains(pending.trim_prefix("/api"))
+  })
+}
+
+const everyone: List<Text> = ["ann", "bo", "chief", "ed", "eve", "ivy", "next"]
+
+// A name for each mail that has gone.
+fn reminded(since: Checkpoint) -> List<Text> {
+  names = everyone.flat_map(name => since.outgoing_calls("MAIL {name}@example.com").map(_ => name))
+  expect names.size == mail_count(since)
+  names
+}
+
+test "a leaver's reminder goes to each editor and chief who can sign in, and names the leaver" {
+  with_server(() => {
+    set_clock(noon_on_7_january)
+    chief = log_in("chief")
+    (ann, _, _, _) = (
+      hire(chief, "ann"),
+      hire(chief, "bo"),
+      hire(chief, "ed", "editor"),
+      hire(chief, "eve", "editor"),
+    )
+    _ = invitation_code(chief, "ivy", "editor")
+    set_access(chief, "ed", "editor", has_access: false)
+    since = checkpoint()
+    path = new_request(ann, new_agency(chief), "2027-01-05T10:00")
+    set_access(chief, "ann", "reporter", has_access: false)
+
+    set_clock("2027-01-08T00:00:00-05:00", early_by: 10s)
+    expect consistently(8s, () => mail_count(since) == 0)
+    wait(8s)
+    expect consistently(30s, () => reminded(since) == ["chief", "eve"])
+    for call in since.outgoing_calls("MAIL") {
+      mail = last_as_reply([call])
+      expect mail.header("subject")
+        == "2 working days left: ann@example.com's request to City Clerk"
+      expect mail.body.contains("ann@example.com") and mail.body.contains("no longer have access")
+      expect mail.body.contains("Tue 12 Jan 2027") and mail.body.contains(path.trim_prefix("/api"))
+    }
   })
 }
 
