@@ -162,6 +162,62 @@ test "a leaver's reminder goes to each editor and chief who can sign in, and nam
   })
 }
 
+// What may happen while the relay is down. Ann entered the request, and Eve is an editor.
+type Change =
+  | ann_leaves
+  | ann_returns
+  | eve_leaves
+  | eve_is_demoted
+  | ann_is_promoted
+  | chief_is_replaced
+
+test "whoever comes and goes while a reminder waits, it reaches those who have access by then" {
+  set_time_limit(5m)
+  (has_left, changes) = (each(false, true), [each(Change.all), each(Change.all)])
+  with_server(() => {
+    var chief = log_in("chief"), chief_name = "chief"
+    var ann_has_access = not has_left, ann_role = "reporter", eve_is_editor = true
+    _ = hire(chief, "eve", "editor")
+    _ = new_request(hire(chief, "ann"), new_agency(chief))
+    set_access(chief, "ann", ann_role, ann_has_access)
+    set_peer("smtp", :down)
+    set_clock("2027-03-04T12:00:00Z")
+    wait(5s)
+
+    for change in changes {
+      match change {
+        :ann_leaves => ann_has_access = false
+        :ann_returns => ann_has_access = true
+        :ann_is_promoted => ann_role = "editor"
+        :eve_leaves | :eve_is_demoted => {
+          eve_is_editor = false
+          set_access(
+            chief,
+            "eve",
+            if change is :eve_leaves { "editor" } else { "reporter" },
+            has_access: change is :eve_is_demoted,
+          )
+        }
+        :chief_is_replaced => {
+          start(["CHIEF_EMAIL=next@example.com", "CHIEF_PASSWORD=next password"])
+          chief = log_in("next")
+          chief_name = "next"
+          set_access(chief, "chief", "editor", has_access: false)
+        }
+      }
+
+      set_access(chief, "ann", ann_role, ann_has_access)
+    }
+
+    editors: List<Text> = if eve_is_editor { [chief_name, "eve"] } else { [chief_name] }
+    expected: List<Text> = if ann_has_access { ["ann"] } else { editors.sorted() }
+    since = checkpoint()
+    set_peer("smtp", :ok)
+    wait(30s)
+    expect reminded(since) == expected
+  })
+}
+
 test "a reminder outlasts a relay's outage and a power failure, unless it's no longer wanted" {
   with_server(() => {
     chief = log_in("chief")
