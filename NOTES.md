@@ -18,8 +18,6 @@
    saved all stay as they read.
 6. **Does closing at 00:00 mean the end of the day?** It's taken as the start, so nearly everything
    counts as received on the next working day. For an agency that's open until midnight, enter 23:59.
-7. **Who is reminded once a reporter has lost access?** Nobody is, and a request can't be handed to
-   someone else. The mail could go to the editors.
 10. **Should a clock's correction count as an extension?** Setting the machine's clock back over a
     midnight, or building with newer time zone rules, can give a request a day back, and nothing
     records it. Holding the count where it was would show a request as overdue too early.
@@ -32,7 +30,8 @@
 3. Its days left never go up, except through a recorded extension.
 4. It's never shown as overdue before its deadline day has ended in the agency's time zone.
 5. Its reporter is mailed two working days before the deadline, even if the server restarts. So while
-   that day is ahead, a pending request always has a reminder waiting for it.
+   that day is ahead, a pending request always has a reminder waiting for it. The reminder goes to
+   someone who has access, and never to anyone who hasn't.
 6. What was recorded about a request is never lost or rewritten, and a closed one never changes.
 7. Only the newsroom sees its requests, and only editors change agencies or export the list.
 8. No edit of an agency moves a pending request's deadline, or raises its days left, without a true
@@ -64,8 +63,11 @@
 - A reminder goes at the agency's midnight, as its day begins, or at once if that has passed. Each
   new deadline gets one, unless it's already overdue when it's entered or extended. If an edit of the
   agency puts that day ahead again, there's another reminder, even for the same deadline.
-- While the relay is down, a reminder is tried for as long as its request is pending. It's given up if
-  the relay refuses it for good, and may arrive twice after a crash.
+- If the reporter has no access when the reminder goes, each editor and chief who has access and has
+  chosen a password gets it instead. It names the reporter, and says that they no longer have access.
+  One that went before the reporter left isn't sent again.
+- While the relay is down, a reminder is tried for as long as its request is pending. It's given up for
+  anyone whose mail the relay refuses for good, and may arrive twice after a crash.
 - Only the chief can demote or shut out an editor. Agencies and accounts are never removed.
 - At each start, if `CHIEF_EMAIL` names a chief, whether just added or not, every other chief becomes
   an editor. If it names nobody, or someone who isn't a chief, no role changes. So a former chief's

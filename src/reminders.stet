@@ -1,31 +1,54 @@
 // Mails a request's reporter as the day begins, at the agency, that's two working days before the
-// deadline. A row in `State.reminders` waits for that time, and then becomes a job, which is tried
-// until the mail has gone.
+// deadline, or the editors if the reporter has left. A row in `State.reminders` waits for that
+// time, and then becomes a job, which is tried until the mail has gone.
 import error
+import json { Json }
 import smtp
 import server/http
 import server/jobs
 import server/mail
+import server/members { Member, Members }
 import server/saved_state { Tx }
 import ./agency { AgencyDay }
 import ./filing { Filing }
 import ./mailing { Mailing }
-import ./state { State, database, is_on_time }
+import ./state { Role, State, database, is_on_time }
 import ./views { RequestView }
 import ./wording
 
-// Each job's owner and value are both the request's id.
+// A job mails one person, and leaves another job if more are waiting. Its owner is the request's
+// id.
+data Reminder { request_id: Text, mailed_ids: List<Text> = [] }
+Reminder is Json { is_saved = true }
+
 data Mails {}
-Mails is jobs.Queue { name = "reminders" }
+
+Mails is jobs.Queue {
+  name = "reminders"
+  Value = Reminder
+
+  // Earlier releases saved just the request's id.
+  fn read(saved: jobs.SavedJson) -> Reminder {
+    if saved.text().starts_with("\{") {
+      saved.read<Reminder>()
+    } else {
+      Reminder { request_id: saved.text() }
+    }
+  }
+}
 
 pub fn add_work(edit router: http.Router<Text>, mailing: Mailing) {
   router.background(() => jobs.when_due(database, s => s.reminders.times(it => it.due), queue_mail))
 
   // A job outlasts any outage of the relay, but ends at its next try once its request has closed.
   router.background(
-    () => Mails {}.run_calls(database, :one_peer, job => send(mailing, job.value), jobs.Options {
-      give_up: :not_ever,
-    })
+    () => Mails {}.run(
+      database,
+      :one_peer,
+      job => send(mailing, job.value),
+      queue_rest,
+      jobs.Options { give_up: :not_ever },
+    )
   )
 }
 
@@ -74,36 +97,93 @@ fn queue_mail(edit state: State, edit tx: Tx, id: Str) {
 
   state.reminders.remove(id)
   Mails {}.remove_for(edit tx, id)  // A mail about an earlier deadline may not have gone yet.
-  Mails {}.add(edit tx, id, id)
+  Mails {}.add(edit tx, id, Reminder { request_id: id })
 }
 
-// The request may have changed while the job waited, so each try reads it again.
-fn send(mailing: Mailing, id: Str) {
+fn recipients(reporter: Member, people: Members) -> List<Member> {
+  claim every person in result { not person.disabled }
+  claim if reporter.disabled {
+    every person in people.list().items {
+      result.has(person) == (person.role >= 1 and not person.disabled and not person.invited)
+    }
+  } else {
+    result == [reporter]
+  }
+
+  if not reporter.disabled { return [reporter] }
+  people.list().items
+    .filter(it => it.role >= Role.editor.rank and not it.disabled and not it.invited)
+}
+
+// The request and the people may have changed while the job waited, so each try reads them again.
+// Returns the next job, if anyone is still to be mailed.
+fn send(mailing: Mailing, reminder: Reminder) -> Reminder? {
+  claim before send_to(_, recipient, _, _) { not recipient.disabled }
+  claim never uses mail.Transport except [send_to]
+
+  Reminder { request_id: id, mailed_ids } = reminder
   (state, people) = (database.state(), database.members())
   request = views.details(state, people, Clock.now(), id).request
-  days_left = request.days_left else return  // It's no longer pending.
-  if state.reminders.has(id) { return }      // Its reminder has moved to a later day.
+  if request.days_left is none { return none }  // It's no longer pending.
+  if state.reminders.has(id) { return none }    // Its reminder has moved to a later day.
 
   reporter =
     people.get(error.found(state.filing(id)).reporter_id) else panic("accounts are never removed")
-  if reporter.disabled { return }
-  address = smtp.Address.parse_international(reporter.name)
-    else fail jobs.give_up(error.other("the reporter's address can't be mailed"))
-  jobs.require_sent(mail.try_send("", message(mailing, address, request, days_left)))
+  waiting = recipients(reporter, people).filter(person => not mailed_ids.has(person.id))
+
+  // One person's mail that's put off or refused doesn't keep the reminder from the others.
+  var failure: error.Error? = none
+  for recipient in waiting {
+    send_to(mailing, recipient, request, reporter.disabled) catch e {
+      if e.server_kind() is not :given_up or waiting.size == 1 {
+        failure = e
+        continue
+      }
+
+      Log.line("gave up on reminding {recipient.id} of request {id}: {e}")
+    }
+
+    if waiting.size == 1 { return none }
+    return Reminder { request_id: id, mailed_ids: mailed_ids + [recipient.id] }
+  }
+
+  if failure is some(e) { fail e }
+  none
+}
+
+fn queue_rest(edit _state: State, edit tx: Tx, _done: Reminder, rest: Reminder?) {
+  if rest is some(next) { Mails {}.add(edit tx, next.request_id, next) }
+}
+
+fn send_to(mailing: Mailing, recipient: Member, request: RequestView, reporter_has_left: Bool) {
+  address = smtp.Address.parse_international(recipient.name)
+    else fail jobs.give_up(error.other("that address can't be mailed"))
+  jobs.require_sent(mail.try_send("", message(mailing, address, request, reporter_has_left)))
 }
 
 fn message(
   mailing: Mailing,
   address: smtp.Address,
   request: RequestView,
-  days_left: Int,
+  reporter_has_left: Bool,
 ) -> smtp.Mail {
+  whose = if reporter_has_left { "{request.reporter}'s" } else { "your" }
+  opening = if reporter_has_left {
+    """
+      This comes to the editors because {request.reporter} entered the request, and they no longer have access.
+
+      Their request
+      """
+  } else {
+    "Your request"
+  }
+
   smtp.Mail {
     sender: smtp.Mailbox { name: "Request board", address: mailing.sender },
     to: [smtp.Mailbox { name: "", address }],
-    subject: "{wording.days_left(days_left)}: your request to {request.agency}",
+    subject: "{wording.days_left(request.pending_days_left())}: {whose} request to {request.agency}",
     text: """
-      Your request to {request.agency} has no answer on record:
+      {opening} to {request.agency} has no answer on record:
 
       {request.subject}
 

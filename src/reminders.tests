@@ -115,11 +115,14 @@ test "there's no mail about a closed request, or to someone who has left" {
     chief = log_in("chief")
     (ann, clerk) = (hire(chief, "ann"), new_agency(chief))
     since = checkpoint()
-    _ = new_request(ann, clerk)
+    pending = new_request(ann, clerk)
+    for reporter in [ann, chief] {
+      _ = chief.post("{new_request(reporter, clerk)}/answer", `{}`)
+    }
+
     _ = chief.put(person_path(chief, "ann"), no_access)
-    _ = chief.post("{new_request(chief, clerk)}/answer", `{}`)
-    pending = new_request(chief, clerk)
     expect expect_mail_at(since, "2027-03-04T00:00:00-05:00").contains(pending.trim_prefix("/api"))
+    expect reminded(since) == ["chief"]
   })
 }
 
@@ -288,17 +291,45 @@ test "whatever fails as it comes due, the reminder is sent" {
   })
 }
 
+// Ann has left, and her reminder is due in a few seconds. Ed, Eve and the chief are to get it.
+fn leave_a_reminder() -> Checkpoint {
+  chief = log_in("chief")
+  for name in ["ed", "eve"] { _ = hire(chief, name, "editor") }
+  _ = new_request(hire(chief, "ann"), new_agency(chief))
+  set_access(chief, "ann", "reporter", has_access: false)
+  set_clock("2027-03-04T00:00:00-05:00", early_by: 3s)
+  checkpoint()
+}
+
+test "whatever fails as it comes due, a leaver's reminder reaches every editor" {
+  set_time_limit(120s)
+  with_server(() => {
+    since = leave_a_reminder()
+    simulate(() => wait(8s))
+    expect becomes_true(20m, () => Set.of(reminded(since)).keys() == ["chief", "ed", "eve"])
+  })
+}
+
 test "no agency's name or subject makes a mail that can't be sent" (
   name: AgencyName,
   subject: Subject,
   request: RequestView,
+  reporter_has_left: Bool,
 ) {
   address = smtp.Address.parse("ann@example.com") else panic("that's an address")
   mailing = Mailing { sender: address, site: "http://localhost" }
   message(
     mailing,
     address,
-    RequestView { ..request, id: "1", time_zone: "UTC", agency: name, subject },
-    2,
+    RequestView {
+      ..request,
+      id: "1",
+      time_zone: "UTC",
+      agency: name,
+      subject,
+      reporter: "bo@example.com",
+      days_left: 2,
+    },
+    reporter_has_left,
   ).validate()
 }

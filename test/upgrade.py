@@ -7,7 +7,7 @@ second_release.zip has just the one that was extended.
 
 In third_release.zip, a request that was due on 2026-12-14 gained a day when 2026-12-25 was made a
 holiday. Another's reminder is waiting for the relay, and second@example.com is a second chief."""
-import contextlib, json, os, pathlib, shutil, subprocess, urllib.request, zipfile
+import contextlib, json, os, pathlib, shutil, subprocess, time, urllib.request, zipfile
 
 ANSWERED = "/api/requests/0664781c3d00c8dc66c3d9d46f13209e"
 PENDING = "/api/requests/0664781c3d04b0c15f347d66b6ddff62"
@@ -31,9 +31,9 @@ def started_on(release, **more):
     zipfile.ZipFile(pathlib.Path(__file__).with_name(f"{release}.zip")).extractall(release)
     settings = dict(os.environ, DATA=release, SMTP="log", MAIL_FROM="board@example.com", **more)
     server = subprocess.Popen([os.environ["PROGRAM"]], env=settings, stdout=subprocess.PIPE,
-                              stderr=open("server.log", "a"))
+                              stderr=open(f"{release}.log", "w"))
     try:
-        assert server.stdout.readline().startswith(b"ready"), open("server.log").read()
+        assert server.stdout.readline().startswith(b"ready"), open(f"{release}.log").read()
         call("POST", "/api/login", {"email": "chief@example.com", "password": "a long password"})
         yield
     finally:
@@ -74,6 +74,11 @@ with started_on("third_release"):
     old_row = ("Extended by a correction of the agency&#39;s calendar"
                "<small>Days left went from -18 to -17.</small>")
     assert old_row in call("GET", THIRD_OVERDUE)
+
+    give_up_at = time.monotonic() + 60
+    while "your request to City Clerk" not in open("third_release.log").read():
+        assert time.monotonic() < give_up_at, "the reminder that was waiting didn't go"
+        time.sleep(0.1)
 
     set_holidays(["2026-12-08", "2026-12-25"], record_extensions=True)
     old, new = call("GET", "/api" + THIRD_OVERDUE)["history"]
