@@ -190,6 +190,22 @@ test "after any starts there's one chief, who is the last one that was added" {
   })
 }
 
+test "an expired link, and an edit of a fellow editor, are refused with what to do instead" {
+  with_server(() => {
+    chief = log_in("chief")
+    (eve, _) = (hire(chief, "eve", "editor"), hire(chief, "ed", "editor"))
+    code = mailed_code("eve", () => _ = ask_for_link("eve"))
+    scenarios.move_clock(61m)
+    expired = set_password(code, "a new password")
+    expect expired.status() == 403 and expired.text_at("error") == "bad_code"
+    expect expired.text_at("message").contains(`To get a new link, use "Forgot your password?"`)
+
+    refused = eve.put(person_path(eve, "ed"), no_access)
+    expect refused.status() == 403 and refused.text_at("error") == "outranked"
+    expect refused.text_at("message").starts_with("Only the chief can")
+  })
+}
+
 test "a forgotten password is replaced by a link that works once" {
   with_server(() => {
     code = mailed_code("chief", () => {
