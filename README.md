@@ -62,6 +62,7 @@ Its `event` is `extended_by_calendar` if the deadline is later and the days left
 `deadline_moved` or `deadline_unchanged`.
 
 "Everyone" is everyone who's signed in. Send an `idempotency-key` header to make a write safe to repeat.
+A refusal has an `error` code for scripts, a `message` for people, and perhaps the `field` at fault.
 
 ## What's proved, and what isn't
 

@@ -69,7 +69,7 @@ fn list(_: SignedIn<Text>, request: Request) -> Response {
 
 fn save(edit state: State, id: Str, agency: Agency) {
   if state.agencies.has_conflict(id, agency) {
-    fail error.conflict("Another agency has that name.", code: "taken")
+    fail error.conflict("Another agency has that name. Choose a different one.", code: "taken")
   }
 
   state.agencies.put(id, agency)

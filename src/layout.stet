@@ -110,6 +110,7 @@ fn password_page() -> Html {
         <label>New password <input name="password" type="password" autocomplete="new-password" minlength="8" required></label>
         <button>Save</button><output></output>
       </form>
+      <p><a href="/">Go to the sign-in page</a></p>
       """,
   )
 }

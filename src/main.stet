@@ -17,6 +17,7 @@ import ./editor_pages
 import ./layout
 import ./mailing { Mailing }
 import ./people
+import ./refusals
 import ./reminders
 import ./repairs
 import ./requests
@@ -68,7 +69,7 @@ fn main() {
           port,
           http_config,
           sign_in,
-          http.coded_errors,
+          refusals.respond,
           router => add_routes(edit router, mail_settings),
           store: database.upkeep(),
         )

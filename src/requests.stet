@@ -126,11 +126,16 @@ fn record(caller: SignedIn<Text>, request: Request, id: Str, event: Event, note:
 
 fn conflict_for(refusal: Refusal) -> error.Error {
   match refusal {
-    :closed => error.conflict("That request has been answered or withdrawn.", code: "closed")
-    :already_acknowledged =>
-      error.conflict("That request is already acknowledged.", code: "already_acknowledged")
+    :closed => error.conflict(
+      "That request has been answered or withdrawn. Reload the page to see its history.",
+      code: "closed",
+    )
+    :already_acknowledged => error.conflict(
+      "That request is already acknowledged. Reload the page to see its history.",
+      code: "already_acknowledged",
+    )
     :extended_too_far => error.conflict(
-      "A request can have at most 100 extensions, and 2,500 working days in all.",
+      "A request can have at most 100 extensions, and 2,500 working days in all. Choose fewer days, or withdraw it and enter a new one.",
       code: "extended_too_far",
     )
   }

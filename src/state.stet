@@ -177,13 +177,13 @@ pub State is saved_state.Stored {
     tx.guard_rule(
       "there are at most 5,000 agencies",
       agencies.size() <= 5_000,
-      message: "There's no room for more than 5,000 agencies.",
+      message: "There's no room for more than 5,000 agencies. Choose one that has no requests, and edit it instead.",
     )
 
     tx.guard_rule(
       "at most 10,000 requests are pending",
       filings.all_by(it => it.pending_with).count() <= 10_000,
-      message: "There's no room for more than 10,000 pending requests.",
+      message: "There's no room for more than 10,000 pending requests. Record an answer or withdraw one, and try again.",
     )
   }
 }

@@ -69,8 +69,8 @@ try:
     with ThreadPoolExecutor(16) as pool:
         ids = list(pool.map(add_request, range(MAX_PENDING)))
         list(pool.map(add_agency, range(MAX_AGENCIES - 1)))
-    call("POST", "/api/requests", request, 409)
-    call("POST", "/api/agencies", dict(agency, name="One too many"), 409)
+    assert "withdraw one, and try again." in call("POST", "/api/requests", request, 409)
+    assert "edit it instead." in call("POST", "/api/agencies", dict(agency, name="One too many"), 409)
 
     stream = send("GET", "/api/changes")
     read_event(stream)

@@ -70,7 +70,7 @@ const steps = {
   async "an agency is added with its holidays"() {
     const agency = { name: "City Clerk", time_zone: "America/New_York", closes_at: "17:00", days_to_answer: "5" };
     assert.equal(await editor.submit("Add", { ...agency, holidays: "2026-11-26\n" }), "");
-    assert.equal(await editor.submit("Add", agency), "Another agency has that name.");
+    assert.equal(await editor.submit("Add", agency), "Another agency has that name. Choose a different one.");
     const [saved] = (await api("/agencies")).agencies;
     assert.deepEqual([saved.days_to_answer, saved.holidays], [5, ["2026-11-26"]]);
   },
