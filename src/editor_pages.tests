@@ -15,6 +15,22 @@ test "an agency's form starts with what's saved" {
   })
 }
 
+fn zones_offered(page: Str) -> List<Text> {
+  page.split_text("<option value='").list()[1..].map(option => Text(option.cut('\'').0))
+}
+
+test "a new agency isn't offered a zone like EST, but one that has it keeps it" {
+  with_server(() => {
+    chief = log_in("chief")
+    offered = zones_offered(chief.get("/agencies").body)
+    expect offered.has("America/New_York") and offered.has("UTC")
+    expect not offered.has("EST") and not offered.has("MST") and not offered.has("Etc/GMT+5")
+
+    id = new_agency(chief, TestAgency { time_zone: "EST" })
+    expect chief.get("/agencies/{id}").body.contains(`selected="">EST<`)
+  })
+}
+
 test "only editors see these pages" {
   with_server(() => {
     chief = log_in("chief")
