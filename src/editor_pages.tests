@@ -31,6 +31,23 @@ test "a new agency isn't offered a zone like EST, but one that has it keeps it" 
   })
 }
 
+test "the zones on offer are UTC, every one that's named for a region, and the agency's own" {
+  present = each("America/Chicago", "UTC", "MST", "Etc/GMT+5", "Japan")
+  regions: List<Text> = [
+    "Africa", "America", "Antarctica", "Arctic", "Asia", "Atlantic", "Australia", "Brazil",
+    "Canada", "Chile", "Europe", "Indian", "Mexico", "Pacific", "US",
+  ]
+  usual =
+    tzdata.names().filter(name => name == "UTC" or regions.any(it => name.starts_with("{it}/")))
+  with_server(() => {
+    chief = log_in("chief")
+    form = chief.get("/agencies/{new_agency(chief, TestAgency { time_zone: present })}").body
+    expect zones_offered(chief.get("/agencies").body) == usual
+    expect zones_offered(form) == Set.of(usual + [present]).keys().sorted()
+    expect form.count("selected") == 1 and form.contains(`selected="">` + "{present}<")
+  })
+}
+
 test "only editors see these pages" {
   with_server(() => {
     chief = log_in("chief")
