@@ -76,6 +76,8 @@
   whatever their role, and even if another editor invited them too. Giving one of those access back
   doesn't revive their link, so invite them again. Earlier releases didn't save who sent an
   invitation, so theirs are left as they are.
+- The agency's form offers UTC, zones whose name has a slash, except Etc/, and the agency's present
+  zone. The API accepts any zone, even one like EST that ignores summer time.
 - Every refusal that a form can show is a plain sentence that says what to do.
 - There can be 10,000 pending requests, 5,000 agencies and 1,000 holidays for each. A request can
   have 100 extensions of up to 1,000 working days, and can't be extended past 2,500 working days in

@@ -66,9 +66,16 @@ fn agency_page(visitor: IfSignedIn<Text>, id: Str) -> Response {
   })
 }
 
+// Other names, such as EST, may ignore summer time.
+fn is_offered(zone: Str) -> Bool {
+  zone == "UTC" or (zone.contains("/") and not zone.starts_with("Etc/"))
+}
+
 // The fields are blank for a new agency.
 fn agency_fields(agency: AgencyView?) -> Html {
-  zones = tzdata.names().map(name => option(name, name, agency?.time_zone == some(name)))
+  present_zone = agency?.time_zone else ""
+  zone_names = tzdata.names().filter(name => is_offered(name) or name == present_zone)
+  zones = zone_names.map(name => option(name, name, name == present_zone))
   closes_at = agency.map(it => wording.clock(it.closes_at)) else ""
   days = agency.map(it => "{it.days_to_answer}") else ""
   holidays = agency.map(it => it.holidays.map(day => "{day}").join("\n")) else ""
