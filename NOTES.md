@@ -2,32 +2,15 @@
 
 ## Open questions
 
-1. **What if correcting a calendar would give a request more days?** The spec wants deadlines to
-   skip every holiday, and also wants days left never to rise without a recorded extension. A snow
-   day that's entered late can't do both. Such an edit is refused until the editor confirms it, and
-   is then recorded as an extension on each request that gains days, with their number. A holiday
-   that's still ahead moves the deadline without changing the working days left, so it needs no
-   confirming.
-2. **Does the way of delivery change the day of receipt?** The spec gives no days in transit, so it
-   doesn't. For a letter, the reporter enters when it reached the agency.
-3. **Is every agency's weekend Saturday and Sunday?** It's taken to be, on the agency's own clock,
-   since the spec doesn't list weekends among the things that editors keep.
-4. **Does correcting a time zone move a delivery that was typed on the agency's clock?** It doesn't:
-   18:00 stays 18:00. One that was entered with an offset, or as "now", is a moment, and is read
-   again in the new zone. The first release didn't save which kind a delivery was, so those that it
-   saved all stay as they read.
-6. **Does closing at 00:00 mean the end of the day?** It's taken as the start, so nearly everything
-   counts as received on the next working day. For an agency that's open until midnight, enter 23:59.
-10. **Should a clock's correction count as an extension?** Setting the machine's clock back over a
-    midnight, or building with newer time zone rules, can give a request a day back, and nothing
-    records it. Holding the count where it was would show a request as overdue too early.
+None.
 
 ## Rules that must always hold
 
 1. A request that arrives after closing time, or on a weekend or holiday, counts as received on the
    agency's next working day.
 2. Its deadline is exactly the stated number of working days after that, plus its extensions.
-3. Its days left never go up, except through a recorded extension.
+3. Its days left never go up, except through a recorded extension, or an edit of its agency that the
+   editor confirms and its history records.
 4. It's never shown as overdue before its deadline day has ended in the agency's time zone.
 5. Its reporter is mailed two working days before the deadline, even if the server restarts. So while
    that day is ahead, a pending request always has a reminder waiting for it. The reminder goes to
@@ -40,13 +23,23 @@
 
 ## Other rules
 
+- Every agency's weekend is Saturday and Sunday, on its own clock.
+- The way of delivery adds no days in transit. For a letter, the reporter enters when it arrived.
+- Closing at 00:00 is the start of the day, and 23:59 is its end. The agency's form says so.
 - A delivery at exactly the closing time is in time. One in the future, before 1970 or with no time
   of day is refused.
 - Days left are working days, so the count stands still on weekends and holidays. It's 0 on the
   deadline day, and -1 ("overdue by 1") from the end of that day until the end of the next working day.
 - Before the day of receipt, the count includes that day, so it's one more than the stated number.
-- Setting the machine's clock back over a midnight may repeat a reminder.
+- Setting the machine's clock back over a midnight, or building with newer time zone rules, can give
+  a request a day back, and nothing records it. The first may also repeat a reminder.
 - While a request is pending, holidays and the time zone are always the agency's present ones.
+- Correcting a time zone doesn't move a delivery that was typed on the agency's clock: 18:00 stays
+  18:00. One that was entered with an offset, or as "now", is read again in the new zone, unless the
+  first release saved it.
+- An edit of an agency that raises any request's days left, as a late snow day does, is refused until
+  the editor confirms it. A holiday that's still ahead only moves the deadline, so it needs no
+  confirming.
 - A request keeps the closing time and days that its agency had when it was entered. But if an edit
   chooses `correct_pending`, each pending request that has the closing time being replaced takes the
   new one, and likewise for the days. Extensions count on top, and its reminder follows.

@@ -5,7 +5,7 @@ which ticks over at its agency's own midnight. Reporters enter requests, record 
 extensions and answers, and are mailed two working days before a deadline. Editors keep each
 agency's time zone, closing time and holidays, invite people, and export the list as CSV.
 
-SPEC.md is the brief. NOTES.md has the open questions, and what was decided where the brief is silent.
+SPEC.md is the brief. NOTES.md has the rules that must hold, and what was decided where the brief is silent.
 
 ## Running it
 

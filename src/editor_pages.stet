@@ -82,7 +82,9 @@ fn agency_fields(agency: AgencyView?) -> Html {
   """
     <label>Name <input name="name" value="{agency?.name else ""}" size="40" maxlength="200" required></label>
     <label>Time zone <select name="time_zone" required><option value=""></option>{zones}</select></label>
-    <label>Closes at <input name="closes_at" type="time" value="{closes_at}" required></label>
+    <label>Closes at <input name="closes_at" type="time" value="{closes_at}" required>
+      <small>00:00 is the start of the day, and 23:59 is its end.</small>
+    </label>
     <label>Working days to answer <input name="days_to_answer" type="number" value="{days}" min="1" max="1000" required></label>
     <label>Holidays, one on each line, such as 2027-07-05
       <textarea name="holidays" rows="8" data-lines>{holidays}</textarea>

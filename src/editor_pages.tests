@@ -12,6 +12,9 @@ test "an agency's form starts with what's saved" {
     form = chief.get("/agencies/{id}").body
     expect form.count("selected") == 1 and form.contains(`selected="">America/New_York<`)
     expect form.contains(`value="17:00"`) and form.contains("2027-05-31\n2027-07-05</textarea>")
+    for page in [form, chief.get("/agencies").body] {
+      expect page.contains("00:00 is the start of the day, and 23:59 is its end.")
+    }
   })
 }
 
