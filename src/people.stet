@@ -18,7 +18,9 @@ pub fn add_routes(edit router: http.Router<Text>) {
   })
 
   router.write("POST /api/people", invite)
-  router.write("PUT /api/people/:id", update)
+
+  // Shutting someone out looks at every invitation that they sent.
+  router.with(http.Options { cpu: 10s }, group => group.write("PUT /api/people/:id", update))
 }
 
 pub data Person { id: Text, email: Text, role: Role, has_access: Bool, is_invited: Bool }
@@ -59,13 +61,14 @@ data Access is Json { role: GivenRole, has_access: Bool }
 
 // Someone who leaves is disabled and not removed, so that the requests' histories still name them.
 fn update(editor: Staff<Text>, request: Request, id: Str, access: Access) -> Response {
+  if not access.has_access { end_surplus_invitations(editor, id) }
   database.write(request, editor, (state, tx) => {
-    had_access = not error.found(tx.members.get(id)).disabled
     if access.has_access {
       members.enable(edit tx, id, members.as_staff(editor), database)
     } else {
+      invitee_ids = unused_invitations(state, tx.members, id)
       members.disable(edit tx, id, members.as_staff(editor), database)
-      if had_access { end_invitations(state, edit tx, id) }
+      end_invitations(edit tx, invitee_ids)
     }
 
     members.set_role(edit tx, id, access.role.rank, members.as_staff(editor), database)
@@ -73,14 +76,42 @@ fn update(editor: Staff<Text>, request: Request, id: Str, access: Access) -> Res
   })
 }
 
-// An unused invitation may be to an address of the leaver's own. It ends even if it's for an
-// editor, whom the caller may not outrank.
-fn end_invitations(state: State, edit tx: Tx, leaver_id: Str) {
-  for (_, id) in state.invitations.all().under(leaver_id).keys() {
-    invitee = tx.members.get(id) else panic("accounts are never removed")
-    if invitee.invited {
+fn is_unused(people: Members, invitee_id: Str) -> Bool {
+  invitee = people.get(invitee_id) else panic("accounts are never removed")
+  invitee.invited and not invitee.disabled
+}
+
+// Those who are to be shut out along with this person, since any of them may be an address of the
+// leaver's own. There are none if the person has already left.
+fn unused_invitations(state: State, people: Members, leaver_id: Str) -> List<Text> {
+  if error.found(people.get(leaver_id)).disabled { return [] }
+  state.invitations.all()
+    .under(leaver_id)
+    .map(row => row.key().1)
+    .filter(id => is_unused(people, id))
+}
+
+// An invitation ends even if it's for an editor, whom the caller may not outrank.
+fn end_invitations(edit tx: Tx, invitee_ids: [Text]) {
+  for id in invitee_ids {
+    if is_unused(tx.members, id) {
       members.disable(edit tx, id, members.allowed_by_app(), database)
     }
+  }
+}
+
+const batch_size = 1_000
+
+// Someone may have sent more invitations than one change can end. This ends all but one batch,
+// which is left for the change that shuts them out.
+fn end_surplus_invitations(editor: Staff<Text>, leaver_id: Str) {
+  invitee_ids = unused_invitations(database.state(), database.members(), leaver_id)
+  for batch in invitee_ids[min(batch_size, invitee_ids.size)..].chunks(batch_size) {
+    database.change(editor, (_, tx) => {
+      // This fails unless the editor may shut them out.
+      members.end_sessions(edit tx, leaver_id, members.as_staff(editor), database)
+      end_invitations(edit tx, batch)
+    })
   }
 }
 
