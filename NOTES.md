@@ -9,8 +9,8 @@ None.
 1. A request that arrives after closing time, or on a weekend or holiday, counts as received on the
    agency's next working day.
 2. Its deadline is exactly the stated number of working days after that, plus its extensions.
-3. Its days left never go up, except through a recorded extension, or an edit of its agency that the
-   editor confirms and its history records.
+3. Its days left never go up, except through a recorded extension. An edit of its agency that's
+   confirmed and recorded counts as one, whatever its entry calls it.
 4. It's never shown as overdue before its deadline day has ended in the agency's time zone.
 5. Its reporter is mailed two working days before the deadline, even if the server restarts. So while
    that day is ahead, a pending request always has a reminder waiting for it. The reminder goes to
@@ -59,8 +59,8 @@ None.
 - If the reporter has no access when the reminder goes, each editor and chief who has access and has
   chosen a password gets it instead. It names the reporter, and says that they no longer have access.
   One that went before the reporter left isn't sent again.
-- While the relay is down, a reminder is tried for as long as its request is pending. It's given up for
-  anyone whose mail the relay refuses for good, and may arrive twice after a crash.
+- While the relay is down, a reminder is tried for as long as its request is pending. It's given up
+  for anyone whose mail the relay refuses for good, and may arrive twice after a crash.
 - Only the chief can demote or shut out an editor. Agencies and accounts are never removed.
 - At each start, if `CHIEF_EMAIL` names a chief, whether just added or not, every other chief becomes
   an editor. If it names nobody, or someone who isn't a chief, no role changes. So a former chief's
@@ -74,4 +74,5 @@ None.
 - Every refusal that a form can show is a plain sentence that says what to do.
 - There can be 10,000 pending requests, 5,000 agencies and 1,000 holidays for each. A request can
   have 100 extensions of up to 1,000 working days, and can't be extended past 2,500 working days in
-  all, though a correction of its days may take it there. Nothing limits closed requests, which stay in memory.
+  all, though a correction of its days may take it there. Nothing limits closed requests, which stay
+  in memory, or invitations.

@@ -77,34 +77,45 @@ its time zone rules.
 - Its deadline is a working day, exactly the stated number of working days later, plus its extensions.
 - Its countdown is the number of working days after today through the deadline. It says overdue
   exactly when today is later than the deadline, and never before the next day has begun at the agency.
-- While the agency's holidays and zone stay the same, neither a later date nor any entry but an
-  extension adds days. That a later moment never has an earlier date is only tested, for every zone
-  from 2027 through 2039.
+- While its closing time and days and the agency's holidays and zone stay the same, neither a later
+  date nor any entry but an extension adds days. That a later moment never has an earlier date is
+  only tested, for every zone from 2027 through 2039.
 
 **Proved of what's shown:**
 - Every pending request is on the board, and no closed one. The days left, overdue mark, day of
   receipt and deadline that go to the API, the pages and the CSV are the countdown's, for a time that
   the clock gave during that call. In the reply to a write and in a mail, that time is only tested.
 - A closed request has no countdown, and shows the dates, zone and agency's name that it closed with.
+- The entry for an edit of the agency has the deadlines that were recorded. If there are any, its
+  `event` is `deadline_unchanged` just when they're the same, and is an extension only if the new one
+  is later. Its place in the history, and its words on the page, are only tested.
 - The countdown's words have its number, and say "Overdue" just when it's negative. The proofs stop
   there: putting the values in JSON, CSV columns and the pages' tables is only tested.
 
 **Proved of every change** that a route or a job can save, and checked at each save too:
-- A new request takes its agency's closing time and number of days.
-- An edit of an agency that gives a pending request more days records exactly that many, and the
-  record is never changed or removed. The step that records it only refuses a gain that the editor
-  hasn't confirmed. Showing it in the request's history is only tested.
+- A new request takes its agency's closing time and number of days. They only change while it's
+  pending, in an edit of its agency. Which requests take the new ones, that the editor has to choose
+  that, and looking up the corrected ones, are only tested.
+- An edit of an agency that moves a pending request's deadline, or raises its days left, leaves one
+  record of the editor, the time, and the deadline and days left before and after. Any other edit
+  leaves none, and a record is never changed or removed. The step that records it refuses just those
+  rises that the editor hasn't confirmed.
 - If a change touches a pending request, its agency or its reminder, and the working day two before
   the deadline hasn't begun, a reminder is left waiting for the start of that day. The step that runs
-  then only removes it along with adding a job. That the job mails the right reporter about the right
-  request, that nothing else drops a reminder that's due, and that a late entry is mailed about at
-  once, are only tested.
-- A request is never removed or rewritten. It saves its dates as it closes, and then never changes.
-  That an entry has the days, the note and the author that were sent is only tested.
+  then only removes it along with adding a job. That the job is about the right request, that nothing
+  else drops a reminder that's due, and that a late entry is mailed about at once, are only tested.
+- A request is never removed, or rewritten apart from that correction. It saves its dates as it
+  closes, and then never changes. That an entry has the days, the note and the author that were sent
+  is only tested.
 - Only an editor changes an agency, and a request's agency always exists.
 
 As the server starts, it gives the first release's closed requests their dates, and puts right any
 reminder that's missing or misplaced. Finding those rows is only tested.
+
+**Proved of reminders:** the people to remind are the reporter if they have access, and otherwise the
+editors and chiefs who have access and have chosen a password. A try mails nobody who was without
+access in the accounts that it read. That each try reads them afresh, and that every one of those
+people is reached, are only tested.
 
 **Proved of access:** the API for requests, agencies and the board needs a sign-in, and the routes
 that change agencies, keep people or export are for staff. That staff means editors is only tested. A
@@ -114,10 +125,14 @@ does so, and that the editors' pages ask for an editor, are only tested.
 **Checked at every save,** but not proved: the limits of 5,000 agencies and 10,000 pending requests.
 
 **Only tested:**
-- Sending reminders, through outages and crashes, and the live stream.
+- Sending reminders, through outages and crashes, and the live stream. test/fussy_relay.py, which needs
+  `openssl`, tries a relay that refuses some addresses.
+- Shutting out a leaver's unused invitations, and replacing the chief. test/many_invitations.py has
+  been run by hand with 300,000 invitations.
+- The words of refusals, and the time zones on offer.
 - Who may use each route, and that no reply tells a stranger or a leaver of a request or an agency.
-- That valid requests are accepted. On random histories, the server's replies, board, CSV and mail are
-  compared with a plain model in six time zones, five of which change their clocks.
+- That valid requests are accepted. On random histories, the server's replies, board, histories, CSV and
+  mail are compared with a plain model in six time zones, five of which change their clocks.
 - The most agencies, holidays and pending requests that are allowed, and starting on data that earlier
   releases saved. slow/long_histories.py, which the gate doesn't run, tries 800 requests that have the
   longest history. No test has every limit at once, which would take over 4 GB of memory.
