@@ -20,6 +20,11 @@ None.
 8. No edit of an agency moves a pending request's deadline, or raises its days left, without a true
    entry in its history.
 9. Someone who is shut out can't get back in through an invitation that was still unused.
+10. A follow-up or a promise never moves a deadline, adds days left, hides that a request is overdue,
+    or changes the reminder before its deadline.
+11. No late request is forgotten: every pending request is in exactly one section of the board, and
+    always has its next chase mail waiting.
+12. Nobody is told to chase a request that's closed, isn't overdue, or whose chase day is still ahead.
 
 ## Other rules
 
@@ -32,7 +37,7 @@ None.
   deadline day, and -1 ("overdue by 1") from the end of that day until the end of the next working day.
 - Before the day of receipt, the count includes that day, so it's one more than the stated number.
 - Setting the machine's clock back over a midnight, or building with newer time zone rules, can give
-  a request a day back, and nothing records it. The first may also repeat a reminder.
+  a request a day back, and nothing records it. The first may also repeat a mail.
 - While a request is pending, holidays and the time zone are always the agency's present ones.
 - Correcting a time zone doesn't move a delivery that was typed on the agency's clock: 18:00 stays
   18:00. One that was entered with an offset, or as "now", is read again in the new zone, unless the
@@ -61,6 +66,28 @@ None.
   One that went before the reporter left isn't sent again.
 - While the relay is down, a reminder is tried for as long as its request is pending. It's given up
   for anyone whose mail the relay refuses for good, and may arrive twice after a crash.
+- A follow-up leaves the status as it was. Its promise has to be from today through 365 days ahead, on
+  the agency's clock. It stands, even once it has passed, until a later follow-up gives another,
+  earlier or later. A closed request refuses as `closed`, even if the promise is out of range too.
+- A pending request's chase day is the latest of: the first working day after its deadline; the first
+  after its standing promise; and, if its latest follow-up gave no promise, the fifth after the date
+  of that follow-up. That date is read in the agency's present zone. An edit of the agency that moves
+  only the chase day needs no confirming, and leaves no entry.
+- A closed request has no chase day. Its follow-ups and promises show only in its history.
+- The board has "To chase" (the chase day has begun at the agency), "Counting down" (not overdue) and
+  "Waiting" (the rest). The first and last go by the date of the chase day, whatever the zone. Ties,
+  and "Counting down", have the order of the API's list.
+- "Mine" goes by who entered a request, not who followed it up. It's part of the board's address, so
+  the Board link turns it off. The export always has everyone's requests.
+- A chase mail goes as the chase day begins at the agency, and as every fifth working day after it
+  begins. It goes to whoever would get a reminder, and is tried and given up as a reminder is. Several
+  missed days make one mail. It gives the last follow-up's date, author and note.
+- If entering, extending, an edit of the agency or upgrading gives a request a chase day that has
+  already begun, its first chase mail waits for the next of those fifth days.
+- A chase mail that hasn't gone yet is dropped if its request closes or its chase day moves, even to
+  another day that has begun. Nothing else that's recorded or edited drops it.
+- The fifth days are counted with the agency's present holidays and zone. So an edit can put one ahead
+  again, which gets another mail, or behind, which gets none.
 - Only the chief can demote or shut out an editor. Agencies and accounts are never removed.
 - At each start, if `CHIEF_EMAIL` names a chief, whether just added or not, every other chief becomes
   an editor. If it names nobody, or someone who isn't a chief, no role changes. So a former chief's
@@ -73,6 +100,6 @@ None.
   zone. The API accepts any zone, even one like EST that ignores summer time.
 - Every refusal that a form can show is a plain sentence that says what to do.
 - There can be 10,000 pending requests, 5,000 agencies and 1,000 holidays for each. A request can
-  have 100 extensions of up to 1,000 working days, and can't be extended past 2,500 working days in
-  all, though a correction of its days may take it there. Nothing limits closed requests, which stay
-  in memory, or invitations.
+  have 200 follow-ups, and 100 extensions of up to 1,000 working days. It can't be extended past 2,500
+  working days in all, though a correction of its days may take it there. Nothing limits closed
+  requests, which stay in memory, or invitations.
