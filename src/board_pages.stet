@@ -134,6 +134,9 @@ fn history_row(entry: EntryView, agency_zone: zone.Zone) -> Html {
       "Extended by a correction of the agency's details. {deadline_news(entry)}"
     :deadline_moved | :deadline_unchanged =>
       "The agency's details were edited. {deadline_news(entry)}"
+    :followed_up if entry.promised_on is some(date) =>
+      "Followed up. The agency promised to answer by {wording.date(date)}."
+    :followed_up => "Followed up"
     :answered => "Answered"
     :withdrawn => "Withdrawn"
   }
@@ -153,6 +156,8 @@ fn record_forms(request: RequestView) -> Html {
   if request.days_left is none { return "" }
   days: Html =
     `<label>Working days <input name="days" type="number" min="1" max="1000" required></label>`
+  promise: Html =
+    `<label>Promised by, if they gave a date <input name="promised_on" type="date"></label>`
   acknowledge: Html = if request.status is :filed {
     record_form(request.id, "acknowledge", "Record an acknowledgment")
   } else {
@@ -162,6 +167,7 @@ fn record_forms(request: RequestView) -> Html {
   Html.join([
     "<h2>What has happened?</h2>",
     acknowledge,
+    record_form(request.id, "follow-up", "Record a follow-up", promise),
     record_form(request.id, "extend", "Record an extension", days),
     record_form(request.id, "answer", "Record the answer"),
     record_form(request.id, "withdraw", "Withdraw the request"),

@@ -30,6 +30,7 @@ pub type Event =
   | extended_by_calendar
   | answered
   | withdrawn
+  | followed_up(promised_on: time.Date?)
 
 pub data Entry { at: Moment, author_id: Text, event: Event, note: Note }
 
@@ -48,6 +49,10 @@ pub data Recount {
 
 fn Event.added_days(self) -> Size {
   if self is :extended(days) { days } else { 0 }
+}
+
+pub fn Event.promise(self) -> time.Date? {
+  if self is :followed_up(promised_on) { promised_on } else { none }
 }
 
 // A delivery is kept as it was entered, so that correcting the agency's time zone can't falsify it.
@@ -86,7 +91,7 @@ pub data Filing {
   delivery: Delivery,
   closes_at: time.TimeOfDay,
   days_to_answer: WorkingDays,
-  history: Frozen<List<Entry>> = Frozen.of([]),  // It may take 400 KB, so copies share it.
+  history: Frozen<List<Entry>> = Frozen.of([]),  // It may take 1.2 MB, so copies share it.
   final_timeline: Timeline? = none,
 } where @final_timeline is none or not is_open(@history)
 
@@ -163,6 +168,8 @@ pub fn Filing.is_pending(self) -> Bool {
 
 fn Filing.extension_count(self) -> Int { @history.count(entry => entry.event is :extended(_)) }
 
+fn Filing.follow_up_count(self) -> Int { @history.count(entry => entry.event is :followed_up(_)) }
+
 // The working days from receipt to the deadline.
 pub fn Filing.days_allowed(self) -> Int {
   claim result
@@ -172,8 +179,9 @@ pub fn Filing.days_allowed(self) -> Int {
   @days_to_answer + @history.sum(entry => entry.event.added_days())
 }
 
-pub type Refusal = closed | already_acknowledged | extended_too_far
+pub type Refusal = closed | already_acknowledged | extended_too_far | too_many_follow_ups
 
+const max_follow_ups = 200
 const max_extensions = 100
 const max_days_allowed = 2_500  // about ten years
 
@@ -184,8 +192,10 @@ fn Filing.refusal(self, event: Event) -> Refusal? {
     :extended(days)
       if @extension_count() >= max_extensions or @days_allowed() + days > max_days_allowed =>
         :extended_too_far
+    :followed_up(_) if @follow_up_count() >= max_follow_ups => :too_many_follow_ups
     :acknowledged
       | :extended(_)
+      | :followed_up(_)
       | :gained_by_calendar(_)
       | :extended_by_calendar
       | :answered
@@ -276,6 +286,16 @@ pub proof fn only_extensions_add_days(
     later.today,
     before.countdown(earlier).deadline,
   )
+}
+
+// Whatever a follow-up promises, the request stays pending, and has the same countdown on any day.
+// So it's overdue just when it would have been, and its reminder has the same time.
+pub proof fn follow_ups_move_nothing(before: Filing, after: Filing, entry: Entry, day: AgencyDay) {
+  require entry.event is :followed_up(_)
+  require after == Filing { ..before, history: after.history }
+  require after.history.value == before.history.value + [entry]
+  claim after.status() == before.status() and after.is_pending() == before.is_pending()
+  claim after.countdown(day) == before.countdown(day)
 }
 
 // Whether an edit of a request's agency, which took its countdown from `was` to `is_now`, has left

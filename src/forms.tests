@@ -1,9 +1,9 @@
 // A form shows a refusal's `message`. These tests cause each refusal that a form can meet.
 import server/scenarios { Reply, anonymous }
 import ./newsroom {
-  TestAgency, add_agency, ask_for_link, edit_agency, enter, hire, invitation_code, invite, log_in,
-  new_agency, new_request, no_access, person_path, set_access, set_password, try_log_in,
-  with_server,
+  TestAgency, add_agency, ask_for_link, edit_agency, enter, call_agency, hire, invitation_code,
+  invite, log_in, new_agency, new_request, no_access, person_path, set_access, set_password,
+  try_log_in, with_server,
 }
 
 with scenarios
@@ -99,6 +99,10 @@ test "each refusal of a request's forms says what to do" {
     expect_refusal(chief.post(extend, `{"days":1000}`), 409, "extended_too_far", "2,500")
     _ = chief.post(acknowledge, `{}`)
     expect_refusal(chief.post(acknowledge, `{}`), 409, "already_acknowledged", "acknowledged")
+    expect_refusal(call_agency(chief, path, "2027-02-28"), 400, "bad_request", "365 days")
+    expect_refusal(call_agency(chief, path, "2027-02-30"), 400, "bad_request", "promised date")
+    for _ in 0..200 { _ = call_agency(chief, path) }
+    expect_refusal(call_agency(chief, path), 409, "too_many_follow_ups", "200")
     _ = chief.post("{path}/answer", `{}`)
     expect_refusal(chief.post(extend, `{"days":1}`), 409, "closed", "answered")
 

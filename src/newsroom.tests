@@ -160,3 +160,26 @@ pub fn deadline_and_days(client: TestClient, path: Str) -> (Text, Int) {
   shown = client.get(path)
   (shown.text_at("request.deadline"), shown.int_at("request.days_left"))
 }
+
+// An empty `promised_on` means no promise.
+pub fn call_agency(client: TestClient, path: Str, promised_on: Str = "", note: Str = "") -> Reply {
+  body = json.object().put("note", note)
+  whole = if promised_on.is_empty() { body } else { body.put("promised_on", promised_on) }
+  client.post("{path}/follow-up", whole.finish())
+}
+
+pub const clerk_in_january = TestAgency { holidays: ["2027-01-18"] }
+
+// A is due on 2027-01-12, and B was due on 2026-12-14.
+pub data Desk { chief: TestClient, ann: TestClient, bob: TestClient, clerk: Text, a: Text, b: Text }
+
+// Runs a scene from noon on 7 January, when Ann has just entered request A, and Bob request B.
+pub fn with_desk(agency: TestAgency = clerk_in_january, scene: fn(Desk)) {
+  with_server(() => {
+    set_clock(noon_on_7_january)
+    chief = log_in("chief")
+    (ann, bob, clerk) = (hire(chief, "ann"), hire(chief, "bob"), new_agency(chief, agency))
+    a = new_request(ann, clerk, "2027-01-05T10:00")
+    scene(Desk { chief, ann, bob, clerk, a, b: new_request(bob, clerk, "2026-12-07T10:00") })
+  })
+}

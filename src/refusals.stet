@@ -81,6 +81,7 @@ fn field_title(field: Str) -> Text {
     "days" | "days_to_answer" => "The number of working days"
     "delivered_at" => "The time of delivery"
     "holidays" => "The list of holidays"
+    "promised_on" => "The promised date"
     "subject" => "The description of the records"
     "time_zone" => "The time zone"
     "email" | "method" | "name" | "note" | "password" | "role" => "The {field}"

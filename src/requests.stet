@@ -1,10 +1,11 @@
 // The routes by which reporters enter requests, and record what happens to them.
 import error
 import json { Json }
+import time
 import zone
 import server/http { Created, Reply, Request, Response, SignedIn }
 import server/verbs { Verbs }
-import ./agency { WorkingDays }
+import ./agency { AgencyDay, WorkingDays }
 import ./filing { Delivery, Entry, Event, Filing, Method, Note, Refusal, Subject }
 import ./reminders
 import ./state { database }
@@ -17,6 +18,7 @@ pub fn add_routes(edit router: http.Router<Text>) {
   router.read("GET /api/requests/:id", show)
   router.write("POST /api/requests/:id/acknowledge", acknowledge)
   router.write("POST /api/requests/:id/extend", extend)
+  router.write("POST /api/requests/:id/follow-up", follow_up)
   router.write("POST /api/requests/:id/answer", answer)
   router.write("POST /api/requests/:id/withdraw", withdraw)
 }
@@ -87,6 +89,7 @@ fn show(_: SignedIn<Text>, id: Str) -> RequestDetails {
 
 data Remark is Json { note: Note = "" }
 data Extension is Json { days: WorkingDays, note: Note = "" }
+data FollowUp is Json { promised_on: time.Date?, note: Note = "" }
 
 fn acknowledge(caller: SignedIn<Text>, request: Request, id: Str, remark: Remark) -> Response {
   record(caller, request, id, :acknowledged, remark.note)
@@ -94,6 +97,10 @@ fn acknowledge(caller: SignedIn<Text>, request: Request, id: Str, remark: Remark
 
 fn extend(caller: SignedIn<Text>, request: Request, id: Str, extension: Extension) -> Response {
   record(caller, request, id, :extended(extension.days), extension.note)
+}
+
+fn follow_up(caller: SignedIn<Text>, request: Request, id: Str, sent: FollowUp) -> Response {
+  record(caller, request, id, :followed_up(sent.promised_on), sent.note)
 }
 
 fn answer(caller: SignedIn<Text>, request: Request, id: Str, remark: Remark) -> Response {
@@ -112,6 +119,7 @@ fn record(caller: SignedIn<Text>, request: Request, id: Str, event: Event, note:
     }
 
     day = state.agency(filing.agency_id).at(tx.now)
+    if event is :followed_up(some(promised_on)) { check_promise(promised_on, day) }
     if not filing.is_pending() {
       filing.keep_timeline(day)
       state.reminders.remove(id)
@@ -122,6 +130,19 @@ fn record(caller: SignedIn<Text>, request: Request, id: Str, event: Event, note:
     state.filings.put(id, filing)
     http.json_of(200, views.details(state, tx.members, tx.now, id))
   })
+}
+
+const max_days_promised = 365
+
+fn check_promise(promised_on: time.Date, agency: AgencyDay) {
+  claim succeeds == (agency.today <= promised_on.day_number() <= agency.today + 365)
+
+  if not (0 <= promised_on.day_number() - agency.today <= max_days_promised) {
+    fail error.with_field(
+      error.bad_request("must be from today through 365 days ahead, on the agency's clock"),
+      "promised_on",
+    )
+  }
 }
 
 fn conflict_for(refusal: Refusal) -> error.Error {
@@ -137,6 +158,10 @@ fn conflict_for(refusal: Refusal) -> error.Error {
     :extended_too_far => error.conflict(
       "A request can have at most 100 extensions, and 2,500 working days in all. Choose fewer days, or withdraw it and enter a new one.",
       code: "extended_too_far",
+    )
+    :too_many_follow_ups => error.conflict(
+      "A request can have at most 200 follow-ups. To record more, withdraw it and enter it again with its real delivery time.",
+      code: "too_many_follow_ups",
     )
   }
 }

@@ -1,7 +1,10 @@
 import tasks
 import time
 import server/scenarios { TestClient, anonymous }
-import ./newsroom { TestAgency, enter, log_in, new_agency, new_request, set_clock, with_server }
+import ./newsroom {
+  Desk, clerk_in_january, deadline_and_days, call_agency, page_of, with_desk, TestAgency, enter,
+  log_in, new_agency, new_request, set_clock, with_server,
+}
 
 with scenarios
 
@@ -172,4 +175,61 @@ test "a delivery means the same in every form that ISO 8601 allows, and needs a 
   expect read_delivery(typed + offset.replace(":", colon), new_york)
     == some((Delivery.at_moment(clock - ahead), clock - ahead))
   expect read_delivery(date, new_york) is none and read_delivery(date + offset, new_york) is none
+}
+
+test "anyone can follow up a pending request, which keeps its status and its countdown" {
+  with_desk(scene: desk => {
+    Desk { ann, bob, a, b, .. } = desk
+    called = call_agency(ann, b, note: "Left a <message>")
+    expect called.text_at("request.status") == "filed"
+    expect called.json_at("request.is_overdue") == "true"
+    expect deadline_and_days(ann, b) == ("2026-12-14", -18)
+    expect ["event", "by", "note"].map(field => called.text_at("history.0.{field}"))
+      == ["followed_up", "ann@example.com", "Left a <message>"]
+    expect not called.contains("promised_on")
+    expect page_of(bob, b).contains("Followed up<small>Left a &lt;message&gt;")
+
+    expect call_agency(bob, a, "2027-01-29").text_at("history.0.promised_on") == "2027-01-29"
+    expect deadline_and_days(ann, a) == ("2027-01-12", 3)
+    expect page_of(ann, a).contains("The agency promised to answer by Fri 29 Jan 2027.")
+    expect ann.post("{a}/follow-up", `{}`).int_at("history.size") == 2
+    expect call_agency(anonymous(), a).status() == 401
+
+    _ = ann.post("{b}/{each("answer", "withdraw")}", `{}`)
+    for promised_on in ["", "2027-01-08", "2020-01-01"] {
+      refused = call_agency(ann, b, promised_on)
+      expect refused.status() == 409 and refused.text_at("error") == "closed"
+    }
+  })
+}
+
+test "a promise is from today through 365 days ahead, on the agency's clock" {
+  // It's already Friday in Guam.
+  (time_zone, accepted, refused) = each(
+    ("America/New_York", ["2027-01-07", "2028-01-07"], ["2027-01-06", "2028-01-08", "2027-02-30"]),
+    ("Pacific/Guam", ["2027-01-08", "2028-01-08"], ["2027-01-07", "2028-01-09", "9999-12-31"]),
+  )
+
+  with_desk(TestAgency { ..clerk_in_january, time_zone }, desk => {
+    for date in refused {
+      reply = call_agency(desk.ann, desk.b, date)
+      expect reply.status() == 400 and reply.text_at("field") == "promised_on"
+    }
+
+    expect desk.ann.get(desk.b).int_at("history.size") == 0
+    for date in accepted { expect call_agency(desk.ann, desk.b, date).status() == 200 }
+  })
+}
+
+test "of two people who record the 200th follow-up at once, only one does" {
+  with_desk(scene: desk => {
+    for _ in 0..199 { expect call_agency(desk.ann, desk.b).status() == 200 }
+    people = [desk.ann, desk.bob]
+    replies = tasks.map_index(2, i => call_agency(people[i], desk.b))
+    expect replies.map(reply => reply.status()).sorted() == [200, 409]
+    expect replies.any(reply => reply.contains(`"error":"too_many_follow_ups"`))
+    expect desk.ann.post("{desk.b}/extend", `{"days":1}`).status() == 200
+    expect desk.ann.post("{desk.b}/answer", `{}`).int_at("history.size") == 202
+    expect call_agency(desk.ann, desk.b).text_at("error") == "closed"
+  })
 }

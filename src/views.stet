@@ -14,6 +14,7 @@ pub type EventName =
   | extended_by_calendar
   | deadline_moved
   | deadline_unchanged
+  | followed_up
   | answered
   | withdrawn
 
@@ -23,6 +24,7 @@ pub data EntryView {
   event: EventName,
   days: Int? = none,                 // of an extension
   deadline: DeadlineChange? = none,  // for an edit of the agency
+  promised_on: time.Date? = none,    // of a follow-up
   note: Text,
 }
 
@@ -111,12 +113,14 @@ fn entry_view(entry: Entry, people: Members) -> EntryView {
     :acknowledged => :acknowledged
     :extended(_) => :extended
     :gained_by_calendar(_) | :extended_by_calendar => :extended_by_calendar
+    :followed_up(_) => :followed_up
     :answered => :answered
     :withdrawn => :withdrawn
   }
 
   days: Int? = if entry.event is :extended(added) { added } else { none }
-  EntryView { at: entry.at, by: email_of(people, entry.author_id), event, days, note: entry.note }
+  by = email_of(people, entry.author_id)
+  EntryView { at: entry.at, by, event, days, promised_on: entry.event.promise(), note: entry.note }
 }
 
 fn recount_view(recount: Recount, people: Members) -> EntryView {
