@@ -36,7 +36,7 @@ fn export_sheet(_: Staff<Text>, request: Request) -> Response {
     var sheet = csv.Writer.for_people(',', [:words, :words])
     sheet.write_row([
       "Agency", "Request", "Reporter", "Delivered by", "Delivered at", "Time zone", "Received on",
-      "Status", "Deadline", "Working days left",
+      "Status", "Deadline", "Working days left", "Last followed up", "Promised by", "Chase on",
     ])
 
     for row in views.pending(state, people, now) {
@@ -51,12 +51,17 @@ fn export_sheet(_: Staff<Text>, request: Request) -> Response {
         row.status.name,
         "{row.deadline}",
         "{row.pending_days_left()}",
+        date_cell(row.last_followed_up_on),
+        date_cell(row.promised_on),
+        "{row.pending_chase_on()}",
       ])
     }
 
     sheets.download("pending-requests.csv", sheet)
   })
 }
+
+fn date_cell(date: time.Date?) -> Text { date.map(it => "{it}") else "" }
 
 // The countdowns are worked out from the clock at each read, so nothing is saved at midnight. The
 // stream notices it because an agency's date has changed.

@@ -42,6 +42,9 @@ test "only an editor exports the list, and no cell can run as a formula" {
       "filed",
       "2027-02-26",
       "-1",
+      "",
+      "",
+      "2027-03-01",
     ]
   })
 }

@@ -107,6 +107,8 @@ fn facts(details: RequestDetails) -> Html {
 
   delivered_at = wording.clock(request.delivered_at.time)
   agency_zone = zone_named(request.time_zone)
+  chase_rows: List<Html> =
+    chase_facts(request).map(((title, date)) => "<tr><th>{title}</th><td>{date}</td></tr>")
   entries = history.map(entry => history_row(entry, agency_zone))
   """
     <table>
@@ -117,10 +119,23 @@ fn facts(details: RequestDetails) -> Html {
       <tr><th>Delivered</th><td>{wording.date(request.delivered_at.date)} at {delivered_at}, by {request.method.title}</td></tr>
       <tr><th>Counts as received</th><td>{wording.date(request.received_on)}</td></tr>
       <tr><th>Deadline</th><td>{wording.date(request.deadline)}</td></tr>
+      {chase_rows}
     </table>
     <h2>History</h2>
     <table>{entries}</table>
     """
+}
+
+// Each one's title and value. A closed request has none.
+fn chase_facts(request: RequestView) -> List<(Text, Text)> {
+  chase_on = request.chase_on else return []
+  followed_up = request.last_followed_up_on.map(date => wording.date(date)) else "never"
+  var found: List<(Text, Text)> = [
+    ("Chase on", wording.date(chase_on)),
+    ("Last followed up", followed_up),
+  ]
+  if request.promised_on is some(date) { found.push(("Promised by", wording.date(date))) }
+  found
 }
 
 fn history_row(entry: EntryView, agency_zone: zone.Zone) -> Html {

@@ -6,7 +6,7 @@ import zone
 import server/members { Members }
 import ./agency { Agency, AgencyDay, zone_named }
 import ./state { State }
-import ./filing { DeadlineChange, Entry, Filing, Recount, Method, Status }
+import ./filing { Chasing, DeadlineChange, Entry, Filing, Recount, Method, Status }
 
 pub type EventName =
   | acknowledged
@@ -28,7 +28,7 @@ pub data EntryView {
   note: Text,
 }
 
-// A request that's no longer pending has no `days_left`, and isn't overdue.
+// A request that's no longer pending has no `days_left`, isn't overdue, and has nothing to chase.
 pub data RequestView {
   id: Text,
   agency_id: Text,
@@ -43,12 +43,20 @@ pub data RequestView {
   status: Status,
   days_left: Int?,
   is_overdue: Bool,
+  chase_on: time.Date?,
+  needs_chasing: Bool,
+  last_followed_up_on: time.Date?,
+  promised_on: time.Date?,
 }
 
 pub RequestView is Json
 
 pub fn RequestView.pending_days_left(self) -> Int {
   @days_left else panic("only a pending request is on the board")
+}
+
+pub fn RequestView.pending_chase_on(self) -> time.Date {
+  @chase_on else panic("only a pending request is on the board")
 }
 
 pub data RequestDetails { request: RequestView, history: List<EntryView> }
@@ -58,18 +66,25 @@ fn email_of(people: Members, id: Str) -> Text {
   people.get(id)?.name else panic("accounts are never removed")
 }
 
-// Whether the view has the countdown that this request has on this day, or its final dates.
+// Whether the view has the countdown and chase day that this request has today, or its final dates.
 spec fn RequestView.shows(self, filing: Filing, day: AgencyDay) -> Bool {
   opaque
   if filing.is_pending() {
     countdown = filing.countdown(day)
+    chasing = filing.chasing(day, countdown.deadline)
     return @days_left == some(countdown.days_left)
       and @is_overdue == (day.today > countdown.deadline)
       and @received_on.day_number() == countdown.received
       and @deadline.day_number() == countdown.deadline
       and @delivered_at == filing.delivery.local_time(day.zone)
       and @time_zone == day.time_zone
+      and @chase_on is some(date)
+      and date.day_number() == chasing.day
+      and @needs_chasing == (day.today >= chasing.day)
+      and (@last_followed_up_on, @promised_on) == (chasing.last_followed_up_on, chasing.promised_on)
   }
+
+  if @chase_on is not none or @needs_chasing { return false }
 
   kept = filing.final_timeline else return @days_left is none and not @is_overdue
   @days_left is none
@@ -91,6 +106,12 @@ fn request(id: Str, filing: Filing, day: AgencyDay, people: Members) -> RequestV
 
   countdown = filing.countdown(day)
   timeline = filing.final_timeline else filing.timeline(day, countdown)
+  chasing: Chasing? = if filing.is_pending() {
+    filing.chasing(day, countdown.deadline)
+  } else {
+    none
+  }
+
   RequestView {
     id,
     agency_id: filing.agency_id,
@@ -105,6 +126,10 @@ fn request(id: Str, filing: Filing, day: AgencyDay, people: Members) -> RequestV
     status: filing.status(),
     days_left: if filing.is_pending() { countdown.days_left } else { none },
     is_overdue: filing.is_pending() and countdown.is_overdue(),
+    chase_on: chasing.map(it => time.Date.from_day_number(it.day)),
+    needs_chasing: chasing is some(it) and day.today >= it.day,
+    last_followed_up_on: chasing?.last_followed_up_on,
+    promised_on: chasing?.promised_on,
   }
 }
 
@@ -235,4 +260,16 @@ pub proof fn never_overdue_early(
   claim if view.is_overdue or (view.days_left else 0) < 0 {
     now >= zone_named(agency.time_zone).start_of_day(next_day)
   }
+}
+
+// Nobody is told to chase a request that's closed or isn't overdue, or before its chase day has
+// begun at the agency.
+pub proof fn never_chased_early(filing: Filing, agency: Agency, now: Moment, people: Members) {
+  spec view = request("", filing, agency.at(now), people)
+
+  require view.needs_chasing
+
+  claim filing.is_pending() and view.is_overdue and (view.days_left else 0) < 0
+  claim view.chase_on is some(date)
+    and (not (0 < date.year < 9999) or now >= zone_named(agency.time_zone).start_of_day(date))
 }
