@@ -6,6 +6,7 @@ import server/verbs { Verbs }
 import ./agency { notice_days, zone_named }
 import ./filing { Method }
 import ./layout { Page, option }
+import ./sections { Section }
 import ./state { State, database }
 import ./views { EntryView, RequestDetails, RequestView }
 import ./wording
@@ -18,17 +19,33 @@ pub fn add_routes(edit router: http.Router<Text>) {
 fn board_page(visitor: IfSignedIn<Text>, request: Request) -> Response {
   (now, people) = (Clock.now(), database.members())
   layout.show(visitor, :reporter, () => database.read(request, state => {
-    board = layout.live(pending_table(views.pending(state, people, now)))
+    board = layout.live(sections_of(views.pending(state, people, now)))
     Page { title: "Pending requests", content: "{entry_form(state)}{board}" }
   }))
 }
 
-fn pending_table(requests: [RequestView]) -> Html {
-  if requests.is_empty() { return "<p>No requests are pending.</p>" }
+fn sections_of(pending: [RequestView]) -> Html {
+  var links = List<Html>(), tables = List<Html>()
+  for section in Section.all {
+    rows = section.rows(pending)
+    heading = "{section.title} ({rows.size.with_commas()})"
+    links.push("<li><a href='#{section.name}'>{heading}</a></li>")
+    tables.push(
+      "<section id='{section.name}'><h2>{heading}</h2>{pending_table(section, rows)}</section>"
+    )
+  }
+
+  notice: Html = if pending.is_empty() { "<p>No requests are pending.</p>" } else { "" }
+  "<ul class='links'>{links}</ul>{notice}{tables}"
+}
+
+fn pending_table(section: Section, requests: [RequestView]) -> Html {
+  if requests.is_empty() { return "<p>None.</p>" }
+  chasing: Html = if section is :counting_down { "" } else { "<th>Chasing</th>" }
   rows = requests.map(request => pending_row(request))
   """
     <table>
-      <thead><tr><th>Countdown</th><th>Deadline</th><th>Request</th><th>Agency</th><th>Reporter</th></tr></thead>
+      <thead><tr><th>Countdown</th><th>Deadline</th>{chasing}<th>Request</th><th>Agency</th><th>Reporter</th></tr></thead>
       <tbody>{rows}</tbody>
     </table>
     """
@@ -40,12 +57,18 @@ fn pending_row(request: RequestView) -> Html {
   """
     <tr>
       {countdown_cell(request.pending_days_left())}
-      <td>{wording.date(request.deadline)}</td>
+      <td>{wording.date(request.deadline)}</td>{chasing_cell(request)}
       <td><a href="/requests/{request.id}">{request.subject}</a><small>{request.status.name}</small></td>
       <td>{request.agency}<small>{request.time_zone}</small></td>
       <td>{request.reporter}</td>
     </tr>
     """
+}
+
+fn chasing_cell(request: RequestView) -> Html {
+  if not request.is_overdue { return "" }
+  lines: List<Html> = chase_facts(request).map(((title, date)) => "<div>{title}: {date}</div>")
+  "<td class='chasing'>{lines}</td>"
 }
 
 fn countdown_cell(days_left: Int) -> Html {

@@ -1,5 +1,8 @@
 import server/scenarios { anonymous }
-import ./newsroom { TestAgency, enter, log_in, new_agency, new_request, set_clock, with_server }
+import ./newsroom {
+  Desk, call_agency, board_of, with_desk, TestAgency, enter, log_in, new_agency, new_request,
+  set_clock, with_server,
+}
 
 with scenarios
 
@@ -54,5 +57,74 @@ test "a request's page shows its history, and offers what can still be recorded"
     _ = chief.post("{api}/answer", `{}`)
     expect chief.get(path).contains("Answered") and not chief.get(path).contains("{api}/extend")
     expect anonymous().get(path).status() == 401
+  })
+}
+
+test "a row changes section as it's followed up or extended, and at the agency's midnight" {
+  with_desk(scene: desk => {
+    Desk { ann, a, b, .. } = desk
+    expect board_of(ann) == [[b], [a], []]
+    _ = call_agency(ann, b)
+    expect board_of(ann) == [[], [a], [b]]
+
+    live = ann.stream("/api/changes")
+    expect live.read_for(2s).size == 1
+    set_clock("2027-01-13T05:00:00Z", early_by: 10s)
+    _ = live.read_for(3s)  // Days have passed.
+    expect live.read_for(5s).size == 0 and board_of(ann) == [[], [a], [b]]
+    expect live.read_for(4s).size == 1 and board_of(ann) == [[a], [], [b]]
+
+    _ = call_agency(desk.bob, a, "2027-01-29")
+    expect live.read_for(2s).size == 1 and board_of(ann) == [[], [], [b, a]]
+    _ = ann.post("{b}/extend", `{"days":25}`)
+    expect board_of(ann) == [[], [b], [a]]
+    _ = ann.post("{b}/answer", `{}`)
+    expect board_of(ann) == [[], [], [a]]
+  })
+}
+
+test "overdue rows go by their chase day, while ties and the API's list keep the most urgent first" {
+  with_desk(scene: desk => {
+    Desk { ann, clerk, a, b, .. } = desk
+    (oldest, newer) =
+      (new_request(ann, clerk, "2026-11-02T10:00"), new_request(ann, clerk, "2026-12-21T10:00"))
+    (last, urgent) = (new_request(ann, clerk), new_request(ann, clerk, "2027-01-04T10:00"))
+    for (path, promised_on) in [
+      (oldest, "2027-01-08"),
+      (newer, "2027-01-07"),
+      (b, "2027-01-09"),
+      (urgent, "2027-06-01"),
+    ] {
+      _ = call_agency(ann, path, promised_on)
+    }
+
+    expect board_of(ann) == [[], [urgent, a, last], [newer, oldest, b]]
+    set_clock("2027-01-11T12:00:00Z")
+    expect board_of(ann) == [[newer, oldest, b], [urgent, a, last], []]
+    list = ann.get("/api/requests")
+    expect List.filled_by(6, i => "/api/requests/{list.text_at("requests.{i}.id")}")
+      == [oldest, b, newer, urgent, a, last]
+  })
+}
+
+test "an overdue row keeps its count, and shows its chase day, last follow-up and promise" {
+  with_desk(scene: desk => {
+    Desk { ann, a, b, .. } = desk
+    expect ann.get("/")
+      .contains("<div>Chase on: Tue 15 Dec 2026</div><div>Last followed up: never</div></td>")
+
+    for path in [a, b] { _ = call_agency(ann, path, "2027-01-15") }
+    page = ann.get("/").body
+    (above, waiting) = page.cut_text("<h2>Waiting")
+    expect not above.contains("Chase on")
+    for words in [
+      "Overdue by 18 working days",
+      "<td>Mon 14 Dec 2026",
+      "Chase on: Tue 19 Jan 2027",
+      "Last followed up: Thu 7 Jan 2027",
+      "Promised by: Fri 15 Jan 2027",
+    ] {
+      expect (waiting else "").contains(words)
+    }
   })
 }

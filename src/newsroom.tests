@@ -183,3 +183,22 @@ pub fn with_desk(agency: TestAgency = clerk_in_january, scene: fn(Desk)) {
     scene(Desk { chief, ann, bob, clerk, a, b: new_request(bob, clerk, "2026-12-07T10:00") })
   })
 }
+
+// The API path of each row in each of the board's sections. It checks their titles, counts and
+// links.
+pub fn board_of(client: TestClient, address: Str = "/") -> List<List<Text>> {
+  parts = client.get(address).body.split_text("<section id='").list()
+  expect parts.size == 4
+
+  var board = List<List<Text>>()
+  for i, title in ["To chase", "Counting down", "Waiting"] {
+    (id, section) = (parts[i + 1].cut('\'').0, parts[i + 1])
+    links = section.split_text(`<a href="`).list()
+    heading = "{title} ({links.size - 1})"
+    expect section.contains("<h2>{heading}</h2>")
+      and parts[0].contains("<a href='#{id}'>{heading}</a>")
+    board.push(links[1..].map(link => "/api{link.cut('"').0}"))
+  }
+
+  board
+}

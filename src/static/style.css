@@ -14,6 +14,8 @@ td { overflow-wrap: break-word; }
 .countdown { font-weight: 600; white-space: nowrap; }
 .soon { background: #fff3d1; }
 .overdue { background: #fde0dc; color: #8f1a0c; }
+.chasing { font-size: .9rem; white-space: nowrap; }
+.links { display: flex; flex-wrap: wrap; gap: .5rem 1.5rem; padding: 0; list-style: none; font-weight: 600; }
 #offline { padding: .5rem 1rem; background: #fff3d1; }
 
 form { display: flex; flex-wrap: wrap; gap: .75rem; align-items: end; margin: 1rem 0; }
