@@ -23,10 +23,18 @@ pub fn add_routes(edit router: http.Router<Text>) {
 
 data RequestList is Json { requests: List<RequestView> }
 
-fn list(_: SignedIn<Text>, request: Request) -> Response {
-  (now, people) = (Clock.now(), database.members())
+pub data Filter { mine: Bool = false }
+pub Filter is http.Query
+
+// The reporter whose requests this viewer wants, or none for everyone's.
+pub fn Filter.reporter_id(self, viewer_id: Str) -> Text? {
+  if @mine { viewer_id } else { none }
+}
+
+fn list(caller: SignedIn<Text>, request: Request, filter: Filter) -> Response {
+  (now, people, reporter_id) = (Clock.now(), database.members(), filter.reporter_id(caller.id))
   database.read(request, state => {
-    http.json_of(200, RequestList { requests: views.pending(state, people, now) })
+    http.json_of(200, RequestList { requests: views.pending(state, people, now, reporter_id) })
   })
 }
 

@@ -4,6 +4,7 @@ import zone
 import server/http { IfSignedIn, Request, Response }
 import server/verbs { Verbs }
 import ./agency { notice_days, zone_named }
+import ./board { Filter }
 import ./filing { Method }
 import ./layout { Page, option }
 import ./sections { Section }
@@ -16,15 +17,30 @@ pub fn add_routes(edit router: http.Router<Text>) {
   router.read("GET /requests/:id", request_page)
 }
 
-fn board_page(visitor: IfSignedIn<Text>, request: Request) -> Response {
+fn board_page(visitor: IfSignedIn<Text>, request: Request, filter: Filter) -> Response {
   (now, people) = (Clock.now(), database.members())
+  reporter_id: Text? = if visitor.caller is some(caller) {
+    filter.reporter_id(caller.id)
+  } else {
+    none
+  }
+
   layout.show(visitor, :reporter, () => database.read(request, state => {
-    board = layout.live(sections_of(views.pending(state, people, now)))
-    Page { title: "Pending requests", content: "{entry_form(state)}{board}" }
+    board = layout.live(sections_of(views.pending(state, people, now, reporter_id), filter))
+    Page { title: "Pending requests", content: "{entry_form(state)}{mine_switch(filter)}{board}" }
   }))
 }
 
-fn sections_of(pending: [RequestView]) -> Html {
+// The choice is in the address, which is what a live refresh loads again.
+fn mine_switch(filter: Filter) -> Html {
+  if filter.mine {
+    return `<p class="switch"><a href="/">Everyone's</a><a href="/?mine=true" aria-current="true">Mine</a></p>`
+  }
+
+  `<p class="switch"><a href="/" aria-current="true">Everyone's</a><a href="/?mine=true">Mine</a></p>`
+}
+
+fn sections_of(pending: [RequestView], filter: Filter) -> Html {
   var links = List<Html>(), tables = List<Html>()
   for section in Section.all {
     rows = section.rows(pending)
@@ -35,7 +51,8 @@ fn sections_of(pending: [RequestView]) -> Html {
     )
   }
 
-  notice: Html = if pending.is_empty() { "<p>No requests are pending.</p>" } else { "" }
+  whose = if filter.mine { "None of your" } else { "No" }
+  notice: Html = if pending.is_empty() { "<p>{whose} requests are pending.</p>" } else { "" }
   "<ul class='links'>{links}</ul>{notice}{tables}"
 }
 

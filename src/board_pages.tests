@@ -128,3 +128,23 @@ test "an overdue row keeps its count, and shows its chase day, last follow-up an
     }
   })
 }
+
+test "Mine shows only the requests that the viewer entered, whoever follows them up" {
+  with_desk(scene: desk => {
+    Desk { chief, ann, bob, a, b, .. } = desk
+    _ = call_agency(ann, b)
+    expect board_of(ann, "/?mine=true") == [[], [a], []]
+    expect board_of(bob, "/?mine=true") == [[], [], [b]]
+    expect board_of(ann, "/?mine=false") == [[], [a], [b]]
+    expect ann.get("/?mine=true").body.contains(`aria-current="true">Mine<`)
+    expect ann.get("/").body.contains(`<a href="/?mine=true">Mine<`)
+    expect chief.get("/?mine=true").contains("None of your requests are pending")
+    expect anonymous().get("/?mine=true").status() == 401
+
+    mine = ann.get("/api/requests?mine=true")
+    expect mine.int_at("requests.size") == 1
+      and mine.json_at("requests.0") == ann.get(a).json_at("request")
+    expect chief.get("/api/requests?mine=true").int_at("requests.size") == 0
+    expect ann.get("/api/requests?mine=false").int_at("requests.size") == 2
+  })
+}

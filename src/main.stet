@@ -25,7 +25,7 @@ import ./state { Role, database, store_options }
 import ./views
 
 // The board is drawn for a time that the clock gave during the same request.
-claim before views.pending(_, _, now) inside http.run_route { Clock.now returned now }
+claim before views.pending(_, _, now, _) inside http.run_route { Clock.now returned now }
 
 fn add_routes(edit router: http.Router<Text>, mail_settings: Mailing) {
   accounts.add_routes(edit router, mail_settings)

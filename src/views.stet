@@ -197,14 +197,29 @@ pub fn details(state: State, people: Members, now: Moment, id: Str) -> RequestDe
   }
 }
 
-// The pending requests, with the most urgent first.
-pub fn pending(state: State, people: Members, now: Moment) -> List<RequestView> {
+fn is_wanted(filing: Filing, reporter_id: Text?) -> Bool {
+  claim result == (reporter_id is none or reporter_id == some(filing.reporter_id))
+
+  filing.reporter_id == (reporter_id else return true)
+}
+
+// The pending requests, or just this reporter's, with the most urgent first.
+pub fn pending(
+  state: State,
+  people: Members,
+  now: Moment,
+  reporter_id: Text? = none,
+) -> List<RequestView> {
   claim every row in result { row.is_right(state, now) and row.days_left is not none }
+  claim every row in result {
+    state.filing(row.id) is some(it) and is_wanted(it, reporter_id)
+  }
 
   // No pending request is left off the board.
   claim every id: Text {
     if state.filing(id) is some(filing)
         and filing.is_pending()
+        and is_wanted(filing, reporter_id)
         and state.agencies.row(filing.agency_id) is not none {
       result.any(row => row.id == id)
     }
@@ -214,30 +229,49 @@ pub fn pending(state: State, people: Members, now: Moment) -> List<RequestView> 
   var rows = List<RequestView>()
   for done, agency_id in agency_ids {
     invariant every row in rows { row.is_right(state, now) and row.days_left is not none }
+    invariant every row in rows {
+      state.filing(row.id) is some(it) and is_wanted(it, reporter_id)
+    }
+
     invariant every id: Text {
       if state.filing(id) is some(filing)
           and filing.is_pending()
+          and is_wanted(filing, reporter_id)
           and agency_ids[..done].has(filing.agency_id) {
         rows.any(row => row.id == id)
       }
     }
 
-    rows.append(pending_with(state, agency_id, people, now))
+    rows.append(pending_with(state, agency_id, people, now, reporter_id))
   }
 
   rows.sort_by(row => (row.pending_days_left(), row.deadline, row.id[..]))
   rows
 }
 
-fn pending_with(state: State, agency_id: Str, people: Members, now: Moment) -> List<RequestView> {
+fn pending_with(
+  state: State,
+  agency_id: Str,
+  people: Members,
+  now: Moment,
+  reporter_id: Text?,
+) -> List<RequestView> {
   claim every row in result { row.is_right(state, now) and row.days_left is not none }
+  claim every row in result {
+    state.filing(row.id) is some(it) and is_wanted(it, reporter_id)
+  }
+
   claim every id: Text {
-    if state.filing(id) is some(filing) and filing.is_pending() and filing.agency_id == agency_id {
+    if state.filing(id) is some(filing)
+        and filing.is_pending()
+        and is_wanted(filing, reporter_id)
+        and filing.agency_id == agency_id {
       result.any(row => row.id == id)
     }
   }
 
-  filings = state.pending_with(agency_id)
+  var filings = state.pending_with(agency_id)
+  filings.retain(((_, filing)) => is_wanted(filing, reporter_id))
   if filings.is_empty() { return [] }
 
   day = state.agency(agency_id).at(now)

@@ -140,8 +140,8 @@ class Tab {
 
   async open(address) {
     this.close();
-    const { pathname, hash } = new URL(address, this.site);
-    const document = parse(await (await this.fetch(pathname)).text());
+    const { pathname, search, hash } = new URL(address, this.site);
+    const document = parse(await (await this.fetch(pathname + search)).text());
     const script = await (await this.fetch(document.querySelector("script").getAttribute("src"))).text();
     const [tab, window] = [this, new Listeners()];
     const go = to => { this.loading = this.open(to); };
@@ -149,7 +149,7 @@ class Tab {
     vm.runInNewContext(script, {
       document,
       crypto,
-      location: { pathname, hash, assign: go, reload: () => go(address) },
+      location: { pathname, search, hash, assign: go, reload: () => go(address) },
       addEventListener: (type, listener) => window.addEventListener(type, listener),
       fetch: (path, options) => this.fetch(path, options),
       // Timers run 50 times as fast, and end with their page.

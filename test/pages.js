@@ -140,6 +140,33 @@ const steps = {
     for (const status of statuses) await extendDespite(status);
   },
 
+  async "a follow-up moves a watcher's row to another section"() {
+    const late = await enter("Invoices", { delivered_at: "2025-11-24T10:00" });
+    await shows(watcher, "Chase on: Tue 2 Dec 2025");
+    await editor.open(`/requests/${late.id}`);
+    assert.match(await editor.submit("Record a follow-up", { promised_on: "2025-12-25" }), /^The promised date must be/);
+    assert.equal(await editor.submit("Record a follow-up", { promised_on: "", note: "Rang the clerk" }), "");
+    assert.ok(editor.text.includes("Rang the clerk"));
+    await until("it's waiting", () => watcher.document.getElementById("waiting").textContent.includes("Invoices"));
+    assert.equal(await editor.submit("Withdraw the request"), "");
+  },
+
+  async "Mine stays on through live refreshes, and as a request is entered"() {
+    const mine = await new Tab(process.env.URL, annJar).open("/");
+    await isLive(await mine.open(mine.document.all(it => it.tag === "a" && it.textContent === "Mine")[0].attributes.href));
+    assert.ok(mine.text.includes("None of your requests are pending"));
+    assert.equal(await mine.submit("Enter", { agency_id: "City Clerk (America/New_York)", subject: "Payroll" }), "");
+    await isLive(mine);
+
+    const { id } = (await api("/requests")).requests.find(request => request.subject === "Payroll");
+    await editor.open(`/requests/${id}`);
+    assert.equal(await editor.submit("Record an acknowledgment"), "");
+    await shows(mine, "Payrollacknowledged");
+    assert.ok(watcher.text.includes("Contracts") && !mine.text.includes("Contracts"));
+    assert.equal(await editor.submit("Withdraw the request"), "");
+    mine.close();
+  },
+
   async "an answer takes a request off a watcher's board"() {
     assert.equal(await reporter.submit("Record an acknowledgment", { note: "Number 17" }), "");
     await shows(watcher, "acknowledged");

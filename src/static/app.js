@@ -84,7 +84,7 @@ function keepFresh(live, warning) {
     while (isStale) {
       isStale = false;
       try {
-        const response = await fetch(location.pathname, { cache: "no-store" });
+        const response = await fetch(location.pathname + location.search, { cache: "no-store" });
         if (response.status === 401) return location.reload();
         if (!response.ok) throw new Error(`status ${response.status}`);
         const page = new DOMParser().parseFromString(await response.text(), "text/html");

@@ -16,6 +16,8 @@ td { overflow-wrap: break-word; }
 .overdue { background: #fde0dc; color: #8f1a0c; }
 .chasing { font-size: .9rem; white-space: nowrap; }
 .links { display: flex; flex-wrap: wrap; gap: .5rem 1.5rem; padding: 0; list-style: none; font-weight: 600; }
+.switch a { display: inline-block; padding: .25rem .75rem; border: 1px solid #14497a; text-decoration: none; }
+.switch a[aria-current] { background: #14497a; color: #fff; }
 #offline { padding: .5rem 1rem; background: #fff3d1; }
 
 form { display: flex; flex-wrap: wrap; gap: .75rem; align-items: end; margin: 1rem 0; }
