@@ -1,18 +1,16 @@
 // Mails a request's reporter as the day begins, at the agency, that's two working days before the
 // deadline, or the editors if the reporter has left. A row in `State.reminders` waits for that
 // time, and then becomes a job, which is tried until the mail has gone.
-import error
 import json { Json }
-import smtp
 import server/http
 import server/jobs
 import server/mail
-import server/members { Member, Members }
 import server/saved_state { Tx }
 import ./agency { AgencyDay }
 import ./filing { Filing }
 import ./mailing { Mailing }
-import ./state { Role, State, database, is_on_time }
+import ./notices { Notice }
+import ./state { State, database, is_on_time }
 import ./views { RequestView }
 import ./wording
 
@@ -100,26 +98,10 @@ fn queue_mail(edit state: State, edit tx: Tx, id: Str) {
   Mails {}.add(edit tx, id, Reminder { request_id: id })
 }
 
-fn recipients(reporter: Member, people: Members) -> List<Member> {
-  claim every person in result { not person.disabled }
-  claim if reporter.disabled {
-    every person in people.list().items {
-      result.has(person) == (person.role >= 1 and not person.disabled and not person.invited)
-    }
-  } else {
-    result == [reporter]
-  }
-
-  if not reporter.disabled { return [reporter] }
-  people.list().items
-    .filter(it => it.role >= Role.editor.rank and not it.disabled and not it.invited)
-}
-
 // The request and the people may have changed while the job waited, so each try reads them again.
 // Returns the next job, if anyone is still to be mailed.
 fn send(mailing: Mailing, reminder: Reminder) -> Reminder? {
-  claim before send_to(_, recipient, _, _) { not recipient.disabled }
-  claim never uses mail.Transport except [send_to]
+  claim never uses mail.Transport except [notices.send_next]
 
   Reminder { request_id: id, mailed_ids } = reminder
   (state, people) = (database.state(), database.members())
@@ -127,69 +109,18 @@ fn send(mailing: Mailing, reminder: Reminder) -> Reminder? {
   if request.days_left is none { return none }  // It's no longer pending.
   if state.reminders.has(id) { return none }    // Its reminder has moved to a later day.
 
-  reporter =
-    people.get(error.found(state.filing(id)).reporter_id) else panic("accounts are never removed")
-  waiting = recipients(reporter, people).filter(person => not mailed_ids.has(person.id))
-
-  // One person's mail that's put off or refused doesn't keep the reminder from the others.
-  var failure: error.Error? = none
-  for recipient in waiting {
-    send_to(mailing, recipient, request, reporter.disabled) catch e {
-      if e.server_kind() is not :given_up or waiting.size == 1 {
-        failure = e
-        continue
-      }
-
-      Log.line("gave up on reminding {recipient.id} of request {id}: {e}")
-    }
-
-    if waiting.size == 1 { return none }
-    return Reminder { request_id: id, mailed_ids: mailed_ids + [recipient.id] }
-  }
-
-  if failure is some(e) { fail e }
-  none
+  mailed = try notices.send_next(mailing, state, people, notice(request), mailed_ids)
+  Reminder { request_id: id, mailed_ids: mailed }
 }
 
 fn queue_rest(edit _state: State, edit tx: Tx, _done: Reminder, rest: Reminder?) {
   if rest is some(next) { Mails {}.add(edit tx, next.request_id, next) }
 }
 
-fn send_to(mailing: Mailing, recipient: Member, request: RequestView, reporter_has_left: Bool) {
-  address = smtp.Address.parse_international(recipient.name)
-    else fail jobs.give_up(error.other("that address can't be mailed"))
-  jobs.require_sent(mail.try_send("", message(mailing, address, request, reporter_has_left)))
-}
-
-fn message(
-  mailing: Mailing,
-  address: smtp.Address,
-  request: RequestView,
-  reporter_has_left: Bool,
-) -> smtp.Mail {
-  whose = if reporter_has_left { "{request.reporter}'s" } else { "your" }
-  opening = if reporter_has_left {
-    """
-      This comes to the editors because {request.reporter} entered the request, and they no longer have access.
-
-      Their request
-      """
-  } else {
-    "Your request"
-  }
-
-  smtp.Mail {
-    sender: smtp.Mailbox { name: "Request board", address: mailing.sender },
-    to: [smtp.Mailbox { name: "", address }],
-    subject: "{wording.days_left(request.pending_days_left())}: {whose} request to {request.agency}",
-    text: """
-      {opening} to {request.agency} has no answer on record:
-
-      {request.subject}
-
-      Its deadline is the end of {wording.date(request.deadline)}, {request.time_zone} time.
-
-      {mailing.site}/requests/{request.id}
-      """,
+fn notice(request: RequestView) -> Notice {
+  Notice {
+    request,
+    headline: wording.days_left(request.pending_days_left()),
+    news: "Its deadline is the end of {wording.date(request.deadline)}, {request.time_zone} time.",
   }
 }

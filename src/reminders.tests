@@ -4,6 +4,7 @@ import server/scenarios {
 }
 import ./agency { AgencyName }
 import ./filing { Subject }
+import ./notices { expect_sendable }
 import ./newsroom {
   TestAgency, edit_agency, hire, log_in, new_agency, new_request, no_access, person_path, set_clock,
   with_server, invitation_code, noon_on_7_january, set_access,
@@ -316,20 +317,15 @@ test "no agency's name or subject makes a mail that can't be sent" (
   request: RequestView,
   reporter_has_left: Bool,
 ) {
-  address = smtp.Address.parse("ann@example.com") else panic("that's an address")
-  mailing = Mailing { sender: address, site: "http://localhost" }
-  message(
-    mailing,
-    address,
-    RequestView {
-      ..request,
-      id: "1",
-      time_zone: "UTC",
-      agency: name,
-      subject,
-      reporter: "bo@example.com",
-      days_left: 2,
-    },
-    reporter_has_left,
-  ).validate()
+  shown = RequestView {
+    ..request,
+    id: "1",
+    time_zone: "UTC",
+    agency: name,
+    subject,
+    reporter: "bo@example.com",
+    days_left: 2,
+  }
+
+  expect_sendable(notice(shown), reporter_has_left)
 }
