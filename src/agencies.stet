@@ -6,9 +6,10 @@ import time
 import server/http { Created, Reply, Request, Response, SignedIn, Staff }
 import server/verbs { Verbs }
 import ./agency { Agency, AgencyDay, AgencyName, Holidays, Terms, WorkingDays, ZoneName }
+import ./chases
 import ./filing { DeadlineChange, Filing, Recount, is_recount_right }
 import ./reminders
-import ./state { State, database, is_on_time }
+import ./state { State, database, is_chase_waiting, is_on_time }
 
 pub fn add_routes(edit router: http.Router<Text>) {
   claim before http.Router.adds(_, route, _) {
@@ -134,7 +135,7 @@ data Correction {
   may_add_days: Bool,
 }
 
-// Whether a request's terms, recount and reminder are as they should be after the correction.
+// Whether a request's terms, recount and mail are as they should be after the correction.
 spec fn Correction.is_applied(self, was: State, state: State, id: Text) -> Bool {
   key = (id, @version)
   was.filing(id) is some(filing)
@@ -153,12 +154,14 @@ spec fn Correction.is_applied(self, was: State, state: State, id: Text) -> Bool 
       true
     }
     and is_on_time(state.reminders.row(id), edited, @new_day, @now)
+    and is_chase_waiting(state.chases.row(id), edited, @new_day, @now)
 }
 
 spec fn Correction.leaves_alone(self, was: State, state: State, id: Text) -> Bool {
   state.corrected_terms.row(id) == was.corrected_terms.row(id)
     and state.recounts.row((id, @version)) == was.recounts.row((id, @version))
     and state.reminders.row(id) == was.reminders.row(id)
+    and state.chases.row(id) == was.chases.row(id)
 }
 
 fn Correction.apply_to_all(self, edit state: State, agency_id: Str) {
@@ -208,6 +211,7 @@ fn Correction.apply(self, edit state: State, id: Text) {
   claim state.corrected_terms.differs_only_at(old state.corrected_terms, id)
   claim state.recounts.differs_only_at(old state.recounts, (id, @version))
   claim state.reminders.differs_only_at(old state.reminders, id)
+  claim state.chases.differs_only_at(old state.chases, id)
   claim if succeeds { @is_applied(old state, state, id) }
 
   // It's only refused for giving days that the editor hasn't confirmed.
@@ -242,6 +246,7 @@ fn Correction.apply(self, edit state: State, id: Text) {
   }
 
   reminders.schedule(edit state, id, edited, @new_day, @now, has_moved)
+  chases.schedule(edit state, id, edited, @new_day, @now)
 }
 
 fn needs_extensions() -> error.Error {

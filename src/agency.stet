@@ -77,3 +77,8 @@ pub fn AgencyDay.reminder_time(self, deadline: Day) -> Moment {
     time.Date.from_day_number(@calendar.working_days_before(deadline, notice_days))
   )
 }
+
+// When the next chase mail goes, of those whose day hasn't begun.
+pub fn AgencyDay.next_chase_time(self, chase_day: Day) -> Moment {
+  @zone.start_of_day(time.Date.from_day_number(@calendar.next_fifth_day(chase_day, @today)))
+}

@@ -104,6 +104,21 @@ pub fn Calendar.working_days_before(self, end: Day, count: Int) -> Day {
   }
 }
 
+// The first day after `today` that's either `start`, or a multiple of five working days after it.
+pub fn Calendar.next_fifth_day(self, start: Day, today: Day) -> Day {
+  claim result > today
+  claim if today < start {
+    result == start
+  } else {
+    @works_on(result) and @days_worked(start, result) % 5 == 0 and @days_worked(today, result) <= 5
+  }
+
+  if today < start { return start }
+  next = @working_days_after(today, 5 - @count_working_days(start, today) % 5)
+  proof days_add_up(self, start, today, next)
+  next
+}
+
 // Takes no longer for a request that has been overdue for years.
 fn Calendar.count_working_days(self, start: Day, end: Day) -> Int {
   require start <= end

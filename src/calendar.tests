@@ -47,3 +47,18 @@ test "deadlines match a list of working dates" (offset: u16, count: u8, days_off
   expect deadline == working[count].day_number()
   expect calendar.days_left(start.day_number(), deadline) == Int(count) + 1
 }
+
+test "every fifth working day is counted from the first, whichever day it is now" {
+  for (today, next) in [
+    ("2027-03-01", "2027-03-18"),
+    ("2027-03-17", "2027-03-18"),
+    ("2027-03-18", "2027-03-25"),
+    ("2027-03-24", "2027-03-25"),
+    ("2027-03-25", "2027-04-05"),
+    ("2027-03-28", "2027-04-05"),
+    ("2027-04-04", "2027-04-05"),
+    ("2037-04-07", "2037-04-13"),
+  ] {
+    expect easter().next_fifth_day(day("2027-03-18"), day(today)) == day(next)
+  }
+}

@@ -245,7 +245,7 @@ pub fn Filing.countdown(self, agency: AgencyDay) -> Countdown {
   Countdown { received, deadline, days_left: calendar.days_left(today, deadline) }
 }
 
-pub const days_between_chases = 5
+const days_to_wait_after_follow_up = 5
 
 // A pending request's chase day, and what its follow-ups say. The dates are on the agency's clock.
 pub data Chasing { day: Day, last_followed_up_on: time.Date?, promised_on: time.Date? }
@@ -314,10 +314,17 @@ pub fn Filing.chasing(self, agency: AgencyDay, deadline: Day) -> Chasing {
   }
 
   if latest.event.promise() is none {
-    day = max(day, calendar.working_days_after(followed_up_on.day_number(), days_between_chases))
+    day = max(
+      day,
+      calendar.working_days_after(followed_up_on.day_number(), days_to_wait_after_follow_up),
+    )
   }
 
   Chasing { day, last_followed_up_on: followed_up_on, promised_on }
+}
+
+pub fn Filing.chase_day(self, agency: AgencyDay) -> Day {
+  @chasing(agency, @countdown(agency).deadline).day
 }
 
 pub fn Filing.timeline(self, agency: AgencyDay, countdown: Countdown) -> Timeline {

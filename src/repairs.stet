@@ -1,15 +1,16 @@
 // The rules only see what a change edits. So as the server starts, this brings the rows that an
 // earlier release saved up to them.
 import server/rules
+import ./chases
 import ./reminders
-import ./state { State, database, is_on_time }
+import ./state { State, database, is_chase_waiting, is_on_time }
 
 pub fn run() {
   for id in closed_without_timeline(database.state()) {
     database.change(rules.no_caller(), (state, tx) => keep_timeline(edit state, id, tx.now))
   }
 
-  for id in misplaced_reminders(database.state(), Clock.now()) {
+  for id in with_misplaced_mail(database.state(), Clock.now()) {
     database.change(rules.no_caller(), (state, tx) => reschedule(edit state, id, tx.now))
   }
 }
@@ -31,8 +32,9 @@ fn keep_timeline(edit state: State, id: Str, now: Moment) {
   state.filings.put(id, filing)
 }
 
-// The first release could leave one out, and newer time zone rules can move one.
-fn misplaced_reminders(state: State, now: Moment) -> List<Text> {
+// The first release could leave a reminder out, and the first four had no chase mail. Newer time
+// zone rules can move either.
+fn with_misplaced_mail(state: State, now: Moment) -> List<Text> {
   var ids = List<Text>()
   for agency_id in state.agencies.all().keys() {
     filings = state.pending_with(agency_id)
@@ -40,7 +42,9 @@ fn misplaced_reminders(state: State, now: Moment) -> List<Text> {
 
     day = state.agency(agency_id).at(now)
     for (id, filing) in filings {
-      if not is_on_time(state.reminders.get(id), filing, day, now) { ids.push(id) }
+      is_right = is_on_time(state.reminders.get(id), filing, day, now)
+        and is_chase_waiting(state.chases.get(id), filing, day, now)
+      if not is_right { ids.push(id) }
     }
   }
 
@@ -51,4 +55,5 @@ fn reschedule(edit state: State, id: Str, now: Moment) {
   filing = state.filing(id) else panic("a request is never removed")
   day = state.agency(filing.agency_id).at(now)
   reminders.schedule(edit state, id, filing, day, now, has_new_deadline: false)
+  chases.schedule(edit state, id, filing, day, now)
 }

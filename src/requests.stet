@@ -6,6 +6,7 @@ import zone
 import server/http { Created, Reply, Request, Response, SignedIn }
 import server/verbs { Verbs }
 import ./agency { AgencyDay, WorkingDays }
+import ./chases
 import ./filing { Delivery, Entry, Event, Filing, Method, Note, Refusal, Subject }
 import ./reminders
 import ./state { database }
@@ -77,6 +78,7 @@ fn create(caller: SignedIn<Text>, request: Request, new: NewRequest) -> Response
     if state.corrected_terms.has(id) { panic("the id is in use") }
     state.filings.insert(id, filing)
     reminders.schedule(edit state, id, filing, day, tx.now, has_new_deadline: true)
+    chases.schedule(edit state, id, filing, day, tx.now)
     Created(views.details(state, tx.members, tx.now, id)).respond()
   })
 }
@@ -123,8 +125,10 @@ fn record(caller: SignedIn<Text>, request: Request, id: Str, event: Event, note:
     if not filing.is_pending() {
       filing.keep_timeline(day)
       state.reminders.remove(id)
+      state.chases.remove(id)
     } else {
       reminders.schedule(edit state, id, filing, day, tx.now, event is :extended(_))
+      chases.schedule(edit state, id, filing, day, tx.now)
     }
 
     state.filings.put(id, filing)

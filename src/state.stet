@@ -4,6 +4,7 @@ import server/members
 import server/saved_state { Tx }
 import server/store
 import ./agency { Agency, AgencyDay, Terms }
+import ./calendar { Day }
 import ./filing { Filing, Recount, records_edit }
 
 // A higher role includes the lower ones. The chief is the editor whom the operator sets up.
@@ -36,6 +37,14 @@ pub ReminderIndexes is store.Indexes<Text, Moment> {
   fn add_keys(edit self, _id: Text, at: Moment) { @due.add(at) }
 }
 
+// Where a pending request's chase mail stands.
+pub data Chase {
+  day: Day,         // the chase day that these times are counted from
+  next_at: Moment,  // If this has passed, it's about to become a job.
+  // the latest time that became a job, which is the only one still wanted
+  last_due: Moment? = none,
+}
+
 pub type State {
   pub agencies: store.Table<Text, Agency, store.InMemory, AgencyIndexes> = store.Table(),
   pub filings: store.Table<Text, Filing, store.InMemory, FilingIndexes> = store.Table(),
@@ -46,6 +55,8 @@ pub type State {
   pub corrected_terms: store.Table<Text, Terms> = store.Table(),
   // When to remind each request's reporter, by the request's id.
   pub reminders: store.Table<Text, Moment, store.InMemory, ReminderIndexes> = store.Table(),
+  // By the request's id.
+  pub chases: store.Table<Text, Chase> = store.Table(),
   // When each invitation was last sent, by the ids of its sender and of the person invited.
   pub invitations: store.Table<(Text, Text), Moment> = store.Table(),
   pub readonly revision: Int = 0,  // It goes up whenever an agency or a request changes.
@@ -99,8 +110,16 @@ pub State is saved_state.Stored {
 
   fn rules(before: State, after: State, edit tx: Tx) {
     // A new table won't compile until it's listed here.
-    State { agencies, filings, recounts, corrected_terms, reminders: _, invitations, revision: _ } =
-      after
+    State {
+      agencies,
+      filings,
+      recounts,
+      corrected_terms,
+      reminders: _,
+      chases: _,
+      invitations,
+      revision: _,
+    } = after
 
     by_editor = agencies.all_changes(before.agencies, (_, _, _) => tx.role >= Role.editor.rank)
     kept_editor = tx.keeps_rule("only an editor can change an agency", by_editor)
@@ -166,6 +185,10 @@ pub State is saved_state.Stored {
     has_reminders = reminders_wait(before, after, tx.now)
     kept_reminders = tx.keeps_rule("a pending request's reminder waits for its day", has_reminders)
     proved require kept_reminders
+
+    has_chases = chases_wait(before, after, tx.now)
+    kept_chases = tx.keeps_rule("a pending request's next chase mail is waiting", has_chases)
+    proved require kept_chases
 
     by_sender = invitations.all_changes(
       before.invitations,
@@ -249,8 +272,8 @@ fn is_from_this_edit(before: State, after: State, id: Str, version: Int, recount
 // A reminder can go wrong by a change to its own row, to its request or to that one's agency.
 fn reminders_wait(before: State, after: State, now: Moment) -> Bool {
   State { agencies, filings, reminders, .. } = after
-  reminders.all_changes(before.reminders, (id, _, _) => is_covered(before, after, id, now))
-    and filings.all_changes(before.filings, (id, _, _) => is_covered(before, after, id, now))
+  reminders.all_changes(before.reminders, (id, _, _) => has_reminder(before, after, id, now))
+    and filings.all_changes(before.filings, (id, _, _) => has_reminder(before, after, id, now))
     and agencies.all_changes(before.agencies, (agency_id, _, agency) => {
       day = (agency else return true).at(now)
       pending = after.pending_with(agency_id)
@@ -265,15 +288,44 @@ pub fn is_on_time(reminder: Moment?, filing: Filing, agency: AgencyDay, now: Mom
   if at > now { reminder == some(at) } else { (reminder else now) <= now }
 }
 
-// This passes an edited agency's requests, which `reminders_wait` tests together so that it builds
-// their calendar once.
-fn is_covered(before: State, after: State, id: Str, now: Moment) -> Bool {
-  filing = after.filing(id) else return true
-  if not filing.is_pending() { return true }
-  if version_of(before, filing.agency_id) != version_of(after, filing.agency_id) { return true }
-
-  agency = after.agencies.get(filing.agency_id) else return true
+fn has_reminder(before: State, after: State, id: Str, now: Moment) -> Bool {
+  (filing, agency) = to_test_alone(before, after, id) else return true
   is_on_time(after.reminders.get(id), filing, agency.at(now), now)
+}
+
+// A chase mail can go wrong in the same three ways as a reminder.
+fn chases_wait(before: State, after: State, now: Moment) -> Bool {
+  State { agencies, filings, chases, .. } = after
+  chases.all_changes(before.chases, (id, _, _) => has_chase(before, after, id, now))
+    and filings.all_changes(before.filings, (id, _, _) => has_chase(before, after, id, now))
+    and agencies.all_changes(before.agencies, (agency_id, _, agency) => {
+      day = (agency else return true).at(now)
+      pending = after.pending_with(agency_id)
+      pending.all(((id, filing)) => is_chase_waiting(chases.get(id), filing, day, now))
+    })
+}
+
+// Whether a pending request has a chase mail waiting for the next day that gets one. Once its chase
+// day has begun, the mail may be due instead.
+pub fn is_chase_waiting(chase: Chase?, filing: Filing, agency: AgencyDay, now: Moment) -> Bool {
+  Chase { day, next_at, .. } = chase else return false
+  day == filing.chase_day(agency)
+    and (next_at == agency.next_chase_time(day) or (next_at <= now and day <= agency.today))
+}
+
+fn has_chase(before: State, after: State, id: Str, now: Moment) -> Bool {
+  (filing, agency) = to_test_alone(before, after, id) else return true
+  is_chase_waiting(after.chases.get(id), filing, agency.at(now), now)
+}
+
+// A pending request and its agency. This leaves out an edited agency's requests, which are tested
+// together so that their calendar is built once.
+fn to_test_alone(before: State, after: State, id: Str) -> (Filing, Agency)? {
+  filing = try after.filing(id)
+  if not filing.is_pending() { return none }
+  if version_of(before, filing.agency_id) != version_of(after, filing.agency_id) { return none }
+
+  (filing, try after.agencies.get(filing.agency_id))
 }
 
 fn version_of(state: State, agency_id: Str) -> Int? {

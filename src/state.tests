@@ -45,7 +45,23 @@ fn start_state() -> State {
   state.recounts.insert(("contracts", 1), recount_of(1))
   state.reminders.insert("contracts", thursday)
   state.invitations.insert(("ann", "bo"), now)
+  set_chases(edit state, now)
   state
+}
+
+fn set_chases(edit state: State, at: Moment) {
+  agency = (state.agencies.get("clerk") else return).at(at)
+  for (id, filing) in state.pending_with("clerk") {
+    day = filing.chase_day(agency)
+    state.chases.put(id, Chase { day, next_at: agency.next_chase_time(day) })
+  }
+}
+
+fn set_reminders(edit state: State, at: Moment) {
+  day = (state.agencies.get("clerk") else return).at(at)
+  for (id, filing) in state.pending_with("clerk") {
+    state.reminders.put(id, day.reminder_time(filing.countdown(day).deadline))
+  }
 }
 
 fn rules_pass(role: Role, at: Moment, make_edit: fn(edit State)) -> Bool {
@@ -56,15 +72,13 @@ fn rules_pass(role: Role, at: Moment, make_edit: fn(edit State)) -> Bool {
   tx.broken_rule is none
 }
 
-// Returns whether the rules let someone with this role make the edit. It sets the reminders as a
-// route would, so that their rule can't be the one that refuses it.
+// Returns whether the rules let someone with this role make the edit. It sets the reminders and
+// chase mail as a route would, so that their rules can't be the ones that refuse it.
 fn is_allowed(role: Role, at: Moment = now, make_edit: fn(edit State)) -> Bool {
   rules_pass(role, at, state => {
     make_edit(edit state)
-    day = (state.agencies.get("clerk") else return).at(at)
-    for (id, filing) in state.pending_with("clerk") {
-      state.reminders.put(id, day.reminder_time(filing.countdown(day).deadline))
-    }
+    set_reminders(edit state, at)
+    set_chases(edit state, at)
   })
 }
 
@@ -234,6 +248,7 @@ test "an edit of an agency saves none of its requests" {
 fn with_reminder(at: Moment, reminder: Moment?, make_edit: fn(edit State)) -> Bool {
   rules_pass(:editor, at, state => {
     make_edit(edit state)
+    set_chases(edit state, at)
     if reminder is some(time) {
       state.reminders.put("contracts", time)
     } else {
@@ -249,7 +264,7 @@ test "a reminder can't be moved, or removed before its day" {
 }
 
 test "a new request, an extension and an agency's edit each have to set the reminder" {
-  expect not rules_pass(:reporter, now, state => state.filings.put("new", filing_with("clerk")))
+  expect not with_reminder(now, thursday, state => state.filings.put("new", filing_with("clerk")))
 
   (reminder, is_right) =
     each<(Moment?, Bool)>((some(thursday + 24h), true), (some(thursday), false), (none, false))
@@ -260,6 +275,46 @@ test "a new request, an extension and an agency's edit each have to set the remi
     state.agencies.put("clerk", with_holidays([now + 24h]))
     state.recounts.put(("contracts", 2), recount_of(0))
   })
+}
+
+// 00:00 on 2027-03-09, which is when the chase day of "contracts" begins
+const tuesday = now + 177h
+
+fn chase_from(begins: Moment, next_at: Moment) -> Chase {
+  Chase { day: time.date(begins).day_number(), next_at }
+}
+
+fn with_chase(at: Moment, chase: Chase?, make_edit: fn(edit State)) -> Bool {
+  rules_pass(:editor, at, state => {
+    make_edit(edit state)
+    set_reminders(edit state, at)
+    if chase is some(row) {
+      state.chases.put("contracts", row)
+    } else {
+      state.chases.remove("contracts")
+    }
+  })
+}
+
+test "a chase mail can't be removed, moved or made due before its day, or put off past the next" {
+  week = 24h * 7
+  expect not with_chase(each(now, tuesday, tuesday + week), none, _ => {})
+  expect not with_chase(now, chase_from(tuesday, each(now, tuesday - 1ms, tuesday + 1ms)), _ => {})
+  expect not with_chase(tuesday - 1ms, chase_from(tuesday, tuesday + week), _ => {})
+  expect with_chase(tuesday, chase_from(tuesday, tuesday + week), _ => {})
+  expect not with_chase(tuesday, chase_from(tuesday, tuesday + week * 2), _ => {})
+  expect not with_chase(tuesday, chase_from(tuesday - week, tuesday + week), _ => {})
+}
+
+test "a new request, an entry and an agency's edit each have to set the chase mail" {
+  unmoved = chase_from(tuesday, tuesday)
+  expect not with_chase(now, unmoved, state => state.filings.put("new", filing_with("clerk")))
+
+  (chase, is_right) = each((chase_from(tuesday + 24h, tuesday + 24h), true), (unmoved, false))
+  longer = filing_after([:acknowledged, each(Event.extended(1), :followed_up(time.date(tuesday)))])
+  expect with_chase(now, chase, state => state.filings.put("contracts", longer)) == is_right
+  expect with_chase(now, chase, state => state.agencies.put("clerk", with_holidays([tuesday])))
+    == is_right
 }
 
 test "who sent an invitation is never lost or forged" {
