@@ -189,8 +189,7 @@ fn history_row(entry: EntryView, agency_zone: zone.Zone) -> Html {
       "Extended by a correction of the agency's details. {deadline_news(entry)}"
     :deadline_moved | :deadline_unchanged =>
       "The agency's details were edited. {deadline_news(entry)}"
-    :followed_up if entry.promised_on is some(date) =>
-      "Followed up. The agency promised to answer by {wording.date(date)}."
+    :followed_up if entry.promised_on is some(date) => "Followed up. {wording.promise(date)}"
     :followed_up => "Followed up"
     :answered => "Answered"
     :withdrawn => "Withdrawn"

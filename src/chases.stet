@@ -1,8 +1,45 @@
 // Mails about a late request as its chase day begins at the agency, and as every fifth working day
-// after that begins. A row in `State.chases` always waits for the next of those times.
+// after that begins. A row in `State.chases` always waits for the next of those times, and
+// then adds a job, which is tried until the mail has gone.
+import json { Json }
+import server/http
+import server/jobs
+import server/mail
+import server/saved_state { Tx }
 import ./agency { AgencyDay }
 import ./filing { Filing }
-import ./state { Chase, State, is_chase_waiting }
+import ./mailing { Mailing }
+import ./notices { Notice }
+import ./state { Chase, State, database, is_chase_waiting }
+import ./views { RequestDetails }
+import ./wording
+
+// A job mails one person, and leaves another job if more are waiting. Its owner is the request's
+// id.
+data ChaseMail { request_id: Text, due_at: Moment, mailed_ids: List<Text> = [] }
+ChaseMail is Json { is_saved = true }
+
+data Mails {}
+
+Mails is jobs.Queue {
+  name = "chases"
+  Value = ChaseMail
+}
+
+pub fn add_work(edit router: http.Router<Text>, mailing: Mailing) {
+  router.background(() => jobs.when_due(database, s => s.chases.times(it => it.due), queue_mail))
+
+  // A job outlasts any outage of the relay, but ends at its next try once it's no longer wanted.
+  router.background(
+    () => Mails {}.run(
+      database,
+      :one_peer,
+      job => send(mailing, job.value),
+      queue_rest,
+      jobs.Options { give_up: :not_ever },
+    )
+  )
+}
 
 // Call this after any change to a pending request or its agency.
 pub fn schedule(edit state: State, id: Str, filing: Filing, agency: AgencyDay, now: Moment) {
@@ -28,4 +65,63 @@ pub fn schedule(edit state: State, id: Str, filing: Filing, agency: AgencyDay, n
   }
 
   state.chases.put(id, chase)
+}
+
+// However many days were missed, this adds one job, in place of any that hasn't gone yet.
+fn queue_mail(edit state: State, edit tx: Tx, id: Str) {
+  filing = state.filing(id) else panic("a request is never removed")
+  agency = state.agency(filing.agency_id).at(tx.now)
+
+  // The clock may have been set back since this came due.
+  schedule(edit state, id, filing, agency, tx.now)
+  Chase { day, next_at: due_at, .. } = state.chases.get(id) else panic("it was just scheduled")
+  if due_at > tx.now { return }
+
+  state.chases.put(id, Chase { day, next_at: agency.next_chase_time(day), last_due: due_at })
+  Mails {}.remove_for(edit tx, id)
+  Mails {}.add(edit tx, id, ChaseMail { request_id: id, due_at })
+}
+
+// The request and the people may have changed while the job waited, so each try reads them again.
+// Returns the next job, if anyone is still to be mailed.
+fn send(mailing: Mailing, job: ChaseMail) -> ChaseMail? {
+  claim before notices.send_next(_, _, _, sent, _) { sent.request.needs_chasing }
+  claim before views.details(_, _, at, _) { Clock.now returned at }
+  claim never uses mail.Transport except [notices.send_next]
+
+  (state, people, now) = (database.state(), database.members(), Clock.now())
+  details = views.details(state, people, now, job.request_id)
+  if not details.request.needs_chasing { return none }
+
+  chase = state.chases.get(job.request_id) else panic("a pending request has a chase mail waiting")
+
+  // Its chase day has moved, or it's replaced.
+  if chase.last_due != some(job.due_at) { return none }
+  if chase.next_at <= now { return none }  // It's about to be replaced.
+
+  mailed_ids = try notices.send_next(mailing, state, people, notice(details), job.mailed_ids)
+  ChaseMail { ..job, mailed_ids }
+}
+
+fn queue_rest(edit _state: State, edit tx: Tx, _done: ChaseMail, rest: ChaseMail?) {
+  if rest is some(next) { Mails {}.add(edit tx, next.request_id, next) }
+}
+
+fn notice(details: RequestDetails) -> Notice {
+  RequestDetails { request, history } = details
+  var lines: List<Text> = [
+    "Its deadline was the end of {wording.date(request.deadline)}, {request.time_zone} time.",
+    "{wording.days_left(request.pending_days_left())}.",
+  ]
+
+  if request.promised_on is some(date) { lines.push(wording.promise(date)) }
+  if request.last_followed_up_on is some(date)
+      and history.last_where(entry => entry.event is :followed_up) is some(entry) {
+    lines.push("It was last followed up on {wording.date(date)}, by {entry.by}.")
+    if not entry.note.is_blank() { lines.push("Their note: {entry.note}") }
+  } else {
+    lines.push("Nobody has recorded a follow-up.")
+  }
+
+  Notice { request, headline: "Time to chase", news: lines.join("\n") }
 }

@@ -13,6 +13,7 @@ import ./accounts
 import ./agencies
 import ./board
 import ./board_pages
+import ./chases
 import ./editor_pages
 import ./layout
 import ./mailing { Mailing }
@@ -37,6 +38,7 @@ fn add_routes(edit router: http.Router<Text>, mail_settings: Mailing) {
   board_pages.add_routes(edit router)
   editor_pages.add_routes(edit router)
   reminders.add_work(edit router, mail_settings)
+  chases.add_work(edit router, mail_settings)
   router.health("/healthz", () => true)
 }
 

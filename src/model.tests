@@ -63,6 +63,7 @@ data Modeled {
   closed_reply: Text? = none,
   is_owed_mail: Bool = false,
   mails: Int = 0,
+  chase_mails: Int = 0,
   entries: List<List<Text>> = [],  // for each one, pieces of the JSON that it has to have
   last_shown: Int? = none,         // its days left, unless it has been extended since
 }
@@ -87,6 +88,21 @@ fn Office.days_left(self, request: Modeled) -> Int {
   }
 
   -deadline.through(today).count(it => it < today and @is_open(it))
+}
+
+fn Office.fifth_open_after(self, date: time.Date) -> time.Date {
+  var later = date
+  for _ in 0..5 { later = @next_open(later) }
+  later
+}
+
+fn Office.chase_on(self, request: Modeled) -> time.Date { @next_open(@deadline(request)) }
+
+// Whether a day that gets a chase mail has begun since this one.
+fn Office.is_chase_due(self, request: Modeled, since: time.Date) -> Bool {
+  var date = @chase_on(request)
+  while date <= since { date = @fifth_open_after(date) }
+  date <= @today()
 }
 
 type Hours = Int where 0 <= it <= 40
@@ -119,12 +135,12 @@ data Model {
 
 fn Model.take_step(edit self, step: Step) {
   match step {
-    :pass(hours) => move_clock(1h * hours)
+    :pass(hours) => @pass(1h * hours)
     :pass_midnight => {
       today = @office.today()
       while time.date(@office.place.clock_at(now() + 1h)) == today { move_clock(1h) }
       @compare()
-      move_clock(1h)
+      @pass(1h)
     }
     :enter(hours_ago, is_typed) => @enter(now() - 1h * hours_ago, is_typed)
     :extend(which, days) => if @record(which, "extend", "\{\"days\":{days}}") is some(at) {
@@ -152,6 +168,17 @@ fn Model.take_step(edit self, step: Step) {
     :restart => {
       kill()
       start([])
+    }
+  }
+}
+
+// Only the passing of time sends a chase mail, and several missed days make one.
+fn Model.pass(edit self, span: Duration) {
+  before = @office.today()
+  move_clock(span)
+  for edit request in @requests {
+    if request.closed_reply is none and @office.is_chase_due(request, before) {
+      request.chase_mails += 1
     }
   }
 }
@@ -252,7 +279,7 @@ fn Model.compare(edit self) {
   wait(4s)  // for any mail that's due
   (board, page) = (@chief.get("/api/requests"), @chief.get("/").body)
   sheet = csv.rows(@chief.get("/api/requests.csv").body, ',')[1..].map(row => "{row[8]} {row[9]}")
-  mails = @since.outgoing_calls("MAIL").map(call => last_as_reply([call]).body)
+  mails = @since.outgoing_calls("MAIL").map(call => last_as_reply([call]))
 
   var expected_rows = List<Text>()
   for edit request in @requests {
@@ -286,7 +313,10 @@ fn Model.compare(edit self) {
       for piece in pieces { expect shown.json_at("history.{i}").contains(piece) }
     }
 
-    expect mails.count(mail => mail.contains(page_path)) == request.mails
+    subjects =
+      mails.filter(mail => mail.body.contains(page_path)).map(mail => mail.header("subject"))
+    expect subjects.count(it => not it.starts_with("Time to chase")) == request.mails
+    expect subjects.count(it => it.starts_with("Time to chase")) == request.chase_mails
   }
 
   expect sheet.sorted() == expected_rows.sorted() and board.int_at("requests.size") == sheet.size

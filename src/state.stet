@@ -45,6 +45,12 @@ pub data Chase {
   last_due: Moment? = none,
 }
 
+pub data ChaseIndexes { due: store.Due }
+
+pub ChaseIndexes is store.Indexes<Text, Chase> {
+  fn add_keys(edit self, _id: Text, chase: Chase) { @due.add(chase.next_at) }
+}
+
 pub type State {
   pub agencies: store.Table<Text, Agency, store.InMemory, AgencyIndexes> = store.Table(),
   pub filings: store.Table<Text, Filing, store.InMemory, FilingIndexes> = store.Table(),
@@ -56,7 +62,7 @@ pub type State {
   // When to remind each request's reporter, by the request's id.
   pub reminders: store.Table<Text, Moment, store.InMemory, ReminderIndexes> = store.Table(),
   // By the request's id.
-  pub chases: store.Table<Text, Chase> = store.Table(),
+  pub chases: store.Table<Text, Chase, store.InMemory, ChaseIndexes> = store.Table(),
   // When each invitation was last sent, by the ids of its sender and of the person invited.
   pub invitations: store.Table<(Text, Text), Moment> = store.Table(),
   pub readonly revision: Int = 0,  // It goes up whenever an agency or a request changes.

@@ -21,6 +21,8 @@ pub fn days_left(days: Int) -> Text {
 
 pub fn date(day: time.Date) -> Text { zone.format("%a %-d %b %Y", day.start_of_day()) }
 
+pub fn promise(day: time.Date) -> Text { "The agency promised to answer by {date(day)}." }
+
 pub fn clock(at: time.TimeOfDay) -> Text {
   if at.second == 0 and at.ms == 0 {
     "{at.hour.zero_pad(2)}:{at.minute.zero_pad(2)}"

@@ -1,0 +1,298 @@
+import server/scenarios {
+  Checkpoint, Reply, becomes_true, checkpoint, consistently, kill, last_as_reply, power_loss,
+  set_peer, start, wait,
+}
+import ./agency { AgencyName }
+import ./filing { Note, Subject }
+import ./newsroom {
+  Desk, TestAgency, call_agency, clerk_in_january, edit_agency, hire, invitation_code, set_access,
+  set_clock, with_desk,
+}
+import ./notices { expect_sendable }
+import ./views { EntryView, RequestView }
+
+with scenarios
+
+// The chase mail about the request with this path in the API.
+fn chases_of(since: Checkpoint, path: Str, to: Str = "MAIL") -> List<Reply> {
+  since.outgoing_calls(to)
+    .map(call => last_as_reply([call]))
+    .filter(
+      it => it.header("subject").starts_with("Time to chase")
+        and it.contains(path.trim_prefix("/api"))
+    )
+}
+
+fn midnight(date: Str) -> Text { "{date}T00:00:00-05:00" }
+
+// Checks that no chase mail goes from now until just before this time, and that one goes then.
+fn expect_chase_at(path: Str, at: Str) -> Reply {
+  since = checkpoint()
+  set_clock(at, early_by: 10s)
+  expect consistently(8s, () => chases_of(since, path).is_empty())
+  expect becomes_true(8s, () => chases_of(since, path).size == 1)
+  expect consistently(10s, () => chases_of(since, path).size == 1)
+  chases_of(since, path)[0]
+}
+
+fn expect_reminder_of_a(desk: Desk) {
+  since = checkpoint()
+  set_clock(midnight("2027-01-08"), early_by: 10s)
+  expect consistently(8s, () => since.outgoing_calls("MAIL").is_empty())
+  wait(8s)
+  [call] = since.outgoing_calls("MAIL") else panic("one mail goes")
+  expect last_as_reply([call]).header("subject")
+    == "2 working days left: your request to City Clerk"
+  expect last_as_reply([call]).contains(desk.a.trim_prefix("/api"))
+}
+
+test "the reporter is mailed as the chase day begins, and as every fifth working day after it does" {
+  with_desk(scene: desk => {
+    since = checkpoint()
+    expect_reminder_of_a(desk)
+    first = expect_chase_at(desk.a, "2027-01-13T05:00:00Z")
+    expect first.header("subject") == "Time to chase: your request to City Clerk"
+    for words in [
+      "Contracts",
+      "Tue 12 Jan 2027",
+      "Overdue by 1 working day.",
+      "Nobody has recorded a follow-up.",
+      "http://localhost:8090{desk.a.trim_prefix("/api")}",
+    ] {
+      expect first.body.contains(words)
+    }
+
+    expect not first.body.contains("promised")
+    expect expect_chase_at(desk.a, midnight("2027-01-21")).contains("Overdue by 6 working days.")
+    _ = expect_chase_at(desk.a, midnight("2027-01-28"))
+    expect chases_of(since, desk.a, "MAIL ann@example.com").size == 3
+  })
+}
+
+test "a chase day that has already begun isn't mailed about until the next fifth day" {
+  with_desk(scene: desk => {
+    wait(20s)
+    expect chases_of(Checkpoint {}, desk.b).is_empty()
+    _ = expect_chase_at(desk.b, midnight("2027-01-12"))
+
+    // Each of these makes the chase day one later, so the next of its fifth days is too.
+    _ = desk.bob.post("{desk.b}/extend", `{"days":1}`)
+    _ = expect_chase_at(desk.b, midnight("2027-01-13"))
+    snow_day = TestAgency { holidays: ["2026-12-08", "2027-01-18"] }
+    expect edit_agency(desk.chief, desk.clerk, 1, snow_day, record_extensions: true).status() == 200
+    _ = expect_chase_at(desk.b, midnight("2027-01-14"))
+  })
+}
+
+test "a follow-up puts the mail off, and a new holiday puts it off further" {
+  with_desk(scene: desk => {
+    _ = call_agency(desk.ann, desk.b, note: "Left a message")
+    edited = TestAgency { holidays: ["2027-01-12", "2027-01-18"] }
+    expect edit_agency(desk.chief, desk.clerk, 1, edited).status() == 200
+    sent = expect_chase_at(desk.b, midnight("2027-01-15"))
+    expect sent.body.contains("last followed up on Thu 7 Jan 2027, by ann@example.com.")
+    expect sent.body.contains("Their note: Left a message")
+    expect chases_of(Checkpoint {}, desk.b, "MAIL bob@example.com").size == 1
+  })
+}
+
+test "a promise puts off the chase mail, but leaves the reminder as it was" {
+  with_desk(scene: desk => {
+    _ = call_agency(desk.bob, desk.a, "2027-01-29")
+    expect_reminder_of_a(desk)
+
+    since = checkpoint()
+    _ = call_agency(desk.bob, desk.a)
+    expect consistently(10s, () => since.outgoing_calls("MAIL").is_empty())
+    expect expect_chase_at(desk.a, midnight("2027-02-01"))
+      .contains("promised to answer by Fri 29 Jan 2027.")
+  })
+}
+
+test "an extension puts off the chase mail, and closing the request ends it" {
+  with_desk(scene: desk => {
+    _ = desk.bob.post("{desk.b}/extend", `{"days":25}`)
+    _ = expect_chase_at(desk.b, midnight("2027-01-20"))
+
+    since = checkpoint()
+    _ = desk.bob.post("{desk.b}/{each("answer", "withdraw")}", `{}`)
+    _ = expect_chase_at(desk.a, midnight("2027-01-21"))
+    _ = expect_chase_at(desk.a, midnight("2027-01-28"))
+    expect since.outgoing_calls("MAIL bob@example.com").is_empty()
+  })
+}
+
+test "the mail goes at the agency's own midnight" {
+  with_desk(TestAgency { ..clerk_in_january, time_zone: "Pacific/Guam" }, desk => {
+    expect call_agency(desk.ann, desk.b).text_at("request.chase_on") == "2027-01-15"
+    _ = expect_chase_at(desk.b, "2027-01-14T14:00:00Z")
+  })
+}
+
+// A name for each chase mail about this request.
+fn chased(since: Checkpoint, path: Str) -> List<Text> {
+  everyone: List<Text> = ["ann", "bob", "chief", "ed", "eve", "ivy"]
+  names =
+    everyone.flat_map(name => chases_of(since, path, "MAIL {name}@example.com").map(_ => name))
+  expect names.size == chases_of(since, path).size
+  names
+}
+
+test "after days of downtime, each editor who can sign in gets one mail about a leaver's request" {
+  with_desk(scene: desk => {
+    Desk { chief, a, .. } = desk
+    for name in ["ed", "eve"] { _ = hire(chief, name, "editor") }
+    _ = invitation_code(chief, "ivy", "editor")
+    set_access(chief, "ed", "editor", has_access: false)
+    set_access(chief, "ann", "reporter", has_access: false)
+    set_clock("2027-01-12T12:00:00-05:00")
+    wait(20s)
+
+    kill()
+    set_clock("2027-01-22T12:00:00-05:00")
+    since = checkpoint()
+    start([])
+    wait(10s)
+    expect consistently(30s, () => chased(since, a) == ["chief", "eve"])
+    for sent in chases_of(since, a) {
+      expect sent.header("subject") == "Time to chase: ann@example.com's request to City Clerk"
+      expect sent.body.contains("no longer have access")
+    }
+
+    set_clock(midnight("2027-01-28"), early_by: 10s)
+    expect consistently(8s, () => chased(since, a).size == 2)
+    expect becomes_true(20s, () => chased(since, a) == ["chief", "chief", "eve", "eve"])
+  })
+}
+
+// What may happen while B's mail of 12 January waits for the relay.
+table Meanwhile            | is_mailed: Bool {
+  nothing                  | true
+  power_fails              | true
+  acknowledged             | true
+  agency_renamed           | true
+  holiday_ahead            | true
+  fifth_days_pass          | true
+  followed_up              | false
+  promised_today           | false
+  extended_a_little        | false
+  extended_past_today      | false
+  chase_day_moved_and_back | false
+  answered                 | false
+}
+
+test "a mail outlasts the relay's outage, unless its chase day moves or its request closes" {
+  set_time_limit(120s)
+  meanwhile = each(Meanwhile.all)
+  with_desk(scene: desk => {
+    Desk { chief, bob, clerk, b, .. } = desk
+    set_peer("smtp", :down)
+    set_clock("2027-01-12T12:00:00-05:00")
+    wait(10s)
+    match meanwhile {
+      :nothing => {}
+      :power_fails => {
+        power_loss()
+        start([])
+      }
+      :acknowledged => expect bob.post("{b}/acknowledge", `{}`).status() == 200
+      :agency_renamed => expect edit_agency(chief, clerk, 1, TestAgency {
+        ..clerk_in_january,
+        name: "Mayor",
+      }).status() == 200
+      :holiday_ahead => expect edit_agency(chief, clerk, 1, TestAgency {
+        holidays: ["2027-01-14", "2027-01-18"],
+      }).status() == 200
+      :fifth_days_pass => for date in ["2027-01-20", "2027-01-27", "2037-01-27"] {
+        set_clock(midnight(date))
+        wait(10s)
+      }
+      :followed_up => _ = call_agency(bob, b)
+      :promised_today => _ = call_agency(bob, b, "2027-01-12")
+      :extended_a_little => _ = bob.post("{b}/extend", `{"days":1}`)
+      :extended_past_today => _ = bob.post("{b}/extend", `{"days":25}`)
+      :chase_day_moved_and_back => {
+        _ = edit_agency(
+          chief,
+          clerk,
+          1,
+          TestAgency { holidays: ["2026-12-15"] },
+          record_extensions: true,
+        )
+        _ = edit_agency(chief, clerk, 2, clerk_in_january)
+      }
+      :answered => _ = bob.post("{b}/answer", `{}`)
+    }
+
+    since = checkpoint()
+    set_peer("smtp", :ok)
+    wait(3m)
+    expect chases_of(since, b).size == Int(meanwhile.is_mailed)
+  })
+}
+
+test "a mail that was waiting as the server stopped, and the days missed since, make one mail" {
+  set_time_limit(120s)
+  with_desk(scene: desk => {
+    set_peer("smtp", :down)
+    set_clock("2027-01-12T12:00:00-05:00")
+    wait(5s)
+    kill()
+    set_clock("2027-01-29T12:00:00-05:00")
+    set_peer("smtp", :ok)
+    since = checkpoint()
+    simulate(only: [], () => {
+      start([])
+      wait(30s)
+    })
+
+    expect chases_of(since, desk.b).size == 1
+  })
+}
+
+test "an entry that's made just as the mail comes due doesn't lose it" {
+  set_time_limit(120s)
+  with_desk(scene: desk => {
+    since = checkpoint()
+    set_clock("2027-01-12T12:00:00-05:00")
+    expect desk.bob.post("{desk.b}/acknowledge", `{}`).status() == 200
+    wait(10s)
+    expect chases_of(since, desk.b).size == 1
+  })
+}
+
+test "whatever fails as it comes due, the mail is sent and the next is waiting" {
+  set_time_limit(120s)
+  with_desk(scene: desk => {
+    _ = desk.ann.post("{desk.a}/withdraw", `{}`)
+    since = checkpoint()
+    set_clock(midnight("2027-01-12"), early_by: 3s)
+    simulate(() => wait(8s))
+    expect becomes_true(20m, () => not chases_of(since, desk.b).is_empty())
+
+    set_clock(midnight("2027-01-20"))
+    expect becomes_true(20m, () => chases_of(since, desk.b).any(it => it.contains("Overdue by 26")))
+  })
+}
+
+test "no agency's name, subject or note makes a mail that can't be sent" (
+  name: AgencyName,
+  subject: Subject,
+  note: Note,
+  request: RequestView,
+  reporter_has_left: Bool,
+) {
+  reporter = "bo@example.com"
+  shown = RequestView {
+    ..request,
+    id: "1",
+    time_zone: "UTC",
+    agency: name,
+    subject,
+    reporter,
+    days_left: -2,
+  }
+
+  entry = EntryView { at: Moment.epoch(), by: reporter, event: :followed_up, note }
+  expect_sendable(notice(RequestDetails { request: shown, history: [entry] }), reporter_has_left)
+}
