@@ -4,7 +4,8 @@ import csv
 import time
 import server/scenarios { TestClient, checkpoint, kill, last_as_reply, move_clock, start, wait }
 import ./newsroom {
-  TestAgency, edit_agency, log_in, new_agency, new_request, set_clock, with_server,
+  TestAgency, board_of, call_agency, edit_agency, log_in, new_agency, new_request, set_clock,
+  with_server,
 }
 
 with scenarios
@@ -64,8 +65,9 @@ data Modeled {
   is_owed_mail: Bool = false,
   mails: Int = 0,
   chase_mails: Int = 0,
+  follow_ups: List<(Moment, time.Date?)> = [],  // when each was recorded, and its promise
   entries: List<List<Text>> = [],  // for each one, pieces of the JSON that it has to have
-  last_shown: Int? = none,         // its days left, unless it has been extended since
+  last_shown: Int? = none,  // its days left, unless it has been extended since
 }
 
 fn Office.received(self, request: Modeled) -> time.Date {
@@ -96,7 +98,35 @@ fn Office.fifth_open_after(self, date: time.Date) -> time.Date {
   later
 }
 
-fn Office.chase_on(self, request: Modeled) -> time.Date { @next_open(@deadline(request)) }
+fn Modeled.promise(self) -> time.Date? { @follow_ups.filter_map(it => it.1).last() }
+
+fn Office.followed_up_on(self, request: Modeled) -> time.Date? {
+  request.follow_ups.last().map(it => time.date(@place.clock_at(it.0)))
+}
+
+fn Office.chase_on(self, request: Modeled) -> time.Date {
+  var dates: List<time.Date> = [@next_open(@deadline(request))]
+  if request.promise() is some(date) { dates.push(@next_open(date)) }
+  if request.follow_ups.last() is some((_, none)) and @followed_up_on(request) is some(date) {
+    dates.push(@fifth_open_after(date))
+  }
+
+  dates.sorted()[dates.size - 1]
+}
+
+// The paths in "To chase", "Counting down" and "Waiting".
+fn Office.board(self, requests: [Modeled]) -> List<List<Text>> {
+  today = @today()
+  by_urgency = requests
+    .filter(it => it.closed_reply is none)
+    .sorted_by(it => (@days_left(it), @deadline(it), it.path[..]))
+  by_chase_day = by_urgency.sorted_by(it => @chase_on(it))
+  [
+    by_chase_day.filter(it => @chase_on(it) <= today).map(it => it.path),
+    by_urgency.filter(it => today <= @deadline(it)).map(it => it.path),
+    by_chase_day.filter(it => @deadline(it) < today < @chase_on(it)).map(it => it.path),
+  ]
+}
 
 // Whether a day that gets a chase mail has begun since this one.
 fn Office.is_chase_due(self, request: Modeled, since: time.Date) -> Bool {
@@ -116,6 +146,7 @@ type Step =
   | enter(Hours, is_typed: Bool)
   | extend(u8, Days)
   | acknowledge(u8)
+  | follow_up(u8, promised_in: Offset?)
   | answer(u8)
   | toggle_holiday(Offset, is_confirmed: Bool)
   | correct_zone(Place, is_confirmed: Bool)
@@ -126,6 +157,7 @@ type Steps = List<Step> where it.size <= 16
 
 data Model {
   chief: TestClient,
+  signed_in_at: Moment,
   agency_id: Text,
   since: scenarios.Checkpoint,
   office: Office,
@@ -150,6 +182,8 @@ fn Model.take_step(edit self, step: Step) {
       request.is_owed_mail = @office.days_left(request) >= 0
     }
     :acknowledge(which) => _ = @record(which, "acknowledge", `{}`)
+    :follow_up(which, promised_in) =>
+      @follow_up(which, promised_in.map(days => shifted(@office.today(), days)))
     :answer(which) => if @record(which, "answer", `{}`) is some(at) {
       @requests[at].closed_reply = @chief.get(@requests[at].path).body
     }
@@ -176,6 +210,11 @@ fn Model.take_step(edit self, step: Step) {
 fn Model.pass(edit self, span: Duration) {
   before = @office.today()
   move_clock(span)
+  if now() - @signed_in_at > 24h * 20 {  // A session ends after 30 days.
+    @chief = log_in("chief")
+    @signed_in_at = now()
+  }
+
   for edit request in @requests {
     if request.closed_reply is none and @office.is_chase_due(request, before) {
       request.chase_mails += 1
@@ -204,6 +243,20 @@ fn Model.record(edit self, which: u8, verb: Str, body: Str) -> Int? {
   request.entries.push([`"event":"` + verb])
   at
 }
+
+fn Model.follow_up(edit self, which: u8, promise: time.Date?) {
+  is_past = promise is some(date) and date < @office.today()
+  edit request = @requests[Int(which) % @requests.size]
+  status = call_agency(@chief, request.path, date_text(promise)).status()
+  expect status == if request.closed_reply is not none { 409 } else if is_past { 400 } else { 200 }
+  if status != 200 { return }
+
+  request.follow_ups.push((now(), promise))
+  promised = promise.map(date => "\"promised_on\":\"{date}\",") else ""
+  request.entries.push(["\"event\":\"followed_up\",{promised}\"note\""])
+}
+
+fn date_text(date: time.Date?) -> Text { date.map(it => "{it}") else "" }
 
 // An edit of the office, which may correct the pending requests that have its old terms.
 data Edit { earlier: Office, later: Office, corrects_pending: Bool }
@@ -278,7 +331,7 @@ fn Model.correct(edit self, edited: Office, is_confirmed: Bool, corrects_pending
 fn Model.compare(edit self) {
   wait(4s)  // for any mail that's due
   (board, page) = (@chief.get("/api/requests"), @chief.get("/").body)
-  sheet = csv.rows(@chief.get("/api/requests.csv").body, ',')[1..].map(row => "{row[8]} {row[9]}")
+  sheet = csv.rows(@chief.get("/api/requests.csv").body, ',')[1..].map(row => row[8..].join(" "))
   mails = @since.outgoing_calls("MAIL").map(call => last_as_reply([call]))
 
   var expected_rows = List<Text>()
@@ -297,7 +350,18 @@ fn Model.compare(edit self) {
       expect board.contains(shown.json_at("request"))
       row = page.split_text("<tr>").first_where(it => it.contains(page_path)) else ""
       expect row.contains(countdown_words(days_left))
-      expected_rows.push("{deadline} {days_left}")
+
+      chase_on = @office.chase_on(request)
+      (followed_up_on, promise) =
+        (date_text(@office.followed_up_on(request)), date_text(request.promise()))
+      expect shown.text_at("request.chase_on") == "{chase_on}"
+      expect shown.json_at("request.needs_chasing") == "{chase_on <= @office.today()}"
+      for (field, date) in [("last_followed_up_on", followed_up_on), ("promised_on", promise)] {
+        is_shown = shown.json_at("request").contains(field)
+        expect date == if is_shown { shown.text_at("request.{field}") } else { "" }
+      }
+
+      expected_rows.push("{deadline} {days_left} {followed_up_on} {promise} {chase_on}")
       request.last_shown = days_left
 
       if @office.today() < @office.next_open(@office.next_open(deadline, -1), -1) {
@@ -320,6 +384,7 @@ fn Model.compare(edit self) {
   }
 
   expect sheet.sorted() == expected_rows.sorted() and board.int_at("requests.size") == sheet.size
+  expect board_of(@chief) == @office.board(@requests)
 }
 
 fn countdown_words(days_left: Int) -> Text {
@@ -333,7 +398,7 @@ fn run_beside_model(place: Place, steps: [Step]) {
     set_clock("{place.change_time() - 72h}")
     (chief, office) = (log_in("chief"), Office { place })
     agency_id = new_agency(chief, office.settings())
-    var model = Model { chief, agency_id, since: checkpoint(), office }
+    var model = Model { chief, signed_in_at: now(), agency_id, since: checkpoint(), office }
     for step in [Step.enter(2, is_typed: false)] + steps {
       model.take_step(step)
       model.compare()
@@ -347,6 +412,28 @@ test "countdowns, histories and mail match the model, and days left rise only wi
 ) {
   set_time_limit(5m)
   run_beside_model(place, steps)
+}
+
+// The first request was due on the third working day, so it's to be chased once these have passed.
+const until_late: List<Step> = List.filled(5, Step.pass(40))
+
+test "they match from a start with a request to chase" (place: Place, steps: Steps) {
+  set_time_limit(5m)
+  run_beside_model(place, until_late + steps)
+}
+
+test "they match as a late request is followed up twice, its agency is edited and weeks pass" {
+  set_time_limit(5m)
+  (first, second) =
+    each<(Offset?, Offset?)>((none, some(0)), (some(12), none), (some(1), none), (some(9), some(2)))
+  edit_of_agency =
+    each(Step.toggle_holiday(4, true), :toggle_holiday(-2, true), :correct_zone(:sydney, true))
+  run_beside_model(
+    :los_angeles,
+    until_late
+      + [:follow_up(0, first), :pass(24), :follow_up(0, second), edit_of_agency]
+      + List.filled(14, Step.pass(36)),
+  )
 }
 
 // Drawn steps seldom get this far.
