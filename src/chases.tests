@@ -6,7 +6,7 @@ import ./agency { AgencyName }
 import ./filing { Note, Subject }
 import ./newsroom {
   Desk, TestAgency, call_agency, clerk_in_january, edit_agency, hire, invitation_code, set_access,
-  set_clock, with_desk,
+  set_clock, with_desk, with_machine, noon_on_7_january,
 }
 import ./notices { expect_sendable }
 import ./views { EntryView, RequestView }
@@ -81,6 +81,24 @@ test "a chase day that has already begun isn't mailed about until the next fifth
     snow_day = TestAgency { holidays: ["2026-12-08", "2027-01-18"] }
     expect edit_agency(desk.chief, desk.clerk, 1, snow_day, record_extensions: true).status() == 200
     _ = expect_chase_at(desk.b, midnight("2027-01-14"))
+  })
+}
+
+// It has A and B, both the chief's, and one like B that was answered.
+const fourth_release: [(Str, [u8])] = embed "../test/fourth_release/"
+
+test "upgrading sends no mail, and each request's first goes on the next of its days" {
+  (a, b) =
+    ("/requests/06647c6b62c3c8f0fe546280e73aa84e", "/requests/06647c6b62cb982ea37535d29e113213")
+  with_machine(autostart: false, () => {
+    for (name, bytes) in fourth_release { scenarios.write_file("data/{name}", bytes) }
+    set_clock(noon_on_7_january)
+    since = checkpoint()
+    start([])
+    expect consistently(30s, () => since.outgoing_calls("MAIL").is_empty())
+    _ = expect_chase_at(b, midnight("2027-01-12"))
+    _ = expect_chase_at(a, midnight("2027-01-13"))
+    expect since.outgoing_calls("MAIL").size == 3  // The other is A's reminder.
   })
 }
 

@@ -5,14 +5,16 @@ import time
 import server/scenarios { Reply, TestClient, anonymous, as_user }
 import ./main
 
-pub fn with_server(scene: fn()) {
+pub fn with_server(scene: fn()) { with_machine(autostart: true, scene) }
+
+pub fn with_machine(autostart: Bool, scene: fn()) {
   settings = [
     "CHIEF_EMAIL=chief@example.com",
     "CHIEF_PASSWORD=chief password",
     "MAIL_FROM=board@example.com",
     "SMTP={scenarios.mail_relay_address("smtp")}",
   ]
-  scenarios.run(main.main, settings: settings, scene)
+  scenarios.run(main.main, autostart, settings, scene: scene)
 }
 
 pub fn try_log_in(name: Str, password: Str) -> Reply {

@@ -6,13 +6,16 @@ day when 2026-11-27 was made a holiday. Then one was answered, and the other was
 second_release.zip has just the one that was extended.
 
 In third_release.zip, a request that was due on 2026-12-14 gained a day when 2026-12-25 was made a
-holiday. Another's reminder is waiting for the relay, and second@example.com is a second chief."""
+holiday. Another's reminder is waiting for the relay, and second@example.com is a second chief.
+
+fourth_release/ has the requests A and B of src/chases.tests, which needs it unzipped."""
 import contextlib, json, os, pathlib, shutil, subprocess, time, urllib.request, zipfile
 
 ANSWERED = "/api/requests/0664781c3d00c8dc66c3d9d46f13209e"
 PENDING = "/api/requests/0664781c3d04b0c15f347d66b6ddff62"
 SECOND_PENDING = "/api/requests/06647a80fad998636612a299baaa1aad"
 THIRD_OVERDUE = "/requests/06647b346193c844a10abe811b0bbd61"
+FOURTH_OVERDUE = "/api/requests/06647c6b62cb982ea37535d29e113213"
 browser = urllib.request.build_opener(urllib.request.ProxyHandler({}))
 headers = {"content-type": "application/json"}
 
@@ -28,7 +31,10 @@ def call(method, path, body=None):
 @contextlib.contextmanager
 def started_on(release, **more):
     shutil.rmtree(release, ignore_errors=True)
-    zipfile.ZipFile(pathlib.Path(__file__).with_name(f"{release}.zip")).extractall(release)
+    if (saved := pathlib.Path(__file__).with_name(release)).is_dir():
+        shutil.copytree(saved, release)
+    else:
+        zipfile.ZipFile(saved.with_suffix(".zip")).extractall(release)
     settings = dict(os.environ, DATA=release, SMTP="log", MAIL_FROM="board@example.com", **more)
     server = subprocess.Popen([os.environ["PROGRAM"]], env=settings, stdout=subprocess.PIPE,
                               stderr=open(f"{release}.log", "w"))
@@ -86,6 +92,12 @@ with started_on("third_release"):
                    "event": "extended_by_calendar", "note": "Days left went from -18 to -17."}, old
     assert new["deadline"] == {"before": "2026-12-14", "after": "2026-12-15"}, new
     assert old_row in call("GET", THIRD_OVERDUE)
+
+with started_on("fourth_release"):
+    listed = call("GET", "/api/requests")["requests"]
+    assert [(it["subject"], it["chase_on"]) for it in listed] == [("B", "2026-12-15"), ("A", "2027-01-13")], listed
+    assert listed[0]["needs_chasing"]
+    assert not call("POST", FOURTH_OVERDUE + "/follow-up", {})["request"]["needs_chasing"]
 
 # Of two chiefs that are already there, the one who is named stays, and both do if neither is.
 for named, roles in [("chief@example.com", ["chief", "editor"]), ("Second@Example.com", ["editor", "chief"]),

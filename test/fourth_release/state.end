@@ -1,0 +1,2 @@
+
+1550404151 7628 12 2 5424

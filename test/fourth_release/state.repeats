@@ -1,0 +1,1 @@
+Μh0ύP•ΈΜνυGζ£ρΝR1 =<υ΄x“HΖ £ν
