@@ -1,21 +1,23 @@
 #!/usr/bin/env python3
-"""Gives 800 of one agency's requests the longest history that's allowed, which is more in all than
-one call may hold in memory or save, and checks that the server still does its work. It takes some
-minutes, so the gate doesn't run it:
+"""Gives 800 of one agency's requests the most extensions that are allowed, and 50 of them the most
+follow-ups too. That's more in all than one call may hold in memory or save, and this checks that the
+server still does its work. It takes some minutes, so the gate doesn't run it:
 
     stet build && PROGRAM=tmp/main slow/long_histories.py"""
-import http.client, json, os, subprocess, tempfile
+import http.client, json, os, subprocess, tempfile, uuid
 from concurrent.futures import ThreadPoolExecutor
 
 PORT = int(os.environ.get("PORT", 8099))
 CHIEF = {"email": "chief@example.com", "password": "a long password"}
 REQUESTS, MAX_EXTENSIONS, LONGEST_NOTE = 800, 100, "\N{NEWSPAPER}" * 1000
+FOLLOWED_UP, MAX_FOLLOW_UPS = 50, 200
 headers = {"content-type": "application/json"}
 
 
 def call(method, path, body=None):
     connection = http.client.HTTPConnection("127.0.0.1", PORT, timeout=60)
-    connection.request(method, path, body if body is None else json.dumps(body), headers)
+    connection.request(method, path, body if body is None else json.dumps(body),
+                       {**headers, "idempotency-key": str(uuid.uuid4())} if "follow-up" in path else headers)
     response = connection.getresponse()
     content = response.read()
     assert response.status < 300, (method, path, response.status, content[:300])
@@ -38,8 +40,14 @@ def check():
             call("POST", f"/api/requests/{id}/extend", {"days": 1, "note": LONGEST_NOTE})
         return id
 
+    def follow_up(id):
+        for _ in range(MAX_FOLLOW_UPS):
+            call("POST", f"/api/requests/{id}/follow-up", {"note": LONGEST_NOTE})
+
     with ThreadPoolExecutor(8) as pool:
         ids = list(pool.map(add_request, range(REQUESTS)))
+        list(pool.map(follow_up, ids[-FOLLOWED_UP:]))
+    assert call("GET", f"/requests/{ids[-1]}").count(LONGEST_NOTE.encode()) == MAX_EXTENSIONS + MAX_FOLLOW_UPS
     for path in ["/", "/api/requests", "/api/requests.csv"]:
         assert call("GET", path).count(b"Contracts") == len(ids)
 
@@ -48,7 +56,9 @@ def check():
                       record_extensions=True, correct_pending=True)
     call("PUT", f"/api/agencies/{agency_id}", correction)
     history = json.loads(call("GET", f"/api/requests/{ids[-1]}"))["history"]
-    assert [entry["event"] for entry in history] == ["extended"] * MAX_EXTENSIONS + ["extended_by_calendar"]
+    assert [entry["event"] for entry in history] == (
+        ["extended"] * MAX_EXTENSIONS + ["followed_up"] * MAX_FOLLOW_UPS + ["extended_by_calendar"])
+    call("POST", f"/api/requests/{ids[-1]}/answer", {"note": LONGEST_NOTE})
 
 
 with tempfile.TemporaryDirectory() as folder:

@@ -98,6 +98,22 @@ try:
     for path in ["/agencies", f"/agencies/{agency_id}", f"/requests/{ids[0]}", "/people"]:
         timed("GET", path)
 
+    # The largest board: every request is decades overdue, and has a promise.
+    def replace_request(id):
+        call("POST", f"/api/requests/{id}/withdraw", {})
+        late = call("POST", "/api/requests", dict(request, delivered_at="1971-01-04T10:00"), 201)
+        call("POST", f"/api/requests/{json.loads(late)['request']['id']}/follow-up",
+             {"promised_on": str(today + datetime.timedelta(days=300)), "note": "x" * 1000})
+
+    with ThreadPoolExecutor(16) as pool:
+        list(pool.map(replace_request, ids))
+    timed("PUT", f"/api/agencies/{agency_id}", dict(agency, holidays=holidays[:500], version=3))
+    for query in ["", "?mine=true"]:
+        board = timed("GET", "/" + query)
+        assert board.count("Promised by") == MAX_PENDING and "Waiting (10,000)" in board
+        assert timed("GET", "/api/requests" + query).count('"promised_on"') == MAX_PENDING
+    assert all(all(row[-3:]) for row in csv.reader(io.StringIO(timed("GET", "/api/requests.csv"))))
+
     server.terminate()
     assert server.wait(30) == 0
 finally:
