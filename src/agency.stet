@@ -80,5 +80,9 @@ pub fn AgencyDay.reminder_time(self, deadline: Day) -> Moment {
 
 // When the next chase mail goes, of those whose day hasn't begun.
 pub fn AgencyDay.next_chase_time(self, chase_day: Day) -> Moment {
+  spec day = @calendar.next_fifth_day(chase_day, @today)
+  claim day > @today and day >= chase_day
+  claim result == @zone.start_of_day(time.Date.from_day_number(day))
+
   @zone.start_of_day(time.Date.from_day_number(@calendar.next_fifth_day(chase_day, @today)))
 }

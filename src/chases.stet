@@ -69,6 +69,20 @@ pub fn schedule(edit state: State, id: Str, filing: Filing, agency: AgencyDay, n
 
 // However many days were missed, this adds one job, in place of any that hasn't gone yet.
 fn queue_mail(edit state: State, edit tx: Tx, id: Str) {
+  // A mail that's due becomes a job, so long as its chase day stands and has begun.
+  claim if succeeds
+      and (old state).chases.row(id) is some(was)
+      and was.next_at <= tx.now
+      and state.chases.row(id) is some(chase)
+      and chase.day == was.day
+      and state.filing(id) is some(pending)
+      and state.agencies.row(pending.agency_id) is some(its_agency)
+      and chase.day <= its_agency.at(tx.now).today {
+    jobs.Queue.add called and chase.last_due == some(was.next_at)
+  }
+
+  claim before jobs.Queue.remove_for(_, _, owner) { owner == id and jobs.Queue.add never called }
+
   filing = state.filing(id) else panic("a request is never removed")
   agency = state.agency(filing.agency_id).at(tx.now)
 

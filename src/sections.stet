@@ -23,20 +23,20 @@ pub fn Section.rows(self, pending: [RequestView]) -> List<RequestView> {
       })
   }
 
+  claim result.size == pending.count(request => section_of(request) == self)
+
   var rows = pending.filter(request => section_of(request) == self)
   if self is not :counting_down { rows.sort_by(request => request.pending_chase_on()) }
   rows
 }
 
 // No request is left out, or shown twice.
-pub proof fn each_is_in_one_section(pending: [RequestView], request: RequestView) {
-  spec to_chase = Section.to_chase.rows(pending)
-  spec counting_down = Section.counting_down.rows(pending)
-  spec waiting = Section.waiting.rows(pending)
-
-  require pending.has(request)
-
-  claim Int(to_chase.has(request)) + Int(counting_down.has(request)) + Int(waiting.has(request))
-    == 1
-  claim to_chase.size + counting_down.size + waiting.size == pending.size
+pub proof fn each_is_in_one_section(pending: [RequestView]) {
+  claim if Section.to_chase.rows(pending) returns to_chase
+      and Section.counting_down.rows(pending) returns counting_down
+      and Section.waiting.rows(pending) returns waiting {
+    to_chase.size + counting_down.size + waiting.size == pending.size and every row in pending {
+      Int(to_chase.has(row)) + Int(counting_down.has(row)) + Int(waiting.has(row)) == 1
+    }
+  }
 }
