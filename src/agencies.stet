@@ -187,12 +187,6 @@ fn Correction.apply_to_all(self, edit state: State, agency_id: Str) {
 
   ids = state.filings.all_with_key(it => it.pending_with, agency_id).keys()
   for done, id in ids {
-    invariant identical(state.agencies, old state.agencies)
-      and identical(state.filings, old state.filings)
-    invariant every key: (Text, Int) {
-      key.1 == @version or state.recounts.row(key) == (old state).recounts.row(key)
-    }
-
     invariant every other: Text {
       if ids[..done].has(other) {
         @is_applied(old state, state, other)

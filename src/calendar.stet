@@ -115,7 +115,7 @@ pub fn Calendar.next_fifth_day(self, start: Day, today: Day) -> Day {
 
   if today < start { return start }
   next = @working_days_after(today, 5 - @count_working_days(start, today) % 5)
-  proof days_add_up(self, start, today, next)
+  proof days_add_up(self, start, today, next)  // The days to come fill up the present five.
   next
 }
 
