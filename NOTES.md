@@ -85,7 +85,7 @@ None.
 - If entering, extending, an edit of the agency or upgrading gives a request a chase day that has
   already begun, its first chase mail waits for the next of those fifth days.
 - A chase mail that hasn't gone yet is dropped if its request closes or its chase day moves, even to
-  another day that has begun. Nothing else that's recorded or edited drops it.
+  another day that has begun, or if a corrected zone puts that day ahead again. Nothing else drops it.
 - The fifth days are counted with the agency's present holidays and zone. So an edit can put one ahead
   again, which gets another mail, or behind, which gets none.
 - Only the chief can demote or shut out an editor. Agencies and accounts are never removed.

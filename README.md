@@ -2,8 +2,13 @@
 
 A live page of a newsroom's pending public-records requests. Each has a countdown in working days,
 which ticks over at its agency's own midnight. Reporters enter requests, record acknowledgments,
-extensions and answers, and are mailed two working days before a deadline. Editors keep each
-agency's time zone, closing time and holidays, invite people, and export the list as CSV.
+follow-ups, extensions and answers, and are mailed two working days before a deadline. Editors keep
+each agency's time zone, closing time and holidays, invite people, and export the list as CSV.
+
+Each pending request has a chase day, which is the first working day after its deadline unless a
+follow-up or the agency's promise puts it off. The board has three sections, "To chase", "Counting
+down" and "Waiting", and a "Mine" switch. The reporter is mailed as the chase day begins, and every
+fifth working day after it, until it moves or the request closes.
 
 SPEC.md is the brief. NOTES.md has the rules that must hold, and what was decided where the brief is silent.
 
@@ -44,11 +49,12 @@ and `"deadline":"2027-01-11"`.
 
 | Route, under /api | Who | Body |
 |-|-|-|
-| `GET /requests` | Everyone | None. It lists the pending ones, with the most urgent first |
+| `GET /requests` | Everyone | None. It lists the pending ones, with the most urgent first. With `?mine=true`, it lists only those that the caller entered |
 | `POST /requests` | Everyone | As above. `method` is `email`, `portal`, `mail`, `fax` or `in_person`. `delivered_at` is an ISO 8601 date and time. It's on the agency's clock unless it has an offset, and is now if it's left out |
 | `GET /requests/:id` | Everyone | None. It has the history too |
 | `POST /requests/:id/acknowledge`, `/answer`, `/withdraw` | Everyone | `{}`, or a `note` |
 | `POST /requests/:id/extend` | Everyone | `days`, and perhaps a `note` |
+| `POST /requests/:id/follow-up` | Everyone | Perhaps a `note`, and perhaps `promised_on`, a date from today through 365 days ahead on the agency's clock |
 | `GET /changes` | Everyone | None. It sends a `changed` event after each edit, and at each agency's midnight |
 | `GET /requests.csv` | Editors | None |
 | `GET /agencies` | Everyone | None |
@@ -56,6 +62,10 @@ and `"deadline":"2027-01-11"`.
 | `GET /people`, `POST /people`, `PUT /people/:id` | Editors | A POST has `email` and `role` (`reporter` or `editor`), and a PUT has `role` and `has_access` |
 | `POST /login`, `/forgot`, `/password` | Strangers too | `email` and `password`; `email`; the mailed `code` and a `password` |
 | `POST /logout` | Everyone | None |
+
+A pending request has `chase_on` and `needs_chasing`, and `last_followed_up_on` and `promised_on` where
+it has them. A closed one has just `"needs_chasing": false`. A follow-up shows in the history as
+`followed_up`, with any `promised_on`.
 
 An edit of the agency shows in a request's history with a `deadline`, which has `before` and `after`.
 Its `event` is `extended_by_calendar` if the deadline is later and the days left rose, and otherwise
@@ -81,11 +91,24 @@ its time zone rules.
   date nor any entry but an extension adds days. That a later moment never has an earlier date is
   only tested, for every zone from 2027 through 2039.
 
+**Proved of chasing:**
+- A follow-up, whatever it promises, leaves a request's status and countdown as they were.
+- The chase day is the latest of the first working day after the deadline, the first after the latest
+  promise, and the fifth after the last follow-up if that gave none.
+- A request only needs chasing if it's pending and overdue, and its chase day has begun at the agency.
+  A try at a chase mail only goes if the request needed chasing when that try read it.
+- The check on a promise passes just the dates from today through 365 days ahead. That the route makes
+  that check, and the limit of 200 follow-ups, are only tested.
+
 **Proved of what's shown:**
-- Every pending request is on the board, and no closed one. The days left, overdue mark, day of
-  receipt and deadline that go to the API, the pages and the CSV are the countdown's, for a time that
-  the clock gave during that call. In the reply to a write and in a mail, that time is only tested.
-- A closed request has no countdown, and shows the dates, zone and agency's name that it closed with.
+- Every pending request is on the board, and no closed one. Asked for one reporter's, it has all of
+  theirs and no others. That "Mine" asks for the viewer's is only tested.
+- Each of those is in exactly one section: "To chase" if it needs chasing, or else "Waiting" if it's
+  overdue, and otherwise "Counting down". Their order and counts on the page are only tested.
+- The days left, overdue mark, day of receipt, deadline and chase day that go to the API, the pages and
+  the CSV are the ones above, for a time that the clock gave during that call. In the reply to a write
+  and in a reminder, that time is only tested.
+- A closed request has no countdown or chase day, and shows the dates, zone and agency's name that it closed with.
 - The entry for an edit of the agency has the deadlines that were recorded. If there are any, its
   `event` is `deadline_unchanged` just when they're the same, and is an extension only if the new one
   is later. Its place in the history, and its words on the page, are only tested.
@@ -104,15 +127,19 @@ its time zone rules.
   the deadline hasn't begun, a reminder is left waiting for the start of that day. The step that runs
   then only removes it along with adding a job. That the job is about the right request, that nothing
   else drops a reminder that's due, and that a late entry is mailed about at once, are only tested.
+- If a change touches a pending request, its agency or its chase mail, a chase mail is left either due,
+  or waiting for the start of the next day that gets one. The step that runs then adds a job, if the
+  chase day stands and has begun. That nothing else passes over a mail that's due, that missed days
+  make one mail, and that a chase day that has already begun sends none at once, are only tested.
 - A request is never removed, or rewritten apart from that correction. It saves its dates as it
   closes, and then never changes. That an entry has the days, the note and the author that were sent
   is only tested.
 - Only an editor changes an agency, and a request's agency always exists.
 
 As the server starts, it gives the first release's closed requests their dates, and puts right any
-reminder that's missing or misplaced. Finding those rows is only tested.
+reminder or chase mail that's missing or misplaced. Finding those rows is only tested.
 
-**Proved of reminders:** the people to remind are the reporter if they have access, and otherwise the
+**Proved of reminders and chase mail:** the people to mail are the reporter if they have access, and otherwise the
 editors and chiefs who have access and have chosen a password. A try mails nobody who was without
 access in the accounts that it read. That each try reads them afresh, and that every one of those
 people is reached, are only tested.
@@ -125,7 +152,7 @@ does so, and that the editors' pages ask for an editor, are only tested.
 **Checked at every save,** but not proved: the limits of 5,000 agencies and 10,000 pending requests.
 
 **Only tested:**
-- Sending reminders, through outages and crashes, and the live stream. test/fussy_relay.py, which needs
+- Sending reminders and chase mail, through outages and crashes, and the live stream. test/fussy_relay.py, which needs
   `openssl`, tries a relay that refuses some addresses.
 - Shutting out a leaver's unused invitations, and replacing the chief. test/many_invitations.py has
   been run by hand with 300,000 invitations.
@@ -135,6 +162,7 @@ does so, and that the editors' pages ask for an editor, are only tested.
   mail are compared with a plain model in six time zones, five of which change their clocks.
 - The most agencies, holidays and pending requests that are allowed, and starting on data that earlier
   releases saved. slow/long_histories.py, which the gate doesn't run, tries 800 requests that have the
-  longest history. No test has every limit at once, which would take over 4 GB of memory.
+  most extensions, 50 of which have the longest history. No test has every limit at once, which would
+  take over 12 GB of memory.
 - The pages' script: the forms, the live refresh and reconnecting. test/pages.js runs it under
   `nodejs`, in a stand-in for a browser. No test draws the pages or uses their styles.
