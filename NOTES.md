@@ -2,7 +2,12 @@
 
 ## Open questions
 
-None.
+- Should a correction of a delivery time be able to make the deadline later? Its ticket sets no such
+  limit, but that would raise the days left with no extension, against rule 3 and SPEC.md. The ticket
+  doesn't name that rule, and none of its cases makes a deadline later. So the rule stands, and such a
+  correction is refused with 409 `adds_days`. The cost is that a time that's too early by a working
+  day, even from a mistyped correction, still has to be mended by withdrawing the request. To allow
+  it, rule 3 would have to count a correction as an extension, as it does a confirmed edit of an agency.
 
 ## Rules that must always hold
 
@@ -25,6 +30,9 @@ None.
 11. No late request is forgotten: every pending request is in exactly one section of the board, and
     always has its next chase mail waiting.
 12. Nobody is told to chase a request that's closed, isn't overdue, or whose chase day is still ahead.
+13. Once a request's delivery time is corrected, its day of receipt and deadline are those that the
+    corrected time gives, with its extensions on top.
+14. A request's history shows every delivery time that it has had, and who changed it.
 
 ## Other rules
 
@@ -52,15 +60,25 @@ None.
   history, with the editor and both dates. If only the days left rise, the entry says that the
   deadline is unchanged. It says "Extended" only if the deadline is later and the days left rose.
   Any other edit adds none. Entries that earlier releases recorded read as they did, with no dates.
+- A correction of a delivery time is read and checked as a new request's time is, and counted with the
+  request's own closing time and days. It may be later than the old time, so long as the day of receipt
+  isn't. It's recorded even if it changes nothing. A closed request refuses as `closed`, even if the
+  time is out of range too.
+- A correction's two times are deliveries like any other, so a corrected zone reads them again or leaves
+  them alone in the same way. A closed request shows them in the zone that it closed with.
+- A correction moves the reminder and the chase mail as an edit of the agency does. If it moves no
+  date, it changes no mail.
 - An extension counts from the old deadline, even if that has passed. An acknowledgment moves nothing.
 - Anyone in the newsroom can record something on any request, and the history names them.
 - An answered or withdrawn request leaves the board for good, and stays at its own address. To mend
-  a mistake, withdraw the request if it's pending, and enter it again with its real delivery time.
+  a mistake that a correction can't, withdraw the request if it's pending, and enter it again with its
+  real delivery time.
 - A closed request keeps the dates, the time zone and the agency's name that it closed with. One that
   the first release closed keeps those that it showed at the upgrade.
 - A reminder goes at the agency's midnight, as its day begins, or at once if that has passed. Each
-  new deadline gets one, unless it's already overdue when it's entered or extended. If an edit of the
-  agency puts that day ahead again, there's another reminder, even for the same deadline.
+  new deadline gets one, unless it's already overdue when it's entered, extended or corrected. One that
+  was still waiting goes even then, and says that it's overdue. If an edit of the agency puts that day
+  ahead again, there's another reminder, even for the same deadline.
 - If the reporter has no access when the reminder goes, each editor and chief who has access and has
   chosen a password gets it instead. It names the reporter, and says that they no longer have access.
   One that went before the reporter left isn't sent again.
@@ -82,8 +100,8 @@ None.
 - A chase mail goes as the chase day begins at the agency, and as every fifth working day after it
   begins. It goes to whoever would get a reminder, and is tried and given up as a reminder is. Several
   missed days make one mail. It gives the last follow-up's date, author and note.
-- If entering, extending, an edit of the agency or upgrading gives a request a chase day that has
-  already begun, its first chase mail waits for the next of those fifth days.
+- If entering, extending, correcting, an edit of the agency or upgrading gives a request a chase day
+  that has already begun, its first chase mail waits for the next of those fifth days.
 - A chase mail that hasn't gone yet is dropped if its request closes or its chase day moves, even to
   another day that has begun, or if a corrected zone puts that day ahead again. Nothing else drops it.
 - The fifth days are counted with the agency's present holidays and zone. So an edit can put one ahead
@@ -100,6 +118,6 @@ None.
   zone. The API accepts any zone, even one like EST that ignores summer time.
 - Every refusal that a form can show is a plain sentence that says what to do.
 - There can be 10,000 pending requests, 5,000 agencies and 1,000 holidays for each. A request can
-  have 200 follow-ups, and 100 extensions of up to 1,000 working days. It can't be extended past 2,500
-  working days in all, though a correction of its days may take it there. Nothing limits closed
-  requests, which stay in memory, or invitations.
+  have 20 corrections of its delivery time, 200 follow-ups, and 100 extensions of up to 1,000 working
+  days. It can't be extended past 2,500 working days in all, though a correction of its days may take
+  it there. Nothing limits closed requests, which stay in memory, or invitations.
