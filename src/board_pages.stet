@@ -191,6 +191,7 @@ fn history_row(entry: EntryView, agency_zone: zone.Zone) -> Html {
       "The agency's details were edited. {deadline_news(entry)}"
     :followed_up if entry.promised_on is some(date) => "Followed up. {wording.promise(date)}"
     :followed_up => "Followed up"
+    :delivery_corrected => "The delivery time was corrected"
     :answered => "Answered"
     :withdrawn => "Withdrawn"
   }

@@ -31,6 +31,7 @@ pub type Event =
   | answered
   | withdrawn
   | followed_up(promised_on: time.Date?)
+  | delivery_corrected(Delivery)
 
 pub data Entry { at: Moment, author_id: Text, event: Event, note: Note }
 
@@ -88,10 +89,10 @@ pub data Filing {
   subject: Subject,
   reporter_id: Text,
   method: Method,
-  delivery: Delivery,
+  delivery: Delivery,  // as it was first entered, so count from `present_delivery`
   closes_at: time.TimeOfDay,
   days_to_answer: WorkingDays,
-  history: Frozen<List<Entry>> = Frozen.of([]),  // It may take 1.2 MB, so copies share it.
+  history: Frozen<List<Entry>> = Frozen.of([]),  // It may take 1.3 MB, so copies share it.
   final_timeline: Timeline? = none,
 } where @final_timeline is none or not is_open(@history)
 
@@ -170,6 +171,16 @@ fn Filing.extension_count(self) -> Int { @history.count(entry => entry.event is 
 
 fn Filing.follow_up_count(self) -> Int { @history.count(entry => entry.event is :followed_up(_)) }
 
+fn Filing.correction_count(self) -> Int {
+  @history.count(entry => entry.event is :delivery_corrected(_))
+}
+
+// The delivery that the latest correction gave, or else the first.
+pub fn Filing.present_delivery(self) -> Delivery {
+  latest = @history.last_where(entry => entry.event is :delivery_corrected(_))
+  if latest?.event is some(:delivery_corrected(delivery)) { delivery } else { @delivery }
+}
+
 // The working days from receipt to the deadline.
 pub fn Filing.days_allowed(self) -> Int {
   claim result
@@ -179,8 +190,14 @@ pub fn Filing.days_allowed(self) -> Int {
   @days_to_answer + @history.sum(entry => entry.event.added_days())
 }
 
-pub type Refusal = closed | already_acknowledged | extended_too_far | too_many_follow_ups
+pub type Refusal =
+  | closed
+  | already_acknowledged
+  | extended_too_far
+  | too_many_follow_ups
+  | too_many_corrections
 
+const max_corrections = 20
 const max_follow_ups = 200
 const max_extensions = 100
 const max_days_allowed = 2_500  // about ten years
@@ -193,9 +210,11 @@ fn Filing.refusal(self, event: Event) -> Refusal? {
       if @extension_count() >= max_extensions or @days_allowed() + days > max_days_allowed =>
         :extended_too_far
     :followed_up(_) if @follow_up_count() >= max_follow_ups => :too_many_follow_ups
+    :delivery_corrected(_) if @correction_count() >= max_corrections => :too_many_corrections
     :acknowledged
       | :extended(_)
       | :followed_up(_)
+      | :delivery_corrected(_)
       | :gained_by_calendar(_)
       | :extended_by_calendar
       | :answered
@@ -230,7 +249,7 @@ pub data Countdown { received: Day, deadline: Day, days_left: Int }
 pub fn Countdown.is_overdue(self) -> Bool { @days_left < 0 }
 
 pub fn Filing.countdown(self, agency: AgencyDay) -> Countdown {
-  spec local = @delivery.local_time(agency.zone)
+  spec local = @present_delivery().local_time(agency.zone)
   claim result.received
     == agency.calendar.receipt_day(local.date.day_number(), local.time, @closes_at)
   claim agency.calendar.works_on(result.deadline)
@@ -239,7 +258,7 @@ pub fn Filing.countdown(self, agency: AgencyDay) -> Countdown {
   claim result.is_overdue() == (agency.today > result.deadline)
 
   AgencyDay { calendar, today, .. } = agency
-  delivered = @delivery.local_time(agency.zone)
+  delivered = @present_delivery().local_time(agency.zone)
   received = calendar.receipt_day(delivered.date.day_number(), delivered.time, @closes_at)
   deadline = calendar.working_days_after(received, @days_allowed())
   Countdown { received, deadline, days_left: calendar.days_left(today, deadline) }
@@ -331,7 +350,7 @@ pub fn Filing.timeline(self, agency: AgencyDay, countdown: Countdown) -> Timelin
   Timeline {
     agency: agency.name,
     time_zone: agency.time_zone,
-    delivered_at: @delivery.local_time(agency.zone),
+    delivered_at: @present_delivery().local_time(agency.zone),
     received_on: time.Date.from_day_number(countdown.received),
     deadline: time.Date.from_day_number(countdown.deadline),
   }

@@ -1,9 +1,9 @@
 // A form shows a refusal's `message`. These tests cause each refusal that a form can meet.
 import server/scenarios { Reply, anonymous }
 import ./newsroom {
-  TestAgency, add_agency, ask_for_link, edit_agency, enter, call_agency, hire, invitation_code,
-  invite, log_in, new_agency, new_request, no_access, person_path, set_access, set_password,
-  try_log_in, with_server,
+  TestAgency, add_agency, ask_for_link, edit_agency, enter, call_agency, correct_time, hire,
+  invitation_code, invite, log_in, new_agency, new_request, no_access, person_path, set_access,
+  set_password, try_log_in, with_server,
 }
 
 with scenarios
@@ -103,6 +103,16 @@ test "each refusal of a request's forms says what to do" {
     expect_refusal(call_agency(chief, path, "2027-02-30"), 400, "bad_request", "promised date")
     for _ in 0..200 { _ = call_agency(chief, path) }
     expect_refusal(call_agency(chief, path), 409, "too_many_follow_ups", "200")
+    expect_refusal(
+      chief.post("{path}/correct-delivery", `{}`),
+      400,
+      "bad_request",
+      "time of delivery",
+    )
+    for _ in 0..19 { _ = correct_time(chief, path, "2027-02-25T10:00") }
+    expect_refusal(correct_time(chief, path, "2027-02-26T10:00"), 409, "adds_days", "more days")
+    _ = correct_time(chief, path, "2027-02-25T10:00")
+    expect_refusal(correct_time(chief, path, "2027-02-25T10:00"), 409, "too_many_corrections", "20")
     _ = chief.post("{path}/answer", `{}`)
     expect_refusal(chief.post(extend, `{"days":1}`), 409, "closed", "answered")
 

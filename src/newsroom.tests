@@ -170,6 +170,11 @@ pub fn call_agency(client: TestClient, path: Str, promised_on: Str = "", note: S
   client.post("{path}/follow-up", whole.finish())
 }
 
+pub fn correct_time(client: TestClient, path: Str, delivered_at: Str, note: Str = "") -> Reply {
+  body = json.object().put("delivered_at", delivered_at).put("note", note)
+  client.post("{path}/correct-delivery", body.finish())
+}
+
 pub const clerk_in_january = TestAgency { holidays: ["2027-01-18"] }
 
 // A is due on 2027-01-12, and B was due on 2026-12-14.

@@ -4,12 +4,13 @@ import json { Json }
 import time
 import zone
 import server/http { Created, Reply, Request, Response, SignedIn }
+import server/saved_state { Tx }
 import server/verbs { Verbs }
-import ./agency { AgencyDay, WorkingDays }
+import ./agency { AgencyDay, WorkingDays, zone_named }
 import ./chases
-import ./filing { Delivery, Entry, Event, Filing, Method, Note, Refusal, Subject }
+import ./filing { Countdown, Delivery, Entry, Event, Filing, Method, Note, Refusal, Subject }
 import ./reminders
-import ./state { database }
+import ./state { State, database }
 import ./views { RequestDetails }
 
 pub fn add_routes(edit router: http.Router<Text>) {
@@ -20,6 +21,7 @@ pub fn add_routes(edit router: http.Router<Text>) {
   router.write("POST /api/requests/:id/acknowledge", acknowledge)
   router.write("POST /api/requests/:id/extend", extend)
   router.write("POST /api/requests/:id/follow-up", follow_up)
+  router.write("POST /api/requests/:id/correct-delivery", correct_delivery)
   router.write("POST /api/requests/:id/answer", answer)
   router.write("POST /api/requests/:id/withdraw", withdraw)
 }
@@ -92,6 +94,7 @@ fn show(_: SignedIn<Text>, id: Str) -> RequestDetails {
 data Remark is Json { note: Note = "" }
 data Extension is Json { days: WorkingDays, note: Note = "" }
 data FollowUp is Json { promised_on: time.Date?, note: Note = "" }
+data DeliveryCorrection is Json { delivered_at: Text, note: Note = "" }
 
 fn acknowledge(caller: SignedIn<Text>, request: Request, id: Str, remark: Remark) -> Response {
   record(caller, request, id, :acknowledged, remark.note)
@@ -105,6 +108,22 @@ fn follow_up(caller: SignedIn<Text>, request: Request, id: Str, sent: FollowUp) 
   record(caller, request, id, :followed_up(sent.promised_on), sent.note)
 }
 
+fn correct_delivery(
+  caller: SignedIn<Text>,
+  request: Request,
+  id: Str,
+  sent: DeliveryCorrection,
+) -> Response {
+  database.write(request, caller, (state, tx) => {
+    filing = error.found(state.filing(id))
+    if not filing.is_pending() { fail conflict_for(:closed) }
+
+    agency_zone = zone_named(state.agency(filing.agency_id).time_zone)
+    delivery = checked_delivery(sent.delivered_at, agency_zone, tx.now)
+    add_entry(edit state, tx, id, :delivery_corrected(delivery), sent.note)
+  })
+}
+
 fn answer(caller: SignedIn<Text>, request: Request, id: Str, remark: Remark) -> Response {
   record(caller, request, id, :answered, remark.note)
 }
@@ -114,26 +133,41 @@ fn withdraw(caller: SignedIn<Text>, request: Request, id: Str, remark: Remark) -
 }
 
 fn record(caller: SignedIn<Text>, request: Request, id: Str, event: Event, note: Note) -> Response {
-  database.write(request, caller, (state, tx) => {
-    var filing = error.found(state.filing(id))
-    filing.record(Entry { at: tx.now, author_id: tx.user_id, event, note }) catch refusal {
-      fail conflict_for(refusal)
-    }
+  database.write(request, caller, (state, tx) => add_entry(edit state, tx, id, event, note))
+}
 
-    day = state.agency(filing.agency_id).at(tx.now)
-    if event is :followed_up(some(promised_on)) { check_promise(promised_on, day) }
-    if not filing.is_pending() {
-      filing.keep_timeline(day)
-      state.reminders.remove(id)
-      state.chases.remove(id)
-    } else {
-      reminders.schedule(edit state, id, filing, day, tx.now, event is :extended(_))
-      chases.schedule(edit state, id, filing, day, tx.now)
-    }
+fn add_entry(edit state: State, tx: Tx, id: Str, event: Event, note: Note) -> Response {
+  var filing = error.found(state.filing(id))
+  day = state.agency(filing.agency_id).at(tx.now)
+  was = filing.countdown(day)
+  filing.record(Entry { at: tx.now, author_id: tx.user_id, event, note }) catch refusal {
+    fail conflict_for(refusal)
+  }
 
-    state.filings.put(id, filing)
-    http.json_of(200, views.details(state, tx.members, tx.now, id))
-  })
+  is_now = filing.countdown(day)
+  if event is :followed_up(some(promised_on)) { check_promise(promised_on, day) }
+  if event is :delivery_corrected(_) { check_no_days_added(was, is_now) }
+  if not filing.is_pending() {
+    filing.keep_timeline(day)
+    state.reminders.remove(id)
+    state.chases.remove(id)
+  } else {
+    reminders.schedule(edit state, id, filing, day, tx.now, event is :extended(_))
+    chases.schedule(edit state, id, filing, day, tx.now)
+  }
+
+  state.filings.put(id, filing)
+  http.json_of(200, views.details(state, tx.members, tx.now, id))
+}
+
+// Days left only go up through an extension, and a correction isn't one.
+fn check_no_days_added(was: Countdown, is_now: Countdown) {
+  if is_now.days_left > was.days_left {
+    fail error.conflict(
+      "That time would give the request more days, which only an extension can do. Check the time. If it's right, withdraw the request and enter it again with that time.",
+      code: "adds_days",
+    )
+  }
 }
 
 const max_days_promised = 365
@@ -166,6 +200,10 @@ fn conflict_for(refusal: Refusal) -> error.Error {
     :too_many_follow_ups => error.conflict(
       "A request can have at most 200 follow-ups. To record more, withdraw it and enter it again with its real delivery time.",
       code: "too_many_follow_ups",
+    )
+    :too_many_corrections => error.conflict(
+      "A request's delivery time can be corrected at most 20 times. To change it again, withdraw the request and enter it with its real delivery time.",
+      code: "too_many_corrections",
     )
   }
 }

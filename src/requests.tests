@@ -1,9 +1,10 @@
 import tasks
 import time
 import server/scenarios { TestClient, anonymous }
+import ./forms { expect_plain }
 import ./newsroom {
   Desk, clerk_in_january, deadline_and_days, call_agency, page_of, with_desk, TestAgency, enter,
-  log_in, new_agency, new_request, set_clock, with_server,
+  correct_time, edit_agency, log_in, new_agency, new_request, set_clock, with_server,
 }
 
 with scenarios
@@ -231,5 +232,133 @@ test "of two people who record the 200th follow-up at once, only one does" {
     expect desk.ann.post("{desk.b}/extend", `{"days":1}`).status() == 200
     expect desk.ann.post("{desk.b}/answer", `{}`).int_at("history.size") == 202
     expect call_agency(desk.ann, desk.b).text_at("error") == "closed"
+  })
+}
+
+fn dates_of(reply: scenarios.Reply) -> List<Text> {
+  fields: List<Text> = ["delivered_at", "received_on", "deadline"]
+  fields.map(field => reply.text_at("request.{field}"))
+}
+
+test "a corrected time is read on the agency's clock, and gives the day of receipt and deadline" {
+  with_desk(scene: desk => {
+    path = new_request(desk.ann, desk.clerk, "2027-01-05T17:30")
+    expect dates_of(desk.ann.get(path)) == ["2027-01-05T17:30:00", "2027-01-06", "2027-01-13"]
+
+    corrected = correct_time(desk.bob, path, "2027-01-05T22:00Z")
+    expect dates_of(corrected) == ["2027-01-05T17:00:00", "2027-01-05", "2027-01-12"]
+    expect corrected.status() == 200 and corrected.body == desk.ann.get(path).body
+
+    // A closed request keeps the corrected dates.
+    expect dates_of(desk.ann.post("{path}/answer", `{}`)) == dates_of(corrected)
+  })
+}
+
+test "a corrected request keeps its reporter, status, extensions and follow-ups" {
+  with_desk(scene: desk => {
+    Desk { ann, bob, a, .. } = desk
+    _ = ann.post("{a}/acknowledge", `{}`)
+    _ = ann.post("{a}/extend", `{"days":10}`)
+    _ = call_agency(ann, a, "2027-01-29")
+    expect deadline_and_days(ann, a) == ("2027-01-27", 13)
+
+    corrected = correct_time(bob, a, "2027-01-02T10:00")
+    expect deadline_and_days(ann, a) == ("2027-01-26", 12)
+    expect ["received_on", "status", "chase_on", "reporter"].map(
+      it => corrected.text_at("request.{it}")
+    ) == ["2027-01-04", "acknowledged", "2027-02-01", "ann@example.com"]
+    expect List.filled_by(
+      corrected.int_at("history.size"),
+      i => corrected.text_at("history.{i}.event"),
+    ) == ["acknowledged", "extended", "followed_up", "delivery_corrected"]
+  })
+}
+
+test "a corrected request keeps the closing time and days that it had" {
+  (correct_pending, received_on, deadline) =
+    each((false, "2027-01-05", "2027-01-12"), (true, "2027-01-06", "2027-01-21"))
+  with_desk(scene: desk => {
+    path = new_request(desk.ann, desk.clerk, "2027-01-06T10:00")
+    edited = TestAgency { ..clerk_in_january, days_to_answer: 10, closes_at: "12:00" }
+    expect edit_agency(
+      desk.chief,
+      desk.clerk,
+      1,
+      edited,
+      record_extensions: true,
+      correct_pending: correct_pending,
+    ).status() == 200
+    expect dates_of(correct_time(desk.ann, path, "2027-01-05T16:00"))
+      == ["2027-01-05T16:00:00", received_on, deadline]
+  })
+}
+
+test "a correction needs a time that's past, a sign-in and a pending request" {
+  with_desk(scene: desk => {
+    Desk { ann, a, .. } = desk
+    shown = ann.get(a).body
+    for body in [
+      `{}`,
+      `{"delivered_at":null}`,
+      `{"delivered_at":""}`,
+      `{"delivered_at":"2027-01-04"}`,
+      `{"delivered_at":"1969-12-01T10:00"}`,
+      `{"delivered_at":"2027-01-07T12:30"}`,
+    ] {
+      refused = ann.post("{a}/correct-delivery", body)
+      expect refused.status() == 400 and refused.text_at("field") == "delivered_at"
+      expect_plain(refused.text_at("message"))
+    }
+
+    expect correct_time(anonymous(), a, "2027-01-04T10:00").status() == 401
+    expect correct_time(ann, "/api/requests/nothing", "2027-01-04T10:00").status() == 404
+    expect ann.get(a).body == shown
+
+    closed = ann.post("{a}/{each("answer", "withdraw")}", `{}`).body
+    for delivered_at in ["2027-01-04T10:00", "2027-01-06T10:00", "1969-12-01T10:00"] {
+      refused = correct_time(ann, a, delivered_at)
+      expect refused.status() == 409 and refused.text_at("error") == "closed"
+    }
+
+    expect ann.get(a).body == closed
+  })
+}
+
+test "a correction to a later time is refused just when it would add days left" {
+  (entered, latest_allowed, too_late) = each(
+    ("2027-01-05T10:00", "2027-01-05T17:00", "2027-01-05T17:01"),
+    ("2027-01-01T18:00", "2027-01-04T17:00", "2027-01-07T09:00"),   // over a weekend
+    ("2026-12-07T10:00", "2026-12-07T22:00Z", "2026-12-08T10:00"),  // overdue either way
+  )
+
+  with_desk(scene: desk => {
+    path = new_request(desk.ann, desk.clerk, entered)
+    _ = desk.ann.post("{path}/extend", `{"days":2}`)
+    (shown, countdown) = (desk.ann.get(path).body, deadline_and_days(desk.ann, path))
+    refused = correct_time(desk.chief, path, too_late)
+    expect refused.status() == 409 and refused.text_at("error") == "adds_days"
+    expect desk.ann.get(path).body == shown
+
+    expect correct_time(desk.ann, path, latest_allowed).status() == 200
+    expect deadline_and_days(desk.ann, path) == countdown
+
+    // Nor can a correction be undone, if that would give days back.
+    expect correct_time(desk.ann, path, "2026-12-01T10:00").status() == 200
+    expect correct_time(desk.ann, path, entered).text_at("error") == "adds_days"
+  })
+}
+
+test "of two people who make the 20th correction at once, only one does" {
+  with_desk(scene: desk => {
+    for _ in 0..19 {
+      expect correct_time(desk.ann, desk.a, "2027-01-05T10:00").status() == 200
+    }
+
+    people = [desk.ann, desk.bob]
+    replies = tasks.map_index(2, i => correct_time(people[i], desk.a, "2027-01-04T10:00"))
+    expect replies.map(reply => reply.status()).sorted() == [200, 409]
+    expect replies.any(reply => reply.contains(`"error":"too_many_corrections"`))
+    expect desk.ann.post("{desk.a}/answer", `{}`).int_at("history.size") == 21
+    expect correct_time(desk.ann, desk.a, "2027-01-04T10:00").text_at("error") == "closed"
   })
 }

@@ -15,6 +15,7 @@ pub type EventName =
   | deadline_moved
   | deadline_unchanged
   | followed_up
+  | delivery_corrected
   | answered
   | withdrawn
 
@@ -76,7 +77,7 @@ spec fn RequestView.shows(self, filing: Filing, day: AgencyDay) -> Bool {
       and @is_overdue == (day.today > countdown.deadline)
       and @received_on.day_number() == countdown.received
       and @deadline.day_number() == countdown.deadline
-      and @delivered_at == filing.delivery.local_time(day.zone)
+      and @delivered_at == filing.present_delivery().local_time(day.zone)
       and @time_zone == day.time_zone
       and @chase_on is some(date)
       and date.day_number() == chasing.day
@@ -139,6 +140,7 @@ fn entry_view(entry: Entry, people: Members) -> EntryView {
     :extended(_) => :extended
     :gained_by_calendar(_) | :extended_by_calendar => :extended_by_calendar
     :followed_up(_) => :followed_up
+    :delivery_corrected(_) => :delivery_corrected
     :answered => :answered
     :withdrawn => :withdrawn
   }
