@@ -145,7 +145,6 @@ fn facts(details: RequestDetails) -> Html {
     "<td>Stopped</td>"
   }
 
-  delivered_at = wording.clock(request.delivered_at.time)
   agency_zone = zone_named(request.time_zone)
   chase_rows: List<Html> =
     chase_facts(request).map(((title, date)) => "<tr><th>{title}</th><td>{date}</td></tr>")
@@ -156,7 +155,7 @@ fn facts(details: RequestDetails) -> Html {
       <tr><th>Status</th><td>{request.status.name}</td></tr>
       <tr><th>Agency</th><td>{request.agency} ({request.time_zone})</td></tr>
       <tr><th>Reporter</th><td>{request.reporter}</td></tr>
-      <tr><th>Delivered</th><td>{wording.date(request.delivered_at.date)} at {delivered_at}, by {request.method.title}</td></tr>
+      <tr><th>Delivered</th><td>{wording.date_and_time(request.delivered_at)}, by {request.method.title}</td></tr>
       <tr><th>Counts as received</th><td>{wording.date(request.received_on)}</td></tr>
       <tr><th>Deadline</th><td>{wording.date(request.deadline)}</td></tr>
       {chase_rows}
@@ -191,7 +190,7 @@ fn history_row(entry: EntryView, agency_zone: zone.Zone) -> Html {
       "The agency's details were edited. {deadline_news(entry)}"
     :followed_up if entry.promised_on is some(date) => "Followed up. {wording.promise(date)}"
     :followed_up => "Followed up"
-    :delivery_corrected => "The delivery time was corrected"
+    :delivery_corrected => delivery_news(entry)
     :answered => "Answered"
     :withdrawn => "Withdrawn"
   }
@@ -205,6 +204,12 @@ fn deadline_news(entry: EntryView) -> Text {
   (before, after) = (wording.date(dates.before), wording.date(dates.after))
   if dates.after == dates.before { return "The deadline is unchanged, and is still {after}." }
   "The deadline moved from {before} to {after}."
+}
+
+fn delivery_news(entry: EntryView) -> Text {
+  times = entry.delivered_at else panic("a correction's entry has its times")
+  (before, after) = (wording.date_and_time(times.before), wording.date_and_time(times.after))
+  "The delivery time was corrected from {before} to {after}."
 }
 
 fn record_forms(request: RequestView) -> Html {

@@ -6,7 +6,7 @@ import zone
 import server/members { Members }
 import ./agency { Agency, AgencyDay, zone_named }
 import ./state { State }
-import ./filing { Chasing, DeadlineChange, Entry, Filing, Recount, Method, Status }
+import ./filing { Chasing, DeadlineChange, Delivery, Entry, Filing, Recount, Method, Status }
 
 pub type EventName =
   | acknowledged
@@ -19,13 +19,16 @@ pub type EventName =
   | answered
   | withdrawn
 
+pub data DeliveryChange { before: zone.LocalTime, after: zone.LocalTime }  // They may be the same.
+
 pub data EntryView {
   at: Moment,
   by: Text,
   event: EventName,
-  days: Int? = none,                 // of an extension
-  deadline: DeadlineChange? = none,  // for an edit of the agency
-  promised_on: time.Date? = none,    // of a follow-up
+  days: Int? = none,                     // of an extension
+  deadline: DeadlineChange? = none,      // for an edit of the agency
+  promised_on: time.Date? = none,        // of a follow-up
+  delivered_at: DeliveryChange? = none,  // for a correction
   note: Text,
 }
 
@@ -134,7 +137,13 @@ fn request(id: Str, filing: Filing, day: AgencyDay, people: Members) -> RequestV
   }
 }
 
-fn entry_view(entry: Entry, people: Members) -> EntryView {
+// `delivered` is the request's delivery as it stood before this entry.
+fn entry_view(
+  entry: Entry,
+  delivered: Delivery,
+  agency_zone: zone.Zone,
+  people: Members,
+) -> EntryView {
   event: EventName = match entry.event {
     :acknowledged => :acknowledged
     :extended(_) => :extended
@@ -146,8 +155,35 @@ fn entry_view(entry: Entry, people: Members) -> EntryView {
   }
 
   days: Int? = if entry.event is :extended(added) { added } else { none }
+  delivered_at: DeliveryChange? = if entry.event is :delivery_corrected(corrected) {
+    DeliveryChange {
+      before: delivered.local_time(agency_zone),
+      after: corrected.local_time(agency_zone),
+    }
+  } else {
+    none
+  }
+
   by = email_of(people, entry.author_id)
-  EntryView { at: entry.at, by, event, days, promised_on: entry.event.promise(), note: entry.note }
+  EntryView {
+    at: entry.at,
+    by,
+    event,
+    days,
+    promised_on: entry.event.promise(),
+    delivered_at,
+    note: entry.note,
+  }
+}
+
+fn entry_views(filing: Filing, agency_zone: zone.Zone, people: Members) -> List<EntryView> {
+  var entries = List<EntryView>(), delivered = filing.delivery
+  for entry in filing.history {
+    entries.push(entry_view(entry, delivered, agency_zone, people))
+    if entry.event is :delivery_corrected(corrected) { delivered = corrected }
+  }
+
+  entries
 }
 
 fn recount_view(recount: Recount, people: Members) -> EntryView {
@@ -176,8 +212,14 @@ fn recount_view(recount: Recount, people: Members) -> EntryView {
   EntryView { at, by: email_of(people, editor_id), event, deadline, note }
 }
 
-fn history(state: State, id: Str, filing: Filing, people: Members) -> List<EntryView> {
-  var entries = filing.history.map(entry => entry_view(entry, people))
+fn history(
+  state: State,
+  id: Str,
+  filing: Filing,
+  agency_zone: zone.Zone,
+  people: Members,
+) -> List<EntryView> {
+  var entries = entry_views(filing, agency_zone, people)
   for recount in state.recounts.all().under(id).reversed().values() {
     entries.insert(recount.earlier_entries, recount_view(recount, people))
   }
@@ -193,10 +235,9 @@ pub fn details(state: State, people: Members, now: Moment, id: Str) -> RequestDe
   }
 
   filing = error.found(state.filing(id))
-  RequestDetails {
-    request: request(id, filing, state.agency(filing.agency_id).at(now), people),
-    history: history(state, id, filing, people),
-  }
+  shown = request(id, filing, state.agency(filing.agency_id).at(now), people)
+  agency_zone = zone_named(shown.time_zone)  // A closed request keeps the one that it closed with.
+  RequestDetails { request: shown, history: history(state, id, filing, agency_zone, people) }
 }
 
 fn is_wanted(filing: Filing, reporter_id: Text?) -> Bool {

@@ -1,8 +1,10 @@
-// The chase day, as the API, the export and a request's page show it.
+// The chase day and corrected deliveries, as the API, the export and a request's page show them.
 import csv
+import tasks
 import server/scenarios { TestClient, kill, start }
 import ./newsroom {
-  Desk, TestAgency, call_agency, deadline_and_days, edit_agency, page_of, set_clock, with_desk,
+  Desk, TestAgency, call_agency, correct_time, deadline_and_days, edit_agency, page_of, set_clock,
+  with_desk,
 }
 
 with scenarios
@@ -110,5 +112,77 @@ test "an extension moves the chase day, and a closed request has none" {
       it => closed.json_at("request").contains(it)
     )
     expect not page_of(ann, b).contains("Chase on")
+  })
+}
+
+// Each correction's author, and its two times.
+fn corrections_of(client: TestClient, path: Str) -> List<Text> {
+  shown = client.get(path)
+  var found = List<Text>()
+  for i in 0..shown.int_at("history.size") {
+    is_correction = shown.text_at("history.{i}.event") == "delivery_corrected"
+    expect shown.json_at("history.{i}").contains("delivered_at") == is_correction
+    if not is_correction { continue }
+
+    fields: List<Text> = ["by", "delivered_at.before", "delivered_at.after"]
+    found.push(fields.map(field => shown.text_at("history.{i}.{field}")).join(" "))
+  }
+
+  found
+}
+
+test "the history shows every delivery time that a request has had, and who changed it" {
+  with_desk(scene: desk => {
+    Desk { chief, ann, bob, a, .. } = desk
+    expect correct_time(bob, a, "2027-01-04T14:30Z", "By <fax>").text_at("history.0.note")
+      == "By <fax>"
+    _ = ann.post("{a}/acknowledge", `{}`)
+    _ = correct_time(ann, a, "2027-01-04T11:00:30")
+    _ = correct_time(chief, a, "2027-01-04T11:00:30")
+    expect corrections_of(ann, a) == [
+      "bob@example.com 2027-01-05T10:00:00 2027-01-04T09:30:00",
+      "ann@example.com 2027-01-04T09:30:00 2027-01-04T11:00:30",
+      "chief@example.com 2027-01-04T11:00:30 2027-01-04T11:00:30",
+    ]
+
+    for words in [
+      "<th>Delivered</th><td>Mon 4 Jan 2027 at 11:00:30, by email",
+      "The delivery time was corrected from Tue 5 Jan 2027 at 10:00 to Mon 4 Jan 2027 at 09:30.<small>By &lt;fax&gt;</small></td><td>bob@example.com",
+      "from Mon 4 Jan 2027 at 09:30 to Mon 4 Jan 2027 at 11:00:30.",
+    ] {
+      expect page_of(ann, a).contains(words)
+    }
+  })
+}
+
+test "a corrected zone reads a correction's times as it does any delivery, until the request closes" {
+  with_desk(scene: desk => {
+    Desk { chief, ann, clerk, a, .. } = desk
+    _ = correct_time(ann, a, "2027-01-04T15:00Z")
+    expect edit_agency(chief, clerk, 1, TestAgency { time_zone: "America/Chicago" }).status() == 200
+    expect ann.get(a).text_at("request.delivered_at") == "2027-01-04T09:00:00"
+    expect corrections_of(ann, a) == ["ann@example.com 2027-01-05T10:00:00 2027-01-04T09:00:00"]
+
+    closed = ann.post("{a}/answer", `{}`).body
+    expect edit_agency(chief, clerk, 2, TestAgency { time_zone: "America/Denver" }).status() == 200
+    expect ann.get(a).body == closed
+  })
+}
+
+test "corrections that are made at once each follow on from the one before" {
+  with_desk(scene: desk => {
+    people = [desk.ann, desk.bob, desk.chief]
+    statuses = simulate(
+      only: [],
+      () => tasks.map_index(3, i => correct_time(people[i], desk.a, "2027-01-04T1{i}:00").status()),
+    )
+    expect statuses == [200, 200, 200]
+
+    shown = desk.ann.get(desk.a)
+    befores = List.filled_by(3, i => shown.text_at("history.{i}.delivered_at.before"))
+    afters = List.filled_by(3, i => shown.text_at("history.{i}.delivered_at.after"))
+    expect befores + [shown.text_at("request.delivered_at")]
+      == [Text("2027-01-05T10:00:00")] + afters
+    expect afters.sorted() == ["2027-01-04T10:00:00", "2027-01-04T11:00:00", "2027-01-04T12:00:00"]
   })
 }

@@ -23,6 +23,8 @@ pub fn date(day: time.Date) -> Text { zone.format("%a %-d %b %Y", day.start_of_d
 
 pub fn promise(day: time.Date) -> Text { "The agency promised to answer by {date(day)}." }
 
+pub fn date_and_time(at: zone.LocalTime) -> Text { "{date(at.date)} at {clock(at.time)}" }
+
 pub fn clock(at: time.TimeOfDay) -> Text {
   if at.second == 0 and at.ms == 0 {
     "{at.hour.zero_pad(2)}:{at.minute.zero_pad(2)}"
