@@ -5,8 +5,9 @@ import server/scenarios {
 import ./agency { AgencyName }
 import ./filing { Note, Subject }
 import ./newsroom {
-  Desk, TestAgency, call_agency, clerk_in_january, edit_agency, hire, invitation_code, set_access,
-  set_clock, with_desk, with_machine, noon_on_7_january,
+  Desk, TestAgency, board_of, call_agency, clerk_in_january, correct_time, deadline_and_days,
+  edit_agency, hire, invitation_code, set_access, set_clock, with_desk, with_machine,
+  noon_on_7_january,
 }
 import ./notices { expect_sendable }
 import ./views { EntryView, RequestView }
@@ -81,6 +82,22 @@ test "a chase day that has already begun isn't mailed about until the next fifth
     snow_day = TestAgency { holidays: ["2026-12-08", "2027-01-18"] }
     expect edit_agency(desk.chief, desk.clerk, 1, snow_day, record_extensions: true).status() == 200
     _ = expect_chase_at(desk.b, midnight("2027-01-14"))
+  })
+}
+
+test "a correction that makes a request overdue sends its reminder, and its chase mail waits" {
+  with_desk(scene: desk => {
+    Desk { ann, a, b, .. } = desk
+    since = checkpoint()
+    expect correct_time(desk.bob, a, "2026-12-07T10:00").text_at("request.chase_on") == "2026-12-15"
+    expect deadline_and_days(ann, a) == ("2026-12-14", -18) and board_of(ann) == [[a, b], [], []]
+
+    wait(20s)
+    [call] = since.outgoing_calls("MAIL") else panic("one mail goes")
+    expect last_as_reply([call]).header("subject")
+      == "Overdue by 18 working days: your request to City Clerk"
+    _ = expect_chase_at(a, midnight("2027-01-12"))
+    expect since.outgoing_calls("MAIL ann@example.com").size == 2
   })
 }
 
@@ -191,6 +208,8 @@ table Meanwhile            | is_mailed: Bool {
   agency_renamed           | true
   holiday_ahead            | true
   fifth_days_pass          | true
+  corrected_by_an_hour     | true
+  corrected_by_days        | false
   followed_up              | false
   promised_today           | false
   extended_a_little        | false
@@ -225,6 +244,8 @@ test "a mail outlasts the relay's outage, unless its chase day moves or its requ
         set_clock(midnight(date))
         wait(10s)
       }
+      :corrected_by_an_hour => expect correct_time(bob, b, "2026-12-07T09:00").status() == 200
+      :corrected_by_days => expect correct_time(bob, b, "2026-12-03T10:00").status() == 200
       :followed_up => _ = call_agency(bob, b)
       :promised_today => _ = call_agency(bob, b, "2027-01-12")
       :extended_a_little => _ = bob.post("{b}/extend", `{"days":1}`)

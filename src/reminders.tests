@@ -1,3 +1,4 @@
+import csv
 import server/scenarios {
   Checkpoint, becomes_true, checkpoint, consistently, last_as_reply, power_loss, set_peer, start,
   wait,
@@ -7,7 +8,8 @@ import ./filing { Subject }
 import ./notices { expect_sendable }
 import ./newsroom {
   TestAgency, edit_agency, hire, log_in, new_agency, new_request, no_access, person_path, set_clock,
-  with_server, invitation_code, noon_on_7_january, set_access,
+  with_server, invitation_code, noon_on_7_january, set_access, clerk_in_january, correct_time,
+  deadline_and_days,
 }
 
 with scenarios
@@ -328,4 +330,72 @@ test "no agency's name or subject makes a mail that can't be sent" (
   }
 
   expect_sendable(notice(shown), reporter_has_left)
+}
+
+test "a request that was entered two days late is corrected, and its reminder follows" {
+  restarts = each(false, true)
+  with_server(() => {
+    set_clock(noon_on_7_january)
+    chief = log_in("chief")
+    (ann, bo, clerk) = (hire(chief, "ann"), hire(chief, "bo"), new_agency(chief, clerk_in_january))
+    (since, path) = (checkpoint(), new_request(ann, clerk))
+    entered_at = ann.get(path).text_at("request.delivered_at")
+    expect entered_at.starts_with("2027-01-07T12:00:")
+      and deadline_and_days(ann, path) == ("2027-01-14", 5)
+
+    live = chief.stream("/api/changes")
+    expect live.read_for(2s).size == 1
+    corrected = correct_time(bo, path, "2027-01-05T10:00", "It went on Tuesday")
+    expect live.read_for(2s).size == 1
+    if restarts {
+      power_loss()
+      start([])
+    }
+
+    expect ann.get(path).body == corrected.body and corrected.int_at("history.size") == 1
+    expect deadline_and_days(ann, path) == ("2027-01-12", 3)
+    for (field, value) in [
+      ("request.received_on", "2027-01-05"),
+      ("request.chase_on", "2027-01-13"),
+      ("history.0.event", "delivery_corrected"),
+      ("history.0.by", "bo@example.com"),
+      ("history.0.note", "It went on Tuesday"),
+      ("history.0.delivered_at.before", entered_at[..]),
+      ("history.0.delivered_at.after", "2027-01-05T10:00:00"),
+    ] {
+      expect corrected.text_at(field) == value
+    }
+
+    expect chief.get("/").contains("3 working days left")
+      and chief.get("/").contains("Tue 12 Jan 2027")
+    expect csv.rows(chief.get("/api/requests.csv").body, ',')[1][4..].join("|")
+      == "2027-01-05T10:00:00|America/New_York|2027-01-05|filed|2027-01-12|3|||2027-01-13"
+
+    expect expect_mail_at(since, "2027-01-08T00:00:00-05:00").contains("Tue 12 Jan 2027")
+    set_clock("2027-01-12T00:00:00-05:00")
+    expect consistently(20s, () => reminded(since) == ["ann"])
+  })
+}
+
+test "once a reminder has gone, a correction sends another just for a new deadline that hasn't passed" {
+  (delivered_at, deadline, days_left, mails) = each(
+    ("2027-01-04T09:00", "2027-01-11", 2, 1),
+    ("2027-01-01T09:00", "2027-01-08", 1, 2),
+    ("2026-12-31T09:00", "2027-01-07", 0, 2),
+    ("2026-12-30T09:00", "2027-01-06", -1, 1),
+  )
+
+  with_server(() => {
+    set_clock(noon_on_7_january)
+    (chief, since) = (log_in("chief"), checkpoint())
+    path = new_request(chief, new_agency(chief, clerk_in_january), "2027-01-04T10:00")
+    expect deadline_and_days(chief, path) == ("2027-01-11", 2)
+    expect becomes_true(8s, () => mail_count(since) == 1)
+
+    expect correct_time(chief, path, delivered_at).text_at("history.0.event")
+      == "delivery_corrected"
+    expect deadline_and_days(chief, path) == (deadline, days_left)
+    wait(20s)
+    expect mail_count(since) == mails
+  })
 }

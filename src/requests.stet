@@ -152,7 +152,7 @@ fn add_entry(edit state: State, tx: Tx, id: Str, event: Event, note: Note) -> Re
     state.reminders.remove(id)
     state.chases.remove(id)
   } else {
-    reminders.schedule(edit state, id, filing, day, tx.now, event is :extended(_))
+    reminders.schedule(edit state, id, filing, day, tx.now, is_now.deadline != was.deadline)
     chases.schedule(edit state, id, filing, day, tx.now)
   }
 
