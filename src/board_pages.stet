@@ -218,6 +218,11 @@ fn record_forms(request: RequestView) -> Html {
     `<label>Working days <input name="days" type="number" min="1" max="1000" required></label>`
   promise: Html =
     `<label>Promised by, if they gave a date <input name="promised_on" type="date"></label>`
+  delivered_at: Html = """
+    <label>When it really reached the agency, on the agency's clock
+      <input name="delivered_at" type="datetime-local" required>
+    </label>
+    """
   acknowledge: Html = if request.status is :filed {
     record_form(request.id, "acknowledge", "Record an acknowledgment")
   } else {
@@ -231,6 +236,9 @@ fn record_forms(request: RequestView) -> Html {
     record_form(request.id, "extend", "Record an extension", days),
     record_form(request.id, "answer", "Record the answer"),
     record_form(request.id, "withdraw", "Withdraw the request"),
+    "<h2>Is the delivery time wrong?</h2>",
+    "<p>A correction can make the deadline earlier, but never later, so check the time first.</p>",
+    record_form(request.id, "correct-delivery", "Correct the delivery time", delivered_at),
   ])
 }
 

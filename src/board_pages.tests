@@ -46,7 +46,7 @@ test "a request's page shows its history, and offers what can still be recorded"
     api = new_request(chief, new_agency(chief), "2027-02-26T17:30")
     path = api.trim_prefix("/api")
     expect chief.get(path).contains("Fri 26 Feb 2027 at 17:30, by email")
-    for verb in ["acknowledge", "follow-up", "extend", "answer", "withdraw"] {
+    for verb in ["acknowledge", "follow-up", "extend", "answer", "withdraw", "correct-delivery"] {
       expect chief.get(path).contains(`action="` + "{api}/{verb}")
     }
 
@@ -56,6 +56,7 @@ test "a request's page shows its history, and offers what can still be recorded"
 
     _ = chief.post("{api}/answer", `{}`)
     expect chief.get(path).contains("Answered") and not chief.get(path).contains("{api}/extend")
+    expect not chief.get(path).contains("{api}/correct-delivery")
     expect anonymous().get(path).status() == 401
   })
 }

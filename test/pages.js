@@ -151,6 +151,19 @@ const steps = {
     assert.equal(await editor.submit("Withdraw the request"), "");
   },
 
+  async "a corrected delivery time changes a watcher's board"() {
+    const { id } = await enter("Receipts");
+    await shows(watcher, "Receipts");
+    await editor.open(`/requests/${id}`);
+    const correct = values => editor.submit("Correct the delivery time", values);
+    assert.equal(await correct({ delivered_at: "2025-10-07T10:00", note: "Entered late" }), "");
+    assert.match(editor.text, /corrected from .* to Tue 7 Oct 2025 at 10:00\.Entered late/);
+    await shows(watcher, "Tue 14 Oct 2025");
+    assert.ok(watcher.document.getElementById("to_chase").textContent.includes("Receipts"));
+    assert.match(await correct({ delivered_at: "2025-10-08T10:00" }), /more days/);
+    assert.equal(await editor.submit("Withdraw the request"), "");
+  },
+
   async "Mine stays on through live refreshes, and as a request is entered"() {
     const mine = await new Tab(process.env.URL, annJar).open("/");
     await isLive(await mine.open(mine.document.all(it => it.tag === "a" && it.textContent === "Mine")[0].attributes.href));
