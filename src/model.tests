@@ -4,8 +4,8 @@ import csv
 import time
 import server/scenarios { TestClient, checkpoint, kill, last_as_reply, move_clock, start, wait }
 import ./newsroom {
-  TestAgency, board_of, call_agency, edit_agency, log_in, new_agency, new_request, set_clock,
-  with_server,
+  TestAgency, board_of, call_agency, correct_time, edit_agency, log_in, new_agency, new_request,
+  set_clock, with_server,
 }
 
 with scenarios
@@ -60,6 +60,7 @@ data Modeled {
   typed_clock: Moment?,  // if it was entered as a time on the agency's clock
   closing_hour: Int,
   days: Int,
+  replaced: List<(Moment, Moment?)> = [],  // those two, as they were before each correction
   extended_by: Int = 0,
   closed_reply: Text? = none,
   is_owed_mail: Bool = false,
@@ -70,8 +71,12 @@ data Modeled {
   last_shown: Int? = none,  // its days left, unless it has been extended since
 }
 
+fn Office.delivery_clock(self, request: Modeled) -> Moment {
+  request.typed_clock else @place.clock_at(request.delivered)
+}
+
 fn Office.received(self, request: Modeled) -> time.Date {
-  clock = request.typed_clock else @place.clock_at(request.delivered)
+  clock = @delivery_clock(request)
   date = time.date(clock)
   is_in_time = clock <= date.start_of_day() + 1h * request.closing_hour
   if is_in_time and @is_open(date) { date } else { @next_open(date) }
@@ -136,6 +141,7 @@ fn Office.is_chase_due(self, request: Modeled, since: time.Date) -> Bool {
 }
 
 type Hours = Int where 0 <= it <= 40
+type Shift = Int where -100 <= it <= 30  // in hours
 type Offset = Int where -6 <= it <= 12
 type Hour = Int where 0 <= it <= 23
 type Days = Int where 1 <= it <= 4
@@ -147,6 +153,7 @@ type Step =
   | extend(u8, Days)
   | acknowledge(u8)
   | follow_up(u8, promised_in: Offset?)
+  | correct_delivery(u8, Shift, is_typed: Bool)
   | answer(u8)
   | toggle_holiday(Offset, is_confirmed: Bool)
   | correct_zone(Place, is_confirmed: Bool)
@@ -184,6 +191,7 @@ fn Model.take_step(edit self, step: Step) {
     :acknowledge(which) => _ = @record(which, "acknowledge", `{}`)
     :follow_up(which, promised_in) =>
       @follow_up(which, promised_in.map(days => shifted(@office.today(), days)))
+    :correct_delivery(which, hours, is_typed) => @correct_delivery(which, 1h * hours, is_typed)
     :answer(which) => if @record(which, "answer", `{}`) is some(at) {
       @requests[at].closed_reply = @chief.get(@requests[at].path).body
     }
@@ -224,7 +232,7 @@ fn Model.pass(edit self, span: Duration) {
 
 fn Model.enter(edit self, delivered: Moment, is_typed: Bool) {
   typed_clock: Moment? = if is_typed { @office.place.clock_at(delivered) } else { none }
-  text = typed_clock.map(clock => "{clock}".replace("Z", "")) else "{delivered}"
+  text = typed_clock.map(clock => clock_text(clock)) else "{delivered}"
   (path, closing_hour) = (new_request(@chief, @agency_id, text), @office.closing_hour)
   var request = Modeled { path, delivered, typed_clock, closing_hour, days: @office.days }
   request.is_owed_mail = @office.days_left(request) >= 0
@@ -254,6 +262,55 @@ fn Model.follow_up(edit self, which: u8, promise: time.Date?) {
   request.follow_ups.push((now(), promise))
   promised = promise.map(date => "\"promised_on\":\"{date}\",") else ""
   request.entries.push(["\"event\":\"followed_up\",{promised}\"note\""])
+}
+
+fn Model.correct_delivery(edit self, which: u8, shift: Duration, is_typed: Bool) {
+  edit request = @requests[Int(which) % @requests.size]
+  delivered = request.delivered + shift
+  typed_clock: Moment? = if is_typed { @office.place.clock_at(delivered) } else { none }
+  corrected = Modeled { ..request, delivered, typed_clock }
+  reply =
+    correct_time(@chief, request.path, typed_clock.map(it => clock_text(it)) else "{delivered}")
+
+  // When the clocks go back, a typed time that comes twice is the first of them.
+  is_repeated = is_typed and @office.place.clock_at(delivered - 1h) == typed_clock
+  if request.closed_reply is not none {
+    expect reply.text_at("error") == "closed"
+  } else if delivered - (if is_repeated { 1h } else { 0s }) > now() {
+    expect reply.text_at("field") == "delivered_at"
+  } else if @office.days_left(corrected) > @office.days_left(request) {
+    expect reply.text_at("error") == "adds_days"
+  } else {
+    expect reply.status() == 200
+    has_moved = @office.deadline(corrected) != @office.deadline(request)
+    request.replaced.push((request.delivered, request.typed_clock))
+    request.delivered = delivered
+    request.typed_clock = typed_clock
+    request.entries.push([`"by":"chief@example.com","event":"delivery_corrected"`])
+    if has_moved and @office.days_left(request) >= 0 { request.is_owed_mail = true }
+  }
+}
+
+fn clock_text(clock: Moment) -> Text { "{clock}".replace("Z", "") }
+
+fn clock_in(shown: scenarios.Reply, field: Str) -> Moment {
+  time.parse("{shown.text_at(field)}Z") else panic("that's a time")
+}
+
+// Checks that the history goes through each delivery time in turn, and ends at the one that's
+// shown.
+fn Office.compare_deliveries(self, request: Modeled, shown: scenarios.Reply) {
+  clocks = request.replaced.map(((at, typed)) => typed else @place.clock_at(at))
+    + [@delivery_clock(request)]
+  var done = 0
+  for i in 0..shown.int_at("history.size") {
+    if shown.text_at("history.{i}.event") != "delivery_corrected" { continue }
+    expect clock_in(shown, "history.{i}.delivered_at.before") == clocks[done]
+    done += 1
+    expect clock_in(shown, "history.{i}.delivered_at.after") == clocks[done]
+  }
+
+  expect done == request.replaced.size and clock_in(shown, "request.delivered_at") == clocks[done]
 }
 
 fn date_text(date: time.Date?) -> Text { date.map(it => "{it}") else "" }
@@ -342,6 +399,7 @@ fn Model.compare(edit self) {
       expect shown.body == body and not page.contains(page_path)
     } else {
       (deadline, days_left) = (@office.deadline(request), @office.days_left(request))
+      @office.compare_deliveries(request, shown)
       expect shown.text_at("request.received_on") == "{@office.received(request)}"
       expect shown.text_at("request.deadline") == "{deadline}"
       expect shown.int_at("request.days_left") == days_left
@@ -467,4 +525,27 @@ test "they match as an agency's terms are changed twice, with or without its pen
     :change_terms(17, 3, corrects_pending: true, is_confirmed: true),
     :pass_midnight,
   ])
+}
+
+test "they match as a delivery is corrected twice, with an edit of its agency in between" {
+  set_time_limit(5m)
+  (first, second) = each<(Shift, Shift)>((-3, 3), (-24, 24), (-100, -100), (30, -30))
+  edit_of_agency = each(
+    Step.toggle_holiday(-2, true),
+    :correct_zone(:sydney, true),
+    :change_terms(9, 4, corrects_pending: true, is_confirmed: true),
+  )
+
+  run_beside_model(
+    :new_york,
+    [
+      :pass(40),
+      :correct_delivery(0, first, is_typed: false),
+      edit_of_agency,
+      :correct_delivery(0, second, is_typed: true),
+      :restart,
+    ]
+      + until_late
+      + [:answer(0), :correct_zone(:tokyo, true), :correct_delivery(0, -1, true)],
+  )
 }
