@@ -165,8 +165,15 @@ pub State is saved_state.Stored {
     kept_dates = tx.keeps_rule("a request keeps the dates that it closed with", has_dates)
     proved require kept_dates
 
-    // Time never adds days, and nor does an entry that isn't an extension. Both are proved in
-    // filing.stet, which leaves the edits of an agency.
+    // filing.stet proves that time never adds days, and nor do most entries. That leaves
+    // extensions, which may, and these two: a corrected delivery, and an edit of an agency.
+    gains_nothing = filings.all_changes(
+      before.filings,
+      (id, _, _) => not gains_by_correction(before, after, id, tx.now),
+    )
+    kept_days = tx.keeps_rule("a corrected delivery never adds days left", gains_nothing)
+    proved require kept_days
+
     has_records = recounts_are_right(before, after, tx.now)
     kept_records =
       tx.keeps_rule("an edit that moves a deadline or adds days left is recorded", has_records)
@@ -250,6 +257,14 @@ fn is_corrected_by_this_edit(before: State, after: State, id: Str) -> Bool {
 fn has_present_timeline(state: State, filing: Filing, now: Moment) -> Bool {
   day = (state.agencies.get(filing.agency_id) else return false).at(now)
   filing.final_timeline == some(filing.timeline(day, filing.countdown(day)))
+}
+
+fn gains_by_correction(before: State, after: State, id: Str, now: Moment) -> Bool {
+  (some(was), some(is_now)) = (before.filing(id), after.filing(id)) else return false
+  if is_now.present_delivery() == was.present_delivery() { return false }
+
+  day = (after.agencies.get(is_now.agency_id) else return false).at(now)
+  is_now.countdown(day).days_left > was.countdown(day).days_left
 }
 
 fn recounts_are_right(before: State, after: State, now: Moment) -> Bool {

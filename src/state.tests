@@ -116,6 +116,14 @@ test "a request is never removed or rewritten" {
   expect not is_allowed(:editor, state => state.filings.remove("closed"))
 }
 
+test "a corrected delivery never adds days left, and doesn't replace the first" {
+  // The agency closes two hours after "contracts" was delivered.
+  (shift, adds_days) = each((-72h, false), (0s, false), (2h, false), (2h + 1ms, true), (24h, true))
+  corrected = filing_after([:acknowledged, :delivery_corrected(:at_moment(now + shift))])
+  expect may_become("contracts", corrected) != adds_days
+  expect not may_become("contracts", Filing { ..corrected, delivery: :at_moment(now - 1h) })
+}
+
 test "a request keeps the dates that it closed with" {
   answered = filing_after([:acknowledged, :answered])
   moved = Agency { ..agency_named("Clerk"), holidays: [time.date(now + 24h)] }
