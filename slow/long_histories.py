@@ -1,7 +1,7 @@
 #!/usr/bin/env python3
 """Gives 800 of one agency's requests the most extensions that are allowed, and 50 of them the most
-follow-ups too. That's more in all than one call may hold in memory or save, and this checks that the
-server still does its work. It takes some minutes, so the gate doesn't run it:
+follow-ups and corrections too. That's more in all than one call may hold in memory or save, and this
+checks that the server still does its work. It takes some minutes, so the gate doesn't run it:
 
     stet build && PROGRAM=tmp/main slow/long_histories.py"""
 import http.client, json, os, subprocess, tempfile, uuid
@@ -10,14 +10,15 @@ from concurrent.futures import ThreadPoolExecutor
 PORT = int(os.environ.get("PORT", 8099))
 CHIEF = {"email": "chief@example.com", "password": "a long password"}
 REQUESTS, MAX_EXTENSIONS, LONGEST_NOTE = 800, 100, "\N{NEWSPAPER}" * 1000
-FOLLOWED_UP, MAX_FOLLOW_UPS = 50, 200
+FOLLOWED_UP, MAX_FOLLOW_UPS, MAX_CORRECTIONS = 50, 200, 20
 headers = {"content-type": "application/json"}
 
 
 def call(method, path, body=None):
+    has_key = path.endswith(("/follow-up", "/correct-delivery"))
     connection = http.client.HTTPConnection("127.0.0.1", PORT, timeout=60)
     connection.request(method, path, body if body is None else json.dumps(body),
-                       {**headers, "idempotency-key": str(uuid.uuid4())} if "follow-up" in path else headers)
+                       {**headers, "idempotency-key": str(uuid.uuid4())} if has_key else headers)
     response = connection.getresponse()
     content = response.read()
     assert response.status < 300, (method, path, response.status, content[:300])
@@ -44,10 +45,17 @@ def check():
         for _ in range(MAX_FOLLOW_UPS):
             call("POST", f"/api/requests/{id}/follow-up", {"note": LONGEST_NOTE})
 
+    def correct(id):
+        for day in range(MAX_CORRECTIONS, 0, -1):
+            call("POST", f"/api/requests/{id}/correct-delivery",
+                 {"delivered_at": f"2026-11-{day:02}T10:00", "note": LONGEST_NOTE})
+
     with ThreadPoolExecutor(8) as pool:
         ids = list(pool.map(add_request, range(REQUESTS)))
         list(pool.map(follow_up, ids[-FOLLOWED_UP:]))
-    assert call("GET", f"/requests/{ids[-1]}").count(LONGEST_NOTE.encode()) == MAX_EXTENSIONS + MAX_FOLLOW_UPS
+        list(pool.map(correct, ids[-FOLLOWED_UP:]))
+    assert call("GET", f"/requests/{ids[-1]}").count(LONGEST_NOTE.encode()) == (
+        MAX_EXTENSIONS + MAX_FOLLOW_UPS + MAX_CORRECTIONS)
     for path in ["/", "/api/requests", "/api/requests.csv"]:
         assert call("GET", path).count(b"Contracts") == len(ids)
 
@@ -57,7 +65,8 @@ def check():
     call("PUT", f"/api/agencies/{agency_id}", correction)
     history = json.loads(call("GET", f"/api/requests/{ids[-1]}"))["history"]
     assert [entry["event"] for entry in history] == (
-        ["extended"] * MAX_EXTENSIONS + ["followed_up"] * MAX_FOLLOW_UPS + ["extended_by_calendar"])
+        ["extended"] * MAX_EXTENSIONS + ["followed_up"] * MAX_FOLLOW_UPS
+        + ["delivery_corrected"] * MAX_CORRECTIONS + ["extended_by_calendar"])
     call("POST", f"/api/requests/{ids[-1]}/answer", {"note": LONGEST_NOTE})
 
 

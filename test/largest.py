@@ -98,6 +98,15 @@ try:
     for path in ["/agencies", f"/agencies/{agency_id}", f"/requests/{ids[0]}", "/people"]:
         timed("GET", path)
 
+    # The most corrections, the last of which goes back as far as a delivery can. In New York that's
+    # 19:00 on the day before, which is just in time.
+    correct = f"/api/requests/{ids[0]}/correct-delivery"
+    for year in range(2020, 2001, -1):
+        call("POST", correct, {"delivered_at": f"{year}-01-05T10:00", "note": "x" * 1000})
+    earliest = {"delivered_at": "1970-01-01T00:00Z"}
+    assert json.loads(timed("POST", correct, earliest))["request"]["received_on"] == "1969-12-31"
+    assert "too_many_corrections" in call("POST", correct, earliest, 409)
+
     # The largest board: every request is decades overdue, and has a promise.
     def replace_request(id):
         call("POST", f"/api/requests/{id}/withdraw", {})

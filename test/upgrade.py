@@ -8,7 +8,10 @@ second_release.zip has just the one that was extended.
 In third_release.zip, a request that was due on 2026-12-14 gained a day when 2026-12-25 was made a
 holiday. Another's reminder is waiting for the relay, and second@example.com is a second chief.
 
-fourth_release/ has the requests A and B of src/chases.tests, which needs it unzipped."""
+fourth_release/ has the requests A and B of src/chases.tests, which needs it unzipped.
+
+In fifth_release.zip, a request that was delivered at 2026-12-08T15:00Z was extended by 2 days and
+followed up. Then an edit of its agency corrected its days from 5 to 4."""
 import contextlib, json, os, pathlib, shutil, subprocess, time, urllib.request, zipfile
 
 ANSWERED = "/api/requests/0664781c3d00c8dc66c3d9d46f13209e"
@@ -16,6 +19,7 @@ PENDING = "/api/requests/0664781c3d04b0c15f347d66b6ddff62"
 SECOND_PENDING = "/api/requests/06647a80fad998636612a299baaa1aad"
 THIRD_OVERDUE = "/requests/06647b346193c844a10abe811b0bbd61"
 FOURTH_OVERDUE = "/api/requests/06647c6b62cb982ea37535d29e113213"
+FIFTH_PENDING = "/api/requests/06647e607f63106ea5682fe0ceb26a46"
 browser = urllib.request.build_opener(urllib.request.ProxyHandler({}))
 headers = {"content-type": "application/json"}
 
@@ -98,6 +102,17 @@ with started_on("fourth_release"):
     assert [(it["subject"], it["chase_on"]) for it in listed] == [("B", "2026-12-15"), ("A", "2027-01-13")], listed
     assert listed[0]["needs_chasing"]
     assert not call("POST", FOURTH_OVERDUE + "/follow-up", {})["request"]["needs_chasing"]
+
+with started_on("fifth_release"):
+    saved = call("GET", FIFTH_PENDING)
+    assert [saved["request"][it] for it in ["deadline", "chase_on"]] == ["2026-12-16", "2027-02-01"], saved
+    assert [entry["event"] for entry in saved["history"]] == ["extended", "followed_up", "deadline_moved"], saved
+
+    corrected = call("POST", FIFTH_PENDING + "/correct-delivery", {"delivered_at": "2026-12-07T09:00"})
+    assert [corrected["request"][it] for it in ["deadline", "chase_on"]] == ["2026-12-15", "2027-02-01"], corrected
+    *earlier, entry = corrected["history"]
+    assert earlier == saved["history"], corrected
+    assert entry["delivered_at"] == {"before": "2026-12-08T10:00:00", "after": "2026-12-07T09:00:00"}, entry
 
 # Of two chiefs that are already there, the one who is named stays, and both do if neither is.
 for named, roles in [("chief@example.com", ["chief", "editor"]), ("Second@Example.com", ["editor", "chief"]),
