@@ -175,8 +175,18 @@ fn Filing.correction_count(self) -> Int {
   @history.count(entry => entry.event is :delivery_corrected(_))
 }
 
-// The delivery that the latest correction gave, or else the first.
+// The delivery as it stood after this many entries: the latest correction's, or else the first.
+pub spec fn Filing.delivery_after(self, entries: Int) -> Delivery {
+  decreases entries
+
+  if entries <= 0 or entries > @history.size { return @delivery }
+  if @history[entries - 1].event is :delivery_corrected(corrected) { return corrected }
+  @delivery_after(entries - 1)
+}
+
 pub fn Filing.present_delivery(self) -> Delivery {
+  claim result == @delivery_after(@history.size)
+
   latest = @history.last_where(entry => entry.event is :delivery_corrected(_))
   if latest?.event is some(:delivery_corrected(delivery)) { delivery } else { @delivery }
 }
@@ -238,6 +248,16 @@ pub fn Filing.record(edit self, entry: Entry) {
   claim if succeeds {
     @days_allowed() - (old self).days_allowed()
       == if entry.event is :extended(days) { days } else { 0 }
+  }
+
+  // A correction gives the request its delivery, and nothing else changes that.
+  claim if succeeds {
+    @present_delivery()
+      == if entry.event is :delivery_corrected(corrected) {
+        corrected
+      } else {
+        (old self).present_delivery()
+      }
   }
 
   if @refusal(entry.event) is some(reason) { fail reason }
@@ -366,6 +386,7 @@ pub fn Filing.keep_timeline(edit self, agency: AgencyDay) {
 }
 
 // However much later it is, and whatever else has been recorded, only an extension adds days.
+// `State.rules` sees to it that a correction adds none on the day that it's made.
 pub proof fn only_extensions_add_days(
   before: Filing,
   after: Filing,
@@ -378,14 +399,16 @@ pub proof fn only_extensions_add_days(
   require after == Filing { ..before, history: after.history }
   require after.history.value == before.history.value + added
   require every entry in added { entry.event is not :extended(_) }
+  require added.all(entry => entry.event is not :delivery_corrected(_))
+    or after.countdown(earlier).days_left <= before.countdown(earlier).days_left
   claim after.countdown(later).days_left <= before.countdown(earlier).days_left
 
-  // The deadline is the same for both, so only the date differs.
+  // The request has gained nothing by the earlier day, and after that only the date differs.
   time_never_adds_days(
     later.calendar,
     earlier.today,
     later.today,
-    before.countdown(earlier).deadline,
+    after.countdown(earlier).deadline,
   )
 }
 

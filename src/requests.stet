@@ -162,6 +162,8 @@ fn add_entry(edit state: State, tx: Tx, id: Str, event: Event, note: Note) -> Re
 
 // Days left only go up through an extension, and a correction isn't one.
 fn check_no_days_added(was: Countdown, is_now: Countdown) {
+  claim fails == (is_now.days_left > was.days_left)
+
   if is_now.days_left > was.days_left {
     fail error.conflict(
       "That time would give the request more days, which only an extension can do. Check the time. If it's right, withdraw the request and enter it again with that time.",

@@ -176,9 +176,34 @@ fn entry_view(
   }
 }
 
+// Whether the view of the entry at this position names its author, and shows any change that it
+// made to the delivery.
+spec fn EntryView.tells_of(
+  self,
+  filing: Filing,
+  at: Int,
+  agency_zone: zone.Zone,
+  people: Members,
+) -> Bool {
+  entry = filing.history.get(at) else return false
+  (before, after) = (filing.delivery_after(at), filing.delivery_after(at + 1))
+  if people.get(entry.author_id)?.name != some(@by) { return false }
+  if entry.event is not :delivery_corrected(_) { return @delivered_at is none and after == before }
+  @event is :delivery_corrected
+    and @delivered_at is some(times)
+    and (times.before, times.after)
+      == (before.local_time(agency_zone), after.local_time(agency_zone))
+}
+
 fn entry_views(filing: Filing, agency_zone: zone.Zone, people: Members) -> List<EntryView> {
+  claim result.size == filing.history.size
+  claim every at in 0..result.size { result[at].tells_of(filing, at, agency_zone, people) }
+
   var entries = List<EntryView>(), delivered = filing.delivery
-  for entry in filing.history {
+  for done, entry in filing.history {
+    invariant entries.size == done and delivered == filing.delivery_after(done)
+    invariant every at in 0..done { entries[at].tells_of(filing, at, agency_zone, people) }
+
     entries.push(entry_view(entry, delivered, agency_zone, people))
     if entry.event is :delivery_corrected(corrected) { delivered = corrected }
   }
