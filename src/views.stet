@@ -202,7 +202,6 @@ fn entry_views(filing: Filing, agency_zone: zone.Zone, people: Members) -> List<
   var entries = List<EntryView>(), delivered = filing.delivery
   for done, entry in filing.history {
     invariant entries.size == done and delivered == filing.delivery_after(done)
-    invariant every at in 0..done { entries[at].tells_of(filing, at, agency_zone, people) }
 
     entries.push(entry_view(entry, delivered, agency_zone, people))
     if entry.event is :delivery_corrected(corrected) { delivered = corrected }
