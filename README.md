@@ -10,6 +10,10 @@ follow-up or the agency's promise puts it off. The board has three sections, "To
 down" and "Waiting", and a "Mine" switch. The reporter is mailed as the chase day begins, and every
 fifth working day after it, until it moves or the request closes.
 
+Anyone can correct a pending request's delivery time. Its dates and mail follow, and its history keeps
+each time that it has had. A correction can't make the deadline later, since days left only go up
+through an extension.
+
 SPEC.md is the brief. NOTES.md has the rules that must hold, and what was decided where the brief is silent.
 
 ## Running it
@@ -55,6 +59,7 @@ and `"deadline":"2027-01-11"`.
 | `POST /requests/:id/acknowledge`, `/answer`, `/withdraw` | Everyone | `{}`, or a `note` |
 | `POST /requests/:id/extend` | Everyone | `days`, and perhaps a `note` |
 | `POST /requests/:id/follow-up` | Everyone | Perhaps a `note`, and perhaps `promised_on`, a date from today through 365 days ahead on the agency's clock |
+| `POST /requests/:id/correct-delivery` | Everyone | `delivered_at`, which is read as above but is required, and perhaps a `note`. It's refused with 409 `closed` for a closed request, `too_many_corrections` after 20, and `adds_days` if the deadline would be later |
 | `GET /changes` | Everyone | None. It sends a `changed` event after each edit, and at each agency's midnight |
 | `GET /requests.csv` | Editors | None |
 | `GET /agencies` | Everyone | None |
@@ -66,6 +71,9 @@ and `"deadline":"2027-01-11"`.
 A pending request has `chase_on` and `needs_chasing`, and `last_followed_up_on` and `promised_on` where
 it has them. A closed one has just `"needs_chasing": false`. A follow-up shows in the history as
 `followed_up`, with any `promised_on`.
+
+A correction shows in the history as `delivery_corrected`, with a `delivered_at` that has `before` and
+`after`, both on the agency's clock.
 
 An edit of the agency shows in a request's history with a `deadline`, which has `before` and `after`.
 Its `event` is `extended_by_calendar` if the deadline is later and the days left rose, and otherwise
@@ -82,14 +90,17 @@ its time zone rules.
 **Proved of the counting,** for any holidays and time zone, and times from 1970 through 9998:
 - Today is the date on the agency's clocks. A delivery that was entered as a moment is read on those
   clocks too. Reading what the reporter typed is only tested.
+- A request is counted from the time that its latest correction gave, or else the time that it was
+  entered with. That a correction records the time that was sent, and the limit of 20, are only tested.
 - A request counts as received that day if it arrives by closing time on a working day, and otherwise
   on the next working day.
 - Its deadline is a working day, exactly the stated number of working days later, plus its extensions.
 - Its countdown is the number of working days after today through the deadline. It says overdue
   exactly when today is later than the deadline, and never before the next day has begun at the agency.
 - While its closing time and days and the agency's holidays and zone stay the same, neither a later
-  date nor any entry but an extension adds days. That a later moment never has an earlier date is
-  only tested, for every zone from 2027 through 2039.
+  date nor any entry but an extension adds days. For a correction, that's because one that would is
+  refused (see below). That a later moment never has an earlier date is only tested, for every zone
+  from 2027 through 2039.
 
 **Proved of chasing:**
 - A follow-up, whatever it promises, leaves a request's status and countdown as they were.
@@ -112,6 +123,9 @@ its time zone rules.
 - The entry for an edit of the agency has the deadlines that were recorded. If there are any, its
   `event` is `deadline_unchanged` just when they're the same, and is an extension only if the new one
   is later. Its place in the history, and its words on the page, are only tested.
+- Each correction's entry names its author, and has the delivery times from just before and after it,
+  and no other entry changes the time. That they're read in the right zone, that they keep their places
+  among the agency's edits, and their words on the page, are only tested.
 - The countdown's words have its number, and say "Overdue" just when it's negative. The proofs stop
   there: putting the values in JSON, CSV columns and the pages' tables is only tested.
 
@@ -119,6 +133,8 @@ its time zone rules.
 - A new request takes its agency's closing time and number of days. They only change while it's
   pending, in an edit of its agency. Which requests take the new ones, that the editor has to choose
   that, and looking up the corrected ones, are only tested.
+- A correction of a delivery time never raises the days left. The check on that refuses just those that
+  would. That the route accepts the others is only tested.
 - An edit of an agency that moves a pending request's deadline, or raises its days left, leaves one
   record of the editor, the time, and the deadline and days left before and after. Any other edit
   leaves none, and a record is never changed or removed. The step that records it refuses just those
@@ -126,14 +142,15 @@ its time zone rules.
 - If a change touches a pending request, its agency or its reminder, and the working day two before
   the deadline hasn't begun, a reminder is left waiting for the start of that day. The step that runs
   then only removes it along with adding a job. That the job is about the right request, that nothing
-  else drops a reminder that's due, and that a late entry is mailed about at once, are only tested.
+  else drops a reminder that's due, and that a late entry or correction is mailed about at once, are
+  only tested.
 - If a change touches a pending request, its agency or its chase mail, a chase mail is left either due,
   or waiting for the start of the next day that gets one. The step that runs then adds a job, if the
   chase day stands and has begun. That nothing else passes over a mail that's due, that missed days
   make one mail, and that a chase day that has already begun sends none at once, are only tested.
-- A request is never removed, or rewritten apart from that correction. It saves its dates as it
-  closes, and then never changes. That an entry has the days, the note and the author that were sent
-  is only tested.
+- A request is never removed, or rewritten apart from a correction of its closing time and days. It
+  saves its dates as it closes, and then never changes. That an entry has the days, the note and the
+  author that were sent is only tested.
 - Only an editor changes an agency, and a request's agency always exists.
 
 As the server starts, it gives the first release's closed requests their dates, and puts right any
