@@ -1,7 +1,7 @@
 #!/usr/bin/env python3
 """Fills the built server to its limits, and checks that every route still answers and that the data
-outlasts a kill. The tests in src/ cover behavior."""
-import csv, datetime, http.client, io, json, os, subprocess, time
+outlasts a kill. The tests in src/ cover behavior. slow/overdue_board.sh adds one more case."""
+import csv, datetime, http.client, io, json, os, subprocess, sys, time
 from concurrent.futures import ThreadPoolExecutor
 
 PORT = int(os.environ["PORT"])
@@ -42,6 +42,24 @@ def timed(method, path, body=None, status=200):
 def read_event(stream):
     while (line := stream.readline()) != b"event: changed\n":
         assert line, "the stream ended"
+
+
+def check_overdue_board():
+    """The largest board: every request is decades overdue, and has a promise."""
+    def replace_request(id):
+        call("POST", f"/api/requests/{id}/withdraw", {})
+        late = call("POST", "/api/requests", dict(request, delivered_at="1971-01-04T10:00"), 201)
+        call("POST", f"/api/requests/{json.loads(late)['request']['id']}/follow-up",
+             {"promised_on": str(today + datetime.timedelta(days=300)), "note": "x" * 1000})
+
+    with ThreadPoolExecutor(16) as pool:
+        list(pool.map(replace_request, ids))
+    timed("PUT", f"/api/agencies/{agency_id}", dict(agency, holidays=holidays[:500], version=3))
+    for query in ["", "?mine=true"]:
+        board = timed("GET", "/" + query)
+        assert board.count("Promised by") == MAX_PENDING and "Waiting (10,000)" in board
+        assert timed("GET", "/api/requests" + query).count('"promised_on"') == MAX_PENDING
+    assert all(all(row[-3:]) for row in csv.reader(io.StringIO(timed("GET", "/api/requests.csv"))))
 
 
 server = start()
@@ -107,21 +125,8 @@ try:
     assert json.loads(timed("POST", correct, earliest))["request"]["received_on"] == "1969-12-31"
     assert "too_many_corrections" in call("POST", correct, earliest, 409)
 
-    # The largest board: every request is decades overdue, and has a promise.
-    def replace_request(id):
-        call("POST", f"/api/requests/{id}/withdraw", {})
-        late = call("POST", "/api/requests", dict(request, delivered_at="1971-01-04T10:00"), 201)
-        call("POST", f"/api/requests/{json.loads(late)['request']['id']}/follow-up",
-             {"promised_on": str(today + datetime.timedelta(days=300)), "note": "x" * 1000})
-
-    with ThreadPoolExecutor(16) as pool:
-        list(pool.map(replace_request, ids))
-    timed("PUT", f"/api/agencies/{agency_id}", dict(agency, holidays=holidays[:500], version=3))
-    for query in ["", "?mine=true"]:
-        board = timed("GET", "/" + query)
-        assert board.count("Promised by") == MAX_PENDING and "Waiting (10,000)" in board
-        assert timed("GET", "/api/requests" + query).count('"promised_on"') == MAX_PENDING
-    assert all(all(row[-3:]) for row in csv.reader(io.StringIO(timed("GET", "/api/requests.csv"))))
+    if "--overdue" in sys.argv:
+        check_overdue_board()
 
     server.terminate()
     assert server.wait(30) == 0
