@@ -84,93 +84,95 @@ A refusal has an `error` code for scripts, a `message` for people, and perhaps t
 
 ## What's proved, and what isn't
 
-The proofs are about calls that return, so they don't rule out a panic. They trust Stet's store and
-its time zone rules.
+The proofs trust Stet's store and its time zone rules, and don't rule out a panic. For every rule
+below, these two parts are only tested:
+- **Going in:** that what's recorded is what was sent, such as a delivery time, an extension's days, a
+  promise, a note and who sent it.
+- **Coming out:** putting the values in JSON, CSV columns, pages and mail. That includes the order of
+  the rows, that none is repeated, and that a request's history shows all that was recorded.
 
 **Proved of the counting,** for any holidays and time zone, and times from 1970 through 9998:
-- Today is the date on the agency's clocks. A delivery that was entered as a moment is read on those
-  clocks too. Reading what the reporter typed is only tested.
-- A request is counted from the time that its latest correction gave, or else the time that it was
-  entered with. That a correction records the time that was sent, and the limit of 20, are only tested.
-- A request counts as received that day if it arrives by closing time on a working day, and otherwise
-  on the next working day.
+- Today is the date on the agency's clocks. A delivery that was entered with an offset, or as "now", is
+  read on those clocks too.
+- A request is counted from its latest corrected delivery time, or else the one that it was entered with.
+- It counts as received that day if it arrives by closing time on a working day, and otherwise on the
+  next working day.
 - Its deadline is a working day, exactly the stated number of working days later, plus its extensions.
 - Its countdown is the number of working days after today through the deadline. It says overdue
   exactly when today is later than the deadline, and never before the next day has begun at the agency.
-- While its closing time and days and the agency's holidays and zone stay the same, neither a later
-  date nor any entry but an extension adds days. For a correction, that's because one that would is
-  refused (see below). That a later moment never has an earlier date is only tested, for every zone
-  from 2027 through 2039.
+- Its days left only go up through an extension or an edit of its agency, so long as the date there
+  never goes back. That no time zone takes it back is only tested, from 2027 through 2039.
 
 **Proved of chasing:**
 - A follow-up, whatever it promises, leaves a request's status and countdown as they were.
 - The chase day is the latest of the first working day after the deadline, the first after the latest
   promise, and the fifth after the last follow-up if that gave none.
 - A request only needs chasing if it's pending and overdue, and its chase day has begun at the agency.
-  A try at a chase mail only goes if the request needed chasing when that try read it.
-- The check on a promise passes just the dates from today through 365 days ahead. That the route makes
-  that check, and the limit of 200 follow-ups, are only tested.
+- The check on a promise passes just the dates from today through 365 days ahead. That every promise
+  gets that check is only tested.
 
 **Proved of what's shown:**
 - Every pending request is on the board, and no closed one. Asked for one reporter's, it has all of
   theirs and no others. That "Mine" asks for the viewer's is only tested.
 - Each of those is in exactly one section: "To chase" if it needs chasing, or else "Waiting" if it's
-  overdue, and otherwise "Counting down". Their order and counts on the page are only tested.
-- The days left, overdue mark, day of receipt, deadline and chase day that go to the API, the pages and
-  the CSV are the ones above, for a time that the clock gave during that call. In the reply to a write
-  and in a reminder, that time is only tested.
-- A closed request has no countdown or chase day, and shows the dates, zone and agency's name that it closed with.
-- The entry for an edit of the agency has the deadlines that were recorded. If there are any, its
-  `event` is `deadline_unchanged` just when they're the same, and is an extension only if the new one
-  is later. Its place in the history, and its words on the page, are only tested.
-- Each correction's entry names its author, and has the delivery times from just before and after it,
-  and no other entry changes the time. That they're read in the right zone, that they keep their places
-  among the agency's edits, and their words on the page, are only tested.
-- The countdown's words have its number, and say "Overdue" just when it's negative. The proofs stop
-  there: putting the values in JSON, CSV columns and the pages' tables is only tested.
+  overdue, and otherwise "Counting down".
+- A request's days left, overdue mark and dates are the ones above, as of when they're asked for. That
+  a reminder, or the reply to a write, uses the present time is only tested.
+- The countdown's words have its number, and say "Overdue" just when it's negative.
+- A closed request has no countdown or chase day, and shows the dates, zone and agency's name that were
+  saved as it closed.
+- The history's entry for an edit of the agency has the deadlines that were recorded. It's called
+  unchanged just when they're the same, and an extension only if the new one is later. Some entries from
+  earlier releases have no deadlines.
+- The entry for a corrected delivery time names its author, and has the times from just before and
+  after it. No other entry changes the time. That they're shown in the right zone is only tested.
 
-**Proved of every change** that a route or a job can save, and checked at each save too:
-- A new request takes its agency's closing time and number of days. They only change while it's
-  pending, in an edit of its agency. Which requests take the new ones, that the editor has to choose
-  that, and looking up the corrected ones, are only tested.
-- A correction of a delivery time never raises the days left. The check on that refuses just those that
-  would. That the route accepts the others is only tested.
+**Proved of every change** to the saved data, and checked at each save too:
+- A request is never removed, and nothing in its history is lost or rewritten. It saves its dates as it
+  closes, and then never changes.
+- A new request takes its agency's closing time and number of days. Only an edit of its agency changes
+  those, and only while it's pending. That the right requests are then counted with the new ones, and
+  only if the editor chose that, is only tested.
+- Correcting a delivery time never raises the days left. That the other corrections are accepted is
+  only tested.
 - An edit of an agency that moves a pending request's deadline, or raises its days left, leaves one
   record of the editor, the time, and the deadline and days left before and after. Any other edit
-  leaves none, and a record is never changed or removed. The step that records it refuses just those
-  rises that the editor hasn't confirmed.
-- If a change touches a pending request, its agency or its reminder, and the working day two before
-  the deadline hasn't begun, a reminder is left waiting for the start of that day. The step that runs
-  then only removes it along with adding a job. That the job is about the right request, that nothing
-  else drops a reminder that's due, and that a late entry or correction is mailed about at once, are
-  only tested.
-- If a change touches a pending request, its agency or its chase mail, a chase mail is left either due,
-  or waiting for the start of the next day that gets one. The step that runs then adds a job, if the
-  chase day stands and has begun. That nothing else passes over a mail that's due, that missed days
-  make one mail, and that a chase day that has already begun sends none at once, are only tested.
-- A request is never removed, or rewritten apart from a correction of its closing time and days. It
-  saves its dates as it closes, and then never changes. That an entry has the days, the note and the
-  author that were sent is only tested.
+  leaves none. The check on an edit refuses just the rises that aren't confirmed. That it's given the
+  editor's real choice is only tested.
 - Only an editor changes an agency, and a request's agency always exists.
 
-As the server starts, it gives the first release's closed requests their dates, and puts right any
-reminder or chase mail that's missing or misplaced. Finding those rows is only tested.
+**Proved of reminders and chase mail:**
+- After any change to a pending request or its agency, its reminder is set for the start of the day
+  that's two working days before its deadline, if that's still ahead.
+- Likewise, its chase mail is set for the start of the next day that gets one, or else is due now.
+- Once the server picks up a reminder that's due, it queues a mail. It does so for a chase mail too, if
+  the chase day hasn't moved.
+- A chase mail is only sent about a request that needed chasing just before it went.
+- The people to mail are the reporter if they have access, and otherwise the editors and chiefs who
+  have access and have chosen a password. Nobody is mailed who had no access when that was looked up.
 
-**Proved of reminders and chase mail:** the people to mail are the reporter if they have access, and otherwise the
-editors and chiefs who have access and have chosen a password. A try mails nobody who was without
-access in the accounts that it read. That each try reads them afresh, and that every one of those
-people is reached, are only tested.
+The rest of mailing is only tested:
+- That each mail goes on time, about the right request, to just those people, and to all of them. Their
+  access is looked up again for each try.
+- That a mail that's due isn't dropped, through other changes, outages and crashes.
+- That a reminder whose day has passed goes at once, while a chase mail waits for its next day, and
+  that several missed days make one chase mail.
+- That, as the server starts, it finds all that an earlier release left to put right: mail that's
+  missing or set for the wrong time, and closed requests that have no saved dates.
 
-**Proved of access:** the API for requests, agencies and the board needs a sign-in, and the routes
-that change agencies, keep people or export are for staff. That staff means editors is only tested. A
-page that goes through `layout.show` gives a stranger only the sign-in form. That every page with data
-does so, and that the editors' pages ask for an editor, are only tested.
+**Proved of access:**
+- The API for requests, agencies and the board needs a sign-in.
+- Changing agencies, keeping people and exporting need a staff role. That this means editors and the
+  chief is only tested.
+- The pages' sign-in check gives a stranger only the sign-in form. That every page with data uses it,
+  and that the editors' pages ask for an editor, are only tested.
 
 **Checked at every save,** but not proved: the limits of 5,000 agencies and 10,000 pending requests.
 
-**Only tested:**
-- Sending reminders and chase mail, through outages and crashes, and the live stream. test/fussy_relay.py, which needs
-  `openssl`, tries a relay that refuses some addresses.
+**Also only tested:**
+- The live stream, and a relay that refuses some addresses. test/fussy_relay.py, which tries such a
+  relay, needs `openssl`.
+- A request's limits, such as 20 corrections and 200 follow-ups.
 - Shutting out a leaver's unused invitations, and replacing the chief. test/many_invitations.py has
   been run by hand with 300,000 invitations.
 - The words of refusals, and the time zones on offer.
