@@ -56,3 +56,51 @@ holiday on 2027-01-18. Today is 2027-01-07.
    at 2027-01-05T23:59:30 counts as received on 2027-01-06. A time that's left blank has seconds too.
 9. **Setting the machine's clock back over a midnight gives a day back.** A request went from 2 days
    left to 3, with nothing in its history.
+
+## 2027-01-07, of fc24548
+
+**No bug found.** This review looked where the one above didn't.
+
+### What was tried
+
+- **Upgrades.** Each of the five earlier releases was built, filled by 400 random steps, killed and
+  upgraded, both directly and through the others. Requests, histories, sign-ins, unused invitations
+  and idempotency keys all carried over, and no upgrade sent mail. An upgrade of 29,900 requests took
+  2 s, and one that was killed eight times lost nothing. Each earlier release refuses today's data,
+  and leaves it as it was.
+- **The data folder,** with a file that can't grow, replaced while in use, and reached through a link.
+  The first two refuse writes, and nothing that was accepted was lost.
+- **The pages' script,** in test/browser.js, since there's still no browser: a lost reply, a stale
+  form, and a real midnight, at which the row moved to "To chase" within a second.
+- **Watchers.** 40 of them on 10,000 requests, spread over 5,000 agencies with 1,000 holidays each,
+  loaded each change in about 2 s. With agencies in all 600 zones, the server ends some streams, so
+  their pages have to reconnect. With 40 zones it ended none.
+- **A relay that fails everyone,** in 13 ways, such as hanging, a bad login, a refused sender and a
+  daily limit. In 12, every reminder went within five minutes of its mending. The other is below.
+- Every zone's name on the agency's form, 599 edits in one history, a repeat of a write whose reply is
+  over 1 MB, the settings for an HTTPS proxy, and sessions and links after a change of role or password.
+
+### For the owner to decide
+
+Each of these was seen. The agency and the date are as above, and each request was delivered
+2027-01-05T10:00 unless it says otherwise.
+
+1. **A retry can record an extension twice.** The reply to an extension of 10 days is lost, and the
+   page says "It's safe to try again". The reporter adds a note, and tries again. Both are recorded, so
+   the request is due 2027-02-10 in place of 2027-01-27, and that can't be undone. A retry is only safe
+   if the form is unchanged, which the page doesn't say.
+2. **A relay that's set up wrongly can lose every reminder.** For ten seconds it answers each recipient
+   with `550 relay not permitted`. Three reminders come due then, for requests delivered
+   2027-01-04T10:00. None went once it was mended, and only the log says that they were given up. This
+   widens matter 4 above, since nothing is wrong with anyone's address.
+3. **A demoted editor can make themselves an editor again.** They invite a second address as an editor,
+   and the chief then makes them a reporter. The unused link still works, and the new account gives the
+   first its role back. Only shutting someone out ends their invitations.
+4. **An editor can't take back their own invitation of an editor.** If they mistype the address,
+   shutting it out gets 403 `outranked`. Until the chief does it, whoever got the mail can choose a
+   password and export the list.
+5. **Forgetting `correct_pending` can't be mended by ticking it afterward.** An editor corrects 5 days
+   to 3 without it, and then saves again with it. That succeeds with no warning, but the request is
+   still due 2027-01-12, and not 2027-01-08, since 5 is no longer the value being replaced.
+6. **One press closes a request for good.** "Record the answer" asks for no confirming. The request
+   leaves the board, and no page lists closed ones, so finding its history again takes its address.
