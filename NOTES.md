@@ -2,12 +2,7 @@
 
 ## Open questions
 
-- Should a correction of a delivery time be able to make the deadline later? Its ticket sets no such
-  limit, but that would raise the days left with no extension, against rule 3 and SPEC.md. The ticket
-  doesn't name that rule, and none of its cases makes a deadline later. So the rule stands, and such a
-  correction is refused with 409 `adds_days`. The cost is that a time that's too early by a working
-  day, even from a mistyped correction, still has to be mended by withdrawing the request. To allow
-  it, rule 3 would have to count a correction as an extension, as it does a confirmed edit of an agency.
+None.
 
 ## Rules that must always hold
 
@@ -62,8 +57,8 @@
   Any other edit adds none. Entries that earlier releases recorded read as they did, with no dates.
 - A correction of a delivery time is read and checked as a new request's time is, and counted with the
   request's own closing time and days. It may be later than the old time, so long as the day of receipt
-  isn't. It's recorded even if it changes nothing. A closed request refuses as `closed`, even if the
-  time is out of range too.
+  isn't, since it may never make the deadline later. It's recorded even if it changes nothing. A closed
+  request refuses as `closed`, even if the time is out of range too.
 - A correction's two times are deliveries like any other, so a corrected zone reads them again or leaves
   them alone in the same way. A closed request shows them in the zone that it closed with.
 - A correction moves the reminder and the chase mail as an edit of the agency does. If it moves no
