@@ -1,0 +1,115 @@
+// Reminders and chase mail, with a relay that refuses some addresses or puts them off.
+import server/scenarios {
+  Behavior, Checkpoint, Reply, checkpoint, kill, last_as_reply, move_clock, set_peer,
+  set_peer_behavior, start, wait,
+}
+import ./newsroom {
+  clerk_in_january, hire, log_in, new_agency, new_request, noon_on_7_january, set_clock,
+  with_server,
+}
+
+with scenarios
+
+const everyone: List<Text> = ["ann", "bob", "chief", "ed", "eve"]
+const editors: List<Text> = ["chief", "ed", "eve"]
+
+// Runs a scene from noon on 7 January, and gives it the agency's id.
+fn with_staff(scene: fn(Str)) {
+  with_server(() => {
+    set_clock(noon_on_7_january)
+    chief = log_in("chief")
+    for name in ["ann", "bob"] { _ = hire(chief, name) }
+    for name in ["ed", "eve"] { _ = hire(chief, name, "editor") }
+    scene(new_agency(chief, clerk_in_january))
+  })
+}
+
+fn answer_for(name: Str, status: Int) {
+  set_peer_behavior(
+    "smtp",
+    Behavior { response: :status(status), path: "{name}@example.com" },
+    optional: true,
+  )
+}
+
+// Tries are at most ten minutes apart.
+fn let_it_retry() {
+  move_clock(11m)
+  wait(5s)
+}
+
+fn mail_about(since: Checkpoint, path: Str, to: Str = "MAIL") -> List<Reply> {
+  since.outgoing_calls(to)
+    .map(call => last_as_reply([call]))
+    .filter(it => it.contains(path.trim_prefix("/api")))
+}
+
+// A name for each mail that the relay has taken about this request.
+fn mailed(since: Checkpoint, path: Str) -> List<Text> {
+  names =
+    everyone.flat_map(name => mail_about(since, path, "MAIL {name}@example.com").map(_ => name))
+  expect names.size == mail_about(since, path).size
+  names
+}
+
+fn expect_editors_were_told(since: Checkpoint, path: Str, headline: Str) {
+  wait(30s)
+  expect mailed(since, path) == editors
+  for mail in mail_about(since, path) {
+    expect mail.header("subject") == "{headline}: ann@example.com's request to City Clerk"
+    expect mail.body.contains("their mail was refused") and not mail.body.contains("access")
+  }
+}
+
+test "a reporter's refused reminder and chase mail go to the editors, and her next goes to her" {
+  with_staff(clerk => {
+    answer_for("ann", 552)
+    (entered, path) = (checkpoint(), new_request(log_in("ann"), clerk, "2026-12-31T10:00"))
+    expect_editors_were_told(entered, path, "Due today")
+
+    overdue = checkpoint()
+    set_clock("2027-01-08T00:00:00-05:00")
+    expect_editors_were_told(overdue, path, "Time to chase")
+
+    mended = checkpoint()
+    set_peer("smtp", :ok)
+    let_it_retry()
+    expect mailed(mended, path).is_empty()
+
+    set_clock("2027-01-15T00:00:00-05:00")
+    wait(30s)
+    expect mailed(mended, path) == ["ann"]
+  })
+}
+
+test "reminders that are refused for everyone go to their reporter once the relay is mended" {
+  with_staff(clerk => {
+    (bob, since) = (log_in("bob"), checkpoint())
+    set_peer("smtp", :status(550))
+    paths = List.filled_by(3, _ => new_request(bob, clerk, "2027-01-04T10:00"))
+    wait(10s)
+    expect bob.post("{paths[0]}/answer", `{}`).status() == 200
+    kill()
+    start([])
+    wait(10s)
+
+    set_peer("smtp", :ok)
+    wait(1m)
+    expect paths.map(path => mailed(since, path)) == [[], ["bob"], ["bob"]]
+    let_it_retry()
+    expect since.outgoing_calls("MAIL").size == 2
+  })
+}
+
+test "a reporter's reminder that's only put off waits for her" {
+  with_staff(clerk => {
+    answer_for("ann", 452)
+    (since, path) = (checkpoint(), new_request(log_in("ann"), clerk, "2027-01-04T10:00"))
+    for _ in 0..3 { let_it_retry() }
+    expect mailed(since, path).is_empty()
+
+    set_peer("smtp", :ok)
+    let_it_retry()
+    expect mailed(since, path) == ["ann"]
+  })
+}
