@@ -39,6 +39,9 @@ pub fn send_next(
   claim before send_to(_, recipient, _, _) { not recipient.disabled }
   claim never uses mail.Transport except [send_to]
 
+  // The first job only ends once the relay has taken someone's copy.
+  claim if succeeds { not mailed_ids.is_empty() or jobs.require_sent returned _ }
+
   id = notice.request.id
   reporter =
     people.get(error.found(state.filing(id)).reporter_id) else panic("accounts are never removed")

@@ -4,7 +4,7 @@ import server/scenarios {
   set_peer_behavior, start, wait,
 }
 import ./newsroom {
-  clerk_in_january, hire, log_in, new_agency, new_request, noon_on_7_january, set_clock,
+  clerk_in_january, hire, log_in, new_agency, new_request, noon_on_7_january, set_access, set_clock,
   with_server,
 }
 
@@ -111,5 +111,53 @@ test "a reporter's reminder that's only put off waits for her" {
     set_peer("smtp", :ok)
     let_it_retry()
     expect mailed(since, path) == ["ann"]
+  })
+}
+
+table Answer | status: Int {
+  takes      | 250
+  puts_off   | 452
+  refuses    | 550
+}
+
+// Ann's two requests get a reminder and a chase mail at the same midnight.
+test "whatever the relay answers for each person, no mail ends before someone with access has it" {
+  set_time_limit(5m)
+  (role, has_access) = each(("reporter", true), ("editor", true), ("reporter", false))
+  (for_ann, for_chief, for_others) = (each(Answer.all), each(Answer.all), each(Answer.all))
+  answers: List<(Text, Answer)> = [
+    ("ann", for_ann),
+    ("chief", for_chief),
+    ("ed", for_others),
+    ("eve", for_others),
+  ]
+  with_staff(clerk => {
+    ann = log_in("ann")
+    paths = ["2027-01-05T10:00", "2026-12-31T10:00"].map(at => new_request(ann, clerk, at))
+    wait(2s)  // for the second one's reminder
+    set_access(log_in("chief"), "ann", role, has_access)
+    for (name, answer) in answers { answer_for(name, answer.status) }
+
+    since = checkpoint()
+    set_clock("2027-01-08T00:00:00-05:00")
+    wait(5s)
+    let_it_retry()
+    is_anns = has_access and for_ann is not :refuses
+    offered = answers.filter(((name, _)) => (name == "ann") == is_anns)
+    taken = offered.filter(it => it.1 is :takes).map(it => it.0)
+    for path in paths { expect mailed(since, path) == taken }
+
+    // If nobody has it, it starts afresh. Otherwise only the copies that were put off are owed.
+    set_peer("smtp", :ok)
+    let_it_retry()
+    in_the_end: List<Text> = if not taken.is_empty() {
+      offered.filter(it => it.1 is not :refuses).map(it => it.0)
+    } else if has_access {
+      ["ann"]
+    } else {
+      editors
+    }
+
+    for path in paths { expect mailed(since, path) == in_the_end }
   })
 }
