@@ -2,7 +2,11 @@
 
 ## Open questions
 
-None.
+- Which answers of the relay refuse a mail "for good"? They're taken to be the 5xx answers that blame
+  the address or the message, such as `550 5.1.1`, `552 5.2.2` or a bare `550`. One that may mean a
+  sending limit or a setting, such as `550 5.7.1`, `550 5.4.1` or a bare `554`, counts as putting it
+  off. So a reporter whom the relay always answers that way is tried every few minutes, and no editor
+  is mailed.
 
 ## Rules that must always hold
 
@@ -28,6 +32,8 @@ None.
 13. Once a request's delivery time is corrected, its day of receipt and deadline are those that the
     corrected time gives, with its extensions on top.
 14. A request's history shows every delivery time that it has had, and who changed it.
+15. A reminder or chase mail that's still wanted is never given up before the relay has taken it for
+    someone who has access.
 
 ## Other rules
 
@@ -77,8 +83,12 @@ None.
 - If the reporter has no access when the reminder goes, each editor and chief who has access and has
   chosen a password gets it instead. It names the reporter, and says that they no longer have access.
   One that went before the reporter left isn't sent again.
-- While the relay is down, a reminder is tried for as long as its request is pending. It's given up
-  for anyone whose mail the relay refuses for good, and may arrive twice after a crash.
+- If the relay refuses the reporter's copy for good, it goes to those same people instead, and says
+  that the reporter's mail was refused. If the relay only puts it off, it waits for the reporter.
+- Until the relay takes someone's copy, a reminder is tried for as long as its request is pending,
+  reporter first, with waits that grow to ten minutes. After that, a copy that's refused for good is
+  given up, and one that's put off is still tried. A copy may arrive twice after a crash. One that an
+  earlier release gave up isn't sent again.
 - A follow-up leaves the status as it was. Its promise has to be from today through 365 days ahead, on
   the agency's clock. It stands, even once it has passed, until a later follow-up gives another,
   earlier or later. A closed request refuses as `closed`, even if the promise is out of range too.

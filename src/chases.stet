@@ -9,14 +9,20 @@ import server/saved_state { Tx }
 import ./agency { AgencyDay }
 import ./filing { Filing }
 import ./mailing { Mailing }
-import ./notices { Notice }
+import ./notices { Notice, Progress }
 import ./state { Chase, State, database, is_chase_waiting }
 import ./views { RequestDetails }
 import ./wording
 
-// A job mails one person, and leaves another job if more are waiting. Its owner is the request's
-// id.
-data ChaseMail { request_id: Text, due_at: Moment, mailed_ids: List<Text> = [] }
+// A job mails one person, and leaves another job if more may be waiting. Its owner is the request's
+// id, and its last two fields are its `Progress`.
+data ChaseMail {
+  request_id: Text,
+  due_at: Moment,
+  mailed_ids: List<Text> = [],
+  is_taken: Bool = false,
+}
+
 ChaseMail is Json { is_saved = true }
 
 data Mails {}
@@ -34,7 +40,7 @@ pub fn add_work(edit router: http.Router<Text>, mailing: Mailing) {
     () => Mails {}.run(
       database,
       :one_peer,
-      job => send(mailing, job.value),
+      job => send(mailing, job.value, job.added_at),
       queue_rest,
       jobs.Options { give_up: :not_ever },
     )
@@ -97,9 +103,9 @@ fn queue_mail(edit state: State, edit tx: Tx, id: Str) {
 }
 
 // The request and the people may have changed while the job waited, so each try reads them again.
-// Returns the next job, if anyone is still to be mailed.
-fn send(mailing: Mailing, job: ChaseMail) -> ChaseMail? {
-  claim before notices.send_next(_, _, _, sent, _) { sent.request.needs_chasing }
+// Returns the next job, if anyone may still have to be mailed.
+fn send(mailing: Mailing, job: ChaseMail, queued_at: Moment) -> ChaseMail? {
+  claim before notices.send_next(_, _, _, sent, _, _) { sent.request.needs_chasing }
   claim before views.details(_, _, at, _) { Clock.now returned at }
   claim never uses mail.Transport except [notices.send_next]
 
@@ -113,8 +119,9 @@ fn send(mailing: Mailing, job: ChaseMail) -> ChaseMail? {
   if chase.last_due != some(job.due_at) { return none }
   if chase.next_at <= now { return none }  // It's about to be replaced.
 
-  mailed_ids = try notices.send_next(mailing, state, people, notice(details), job.mailed_ids)
-  ChaseMail { ..job, mailed_ids }
+  earlier = Progress { done_ids: job.mailed_ids, is_taken: job.is_taken }
+  next = try notices.send_next(mailing, state, people, notice(details), earlier, queued_at)
+  ChaseMail { ..job, mailed_ids: next.done_ids, is_taken: next.is_taken }
 }
 
 fn queue_rest(edit _state: State, edit tx: Tx, _done: ChaseMail, rest: ChaseMail?) {

@@ -319,7 +319,6 @@ test "no agency's name, subject or note makes a mail that can't be sent" (
   subject: Subject,
   note: Note,
   request: RequestView,
-  reporter_has_left: Bool,
 ) {
   reporter = "bo@example.com"
   shown = RequestView {
@@ -333,5 +332,5 @@ test "no agency's name, subject or note makes a mail that can't be sent" (
   }
 
   entry = EntryView { at: Moment.epoch(), by: reporter, event: :followed_up, note }
-  expect_sendable(notice(RequestDetails { request: shown, history: [entry] }), reporter_has_left)
+  expect_sendable(notice(RequestDetails { request: shown, history: [entry] }))
 }

@@ -1,5 +1,5 @@
 // Mail about a pending request, which goes to its reporter, or to the editors if the reporter has
-// left.
+// left or the relay refuses their mail.
 import error
 import smtp
 import server/jobs
@@ -12,83 +12,97 @@ import ./views { RequestView }
 // `headline` begins the subject, and `news` comes between the request and its link.
 pub data Notice { request: RequestView, headline: Text, news: Text }
 
-fn recipients(reporter: Member, people: Members) -> List<Member> {
+// How far a notice has got. `done_ids` are the people whose copy was taken, or was given up.
+pub data Progress { done_ids: List<Text>, is_taken: Bool }
+
+// Why someone is mailed.
+type Reason = is_reporter | reporter_has_left | reporter_was_refused
+
+// Those who are mailed in a reporter's place.
+fn stand_ins(people: Members) -> List<Member> {
   claim every person in result { not person.disabled }
-  claim if reporter.disabled {
-    every person in people.list().items {
-      result.has(person) == (person.role >= 1 and not person.disabled and not person.invited)
-    }
-  } else {
-    result == [reporter]
+  claim every person in people.list().items {
+    result.has(person) == (person.role >= 1 and not person.disabled and not person.invited)
   }
 
-  if not reporter.disabled { return [reporter] }
   people.list().items
     .filter(it => it.role >= Role.editor.rank and not it.disabled and not it.invited)
 }
 
-// Mails one person who isn't in `mailed_ids`. If more are waiting, it returns the ids for the next
-// job.
+// Makes one try, which mails one person at most. It returns the progress for the next job, or none
+// if the notice is done. A try that fails saves nothing, so the next begins with the reporter
+// again.
 pub fn send_next(
   mailing: Mailing,
   state: State,
   people: Members,
   notice: Notice,
-  mailed_ids: [Text],
-) -> List<Text>? {
+  earlier: Progress,
+  queued_at: Moment,
+) -> Progress? {
   claim before send_to(_, recipient, _, _) { not recipient.disabled }
   claim never uses mail.Transport except [send_to]
 
-  // The first job only ends once the relay has taken someone's copy.
-  claim if succeeds { not mailed_ids.is_empty() or jobs.require_sent returned _ }
+  // Nobody's copy is given up, and the notice doesn't end, until the relay has taken one.
+  claim if succeeds { earlier.is_taken or send_to returned true }
+  claim jobs.give_up never called
 
-  id = notice.request.id
-  reporter =
-    people.get(error.found(state.filing(id)).reporter_id) else panic("accounts are never removed")
-  waiting = recipients(reporter, people).filter(person => not mailed_ids.has(person.id))
+  reporter_id = error.found(state.filing(notice.request.id)).reporter_id
+  reporter = people.get(reporter_id) else panic("accounts are never removed")
+  var done_ids = earlier.done_ids
+  if not reporter.disabled and not done_ids.has(reporter.id) {
+    if send_to(mailing, reporter, notice, :is_reporter) { return none }
+    done_ids.push(reporter.id)
+  }
 
   // One person's mail that's put off or refused doesn't keep the notice from the others.
+  reason: Reason = if reporter.disabled { :reporter_has_left } else { :reporter_was_refused }
   var failure: error.Error? = none
-  for recipient in waiting {
-    send_to(mailing, recipient, notice, reporter.disabled) catch e {
-      if e.server_kind() is not :given_up or waiting.size == 1 {
-        failure = e
-        continue
-      }
-
-      Log.line("gave up on reminding {recipient.id} of request {id}: {e}")
+  for editor in stand_ins(people) {
+    if done_ids.has(editor.id) { continue }
+    is_taken = send_to(mailing, editor, notice, reason) catch e {
+      failure = e
+      continue
     }
 
-    if waiting.size == 1 { return none }
-    return mailed_ids + [recipient.id]
+    done_ids.push(editor.id)
+    if is_taken or earlier.is_taken { return Progress { done_ids, is_taken: true } }
   }
 
   if failure is some(e) { fail e }
-  none
+  if earlier.is_taken { return none }
+
+  // Everyone's copy was refused. The waits double as they do after a failure, but a failure would
+  // make the queue try fewer jobs at once, and so hold up other mail.
+  fail jobs.again_in(min(max(Clock.now() - queued_at, 1s), 10m))
 }
 
-fn send_to(mailing: Mailing, recipient: Member, notice: Notice, reporter_has_left: Bool) {
-  address = smtp.Address.parse_international(recipient.name)
-    else fail jobs.give_up(error.other("that address can't be mailed"))
-  jobs.require_sent(mail.try_send("", message(mailing, address, notice, reporter_has_left)))
+// Returns true if the relay takes the mail, and false if it's refused for good. Otherwise it fails.
+fn send_to(mailing: Mailing, recipient: Member, notice: Notice, reason: Reason) -> Bool {
+  claim if succeeds and result { mail.try_send returned :done(_) }
+
+  verdict: error.Verdict<Text> = match smtp.Address.parse_international(recipient.name) {
+    some(address) => mail.try_send("", message(mailing, address, notice, reason))
+    none => :give_up(error.other("that address can't be mailed"), none)
+  }
+
+  if verdict is :give_up(e, _) {
+    Log.line("couldn't mail {recipient.id} about request {notice.request.id}: {e}")
+    return false
+  }
+
+  jobs.require_sent(verdict)
+  true
 }
 
-fn message(
-  mailing: Mailing,
-  address: smtp.Address,
-  notice: Notice,
-  reporter_has_left: Bool,
-) -> smtp.Mail {
+fn message(mailing: Mailing, address: smtp.Address, notice: Notice, reason: Reason) -> smtp.Mail {
   Notice { request, headline, news } = notice
-  whose = if reporter_has_left { "{request.reporter}'s" } else { "your" }
-  opening = if reporter_has_left {
-    """
-      This comes to the editors because {request.reporter} entered the request, and they no longer have access.
-
-      Their request
-      """
-  } else {
-    "Your request"
+  whose = if reason is :is_reporter { "your" } else { "{request.reporter}'s" }
+  because = "This comes to the editors because {request.reporter} entered the request"
+  opening = match reason {
+    :is_reporter => "Your request"
+    :reporter_has_left => "{because}, and they no longer have access.\n\nTheir request"
+    :reporter_was_refused => "{because}, and their mail was refused.\n\nTheir request"
   }
 
   smtp.Mail {

@@ -1,5 +1,5 @@
-pub fn expect_sendable(notice: Notice, reporter_has_left: Bool) {
+pub fn expect_sendable(notice: Notice) {
   address = smtp.Address.parse("ann@example.com") else panic("that's an address")
   mailing = Mailing { sender: address, site: "http://localhost" }
-  message(mailing, address, notice, reporter_has_left).validate()
+  for reason in Reason.all { message(mailing, address, notice, reason).validate() }
 }

@@ -1,6 +1,6 @@
 // Reminders and chase mail, with a relay that refuses some addresses or puts them off.
 import server/scenarios {
-  Behavior, Checkpoint, Reply, checkpoint, kill, last_as_reply, move_clock, set_peer,
+  Behavior, Checkpoint, Reply, becomes_true, checkpoint, kill, last_as_reply, move_clock, set_peer,
   set_peer_behavior, start, wait,
 }
 import ./newsroom {
@@ -159,5 +159,38 @@ test "whatever the relay answers for each person, no mail ends before someone wi
     }
 
     for path in paths { expect mailed(since, path) == in_the_end }
+  })
+}
+
+test "however many mails are refused for everyone, another goes at once" {
+  set_time_limit(120s)
+  backlog = each(1, 40)
+  with_staff(clerk => {
+    (ann, bob) = (log_in("ann"), log_in("bob"))
+    for name in editors + ["ann"] { answer_for(name, 550) }
+    for _ in 0..backlog { _ = new_request(ann, clerk, "2027-01-04T10:00") }
+    for pause in [0s, 5s, 1m, 3m] {
+      wait(pause)
+      (since, path) = (checkpoint(), new_request(bob, clerk, "2027-01-04T10:00"))
+      wait(2s)
+      expect mailed(since, path) == ["bob"]
+    }
+  })
+}
+
+test "tries that are refused for everyone grow further apart, and outlast any faults" {
+  set_time_limit(120s)
+  with_staff(clerk => {
+    set_peer("smtp", :status(550))
+    (since, path) = (checkpoint(), new_request(log_in("ann"), clerk, "2027-01-04T10:00"))
+    wait(3m)
+    tries = since.log_lines().count(it => it.contains("couldn't mail")) / (1 + editors.size)
+    expect 7 <= tries <= 9
+
+    set_peer("smtp", :ok)
+    answer_for("ann", 550)
+    move_clock(11m)
+    simulate(() => wait(5s))
+    expect becomes_true(20m, () => Set.of(mailed(since, path)).keys() == editors)
   })
 }

@@ -1,6 +1,6 @@
 // Mails a request's reporter as the day begins, at the agency, that's two working days before the
-// deadline, or the editors if the reporter has left. A row in `State.reminders` waits for that
-// time, and then becomes a job, which is tried until the mail has gone.
+// deadline, or the editors if the reporter can't be mailed. A row in `State.reminders` waits for
+// that time, and then becomes a job, which is tried until the mail has gone.
 import json { Json }
 import server/http
 import server/jobs
@@ -9,14 +9,14 @@ import server/saved_state { Tx }
 import ./agency { AgencyDay }
 import ./filing { Filing }
 import ./mailing { Mailing }
-import ./notices { Notice }
+import ./notices { Notice, Progress }
 import ./state { State, database, is_on_time }
 import ./views { RequestView }
 import ./wording
 
-// A job mails one person, and leaves another job if more are waiting. Its owner is the request's
-// id.
-data Reminder { request_id: Text, mailed_ids: List<Text> = [] }
+// A job mails one person, and leaves another job if more may be waiting. Its owner is the request's
+// id, and its last two fields are its `Progress`.
+data Reminder { request_id: Text, mailed_ids: List<Text> = [], is_taken: Bool = false }
 Reminder is Json { is_saved = true }
 
 data Mails {}
@@ -43,7 +43,7 @@ pub fn add_work(edit router: http.Router<Text>, mailing: Mailing) {
     () => Mails {}.run(
       database,
       :one_peer,
-      job => send(mailing, job.value),
+      job => send(mailing, job.value, job.added_at),
       queue_rest,
       jobs.Options { give_up: :not_ever },
     )
@@ -99,18 +99,19 @@ fn queue_mail(edit state: State, edit tx: Tx, id: Str) {
 }
 
 // The request and the people may have changed while the job waited, so each try reads them again.
-// Returns the next job, if anyone is still to be mailed.
-fn send(mailing: Mailing, reminder: Reminder) -> Reminder? {
+// Returns the next job, if anyone may still have to be mailed.
+fn send(mailing: Mailing, reminder: Reminder, queued_at: Moment) -> Reminder? {
   claim never uses mail.Transport except [notices.send_next]
 
-  Reminder { request_id: id, mailed_ids } = reminder
+  Reminder { request_id: id, mailed_ids, is_taken } = reminder
   (state, people) = (database.state(), database.members())
   request = views.details(state, people, Clock.now(), id).request
   if request.days_left is none { return none }  // It's no longer pending.
   if state.reminders.has(id) { return none }    // Its reminder has moved to a later day.
 
-  mailed = try notices.send_next(mailing, state, people, notice(request), mailed_ids)
-  Reminder { request_id: id, mailed_ids: mailed }
+  earlier = Progress { done_ids: mailed_ids, is_taken }
+  next = try notices.send_next(mailing, state, people, notice(request), earlier, queued_at)
+  Reminder { request_id: id, mailed_ids: next.done_ids, is_taken: next.is_taken }
 }
 
 fn queue_rest(edit _state: State, edit tx: Tx, _done: Reminder, rest: Reminder?) {

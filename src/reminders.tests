@@ -317,7 +317,6 @@ test "no agency's name or subject makes a mail that can't be sent" (
   name: AgencyName,
   subject: Subject,
   request: RequestView,
-  reporter_has_left: Bool,
 ) {
   shown = RequestView {
     ..request,
@@ -329,7 +328,7 @@ test "no agency's name or subject makes a mail that can't be sent" (
     days_left: 2,
   }
 
-  expect_sendable(notice(shown), reporter_has_left)
+  expect_sendable(notice(shown))
 }
 
 test "a request that was entered two days late is corrected, and its reminder follows" {

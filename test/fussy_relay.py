@@ -1,6 +1,6 @@
 #!/usr/bin/env python3
 """Checks that a leaver's reminder reaches the other editors while the relay puts off one's mail and
-refuses another's. The simulated relay in src/ treats every address alike."""
+refuses another's. src/refused_mail.tests has the other cases, on a simulated relay."""
 import email, email.policy, json, os, re, socketserver, ssl, subprocess, threading, time, urllib.request
 
 PASSWORD = "a long password"
