@@ -209,3 +209,17 @@ pub fn board_of(client: TestClient, address: Str = "/") -> List<List<Text>> {
 
   board
 }
+
+// The data that the sixth release saved on the afternoon of 7 January. Ed is an editor, Bob is a
+// reporter, and Ann has left. Eve invited X as an editor, and was then made a reporter. Its tests
+// describe its requests.
+const sixth_release: [(Str, [u8])] = embed "../test/sixth_release/"
+
+// Runs a scene from that evening, in which that data is on the disk and the server hasn't started.
+pub fn with_sixth_release(scene: fn()) {
+  with_machine(autostart: false, () => {
+    for (name, bytes) in sixth_release { scenarios.write_file("data/{name}", bytes) }
+    set_clock("2027-01-07T18:00:00-05:00")
+    scene()
+  })
+}

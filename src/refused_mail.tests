@@ -5,7 +5,7 @@ import server/scenarios {
 }
 import ./newsroom {
   clerk_in_january, hire, log_in, new_agency, new_request, noon_on_7_january, set_access, set_clock,
-  with_server,
+  with_server, with_sixth_release,
 }
 
 with scenarios
@@ -192,5 +192,22 @@ test "tries that are refused for everyone grow further apart, and outlast any fa
     move_clock(11m)
     simulate(() => wait(5s))
     expect becomes_true(20m, () => Set.of(mailed(since, path)).keys() == editors)
+  })
+}
+
+// Bob's reminder was refused. Of Ann's, the chief's copy was refused and Ed's was put off.
+test "after an upgrade, what was given up stays so, and a copy that nobody has yet is kept" {
+  (bobs, anns) =
+    ("/requests/0664814a294f60ab10efa5688a01aff5", "/requests/0664814a297670a9ded3afb6cc5a6742")
+  with_sixth_release(() => {
+    answer_for("ed", 550)
+    since = checkpoint()
+    start([])
+    let_it_retry()
+    expect mailed(since, anns).is_empty()
+
+    set_peer("smtp", :ok)
+    let_it_retry()
+    expect mailed(since, anns) == ["ed"] and mailed(since, bobs).is_empty()
   })
 }

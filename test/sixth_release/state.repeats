@@ -1,0 +1,1 @@
+D‹.мбLЗЯЭ+і&y[ЬF—FдЉЕ'члт›1xЖФЪдґ
