@@ -59,6 +59,19 @@ async function extendDespite(status) {
   assert.equal(await entries(), before + 1, `it was recorded twice after a ${status}`);
 }
 
+const broken = () => { throw new TypeError("the connection broke"); };
+const losesCall = (path, send) => path === "/api/changes" || !path.startsWith("/api") ? send() : broken();
+const losesReply = async (path, send) => { const response = await send(); return losesCall(path, () => response); };
+const earlierWasSaved = /earlier try was saved.*change.*wasn't.*Reload/;
+const mayor = "Mayor (America/New_York)";
+
+async function submitOver(network, tab, button, values) {
+  tab.network = network;
+  const message = await tab.submit(button, values);
+  tab.network = usualNetwork;
+  return message;
+}
+
 const steps = {
   async "a wrong password is reported, and the right one leads to the page"() {
     await editor.open("/agencies");
@@ -252,6 +265,34 @@ const steps = {
     watcher.document.hidden = false;
     await watcher.document.emit("visibilitychange");
     await shows(watcher, "Minutes");
+  },
+
+  async "an extension whose reply was lost isn't recorded again with a note"() {
+    await editor.open("/agencies");
+    await editor.submit("Add", { name: "Mayor", time_zone: "America/New_York", closes_at: "17:00",
+                                 days_to_answer: "5", holidays: "2027-01-18" });
+    const path = `/requests/${(await enter("Travel", { agency_id: mayor, delivered_at: "2027-01-05T10:00" })).id}`;
+    await reporter.open(path);
+    assert.match(await submitOver(losesReply, reporter, "Record an extension", { days: "10" }), /safe to try again/);
+    assert.match(await reporter.submit("Record an extension", { note: "By letter" }), earlierWasSaved);
+    assert.match(await reporter.submit("Record an extension"), earlierWasSaved);
+    const { request, history } = await api(path);
+    assert.deepEqual([request.deadline, history.map(entry => entry.note)], ["2027-01-27", [""]]);
+
+    await reporter.open(path);
+    assert.equal(await reporter.submit("Record an extension", { days: "10" }), "");
+    assert.equal((await api(path)).request.deadline, "2027-02-10");
+  },
+
+  async "a request that's mended and sent again is entered once"() {
+    for (const [network, subject, message] of [[losesCall, "Budget", /^$/], [losesReply, "Budgte", earlierWasSaved]]) {
+      await reporter.open("/");
+      assert.match(await submitOver(network, reporter, "Enter", { agency_id: mayor, subject: "Budgte" }), /safe to try again/);
+      assert.match(await reporter.submit("Enter", { subject: "Budget" }), message);
+      const entered = (await api("/requests")).requests.filter(it => /^Budg..$/.test(it.subject));
+      assert.deepEqual(entered.map(it => it.subject), [subject]);
+      await (await editor.open(`/requests/${entered[0].id}`)).submit("Withdraw the request");
+    }
   },
 
   async "a page that the Back button brings back is loaded again"() {
