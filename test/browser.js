@@ -122,7 +122,8 @@ class EventSource extends Listeners {
   }
 }
 
-// Tabs that share a `jar` share a sign-in. A test can set `network` to lose or delay a call.
+// Tabs that share a `jar` share a sign-in. A test can set `network` to lose or delay a call, or to
+// replace some of its headers.
 class Tab {
   streams = [];
   network = (_path, send) => send();
@@ -130,8 +131,8 @@ class Tab {
   constructor(site, jar) { Object.assign(this, { site, jar }); }
 
   fetch(path, options = {}) {
-    return this.network(path, async () => {
-      const headers = { ...options.headers, origin: this.site, cookie: this.jar.cookie ?? "" };
+    return this.network(path, async replaced => {
+      const headers = { ...options.headers, ...replaced, origin: this.site, cookie: this.jar.cookie ?? "" };
       const response = await fetch(this.site + path, { ...options, headers });
       for (const cookie of response.headers.getSetCookie()) this.jar.cookie = cookie.split(";")[0];
       return response;

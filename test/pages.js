@@ -72,6 +72,71 @@ async function submitOver(network, tab, button, values) {
   return message;
 }
 
+// Each of these opens a page with a form that records something. It returns the form's button, its
+// values with a mark in them, and a way to list the marks that have been recorded.
+async function recordingForms() {
+  const listed = (path, field) => async () => (await api(`/${path}`))[path].map(it => it[field]);
+  const onPage = (path, button, values, recorded) => async () => {
+    await editor.open(path);
+    return { button, values, recorded };
+  };
+
+  const agency = { time_zone: "UTC", closes_at: "17:00", days_to_answer: "5" };
+  const forms = [
+    onPage("/", "Enter", subject => ({ agency_id: mayor, subject }), listed("requests", "subject")),
+    onPage("/agencies", "Add", name => ({ ...agency, name }), listed("agencies", "name")),
+    onPage("/people", "Invite", email => ({ email }), listed("people", "email")),
+  ];
+
+  // This finds every form on a request's page, even one that's added later.
+  const openRequest = async () => editor.open(`/requests/${(await enter(crypto.randomUUID())).id}`);
+  const isOnRequest = it => it.attributes.action?.startsWith("/api/requests/");
+  for (const form of (await openRequest()).document.all(isOnRequest)) {
+    const required = Object.entries({ days: "1", delivered_at: "2027-01-04T10:00" })
+      .filter(([name]) => form.elements.some(it => it.name === name));
+    forms.push(async () => {
+      const { pathname } = await openRequest();
+      return {
+        button: form.querySelector("button").textContent,
+        values: note => ({ ...Object.fromEntries(required), note }),
+        recorded: async () => (await api(pathname)).history.map(entry => entry.note),
+      };
+    });
+  }
+
+  return forms;
+}
+
+// Presses a form's button until it gets an answer, and checks that just the first try to reach the
+// server is recorded. If the tries are days apart, the server has forgotten their idempotency keys.
+async function tryDespite(openForm, mishaps, isChanged, isDaysApart) {
+  const { button, values, recorded } = await openForm();
+  const [run, held] = [crypto.randomUUID(), []];
+  const mark = n => `try${isChanged ? n : ""}.${run}@example.com`;
+  const what = `${button}: ${mishaps}, ${JSON.stringify({ isChanged, isDaysApart })}`;
+  const networks = {
+    "lost call": losesCall,
+    "lost reply": losesReply,
+    "late call": (_path, send) => { held.push(send); broken(); },
+    "refusal": () => Response.json({ message: "Check it." }, { status: 409 }),
+    "none": usualNetwork,
+  };
+
+  const press = (mishap, n) => submitOver((path, send) => {
+    if (!path.startsWith("/api") || path === "/api/changes") return send();
+    return networks[mishap](path, () => send(isDaysApart ? { "idempotency-key": crypto.randomUUID() } : {}));
+  }, editor, button, values(mark(n)));
+
+  for (const [n, mishap] of mishaps.entries()) assert.notEqual(await press(mishap, n), "", what);
+  const wasSaved = mishaps.includes("lost reply");
+  const answers = wasSaved && (isChanged || isDaysApart) ? [earlierWasSaved, earlierWasSaved] : [/^$/];
+  for (const answer of answers) assert.match(await press("none", mishaps.length), answer, what);
+
+  for (const send of held) await send();
+  const first = wasSaved ? mishaps.indexOf("lost reply") : mishaps.length;
+  assert.deepEqual((await recorded()).filter(it => it.includes(run)), [mark(first)], what);
+}
+
 const steps = {
   async "a wrong password is reported, and the right one leads to the page"() {
     await editor.open("/agencies");
@@ -148,8 +213,7 @@ const steps = {
   },
 
   async "nor is it after a try in between has been refused"() {
-    // A 409 is the server's own answer to that key, so it settles the matter.
-    const statuses = Object.keys(STATUS_CODES).map(Number).filter(it => it >= 400 && it !== 409);
+    const statuses = Object.keys(STATUS_CODES).map(Number).filter(it => it >= 400);
     for (const status of statuses) await extendDespite(status);
   },
 
@@ -293,6 +357,20 @@ const steps = {
       assert.deepEqual(entered.map(it => it.subject), [subject]);
       await (await editor.open(`/requests/${entered[0].id}`)).submit("Withdraw the request");
     }
+  },
+
+  async "whatever happens to its tries, and however it's changed, a form records one thing"() {
+    for (const tab of [reporter, watcher]) tab.close();
+    const mishaps = ["lost call", "lost reply", "late call", "refusal"];
+    for (const openForm of await recordingForms()) {
+      for (const pair of mishaps.flatMap(first => mishaps.map(second => [first, second]))) {
+        for (const isChanged of [false, true]) {
+          for (const isDaysApart of [false, true]) await tryDespite(openForm, pair, isChanged, isDaysApart);
+        }
+      }
+    }
+
+    await watcher.open("/");
   },
 
   async "a page that the Back button brings back is loaded again"() {
