@@ -34,6 +34,7 @@
 14. A request's history shows every delivery time that it has had, and who changed it.
 15. A reminder or chase mail that's still wanted is never given up before the relay has taken it for
     someone who has access.
+16. Trying again after a lost reply never records anything twice.
 
 ## Other rules
 
@@ -121,6 +122,9 @@
   invitation, so theirs are left as they are.
 - The agency's form offers UTC, zones whose name has a slash, except Etc/, and the agency's present
   zone. The API accepts any zone, even one like EST that ignores summer time.
+- Until its page is loaded again, a form saves one thing at most, however it's changed, and however much
+  later it's sent. That goes for the editors' forms too. If an earlier try was saved, an unchanged form
+  succeeds for a day. Otherwise the page says that the earlier try was saved, and to reload.
 - Every refusal that a form can show is a plain sentence that says what to do.
 - There can be 10,000 pending requests, 5,000 agencies and 1,000 holidays for each. A request can
   have 20 corrections of its delivery time, 200 follow-ups, and 100 extensions of up to 1,000 working

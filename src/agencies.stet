@@ -10,6 +10,7 @@ import ./chases
 import ./filing { DeadlineChange, Filing, Recount, is_recount_right }
 import ./reminders
 import ./state { State, database, is_chase_waiting, is_on_time }
+import ./submissions
 
 pub fn add_routes(edit router: http.Router<Text>) {
   claim before http.Router.adds(_, route, _) {
@@ -77,7 +78,7 @@ fn save(edit state: State, id: Str, agency: Agency) {
 }
 
 fn create(editor: Staff<Text>, request: Request, details: AgencyDetails) -> Response {
-  database.write(request, editor, (state, tx) => {
+  submissions.write(request, editor, (state, tx) => {
     (id, agency) = (tx.new_id(), details.to_agency())
     if state.agencies.has(id) or not state.pending_with(id).is_empty() { panic("the id is in use") }
     save(edit state, id, agency)
@@ -95,7 +96,7 @@ data AgencyEdit is Json {
 }
 
 fn update(editor: Staff<Text>, request: Request, id: Str, wanted: AgencyEdit) -> Response {
-  database.write(request, editor, (state, tx) => {
+  submissions.write(request, editor, (state, tx) => {
     old_agency = error.found(state.agencies.get(id))
     if wanted.version != old_agency.version {
       fail error.conflict(

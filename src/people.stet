@@ -9,6 +9,7 @@ import server/rules
 import server/saved_state { Tx }
 import server/verbs { Verbs }
 import ./state { Role, State, database }
+import ./submissions
 
 pub fn add_routes(edit router: http.Router<Text>) {
   claim before http.Router.adds(_, route, _) { route.entry is :staff }
@@ -49,7 +50,7 @@ type GivenRole = Role where it is not :chief, "must be reporter or editor"
 data Invitation is Json { email: Text, role: GivenRole }
 
 fn invite(editor: Staff<Text>, request: Request, invitation: Invitation) -> Response {
-  database.write(request, editor, (state, tx) => {
+  submissions.write(request, editor, (state, tx) => {
     id = password_reset.invite(edit tx, invitation.email, members.as_staff(editor), database).id
     state.invitations.put((tx.user_id, id), tx.now)
     members.set_role(edit tx, id, invitation.role.rank, members.as_staff(editor), database)
@@ -62,7 +63,7 @@ data Access is Json { role: GivenRole, has_access: Bool }
 // Someone who leaves is disabled and not removed, so that the requests' histories still name them.
 fn update(editor: Staff<Text>, request: Request, id: Str, access: Access) -> Response {
   if not access.has_access { end_surplus_invitations(editor, id) }
-  database.write(request, editor, (state, tx) => {
+  submissions.write(request, editor, (state, tx) => {
     if access.has_access {
       members.enable(edit tx, id, members.as_staff(editor), database)
     } else {

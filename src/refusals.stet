@@ -44,6 +44,7 @@ fn message(code: Str, failure: error.Error) -> Text {
     (404, _) => "That wasn't found. Reload the page, and try again."
     (409, "taken") if failure.server_kind() is :name_taken => "That address already has an account. Check it in the list of people, where access can be given back."
     (409, "already_done") => "That has already been done. Reload the page to see it."
+    (409, "key_reused") => "Your earlier try was saved, but any change that you made since wasn't. Reload the page to see what was saved."
     (409, _) if is_our_own(failure) => failure.public_message()
     (413, _) => "That's too much to save. Shorten it, and try again."
     (429, _) => "There have been too many tries. Wait a few minutes, and try again."

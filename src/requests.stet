@@ -11,6 +11,7 @@ import ./chases
 import ./filing { Countdown, Delivery, Entry, Event, Filing, Method, Note, Refusal, Subject }
 import ./reminders
 import ./state { State, database }
+import ./submissions
 import ./views { RequestDetails }
 
 pub fn add_routes(edit router: http.Router<Text>) {
@@ -62,7 +63,7 @@ fn checked_delivery(given: Text?, agency_zone: zone.Zone, now: Moment) -> Delive
 }
 
 fn create(caller: SignedIn<Text>, request: Request, new: NewRequest) -> Response {
-  database.write(request, caller, (state, tx) => {
+  submissions.write(request, caller, (state, tx) => {
     agency =
       error.check_field("agency_id", state.agencies.get(new.agency_id), "must be an agency's id")
     day = agency.at(tx.now)
@@ -114,7 +115,7 @@ fn correct_delivery(
   id: Str,
   sent: DeliveryCorrection,
 ) -> Response {
-  database.write(request, caller, (state, tx) => {
+  submissions.write(request, caller, (state, tx) => {
     filing = error.found(state.filing(id))
     if not filing.is_pending() { fail conflict_for(:closed) }
 
@@ -133,7 +134,7 @@ fn withdraw(caller: SignedIn<Text>, request: Request, id: Str, remark: Remark) -
 }
 
 fn record(caller: SignedIn<Text>, request: Request, id: Str, event: Event, note: Note) -> Response {
-  database.write(request, caller, (state, tx) => add_entry(edit state, tx, id, event, note))
+  submissions.write(request, caller, (state, tx) => add_entry(edit state, tx, id, event, note))
 }
 
 fn add_entry(edit state: State, tx: Tx, id: Str, event: Event, note: Note) -> Response {

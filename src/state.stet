@@ -1,5 +1,6 @@
 // The stored data, and the rules that every change to it has to follow.
 import unicode
+import uuid
 import server/members
 import server/saved_state { Tx }
 import server/store
@@ -65,6 +66,8 @@ pub type State {
   pub chases: store.Table<Text, Chase, store.InMemory, ChaseIndexes> = store.Table(),
   // When each invitation was last sent, by the ids of its sender and of the person invited.
   pub invitations: store.Table<(Text, Text), Moment> = store.Table(),
+  // When each form on a page saved something, by the id that the page gave it.
+  pub saved_forms: store.Table<uuid.Uuid, Moment> = store.Table(),
   pub readonly revision: Int = 0,  // It goes up whenever an agency or a request changes.
 }
 
@@ -124,6 +127,7 @@ pub State is saved_state.Stored {
       reminders: _,
       chases: _,
       invitations,
+      saved_forms,
       revision: _,
     } = after
 
@@ -209,6 +213,10 @@ pub State is saved_state.Stored {
     )
     kept_senders = tx.keeps_rule("who sent an invitation is never lost or forged", by_sender)
     proved require kept_senders
+
+    stay_saved = saved_forms.all_old_rows(before.saved_forms, _ => false)
+    kept_forms = tx.keeps_rule("a form that has saved something is never forgotten", stay_saved)
+    proved require kept_forms
 
     tx.guard_rule(
       "there are at most 5,000 agencies",

@@ -45,6 +45,7 @@ fn start_state() -> State {
   state.recounts.insert(("contracts", 1), recount_of(1))
   state.reminders.insert("contracts", thursday)
   state.invitations.insert(("ann", "bo"), now)
+  state.saved_forms.insert(uuid.nil, now)
   set_chases(edit state, now)
   state
 }
@@ -329,6 +330,12 @@ test "who sent an invitation is never lost or forged" {
   expect is_allowed(:editor, state => state.invitations.put(("ann", "cy"), now))
   expect not is_allowed(:editor, state => state.invitations.put(("bo", "cy"), now))
   expect not is_allowed(:editor, state => state.invitations.remove(("ann", "bo")))
+}
+
+test "a form that has saved something is never forgotten" {
+  expect is_allowed(:reporter, state => state.saved_forms.put(uuid.max_value, now))
+  expect not is_allowed(:reporter, state => state.saved_forms.put(uuid.nil, now + 1s))
+  expect not is_allowed(:reporter, state => state.saved_forms.remove(uuid.nil))
 }
 
 fn add_agencies(edit state: State, count: Int) {

@@ -140,7 +140,9 @@ async function tryDespite(openForm, mishaps, isChanged, isDaysApart) {
 const steps = {
   async "a wrong password is reported, and the right one leads to the page"() {
     await editor.open("/agencies");
-    assert.match(await editor.submit("Sign in", { ...chief, password: "a wrong password" }), /don't match/);
+    assert.match(await submitOver(losesReply, editor, "Sign in", { ...chief, password: "a wrong one" }), /try again/);
+    assert.match(await editor.submit("Sign in", { password: "a wrong password" }), /don't match/);
+    assert.match(await submitOver(losesReply, editor, "Sign in", chief), /try again/);
     assert.equal(await editor.submit("Sign in", chief), "");
     assert.ok(editor.text.includes("Add an agency"));
   },

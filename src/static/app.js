@@ -18,22 +18,20 @@ function fieldsOf(form) {
   return fields;
 }
 
-// If a form's last try may have been saved, sending it again uses the same idempotency key, so that
-// an extension isn't recorded twice.
-const unsettled = new WeakMap();
+// A form keeps one id until it succeeds, however it's changed, and the server saves one thing at most
+// for each id. A refusal settles nothing, since an earlier try may be saved or still on its way.
+const formIds = new WeakMap();
 
 async function send(form) {
-  const body = JSON.stringify(fieldsOf(form));
-  if (unsettled.get(form)?.body !== body) unsettled.set(form, { body, key: crypto.randomUUID() });
-
+  if (!formIds.has(form)) formIds.set(form, crypto.randomUUID());
+  const id = formIds.get(form);
   const response = await fetch(form.getAttribute("action"), {
     method: form.dataset.method ?? "POST",
-    headers: { "content-type": "application/json", "idempotency-key": unsettled.get(form).key },
-    body,
+    headers: { "content-type": "application/json", "idempotency-key": id, "form-id": id },
+    body: JSON.stringify(fieldsOf(form)),
   });
 
-  // Any other refusal may have come before the key was looked at, so an earlier try may be saved.
-  if (response.ok || response.status === 409) unsettled.delete(form);
+  if (response.ok) formIds.delete(form);
   return response;
 }
 
