@@ -175,8 +175,7 @@ class Tab {
 
   // Fills in the form that has this button, and presses it. A select takes an option's label.
   // Returns the form's message, once any page that it leads to has loaded.
-  async submit(button, values = {}) {
-    const form = this.form(button);
+  async submit(button, values = {}, form = this.form(button)) {
     for (const [name, value] of Object.entries(values)) {
       const field = form.elements.find(it => it.name === name);
       if (field.type === "checkbox") field.checked = value;

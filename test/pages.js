@@ -137,6 +137,30 @@ async function tryDespite(openForm, mishaps, isChanged, isDaysApart) {
   assert.deepEqual((await recorded()).filter(it => it.includes(run)), [mark(first)], what);
 }
 
+const personNamed = async name => (await api("/people")).people.find(it => it.email === `${name}@example.com`);
+
+async function accessOf(name) {
+  const { role, has_access } = await personNamed(name);
+  return { role, has_access };
+}
+
+// Invites someone, who chooses a password. Returns a tab in which they're signed in.
+async function hire(name, role) {
+  const [email, password, tab] = [`${name}@example.com`, `${name}'s password`, new Tab(process.env.URL, {})];
+  const link = new RegExp(`${email}[^]*?(/password#[\\w.~-]+)[^\\w.~-]`);
+  await (await editor.open("/people")).submit("Invite", { email, role });
+  await until("the link is mailed", () => link.test(log));
+  await (await tab.open(log.match(link)[1])).submit("Save", { password });
+  assert.equal(await tab.submit("Sign in", { email, password }), "");
+  return tab;
+}
+
+// Saves someone's row of the People page that's open in this tab.
+async function savePerson(tab, name, values) {
+  const row = tab.document.all(it => it.tag === "tr" && it.textContent.trim().startsWith(`${name}@`))[0];
+  return tab.submit("Save", values, row.querySelector("form"));
+}
+
 const steps = {
   async "a wrong password is reported, and the right one leads to the page"() {
     await editor.open("/agencies");
@@ -331,6 +355,27 @@ const steps = {
     watcher.document.hidden = false;
     await watcher.document.emit("visibilitychange");
     await shows(watcher, "Minutes");
+  },
+
+  async "an old People page doesn't let a leaver back in"() {
+    const [eve, cy] = [await hire("eve", "editor"), await hire("cy", "reporter"), await hire("bob", "reporter")];
+    await eve.open("/people");
+    assert.equal(await savePerson(await editor.open("/people"), "cy", { has_access: false }), "");
+
+    let refusal;
+    eve.network = async (_path, send) => { const response = await send(); refusal = response.clone(); return response; };
+    assert.match(await savePerson(eve, "cy", { role: "editor" }), /Reload/);
+    assert.deepEqual([refusal.status, (await refusal.json()).error], [409, "stale"]);
+    eve.network = usualNetwork;
+    assert.deepEqual(await accessOf("cy"), { role: "reporter", has_access: false });
+    const signIn = async () => (await cy.open("/")).submit("Sign in", { email: "cy@example.com", password: "cy's password" });
+    assert.match(await signIn(), /no longer have access/);
+
+    assert.equal(await savePerson(eve, "bob", { has_access: false }), "");
+    assert.equal((await accessOf("bob")).has_access, false);
+    assert.equal(await savePerson(eve, "cy", { has_access: true }), "");
+    assert.equal(await signIn(), "");
+    for (const tab of [eve, cy]) tab.close();
   },
 
   async "an extension whose reply was lost isn't recorded again with a note"() {
