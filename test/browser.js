@@ -152,7 +152,8 @@ class Tab {
       crypto,
       location: { pathname, search, hash, assign: go, reload: () => go(address) },
       addEventListener: (type, listener) => window.addEventListener(type, listener),
-      fetch: (path, options) => this.fetch(path, options),
+      fetch: (path, options = {}) =>
+        this.fetch(path, { ...options, headers: { ...options.headers, referer: this.site + pathname + search } }),
       // Timers run 50 times as fast, and end with their page.
       setTimeout: (run, ms) => setTimeout(() => { if (this.window === window) run(); }, ms / 50),
       DOMParser: class { parseFromString(html) { return parse(html); } },

@@ -378,6 +378,31 @@ const steps = {
     for (const tab of [eve, cy]) tab.close();
   },
 
+  async "whatever the People page showed, a save works just if that's still true"() {
+    const accesses = ["reporter", "editor"].flatMap(role => [true, false].map(has_access => ({ role, has_access })));
+    const other = new Tab(process.env.URL, chiefJar);
+    const setBob = async access => assert.equal(await savePerson(await other.open("/people"), "bob", access), "");
+    for (const shown of accesses) {
+      for (const present of accesses) {
+        for (const wanted of accesses) {
+          await setBob(shown);
+          await editor.open("/people");
+          await setBob(present);
+          const what = JSON.stringify({ shown, present, wanted });
+          assert.match(await savePerson(editor, "bob", wanted), present === shown ? /^$/ : /Reload/, what);
+          assert.deepEqual(await accessOf("bob"), present === shown ? wanted : present, what);
+        }
+      }
+    }
+  },
+
+  async "a People page from before an upgrade, which doesn't say what it showed, saves nothing"() {
+    await editor.open("/people");
+    for (const field of editor.document.all(it => it.tag === "input" && it.hidden)) field.name = "";
+    assert.match(await savePerson(editor, "bob", { has_access: true }), /Reload/);
+    assert.equal((await accessOf("bob")).has_access, false);
+  },
+
   async "an extension whose reply was lost isn't recorded again with a note"() {
     await editor.open("/agencies");
     await editor.submit("Add", { name: "Mayor", time_zone: "America/New_York", closes_at: "17:00",
