@@ -35,6 +35,7 @@
 15. A reminder or chase mail that's still wanted is never given up before the relay has taken it for
     someone who has access.
 16. Trying again after a lost reply never records anything twice.
+17. Nobody regains access or a role through an out-of-date page.
 
 ## Other rules
 
@@ -112,6 +113,9 @@
   another day that has begun, or if a corrected zone puts that day ahead again. Nothing else drops it.
 - The fifth days are counted with the agency's present holidays and zone. So an edit can put one ahead
   again, which gets another mail, or behind, which gets none.
+- A save from the People page is refused as `stale` if that person's role or access isn't what the
+  page showed, even if the editor is outranked too. One that was changed and changed back isn't stale.
+  A page that an earlier release drew is always stale. It's told from a script by its Referer header.
 - Only the chief can demote or shut out an editor. Agencies and accounts are never removed.
 - At each start, if `CHIEF_EMAIL` names a chief, whether just added or not, every other chief becomes
   an editor. If it names nobody, or someone who isn't a chief, no role changes. So a former chief's

@@ -64,7 +64,7 @@ and `"deadline":"2027-01-11"`.
 | `GET /requests.csv` | Editors | None |
 | `GET /agencies` | Everyone | None |
 | `POST /agencies`, `PUT /agencies/:id` | Editors | As above. A PUT adds the `version` that it read, and `"record_extensions": true` if it may give requests more days. With `"correct_pending": true`, pending requests that have the old closing time or days take the new ones |
-| `GET /people`, `POST /people`, `PUT /people/:id` | Editors | A POST has `email` and `role` (`reporter` or `editor`), and a PUT has `role` and `has_access` |
+| `GET /people`, `POST /people`, `PUT /people/:id` | Editors | A POST has `email` and `role` (`reporter` or `editor`), and a PUT has `role` and `has_access`. To be sure that a PUT undoes nobody else's change, add the values that you read as `was_role` and `had_access`. If either is no longer true, it gets 409 `stale` and changes nothing |
 | `POST /login`, `/forgot`, `/password` | Strangers too | `email` and `password`; `email`; the mailed `code` and a `password` |
 | `POST /logout` | Everyone | None |
 

@@ -122,6 +122,8 @@ fn person_row(person: Person) -> Html {
       <td><form method="post" action="/api/people/{person.id}" data-method="PUT" autocomplete="off">
         <select name="role" aria-label="Role">{role_options(person.role)}</select>
         <label class="check"><input name="has_access" type="checkbox" checked={person.has_access}> Has access</label>
+        <input name="was_role" value="{person.role.name}" hidden>
+        <input name="had_access" type="checkbox" checked={person.has_access} hidden>
         <button>Save</button><output></output>
       </form></td>
     </tr>

@@ -45,6 +45,10 @@ test "each refusal of the forms for accounts says what to do" {
     expect_refusal(invite(eve, "a b", "reporter"), 400, "bad_name", "email address")
     expect_refusal(invite(eve, "ed", "editor"), 403, "outranked", "Only the chief")
     expect_refusal(eve.put(person_path(eve, "eve"), no_access), 403, "outranked", "Only the chief")
+    as_reporter = `{"role":"reporter","has_access":true,"was_role":"reporter","had_access":true}`
+    for name in ["ann", "ed"] {
+      expect_refusal(eve.put(person_path(eve, name), as_reporter), 409, "stale", "Reload")
+    }
 
     for _ in 0..60 { _ = ask_for_link("nobody") }
     limited = ask_for_link("nobody")

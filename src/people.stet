@@ -40,6 +40,8 @@ fn person_for(member: Member) -> Person {
   }
 }
 
+fn person_with(people: Members, id: Str) -> Person { person_for(error.found(people.get(id))) }
+
 pub fn by_email(people: Members) -> List<Person> {
   people.list().items.map(member => person_for(member)).sorted_by(person => person.email[..])
 }
@@ -54,16 +56,42 @@ fn invite(editor: Staff<Text>, request: Request, invitation: Invitation) -> Resp
     id = password_reset.invite(edit tx, invitation.email, members.as_staff(editor), database).id
     state.invitations.put((tx.user_id, id), tx.now)
     members.set_role(edit tx, id, invitation.role.rank, members.as_staff(editor), database)
-    Created(person_for(error.found(tx.members.get(id)))).respond()
+    Created(person_with(tx.members, id)).respond()
   })
 }
 
-data Access is Json { role: GivenRole, has_access: Bool }
+// `was_role` and `had_access` are what the editor was shown, so that they can't undo a change that
+// they haven't seen. A script may leave them out.
+data Access is Json { role: GivenRole, has_access: Bool, was_role: Role?, had_access: Bool? }
+
+fn Access.check_is_fresh(self, person: Person) {
+  claim fails
+    == ((@was_role is some(role) and role != person.role)
+      or (@had_access is some(had) and had != person.has_access))
+
+  was = (@was_role else person.role, @had_access else person.has_access)
+  if was != (person.role, person.has_access) { fail stale() }
+}
+
+fn stale() -> error.Error {
+  error.conflict(
+    "This page is out of date, so nothing was saved. Reload it to see their role and access, and try again.",
+    code: "stale",
+  )
+}
+
+// A People page that an earlier release drew may still be open, and doesn't say what it showed.
+fn is_from_older_page(request: Request, access: Access) -> Bool {
+  page = request.header("referer") else return false
+  page.cut('?').0.ends_with("/people") and access.was_role is none
+}
 
 // Someone who leaves is disabled and not removed, so that the requests' histories still name them.
 fn update(editor: Staff<Text>, request: Request, id: Str, access: Access) -> Response {
-  if not access.has_access { end_surplus_invitations(editor, id) }
+  if is_from_older_page(request, access) { fail stale() }
+  if not access.has_access { end_surplus_invitations(editor, id, access) }
   submissions.write(request, editor, (state, tx) => {
+    access.check_is_fresh(person_with(tx.members, id))
     if access.has_access {
       members.enable(edit tx, id, members.as_staff(editor), database)
     } else {
@@ -73,7 +101,7 @@ fn update(editor: Staff<Text>, request: Request, id: Str, access: Access) -> Res
     }
 
     members.set_role(edit tx, id, access.role.rank, members.as_staff(editor), database)
-    http.json_of(200, person_for(error.found(tx.members.get(id))))
+    http.json_of(200, person_with(tx.members, id))
   })
 }
 
@@ -105,11 +133,12 @@ const batch_size = 1_000
 
 // Someone may have sent more invitations than one change can end. This ends all but one batch,
 // which is left for the change that shuts them out.
-fn end_surplus_invitations(editor: Staff<Text>, leaver_id: Str) {
+fn end_surplus_invitations(editor: Staff<Text>, leaver_id: Str, access: Access) {
   invitee_ids = unused_invitations(database.state(), database.members(), leaver_id)
   for batch in invitee_ids[min(batch_size, invitee_ids.size)..].chunks(batch_size) {
     database.change(editor, (_, tx) => {
-      // This fails unless the editor may shut them out.
+      // These fail unless the editor may shut them out.
+      access.check_is_fresh(person_with(tx.members, leaver_id))
       members.end_sessions(edit tx, leaver_id, members.as_staff(editor), database)
       end_invitations(edit tx, batch)
     })

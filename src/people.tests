@@ -143,6 +143,45 @@ test "an editor who invites someone just as they're shut out leaves no way in" {
   })
 }
 
+test "a script can ask for either half of the check on a stale save, or for neither" {
+  (check, is_stale) = each(
+    ("", false),
+    (`,"was_role":"editor","had_access":false`, false),
+    (`,"was_role":"editor"`, false),
+    (`,"was_role":"reporter"`, true),
+    (`,"had_access":true`, true),
+  )
+
+  with_server(() => {
+    chief = log_in("chief")
+    _ = invitation_code(chief, "ann")
+    set_access(chief, "ann", "editor", has_access: false)
+    body = `{"role":"reporter","has_access":true` + "{check}}"
+    reply = chief.put(person_path(chief, "ann"), body)
+    expect reply.status() == if is_stale { 409 } else { 200 }
+    expect roster(chief)[0] == if is_stale { "(ann editor)" } else { "ann reporter" }
+  })
+}
+
+test "of two editors who save the same person at once, the second is told to reload" {
+  with_server(() => {
+    chief = log_in("chief")
+    (eve, _) = (hire(chief, "eve", "editor"), hire(chief, "ann"))
+    (path, shown) = (person_path(chief, "ann"), `,"was_role":"reporter","had_access":true}`)
+    (shut_out, promoted) = simulate(
+      only: [],
+      () => tasks.all(
+        () => chief.put(path, `{"role":"reporter","has_access":false` + shown),
+        () => eve.put(path, `{"role":"editor","has_access":true` + shown),
+      ),
+    )
+
+    is_out = shut_out.status() == 200
+    expect (if is_out { promoted } else { shut_out }).text_at("error") == "stale"
+    expect roster(chief)[0] == if is_out { "(ann reporter)" } else { "ann editor" }
+  })
+}
+
 fn start_with_chief(name: Str, password: Str) {
   start(["CHIEF_EMAIL={name}@example.com", "CHIEF_PASSWORD={password}"])
 }

@@ -46,6 +46,7 @@ def check(log):
         # Someone who has access can be invited again, and someone who is shut out can't.
         sample = [f"x{i}" for i in range(0, INVITATIONS, INVITATIONS // 3_500)]
         call(ed, "PUT", eve_path, NO_ACCESS, 403)
+        call(chief, "PUT", eve_path, dict(NO_ACCESS, was_role="reporter"), 409)
         list(pool.map(lambda name: invite(chief, name), sample))
         call(chief, "PUT", eve_path, NO_ACCESS, 200)
         list(pool.map(lambda name: invite(chief, name, 409), sample))
