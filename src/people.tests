@@ -80,6 +80,31 @@ test "someone who was shut out with their inviter can be given access back, and 
   })
 }
 
+test "making an editor a reporter ends their unused invitations, and no others" {
+  restarts = each(false, true)
+  with_server(() => {
+    chief = log_in("chief")
+    (eve, ed) = (hire(chief, "eve", "editor"), hire(chief, "ed", "editor"))
+    eves = [invitation_code(eve, "w", "editor"), invitation_code(eve, "x")]
+    (_, eds) = (hire(eve, "y"), invitation_code(ed, "z"))
+    set_access(chief, "eve", "editor", has_access: true)
+    expect roster(chief).all(it => not it.starts_with("("))
+
+    set_access(chief, "eve", "reporter", has_access: true)
+    if restarts {
+      kill()
+      start([])
+    }
+
+    expect roster(chief)[2..].join(", ")
+      == "eve reporter, (w editor), (x reporter), y reporter, z reporter"
+    expect eves.all(code => set_password(code, "a new password").status() == 403)
+    expect set_password(eds, "a new password").status() == 204
+    expect ["eve", "y"].all(name => try_log_in(name, "{name} password").status() == 204)
+    expect chief.get("/people").contains("making an editor a reporter")
+  })
+}
+
 // What may happen to Eve's invitation of X before she's shut out.
 type Meanwhile =
   | nothing
