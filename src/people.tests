@@ -105,6 +105,24 @@ test "making an editor a reporter ends their unused invitations, and no others" 
   })
 }
 
+test "through any saves of its sender, an invitation lasts just until they lose something" {
+  set_time_limit(120s)
+  accesses = [("editor", true), ("editor", false), ("reporter", true), ("reporter", false)]
+  (saves, invited_as) = ([each(accesses), each(accesses)], each("reporter", "editor"))
+  with_server(() => {
+    chief = log_in("chief")
+    code = invitation_code(hire(chief, "eve", "editor"), "x", invited_as)
+    var has_lost = false
+    for (role, has_access) in saves {
+      set_access(chief, "eve", role, has_access)
+      has_lost = has_lost or role != "editor" or not has_access
+      expect roster(chief)[2].starts_with("(") == has_lost
+    }
+
+    expect set_password(code, "x's password").status() == if has_lost { 403 } else { 204 }
+  })
+}
+
 // What may happen to Eve's invitation of X before she's shut out.
 type Meanwhile =
   | nothing
@@ -155,16 +173,18 @@ test "whatever happens first, no link lets a leaver back in through someone whom
   })
 }
 
-test "an editor who invites someone just as they're shut out leaves no way in" {
+test "an editor who invites someone just as they're shut out or demoted leaves no way in" {
+  loss = each(no_access, `{"role":"reporter","has_access":true}`)
   with_server(() => {
     chief = log_in("chief")
     eve = hire(chief, "eve", "editor")
     path = person_path(chief, "eve")
     _ = simulate(only: [], () => tasks.map_index(3, i => {
-      if i == 1 { chief.put(path, no_access) } else { newsroom.invite(eve, "x{i}", "editor") }
+      if i == 1 { chief.put(path, loss) } else { newsroom.invite(eve, "x{i}", "editor") }
     }))
 
-    expect roster(chief).filter(it => not it.starts_with("(")) == ["chief chief"]
+    others: List<Text> = if loss == no_access { [] } else { ["eve reporter"] }
+    expect roster(chief).filter(it => not it.starts_with("(")) == ["chief chief"] + others
   })
 }
 
