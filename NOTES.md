@@ -23,7 +23,7 @@
 7. Only the newsroom sees its requests, and only editors change agencies or export the list.
 8. No edit of an agency moves a pending request's deadline, or raises its days left, without a true
    entry in its history.
-9. Someone who is shut out can't get back in through an invitation that was still unused.
+9. Nobody regains access or a role through an invitation that was unused when they lost it.
 10. A follow-up or a promise never moves a deadline, adds days left, hides that a request is overdue,
     or changes the reminder before its deadline.
 11. No late request is forgotten: every pending request is in exactly one section of the board, and
@@ -120,10 +120,11 @@
 - At each start, if `CHIEF_EMAIL` names a chief, whether just added or not, every other chief becomes
   an editor. If it names nobody, or someone who isn't a chief, no role changes. So a former chief's
   address can't be made chief again.
-- Shutting someone out also shuts out all whom they invited and who haven't yet chosen a password,
-  whatever their role, and even if another editor invited them too. Giving one of those access back
-  doesn't revive their link, so invite them again. Earlier releases didn't save who sent an
-  invitation, so theirs are left as they are.
+- Shutting someone out, or making an editor a reporter, also shuts out all whom they invited and who
+  haven't yet chosen a password, whatever their role, and even if another editor invited them too. No
+  other change of role does, nor any save of someone who is already shut out. Giving an invitee access
+  back doesn't revive their link, so invite them again. The first three releases didn't save who sent
+  an invitation, so theirs are left as they are, as are those of anyone whom an earlier release demoted.
 - The agency's form offers UTC, zones whose name has a slash, except Etc/, and the agency's present
   zone. The API accepts any zone, even one like EST that ignores summer time.
 - Until its page is loaded again, a form saves one thing at most, however it's changed, and however much

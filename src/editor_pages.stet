@@ -96,7 +96,7 @@ fn people_page(visitor: IfSignedIn<Text>) -> Response {
   layout.show(visitor, :editor, () => {
     rows = people.by_email(database.members()).map(person => person_row(person))
     content: Html = """
-      <p>Shutting someone out also shuts out those whom they invited and who haven't yet chosen a password.</p>
+      <p>Shutting someone out, or making an editor a reporter, also shuts out those whom they invited and who haven't yet chosen a password.</p>
       <table>{rows}</table>
       <h2>Invite someone</h2>
       <form method="post" action="/api/people">

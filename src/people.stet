@@ -20,7 +20,7 @@ pub fn add_routes(edit router: http.Router<Text>) {
 
   router.write("POST /api/people", invite)
 
-  // Shutting someone out looks at every invitation that they sent.
+  // Shutting someone out, or demoting them, looks at every invitation that they sent.
   router.with(http.Options { cpu: 10s }, group => group.write("PUT /api/people/:id", update))
 }
 
@@ -89,17 +89,17 @@ fn is_from_older_page(request: Request, access: Access) -> Bool {
 // Someone who leaves is disabled and not removed, so that the requests' histories still name them.
 fn update(editor: Staff<Text>, request: Request, id: Str, access: Access) -> Response {
   if is_from_older_page(request, access) { fail stale() }
-  if not access.has_access { end_surplus_invitations(editor, id, access) }
+  end_surplus_invitations(editor, id, access)
   submissions.write(request, editor, (state, tx) => {
     access.check_is_fresh(person_with(tx.members, id))
+    invitee_ids = invitations_to_end(state, tx.members, id, access)
     if access.has_access {
       members.enable(edit tx, id, members.as_staff(editor), database)
     } else {
-      invitee_ids = unused_invitations(state, tx.members, id)
       members.disable(edit tx, id, members.as_staff(editor), database)
-      end_invitations(edit tx, invitee_ids)
     }
 
+    end_invitations(edit tx, invitee_ids)
     members.set_role(edit tx, id, access.role.rank, members.as_staff(editor), database)
     http.json_of(200, person_with(tx.members, id))
   })
@@ -110,12 +110,15 @@ fn is_unused(people: Members, invitee_id: Str) -> Bool {
   invitee.invited and not invitee.disabled
 }
 
-// Those who are to be shut out along with this person, since any of them may be an address of the
-// leaver's own. There are none if the person has already left.
-fn unused_invitations(state: State, people: Members, leaver_id: Str) -> List<Text> {
-  if error.found(people.get(leaver_id)).disabled { return [] }
+// Those who are to be shut out if this person loses their access or their role, since any of them
+// may be an address of the person's own. There are none if the person has already left.
+fn invitations_to_end(state: State, people: Members, sender_id: Str, access: Access) -> List<Text> {
+  sender = person_with(people, sender_id)
+  is_loss = sender.has_access and (not access.has_access or access.role.rank < sender.role.rank)
+  if not is_loss { return [] }
+
   state.invitations.all()
-    .under(leaver_id)
+    .under(sender_id)
     .map(row => row.key().1)
     .filter(id => is_unused(people, id))
 }
@@ -132,14 +135,15 @@ fn end_invitations(edit tx: Tx, invitee_ids: [Text]) {
 const batch_size = 1_000
 
 // Someone may have sent more invitations than one change can end. This ends all but one batch,
-// which is left for the change that shuts them out.
-fn end_surplus_invitations(editor: Staff<Text>, leaver_id: Str, access: Access) {
-  invitee_ids = unused_invitations(database.state(), database.members(), leaver_id)
+// which is left for the change that shuts them out or demotes them.
+fn end_surplus_invitations(editor: Staff<Text>, sender_id: Str, access: Access) {
+  invitee_ids = invitations_to_end(database.state(), database.members(), sender_id, access)
   for batch in invitee_ids[min(batch_size, invitee_ids.size)..].chunks(batch_size) {
     database.change(editor, (_, tx) => {
-      // These fail unless the editor may shut them out.
-      access.check_is_fresh(person_with(tx.members, leaver_id))
-      members.end_sessions(edit tx, leaver_id, members.as_staff(editor), database)
+      // These change nothing, but fail unless the editor may make this save.
+      sender = person_with(tx.members, sender_id)
+      access.check_is_fresh(sender)
+      members.set_role(edit tx, sender_id, sender.role.rank, members.as_staff(editor), database)
       end_invitations(edit tx, batch)
     })
   }

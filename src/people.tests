@@ -2,7 +2,7 @@ import tasks
 import server/scenarios { anonymous, checkpoint, consistently, kill, start, wait }
 import ./newsroom {
   add_agency, ask_for_link, invitation_code, roster, set_access, enter, hire, log_in, mailed_code,
-  new_agency, no_access, person_path, set_password, try_log_in, with_server,
+  new_agency, no_access, person_path, set_password, try_log_in, with_server, with_sixth_release,
 }
 
 with scenarios
@@ -123,6 +123,19 @@ test "through any saves of its sender, an invitation lasts just until they lose 
   })
 }
 
+test "an invitation outlasts a demotion by an earlier release, until its sender is shut out" {
+  with_sixth_release(() => {
+    start_with_chief("next", "next password")
+    next = log_in("next")
+    set_access(next, "eve", "reporter", has_access: true)
+    expect roster(next).has("x editor")
+
+    // Any editor can shut a reporter out, even one who doesn't outrank X.
+    set_access(hire(next, "flo", "editor"), "eve", "reporter", has_access: false)
+    expect roster(next).has("(x editor)")
+  })
+}
+
 // What may happen to Eve's invitation of X before she's shut out.
 type Meanwhile =
   | nothing
@@ -165,8 +178,12 @@ test "whatever happens first, no link lets a leaver back in through someone whom
       }
     }
 
-    // Once she's a reporter, any editor can shut her out, even one who doesn't outrank X.
-    if is_eve_demoted { set_access(chief, "eve", "reporter", has_access: true) }
+    if is_eve_demoted {
+      set_access(chief, "eve", "reporter", has_access: true)
+      expect codes.all(code => set_password(code, "x's password").status() == 403)
+    }
+
+    // Once she's a reporter, any editor can shut her out.
     set_access(if is_eve_demoted { ed } else { chief }, "eve", "reporter", has_access: false)
     expect codes.all(code => set_password(code, "x's password").status() == 403)
     expect roster(chief) == ["chief chief", "ed editor", "(eve reporter)", "(x {role})"]
@@ -244,6 +261,14 @@ test "a new chief replaces the old one, who can then be shut out for good" {
     start_with_chief("chief", "chief password")
     expect roster(next) == ["(chief editor)", "next chief"]
     expect try_log_in("chief", "chief password").status() == 403
+  })
+}
+
+test "a chief who is replaced, and so becomes an editor, keeps their invitations" {
+  with_server(() => {
+    code = invitation_code(log_in("chief"), "x", "editor")
+    start_with_chief("next", "next password")
+    expect set_password(code, "x's password").status() == 204
   })
 }
 

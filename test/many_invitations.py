@@ -1,13 +1,14 @@
 #!/usr/bin/env python3
-"""Checks that an editor can be shut out however many invitations they've sent. The gate tries a few
-batches' worth. More than one change could ever end take some minutes:
+"""Checks that an editor can be shut out or demoted however many invitations they've sent. The gate
+tries a few batches' worth. More than one change could ever end take some minutes:
 
     stet build && PROGRAM=tmp/main INVITATIONS=300000 test/many_invitations.py"""
 import http.client, json, os, re, subprocess, tempfile, time
 from concurrent.futures import ThreadPoolExecutor
 
 PORT, INVITATIONS = int(os.environ.get("PORT", 8099)), int(os.environ.get("INVITATIONS", 3_500))
-PASSWORD, NO_ACCESS = "a long password", {"role": "editor", "has_access": False}
+PASSWORD = "a long password"
+NO_ACCESS, DEMOTED = {"role": "editor", "has_access": False}, {"role": "reporter", "has_access": True}
 
 
 def call(cookie, method, path, body, status):
@@ -37,7 +38,7 @@ def hire(chief, name, log):
     return f"/api/people/{id}", log_in(name)
 
 
-def check(log):
+def check(log, loss, status_afterward):
     chief = log_in("chief")
     (eve_path, eve), (_, ed) = hire(chief, "eve", log), hire(chief, "ed", log)
     with ThreadPoolExecutor(16) as pool:
@@ -45,22 +46,23 @@ def check(log):
 
         # Someone who has access can be invited again, and someone who is shut out can't.
         sample = [f"x{i}" for i in range(0, INVITATIONS, INVITATIONS // 3_500)]
-        call(ed, "PUT", eve_path, NO_ACCESS, 403)
-        call(chief, "PUT", eve_path, dict(NO_ACCESS, was_role="reporter"), 409)
+        call(ed, "PUT", eve_path, loss, 403)
+        call(chief, "PUT", eve_path, dict(loss, was_role="reporter"), 409)
         list(pool.map(lambda name: invite(chief, name), sample))
-        call(chief, "PUT", eve_path, NO_ACCESS, 200)
+        call(chief, "PUT", eve_path, loss, 200)
         list(pool.map(lambda name: invite(chief, name, 409), sample))
-    invite(eve, "y", 401)
+    invite(eve, "y", status_afterward)
 
 
-with tempfile.TemporaryDirectory() as folder:
-    settings = dict(os.environ, PORT=str(PORT), DATA=f"{folder}/data", SMTP="log", MAIL_FROM="board@example.com",
-                    CHIEF_EMAIL="chief@example.com", CHIEF_PASSWORD=PASSWORD)
-    server = subprocess.Popen([os.environ["PROGRAM"]], env=settings, stdout=subprocess.PIPE,
-                              stderr=open(f"{folder}/server.log", "w"))
-    try:
-        assert server.stdout.readline().startswith(b"ready"), open(f"{folder}/server.log").read()
-        check(open(f"{folder}/server.log"))
-    finally:
-        server.kill()
-        server.wait()
+for loss, status_afterward in [(NO_ACCESS, 401), (DEMOTED, 403)]:
+    with tempfile.TemporaryDirectory() as folder:
+        settings = dict(os.environ, PORT=str(PORT), DATA=f"{folder}/data", SMTP="log", MAIL_FROM="board@example.com",
+                        CHIEF_EMAIL="chief@example.com", CHIEF_PASSWORD=PASSWORD)
+        server = subprocess.Popen([os.environ["PROGRAM"]], env=settings, stdout=subprocess.PIPE,
+                                  stderr=open(f"{folder}/server.log", "w"))
+        try:
+            assert server.stdout.readline().startswith(b"ready"), open(f"{folder}/server.log").read()
+            check(open(f"{folder}/server.log"), loss, status_afterward)
+        finally:
+            server.kill()
+            server.wait()
