@@ -36,6 +36,24 @@ test "receipt and the deadline go by the agency's clock and calendar" {
   })
 }
 
+test "closing at 23:59 is the end of the day, and other closing times are exact" {
+  with_desk(scene: desk => {
+    all_day = TestAgency { ..clerk_in_january, name: "Night Desk", closes_at: "23:59" }
+    night = new_agency(desk.chief, all_day)
+    for (agency, delivered_at, received_on, deadline) in [
+      (night, "2027-01-05T23:59:30", "2027-01-05", "2027-01-12"),
+      (night, "2027-01-05T23:59:59", "2027-01-05", "2027-01-12"),
+      (night, "2027-01-06T00:00", "2027-01-06", "2027-01-13"),
+      (night, "2027-01-02T23:59:30", "2027-01-04", "2027-01-11"),
+      (desk.clerk, "2027-01-05T17:00:01", "2027-01-06", "2027-01-13"),
+    ] {
+      entered = enter(desk.ann, agency, delivered_at)
+      expect entered.text_at("request.received_on") == received_on
+      expect entered.text_at("request.deadline") == deadline
+    }
+  })
+}
+
 test "a request with a bad field is refused" {
   with_server(() => {
     chief = log_in("chief")

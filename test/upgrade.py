@@ -5,6 +5,9 @@ In first_release.zip, two requests were delivered to one agency at 2026-11-23T10
 day when 2026-11-27 was made a holiday. Then one was answered, and the other was extended by 2 days.
 second_release.zip has just the one that was extended.
 
+In first_release_at_23_59.zip, two requests were delivered at 2027-01-05T23:59:30 to an agency that
+closes at 23:59. Both were due on 2027-01-13, and one was answered.
+
 In third_release.zip, a request that was due on 2026-12-14 gained a day when 2026-12-25 was made a
 holiday. Another's reminder is waiting for the relay, and second@example.com is a second chief.
 
@@ -72,6 +75,12 @@ with started_on("first_release"):
     set_holidays([])
     assert call("GET", ANSWERED) == answered
     assert call("POST", PENDING + "/answer", {})["request"]["deadline"] == "2026-12-02"
+
+with started_on("first_release_at_23_59"):
+    for id, dates in [("06648161e98688ee9f115e3b2a5823ea", ["answered", "2027-01-06", "2027-01-13"]),
+                      ("06648161eb0d287bc04acc3bf519f4cb", ["filed", "2027-01-05", "2027-01-12"])]:
+        request = call("GET", f"/api/requests/{id}")["request"]
+        assert [request[it] for it in ["status", "received_on", "deadline"]] == dates, request
 
 with started_on("second_release"):
     check_pending(SECOND_PENDING)
