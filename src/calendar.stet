@@ -45,9 +45,10 @@ fn Calendar.first_working_day_from(self, start: Day) -> Day {
 }
 
 // The day on which a request counts as received. One that arrives just as the agency closes is
-// still in time.
+// still in time, and an agency that closes at 23:59 is open all day.
 pub fn Calendar.receipt_day(self, day: Day, at: time.TimeOfDay, closes_at: time.TimeOfDay) -> Day {
-  claim if @works_on(day) and at <= closes_at {
+  spec is_open_all_day = closes_at == time.TimeOfDay { hour: 23, minute: 59, second: 0, ms: 0 }
+  claim if @works_on(day) and (at <= closes_at or is_open_all_day) {
     result == day
   } else {
     result > day

@@ -48,7 +48,7 @@ fn Office.next_open(self, date: time.Date, direction: Int = 1) -> time.Date {
 fn Office.settings(self) -> TestAgency {
   TestAgency {
     time_zone: @place.zone,
-    closes_at: "{@closing_hour.zero_pad(2)}:00",
+    closes_at: if @closing_hour == 24 { "23:59" } else { "{@closing_hour.zero_pad(2)}:00" },
     days_to_answer: @days,
     holidays: @holidays.map(it => "{it}"),
   }
@@ -143,13 +143,15 @@ fn Office.is_chase_due(self, request: Modeled, since: time.Date) -> Bool {
 type Hours = Int where 0 <= it <= 40
 type Shift = Int where -100 <= it <= 30  // in hours
 type Offset = Int where -6 <= it <= 12
-type Hour = Int where 0 <= it <= 23
+type Hour = Int where 0 <= it <= 24  // 24 is the end of the day, which is entered as 23:59.
+type Seconds = Int where 0 <= it <= 61
 type Days = Int where 1 <= it <= 4
 
 type Step =
   | pass(Hours)
   | pass_midnight
   | enter(Hours, is_typed: Bool)
+  | enter_before_midnight(Seconds, is_typed: Bool)
   | extend(u8, Days)
   | acknowledge(u8)
   | follow_up(u8, promised_in: Offset?)
@@ -182,6 +184,10 @@ fn Model.take_step(edit self, step: Step) {
       @pass(1h)
     }
     :enter(hours_ago, is_typed) => @enter(now() - 1h * hours_ago, is_typed)
+    :enter_before_midnight(seconds, is_typed) => {
+      since_midnight = @office.place.clock_at(now()) - @office.today().start_of_day()
+      @enter(now() - since_midnight - 1s * seconds, is_typed)
+    }
     :extend(which, days) => if @record(which, "extend", "\{\"days\":{days}}") is some(at) {
       edit request = @requests[at]
       request.extended_by += days
@@ -547,5 +553,18 @@ test "they match as a delivery is corrected twice, with an edit of its agency in
     ]
       + until_late
       + [:answer(0), :correct_zone(:tokyo, true), :correct_delivery(0, -1, true)],
+  )
+}
+
+test "they match for deliveries around 23:59, as the closing time is corrected to that and back" {
+  set_time_limit(120s)
+  is_typed = each(false, true)
+  deliveries = [0, 1, 59, 60, 61].map(seconds => Step.enter_before_midnight(seconds, is_typed))
+  run_beside_model(
+    each(Place.new_york, :tokyo),
+    deliveries
+      + [:change_terms(24, none, corrects_pending: true, is_confirmed: false)]
+      + deliveries
+      + [:restart, :pass_midnight, :change_terms(23, none, true, true), :pass_midnight],
   )
 }
