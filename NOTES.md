@@ -41,7 +41,11 @@
 
 - Every agency's weekend is Saturday and Sunday, on its own clock.
 - The way of delivery adds no days in transit. For a letter, the reporter enters when it arrived.
-- Closing at 00:00 is the start of the day, and 23:59 is its end. The agency's form says so.
+- Closing at 00:00 is the start of the day, and 23:59 is its end, so all of that last minute is in
+  time. The agency's form says so. Every other closing time is exact, even 23:59:30.
+- A pending request that an earlier release counted as late in that minute takes the right dates at the
+  upgrade, with no entry in its history. Its mail follows as it does after a correction. A closed one
+  keeps its dates.
 - A delivery at exactly the closing time is in time. One in the future, before 1970 or with no time
   of day is refused.
 - Days left are working days, so the count stands still on weekends and holidays. It's 0 on the
@@ -77,7 +81,7 @@
   a mistake that a correction can't, withdraw the request if it's pending, and enter it again with its
   real delivery time.
 - A closed request keeps the dates, the time zone and the agency's name that it closed with. One that
-  the first release closed keeps those that it showed at the upgrade.
+  the first release closed keeps those that it showed just before the upgrade.
 - A reminder goes at the agency's midnight, as its day begins, or at once if that has passed. Each
   new deadline gets one, unless it's already overdue when it's entered, extended or corrected. One that
   was still waiting goes even then, and says that it's overdue. If an edit of the agency puts that day

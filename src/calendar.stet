@@ -44,6 +44,8 @@ fn Calendar.first_working_day_from(self, start: Day) -> Day {
   day
 }
 
+pub const end_of_day = time.TimeOfDay { hour: 23, minute: 59, second: 0, ms: 0 }
+
 // The day on which a request counts as received. One that arrives just as the agency closes is
 // still in time, and an agency that closes at 23:59 is open all day.
 pub fn Calendar.receipt_day(self, day: Day, at: time.TimeOfDay, closes_at: time.TimeOfDay) -> Day {
@@ -56,7 +58,8 @@ pub fn Calendar.receipt_day(self, day: Day, at: time.TimeOfDay, closes_at: time.
       and every skipped in day + 1..result { not @works_on(skipped) }
   }
 
-  @first_working_day_from(if at > closes_at { day + 1 } else { day })
+  is_late = at > closes_at and closes_at != end_of_day
+  @first_working_day_from(if is_late { day + 1 } else { day })
 }
 
 // The day that is `count` working days after `start`.

@@ -22,6 +22,18 @@ test "the day of receipt" {
   }
 }
 
+test "only a closing time of just 23:59 takes in the rest of its minute" {
+  monday = day("2027-03-01")
+  for (closes_at, at, is_late) in [
+    ("23:59", "23:59:59.999", false),
+    ("23:58", "23:58:00.001", true),
+    ("22:59", "22:59:30", true),
+    ("23:59:30", "23:59:31", true),
+  ] {
+    expect easter().receipt_day(monday, clock(at), clock(closes_at)) == monday + Int(is_late)
+  }
+}
+
 test "a deadline skips weekends and holidays" {
   expect easter().working_days_after(day("2027-03-01"), 4) == day("2027-03-05")
   expect easter().working_days_after(day("2027-03-01"), 5) == day("2027-03-08")

@@ -4,7 +4,7 @@ import time
 import zone
 import server/store
 import ./agency { AgencyDay, Terms, WorkingDays, is_in_range }
-import ./calendar { Day, time_never_adds_days }
+import ./calendar { Day, end_of_day, time_never_adds_days }
 
 pub type Subject = Text
   where not it.is_blank() and it.char_count() <= 500, "must have 1 to 500 characters"
@@ -377,6 +377,19 @@ pub fn Filing.timeline(self, agency: AgencyDay, countdown: Countdown) -> Timelin
 }
 
 pub fn Filing.lacks_final_timeline(self) -> Bool { not @is_pending() and @final_timeline is none }
+
+// What a request that the first release closed was showing, since its dates weren't saved. That
+// release took a delivery after 23:59:00 to be late, just as any earlier closing time does.
+pub fn Filing.first_release_timeline(self, agency: AgencyDay) -> Timeline {
+  is_last_minute = @present_delivery().local_time(agency.zone).time > end_of_day
+  closes_at = if is_last_minute and @closes_at == end_of_day {
+    end_of_day.plus(-1m)
+  } else {
+    @closes_at
+  }
+
+  @timeline(agency, Filing { ..self, closes_at }.countdown(agency))
+}
 
 // Call this as a request closes.
 pub fn Filing.keep_timeline(edit self, agency: AgencyDay) {

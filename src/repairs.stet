@@ -1,7 +1,9 @@
 // The rules only see what a change edits. So as the server starts, this brings the rows that an
 // earlier release saved up to them.
 import server/rules
+import ./agency { AgencyDay }
 import ./chases
+import ./filing { Filing }
 import ./reminders
 import ./state { State, database, is_chase_waiting, is_on_time }
 
@@ -12,6 +14,11 @@ pub fn run() {
 
   for id in with_misplaced_mail(database.state(), Clock.now()) {
     database.change(rules.no_caller(), (state, tx) => reschedule(edit state, id, tx.now))
+  }
+
+  // No mail has gone yet, so a start that's cut short before this can safely do it all again.
+  if not database.state().has_mended_23_59 {
+    database.change(rules.no_caller(), (state, _) => state.has_mended_23_59 = true)
   }
 }
 
@@ -24,12 +31,21 @@ fn closed_without_timeline(state: State) -> List<Text> {
   ids
 }
 
-// What it showed as it closed wasn't saved, so it keeps what it shows now.
+// What it showed as it closed wasn't saved, so it keeps what it last showed.
 fn keep_timeline(edit state: State, id: Str, now: Moment) {
   var filing = state.filing(id) else panic("a request is never removed")
   if not filing.lacks_final_timeline() { return }
-  filing.keep_timeline(state.agency(filing.agency_id).at(now))
+  filing.final_timeline = filing.first_release_timeline(state.agency(filing.agency_id).at(now))
   state.filings.put(id, filing)
+}
+
+// Whether this start gives a pending request an earlier deadline. The first six releases took a
+// delivery in the minute after 23:59:00 to be too late for that closing time.
+fn has_new_deadline(state: State, filing: Filing, day: AgencyDay) -> Bool {
+  if state.has_mended_23_59 { return false }
+  delivered = filing.present_delivery().local_time(day.zone)
+  delivered.time > filing.closes_at
+    and filing.countdown(day).received == delivered.date.day_number()
 }
 
 // The first release could leave a reminder out, and the first four had no chase mail. Newer time
@@ -44,7 +60,7 @@ fn with_misplaced_mail(state: State, now: Moment) -> List<Text> {
     for (id, filing) in filings {
       is_right = is_on_time(state.reminders.get(id), filing, day, now)
         and is_chase_waiting(state.chases.get(id), filing, day, now)
-      if not is_right { ids.push(id) }
+      if not is_right or has_new_deadline(state, filing, day) { ids.push(id) }
     }
   }
 
@@ -54,6 +70,7 @@ fn with_misplaced_mail(state: State, now: Moment) -> List<Text> {
 fn reschedule(edit state: State, id: Str, now: Moment) {
   filing = state.filing(id) else panic("a request is never removed")
   day = state.agency(filing.agency_id).at(now)
-  reminders.schedule(edit state, id, filing, day, now, has_new_deadline: false)
+  has_moved = has_new_deadline(state, filing, day)
+  reminders.schedule(edit state, id, filing, day, now, has_moved)
   chases.schedule(edit state, id, filing, day, now)
 }

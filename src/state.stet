@@ -68,6 +68,8 @@ pub type State {
   pub invitations: store.Table<(Text, Text), Moment> = store.Table(),
   // When each form on a page saved something, by the id that the page gave it.
   pub saved_forms: store.Table<uuid.Uuid, Moment> = store.Table(),
+  // Whether `repairs` has seen to the deadlines that moved when 23:59 became the end of the day.
+  pub has_mended_23_59: Bool = false,
   pub readonly revision: Int = 0,  // It goes up whenever an agency or a request changes.
 }
 
@@ -128,6 +130,7 @@ pub State is saved_state.Stored {
       chases: _,
       invitations,
       saved_forms,
+      has_mended_23_59: _,
       revision: _,
     } = after
 
@@ -161,9 +164,10 @@ pub State is saved_state.Stored {
     kept_history = tx.keeps_rule("a request is never removed or rewritten", only_grows)
     proved require kept_history
 
-    has_dates = filings.all_changes(before.filings, (_, _, is_now) => {
+    has_dates = filings.all_changes(before.filings, (_, was, is_now) => {
       filing = is_now else return true
-      filing.is_pending() or has_present_timeline(after, filing, tx.now)
+      was_closed = was is some(it) and not it.is_pending()
+      filing.is_pending() or has_present_timeline(after, filing, was_closed, tx.now)
     })
 
     kept_dates = tx.keeps_rule("a request keeps the dates that it closed with", has_dates)
@@ -262,8 +266,13 @@ fn is_corrected_by_this_edit(before: State, after: State, id: Str) -> Bool {
     and after.filing(id) == some(filing.corrected(old_agency.terms(), new_agency.terms()))
 }
 
-fn has_present_timeline(state: State, filing: Filing, now: Moment) -> Bool {
+// A request that was already closed is only saved again if the first release closed it.
+fn has_present_timeline(state: State, filing: Filing, was_closed: Bool, now: Moment) -> Bool {
   day = (state.agencies.get(filing.agency_id) else return false).at(now)
+  if was_closed {
+    return filing.final_timeline == some(filing.first_release_timeline(day))
+  }
+
   filing.final_timeline == some(filing.timeline(day, filing.countdown(day)))
 }
 
