@@ -1,11 +1,12 @@
 #!/usr/bin/env python3
-"""Checks that a leaver's reminder reaches the other editors while the relay puts off one's mail and
-refuses another's. src/refused_mail.tests has the other cases, on a simulated relay."""
+"""Checks who gets a reminder while a real relay puts off some people's mail and refuses others', in a
+relay's own words. src/refused_mail.tests has the other cases, on a simulated relay."""
 import email, email.policy, json, os, re, socketserver, ssl, subprocess, threading, time, urllib.request
 
 PASSWORD = "a long password"
 browser = urllib.request.build_opener(urllib.request.ProxyHandler({}))
 mails, refusals = [], {}  # (name, text) for each mail that's taken, and the reply for each name
+tried = []  # a name for each mail that's offered
 
 
 class Relay(socketserver.StreamRequestHandler):
@@ -26,6 +27,7 @@ class Relay(socketserver.StreamRequestHandler):
                 if name == "ann" and refusals:
                     return  # A broken connection is soon tried again, and by then she has left.
                 self.say(refusals.get(name, "250 ok"))
+                tried.append(name)
             elif line.startswith(b"DATA"):
                 self.say("354 go on")
                 data = b"".join(iter(self.rfile.readline, b".\r\n"))
@@ -84,18 +86,33 @@ try:
     chief = log_in("chief")
     for name in ["ed", "eve", "flo"]:
         hire(name, "editor")
-    ann_id = hire("ann", "reporter")
+    ann_id, _ = hire("ann", "reporter"), hire("bob", "reporter")
     refusals.update(chief="452 4.2.2 mailbox full", ed="550 5.1.1 no such user")
 
     # With one day to answer, its reminder is due at once, whatever today is.
     agency = {"name": "City Clerk", "time_zone": "UTC", "closes_at": "23:59", "days_to_answer": 1, "holidays": []}
     agency_id = json.load(call("POST", "/api/agencies", agency, chief))["id"]
-    call("POST", "/api/requests", {"agency_id": agency_id, "subject": "Contracts", "method": "fax"}, log_in("ann"))
+    request = {"agency_id": agency_id, "subject": "Contracts", "method": "fax"}
+    call("POST", "/api/requests", request, log_in("ann"))
     call("PUT", f"/api/people/{ann_id}", {"role": "reporter", "has_access": False}, chief)
     until(lambda: reminded() == ["eve", "flo"])
 
     # The chief's next try is minutes away.
     until(lambda: "will be retried: the mail was deferred" in open("relay_server.log").read())
     assert reminded() == ["eve", "flo"]
+
+    mails.clear()
+    refusals.update(bob="552 5.2.2 mailbox full", chief="550 5.1.1 no such user")
+    call("POST", "/api/requests", request, log_in("bob"))
+    until(lambda: reminded() == ["eve", "flo"])
+    assert all("bob@example.com entered the request, and their mail was refused" in text for _, text in mails)
+
+    mails.clear()
+    tried.clear()
+    refusals.update(dict.fromkeys(["bob", "chief", "ed", "eve", "flo"], "550 relay not permitted"))
+    call("POST", "/api/requests", request, log_in("bob"))
+    until(lambda: tried.count("flo") >= 2)
+    del refusals["bob"]
+    until(lambda: reminded() == ["bob"])
 finally:
     server.kill()
