@@ -20,7 +20,10 @@ type Reason = is_reporter | reporter_has_left | reporter_was_refused
 
 // Those who are mailed in a reporter's place.
 fn stand_ins(people: Members) -> List<Member> {
-  claim every person in result { not person.disabled }
+  claim every person in result {
+    person.role >= 1 and not person.disabled and not person.invited
+  }
+
   claim every person in people.list().items {
     result.has(person) == (person.role >= 1 and not person.disabled and not person.invited)
   }
@@ -42,6 +45,18 @@ pub fn send_next(
 ) -> Progress? {
   claim before send_to(_, recipient, _, _) { not recipient.disabled }
   claim never uses mail.Transport except [send_to]
+
+  // Anyone but the reporter is an editor, and is only mailed if the reporter can't be.
+  claim before send_to(_, recipient, _, _) {
+    state.filing(notice.request.id) is some(filing)
+      and people.get(filing.reporter_id) is some(owner)
+      and (recipient == owner
+        or (recipient.role >= 1
+          and not recipient.invited
+          and (owner.disabled
+            or earlier.done_ids.has(owner.id)
+            or send_to(recipient: owner) returned false)))
+  }
 
   // Nobody's copy is given up, and the notice doesn't end, until the relay has taken one.
   claim if succeeds { earlier.is_taken or send_to returned true }
@@ -80,6 +95,9 @@ pub fn send_next(
 // Returns true if the relay takes the mail, and false if it's refused for good. Otherwise it fails.
 fn send_to(mailing: Mailing, recipient: Member, notice: Notice, reason: Reason) -> Bool {
   claim if succeeds and result { mail.try_send returned :done(_) }
+  claim if succeeds and not result {
+    mail.try_send never called or mail.try_send returned :give_up(_, _)
+  }
 
   verdict: error.Verdict<Text> = match smtp.Address.parse_international(recipient.name) {
     some(address) => mail.try_send("", message(mailing, address, notice, reason))
