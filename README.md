@@ -8,7 +8,8 @@ each agency's time zone, closing time and holidays, invite people, and export th
 Each pending request has a chase day, which is the first working day after its deadline unless a
 follow-up or the agency's promise puts it off. The board has three sections, "To chase", "Counting
 down" and "Waiting", and a "Mine" switch. The reporter is mailed as the chase day begins, and every
-fifth working day after it, until it moves or the request closes.
+fifth working day after it, until it moves or the request closes. If the reporter has left, or the relay
+refuses their mail, the editors get it instead.
 
 Anyone can correct a pending request's delivery time. Its dates and mail follow, and its history keeps
 each time that it has had. A correction can't make the deadline later, since days left only go up
@@ -79,7 +80,9 @@ An edit of the agency shows in a request's history with a `deadline`, which has 
 Its `event` is `extended_by_calendar` if the deadline is later and the days left rose, and otherwise
 `deadline_moved` or `deadline_unchanged`.
 
-"Everyone" is everyone who's signed in. Send an `idempotency-key` header to make a write safe to repeat.
+"Everyone" is everyone who's signed in. Send an `idempotency-key` header to make a write safe to repeat
+for a day. If that key has already saved a different write, the reply is 409 `key_reused`. The pages also
+send a UUID as `form-id`, which can save one write ever, and gets the same refusal after that.
 A refusal has an `error` code for scripts, a `message` for people, and perhaps the `field` at fault.
 
 ## What's proved, and what isn't
@@ -96,7 +99,7 @@ below, these two parts are only tested:
   read on those clocks too.
 - A request is counted from its latest corrected delivery time, or else the one that it was entered with.
 - It counts as received that day if it arrives by closing time on a working day, and otherwise on the
-  next working day.
+  next working day. With a closing time of 23:59, any time of day is in time.
 - Its deadline is a working day, exactly the stated number of working days later, plus its extensions.
 - Its countdown is the number of working days after today through the deadline. It says overdue
   exactly when today is later than the deadline, and never before the next day has begun at the agency.
@@ -129,7 +132,8 @@ below, these two parts are only tested:
 
 **Proved of every change** to the saved data, and checked at each save too:
 - A request is never removed, and nothing in its history is lost or rewritten. It saves its dates as it
-  closes, and then never changes.
+  closes, and then never changes. That one which the first release closed is given the dates that it
+  showed is only tested.
 - A new request takes its agency's closing time and number of days. Only an edit of its agency changes
   those, and only while it's pending. That the right requests are then counted with the new ones, and
   only if the editor chose that, is only tested.
@@ -140,6 +144,8 @@ below, these two parts are only tested:
   leaves none. The check on an edit refuses just the rises that aren't confirmed. That it's given the
   editor's real choice is only tested.
 - Only an editor changes an agency, and a request's agency always exists.
+- The id of a form that has saved something is never forgotten. That it then saves nothing more is only
+  tested.
 
 **Proved of reminders and chase mail:**
 - After any change to a pending request or its agency, its reminder is set for the start of the day
@@ -148,33 +154,40 @@ below, these two parts are only tested:
 - Once the server picks up a reminder that's due, it queues a mail. It does so for a chase mail too, if
   the chase day hasn't moved.
 - A chase mail is only sent about a request that needed chasing just before it went.
-- The people to mail are the reporter if they have access, and otherwise the editors and chiefs who
-  have access and have chosen a password. Nobody is mailed who had no access when that was looked up.
+- Anyone who's mailed in the reporter's place is an editor or chief who has chosen a password. That only
+  happens if the reporter has no access, or their copy was refused in this try or given up in an earlier
+  one. Nobody is mailed who had no access when that was looked up.
+- A try at a mail that's still wanted only succeeds if the relay takes someone's copy, or an earlier try
+  recorded that it had.
 
 The rest of mailing is only tested:
 - That each mail goes on time, about the right request, to just those people, and to all of them. Their
   access is looked up again for each try.
-- That a mail that's due isn't dropped, through other changes, outages and crashes.
+- That a mail that's due isn't dropped, through other changes, outages, refusals and crashes. That
+  includes making a failed try again, passing on what earlier tries recorded, and not holding up other mail.
 - That a reminder whose day has passed goes at once, while a chase mail waits for its next day, and
   that several missed days make one chase mail.
 - That, as the server starts, it finds all that an earlier release left to put right: mail that's
-  missing or set for the wrong time, and closed requests that have no saved dates.
+  missing or set for the wrong time, deadlines that move now that 23:59 is the end of the day, and closed
+  requests that have no saved dates.
 
 **Proved of access:**
 - The API for requests, agencies and the board needs a sign-in.
 - Changing agencies, keeping people and exporting need a staff role. That this means editors and the
   chief is only tested.
+- The check on a save of a person refuses just those whose `was_role` or `had_access` is wrong. That
+  every save gets that check, and that the People page sends what it showed, are only tested.
 - The pages' sign-in check gives a stranger only the sign-in form. That every page with data uses it,
   and that the editors' pages ask for an editor, are only tested.
 
 **Checked at every save,** but not proved: the limits of 5,000 agencies and 10,000 pending requests.
 
 **Also only tested:**
-- The live stream, and a relay that refuses some addresses. test/fussy_relay.py, which tries such a
-  relay, needs `openssl`.
+- The live stream, and which of a relay's answers count as refusals. test/fussy_relay.py, which tries
+  a real relay, needs `openssl`.
 - A request's limits, such as 20 corrections and 200 follow-ups.
-- Shutting out a leaver's unused invitations, and replacing the chief. test/many_invitations.py has
-  been run by hand with 300,000 invitations.
+- Ending the unused invitations of a leaver or a demoted editor, and replacing the chief.
+  test/many_invitations.py has been run by hand with 300,000 invitations.
 - The words of refusals, and the time zones on offer.
 - Who may use each route, and that no reply tells a stranger or a leaver of a request or an agency.
 - That valid requests are accepted. On random histories, the server's replies, board, histories, CSV and
@@ -183,5 +196,6 @@ The rest of mailing is only tested:
   releases saved. slow/long_histories.py, which the gate doesn't run, tries 800 requests that have the
   most extensions, 50 of which have the longest history. Nor does it run slow/overdue_board.sh, which
   tries 10,000 overdue requests. No test has every limit at once, which would take over 12 GB of memory.
-- The pages' script: the forms, the live refresh and reconnecting. test/pages.js runs it under
-  `nodejs`, in a stand-in for a browser. No test draws the pages or uses their styles.
+- The pages' script: the forms, trying again after a lost reply, the live refresh and reconnecting.
+  test/pages.js runs it under `nodejs`, in a stand-in for a browser. No test draws the pages or uses
+  their styles.
