@@ -7,14 +7,16 @@ import ./main
 
 pub fn with_server(scene: fn()) { with_machine(autostart: true, scene) }
 
-pub fn with_machine(autostart: Bool, scene: fn()) {
+pub fn no_service() {}
+
+pub fn with_machine(autostart: Bool, beside: concurrent fn() = no_service, scene: fn()) {
   settings = [
     "CHIEF_EMAIL=chief@example.com",
     "CHIEF_PASSWORD=chief password",
     "MAIL_FROM=board@example.com",
     "SMTP={scenarios.mail_relay_address("smtp")}",
   ]
-  scenarios.run(main.main, autostart, settings, scene: scene)
+  scenarios.run(main.main, autostart, settings, beside: beside, scene: scene)
 }
 
 pub fn try_log_in(name: Str, password: Str) -> Reply {
