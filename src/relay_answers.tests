@@ -2,10 +2,10 @@
 // more of what follows a refusal.
 import server/scenarios { kill, move_clock, start, wait }
 import ./newsroom {
-  clerk_in_january, hire, log_in, new_agency, new_request, noon_on_7_january, set_clock,
-  with_machine,
+  ask_for_link, clerk_in_january, hire, invite, log_in, new_agency, new_request, noon_on_7_january,
+  set_clock, with_machine,
 }
-import ./scripted_relay { Relay, Script, Step, TakenMail }
+import ./scripted_relay { Manner, Relay, Script, Step, TakenMail }
 
 with scenarios, Relay = Script.new()
 
@@ -124,13 +124,142 @@ test "a reminder that gets 554 5.7.1 for everyone goes to its reporter once the 
 
 // Each copy has a connection of its own, so these mend it at each point of what would be one try.
 test "a reminder waits for its reporter while the relay refuses the board's own address" {
-  refusals = each(1..=4)
+  times = each(1..=4)
   with_relay(clerk => {
-    Relay.set_answer(:sender, "553 5.7.1 Sender address rejected", times: refusals)
+    Relay.set_answer(:sender, "553 5.7.1 Sender address rejected", times)
     path = enter_due("bob", clerk)
     expect mailed(path).is_empty()
 
-    for _ in 0..=refusals { let_it_retry() }
+    for _ in 0..=times { let_it_retry() }
     expect mailed(path) == ["bob"]
+  })
+}
+
+// What should become of a copy.
+type Fate = refused | put_off
+
+// The finer codes and the words are those that a relay gives for a bad address, a bad message, a
+// limit, a setting or a passing fault. None of them matters.
+const refusals: List<Text> = [
+  "500 what?",
+  "503 5.5.1 bad sequence of commands",
+  "521 5.3.2 this host takes no mail",
+  "530 5.7.0 authentication required",
+  "535 5.7.8 bad credentials",
+  "550",
+  "550 4.2.2 try again later",
+  "550 5.1.1 no such user",
+  "550-5.4.5 daily sending\r\n550 5.4.5 limit exceeded",
+  "552 5.3.4 message too big",
+  "552 5.5.3 too many recipients",
+  "553 5.7.1 Sender address rejected",
+  "554 5.6.0 bad message",
+  "599 ünknown",
+]
+
+// With the last, the relay hangs up without answering.
+const delays: List<Text> = ["421 4.3.2 closing", "450 5.1.1 no such user", "499 550", ""]
+
+fn each_answer() -> (Text, Fate) {
+  if each(true, false) { (each(refusals), :refused) } else { (each(delays), :put_off) }
+}
+
+fn steps_of(name: Str) -> List<Step> { [:address(name), :data(name), :text(name)] }
+
+// Waits out any pause that the relay has caused, which moving the clock doesn't end.
+fn mend_and_retry() {
+  Relay.mend()
+  wait(70s)
+  let_it_retry()
+}
+
+test "any 5xx to a reporter's address or mail sends it to the editors, and no other answer does" {
+  set_time_limit(5m)
+  ((words, fate), manner) = (each_answer(), each(Manner.all))
+  with_relay(clerk => {
+    Relay.set_manner(manner)
+    for step in steps_of("ann") {
+      answer(step, words)
+      path = enter_due("ann", clerk)
+      expect mailed(path) == if fate is :refused { editors } else { [] }
+
+      mend_and_retry()
+      expect mailed(path) == if fate is :refused { editors } else { ["ann"] }
+    }
+  })
+}
+
+test "any 5xx to an editor's address or mail gives up their copy, but only if someone has one" {
+  set_time_limit(5m)
+  (words, fate) = each_answer()
+  with_relay(clerk => {
+    for i in 0..3 {
+      answer(:address("ann"), "550 5.1.1 no such user")
+      answer(steps_of("chief")[i], words)
+      path = enter_due("ann", clerk)
+      expect mailed(path) == ["ed", "eve"]
+      mend_and_retry()
+      expect mailed(path) == if fate is :refused { ["ed", "eve"] } else { editors }
+
+      answer(:address("ann"), "550 5.1.1 no such user")
+      for name in editors { answer(steps_of(name)[i], words) }
+      unheard = enter_due("ann", clerk)
+      expect mailed(unheard).is_empty()
+      mend_and_retry()
+      expect mailed(unheard) == ["ann"]
+    }
+  })
+}
+
+// Nobody has Bob's reminder yet. Ed and Eve have Ann's, so the chief's copy could be given up.
+test "no answer to the connection, the sign-in or the board's own address refuses anyone's copy" {
+  set_time_limit(5m)
+  words = each(refusals + delays)
+  with_relay(clerk => {
+    for step in [Step.greeting, :sign_in, :sender] {
+      answer(:address("ann"), "550 5.1.1 no such user")
+      answer(:address("chief"), "452 4.2.2 mailbox full")
+      anns = enter_due("ann", clerk)
+      expect mailed(anns) == ["ed", "eve"]
+
+      Relay.mend()
+      answer(step, words)
+      let_it_retry()
+      mend_and_retry()
+      expect mailed(anns) == editors
+
+      Relay.set_answer(step, words, times: 1)
+      bobs = enter_due("bob", clerk)
+      mend_and_retry()
+      expect mailed(bobs) == ["bob"]
+    }
+  })
+}
+
+test "a reminder that's waiting at a restart goes to the editors if its next try is refused" {
+  with_relay(clerk => {
+    answer(:address("ann"), "450 4.7.1 try again later")
+    path = enter_due("ann", clerk)
+    kill()
+    answer(:address("ann"), "550 5.4.1 Recipient address rejected")
+    start(scripted_relay.settings)
+    let_it_retry()
+    expect_editors_were_told(path, "ann")
+  })
+}
+
+test "an invitation and a password mail that get 550 5.7.1 are only put off" {
+  with_relay(_ => {
+    for name in ["ann", "flo"] {
+      answer(:address(name), "550 5.7.1 Recipient address rejected")
+    }
+
+    expect invite(log_in("chief"), "flo", "reporter").status() == 201
+    expect ask_for_link("ann").status() == 202
+    wait(20s)
+    expect Relay.taken().is_empty()
+
+    mend_and_retry()
+    expect mailed("/password#") == ["ann", "flo"] and Relay.taken().size == 2
   })
 }
