@@ -1,13 +1,5 @@
 # Notes
 
-## Open questions
-
-- Which answers of the relay refuse a mail "for good"? They're taken to be the 5xx answers that blame
-  the address or the message, such as `550 5.1.1`, `552 5.2.2` or a bare `550`. One that may mean a
-  sending limit or a setting, such as `550 5.7.1`, `550 5.4.1` or a bare `554`, counts as putting it
-  off. So a reporter whom the relay always answers that way is tried every few minutes, and no editor
-  is mailed.
-
 ## Rules that must always hold
 
 1. A request that arrives after closing time, or on a weekend or holiday, counts as received on the
@@ -36,6 +28,8 @@
     someone who has access.
 16. Trying again after a lost reply never records anything twice.
 17. Nobody regains access or a role through an out-of-date page.
+18. If the relay answers a reporter's reminder or chase mail with any 5xx, to their address or to the
+    mail, it's offered to the editors.
 
 ## Other rules
 
@@ -89,6 +83,11 @@
 - If the reporter has no access when the reminder goes, each editor and chief who has access and has
   chosen a password gets it instead. It names the reporter, and says that they no longer have access.
   One that went before the reporter left isn't sent again.
+- Any 5xx answer to a person's address, or to the mail that's then offered for them, refuses their copy
+  for good, even one that asks for a sign-in or blames the sender. So does an address that can't be
+  given to the relay. A 4xx answer, or none, only puts a copy off. A relay that refuses the connection,
+  the board's sign-in or the board's own address is down, so the mail waits and no copy is given up.
+  None of this applies to invitations or password mail.
 - If the relay refuses the reporter's copy for good, it goes to those same people instead, and says
   that the reporter's mail was refused. If the relay only puts it off, it waits for the reporter.
 - Until the relay takes someone's copy, a reminder is tried for as long as its request is pending,

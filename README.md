@@ -11,6 +11,11 @@ down" and "Waiting", and a "Mine" switch. The reporter is mailed as the chase da
 fifth working day after it, until it moves or the request closes. If the reporter has left, or the relay
 refuses their mail, the editors get it instead.
 
+Any 5xx answer to a person's address, or to the mail for them, refuses their copy of a reminder or chase
+mail. A relay that's over its sending limit may answer with a 5xx too, and the board doesn't tell that
+from a refusal. The editors may then get a reporter's mail, and once one of them has it, another's copy
+may be given up.
+
 Anyone can correct a pending request's delivery time. Its dates and mail follow, and its history keeps
 each time that it has had. A correction can't make the deadline later, since days left only go up
 through an extension.
@@ -157,6 +162,9 @@ below, these two parts are only tested:
 - Anyone who's mailed in the reporter's place is an editor or chief who has chosen a password. That only
   happens if the reporter has no access, or their copy was refused in this try or given up in an earlier
   one. Nobody is mailed who had no access when that was looked up.
+- A try in which the reporter's copy is refused offers one to each of those editors who is still owed it,
+  unless someone has it and the rest are left for the next try. That every 5xx counts as a refusal is
+  only tested.
 - A try at a mail that's still wanted only succeeds if the relay takes someone's copy, or an earlier try
   recorded that it had.
 
@@ -183,8 +191,9 @@ The rest of mailing is only tested:
 **Checked at every save,** but not proved: the limits of 5,000 agencies and 10,000 pending requests.
 
 **Also only tested:**
-- The live stream, and which of a relay's answers count as refusals. test/fussy_relay.py, which tries
-  a real relay, needs `openssl`.
+- The live stream.
+- Which of a relay's answers count as refusals. Eighteen are tried at each step of a mail, from the
+  greeting to the end of its text. test/fussy_relay.py, which tries a real relay, needs `openssl`.
 - A request's limits, such as 20 corrections and 200 follow-ups.
 - Ending the unused invitations of a leaver or a demoted editor, and replacing the chief.
   test/many_invitations.py has been run by hand with 300,000 invitations.

@@ -107,7 +107,8 @@ fn queue_mail(edit state: State, edit tx: Tx, id: Str) {
 fn send(mailing: Mailing, job: ChaseMail, queued_at: Moment) -> ChaseMail? {
   claim before notices.send_next(_, _, _, sent, _, _) { sent.request.needs_chasing }
   claim before views.details(_, _, at, _) { Clock.now returned at }
-  claim never uses mail.Transport except [notices.send_next]
+  claim never uses network except [notices.send_next]
+  claim never uses mail.Transport
 
   (state, people, now) = (database.state(), database.members(), Clock.now())
   details = views.details(state, people, now, job.request_id)

@@ -65,7 +65,8 @@ fn main() {
     people.appoint_chief()
     repairs.run()
     cores.each(config.core_count(port), _ => {
-      with mail.Transport = mailing.relay() {
+      // Invitations and password mail use the Transport, which hides the relay's answers.
+      with mail.Transport = mailing.relay(), settings.Given = settings.give(mailing.relay()) {
         http.serve(
           host,
           port,

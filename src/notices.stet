@@ -1,6 +1,7 @@
 // Mail about a pending request, which goes to its reporter, or to the editors if the reporter has
 // left or the relay refuses their mail.
 import error
+import settings
 import smtp
 import server/jobs
 import server/mail
@@ -44,7 +45,8 @@ pub fn send_next(
   queued_at: Moment,
 ) -> Progress? {
   claim before send_to(_, recipient, _, _) { not recipient.disabled }
-  claim never uses mail.Transport except [send_to]
+  claim never uses network except [send_to]
+  claim never uses mail.Transport
 
   // Anyone but the reporter is an editor, and is only mailed if the reporter can't be.
   claim before send_to(_, recipient, _, _) {
@@ -57,6 +59,15 @@ pub fn send_next(
             or earlier.done_ids.has(owner.id)
             or send_to(recipient: owner) returned false)))
   }
+
+  // Once the reporter is refused, each editor is offered a copy, unless a next job takes over.
+  claim not (send_to(reason: :is_reporter) returned false)
+    or (succeeds and result is not none)
+    or every editor in stand_ins(people) {
+      earlier.done_ids.has(editor.id)
+        or any send_to(_, offered, _, _) returned _ { offered.id == editor.id }
+        or any send_to(_, offered, _, _) failed { offered.id == editor.id }
+    }
 
   // Nobody's copy is given up, and the notice doesn't end, until the relay has taken one.
   claim if succeeds { earlier.is_taken or send_to returned true }
@@ -73,7 +84,16 @@ pub fn send_next(
   // One person's mail that's put off or refused doesn't keep the notice from the others.
   reason: Reason = if reporter.disabled { :reporter_has_left } else { :reporter_was_refused }
   var failure: error.Error? = none
-  for editor in stand_ins(people) {
+  editors = stand_ins(people)
+  for at, editor in editors {
+    invariant every id in done_ids {
+      earlier.done_ids.has(id) or any send_to(_, offered, _, _) returned _ { offered.id == id }
+    }
+
+    invariant every tried in editors[..at] {
+      done_ids.has(tried.id) or any send_to(_, offered, _, _) failed { offered.id == tried.id }
+    }
+
     if done_ids.has(editor.id) { continue }
     is_taken = send_to(mailing, editor, notice, reason) catch e {
       failure = e
@@ -94,23 +114,51 @@ pub fn send_next(
 
 // Returns true if the relay takes the mail, and false if it's refused for good. Otherwise it fails.
 fn send_to(mailing: Mailing, recipient: Member, notice: Notice, reason: Reason) -> Bool {
-  claim if succeeds and result { mail.try_send returned :done(_) }
-  claim if succeeds and not result {
-    mail.try_send never called or mail.try_send returned :give_up(_, _)
-  }
+  claim if succeeds and result { mail.send returned :accepted(_) }
+  claim if succeeds and not result { mail.send never called or is_refusal returned true }
+  claim if is_refusal returned true { succeeds and not result }
 
-  verdict: error.Verdict<Text> = match smtp.Address.parse_international(recipient.name) {
-    some(address) => mail.try_send("", message(mailing, address, notice, reason))
-    none => :give_up(error.other("that address can't be mailed"), none)
-  }
-
-  if verdict is :give_up(e, _) {
-    Log.line("couldn't mail {recipient.id} about request {notice.request.id}: {e}")
+  address = smtp.Address.parse_international(recipient.name) else {
+    log_refusal(recipient, notice, error.other("that address can't be mailed"))
     return false
   }
 
-  jobs.require_sent(verdict)
-  true
+  // A try has a minute, so it can't wait the usual five for a relay that has gone quiet.
+  sent = mail.send(
+    settings.Given<mail.Relay>.get(),
+    message(mailing, address, notice, reason),
+    mail.Options { command_timeout: 20s },
+  )
+  is_refused = is_refusal(sent)
+
+  // The library has its own idea of a refusal, so its verdict only says why, and how long to wait.
+  match mail.verdict(sent) {
+    :give_up(e, _) | :retry(e) | :busy(e) if is_refused => {
+      log_refusal(recipient, notice, e)
+      false
+    }
+    :give_up(e, _) => fail e
+    verdict => {
+      jobs.require_sent(verdict)
+      true
+    }
+  }
+}
+
+// Whether this person's copy is refused for good, and isn't just put off or held up by the relay.
+fn is_refusal(sent: mail.SendResult) -> Bool {
+  :rejected(receipt) | :retry(receipt) = sent else return false
+  match receipt.stage {
+    // Unlike `receipt.code`, the recipient's is kept if the relay hangs up after refusing them.
+    :recipients | :data | :body | :end_of_data => receipt.recipients.any(it => 500 <= it.code < 600)
+    // The copy can't be offered at all, as when the relay only takes ASCII addresses.
+    :invalid | :hello => sent is :rejected(_)
+    else => false
+  }
+}
+
+fn log_refusal(recipient: Member, notice: Notice, why: error.Error) {
+  Log.line("couldn't mail {recipient.id} about request {notice.request.id}: {why}")
 }
 
 fn message(mailing: Mailing, address: smtp.Address, notice: Notice, reason: Reason) -> smtp.Mail {

@@ -11,16 +11,25 @@ with scenarios, Relay = Script.new()
 
 const editors: List<Text> = ["chief", "ed", "eve"]
 
-// Runs a scene from noon on 7 January, on the scripted relay, and gives it the agency's id.
-fn with_relay(scene: fn(Str)) {
+// Runs a scene from noon on 7 January, on the library's relay, and gives it the agency's id.
+fn with_staff(scene: fn(Str)) {
   with_machine(autostart: true, beside: scripted_relay.serve, () => {
     set_clock(noon_on_7_january)
     chief = log_in("chief")
     for name in ["ann", "bob"] { _ = hire(chief, name) }
     for name in ["ed", "eve"] { _ = hire(chief, name, "editor") }
-    clerk = new_agency(chief, clerk_in_january)
-    kill()
-    start(scripted_relay.settings)
+    scene(new_agency(chief, clerk_in_january))
+  })
+}
+
+fn restart_on_scripted_relay() {
+  kill()
+  start(scripted_relay.settings)
+}
+
+fn with_relay(scene: fn(Str)) {
+  with_staff(clerk => {
+    restart_on_scripted_relay()
     scene(clerk)
   })
 }
@@ -216,7 +225,7 @@ test "no answer to the connection, the sign-in or the board's own address refuse
   set_time_limit(5m)
   words = each(refusals + delays)
   with_relay(clerk => {
-    for step in [Step.greeting, :sign_in, :sender] {
+    for step in [Step.greeting, :hello, :sign_in, :sender] {
       answer(:address("ann"), "550 5.1.1 no such user")
       answer(:address("chief"), "452 4.2.2 mailbox full")
       anns = enter_due("ann", clerk)
@@ -240,11 +249,18 @@ test "a reminder that's waiting at a restart goes to the editors if its next try
   with_relay(clerk => {
     answer(:address("ann"), "450 4.7.1 try again later")
     path = enter_due("ann", clerk)
-    kill()
+    restart_on_scripted_relay()
     answer(:address("ann"), "550 5.4.1 Recipient address rejected")
-    start(scripted_relay.settings)
     let_it_retry()
     expect_editors_were_told(path, "ann")
+  })
+}
+
+test "a reminder goes to the editors if the relay can't take an address that isn't ASCII" {
+  with_staff(clerk => {
+    _ = hire(log_in("chief"), "zoë")
+    restart_on_scripted_relay()
+    expect mailed(enter_due("zoë", clerk)) == editors
   })
 }
 

@@ -101,7 +101,8 @@ fn queue_mail(edit state: State, edit tx: Tx, id: Str) {
 // The request and the people may have changed while the job waited, so each try reads them again.
 // Returns the next job, if anyone may still have to be mailed.
 fn send(mailing: Mailing, reminder: Reminder, queued_at: Moment) -> Reminder? {
-  claim never uses mail.Transport except [notices.send_next]
+  claim never uses network except [notices.send_next]
+  claim never uses mail.Transport
 
   Reminder { request_id: id, mailed_ids, is_taken } = reminder
   (state, people) = (database.state(), database.members())

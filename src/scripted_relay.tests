@@ -1,11 +1,11 @@
-// A mail relay for scenes. The library's can only refuse an address, and only in its own words. This
-// one says what a test tells it to, at any step of a mail.
+// A mail relay for scenes. The library's can only refuse an address, and only in its own words.
+// This one says what a test tells it to, at any step of a mail.
 import net
 import streams
 import tasks
 
 // The last three name a person. `data` is the offer of their mail, and `text` is its end.
-pub type Step = greeting | sign_in | sender | address(Text) | data(Text) | text(Text)
+pub type Step = greeting | hello | sign_in | sender | address(Text) | data(Text) | text(Text)
 
 // How the relay talks. One that hangs up does so after any answer that a test has set.
 pub table Manner | pipelines: Bool | hangs_up: Bool {
@@ -18,6 +18,7 @@ pub data TakenMail { to: Text, text: Text }
 
 pub port Relay {
   set_manner(manner: Manner)
+
   // Gives this answer at that step from now on, or only so many times.
   set_answer(step: Step, answer: Str, times: Int?)
   mend()
@@ -81,7 +82,7 @@ fn talk(client: net.Conn) {
     match line.first_bytes(4) {
       "EHLO" => {
         extra = if Relay.manner().pipelines { "250-PIPELINING\r\n" } else { "" }
-        say(client, "250-hello\r\n{extra}250-AUTH PLAIN\r\n250 STARTTLS")
+        _ = answer(client, :hello, "250-hello\r\n{extra}250-AUTH PLAIN\r\n250 STARTTLS")
       }
       "STAR" => say(client, "220 go on")
       "AUTH" => _ = answer(client, :sign_in, "235 ok")
