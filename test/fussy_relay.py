@@ -1,11 +1,13 @@
 #!/usr/bin/env python3
 """Checks who gets a reminder while a real relay puts off some people's mail and refuses others', in a
-relay's own words. src/refused_mail.tests has the other cases, on a simulated relay."""
+relay's own words. src/refused_mail.tests and src/relay_answers.tests have the other cases, on simulated
+relays."""
 import email, email.policy, json, os, re, socketserver, ssl, subprocess, threading, time, urllib.request
 
 PASSWORD = "a long password"
 browser = urllib.request.build_opener(urllib.request.ProxyHandler({}))
 mails, refusals = [], {}  # (name, text) for each mail that's taken, and the reply for each name
+text_refusals = {}  # the reply after the text of each name's mail
 tried = []  # a name for each mail that's offered
 
 
@@ -31,8 +33,9 @@ class Relay(socketserver.StreamRequestHandler):
             elif line.startswith(b"DATA"):
                 self.say("354 go on")
                 data = b"".join(iter(self.rfile.readline, b".\r\n"))
-                mails.append((name, email.message_from_bytes(data, policy=email.policy.default).get_content()))
-                self.say("250 ok")
+                if name not in text_refusals:
+                    mails.append((name, email.message_from_bytes(data, policy=email.policy.default).get_content()))
+                self.say(text_refusals.get(name, "250 ok"))
             else:
                 self.say("221 bye" if line.startswith(b"QUIT") else "250 ok")
 
@@ -114,5 +117,12 @@ try:
     until(lambda: tried.count("flo") >= 2)
     del refusals["bob"]
     until(lambda: reminded() == ["bob"])
+
+    mails.clear()
+    refusals.clear()
+    refusals.update(chief="550 5.4.1 Recipient address rejected")
+    text_refusals.update(bob="552 5.2.2 mailbox full")
+    call("POST", "/api/requests", request, log_in("bob"))
+    until(lambda: reminded() == ["ed", "eve", "flo"])
 finally:
     server.kill()
