@@ -1,8 +1,8 @@
 import tasks
 import server/scenarios { anonymous, becomes_true, checkpoint, consistently, kill, start }
 import ./newsroom {
-  TestAgency, add_agency, deadline_and_days, edit_agency, enter, hire, log_in, new_agency,
-  new_request, noon_on_7_january, page_of, set_clock, with_server,
+  Desk, TestAgency, add_agency, clerk_in_january, with_desk, deadline_and_days, edit_agency, enter,
+  hire, log_in, new_agency, new_request, noon_on_7_january, page_of, set_clock, with_server,
 }
 
 with scenarios
@@ -289,6 +289,28 @@ test "a mistyped number of days is corrected on just the requests that have it" 
     set_clock("2027-01-21T00:00:00-05:00", early_by: 10s)
     expect consistently(8s, () => since.outgoing_calls("MAIL ann@example.com").is_empty())
     expect becomes_true(8s, () => since.outgoing_calls("MAIL ann@example.com").size == 1)
+  })
+}
+
+test "choosing to correct pending requests afterward does nothing, until the old days are put back" {
+  with_desk(scene: desk => {
+    Desk { chief, clerk, a, .. } = desk
+    three_days = TestAgency { ..clerk_in_january, days_to_answer: 3 }
+    for i, (agency, correct_pending) in [
+      (three_days, false),
+      (three_days, true),
+      (clerk_in_january, false),
+    ] {
+      expect edit_agency(chief, clerk, i + 1, agency, correct_pending: correct_pending).status()
+        == 200
+      expect deadline_and_days(chief, a).0 == "2027-01-12"
+        and chief.get(a).int_at("history.size") == 0
+    }
+
+    expect edit_agency(chief, clerk, 4, three_days, correct_pending: true).status() == 200
+    shown = chief.get(a)
+    expect shown.text_at("request.deadline") == "2027-01-08" and shown.int_at("history.size") == 1
+    expect shown.text_at("history.0.event") == "deadline_moved"
   })
 }
 

@@ -6,7 +6,7 @@ import ./agency { AgencyName }
 import ./filing { Note, Subject }
 import ./newsroom {
   Desk, TestAgency, board_of, call_agency, clerk_in_january, correct_time, deadline_and_days,
-  edit_agency, hire, invitation_code, set_access, set_clock, with_desk, with_machine,
+  edit_agency, hire, invitation_code, set_access, set_clock, with_desk, with_machine, new_request,
   noon_on_7_january,
 }
 import ./notices { expect_sendable }
@@ -98,6 +98,26 @@ test "a correction that makes a request overdue sends its reminder, and its chas
       == "Overdue by 18 working days: your request to City Clerk"
     _ = expect_chase_at(a, midnight("2027-01-12"))
     expect since.outgoing_calls("MAIL ann@example.com").size == 2
+  })
+}
+
+test "a request that's made overdue after its reminder gets no mail until its next fifth day" {
+  with_desk(scene: desk => {
+    (entered, path) = (checkpoint(), new_request(desk.ann, desk.clerk, "2027-01-04T10:00"))
+    expect becomes_true(8s, () => entered.outgoing_calls("MAIL ann@example.com").size == 1)
+
+    since = checkpoint()
+    expect correct_time(desk.ann, path, "2026-12-30T10:00").text_at("request.deadline")
+      == "2027-01-06"
+    expect board_of(desk.ann)[0].has(path)
+    for day in 8..=13 {
+      set_clock(midnight("2027-01-{day.zero_pad(2)}"))
+      wait(5s)
+    }
+
+    _ = expect_chase_at(path, midnight("2027-01-14"))
+    expect since.outgoing_calls("MAIL").count(it => it.contains(path.trim_prefix("/api"))) == 1
+    expect chased(since, path) == ["ann"]
   })
 }
 

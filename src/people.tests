@@ -32,6 +32,19 @@ test "only the chief can change an editor, and nobody can change the chief" {
   })
 }
 
+test "only the chief can take back an editor's invitation of an editor" {
+  with_server(() => {
+    chief = log_in("chief")
+    ed = hire(chief, "ed", "editor")
+    code = invitation_code(ed, "x", "editor")
+    refused = ed.put(person_path(ed, "x"), `{"role":"editor","has_access":false}`)
+    expect refused.status() == 403 and refused.text_at("error") == "outranked"
+
+    set_access(chief, "x", "editor", has_access: false)
+    expect set_password(code, "x's password").status() == 403
+  })
+}
+
 test "someone who has left is shut out, and their requests stay" {
   with_server(() => {
     chief = log_in("chief")
@@ -222,6 +235,20 @@ test "a script can ask for either half of the check on a stale save, or for neit
     reply = chief.put(person_path(chief, "ann"), body)
     expect reply.status() == if is_stale { 409 } else { 200 }
     expect roster(chief)[0] == if is_stale { "(ann editor)" } else { "ann reporter" }
+  })
+}
+
+test "a save that doesn't say what it was shown is stale just if it comes from the People page" {
+  (page, is_stale) = each(("/people?x=1", true), ("/agencies", false))
+  with_server(() => {
+    chief = log_in("chief")
+    _ = invitation_code(chief, "x")
+    set_access(chief, "x", "reporter", has_access: false)
+    reply = chief.with_header("referer", "http://localhost:8090{page}")
+      .put(person_path(chief, "x"), `{"role":"reporter","has_access":true}`)
+    expect reply.status() == if is_stale { 409 } else { 200 }
+    if is_stale { expect reply.text_at("error") == "stale" }
+    expect roster(chief)[1] == if is_stale { "(x reporter)" } else { "x reporter" }
   })
 }
 

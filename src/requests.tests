@@ -380,3 +380,21 @@ test "of two people who make the 20th correction at once, only one does" {
     expect correct_time(desk.ann, desk.a, "2027-01-04T10:00").text_at("error") == "closed"
   })
 }
+
+test "a request's limit is refused after a time that isn't valid, and before a date's other checks" {
+  with_desk(scene: desk => {
+    Desk { ann, a, .. } = desk
+    for _ in 0..200 { expect call_agency(ann, a).status() == 200 }
+    past_promise = call_agency(ann, a, "2027-01-06")
+    expect past_promise.status() == 409 and past_promise.text_at("error") == "too_many_follow_ups"
+
+    for _ in 0..20 {
+      expect correct_time(ann, a, "2027-01-05T10:00").status() == 200
+    }
+
+    later = correct_time(ann, a, "2027-01-06T10:00")
+    expect later.status() == 409 and later.text_at("error") == "too_many_corrections"
+    future = correct_time(ann, a, "2099-01-01T10:00")
+    expect future.status() == 400 and future.text_at("field") == "delivered_at"
+  })
+}
