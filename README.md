@@ -203,7 +203,7 @@ The rest of mailing is only tested:
   mail are compared with a plain model in six time zones, five of which change their clocks.
 - The most agencies, holidays and pending requests that are allowed, and starting on data that earlier
   releases saved. slow/long_histories.py, which the gate doesn't run, tries 800 requests that have the
-  most extensions, 50 of which have the longest history. Nor does it run slow/overdue_board.sh, which
+  most extensions, 50 of which have the longest history. Nor does it run slow/overdue_board.py, which
   tries 10,000 overdue requests. No test has every limit at once, which would take over 12 GB of memory.
 - The pages' script: the forms, trying again after a lost reply, the live refresh and reconnecting.
   test/pages.js runs it under `nodejs`, in a stand-in for a browser. No test draws the pages or uses

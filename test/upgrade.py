@@ -15,7 +15,8 @@ fourth_release/ has the requests A and B of src/chases.tests, which needs it unz
 
 In fifth_release.zip, a request that was delivered at 2026-12-08T15:00Z was extended by 2 days and
 followed up. Then an edit of its agency corrected its days from 5 to 4."""
-import contextlib, json, os, pathlib, shutil, subprocess, time, urllib.request, zipfile
+import contextlib, pathlib, tempfile, zipfile
+from board import Server, log_in
 
 ANSWERED = "/api/requests/0664781c3d00c8dc66c3d9d46f13209e"
 PENDING = "/api/requests/0664781c3d04b0c15f347d66b6ddff62"
@@ -23,101 +24,79 @@ SECOND_PENDING = "/api/requests/06647a80fad998636612a299baaa1aad"
 THIRD_OVERDUE = "/requests/06647b346193c844a10abe811b0bbd61"
 FOURTH_OVERDUE = "/api/requests/06647c6b62cb982ea37535d29e113213"
 FIFTH_PENDING = "/api/requests/06647e607f63106ea5682fe0ceb26a46"
-browser = urllib.request.build_opener(urllib.request.ProxyHandler({}))
-headers = {"content-type": "application/json"}
-
-
-def call(method, path, body=None):
-    data = None if body is None else json.dumps(body).encode()
-    response = browser.open(urllib.request.Request(os.environ["URL"] + path, data, headers, method=method), timeout=60)
-    if cookie := response.getheader("set-cookie"):
-        headers["cookie"] = cookie.split(";")[0]
-    return json.loads(response.read() or "null") if path.startswith("/api") else response.read().decode()
 
 
 @contextlib.contextmanager
-def started_on(release, **more):
-    shutil.rmtree(release, ignore_errors=True)
-    if (saved := pathlib.Path(__file__).with_name(release)).is_dir():
-        shutil.copytree(saved, release)
-    else:
-        zipfile.ZipFile(saved.with_suffix(".zip")).extractall(release)
-    settings = dict(os.environ, DATA=release, SMTP="log", MAIL_FROM="board@example.com", **more)
-    server = subprocess.Popen([os.environ["PROGRAM"]], env=settings, stdout=subprocess.PIPE,
-                              stderr=open(f"{release}.log", "w"))
-    try:
-        assert server.stdout.readline().startswith(b"ready"), open(f"{release}.log").read()
-        call("POST", "/api/login", {"email": "chief@example.com", "password": "a long password"})
-        yield
-    finally:
-        server.kill()
-        server.wait()
+def started_on(release, **settings):
+    with tempfile.TemporaryDirectory() as unzipped:
+        if not (saved := pathlib.Path(__file__).with_name(release)).is_dir():
+            zipfile.ZipFile(saved.with_suffix(".zip")).extractall(unzipped)
+            saved = unzipped
+        with Server(saved, CHIEF_PASSWORD="", **{"CHIEF_EMAIL": "", **settings}) as server:
+            yield server, log_in("chief")
 
 
-def check_pending(path):
-    pending = call("GET", path)
+def check_pending(chief, path):
+    pending = chief.call("GET", path)
     assert pending["request"]["deadline"] == "2026-12-04", pending
     assert pending["request"]["delivered_at"] == "2026-11-23T10:00:00", pending
     assert [(entry["event"], entry.get("days"), entry["note"]) for entry in pending["history"]] == [
         ("extended_by_calendar", None, "Days left went from -27 to -26."), ("extended", 2, "")], pending
 
 
-def set_holidays(holidays, **more):
-    [agency] = call("GET", "/api/agencies")["agencies"]
-    call("PUT", "/api/agencies/" + agency.pop("id"), dict(agency, holidays=holidays, **more))
+def set_holidays(chief, holidays, **more):
+    [agency] = chief.call("GET", "/api/agencies")["agencies"]
+    chief.call("PUT", "/api/agencies/" + agency.pop("id"), dict(agency, holidays=holidays, **more))
 
 
-with started_on("first_release"):
-    answered = call("GET", ANSWERED)
+with started_on("first_release") as (_, chief):
+    answered = chief.call("GET", ANSWERED)
     assert answered["request"]["deadline"] == "2026-12-02", answered
-    check_pending(PENDING)
+    check_pending(chief, PENDING)
 
-    set_holidays([])
-    assert call("GET", ANSWERED) == answered
-    assert call("POST", PENDING + "/answer", {})["request"]["deadline"] == "2026-12-02"
+    set_holidays(chief, [])
+    assert chief.call("GET", ANSWERED) == answered
+    assert chief.call("POST", PENDING + "/answer", {})["request"]["deadline"] == "2026-12-02"
 
-with started_on("first_release_at_23_59"):
+with started_on("first_release_at_23_59") as (_, chief):
     for id, dates in [("06648161e98688ee9f115e3b2a5823ea", ["answered", "2027-01-06", "2027-01-13"]),
                       ("06648161eb0d287bc04acc3bf519f4cb", ["filed", "2027-01-05", "2027-01-12"])]:
-        request = call("GET", f"/api/requests/{id}")["request"]
+        request = chief.call("GET", f"/api/requests/{id}")["request"]
         assert [request[it] for it in ["status", "received_on", "deadline"]] == dates, request
 
-with started_on("second_release"):
-    check_pending(SECOND_PENDING)
+with started_on("second_release") as (_, chief):
+    check_pending(chief, SECOND_PENDING)
 
-    set_holidays(["2026-11-25", "2026-11-26", "2026-11-27"], record_extensions=True)
-    events = [entry["event"] for entry in call("GET", SECOND_PENDING)["history"]]
+    set_holidays(chief, ["2026-11-25", "2026-11-26", "2026-11-27"], record_extensions=True)
+    events = [entry["event"] for entry in chief.call("GET", SECOND_PENDING)["history"]]
     assert events == ["extended_by_calendar", "extended", "extended_by_calendar"], events
 
-with started_on("third_release"):
+with started_on("third_release") as (server, chief):
     old_row = ("Extended by a correction of the agency&#39;s calendar"
                "<small>Days left went from -18 to -17.</small>")
-    assert old_row in call("GET", THIRD_OVERDUE)
+    assert old_row in chief.text("GET", THIRD_OVERDUE)
 
-    give_up_at = time.monotonic() + 60
-    while "your request to City Clerk" not in open("third_release.log").read():
-        assert time.monotonic() < give_up_at, "the reminder that was waiting didn't go"
-        time.sleep(0.1)
+    server.until(lambda: "your request to City Clerk" in server.log())  # the reminder that was waiting
 
-    set_holidays(["2026-12-08", "2026-12-25"], record_extensions=True)
-    old, new = call("GET", "/api" + THIRD_OVERDUE)["history"]
+    set_holidays(chief, ["2026-12-08", "2026-12-25"], record_extensions=True)
+    old, new = chief.call("GET", "/api" + THIRD_OVERDUE)["history"]
     assert old == {"at": "2027-01-07T13:56:22.830Z", "by": "chief@example.com",
                    "event": "extended_by_calendar", "note": "Days left went from -18 to -17."}, old
     assert new["deadline"] == {"before": "2026-12-14", "after": "2026-12-15"}, new
-    assert old_row in call("GET", THIRD_OVERDUE)
+    assert old_row in chief.text("GET", THIRD_OVERDUE)
 
-with started_on("fourth_release"):
-    listed = call("GET", "/api/requests")["requests"]
+with started_on("fourth_release") as (_, chief):
+    listed = chief.call("GET", "/api/requests")["requests"]
     assert [(it["subject"], it["chase_on"]) for it in listed] == [("B", "2026-12-15"), ("A", "2027-01-13")], listed
     assert listed[0]["needs_chasing"]
-    assert not call("POST", FOURTH_OVERDUE + "/follow-up", {})["request"]["needs_chasing"]
+    assert not chief.call("POST", FOURTH_OVERDUE + "/follow-up", {})["request"]["needs_chasing"]
 
-with started_on("fifth_release"):
-    saved = call("GET", FIFTH_PENDING)
+with started_on("fifth_release") as (_, chief):
+    saved = chief.call("GET", FIFTH_PENDING)
     assert [saved["request"][it] for it in ["deadline", "chase_on"]] == ["2026-12-16", "2027-02-01"], saved
     assert [entry["event"] for entry in saved["history"]] == ["extended", "followed_up", "deadline_moved"], saved
 
-    corrected = call("POST", FIFTH_PENDING + "/correct-delivery", {"delivered_at": "2026-12-07T09:00"})
+    corrected = chief.call("POST", FIFTH_PENDING + "/correct-delivery", {"delivered_at": "2026-12-07T09:00"})
     assert [corrected["request"][it] for it in ["deadline", "chase_on"]] == ["2026-12-15", "2027-02-01"], corrected
     *earlier, entry = corrected["history"]
     assert earlier == saved["history"], corrected
@@ -126,6 +105,6 @@ with started_on("fifth_release"):
 # Of two chiefs that are already there, the one who is named stays, and both do if neither is.
 for named, roles in [("chief@example.com", ["chief", "editor"]), ("Second@Example.com", ["editor", "chief"]),
                      ("nobody@example.com", ["chief", "chief"])]:
-    with started_on("third_release", CHIEF_EMAIL=named):
-        people = call("GET", "/api/people")["people"]
+    with started_on("third_release", CHIEF_EMAIL=named) as (_, chief):
+        people = chief.call("GET", "/api/people")["people"]
         assert [person["role"] for person in people] == roles, (named, people)
