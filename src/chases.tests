@@ -6,8 +6,8 @@ import ./agency { AgencyName }
 import ./filing { Note, Subject }
 import ./newsroom {
   Desk, TestAgency, board_of, call_agency, clerk_in_january, correct_time, deadline_and_days,
-  edit_agency, hire, invitation_code, set_access, set_clock, with_desk, with_machine, new_request,
-  noon_on_7_january,
+  edit_agency, hire, invitation_code, set_access, set_clock, with_desk, with_fourth_release,
+  new_request,
 }
 import ./notices { expect_sendable }
 import ./views { EntryView, RequestView }
@@ -121,15 +121,10 @@ test "a request that's made overdue after its reminder gets no mail until its ne
   })
 }
 
-// It has A and B, both the chief's, and one like B that was answered.
-const fourth_release: [(Str, [u8])] = embed "../test/fourth_release/"
-
 test "upgrading sends no mail, and each request's first goes on the next of its days" {
   (a, b) =
     ("/requests/06647c6b62c3c8f0fe546280e73aa84e", "/requests/06647c6b62cb982ea37535d29e113213")
-  with_machine(autostart: false, () => {
-    for (name, bytes) in fourth_release { scenarios.write_file("data/{name}", bytes) }
-    set_clock(noon_on_7_january)
+  with_fourth_release(() => {
     since = checkpoint()
     start([])
     expect consistently(30s, () => since.outgoing_calls("MAIL").is_empty())

@@ -195,7 +195,6 @@ test "tries that are refused for everyone grow further apart, and outlast any fa
   })
 }
 
-// Bob's reminder was refused. Of Ann's, the chief's copy was refused and Ed's was put off.
 test "after an upgrade, what was given up stays so, and a copy that nobody has yet is kept" {
   (bobs, anns) =
     ("/requests/0664814a294f60ab10efa5688a01aff5", "/requests/0664814a297670a9ded3afb6cc5a6742")

@@ -4,8 +4,6 @@ import ./newsroom { log_in, set_clock, with_sixth_release }
 with scenarios
 
 // The sixth release's requests that were delivered at 23:59:30 to an agency that closes at 23:59.
-// That release gave a later deadline to each pending one but Saturday's. It had sent the reminders
-// of `reminded`, `saturday` and `overdue`. A promise sets the chase day of `reminded`.
 table Saved | id: Str                            | received_on: Str | deadline: Str {
   ahead     | "0664814a0e3db0f4436c832e9faa1a40" | "2027-01-05"     | "2027-01-12"
   soon      | "0664814a0e4198ddc7603577d0815c0a" | "2027-01-04"     | "2027-01-11"

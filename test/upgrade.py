@@ -1,21 +1,6 @@
 #!/usr/bin/env python3
-"""Starts the built server on the data folders that earlier releases saved.
-
-In first_release.zip, two requests were delivered to one agency at 2026-11-23T10:00, and each gained a
-day when 2026-11-27 was made a holiday. Then one was answered, and the other was extended by 2 days.
-second_release.zip has just the one that was extended.
-
-In first_release_at_23_59.zip, two requests were delivered at 2027-01-05T23:59:30 to an agency that
-closes at 23:59. Both were due on 2027-01-13, and one was answered.
-
-In third_release.zip, a request that was due on 2026-12-14 gained a day when 2026-12-25 was made a
-holiday. Another's reminder is waiting for the relay, and second@example.com is a second chief.
-
-fourth_release/ has the requests A and B of src/chases.tests, which needs it unzipped.
-
-In fifth_release.zip, a request that was delivered at 2026-12-08T15:00Z was extended by 2 days and
-followed up. Then an edit of its agency corrected its days from 5 to 4."""
-import contextlib, pathlib, tempfile, zipfile
+"""Starts the built server on data that earlier releases saved, which releases/README.md describes."""
+import contextlib, pathlib
 from board import Server, log_in
 
 ANSWERED = "/api/requests/0664781c3d00c8dc66c3d9d46f13209e"
@@ -28,12 +13,10 @@ FIFTH_PENDING = "/api/requests/06647e607f63106ea5682fe0ceb26a46"
 
 @contextlib.contextmanager
 def started_on(release, **settings):
-    with tempfile.TemporaryDirectory() as unzipped:
-        if not (saved := pathlib.Path(__file__).with_name(release)).is_dir():
-            zipfile.ZipFile(saved.with_suffix(".zip")).extractall(unzipped)
-            saved = unzipped
-        with Server(saved, CHIEF_PASSWORD="", **{"CHIEF_EMAIL": "", **settings}) as server:
-            yield server, log_in("chief")
+    """Unless the settings say otherwise, the start names no chief."""
+    saved = pathlib.Path(__file__).with_name("releases") / release
+    with Server(saved, **{"CHIEF_EMAIL": "", "CHIEF_PASSWORD": "", **settings}) as server:
+        yield server, log_in("chief")
 
 
 def check_pending(chief, path):
@@ -49,7 +32,7 @@ def set_holidays(chief, holidays, **more):
     chief.call("PUT", "/api/agencies/" + agency.pop("id"), dict(agency, holidays=holidays, **more))
 
 
-with started_on("first_release") as (_, chief):
+with started_on("first") as (_, chief):
     answered = chief.call("GET", ANSWERED)
     assert answered["request"]["deadline"] == "2026-12-02", answered
     check_pending(chief, PENDING)
@@ -58,20 +41,20 @@ with started_on("first_release") as (_, chief):
     assert chief.call("GET", ANSWERED) == answered
     assert chief.call("POST", PENDING + "/answer", {})["request"]["deadline"] == "2026-12-02"
 
-with started_on("first_release_at_23_59") as (_, chief):
+with started_on("first_at_23_59") as (_, chief):
     for id, dates in [("06648161e98688ee9f115e3b2a5823ea", ["answered", "2027-01-06", "2027-01-13"]),
                       ("06648161eb0d287bc04acc3bf519f4cb", ["filed", "2027-01-05", "2027-01-12"])]:
         request = chief.call("GET", f"/api/requests/{id}")["request"]
         assert [request[it] for it in ["status", "received_on", "deadline"]] == dates, request
 
-with started_on("second_release") as (_, chief):
+with started_on("second") as (_, chief):
     check_pending(chief, SECOND_PENDING)
 
     set_holidays(chief, ["2026-11-25", "2026-11-26", "2026-11-27"], record_extensions=True)
     events = [entry["event"] for entry in chief.call("GET", SECOND_PENDING)["history"]]
     assert events == ["extended_by_calendar", "extended", "extended_by_calendar"], events
 
-with started_on("third_release") as (server, chief):
+with started_on("third") as (server, chief):
     old_row = ("Extended by a correction of the agency&#39;s calendar"
                "<small>Days left went from -18 to -17.</small>")
     assert old_row in chief.text("GET", THIRD_OVERDUE)
@@ -85,13 +68,13 @@ with started_on("third_release") as (server, chief):
     assert new["deadline"] == {"before": "2026-12-14", "after": "2026-12-15"}, new
     assert old_row in chief.text("GET", THIRD_OVERDUE)
 
-with started_on("fourth_release") as (_, chief):
+with started_on("fourth") as (_, chief):
     listed = chief.call("GET", "/api/requests")["requests"]
     assert [(it["subject"], it["chase_on"]) for it in listed] == [("B", "2026-12-15"), ("A", "2027-01-13")], listed
     assert listed[0]["needs_chasing"]
     assert not chief.call("POST", FOURTH_OVERDUE + "/follow-up", {})["request"]["needs_chasing"]
 
-with started_on("fifth_release") as (_, chief):
+with started_on("fifth") as (_, chief):
     saved = chief.call("GET", FIFTH_PENDING)
     assert [saved["request"][it] for it in ["deadline", "chase_on"]] == ["2026-12-16", "2027-02-01"], saved
     assert [entry["event"] for entry in saved["history"]] == ["extended", "followed_up", "deadline_moved"], saved
@@ -105,6 +88,6 @@ with started_on("fifth_release") as (_, chief):
 # Of two chiefs that are already there, the one who is named stays, and both do if neither is.
 for named, roles in [("chief@example.com", ["chief", "editor"]), ("Second@Example.com", ["editor", "chief"]),
                      ("nobody@example.com", ["chief", "chief"])]:
-    with started_on("third_release", CHIEF_EMAIL=named) as (_, chief):
+    with started_on("third", CHIEF_EMAIL=named) as (_, chief):
         people = chief.call("GET", "/api/people")["people"]
         assert [person["role"] for person in people] == roles, (named, people)

@@ -1,0 +1,2 @@
+
+3263483850 8106 12 2 5625

@@ -1,0 +1,2 @@
+ËÆåÖóÂ<åÙ™Þóf 
+¼à™à[Ld¥6h¬kI›ø¿W-h

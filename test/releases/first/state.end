@@ -1,0 +1,2 @@
+
+3896486530 7521 13 2 4689

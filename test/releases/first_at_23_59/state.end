@@ -1,0 +1,2 @@
+
+1313315093 6631 11 2 4689

@@ -1,0 +1,1 @@
+e	ø Z[@º4ƒç‘]ëÚÃºÚ˜ÞØàA‰e*‘ÃEgÔî

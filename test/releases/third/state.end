@@ -1,0 +1,3 @@
+
+4181197323 7406 6 3 6843
+

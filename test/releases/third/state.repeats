@@ -1,0 +1,2 @@
+1ô0]¤ª4ÉÙbþÝvÞ\+”kØpjLé
+¤„Û8%§J#‡
