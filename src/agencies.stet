@@ -7,7 +7,7 @@ import server/http { Created, Reply, Request, Response, SignedIn, Staff }
 import server/verbs { Verbs }
 import ./agency { Agency, AgencyDay, AgencyName, Holidays, Terms, WorkingDays, ZoneName }
 import ./chases
-import ./filing { DeadlineChange, Filing, Recount, is_recount_right }
+import ./recount { DeadlineChange, Recount, is_recount_right }
 import ./reminders
 import ./state { State, database, is_chase_waiting, is_on_time }
 import ./submissions

@@ -6,7 +6,8 @@ import server/saved_state { Tx }
 import server/store
 import ./agency { Agency, AgencyDay, Terms }
 import ./calendar { Day }
-import ./filing { Filing, Recount, records_edit }
+import ./filing { Filing }
+import ./recount { Recount, records_edit }
 
 // A higher role includes the lower ones. The chief is the editor whom the operator sets up.
 pub table Role | rank: Int {

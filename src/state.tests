@@ -3,7 +3,8 @@
 import tasks
 import time
 import ./agency { WorkingDays }
-import ./filing { DeadlineChange, Entry, Event }
+import ./filing { Entry, Event }
+import ./recount { DeadlineChange }
 
 const now = Moment.from_seconds(1_803_913_200)  // Monday 2027-03-01, 15:00 UTC
 const thursday = now + 57h  // 00:00, which is when the reminder of "contracts" is due

@@ -6,7 +6,8 @@ import zone
 import server/members { Members }
 import ./agency { Agency, AgencyDay, zone_named }
 import ./state { State }
-import ./filing { Chasing, DeadlineChange, Delivery, Entry, Filing, Recount, Method, Status }
+import ./filing { Chasing, Delivery, Entry, Filing, Method, Status }
+import ./recount { DeadlineChange, Recount }
 
 pub type EventName =
   | acknowledged
