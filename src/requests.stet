@@ -6,9 +6,9 @@ import zone
 import server/http { Created, Reply, Request, Response, SignedIn }
 import server/saved_state { Tx }
 import server/verbs { Verbs }
-import ./agency { AgencyDay, WorkingDays, zone_named }
+import ./agency { AgencyDay, WorkingDays }
 import ./chases
-import ./filing { Countdown, Delivery, Entry, Event, Filing, Method, Note, Refusal, Subject }
+import ./filing { Delivery, Entry, EntryRefusal, Event, Filing, Method, Note, Subject }
 import ./reminders
 import ./state { State, database }
 import ./submissions
@@ -116,12 +116,9 @@ fn correct_delivery(
   sent: DeliveryCorrection,
 ) -> Response {
   submissions.write(request, caller, (state, tx) => {
-    filing = error.found(state.filing(id))
-    if not filing.is_pending() { fail conflict_for(:closed) }
-
-    agency_zone = zone_named(state.agency(filing.agency_id).time_zone)
-    delivery = checked_delivery(sent.delivered_at, agency_zone, tx.now)
-    add_entry(edit state, tx, id, :delivery_corrected(delivery), sent.note)
+    pending = find_pending(state, id, tx.now)
+    delivery = checked_delivery(sent.delivered_at, pending.day.zone, tx.now)
+    add_entry(edit state, tx, pending, :delivery_corrected(delivery), sent.note)
   })
 }
 
@@ -134,26 +131,46 @@ fn withdraw(caller: SignedIn<Text>, request: Request, id: Str, remark: Remark) -
 }
 
 fn record(caller: SignedIn<Text>, request: Request, id: Str, event: Event, note: Note) -> Response {
-  submissions.write(request, caller, (state, tx) => add_entry(edit state, tx, id, event, note))
+  submissions.write(request, caller, (state, tx) => {
+    add_entry(edit state, tx, find_pending(state, id, tx.now), event, note)
+  })
 }
 
-fn add_entry(edit state: State, tx: Tx, id: Str, event: Event, note: Note) -> Response {
-  var filing = error.found(state.filing(id))
-  day = state.agency(filing.agency_id).at(tx.now)
-  was = filing.countdown(day)
-  filing.record(Entry { at: tx.now, author_id: tx.user_id, event, note }) catch refusal {
-    fail conflict_for(refusal)
+// A pending request, and its agency as it is now.
+data Pending { id: Text, filing: Filing, day: AgencyDay }
+
+// Every entry begins here, so a closed request refuses it before anything else can. Next comes a
+// delivery time that isn't valid, and then `Filing.refusal` has the rest in order.
+fn find_pending(state: State, id: Str, now: Moment) -> Pending {
+  claim succeeds == (state.filing(id) is some(saved) and saved.is_pending())
+
+  filing = error.found(state.filing(id))
+  if not filing.is_pending() {
+    fail error.conflict(
+      "That request has been answered or withdrawn. Reload the page to see its history.",
+      code: "closed",
+    )
   }
 
-  is_now = filing.countdown(day)
-  if event is :followed_up(some(promised_on)) { check_promise(promised_on, day) }
-  if event is :delivery_corrected(_) { check_no_days_added(was, is_now) }
+  Pending { id, filing, day: state.agency(filing.agency_id).at(now) }
+}
+
+fn add_entry(edit state: State, tx: Tx, pending: Pending, event: Event, note: Note) -> Response {
+  proved require pending.filing.is_pending()
+
+  Pending { id, day, .. } = pending
+  var filing = copy pending.filing
+  filing.record(Entry { at: tx.now, author_id: tx.user_id, event, note }, day) catch refusal {
+    fail error_for(refusal)
+  }
+
   if not filing.is_pending() {
     filing.keep_timeline(day)
     state.reminders.remove(id)
     state.chases.remove(id)
   } else {
-    reminders.schedule(edit state, id, filing, day, tx.now, is_now.deadline != was.deadline)
+    has_new_deadline = filing.countdown(day).deadline != pending.filing.countdown(day).deadline
+    reminders.schedule(edit state, id, filing, day, tx.now, has_new_deadline)
     chases.schedule(edit state, id, filing, day, tx.now)
   }
 
@@ -161,37 +178,8 @@ fn add_entry(edit state: State, tx: Tx, id: Str, event: Event, note: Note) -> Re
   http.json_of(200, views.details(state, tx.members, tx.now, id))
 }
 
-// Days left only go up through an extension, and a correction isn't one.
-fn check_no_days_added(was: Countdown, is_now: Countdown) {
-  claim fails == (is_now.days_left > was.days_left)
-
-  if is_now.days_left > was.days_left {
-    fail error.conflict(
-      "That time would give the request more days, which only an extension can do. Check the time. If it's right, withdraw the request and enter it again with that time.",
-      code: "adds_days",
-    )
-  }
-}
-
-const max_days_promised = 365
-
-fn check_promise(promised_on: time.Date, agency: AgencyDay) {
-  claim succeeds == (agency.today <= promised_on.day_number() <= agency.today + 365)
-
-  if not (0 <= promised_on.day_number() - agency.today <= max_days_promised) {
-    fail error.with_field(
-      error.bad_request("must be from today through 365 days ahead, on the agency's clock"),
-      "promised_on",
-    )
-  }
-}
-
-fn conflict_for(refusal: Refusal) -> error.Error {
+fn error_for(refusal: EntryRefusal) -> error.Error {
   match refusal {
-    :closed => error.conflict(
-      "That request has been answered or withdrawn. Reload the page to see its history.",
-      code: "closed",
-    )
     :already_acknowledged => error.conflict(
       "That request is already acknowledged. Reload the page to see its history.",
       code: "already_acknowledged",
@@ -204,9 +192,17 @@ fn conflict_for(refusal: Refusal) -> error.Error {
       "A request can have at most 200 follow-ups. To record more, withdraw it and enter it again with its real delivery time.",
       code: "too_many_follow_ups",
     )
+    :promise_out_of_range => error.with_field(
+      error.bad_request("must be from today through 365 days ahead, on the agency's clock"),
+      "promised_on",
+    )
     :too_many_corrections => error.conflict(
       "A request's delivery time can be corrected at most 20 times. To change it again, withdraw the request and enter it with its real delivery time.",
       code: "too_many_corrections",
+    )
+    :adds_days => error.conflict(
+      "That time would give the request more days, which only an extension can do. Check the time. If it's right, withdraw the request and enter it again with that time.",
+      code: "adds_days",
     )
   }
 }

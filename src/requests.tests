@@ -1,6 +1,7 @@
 import tasks
 import time
 import server/scenarios { TestClient, anonymous }
+import ./agency { zone_named }
 import ./forms { expect_plain }
 import ./newsroom {
   Desk, clerk_in_january, deadline_and_days, call_agency, page_of, with_desk, TestAgency, enter,
@@ -186,7 +187,7 @@ test "a delivery means the same in every form that ISO 8601 allows, and needs a 
   (rest, past_hour) = each(("", 0s), (":30", 30m), (":30:15", 30m + 15s), (":30:15.5", 30m + 15.5s))
   (offset, ahead) = each(("Z", 0s), ("-05", -5h), ("+05:45", 5h + 45m))
 
-  new_york = agency.zone_named("America/New_York")
+  new_york = zone_named("America/New_York")
   typed = "{date}T{hour.zero_pad(2)}{rest.replace(":", colon)}"
   clock = (time.parse("2026-03-08T00:00:00Z") else panic("that's a time")) + 1h * hour + past_hour
   expect read_delivery(typed, new_york) is some((:on_agency_clock(local), _))

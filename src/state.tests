@@ -367,7 +367,7 @@ test "holding a request takes no memory for its history" {
   }
 
   var state = start_state(), filing = filing_with("clerk")
-  for _ in 0..100 { filing.record(longest) }
+  for _ in 0..100 { filing.record(longest, agency_named("Clerk").at(now)) }
   for i in 0..50 { state.filings.insert("{i}", filing) }  // 20 MB of notes
 
   held = tasks.isolated(limits: tasks.Limits { memory: 1 << 20 }, () => {

@@ -27,8 +27,13 @@ pub fn Filing.countdown(self, agency: AgencyDay) -> Countdown {
   claim result.days_left == agency.calendar.days_left(agency.today, result.deadline)
   claim result.is_overdue() == (agency.today > result.deadline)
 
+  @countdown_from(@present_delivery(), agency)
+}
+
+// What the countdown would be with this delivery.
+fn Filing.countdown_from(self, delivery: Delivery, agency: AgencyDay) -> Countdown {
   AgencyDay { calendar, today, .. } = agency
-  delivered = @present_delivery().local_time(agency.zone)
+  delivered = delivery.local_time(agency.zone)
   received = calendar.receipt_day(delivered.date.day_number(), delivered.time, @closes_at)
   deadline = calendar.working_days_after(received, @days_allowed())
   Countdown { received, deadline, days_left: calendar.days_left(today, deadline) }
