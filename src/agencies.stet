@@ -79,8 +79,7 @@ fn save(edit state: State, id: Str, agency: Agency) {
 
 fn create(editor: Staff<Text>, request: Request, details: AgencyDetails) -> Response {
   submissions.write(request, editor, (state, tx) => {
-    (id, agency) = (tx.new_id(), details.to_agency())
-    if state.agencies.has(id) or not state.pending_with(id).is_empty() { panic("the id is in use") }
+    (id, agency) = (state.unused_id(edit tx), details.to_agency())
     save(edit state, id, agency)
     Created(view_of(id, agency)).respond()
   })

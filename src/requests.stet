@@ -77,8 +77,7 @@ fn create(caller: SignedIn<Text>, request: Request, new: NewRequest) -> Response
       days_to_answer: agency.days_to_answer,
     }
 
-    id = tx.new_id()
-    if state.corrected_terms.has(id) { panic("the id is in use") }
+    id = state.unused_id(edit tx)
     state.filings.insert(id, filing)
     reminders.schedule(edit state, id, filing, day, tx.now, has_new_deadline: true)
     chases.schedule(edit state, id, filing, day, tx.now)

@@ -104,6 +104,18 @@ pub fn State.pending_with(self, agency_id: Str) -> List<(Text, Filing)> {
     .map(((id, saved)) => (id, @as_corrected(id, saved)))
 }
 
+// An id for a new agency or request. `tx.new_id` never gives one twice, but a proof can't know
+// that. Without this test, it would have to allow for an agency that's new and already has
+// requests, or a new request whose terms are already corrected, and those would break the rules.
+pub fn State.unused_id(self, edit tx: Tx) -> Text {
+  id = tx.new_id()
+  if @agencies.has(id) or not @pending_with(id).is_empty() or @corrected_terms.has(id) {
+    panic("the store never gives an id twice")
+  }
+
+  id
+}
+
 pub const database = saved_state.Database<State>.new()
 
 pub const store_options: saved_state.Options = saved_state.Options {
