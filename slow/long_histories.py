@@ -51,9 +51,9 @@ with Server():
         assert chief.text("GET", path).count("Contracts") == len(ids)
 
     # A past holiday and corrected terms give every request more days.
-    correction = dict(agency, holidays=["2026-11-26"], days_to_answer=20, version=1,
-                      record_extensions=True, correct_pending=True)
-    chief.text("PUT", f"/api/agencies/{agency_id}", correction)
+    edited = dict(agency, holidays=["2026-11-26"], days_to_answer=20, version=1,
+                  record_extensions=True, correct_pending=True)
+    chief.text("PUT", f"/api/agencies/{agency_id}", edited)
     history = chief.call("GET", f"/api/requests/{ids[-1]}")["history"]
     assert [entry["event"] for entry in history] == (
         ["extended"] * MAX_EXTENSIONS + ["followed_up"] * MAX_FOLLOW_UPS

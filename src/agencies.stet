@@ -87,14 +87,14 @@ fn create(editor: Staff<Text>, request: Request, details: AgencyDetails) -> Resp
 
 // `version` is the one that the editor was shown, so that they can't undo an edit they haven't
 // seen.
-data AgencyEdit is Json {
+data SentEdit is Json {
   details: format.Flat<AgencyDetails>,
   version: Int,
   record_extensions: Bool = false,
   correct_pending: Bool = false,
 }
 
-fn update(editor: Staff<Text>, request: Request, id: Str, wanted: AgencyEdit) -> Response {
+fn update(editor: Staff<Text>, request: Request, id: Str, wanted: SentEdit) -> Response {
   submissions.write(request, editor, (state, tx) => {
     old_agency = error.found(state.agencies.get(id))
     if wanted.version != old_agency.version {
@@ -107,7 +107,7 @@ fn update(editor: Staff<Text>, request: Request, id: Str, wanted: AgencyEdit) ->
     agency = Agency { ..wanted.details.value.to_agency(), version: old_agency.version + 1 }
     save(edit state, id, agency)
 
-    correction = Correction {
+    agency_edit = AgencyEdit {
       old_day: old_agency.at(tx.now),
       new_day: agency.at(tx.now),
       old_terms: old_agency.terms(),
@@ -118,13 +118,13 @@ fn update(editor: Staff<Text>, request: Request, id: Str, wanted: AgencyEdit) ->
       may_add_days: wanted.record_extensions,
     }
 
-    correction.apply_to_all(edit state, id)
+    agency_edit.apply_to_all(edit state, id)
     http.json_of(200, view_of(id, agency))
   })
 }
 
 // An edit of an agency, as it bears on that agency's pending requests.
-data Correction {
+data AgencyEdit {
   old_day: AgencyDay,
   new_day: AgencyDay,
   old_terms: Terms,
@@ -135,8 +135,8 @@ data Correction {
   may_add_days: Bool,
 }
 
-// Whether a request's terms, recount and mail are as they should be after the correction.
-spec fn Correction.is_applied(self, was: State, state: State, id: Text) -> Bool {
+// Whether a request's terms, recount and mail are as they should be after the edit.
+spec fn AgencyEdit.is_applied(self, was: State, state: State, id: Text) -> Bool {
   key = (id, @version)
   was.filing(id) is some(filing)
     and state.filing(id) is some(edited)
@@ -157,14 +157,14 @@ spec fn Correction.is_applied(self, was: State, state: State, id: Text) -> Bool 
     and is_chase_waiting(state.chases.row(id), edited, @new_day, @now)
 }
 
-spec fn Correction.leaves_alone(self, was: State, state: State, id: Text) -> Bool {
+spec fn AgencyEdit.leaves_alone(self, was: State, state: State, id: Text) -> Bool {
   state.corrected_terms.row(id) == was.corrected_terms.row(id)
     and state.recounts.row((id, @version)) == was.recounts.row((id, @version))
     and state.reminders.row(id) == was.reminders.row(id)
     and state.chases.row(id) == was.chases.row(id)
 }
 
-fn Correction.apply_to_all(self, edit state: State, agency_id: Str) {
+fn AgencyEdit.apply_to_all(self, edit state: State, agency_id: Str) {
   claim identical(state.agencies, old state.agencies)
     and identical(state.filings, old state.filings)
   claim if succeeds {
@@ -199,7 +199,7 @@ fn Correction.apply_to_all(self, edit state: State, agency_id: Str) {
   }
 }
 
-fn Correction.apply(self, edit state: State, id: Text) {
+fn AgencyEdit.apply(self, edit state: State, id: Text) {
   claim identical(state.agencies, old state.agencies)
     and identical(state.filings, old state.filings)
   claim state.corrected_terms.differs_only_at(old state.corrected_terms, id)

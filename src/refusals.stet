@@ -3,7 +3,7 @@ import error
 import json { Json }
 import server/http { Request, Response }
 
-data Refusal is Json { error: Text, message: Text, field: Text? }
+data RefusalBody is Json { error: Text, message: Text, field: Text? }
 
 // Only the message differs from what `http.coded_errors` sends.
 pub fn respond(request: Request, failure: error.Error) -> Response {
@@ -11,7 +11,7 @@ pub fn respond(request: Request, failure: error.Error) -> Response {
 
   code = http.error_code(request, failure)
   field = main_problem(failure)?.field
-  http.json(failure.status, json.encode(Refusal {
+  http.json(failure.status, json.encode(RefusalBody {
     error: code,
     message: message(code, failure),
     field,

@@ -74,6 +74,8 @@ pub type State {
   pub readonly revision: Int = 0,  // It goes up whenever an agency or a request changes.
 }
 
+// The table of recounts keeps the name that it was first saved under, when it only had the edits
+// that gave a request more days. With any other name, those rows would be lost.
 pub State is store.Tables { recounts as "gains" }
 
 pub fn State.agency(self, id: Str) -> Agency {
