@@ -9,7 +9,8 @@ import ./agency { Agency, AgencyDay, AgencyName, Holidays, Terms, WorkingDays, Z
 import ./chases
 import ./recount { DeadlineChange, Recount, is_recount_right }
 import ./reminders
-import ./state { State, database, is_chase_waiting, is_on_time }
+import ./state { State, database }
+import ./state_rules { is_chase_waiting, is_on_time }
 import ./submissions
 
 pub fn add_routes(edit router: http.Router<Text>) {

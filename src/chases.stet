@@ -10,7 +10,8 @@ import ./agency { AgencyDay }
 import ./filing { Filing }
 import ./mailing { Mailing }
 import ./notices { Notice, Progress }
-import ./state { Chase, State, database, is_chase_waiting }
+import ./state { Chase, State, database }
+import ./state_rules { is_chase_waiting }
 import ./views { RequestDetails }
 import ./wording
 

@@ -10,7 +10,8 @@ import ./agency { AgencyDay }
 import ./filing { Filing }
 import ./mailing { Mailing }
 import ./notices { Notice, Progress }
-import ./state { State, database, is_on_time }
+import ./state { State, database }
+import ./state_rules { is_on_time }
 import ./views { RequestView }
 import ./wording
 

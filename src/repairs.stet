@@ -5,7 +5,8 @@ import ./agency { AgencyDay }
 import ./chases
 import ./filing { Filing }
 import ./reminders
-import ./state { State, database, is_chase_waiting, is_on_time }
+import ./state { State, database }
+import ./state_rules { is_chase_waiting, is_on_time }
 
 pub fn run() {
   for id in closed_without_timeline(database.state()) {
