@@ -1,5 +1,5 @@
 #!/usr/bin/env python3
-"""Tries the largest board, on which every request is decades overdue and has a promise. It takes over a
+"""Tries the largest board, on which every request is decades overdue and has a promise. It can take over a
 minute, so the gate doesn't run it:
 
     stet build && PROGRAM=tmp/main slow/overdue_board.py"""

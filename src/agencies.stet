@@ -10,7 +10,7 @@ import ./chases
 import ./recount { DeadlineChange, Recount, is_recount_right }
 import ./reminders
 import ./state { State, database }
-import ./state_rules { is_chase_waiting, is_on_time }
+import ./state_rules { is_chase_waiting, is_reminder_waiting }
 import ./submissions
 
 pub fn add_routes(edit router: http.Router<Text>) {
@@ -154,7 +154,7 @@ spec fn AgencyEdit.is_applied(self, was: State, state: State, id: Text) -> Bool 
     } else {
       true
     }
-    and is_on_time(state.reminders.row(id), edited, @new_day, @now)
+    and is_reminder_waiting(state.reminders.row(id), edited, @new_day, @now)
     and is_chase_waiting(state.chases.row(id), edited, @new_day, @now)
 }
 

@@ -11,7 +11,7 @@ import ./filing { Filing }
 import ./mailing { Mailing }
 import ./notices { Notice, Progress }
 import ./state { State, database }
-import ./state_rules { is_on_time }
+import ./state_rules { is_reminder_waiting }
 import ./views { RequestView }
 import ./wording
 
@@ -61,7 +61,7 @@ pub fn schedule(
   now: Moment,
   has_new_deadline: Bool,
 ) {
-  claim is_on_time(state.reminders.row(id), filing, agency, now)
+  claim is_reminder_waiting(state.reminders.row(id), filing, agency, now)
   claim if has_new_deadline and not filing.countdown(agency).is_overdue() {
     state.reminders.row(id) is not none
   }

@@ -6,7 +6,7 @@ import ./chases
 import ./filing { Filing }
 import ./reminders
 import ./state { State, database }
-import ./state_rules { is_chase_waiting, is_on_time }
+import ./state_rules { is_chase_waiting, is_reminder_waiting }
 
 pub fn run() {
   for id in closed_without_timeline(database.state()) {
@@ -59,7 +59,7 @@ fn with_misplaced_mail(state: State, now: Moment) -> List<Text> {
 
     day = state.agency(agency_id).at(now)
     for (id, filing) in filings {
-      is_right = is_on_time(state.reminders.get(id), filing, day, now)
+      is_right = is_reminder_waiting(state.reminders.get(id), filing, day, now)
         and is_chase_waiting(state.chases.get(id), filing, day, now)
       if not is_right or has_new_deadline(state, filing, day) { ids.push(id) }
     }

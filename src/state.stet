@@ -215,13 +215,13 @@ pub State is saved_state.Stored {
     // Mail
     kept_reminders = tx.keeps_rule(
       "a pending request's reminder waits for its day",
-      state_rules.reminders_wait(before, after, tx.now),
+      state_rules.mail_waits(:reminder, before, after, tx.now),
     )
     proved require kept_reminders
 
     kept_chases = tx.keeps_rule(
       "a pending request's next chase mail is waiting",
-      state_rules.chases_wait(before, after, tx.now),
+      state_rules.mail_waits(:chase, before, after, tx.now),
     )
     proved require kept_chases
 

@@ -1,6 +1,6 @@
 // The test for each rule that `State.rules` lists, in the same order. Each is given the stored data
 // from before and after a change, and returns true if the change keeps to the rule.
-import ./agency { Agency, AgencyDay }
+import ./agency { AgencyDay }
 import ./filing { Filing }
 import ./recount { Recount, records_edit }
 import ./state { Chase, Role, State }
@@ -126,40 +126,62 @@ pub fn agency_edits_save_no_requests(before: State, after: State) -> Bool {
     or after.filings.all_changes(before.filings, (_, _, _) => false)
 }
 
-// A reminder can go wrong by a change to its own row, to its request or to that one's agency.
-pub fn reminders_wait(before: State, after: State, now: Moment) -> Bool {
-  State { agencies, filings, reminders, .. } = after
-  reminders.all_changes(before.reminders, (id, _, _) => has_reminder(before, after, id, now))
-    and filings.all_changes(before.filings, (id, _, _) => has_reminder(before, after, id, now))
+pub type MailKind = reminder | chase
+
+// A mail can go wrong by a change to its own row, to its request or to that one's agency.
+pub fn mail_waits(kind: MailKind, before: State, after: State, now: Moment) -> Bool {
+  State { agencies, filings, reminders, chases, .. } = after
+  own_rows_pass = match kind {
+    :reminder =>
+      reminders.all_changes(before.reminders, (id, _, _) => has_mail(kind, before, after, id, now))
+    :chase =>
+      chases.all_changes(before.chases, (id, _, _) => has_mail(kind, before, after, id, now))
+  }
+
+  own_rows_pass
+    and filings.all_changes(before.filings, (id, _, _) => has_mail(kind, before, after, id, now))
     and agencies.all_changes(before.agencies, (agency_id, _, agency) => {
       day = (agency else return true).at(now)
-      pending = after.pending_with(agency_id)
-      pending.all(((id, filing)) => is_on_time(reminders.get(id), filing, day, now))
+      after.pending_with(agency_id)
+        .all(((id, filing)) => kind.is_waiting(after, id, filing, day, now))
     })
+}
+
+// This passes over an edited agency's requests, which are tested together so that their calendar is
+// built once.
+fn has_mail(kind: MailKind, before: State, after: State, id: Str, now: Moment) -> Bool {
+  filing = after.filing(id) else return true
+  if not filing.is_pending() { return true }
+  if version_of(before, filing.agency_id) != version_of(after, filing.agency_id) { return true }
+
+  agency = after.agencies.get(filing.agency_id) else return true
+  kind.is_waiting(after, id, filing, agency.at(now), now)
+}
+
+pub fn MailKind.is_waiting(
+  self,
+  state: State,
+  id: Str,
+  filing: Filing,
+  agency: AgencyDay,
+  now: Moment,
+) -> Bool {
+  match self {
+    :reminder => is_reminder_waiting(state.reminders.get(id), filing, agency, now)
+    :chase => is_chase_waiting(state.chases.get(id), filing, agency, now)
+  }
 }
 
 // Whether a pending request has a reminder waiting for its day, if that's ahead. After that day has
 // begun, it has to be due or gone.
-pub fn is_on_time(reminder: Moment?, filing: Filing, agency: AgencyDay, now: Moment) -> Bool {
+pub fn is_reminder_waiting(
+  reminder: Moment?,
+  filing: Filing,
+  agency: AgencyDay,
+  now: Moment,
+) -> Bool {
   at = agency.reminder_time(filing.countdown(agency).deadline)
   if at > now { reminder == some(at) } else { (reminder else now) <= now }
-}
-
-fn has_reminder(before: State, after: State, id: Str, now: Moment) -> Bool {
-  (filing, agency) = to_test_alone(before, after, id) else return true
-  is_on_time(after.reminders.get(id), filing, agency.at(now), now)
-}
-
-// A chase mail can go wrong in the same three ways as a reminder.
-pub fn chases_wait(before: State, after: State, now: Moment) -> Bool {
-  State { agencies, filings, chases, .. } = after
-  chases.all_changes(before.chases, (id, _, _) => has_chase(before, after, id, now))
-    and filings.all_changes(before.filings, (id, _, _) => has_chase(before, after, id, now))
-    and agencies.all_changes(before.agencies, (agency_id, _, agency) => {
-      day = (agency else return true).at(now)
-      pending = after.pending_with(agency_id)
-      pending.all(((id, filing)) => is_chase_waiting(chases.get(id), filing, day, now))
-    })
 }
 
 // Whether a pending request has a chase mail waiting for the next day that gets one. Once its chase
@@ -168,21 +190,6 @@ pub fn is_chase_waiting(chase: Chase?, filing: Filing, agency: AgencyDay, now: M
   Chase { day, next_at, .. } = chase else return false
   day == filing.chase_day(agency)
     and (next_at == agency.next_chase_time(day) or (next_at <= now and day <= agency.today))
-}
-
-fn has_chase(before: State, after: State, id: Str, now: Moment) -> Bool {
-  (filing, agency) = to_test_alone(before, after, id) else return true
-  is_chase_waiting(after.chases.get(id), filing, agency.at(now), now)
-}
-
-// A pending request and its agency. This leaves out an edited agency's requests, which are tested
-// together so that their calendar is built once.
-fn to_test_alone(before: State, after: State, id: Str) -> (Filing, Agency)? {
-  filing = try after.filing(id)
-  if not filing.is_pending() { return none }
-  if version_of(before, filing.agency_id) != version_of(after, filing.agency_id) { return none }
-
-  (filing, try after.agencies.get(filing.agency_id))
 }
 
 fn version_of(state: State, agency_id: Str) -> Int? {
