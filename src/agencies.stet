@@ -6,9 +6,8 @@ import time
 import server/http { Created, Reply, Request, Response, SignedIn, Staff }
 import server/verbs { Verbs }
 import ./agency { Agency, AgencyDay, AgencyName, Holidays, Terms, WorkingDays, ZoneName }
-import ./chases
 import ./recount { DeadlineChange, Recount, is_recount_right }
-import ./reminders
+import ./mail/request_mail
 import ./state { State, database }
 import ./state_rules { is_chase_waiting, is_reminder_waiting }
 import ./submissions
@@ -240,8 +239,7 @@ fn AgencyEdit.apply(self, edit state: State, id: Text) {
     })
   }
 
-  reminders.schedule(edit state, id, edited, @new_day, @now, has_moved)
-  chases.schedule(edit state, id, edited, @new_day, @now)
+  request_mail.schedule(edit state, id, edited, @new_day, @now, has_moved)
 }
 
 fn needs_extensions() -> error.Error {

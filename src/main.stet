@@ -13,13 +13,12 @@ import ./accounts
 import ./agencies
 import ./board
 import ./board_pages
-import ./chases
 import ./editor_pages
 import ./layout
 import ./mailing { Mailing }
 import ./people
 import ./refusals
-import ./reminders
+import ./mail/request_mail
 import ./repairs
 import ./requests
 import ./state { Role, database, store_options }
@@ -37,8 +36,7 @@ fn add_routes(edit router: http.Router<Text>, mail_settings: Mailing) {
   layout.add_routes(edit router)
   board_pages.add_routes(edit router)
   editor_pages.add_routes(edit router)
-  reminders.add_work(edit router, mail_settings)
-  chases.add_work(edit router, mail_settings)
+  request_mail.add_work(edit router, mail_settings)
   router.health("/healthz", () => true)
 }
 

@@ -2,9 +2,8 @@
 // earlier release saved up to them.
 import server/rules
 import ./agency { AgencyDay }
-import ./chases
 import ./filing { Filing }
-import ./reminders
+import ./mail/request_mail
 import ./state { State, database }
 import ./state_rules { is_chase_waiting, is_reminder_waiting }
 
@@ -72,6 +71,5 @@ fn reschedule(edit state: State, id: Str, now: Moment) {
   filing = state.filing(id) else panic("a request is never removed")
   day = state.agency(filing.agency_id).at(now)
   has_moved = has_new_deadline(state, filing, day)
-  reminders.schedule(edit state, id, filing, day, now, has_moved)
-  chases.schedule(edit state, id, filing, day, now)
+  request_mail.schedule(edit state, id, filing, day, now, has_moved)
 }

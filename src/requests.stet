@@ -7,9 +7,8 @@ import server/http { Created, Reply, Request, Response, SignedIn }
 import server/saved_state { Tx }
 import server/verbs { Verbs }
 import ./agency { AgencyDay, WorkingDays }
-import ./chases
 import ./filing { Delivery, Entry, EntryRefusal, Event, Filing, Method, Note, Subject }
-import ./reminders
+import ./mail/request_mail
 import ./state { State, database }
 import ./submissions
 import ./views { RequestDetails }
@@ -79,8 +78,7 @@ fn create(caller: SignedIn<Text>, request: Request, new: NewRequest) -> Response
 
     id = state.unused_id(edit tx)
     state.filings.insert(id, filing)
-    reminders.schedule(edit state, id, filing, day, tx.now, has_new_deadline: true)
-    chases.schedule(edit state, id, filing, day, tx.now)
+    request_mail.schedule(edit state, id, filing, day, tx.now, has_new_deadline: true)
     Created(views.details(state, tx.members, tx.now, id)).respond()
   })
 }
@@ -165,12 +163,10 @@ fn add_entry(edit state: State, tx: Tx, pending: Pending, event: Event, note: No
 
   if not filing.is_pending() {
     filing.keep_timeline(day)
-    state.reminders.remove(id)
-    state.chases.remove(id)
+    request_mail.cancel(edit state, id)
   } else {
     has_new_deadline = filing.countdown(day).deadline != pending.filing.countdown(day).deadline
-    reminders.schedule(edit state, id, filing, day, tx.now, has_new_deadline)
-    chases.schedule(edit state, id, filing, day, tx.now)
+    request_mail.schedule(edit state, id, filing, day, tx.now, has_new_deadline)
   }
 
   state.filings.put(id, filing)

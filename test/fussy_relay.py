@@ -1,7 +1,6 @@
 #!/usr/bin/env python3
 """Checks who gets a reminder while a real relay puts off some people's mail and refuses others', in a
-relay's own words. src/refused_mail.tests and src/relay_answers.tests have the other cases, on simulated
-relays."""
+relay's own words. The tests in src/mail/ have the other cases, on simulated relays."""
 import email, email.policy, re, socketserver, ssl, subprocess, tempfile, threading
 from board import Server, log_in
 

@@ -6,14 +6,14 @@ import server/http
 import server/jobs
 import server/mail
 import server/saved_state { Tx }
-import ./agency { AgencyDay }
-import ./filing { Filing }
-import ./mailing { Mailing }
+import ../agency { AgencyDay }
+import ../filing { Filing }
+import ../mailing { Mailing }
 import ./notices { Notice, Progress }
-import ./state { State, database }
-import ./state_rules { is_reminder_waiting }
-import ./views { RequestView }
-import ./wording
+import ../state { State, database }
+import ../state_rules { is_reminder_waiting }
+import ../views { RequestView }
+import ../wording
 
 // A job mails one person, and leaves another job if more may be waiting. Its owner is the request's
 // id, and its last two fields are its `Progress`.
@@ -36,7 +36,7 @@ Mails is jobs.Queue {
   }
 }
 
-pub fn add_work(edit router: http.Router<Text>, mailing: Mailing) {
+internal fn add_work(edit router: http.Router<Text>, mailing: Mailing) {
   router.background(() => jobs.when_due(database, s => s.reminders.times(it => it.due), queue_mail))
 
   // A job outlasts any outage of the relay, but ends at its next try once its request has closed.
@@ -51,9 +51,9 @@ pub fn add_work(edit router: http.Router<Text>, mailing: Mailing) {
   )
 }
 
-// Call this after any change to a pending request or its agency. A reminder whose day has passed
-// goes at once, if it's still waiting, or if the deadline is new and hasn't passed too.
-pub fn schedule(
+// A reminder whose day has passed goes at once, if it's still waiting, or if the deadline is new
+// and hasn't passed too.
+internal fn schedule(
   edit state: State,
   id: Str,
   filing: Filing,

@@ -3,7 +3,7 @@ import server/scenarios {
   Behavior, Checkpoint, Reply, becomes_true, checkpoint, kill, last_as_reply, move_clock, set_peer,
   set_peer_behavior, start, wait,
 }
-import ./newsroom {
+import ../newsroom {
   clerk_in_january, hire, log_in, new_agency, new_request, noon_on_7_january, set_access, set_clock,
   with_server, with_sixth_release,
 }

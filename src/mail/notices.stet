@@ -6,9 +6,9 @@ import smtp
 import server/jobs
 import server/mail
 import server/members { Member, Members }
-import ./mailing { Mailing }
-import ./state { Role, State }
-import ./views { RequestView }
+import ../mailing { Mailing }
+import ../state { Role, State }
+import ../views { RequestView }
 
 // `headline` begins the subject, and `news` comes between the request and its link.
 pub data Notice { request: RequestView, headline: Text, news: Text }

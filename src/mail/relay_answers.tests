@@ -1,7 +1,7 @@
-// Which of a relay's answers refuse a copy of a reminder or chase mail. src/refused_mail.tests has
-// more of what follows a refusal.
+// Which of a relay's answers refuse a copy of a reminder or chase mail. src/mail/refused_mail.tests
+// has more of what follows a refusal.
 import server/scenarios { kill, move_clock, start, wait }
-import ./newsroom {
+import ../newsroom {
   ask_for_link, clerk_in_january, hire, invite, log_in, new_agency, new_request, noon_on_7_january,
   set_clock, with_machine,
 }

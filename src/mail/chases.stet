@@ -6,14 +6,14 @@ import server/http
 import server/jobs
 import server/mail
 import server/saved_state { Tx }
-import ./agency { AgencyDay }
-import ./filing { Filing }
-import ./mailing { Mailing }
+import ../agency { AgencyDay }
+import ../filing { Filing }
+import ../mailing { Mailing }
 import ./notices { Notice, Progress }
-import ./state { Chase, State, database }
-import ./state_rules { is_chase_waiting }
-import ./views { RequestDetails }
-import ./wording
+import ../state { Chase, State, database }
+import ../state_rules { is_chase_waiting }
+import ../views { RequestDetails }
+import ../wording
 
 // A job mails one person, and leaves another job if more may be waiting. Its owner is the request's
 // id, and its last two fields are its `Progress`.
@@ -33,7 +33,7 @@ Mails is jobs.Queue {
   Value = ChaseMail
 }
 
-pub fn add_work(edit router: http.Router<Text>, mailing: Mailing) {
+internal fn add_work(edit router: http.Router<Text>, mailing: Mailing) {
   router.background(() => jobs.when_due(database, s => s.chases.times(it => it.due), queue_mail))
 
   // A job outlasts any outage of the relay, but ends at its next try once it's no longer wanted.
@@ -48,8 +48,7 @@ pub fn add_work(edit router: http.Router<Text>, mailing: Mailing) {
   )
 }
 
-// Call this after any change to a pending request or its agency.
-pub fn schedule(edit state: State, id: Str, filing: Filing, agency: AgencyDay, now: Moment) {
+internal fn schedule(edit state: State, id: Str, filing: Filing, agency: AgencyDay, now: Moment) {
   spec chase_day = filing.chase_day(agency)
   claim is_chase_waiting(state.chases.row(id), filing, agency, now)
   claim state.chases.differs_only_at(old state.chases, id)

@@ -2,15 +2,15 @@ import server/scenarios {
   Checkpoint, Reply, becomes_true, checkpoint, consistently, kill, last_as_reply, power_loss,
   set_peer, start, wait,
 }
-import ./agency { AgencyName }
-import ./filing { Note, Subject }
-import ./newsroom {
+import ../agency { AgencyName }
+import ../filing { Note, Subject }
+import ../newsroom {
   Desk, TestAgency, board_of, call_agency, clerk_in_january, correct_time, deadline_and_days,
   edit_agency, hire, invitation_code, set_access, set_clock, with_desk, with_fourth_release,
   new_request,
 }
 import ./notices { expect_sendable }
-import ./views { EntryView, RequestView }
+import ../views { EntryView, RequestView }
 
 with scenarios
 

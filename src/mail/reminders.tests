@@ -3,10 +3,10 @@ import server/scenarios {
   Checkpoint, becomes_true, checkpoint, consistently, last_as_reply, power_loss, set_peer, start,
   wait,
 }
-import ./agency { AgencyName }
-import ./filing { Subject }
+import ../agency { AgencyName }
+import ../filing { Subject }
 import ./notices { expect_sendable }
-import ./newsroom {
+import ../newsroom {
   TestAgency, edit_agency, hire, log_in, new_agency, new_request, no_access, person_path, set_clock,
   with_server, invitation_code, noon_on_7_january, set_access, clerk_in_january, correct_time,
   deadline_and_days,
