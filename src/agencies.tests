@@ -1,11 +1,13 @@
 import tasks
-import server/scenarios { anonymous, becomes_true, checkpoint, consistently, kill, start }
+import server/scenarios { anonymous, kill, start }
+import ./mail/mail_helpers { midnight, watch_mail }
 import ./newsroom {
   Desk, TestAgency, add_agency, clerk_in_january, with_desk, deadline_and_days, edit_agency, enter,
   hire, log_in, new_agency, new_request, noon_on_7_january, page_of, set_clock, with_server,
 }
+import ./mail/scripted_relay { Relay, Script }
 
-with scenarios
+with scenarios, Relay = Script.new()
 
 test "an editor adds an agency, whose name stays taken after a crash" {
   with_server(() => {
@@ -269,7 +271,7 @@ test "a mistyped number of days is corrected on just the requests that have it" 
     expect deadline_and_days(chief, a) == ("2027-01-11", 2)
     expect deadline_and_days(chief, b) == ("2026-12-30", -6)
 
-    (since, twenty) = (checkpoint(), TestAgency { days_to_answer: 20 })
+    (anns_mail, twenty) = (watch_mail().to("ann"), TestAgency { days_to_answer: 20 })
     before = [a, b, "/api/agencies"].map(path => chief.get(path).body)
     refused = edit_agency(chief, clerk, 2, twenty, correct_pending: true)
     expect refused.status() == 409 and refused.text_at("error") == "adds_days"
@@ -286,9 +288,7 @@ test "a mistyped number of days is corrected on just the requests that have it" 
     expect deadline_and_days(chief, b) == ("2027-01-25", 12) and chief.get(a).body == before[0]
     expect chief.get(b).text_at("history.0.note") == "Days left went from -6 to 12."
 
-    set_clock("2027-01-21T00:00:00-05:00", early_by: 10s)
-    expect consistently(8s, () => since.outgoing_calls("MAIL ann@example.com").is_empty())
-    expect becomes_true(8s, () => since.outgoing_calls("MAIL ann@example.com").size == 1)
+    anns_mail.expect_one_at(midnight("2027-01-21"))
   })
 }
 

@@ -1,7 +1,9 @@
-import server/scenarios { Checkpoint, checkpoint, kill, last_as_reply, start, wait }
-import ./newsroom { log_in, set_clock, with_sixth_release }
+import server/scenarios { start, wait }
+import ./mail/mail_helpers { MailWatch, midnight, watch_mail }
+import ./newsroom { log_in, with_sixth_release }
+import ./mail/scripted_relay { Relay, Script }
 
-with scenarios
+with scenarios, Relay = Script.new()
 
 // The sixth release's requests that were delivered at 23:59:30 to an agency that closes at 23:59.
 table Saved | id: Str                            | received_on: Str | deadline: Str {
@@ -14,31 +16,19 @@ table Saved | id: Str                            | received_on: Str | deadline: 
 }
 
 // Each mail about one of those, by the request's name and the start of its subject.
-fn mail_since(since: Checkpoint) -> List<Text> {
-  mails = since.outgoing_calls("MAIL").map(call => last_as_reply([call]))
+fn summary(mail: MailWatch) -> List<Text> {
   Saved.all.flat_map(saved => {
-    mails
-      .filter(it => it.contains(saved.id))
-      .map(it => "{saved.name}: {it.header("subject").cut(':').0}")
+    mail.about(saved.id).mails().map(it => "{saved.name}: {it.subject.cut(':').0}")
   })
-}
-
-fn mail_at_midnight(date: Str) -> List<Text> {
-  since = checkpoint()
-  set_clock("{date}T00:00:00-05:00", early_by: 10s)
-  wait(8s)
-  expect mail_since(since).is_empty()
-  wait(8s)
-  mail_since(since)
 }
 
 test "pending requests from the last minute of a day take the right dates, and their mail follows" {
   with_sixth_release(() => {
-    since = checkpoint()
+    mail = watch_mail()
     for _ in 0..2 {
       start(["CHIEF_EMAIL=next@example.com", "CHIEF_PASSWORD=next password"])
       wait(10s)
-      expect mail_since(since) == ["soon: 2 working days left", "reminded: 1 working day left"]
+      expect summary(mail) == ["soon: 2 working days left", "reminded: 1 working day left"]
     }
 
     next = log_in("next")
@@ -48,9 +38,10 @@ test "pending requests from the last minute of a day take the right dates, and t
       expect shown.text_at("request.deadline") == saved.deadline
     }
 
-    expect mail_at_midnight("2027-01-08") == ["ahead: 2 working days left"]
-    expect mail_at_midnight("2027-01-12") == ["soon: Time to chase", "saturday: Time to chase"]
-    expect mail_at_midnight("2027-01-13") == ["ahead: Time to chase"]
-    expect mail_at_midnight("2027-01-14") == ["overdue: Time to chase"]
+    expect summary(watch_mail().sent_at(midnight("2027-01-08"))) == ["ahead: 2 working days left"]
+    expect summary(watch_mail().sent_at(midnight("2027-01-12")))
+      == ["soon: Time to chase", "saturday: Time to chase"]
+    expect summary(watch_mail().sent_at(midnight("2027-01-13"))) == ["ahead: Time to chase"]
+    expect summary(watch_mail().sent_at(midnight("2027-01-14"))) == ["overdue: Time to chase"]
   })
 }

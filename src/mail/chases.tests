@@ -1,7 +1,4 @@
-import server/scenarios {
-  Checkpoint, Reply, becomes_true, checkpoint, consistently, kill, last_as_reply, power_loss,
-  set_peer, start, wait,
-}
+import server/scenarios { becomes_true, consistently, kill, power_loss, set_peer, start, wait }
 import ../agency { AgencyName }
 import ../filing { Note, Subject }
 import ../newsroom {
@@ -9,50 +6,28 @@ import ../newsroom {
   edit_agency, hire, invitation_code, set_access, set_clock, with_desk, with_fourth_release,
   new_request,
 }
+import ./mail_helpers { MailWatch, mail_about, midnight, watch_mail }
 import ./notices { expect_sendable }
 import ../views { EntryView, RequestView }
+import ./scripted_relay { Relay, Script }
 
-with scenarios
+with scenarios, Relay = Script.new()
 
-// The chase mail about the request with this path in the API.
-fn chases_of(since: Checkpoint, path: Str, to: Str = "MAIL") -> List<Reply> {
-  since.outgoing_calls(to)
-    .map(call => last_as_reply([call]))
-    .filter(
-      it => it.header("subject").starts_with("Time to chase")
-        and it.contains(path.trim_prefix("/api"))
-    )
-}
-
-fn midnight(date: Str) -> Text { "{date}T00:00:00-05:00" }
-
-// Checks that no chase mail goes from now until just before this time, and that one goes then.
-fn expect_chase_at(path: Str, at: Str) -> Reply {
-  since = checkpoint()
-  set_clock(at, early_by: 10s)
-  expect consistently(8s, () => chases_of(since, path).is_empty())
-  expect becomes_true(8s, () => chases_of(since, path).size == 1)
-  expect consistently(10s, () => chases_of(since, path).size == 1)
-  chases_of(since, path)[0]
-}
+// The chase mail about this request from now on.
+fn next_chases(path: Str) -> MailWatch { watch_mail().about(path).chases() }
 
 fn expect_reminder_of_a(desk: Desk) {
-  since = checkpoint()
-  set_clock(midnight("2027-01-08"), early_by: 10s)
-  expect consistently(8s, () => since.outgoing_calls("MAIL").is_empty())
-  wait(8s)
-  [call] = since.outgoing_calls("MAIL") else panic("one mail goes")
-  expect last_as_reply([call]).header("subject")
-    == "2 working days left: your request to City Clerk"
-  expect last_as_reply([call]).contains(desk.a.trim_prefix("/api"))
+  sent = watch_mail().expect_one_at(midnight("2027-01-08"))
+  expect sent.subject == "2 working days left: your request to City Clerk"
+  expect sent.body.contains(desk.a.trim_prefix("/api"))
 }
 
 test "the reporter is mailed as the chase day begins, and as every fifth working day after it does" {
   with_desk(scene: desk => {
-    since = checkpoint()
+    mail = watch_mail()
     expect_reminder_of_a(desk)
-    first = expect_chase_at(desk.a, "2027-01-13T05:00:00Z")
-    expect first.header("subject") == "Time to chase: your request to City Clerk"
+    first = next_chases(desk.a).expect_one_at("2027-01-13T05:00:00Z")
+    expect first.subject == "Time to chase: your request to City Clerk"
     for words in [
       "Contracts",
       "Tue 12 Jan 2027",
@@ -64,49 +39,48 @@ test "the reporter is mailed as the chase day begins, and as every fifth working
     }
 
     expect not first.body.contains("promised")
-    expect expect_chase_at(desk.a, midnight("2027-01-21")).contains("Overdue by 6 working days.")
-    _ = expect_chase_at(desk.a, midnight("2027-01-28"))
-    expect chases_of(since, desk.a, "MAIL ann@example.com").size == 3
+    second = next_chases(desk.a).expect_one_at(midnight("2027-01-21"))
+    expect second.body.contains("Overdue by 6 working days.")
+    next_chases(desk.a).expect_one_at(midnight("2027-01-28"))
+    expect mail.about(desk.a).chases().to("ann").count() == 3
   })
 }
 
 test "a chase day that has already begun isn't mailed about until the next fifth day" {
   with_desk(scene: desk => {
     wait(20s)
-    expect chases_of(Checkpoint {}, desk.b).is_empty()
-    _ = expect_chase_at(desk.b, midnight("2027-01-12"))
+    expect mail_about(desk.b).chases().count() == 0
+    next_chases(desk.b).expect_one_at(midnight("2027-01-12"))
 
     // Each of these makes the chase day one later, so the next of its fifth days is too.
     _ = desk.bob.post("{desk.b}/extend", `{"days":1}`)
-    _ = expect_chase_at(desk.b, midnight("2027-01-13"))
+    next_chases(desk.b).expect_one_at(midnight("2027-01-13"))
     snow_day = TestAgency { holidays: ["2026-12-08", "2027-01-18"] }
     expect edit_agency(desk.chief, desk.clerk, 1, snow_day, record_extensions: true).status() == 200
-    _ = expect_chase_at(desk.b, midnight("2027-01-14"))
+    next_chases(desk.b).expect_one_at(midnight("2027-01-14"))
   })
 }
 
 test "a correction that makes a request overdue sends its reminder, and its chase mail waits" {
   with_desk(scene: desk => {
     Desk { ann, a, b, .. } = desk
-    since = checkpoint()
+    mail = watch_mail()
     expect correct_time(desk.bob, a, "2026-12-07T10:00").text_at("request.chase_on") == "2026-12-15"
     expect deadline_and_days(ann, a) == ("2026-12-14", -18) and board_of(ann) == [[a, b], [], []]
 
     wait(20s)
-    [call] = since.outgoing_calls("MAIL") else panic("one mail goes")
-    expect last_as_reply([call]).header("subject")
-      == "Overdue by 18 working days: your request to City Clerk"
-    _ = expect_chase_at(a, midnight("2027-01-12"))
-    expect since.outgoing_calls("MAIL ann@example.com").size == 2
+    expect mail.only().subject == "Overdue by 18 working days: your request to City Clerk"
+    next_chases(a).expect_one_at(midnight("2027-01-12"))
+    expect mail.to("ann").count() == 2
   })
 }
 
 test "a request that's made overdue after its reminder gets no mail until its next fifth day" {
   with_desk(scene: desk => {
-    (entered, path) = (checkpoint(), new_request(desk.ann, desk.clerk, "2027-01-04T10:00"))
-    expect becomes_true(8s, () => entered.outgoing_calls("MAIL ann@example.com").size == 1)
+    path = new_request(desk.ann, desk.clerk, "2027-01-04T10:00")
+    expect becomes_true(8s, () => mail_about(path).names() == ["ann"])
 
-    since = checkpoint()
+    mail = watch_mail()
     expect correct_time(desk.ann, path, "2026-12-30T10:00").text_at("request.deadline")
       == "2027-01-06"
     expect board_of(desk.ann)[0].has(path)
@@ -115,9 +89,8 @@ test "a request that's made overdue after its reminder gets no mail until its ne
       wait(5s)
     }
 
-    _ = expect_chase_at(path, midnight("2027-01-14"))
-    expect since.outgoing_calls("MAIL").count(it => it.contains(path.trim_prefix("/api"))) == 1
-    expect chased(since, path) == ["ann"]
+    next_chases(path).expect_one_at(midnight("2027-01-14"))
+    expect mail.about(path).names() == ["ann"]
   })
 }
 
@@ -125,12 +98,12 @@ test "upgrading sends no mail, and each request's first goes on the next of its 
   (a, b) =
     ("/requests/06647c6b62c3c8f0fe546280e73aa84e", "/requests/06647c6b62cb982ea37535d29e113213")
   with_fourth_release(() => {
-    since = checkpoint()
+    mail = watch_mail()
     start([])
-    expect consistently(30s, () => since.outgoing_calls("MAIL").is_empty())
-    _ = expect_chase_at(b, midnight("2027-01-12"))
-    _ = expect_chase_at(a, midnight("2027-01-13"))
-    expect since.outgoing_calls("MAIL").size == 3  // The other is A's reminder.
+    expect consistently(30s, () => mail.count() == 0)
+    next_chases(b).expect_one_at(midnight("2027-01-12"))
+    next_chases(a).expect_one_at(midnight("2027-01-13"))
+    expect mail.count() == 3  // The other is A's reminder.
   })
 }
 
@@ -139,10 +112,10 @@ test "a follow-up puts the mail off, and a new holiday puts it off further" {
     _ = call_agency(desk.ann, desk.b, note: "Left a message")
     edited = TestAgency { holidays: ["2027-01-12", "2027-01-18"] }
     expect edit_agency(desk.chief, desk.clerk, 1, edited).status() == 200
-    sent = expect_chase_at(desk.b, midnight("2027-01-15"))
+    sent = next_chases(desk.b).expect_one_at(midnight("2027-01-15"))
     expect sent.body.contains("last followed up on Thu 7 Jan 2027, by ann@example.com.")
     expect sent.body.contains("Their note: Left a message")
-    expect chases_of(Checkpoint {}, desk.b, "MAIL bob@example.com").size == 1
+    expect mail_about(desk.b).chases().to("bob").count() == 1
   })
 }
 
@@ -151,41 +124,32 @@ test "a promise puts off the chase mail, but leaves the reminder as it was" {
     _ = call_agency(desk.bob, desk.a, "2027-01-29")
     expect_reminder_of_a(desk)
 
-    since = checkpoint()
+    mail = watch_mail()
     _ = call_agency(desk.bob, desk.a)
-    expect consistently(10s, () => since.outgoing_calls("MAIL").is_empty())
-    expect expect_chase_at(desk.a, midnight("2027-02-01"))
-      .contains("promised to answer by Fri 29 Jan 2027.")
+    expect consistently(10s, () => mail.count() == 0)
+    sent = next_chases(desk.a).expect_one_at(midnight("2027-02-01"))
+    expect sent.body.contains("promised to answer by Fri 29 Jan 2027.")
   })
 }
 
 test "an extension puts off the chase mail, and closing the request ends it" {
   with_desk(scene: desk => {
     _ = desk.bob.post("{desk.b}/extend", `{"days":25}`)
-    _ = expect_chase_at(desk.b, midnight("2027-01-20"))
+    next_chases(desk.b).expect_one_at(midnight("2027-01-20"))
 
-    since = checkpoint()
+    mail = watch_mail()
     _ = desk.bob.post("{desk.b}/{each("answer", "withdraw")}", `{}`)
-    _ = expect_chase_at(desk.a, midnight("2027-01-21"))
-    _ = expect_chase_at(desk.a, midnight("2027-01-28"))
-    expect since.outgoing_calls("MAIL bob@example.com").is_empty()
+    next_chases(desk.a).expect_one_at(midnight("2027-01-21"))
+    next_chases(desk.a).expect_one_at(midnight("2027-01-28"))
+    expect mail.to("bob").count() == 0
   })
 }
 
 test "the mail goes at the agency's own midnight" {
   with_desk(TestAgency { ..clerk_in_january, time_zone: "Pacific/Guam" }, desk => {
     expect call_agency(desk.ann, desk.b).text_at("request.chase_on") == "2027-01-15"
-    _ = expect_chase_at(desk.b, "2027-01-14T14:00:00Z")
+    next_chases(desk.b).expect_one_at("2027-01-14T14:00:00Z")
   })
-}
-
-// A name for each chase mail about this request.
-fn chased(since: Checkpoint, path: Str) -> List<Text> {
-  everyone: List<Text> = ["ann", "bob", "chief", "ed", "eve", "ivy"]
-  names =
-    everyone.flat_map(name => chases_of(since, path, "MAIL {name}@example.com").map(_ => name))
-  expect names.size == chases_of(since, path).size
-  names
 }
 
 test "after days of downtime, each editor who can sign in gets one mail about a leaver's request" {
@@ -200,18 +164,16 @@ test "after days of downtime, each editor who can sign in gets one mail about a 
 
     kill()
     set_clock("2027-01-22T12:00:00-05:00")
-    since = checkpoint()
+    mail = watch_mail()
     start([])
     wait(10s)
-    expect consistently(30s, () => chased(since, a) == ["chief", "eve"])
-    for sent in chases_of(since, a) {
-      expect sent.header("subject") == "Time to chase: ann@example.com's request to City Clerk"
+    expect consistently(30s, () => mail.about(a).chases().names() == ["chief", "eve"])
+    for sent in mail.about(a).chases().mails() {
+      expect sent.subject == "Time to chase: ann@example.com's request to City Clerk"
       expect sent.body.contains("no longer have access")
     }
 
-    set_clock(midnight("2027-01-28"), early_by: 10s)
-    expect consistently(8s, () => chased(since, a).size == 2)
-    expect becomes_true(20s, () => chased(since, a) == ["chief", "chief", "eve", "eve"])
+    expect next_chases(a).sent_at(midnight("2027-01-28")).names() == ["chief", "eve"]
   })
 }
 
@@ -278,10 +240,10 @@ test "a mail outlasts the relay's outage, unless its chase day moves or its requ
       :answered => _ = bob.post("{b}/answer", `{}`)
     }
 
-    since = checkpoint()
+    mail = watch_mail()
     set_peer("smtp", :ok)
     wait(3m)
-    expect chases_of(since, b).size == Int(meanwhile.is_mailed)
+    expect mail.about(b).chases().count() == Int(meanwhile.is_mailed)
   })
 }
 
@@ -294,24 +256,24 @@ test "a mail that was waiting as the server stopped, and the days missed since, 
     kill()
     set_clock("2027-01-29T12:00:00-05:00")
     set_peer("smtp", :ok)
-    since = checkpoint()
+    mail = watch_mail()
     simulate(only: [], () => {
       start([])
       wait(30s)
     })
 
-    expect chases_of(since, desk.b).size == 1
+    expect mail.about(desk.b).chases().count() == 1
   })
 }
 
 test "an entry that's made just as the mail comes due doesn't lose it" {
   set_time_limit(120s)
   with_desk(scene: desk => {
-    since = checkpoint()
+    mail = watch_mail()
     set_clock("2027-01-12T12:00:00-05:00")
     expect desk.bob.post("{desk.b}/acknowledge", `{}`).status() == 200
     wait(10s)
-    expect chases_of(since, desk.b).size == 1
+    expect mail.about(desk.b).chases().count() == 1
   })
 }
 
@@ -319,13 +281,16 @@ test "whatever fails as it comes due, the mail is sent and the next is waiting" 
   set_time_limit(120s)
   with_desk(scene: desk => {
     _ = desk.ann.post("{desk.a}/withdraw", `{}`)
-    since = checkpoint()
+    mail = watch_mail()
     set_clock(midnight("2027-01-12"), early_by: 3s)
     simulate(() => wait(8s))
-    expect becomes_true(20m, () => not chases_of(since, desk.b).is_empty())
+    expect becomes_true(20m, () => mail.about(desk.b).chases().count() > 0)
 
     set_clock(midnight("2027-01-20"))
-    expect becomes_true(20m, () => chases_of(since, desk.b).any(it => it.contains("Overdue by 26")))
+    expect becomes_true(
+      20m,
+      () => mail.about(desk.b).chases().mails().any(it => it.body.contains("Overdue by 26")),
+    )
   })
 }
 

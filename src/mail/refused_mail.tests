@@ -1,90 +1,39 @@
 // Reminders and chase mail, with a relay that refuses some addresses or puts them off.
-import server/scenarios {
-  Behavior, Checkpoint, Reply, becomes_true, checkpoint, kill, last_as_reply, move_clock, set_peer,
-  set_peer_behavior, start, wait,
+import server/scenarios { becomes_true, checkpoint, kill, move_clock, set_peer, start, wait }
+import ../newsroom { log_in, new_request, set_access, set_clock, with_sixth_release }
+import ./mail_helpers {
+  answer_for, editors, let_it_retry, mail_about, midnight, watch_mail, with_staff,
 }
-import ../newsroom {
-  clerk_in_january, hire, log_in, new_agency, new_request, noon_on_7_january, set_access, set_clock,
-  with_server, with_sixth_release,
-}
+import ./scripted_relay { Relay, Script }
 
-with scenarios
-
-const everyone: List<Text> = ["ann", "bob", "chief", "ed", "eve"]
-const editors: List<Text> = ["chief", "ed", "eve"]
-
-// Runs a scene from noon on 7 January, and gives it the agency's id.
-fn with_staff(scene: fn(Str)) {
-  with_server(() => {
-    set_clock(noon_on_7_january)
-    chief = log_in("chief")
-    for name in ["ann", "bob"] { _ = hire(chief, name) }
-    for name in ["ed", "eve"] { _ = hire(chief, name, "editor") }
-    scene(new_agency(chief, clerk_in_january))
-  })
-}
-
-fn answer_for(name: Str, status: Int) {
-  set_peer_behavior(
-    "smtp",
-    Behavior { response: :status(status), path: "{name}@example.com" },
-    optional: true,
-  )
-}
-
-// Tries are at most ten minutes apart.
-fn let_it_retry() {
-  move_clock(11m)
-  wait(5s)
-}
-
-fn mail_about(since: Checkpoint, path: Str, to: Str = "MAIL") -> List<Reply> {
-  since.outgoing_calls(to)
-    .map(call => last_as_reply([call]))
-    .filter(it => it.contains(path.trim_prefix("/api")))
-}
-
-// A name for each mail that the relay has taken about this request.
-fn mailed(since: Checkpoint, path: Str) -> List<Text> {
-  names =
-    everyone.flat_map(name => mail_about(since, path, "MAIL {name}@example.com").map(_ => name))
-  expect names.size == mail_about(since, path).size
-  names
-}
-
-fn expect_editors_were_told(since: Checkpoint, path: Str, headline: Str) {
-  wait(30s)
-  expect mailed(since, path) == editors
-  for mail in mail_about(since, path) {
-    expect mail.header("subject") == "{headline}: ann@example.com's request to City Clerk"
-    expect mail.body.contains("their mail was refused") and not mail.body.contains("access")
-  }
-}
+with scenarios, Relay = Script.new()
 
 test "a reporter's refused reminder and chase mail go to the editors, and her next goes to her" {
   with_staff(clerk => {
     answer_for("ann", 552)
-    (entered, path) = (checkpoint(), new_request(log_in("ann"), clerk, "2026-12-31T10:00"))
-    expect_editors_were_told(entered, path, "Due today")
+    path = new_request(log_in("ann"), clerk, "2026-12-31T10:00")
+    wait(30s)
+    mail_about(path).expect_editors_were_told("ann", "Due today")
 
-    overdue = checkpoint()
-    set_clock("2027-01-08T00:00:00-05:00")
-    expect_editors_were_told(overdue, path, "Time to chase")
+    overdue = watch_mail().about(path)
+    set_clock(midnight("2027-01-08"))
+    wait(30s)
+    overdue.expect_editors_were_told("ann", "Time to chase")
 
-    mended = checkpoint()
+    mended = watch_mail().about(path)
     set_peer("smtp", :ok)
     let_it_retry()
-    expect mailed(mended, path).is_empty()
+    expect mended.names().is_empty()
 
-    set_clock("2027-01-15T00:00:00-05:00")
+    set_clock(midnight("2027-01-15"))
     wait(30s)
-    expect mailed(mended, path) == ["ann"]
+    expect mended.names() == ["ann"]
   })
 }
 
 test "reminders that are refused for everyone go to their reporter once the relay is mended" {
   with_staff(clerk => {
-    (bob, since) = (log_in("bob"), checkpoint())
+    (bob, mail) = (log_in("bob"), watch_mail())
     set_peer("smtp", :status(550))
     paths = List.filled_by(3, _ => new_request(bob, clerk, "2027-01-04T10:00"))
     wait(10s)
@@ -95,22 +44,22 @@ test "reminders that are refused for everyone go to their reporter once the rela
 
     set_peer("smtp", :ok)
     wait(1m)
-    expect paths.map(path => mailed(since, path)) == [[], ["bob"], ["bob"]]
+    expect paths.map(path => mail.about(path).names()) == [[], ["bob"], ["bob"]]
     let_it_retry()
-    expect since.outgoing_calls("MAIL").size == 2
+    expect mail.count() == 2
   })
 }
 
 test "a reporter's reminder that's only put off waits for her" {
   with_staff(clerk => {
     answer_for("ann", 452)
-    (since, path) = (checkpoint(), new_request(log_in("ann"), clerk, "2027-01-04T10:00"))
+    path = new_request(log_in("ann"), clerk, "2027-01-04T10:00")
     for _ in 0..3 { let_it_retry() }
-    expect mailed(since, path).is_empty()
+    expect mail_about(path).names().is_empty()
 
     set_peer("smtp", :ok)
     let_it_retry()
-    expect mailed(since, path) == ["ann"]
+    expect mail_about(path).names() == ["ann"]
   })
 }
 
@@ -138,14 +87,14 @@ test "whatever the relay answers for each person, no mail ends before someone wi
     set_access(log_in("chief"), "ann", role, has_access)
     for (name, answer) in answers { answer_for(name, answer.status) }
 
-    since = checkpoint()
-    set_clock("2027-01-08T00:00:00-05:00")
+    mail = watch_mail()
+    set_clock(midnight("2027-01-08"))
     wait(5s)
     let_it_retry()
     is_anns = has_access and for_ann is not :refuses
     offered = answers.filter(((name, _)) => (name == "ann") == is_anns)
     taken = offered.filter(it => it.1 is :takes).map(it => it.0)
-    for path in paths { expect mailed(since, path) == taken }
+    for path in paths { expect mail.about(path).names() == taken }
 
     // If nobody has it, it starts afresh. Otherwise only the copies that were put off are owed.
     set_peer("smtp", :ok)
@@ -158,7 +107,7 @@ test "whatever the relay answers for each person, no mail ends before someone wi
       editors
     }
 
-    for path in paths { expect mailed(since, path) == in_the_end }
+    for path in paths { expect mail.about(path).names() == in_the_end }
   })
 }
 
@@ -171,9 +120,9 @@ test "however many mails are refused for everyone, another goes at once" {
     for _ in 0..backlog { _ = new_request(ann, clerk, "2027-01-04T10:00") }
     for pause in [0s, 5s, 1m, 3m] {
       wait(pause)
-      (since, path) = (checkpoint(), new_request(bob, clerk, "2027-01-04T10:00"))
+      path = new_request(bob, clerk, "2027-01-04T10:00")
       wait(2s)
-      expect mailed(since, path) == ["bob"]
+      expect mail_about(path).names() == ["bob"]
     }
   })
 }
@@ -191,7 +140,7 @@ test "tries that are refused for everyone grow further apart, and outlast any fa
     answer_for("ann", 550)
     move_clock(11m)
     simulate(() => wait(5s))
-    expect becomes_true(20m, () => Set.of(mailed(since, path)).keys() == editors)
+    expect becomes_true(20m, () => Set.of(mail_about(path).names()).keys() == editors)
   })
 }
 
@@ -200,13 +149,13 @@ test "after an upgrade, what was given up stays so, and a copy that nobody has y
     ("/requests/0664814a294f60ab10efa5688a01aff5", "/requests/0664814a297670a9ded3afb6cc5a6742")
   with_sixth_release(() => {
     answer_for("ed", 550)
-    since = checkpoint()
+    mail = watch_mail()
     start([])
     let_it_retry()
-    expect mailed(since, anns).is_empty()
+    expect mail.about(anns).names().is_empty()
 
     set_peer("smtp", :ok)
     let_it_retry()
-    expect mailed(since, anns) == ["ed"] and mailed(since, bobs).is_empty()
+    expect mail.about(anns).names() == ["ed"] and mail.about(bobs).names().is_empty()
   })
 }

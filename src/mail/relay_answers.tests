@@ -1,26 +1,11 @@
 // Which of a relay's answers refuse a copy of a reminder or chase mail. src/mail/refused_mail.tests
 // has more of what follows a refusal.
-import server/scenarios { kill, move_clock, start, wait }
-import ../newsroom {
-  ask_for_link, clerk_in_january, hire, invite, log_in, new_agency, new_request, noon_on_7_january,
-  set_clock, with_machine,
-}
-import ./scripted_relay { Manner, Relay, Script, Step, TakenMail }
+import server/scenarios { kill, start, wait }
+import ../newsroom { ask_for_link, hire, invite, log_in, new_request, set_clock }
+import ./mail_helpers { editors, let_it_retry, mail_about, midnight, watch_mail, with_staff }
+import ./scripted_relay { Manner, Relay, Script, Step }
 
 with scenarios, Relay = Script.new()
-
-const editors: List<Text> = ["chief", "ed", "eve"]
-
-// Runs a scene from noon on 7 January, on the library's relay, and gives it the agency's id.
-fn with_staff(scene: fn(Str)) {
-  with_machine(autostart: true, beside: scripted_relay.serve, () => {
-    set_clock(noon_on_7_january)
-    chief = log_in("chief")
-    for name in ["ann", "bob"] { _ = hire(chief, name) }
-    for name in ["ed", "eve"] { _ = hire(chief, name, "editor") }
-    scene(new_agency(chief, clerk_in_january))
-  })
-}
 
 fn restart_on_scripted_relay() {
   kill()
@@ -43,43 +28,17 @@ fn enter_due(name: Str, clerk: Str, delivered_at: Str = "2027-01-04T10:00") -> T
   path
 }
 
-// Tries are at most ten minutes apart.
-fn let_it_retry() {
-  move_clock(11m)
-  wait(5s)
-}
-
-fn mail_about(path: Str, headline: Str = "") -> List<TakenMail> {
-  Relay.taken()
-    .filter(it => it.text.contains(path.trim_prefix("/api")))
-    .filter(it => it.text.contains("Subject: {headline}"))
-}
-
-// A name for each mail that the relay has taken about this request.
-fn mailed(path: Str, headline: Str = "") -> List<Text> {
-  mail_about(path, headline).map(it => it.to).sorted()
-}
-
-fn expect_editors_were_told(path: Str, reporter: Str, headline: Str = "") {
-  expect mailed(path, headline) == editors
-  for mail in mail_about(path, headline) {
-    expect mail.text.contains(
-      "{reporter}@example.com entered the request, and their mail was refused"
-    )
-  }
-}
-
 test "a reporter who gets 550 5.4.1 has her reminder and chase mail go to the editors" {
   with_relay(clerk => {
     answer(:address("ann"), "550 5.4.1 Recipient address rejected")
-    path = enter_due("ann", clerk, "2026-12-31T10:00")
-    expect_editors_were_told(path, "ann", "Due today")
+    (mail, path) = (watch_mail(), enter_due("ann", clerk, "2026-12-31T10:00"))
+    mail_about(path).expect_editors_were_told("ann", "Due today")
 
-    set_clock("2027-01-08T00:00:00-05:00")
+    set_clock(midnight("2027-01-08"))
     wait(5s)
-    expect_editors_were_told(path, "ann", "Time to chase")
+    mail_about(path).chases().expect_editors_were_told("ann", "Time to chase")
     let_it_retry()
-    expect Relay.taken().size == 6
+    expect mail.count() == 6
   })
 }
 
@@ -89,8 +48,8 @@ test "reporters who get 550 5.7.1 and a bare 554 have their reminders go to the 
     answer(:address("bob"), "554 no such account")
     (anns, bobs) = (enter_due("ann", clerk), enter_due("bob", clerk))
     let_it_retry()
-    expect_editors_were_told(anns, "ann")
-    expect_editors_were_told(bobs, "bob")
+    mail_about(anns).expect_editors_were_told("ann", "2 working days left")
+    mail_about(bobs).expect_editors_were_told("bob", "2 working days left")
   })
 }
 
@@ -98,11 +57,11 @@ test "a reminder that's refused after its text goes to the editors, and never to
   with_relay(clerk => {
     answer(:text("ann"), "552 5.2.2 mailbox full")
     path = enter_due("ann", clerk)
-    expect_editors_were_told(path, "ann")
+    mail_about(path).expect_editors_were_told("ann", "2 working days left")
 
     Relay.mend()
     let_it_retry()
-    expect mailed(path) == editors
+    expect mail_about(path).names() == editors
   })
 }
 
@@ -111,11 +70,11 @@ test "a reminder that's put off after its text waits for its reporter" {
     answer(:text("ann"), "452 4.2.2 mailbox full")
     path = enter_due("ann", clerk)
     let_it_retry()
-    expect mailed(path).is_empty()
+    expect mail_about(path).names().is_empty()
 
     Relay.mend()
     for _ in 0..2 { let_it_retry() }
-    expect mailed(path) == ["ann"]
+    expect mail_about(path).names() == ["ann"]
   })
 }
 
@@ -127,7 +86,7 @@ test "a reminder that gets 554 5.7.1 for everyone goes to its reporter once the 
 
     Relay.mend()
     for _ in 0..2 { let_it_retry() }
-    expect mailed(path) == ["bob"]
+    expect mail_about(path).names() == ["bob"]
   })
 }
 
@@ -137,10 +96,10 @@ test "a reminder waits for its reporter while the relay refuses the board's own 
   with_relay(clerk => {
     Relay.set_answer(:sender, "553 5.7.1 Sender address rejected", times)
     path = enter_due("bob", clerk)
-    expect mailed(path).is_empty()
+    expect mail_about(path).names().is_empty()
 
     for _ in 0..=times { let_it_retry() }
-    expect mailed(path) == ["bob"]
+    expect mail_about(path).names() == ["bob"]
   })
 }
 
@@ -190,10 +149,10 @@ test "any 5xx to a reporter's address or mail sends it to the editors, and no ot
     for step in steps_of("ann") {
       answer(step, words)
       path = enter_due("ann", clerk)
-      expect mailed(path) == if fate is :refused { editors } else { [] }
+      expect mail_about(path).names() == if fate is :refused { editors } else { [] }
 
       mend_and_retry()
-      expect mailed(path) == if fate is :refused { editors } else { ["ann"] }
+      expect mail_about(path).names() == if fate is :refused { editors } else { ["ann"] }
     }
   })
 }
@@ -206,16 +165,16 @@ test "any 5xx to an editor's address or mail gives up their copy, but only if so
       answer(:address("ann"), "550 5.1.1 no such user")
       answer(steps_of("chief")[i], words)
       path = enter_due("ann", clerk)
-      expect mailed(path) == ["ed", "eve"]
+      expect mail_about(path).names() == ["ed", "eve"]
       mend_and_retry()
-      expect mailed(path) == if fate is :refused { ["ed", "eve"] } else { editors }
+      expect mail_about(path).names() == if fate is :refused { ["ed", "eve"] } else { editors }
 
       answer(:address("ann"), "550 5.1.1 no such user")
       for name in editors { answer(steps_of(name)[i], words) }
       unheard = enter_due("ann", clerk)
-      expect mailed(unheard).is_empty()
+      expect mail_about(unheard).names().is_empty()
       mend_and_retry()
-      expect mailed(unheard) == ["ann"]
+      expect mail_about(unheard).names() == ["ann"]
     }
   })
 }
@@ -229,18 +188,18 @@ test "no answer to the connection, the sign-in or the board's own address refuse
       answer(:address("ann"), "550 5.1.1 no such user")
       answer(:address("chief"), "452 4.2.2 mailbox full")
       anns = enter_due("ann", clerk)
-      expect mailed(anns) == ["ed", "eve"]
+      expect mail_about(anns).names() == ["ed", "eve"]
 
       Relay.mend()
       answer(step, words)
       let_it_retry()
       mend_and_retry()
-      expect mailed(anns) == editors
+      expect mail_about(anns).names() == editors
 
       Relay.set_answer(step, words, times: 1)
       bobs = enter_due("bob", clerk)
       mend_and_retry()
-      expect mailed(bobs) == ["bob"]
+      expect mail_about(bobs).names() == ["bob"]
     }
   })
 }
@@ -252,7 +211,7 @@ test "a reminder that's waiting at a restart goes to the editors if its next try
     restart_on_scripted_relay()
     answer(:address("ann"), "550 5.4.1 Recipient address rejected")
     let_it_retry()
-    expect_editors_were_told(path, "ann")
+    mail_about(path).expect_editors_were_told("ann", "2 working days left")
   })
 }
 
@@ -260,7 +219,7 @@ test "a reminder goes to the editors if the relay can't take an address that isn
   with_staff(clerk => {
     _ = hire(log_in("chief"), "zoë")
     restart_on_scripted_relay()
-    expect mailed(enter_due("zoë", clerk)) == editors
+    expect mail_about(enter_due("zoë", clerk)).names() == editors
   })
 }
 
@@ -270,12 +229,14 @@ test "an invitation and a password mail that get 550 5.7.1 are only put off" {
       answer(:address(name), "550 5.7.1 Recipient address rejected")
     }
 
+    mail = watch_mail()
     expect invite(log_in("chief"), "flo", "reporter").status() == 201
     expect ask_for_link("ann").status() == 202
     wait(20s)
-    expect Relay.taken().is_empty()
+    expect mail.count() == 0
 
     mend_and_retry()
-    expect mailed("/password#") == ["ann", "flo"] and Relay.taken().size == 2
+    expect mail.names() == ["ann", "flo"]
+    expect mail.mails().all(it => it.body.contains("/password#"))
   })
 }

@@ -1,47 +1,35 @@
 import csv
-import server/scenarios {
-  Checkpoint, becomes_true, checkpoint, consistently, last_as_reply, power_loss, set_peer, start,
-  wait,
-}
+import server/scenarios { becomes_true, consistently, power_loss, set_peer, start, wait }
 import ../agency { AgencyName }
 import ../filing { Subject }
+import ./mail_helpers { MailWatch, midnight, watch_mail }
 import ./notices { expect_sendable }
 import ../newsroom {
   TestAgency, edit_agency, hire, log_in, new_agency, new_request, no_access, person_path, set_clock,
   with_server, invitation_code, noon_on_7_january, set_access, clerk_in_january, correct_time,
   deadline_and_days,
 }
+import ./scripted_relay { Relay, Script }
 
-with scenarios
-
-fn mail_count(since: Checkpoint) -> Int { since.outgoing_calls("MAIL").size }
-
-// Checks that no mail has gone by a few seconds before this time, and that just one goes then.
-fn expect_mail_at(since: Checkpoint, at: Str) -> scenarios.Reply {
-  set_clock(at, early_by: 10s)
-  expect consistently(8s, () => mail_count(since) == 0)
-  expect becomes_true(8s, () => mail_count(since) == 1)
-  expect consistently(10s, () => mail_count(since) == 1)
-  last_as_reply(since.outgoing_calls("MAIL"))
-}
+with scenarios, Relay = Script.new()
 
 test "the reporter is mailed two working days before the deadline, and again after an extension" {
   with_server(() => {
     chief = log_in("chief")
     ann = hire(chief, "ann")
-    since = checkpoint()
+    mail = watch_mail()
     path = new_request(ann, new_agency(chief, TestAgency { holidays: ["2027-03-05"] }))
 
-    first = expect_mail_at(since, "2027-03-04T00:00:00-05:00")
-    expect since.outgoing_calls("MAIL ann@example.com").size == 1
-    expect first.header("subject") == "2 working days left: your request to City Clerk"
-    expect first.contains("Tue 9 Mar 2027")
-      and first.contains("http://localhost:8090{path.trim_prefix("/api")}")
+    first = mail.expect_one_at(midnight("2027-03-04"))
+    expect first.to == "ann"
+    expect first.subject == "2 working days left: your request to City Clerk"
+    expect first.body.contains("Tue 9 Mar 2027")
+      and first.body.contains("http://localhost:8090{path.trim_prefix("/api")}")
 
-    extended = checkpoint()
+    extended = watch_mail()
     _ = chief.post("{path}/acknowledge", `{}`)
     _ = chief.post("{path}/extend", `{"days":6}`)
-    expect expect_mail_at(extended, "2027-03-15T00:00:00-04:00").contains("Wed 17 Mar 2027")
+    expect extended.expect_one_at("2027-03-15T00:00:00-04:00").body.contains("Wed 17 Mar 2027")
   })
 }
 
@@ -54,14 +42,14 @@ test "a reminder follows the agency's calendar as it's edited" {
 
   with_server(() => {
     chief = log_in("chief")
-    (since, clerk) = (checkpoint(), new_agency(chief))
+    (mail, clerk) = (watch_mail(), new_agency(chief))
     _ = new_request(chief, clerk)
     expect edit_agency(chief, clerk, 1, edited).status() == 200
-    _ = expect_mail_at(since, at)
+    mail.expect_one_at(at)
 
     // An edit that leaves the deadline alone doesn't send it again.
     expect edit_agency(chief, clerk, 2, TestAgency { ..edited, name: "Mayor" }).status() == 200
-    expect consistently(10s, () => mail_count(since) == 1)
+    expect consistently(10s, () => mail.count() == 1)
   })
 }
 
@@ -76,40 +64,39 @@ test "an edit that puts the reminder's day ahead again sends another, though the
 
   with_server(() => {
     chief = log_in("chief")
-    (since, clerk) = (checkpoint(), new_agency(chief, TestAgency { holidays: ["2027-03-08"] }))
+    (mail, clerk) = (watch_mail(), new_agency(chief, TestAgency { holidays: ["2027-03-08"] }))
     _ = new_request(chief, clerk)
-    expect expect_mail_at(since, "2027-03-04T00:00:00-05:00").contains("Tue 9 Mar 2027")
+    expect mail.expect_one_at(midnight("2027-03-04")).body.contains("Tue 9 Mar 2027")
 
-    corrected = checkpoint()
+    corrected = watch_mail()
     expect edit_agency(chief, clerk, 1, edited, record_extensions: true).status() == 200
-    expect expect_mail_at(corrected, at).contains("Tue 9 Mar 2027")
+    expect corrected.expect_one_at(at).body.contains("Tue 9 Mar 2027")
   })
 }
 
 test "a start puts back a reminder that's missing" {
   with_server(() => {
     chief = log_in("chief")
-    since = checkpoint()
+    mail = watch_mail()
     _ = new_request(chief, new_agency(chief))
-    _ = expect_mail_at(since, "2027-03-04T00:00:00-05:00")
+    mail.expect_one_at(midnight("2027-03-04"))
 
     // The clock was wrong, so that one went days early.
     set_clock("2027-03-02T12:00:00Z")
     power_loss()
     start([])
-    _ = expect_mail_at(checkpoint(), "2027-03-04T00:00:00-05:00")
+    watch_mail().expect_one_at(midnight("2027-03-04"))
   })
 }
 
 test "a request that's entered late is mailed about at once, unless it's overdue" {
   with_server(() => {
     chief = log_in("chief")
-    (since, clerk) = (checkpoint(), new_agency(chief))
+    (mail, clerk) = (watch_mail(), new_agency(chief))
     _ = new_request(chief, clerk, "2027-02-19T09:00")
     _ = new_request(chief, clerk, "2027-02-22T09:00")
     wait(20s)
-    expect mail_count(since) == 1
-    expect last_as_reply(since.outgoing_calls("MAIL")).header("subject").starts_with("Due today")
+    expect mail.only().subject.starts_with("Due today")
   })
 }
 
@@ -117,25 +104,16 @@ test "there's no mail about a closed request, or to someone who has left" {
   with_server(() => {
     chief = log_in("chief")
     (ann, clerk) = (hire(chief, "ann"), new_agency(chief))
-    since = checkpoint()
+    mail = watch_mail()
     pending = new_request(ann, clerk)
     for reporter in [ann, chief] {
       _ = chief.post("{new_request(reporter, clerk)}/answer", `{}`)
     }
 
     _ = chief.put(person_path(chief, "ann"), no_access)
-    expect expect_mail_at(since, "2027-03-04T00:00:00-05:00").contains(pending.trim_prefix("/api"))
-    expect reminded(since) == ["chief"]
+    expect mail.expect_one_at(midnight("2027-03-04")).body.contains(pending.trim_prefix("/api"))
+    expect mail.names() == ["chief"]
   })
-}
-
-const everyone: List<Text> = ["ann", "bo", "chief", "ed", "eve", "ivy", "next"]
-
-// A name for each mail that has gone.
-fn reminded(since: Checkpoint) -> List<Text> {
-  names = everyone.flat_map(name => since.outgoing_calls("MAIL {name}@example.com").map(_ => name))
-  expect names.size == mail_count(since)
-  names
 }
 
 test "a leaver's reminder goes to each editor and chief who can sign in, and names the leaver" {
@@ -150,20 +128,16 @@ test "a leaver's reminder goes to each editor and chief who can sign in, and nam
     )
     _ = invitation_code(chief, "ivy", "editor")
     set_access(chief, "ed", "editor", has_access: false)
-    since = checkpoint()
+    mail = watch_mail()
     path = new_request(ann, new_agency(chief), "2027-01-05T10:00")
     set_access(chief, "ann", "reporter", has_access: false)
 
-    set_clock("2027-01-08T00:00:00-05:00", early_by: 10s)
-    expect consistently(8s, () => mail_count(since) == 0)
-    wait(8s)
-    expect consistently(30s, () => reminded(since) == ["chief", "eve"])
-    for call in since.outgoing_calls("MAIL") {
-      mail = last_as_reply([call])
-      expect mail.header("subject")
-        == "2 working days left: ann@example.com's request to City Clerk"
-      expect mail.body.contains("ann@example.com") and mail.body.contains("no longer have access")
-      expect mail.body.contains("Tue 12 Jan 2027") and mail.body.contains(path.trim_prefix("/api"))
+    expect mail.sent_at(midnight("2027-01-08")).names() == ["chief", "eve"]
+    expect consistently(20s, () => mail.count() == 2)
+    for sent in mail.mails() {
+      expect sent.subject == "2 working days left: ann@example.com's request to City Clerk"
+      expect sent.body.contains("ann@example.com") and sent.body.contains("no longer have access")
+      expect sent.body.contains("Tue 12 Jan 2027") and sent.body.contains(path.trim_prefix("/api"))
     }
   })
 }
@@ -217,10 +191,10 @@ test "whoever comes and goes while a reminder waits, it reaches those who have a
 
     editors: List<Text> = if eve_is_editor { [chief_name, "eve"] } else { [chief_name] }
     expected: List<Text> = if ann_has_access { ["ann"] } else { editors.sorted() }
-    since = checkpoint()
+    mail = watch_mail()
     set_peer("smtp", :ok)
     wait(30s)
-    expect reminded(since) == expected
+    expect mail.names() == expected
   })
 }
 
@@ -237,12 +211,11 @@ test "a reminder outlasts a relay's outage and a power failure, unless it's no l
     _ = chief.post("{extended}/extend", `{"days":10}`)
     power_loss()
 
-    since = checkpoint()
+    mail = watch_mail()
     set_peer("smtp", :ok)
     start([])
     wait(5m)
-    expect mail_count(since) == 1
-    expect last_as_reply(since.outgoing_calls("MAIL")).contains(waiting.trim_prefix("/api"))
+    expect mail.only().body.contains(waiting.trim_prefix("/api"))
   })
 }
 
@@ -256,10 +229,10 @@ test "a reminder still goes if the relay is down until the deadline day" {
       wait(1m)
     }
 
-    since = checkpoint()
+    mail = watch_mail()
     set_peer("smtp", :ok)
-    expect becomes_true(20m, () => mail_count(since) == 1)
-    expect last_as_reply(since.outgoing_calls("MAIL")).header("subject").starts_with("Due today")
+    expect becomes_true(20m, () => mail.count() == 1)
+    expect mail.only().subject.starts_with("Due today")
   })
 }
 
@@ -275,10 +248,10 @@ test "however long the relay is out, a request that's still pending gets its one
     scenarios.move_clock(24h * days)
     wait(30s)
 
-    since = checkpoint()
+    mail = watch_mail()
     set_peer("smtp", :ok)
-    expect becomes_true(20m, () => mail_count(since) >= 1)
-    expect consistently(10s, () => mail_count(since) == 1)
+    expect becomes_true(20m, () => mail.count() >= 1)
+    expect consistently(10s, () => mail.count() == 1)
   })
 }
 
@@ -286,30 +259,30 @@ test "whatever fails as it comes due, the reminder is sent" {
   set_time_limit(120s)
   with_server(() => {
     chief = log_in("chief")
-    since = checkpoint()
+    mail = watch_mail()
     _ = new_request(chief, new_agency(chief))
-    set_clock("2027-03-04T00:00:00-05:00", early_by: 3s)
+    set_clock(midnight("2027-03-04"), early_by: 3s)
     simulate(() => wait(8s))
-    expect becomes_true(20m, () => mail_count(since) >= 1)
+    expect becomes_true(20m, () => mail.count() >= 1)
   })
 }
 
 // Ann has left, and her reminder is due in a few seconds. Ed, Eve and the chief are to get it.
-fn leave_a_reminder() -> Checkpoint {
+fn leave_a_reminder() -> MailWatch {
   chief = log_in("chief")
   for name in ["ed", "eve"] { _ = hire(chief, name, "editor") }
   _ = new_request(hire(chief, "ann"), new_agency(chief))
   set_access(chief, "ann", "reporter", has_access: false)
-  set_clock("2027-03-04T00:00:00-05:00", early_by: 3s)
-  checkpoint()
+  set_clock(midnight("2027-03-04"), early_by: 3s)
+  watch_mail()
 }
 
 test "whatever fails as it comes due, a leaver's reminder reaches every editor" {
   set_time_limit(120s)
   with_server(() => {
-    since = leave_a_reminder()
+    mail = leave_a_reminder()
     simulate(() => wait(8s))
-    expect becomes_true(20m, () => Set.of(reminded(since)).keys() == ["chief", "ed", "eve"])
+    expect becomes_true(20m, () => Set.of(mail.names()).keys() == ["chief", "ed", "eve"])
   })
 }
 
@@ -337,7 +310,7 @@ test "a request that was entered two days late is corrected, and its reminder fo
     set_clock(noon_on_7_january)
     chief = log_in("chief")
     (ann, bo, clerk) = (hire(chief, "ann"), hire(chief, "bo"), new_agency(chief, clerk_in_january))
-    (since, path) = (checkpoint(), new_request(ann, clerk))
+    (mail, path) = (watch_mail(), new_request(ann, clerk))
     entered_at = ann.get(path).text_at("request.delivered_at")
     expect entered_at.starts_with("2027-01-07T12:00:")
       and deadline_and_days(ann, path) == ("2027-01-14", 5)
@@ -370,9 +343,9 @@ test "a request that was entered two days late is corrected, and its reminder fo
     expect csv.rows(chief.get("/api/requests.csv").body, ',')[1][4..].join("|")
       == "2027-01-05T10:00:00|America/New_York|2027-01-05|filed|2027-01-12|3|||2027-01-13"
 
-    expect expect_mail_at(since, "2027-01-08T00:00:00-05:00").contains("Tue 12 Jan 2027")
-    set_clock("2027-01-12T00:00:00-05:00")
-    expect consistently(20s, () => reminded(since) == ["ann"])
+    expect mail.expect_one_at(midnight("2027-01-08")).body.contains("Tue 12 Jan 2027")
+    set_clock(midnight("2027-01-12"))
+    expect consistently(20s, () => mail.names() == ["ann"])
   })
 }
 
@@ -386,15 +359,15 @@ test "once a reminder has gone, a correction sends another just for a new deadli
 
   with_server(() => {
     set_clock(noon_on_7_january)
-    (chief, since) = (log_in("chief"), checkpoint())
+    (chief, mail) = (log_in("chief"), watch_mail())
     path = new_request(chief, new_agency(chief, clerk_in_january), "2027-01-04T10:00")
     expect deadline_and_days(chief, path) == ("2027-01-11", 2)
-    expect becomes_true(8s, () => mail_count(since) == 1)
+    expect becomes_true(8s, () => mail.count() == 1)
 
     expect correct_time(chief, path, delivered_at).text_at("history.0.event")
       == "delivery_corrected"
     expect deadline_and_days(chief, path) == (deadline, days_left)
     wait(20s)
-    expect mail_count(since) == mails
+    expect mail.count() == mails
   })
 }

@@ -14,7 +14,8 @@ pub table Manner | pipelines: Bool | hangs_up: Bool {
   abrupt         | true            | true
 }
 
-pub data TakenMail { to: Text, text: Text }
+// `to` is a name, such as "ann".
+pub data Mail { to: Text, subject: Text, body: Text }
 
 pub port Relay {
   set_manner(manner: Manner)
@@ -22,12 +23,12 @@ pub port Relay {
   // Gives this answer at that step from now on, or only so many times.
   set_answer(step: Step, answer: Str, times: Int?)
   mend()
-  taken() readonly -> List<TakenMail>
+  taken() readonly -> List<Mail>
 
   // These are for `serve`.
   manner() readonly -> Manner
   next_answer(step: Step) -> Text?
-  deliver(mail: TakenMail)
+  deliver(mail: Mail)
 }
 
 data Answer { words: Text, times_left: Int? }
@@ -35,7 +36,7 @@ data Answer { words: Text, times_left: Int? }
 pub shared type Script {
   way: Manner = :pipelining,
   answers: Map<Step, Answer> = Map(),
-  mails: List<TakenMail> = [],
+  mails: List<Mail> = [],
 }
 
 pub fn Script.new() -> Script { Script {} }
@@ -48,7 +49,7 @@ pub Script is Relay {
   }
 
   fn mend(edit self) { @answers = Map() }
-  fn taken(self) -> List<TakenMail> { @mails }
+  fn taken(self) -> List<Mail> { @mails }
   fn manner(self) -> Manner { @way }
 
   fn next_answer(edit self, step: Step) -> Text? {
@@ -58,7 +59,7 @@ pub Script is Relay {
     answer.words
   }
 
-  fn deliver(edit self, mail: TakenMail) { @mails.push(mail) }
+  fn deliver(edit self, mail: Mail) { @mails.push(mail) }
 }
 
 // What the server needs to use this relay.
@@ -103,15 +104,21 @@ fn talk(client: net.Conn) {
 
 fn receive(client: net.Conn, edit lines: streams.LineReader, name: Str) {
   if not answer(client, :data(name), "354 go on") { return }
-  var text = ""
+  var subject = "", body = "", is_in_body = false
   loop {
     if not client.next_line(edit lines) { return }
     line = lines.line().utf8_lossy()
     if line == "." { break }
-    text.add(line.strip_suffix("=") else "{line}\n")  // A long line is split at an =.
+    if is_in_body {
+      body.add(line.strip_suffix("=") else "{line}\n")  // A long line is split at an =.
+    } else if line.strip_prefix("Subject: ") is some(words) {
+      subject = words
+    } else if line.is_empty() {
+      is_in_body = true
+    }
   }
 
-  if answer(client, :text(name), "250 ok") { Relay.deliver(TakenMail { to: name, text }) }
+  if answer(client, :text(name), "250 ok") { Relay.deliver(Mail { to: name, subject, body }) }
 }
 
 data HungUp {}
