@@ -23,8 +23,8 @@ pub table Method | title: Str {
 
 pub type GainedDays = Int where it >= 1
 
-// Only earlier releases saved `gained_by_calendar` and `extended_by_calendar`, for what's now a
-// `Recount`. Those days come from the calendar, so the events themselves add none.
+// Only the first two releases saved `extended_by_calendar` and `gained_by_calendar`, for what's now
+// a `Recount`. Those days come from the calendar, so the events themselves add none.
 pub type Event =
   | acknowledged
   | extended(WorkingDays)

@@ -15,11 +15,11 @@ import ./board
 import ./board_pages
 import ./editor_pages
 import ./layout
+import ./mail/request_mail
 import ./mailing { Mailing }
+import ./past/earlier_releases
 import ./people
 import ./refusals
-import ./mail/request_mail
-import ./repairs
 import ./requests
 import ./state { Role, database, store_options }
 import ./views
@@ -61,7 +61,8 @@ fn main() {
   http_config.validate(host)
   with saved_state.Store = database.open(store_options) {
     people.appoint_chief()
-    repairs.run()
+    earlier_releases.upgrade_data()
+    request_mail.reschedule_misplaced()
     cores.each(config.core_count(port), _ => {
       // Invitations and password mail use the Transport, which hides the relay's answers.
       with mail.Transport = mailing.relay(), settings.Given = settings.give(mailing.relay()) {

@@ -211,22 +211,3 @@ pub fn board_of(client: TestClient, address: Str = "/") -> List<List<Text>> {
 
   board
 }
-
-// test/releases/README.md says what's in these.
-const fourth_release: [(Str, [u8])] = embed "../test/releases/fourth/"
-const sixth_release: [(Str, [u8])] = embed "../test/releases/sixth/"
-
-// Runs a scene from this time, in which that data is on the disk and the server hasn't started.
-fn with_data(files: [(Str, [u8])], at: Str, scene: fn()) {
-  with_machine(autostart: false, () => {
-    for (name, bytes) in files { scenarios.write_file("data/{name}", bytes) }
-    set_clock(at)
-    scene()
-  })
-}
-
-pub fn with_fourth_release(scene: fn()) { with_data(fourth_release, noon_on_7_january, scene) }
-
-pub fn with_sixth_release(scene: fn()) {
-  with_data(sixth_release, "2027-01-07T18:00:00-05:00", scene)
-}

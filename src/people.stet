@@ -8,6 +8,7 @@ import server/password_reset
 import server/rules
 import server/saved_state { Tx }
 import server/verbs { Verbs }
+import ./past/earlier_releases
 import ./state { Role, State, database }
 import ./submissions
 
@@ -80,15 +81,9 @@ fn stale() -> error.Error {
   )
 }
 
-// A People page that an earlier release drew may still be open, and doesn't say what it showed.
-fn is_from_older_page(request: Request, access: Access) -> Bool {
-  page = request.header("referer") else return false
-  page.cut('?').0.ends_with("/people") and access.was_role is none
-}
-
 // Someone who leaves is disabled and not removed, so that the requests' histories still name them.
 fn update(editor: Staff<Text>, request: Request, id: Str, access: Access) -> Response {
-  if is_from_older_page(request, access) { fail stale() }
+  if earlier_releases.is_from_old_people_page(request, access.was_role) { fail stale() }
   end_surplus_invitations(editor, id, access)
   submissions.write(request, editor, (state, tx) => {
     access.check_is_fresh(person_with(tx.members, id))

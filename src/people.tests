@@ -2,7 +2,7 @@ import tasks
 import server/scenarios { anonymous, checkpoint, consistently, kill, start, wait }
 import ./newsroom {
   add_agency, ask_for_link, invitation_code, roster, set_access, enter, hire, log_in, mailed_code,
-  new_agency, no_access, person_path, set_password, try_log_in, with_server, with_sixth_release,
+  new_agency, no_access, person_path, set_password, try_log_in, with_server,
 }
 
 with scenarios
@@ -133,19 +133,6 @@ test "through any saves of its sender, an invitation lasts just until they lose 
     }
 
     expect set_password(code, "x's password").status() == if has_lost { 403 } else { 204 }
-  })
-}
-
-test "an invitation outlasts a demotion by an earlier release, until its sender is shut out" {
-  with_sixth_release(() => {
-    start_with_chief("next", "next password")
-    next = log_in("next")
-    set_access(next, "eve", "reporter", has_access: true)
-    expect roster(next).has("x editor")
-
-    // Any editor can shut a reporter out, even one who doesn't outrank X.
-    set_access(hire(next, "flo", "editor"), "eve", "reporter", has_access: false)
-    expect roster(next).has("(x editor)")
   })
 }
 

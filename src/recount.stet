@@ -12,7 +12,7 @@ pub data Recount {
   earlier_entries: Size,
   days_left_before: Int,
   days: Int,                         // how far the days left rose, which is negative if they fell
-  deadline: DeadlineChange? = none,  // Earlier releases left it out, and only recorded rises.
+  deadline: DeadlineChange? = none,  // The third release left it out, and only recorded rises.
 }
 
 // Whether an edit of a request's agency, which took its countdown from `was` to `is_now`, has left

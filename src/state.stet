@@ -4,7 +4,7 @@ import uuid
 import server/members
 import server/saved_state { Tx }
 import server/store
-import ./agency { Agency, Terms }
+import ./agency { Agency, AgencyDay, Terms }
 import ./calendar { Day }
 import ./filing { Filing }
 import ./recount { Recount }
@@ -70,7 +70,7 @@ pub type State {
   pub invitations: store.Table<(Text, Text), Moment> = store.Table(),
   // When each form on a page saved something, by the id that the page gave it.
   pub saved_forms: store.Table<uuid.Uuid, Moment> = store.Table(),
-  // Whether `repairs` has seen to the deadlines that moved when 23:59 became the end of the day.
+  // Only src/past/ uses this, so that it mends an earlier release's deadlines just once.
   pub has_mended_23_59: Bool = false,
   pub readonly revision: Int = 0,  // It goes up whenever an agency or a request changes.
 }
@@ -105,6 +105,26 @@ pub fn State.pending_with(self, agency_id: Str) -> List<(Text, Filing)> {
     .all_with_key(it => it.pending_with, agency_id)
     .to_list()
     .map(((id, saved)) => (id, @as_corrected(id, saved)))
+}
+
+// `is_chosen` is given each pending request's id, the request, and its agency at this moment.
+pub fn State.pending_ids_where(
+  self,
+  now: Moment,
+  is_chosen: fn(Str, Filing, AgencyDay) -> Bool,
+) -> List<Text> {
+  var ids = List<Text>()
+  for agency_id in @agencies.all().keys() {
+    filings = @pending_with(agency_id)
+    if filings.is_empty() { continue }
+
+    day = @agency(agency_id).at(now)
+    for (id, filing) in filings {
+      if is_chosen(id, filing, day) { ids.push(id) }
+    }
+  }
+
+  ids
 }
 
 // An id for a new agency or request. `tx.new_id` never gives one twice, but a proof can't know

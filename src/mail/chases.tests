@@ -3,8 +3,7 @@ import ../agency { AgencyName }
 import ../filing { Note, Subject }
 import ../newsroom {
   Desk, TestAgency, board_of, call_agency, clerk_in_january, correct_time, deadline_and_days,
-  edit_agency, hire, invitation_code, set_access, set_clock, with_desk, with_fourth_release,
-  new_request,
+  edit_agency, hire, invitation_code, set_access, set_clock, with_desk, new_request,
 }
 import ./mail_helpers { MailWatch, mail_about, midnight, watch_mail }
 import ./notices { expect_sendable }
@@ -91,19 +90,6 @@ test "a request that's made overdue after its reminder gets no mail until its ne
 
     next_chases(path).expect_one_at(midnight("2027-01-14"))
     expect mail.about(path).names() == ["ann"]
-  })
-}
-
-test "upgrading sends no mail, and each request's first goes on the next of its days" {
-  (a, b) =
-    ("/requests/06647c6b62c3c8f0fe546280e73aa84e", "/requests/06647c6b62cb982ea37535d29e113213")
-  with_fourth_release(() => {
-    mail = watch_mail()
-    start([])
-    expect consistently(30s, () => mail.count() == 0)
-    next_chases(b).expect_one_at(midnight("2027-01-12"))
-    next_chases(a).expect_one_at(midnight("2027-01-13"))
-    expect mail.count() == 3  // The other is A's reminder.
   })
 }
 

@@ -1,6 +1,6 @@
 // Reminders and chase mail, with a relay that refuses some addresses or puts them off.
 import server/scenarios { becomes_true, checkpoint, kill, move_clock, set_peer, start, wait }
-import ../newsroom { log_in, new_request, set_access, set_clock, with_sixth_release }
+import ../newsroom { log_in, new_request, set_access, set_clock }
 import ./mail_helpers {
   answer_for, editors, let_it_retry, mail_about, midnight, watch_mail, with_staff,
 }
@@ -141,21 +141,5 @@ test "tries that are refused for everyone grow further apart, and outlast any fa
     move_clock(11m)
     simulate(() => wait(5s))
     expect becomes_true(20m, () => Set.of(mail_about(path).names()).keys() == editors)
-  })
-}
-
-test "after an upgrade, what was given up stays so, and a copy that nobody has yet is kept" {
-  (bobs, anns) =
-    ("/requests/0664814a294f60ab10efa5688a01aff5", "/requests/0664814a297670a9ded3afb6cc5a6742")
-  with_sixth_release(() => {
-    answer_for("ed", 550)
-    mail = watch_mail()
-    start([])
-    let_it_retry()
-    expect mail.about(anns).names().is_empty()
-
-    set_peer("smtp", :ok)
-    let_it_retry()
-    expect mail.about(anns).names() == ["ed"] and mail.about(bobs).names().is_empty()
   })
 }

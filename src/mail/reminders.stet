@@ -10,6 +10,7 @@ import ../agency { AgencyDay }
 import ../filing { Filing }
 import ../mailing { Mailing }
 import ./notices { Notice, Progress }
+import ../past/earlier_releases
 import ../state { State, database }
 import ../state_rules { is_reminder_waiting }
 import ../views { RequestView }
@@ -26,13 +27,9 @@ Mails is jobs.Queue {
   name = "reminders"
   Value = Reminder
 
-  // Earlier releases saved just the request's id.
   fn read(saved: jobs.SavedJson) -> Reminder {
-    if saved.text().starts_with("\{") {
-      saved.read<Reminder>()
-    } else {
-      Reminder { request_id: saved.text() }
-    }
+    request_id = earlier_releases.bare_request_id(saved) else return saved.read<Reminder>()
+    Reminder { request_id }
   }
 }
 

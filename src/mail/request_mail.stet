@@ -1,10 +1,12 @@
 // The two kinds of mail about a pending request, which are its reminder and its chase mail. The
 // rest of the program only uses this module, so it can't see to one kind and forget the other.
 import server/http
+import server/rules
 import ../agency { AgencyDay }
 import ../filing { Filing }
 import ../mailing { Mailing }
-import ../state { State }
+import ../state { State, database }
+import ../state_rules { MailKind }
 import ./chases
 import ./reminders
 
@@ -25,6 +27,29 @@ pub fn schedule(
 pub fn cancel(edit state: State, id: Str) {
   state.reminders.remove(id)
   state.chases.remove(id)
+}
+
+// Call this as the server starts. Mail may be missing or set for the wrong time if the clock was
+// wrong, if the time zone rules are newer, or if an earlier release saved the request.
+pub fn reschedule_misplaced() {
+  for id in with_misplaced_mail(database.state(), Clock.now()) {
+    reschedule(id, has_new_deadline: false)
+  }
+}
+
+fn with_misplaced_mail(state: State, now: Moment) -> List<Text> {
+  state.pending_ids_where(now, (id, filing, day) => {
+    not MailKind.all.all(kind => kind.is_waiting(state, id, filing, day, now))
+  })
+}
+
+// Schedules a pending request's mail again, in a change of its own.
+pub fn reschedule(id: Str, has_new_deadline: Bool) {
+  database.change(rules.no_caller(), (state, tx) => {
+    filing = state.filing(id) else panic("a request is never removed")
+    day = state.agency(filing.agency_id).at(tx.now)
+    schedule(edit state, id, filing, day, tx.now, has_new_deadline)
+  })
 }
 
 pub fn add_work(edit router: http.Router<Text>, mailing: Mailing) {

@@ -2,7 +2,7 @@
 
 The board has to start on data that any earlier release saved. This page says what each one saved, and
 what's in the samples of their data that are kept here. The exact types are in saved/, where file 0001
-is the first release's, and so on through 0007.
+is the first release's, and so on through 0007. The code that allows for them is in src/past/.
 
 ## What each release saved
 
