@@ -9,6 +9,7 @@ with scenarios, Relay = Script.new()
 
 const fourth_release: [(Str, [u8])] = embed "../../test/releases/fourth/"
 const sixth_release: [(Str, [u8])] = embed "../../test/releases/sixth/"
+const eighth_release: [(Str, [u8])] = embed "../../test/releases/eighth/"
 
 // These add a chief whom a scene can sign in as.
 const with_next_chief: List<Text> = ["CHIEF_EMAIL=next@example.com", "CHIEF_PASSWORD=next password"]
@@ -104,5 +105,21 @@ test "an invitation outlasts a demotion by an earlier release, until its sender 
     // Any editor can shut a reporter out, even one who doesn't outrank X.
     set_access(hire(next, "flo", "editor"), "eve", "reporter", has_access: false)
     expect roster(next).has("(x editor)")
+  })
+}
+
+test "a reminder and a chase mail that were half sent go on to just the editor who is owed them" {
+  (reminded, chased) =
+    ("/requests/066483a326f688568efe34aad1d02537", "/requests/066483557a0790f9efa2b2deacdbda83")
+  with_data(eighth_release, "2027-01-07T19:01:00-05:00", () => {
+    mail = watch_mail()
+    start([])
+    for _ in 0..2 { let_it_retry() }
+    expect mail.names() == ["eve", "eve"]
+    expect mail.about(reminded).only().subject
+      == "2 working days left: ann@example.com's request to City Clerk"
+    expect mail.about(chased).only().subject
+      == "Time to chase: ann@example.com's request to Harbor Master"
+    expect mail.mails().all(it => it.body.contains("their mail was refused"))
   })
 }

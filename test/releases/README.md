@@ -19,7 +19,7 @@ is the first release's, and so on through 0007. The code that allows for them is
 
 ## The samples
 
-Each folder is a data folder that the built program of that release wrote on 2027-01-07. Don't edit one.
+Each folder is a data folder that the built program of that release wrote on 2027-01-07, New York time. Don't edit one.
 
 - **first** has two requests that were delivered to one agency at 2026-11-23T10:00. Each gained a day when
   2026-11-27 was made a holiday. Then one was answered, and the other was extended by 2 days.
@@ -39,3 +39,6 @@ Each folder is a data folder that the built program of that release wrote on 202
     `ahead`, `soon`, `reminded`, `saturday`, `overdue` and `answered`. That release gave a later deadline
     to each pending one but `saturday`. It had sent the reminders of `reminded`, `saturday` and `overdue`,
     and a promise sets the chase day of `reminded`.
+- **eighth** was saved just after 19:00 in New York, which was midnight for its second agency. The relay
+  was answering 550 for Ann and the chief, and 452 for Eve. So of the reminder about one of Ann's
+  requests, and the chase mail about another, Ed has his copies and Eve's are waiting.

@@ -1,0 +1,2 @@
+
+4030641344 12395 11 4 8639
