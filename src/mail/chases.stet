@@ -1,51 +1,23 @@
 // Mails about a late request as its chase day begins at the agency, and as every fifth working day
 // after that begins. A row in `State.chases` always waits for the next of those times, and
 // then adds a job, which is tried until the mail has gone.
-import json { Json }
-import server/http
 import server/jobs
 import server/mail
 import server/saved_state { Tx }
 import ../agency { AgencyDay }
 import ../filing { Filing }
 import ../mailing { Mailing }
-import ./notices { Notice, Progress }
+import ./notices { MailJob, Notice }
 import ../state { Chase, State, database }
 import ../state_rules { is_chase_waiting }
 import ../views { RequestDetails }
 import ../wording
 
-// A job mails one person, and leaves another job if more may be waiting. Its owner is the request's
-// id, and its last two fields are its `Progress`.
-data ChaseMail {
-  request_id: Text,
-  due_at: Moment,
-  mailed_ids: List<Text> = [],
-  is_taken: Bool = false,
-}
+internal data Mails {}
 
-ChaseMail is Json { is_saved = true }
-
-data Mails {}
-
-Mails is jobs.Queue {
+pub Mails is jobs.Queue {
   name = "chases"
-  Value = ChaseMail
-}
-
-internal fn add_work(edit router: http.Router<Text>, mailing: Mailing) {
-  router.background(() => jobs.when_due(database, s => s.chases.times(it => it.due), queue_mail))
-
-  // A job outlasts any outage of the relay, but ends at its next try once it's no longer wanted.
-  router.background(
-    () => Mails {}.run(
-      database,
-      :one_peer,
-      job => send(mailing, job.value, job.added_at),
-      queue_rest,
-      jobs.Options { give_up: :not_ever },
-    )
-  )
+  Value = MailJob
 }
 
 internal fn schedule(edit state: State, id: Str, filing: Filing, agency: AgencyDay, now: Moment) {
@@ -74,7 +46,7 @@ internal fn schedule(edit state: State, id: Str, filing: Filing, agency: AgencyD
 }
 
 // However many days were missed, this adds one job, in place of any that hasn't gone yet.
-fn queue_mail(edit state: State, edit tx: Tx, id: Str) {
+internal fn queue_mail(edit state: State, edit tx: Tx, id: Str) {
   // A mail that's due becomes a job, so long as its chase day stands and has begun.
   claim if succeeds
       and (old state).chases.row(id) is some(was)
@@ -99,12 +71,12 @@ fn queue_mail(edit state: State, edit tx: Tx, id: Str) {
 
   state.chases.put(id, Chase { day, next_at: agency.next_chase_time(day), last_due: due_at })
   Mails {}.remove_for(edit tx, id)
-  Mails {}.add(edit tx, id, ChaseMail { request_id: id, due_at })
+  Mails {}.add(edit tx, id, MailJob { request_id: id, due_at })
 }
 
 // The request and the people may have changed while the job waited, so each try reads them again.
 // Returns the next job, if anyone may still have to be mailed.
-fn send(mailing: Mailing, job: ChaseMail, queued_at: Moment) -> ChaseMail? {
+internal fn send(mailing: Mailing, job: MailJob, queued_at: Moment) -> MailJob? {
   claim before notices.send_next(_, _, _, sent, _, _) { sent.request.needs_chasing }
   claim before views.details(_, _, at, _) { Clock.now returned at }
   claim never uses network except [notices.send_next]
@@ -115,18 +87,13 @@ fn send(mailing: Mailing, job: ChaseMail, queued_at: Moment) -> ChaseMail? {
   if not details.request.needs_chasing { return none }
 
   chase = state.chases.get(job.request_id) else panic("a pending request has a chase mail waiting")
+  due_at = job.due_at else panic("a chase mail's job has its time")
 
   // Its chase day has moved, or it's replaced.
-  if chase.last_due != some(job.due_at) { return none }
+  if chase.last_due != some(due_at) { return none }
   if chase.next_at <= now { return none }  // It's about to be replaced.
 
-  earlier = Progress { done_ids: job.mailed_ids, is_taken: job.is_taken }
-  next = try notices.send_next(mailing, state, people, notice(details), earlier, queued_at)
-  ChaseMail { ..job, mailed_ids: next.done_ids, is_taken: next.is_taken }
-}
-
-fn queue_rest(edit _state: State, edit tx: Tx, _done: ChaseMail, rest: ChaseMail?) {
-  if rest is some(next) { Mails {}.add(edit tx, next.request_id, next) }
+  notices.send_next(mailing, state, people, notice(details), job, queued_at)
 }
 
 fn notice(details: RequestDetails) -> Notice {

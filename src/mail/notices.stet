@@ -1,6 +1,7 @@
 // Mail about a pending request, which goes to its reporter, or to the editors if the reporter has
 // left or the relay refuses their mail.
 import error
+import json { Json }
 import settings
 import smtp
 import server/jobs
@@ -13,8 +14,20 @@ import ../views { RequestView }
 // `headline` begins the subject, and `news` comes between the request and its link.
 pub data Notice { request: RequestView, headline: Text, news: Text }
 
-// How far a notice has got. `done_ids` are the people whose copy was taken, or was given up.
-pub data Progress { done_ids: List<Text>, is_taken: Bool }
+// A queued job for a reminder or a chase mail. It mails one person, and leaves another job if more
+// may be waiting. Its owner is the request's id.
+pub data MailJob {
+  request_id: Text,
+  due_at: Moment? = none,     // of a chase mail, to tell it from the request's others
+  done_ids: List<Text> = [],  // the people whose copy was taken, or was given up
+  is_taken: Bool = false,     // whether the relay has taken anyone's
+}
+
+// `done_ids` keeps the name that it was first saved under.
+pub MailJob is Json {
+  is_saved = true
+  done_ids as "mailed_ids"
+}
 
 // Why someone is mailed.
 type Reason = is_reporter | reporter_has_left | reporter_was_refused
@@ -33,17 +46,16 @@ fn stand_ins(people: Members) -> List<Member> {
     .filter(it => it.role >= Role.editor.rank and not it.disabled and not it.invited)
 }
 
-// Makes one try, which mails one person at most. It returns the progress for the next job, or none
-// if the notice is done. A try that fails saves nothing, so the next begins with the reporter
-// again.
-pub fn send_next(
+// Makes one try, which mails one person at most. It returns the next job, or none if the notice is
+// done. A try that fails saves nothing, so the next begins with the reporter again.
+internal fn send_next(
   mailing: Mailing,
   state: State,
   people: Members,
   notice: Notice,
-  earlier: Progress,
+  job: MailJob,
   queued_at: Moment,
-) -> Progress? {
+) -> MailJob? {
   claim before send_to(_, recipient, _, _) { not recipient.disabled }
   claim never uses network except [send_to]
   claim never uses mail.Transport
@@ -56,7 +68,7 @@ pub fn send_next(
         or (recipient.role >= 1
           and not recipient.invited
           and (owner.disabled
-            or earlier.done_ids.has(owner.id)
+            or job.done_ids.has(owner.id)
             or send_to(recipient: owner) returned false)))
   }
 
@@ -64,18 +76,18 @@ pub fn send_next(
   claim not (send_to(reason: :is_reporter) returned false)
     or (succeeds and result is not none)
     or every editor in stand_ins(people) {
-      earlier.done_ids.has(editor.id)
+      job.done_ids.has(editor.id)
         or any send_to(_, offered, _, _) returned _ { offered.id == editor.id }
         or any send_to(_, offered, _, _) failed { offered.id == editor.id }
     }
 
   // Nobody's copy is given up, and the notice doesn't end, until the relay has taken one.
-  claim if succeeds { earlier.is_taken or send_to returned true }
+  claim if succeeds { job.is_taken or send_to returned true }
   claim jobs.give_up never called
 
   reporter_id = error.found(state.filing(notice.request.id)).reporter_id
   reporter = people.get(reporter_id) else panic("accounts are never removed")
-  var done_ids = earlier.done_ids
+  var done_ids = job.done_ids
   if not reporter.disabled and not done_ids.has(reporter.id) {
     if send_to(mailing, reporter, notice, :is_reporter) { return none }
     done_ids.push(reporter.id)
@@ -87,7 +99,7 @@ pub fn send_next(
   editors = stand_ins(people)
   for at, editor in editors {
     invariant every id in done_ids {
-      earlier.done_ids.has(id) or any send_to(_, offered, _, _) returned _ { offered.id == id }
+      job.done_ids.has(id) or any send_to(_, offered, _, _) returned _ { offered.id == id }
     }
 
     invariant every tried in editors[..at] {
@@ -101,11 +113,11 @@ pub fn send_next(
     }
 
     done_ids.push(editor.id)
-    if is_taken or earlier.is_taken { return Progress { done_ids, is_taken: true } }
+    if is_taken or job.is_taken { return MailJob { ..job, done_ids, is_taken: true } }
   }
 
   if failure is some(e) { fail e }
-  if earlier.is_taken { return none }
+  if job.is_taken { return none }
 
   // Everyone's copy was refused. The waits double as they do after a failure, but a failure would
   // make the queue try fewer jobs at once, and so hold up other mail.

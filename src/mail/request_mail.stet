@@ -1,6 +1,8 @@
 // The two kinds of mail about a pending request, which are its reminder and its chase mail. The
 // rest of the program only uses this module, so it can't see to one kind and forget the other.
+import error
 import server/http
+import server/jobs
 import server/rules
 import ../agency { AgencyDay }
 import ../filing { Filing }
@@ -8,6 +10,7 @@ import ../mailing { Mailing }
 import ../state { State, database }
 import ../state_rules { MailKind }
 import ./chases
+import ./notices { MailJob }
 import ./reminders
 
 // Call this after any change to a pending request or its agency.
@@ -52,7 +55,35 @@ pub fn reschedule(id: Str, has_new_deadline: Bool) {
   })
 }
 
+// Each kind has a row that waits for its time and then becomes a job, and a queue that sends those.
 pub fn add_work(edit router: http.Router<Text>, mailing: Mailing) {
-  reminders.add_work(edit router, mailing)
-  chases.add_work(edit router, mailing)
+  router.background(
+    () => jobs.when_due(database, s => s.reminders.times(it => it.due), reminders.queue_mail)
+  )
+  router.background(
+    () => run(reminders.Mails {}, job => reminders.send(mailing, job.value, job.added_at))
+  )
+  router.background(
+    () => jobs.when_due(database, s => s.chases.times(it => it.due), chases.queue_mail)
+  )
+  router.background(
+    () => run(chases.Mails {}, job => chases.send(mailing, job.value, job.added_at))
+  )
+}
+
+// `send` returns the next job, if there is one. A job outlasts any outage of the relay, but ends at
+// its next try once it's no longer wanted.
+inline fn run<Q: jobs.Queue of MailJob>(
+  queue: Q,
+  send: concurrent fn(jobs.Job<MailJob>) -> MailJob? fails error.Error,
+) {
+  queue.run(
+    database,
+    :one_peer,
+    send,
+    (_, tx, _, rest) => {
+      if rest is some(next) { queue.add(edit tx, next.request_id, next) }
+    },
+    jobs.Options { give_up: :not_ever },
+  )
 }

@@ -1,8 +1,8 @@
 # Earlier releases
 
 The board has to start on data that any earlier release saved. This page says what each one saved, and
-what's in the samples of their data that are kept here. The exact types are in saved/, where file 0001
-is the first release's, and so on through 0007. The code that allows for them is in src/past/.
+what's in the samples of their data that are kept here. The exact types are in saved/, where files 0001
+through 0007 are the first seven releases'. The code that allows for them is in src/past/.
 
 ## What each release saved
 
@@ -15,7 +15,7 @@ is the first release's, and so on through 0007. The code that allows for them is
 | Fifth | Follow-ups, and chase mail. |
 | Sixth | Corrections of a delivery time. Like those before it, it took a delivery after 23:59:00 to be too late for a closing time of 23:59, gave up a refused mail at once, and left a demoted editor's invitations alone. Their People pages didn't send what they showed. |
 | Seventh | The forms that have saved something, whether a mail has been taken for anyone, and whether the deadlines from the minute after 23:59 have been mended. |
-| Eighth | The same as the seventh. |
+| Eighth | The same as the seventh. Its two types of job, `Reminder` and `ChaseMail`, are now both read as a `MailJob`, which has the same JSON. |
 
 ## The samples
 
