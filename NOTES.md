@@ -14,8 +14,8 @@
    history shows every delivery time that it has had, and who changed it. It also has a true entry for
    each edit of its agency that moved its deadline or raised its days left.
 6. No request is forgotten, even if the server restarts. Every pending one is in exactly one section of
-   the board, and has its next chase mail waiting. It also has a reminder waiting for the day that's two
-   working days before its deadline, so long as that day is ahead.
+   the board, and has its next chase mail waiting. Its reminder goes two working days before its deadline,
+   and is always waiting while that day is ahead.
 7. Nobody is told to chase a request that's closed, isn't overdue, or whose chase day is still ahead.
 8. A reminder or chase mail goes to the reporter. It's offered to the editors if the reporter has no
    access, or the relay answers their address or their mail with any 5xx. It never goes to anyone who
@@ -46,7 +46,8 @@
 - Anyone in the newsroom can record something on any request, and the history names them.
 - A correction of a delivery time is counted with the request's own closing time and days. It may be
   later than the old time, so long as the day of receipt isn't. It's recorded even if it changes nothing.
-- A promise stands, even once it has passed, until a later follow-up gives another, earlier or later.
+- A follow-up doesn't change the status. Its promise stands, even once it has passed, until a later
+  follow-up gives another, earlier or later.
 - If an entry could be refused for several reasons, a closed request comes first. Then come a delivery
   time that isn't valid, a limit on the request's entries, and last a promise that's out of range or a
   correction that adds days.
@@ -102,10 +103,9 @@
 - In the reporter's place, it goes to each editor and chief who has access and has chosen a password. It
   names the reporter, and says whether they have left or their mail was refused. A mail that went before
   the reporter left isn't sent again.
-- A 5xx to a person's address or mail refuses their copy, even if it asks for a sign-in or blames the
-  sender. So does an address that can't be given to the relay. A 4xx, or no answer, only puts a copy off,
-  and a reporter's then waits for them. A relay that refuses the connection, the board's sign-in or the
-  board's own address is down, so the mail waits.
+- An address that can't be given to the relay counts as refused. A 4xx, or no answer, only puts a copy
+  off, and a reporter's then waits for them. A relay that refuses the connection, the board's sign-in or
+  the board's own address is down, so the mail waits.
 - Until the relay takes someone's copy, each try begins with the reporter, and the waits grow to ten
   minutes. After that, a copy that's refused is given up, and one that's put off is still tried. A copy
   may arrive twice after a crash.
