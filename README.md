@@ -54,7 +54,7 @@ The server takes these settings from its environment:
 | `HOST`, `PORT`, `DATA` | Where it listens and saves: 127.0.0.1, 8080 and data/ unless they're set |
 
 Time zone rules are built in, so build it again with a newer toolchain when a country changes its clocks.
-Back up the data before upgrading, since earlier releases can't read what this one saves.
+Back up the data before upgrading, since an earlier release may not read what this one saves.
 
 ## Limits that a newsroom should know
 
