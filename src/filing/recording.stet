@@ -1,4 +1,4 @@
-// Adding an entry to a request's history, and all that can refuse one.
+// Adding an entry to a pending request's history, and why it may refuse one.
 part of filing
 
 pub type EntryRefusal =
